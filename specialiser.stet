@@ -3,7 +3,10 @@
 pub module
 
 import ./vm/bytecode
+import ./vm/machine
 
+pub type Machine = machine.Machine
+pub type OutOfSteps = machine.OutOfSteps
 pub type Program = bytecode.Program
 pub type Register = bytecode.Register
 pub type ArrayId = bytecode.ArrayId

@@ -97,6 +97,14 @@ pub fn Program.instruction_count(self) -> Int { @blocks.sum(block => block.instr
 
 pub fn Program.input_count(self) -> Int { @arrays.count(source => source is :input) }
 
+pub fn Block.writes(self) -> List<Register> {
+  @instructions.filter_map(instruction => if instruction is :assign(to, _) {
+    some(to)
+  } else {
+    none
+  })
+}
+
 pub fn Exit.targets(self) -> List<Size> {
   match self {
     :jump(target) => [target]
