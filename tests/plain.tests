@@ -19,6 +19,17 @@ pub fn Run.behaviour(self) -> Text {
   "{@outputs.map(x => x.bits())} {ending}"
 }
 
+// Expects a rewritten program to have done what the original did. If the original ran out of steps,
+// the rewritten one has to have got at least as far.
+pub fn expect_same(seed: Int, original: Run, rewritten: Run) {
+  if original.ending is :out_of_steps {
+    start = rewritten.outputs.first_items(original.outputs.size)
+    expect (seed, start.map(x => x.bits())) == (seed, original.outputs.map(x => x.bits()))
+  } else {
+    expect (seed, rewritten.behaviour()) == (seed, original.behaviour())
+  }
+}
+
 type State { arrays: List<List<F64>> = [], registers: Map<Register, F64> = Map() }
 
 pub fn run(program: Program, inputs: [List<F64>], max_steps: Int) -> Run {

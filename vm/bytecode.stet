@@ -113,6 +113,15 @@ pub fn Exit.targets(self) -> List<Size> {
   }
 }
 
+pub fn Exit.retarget<E>(self, new_target: fn(Size) -> Size fails E) -> Exit fails E {
+  match self {
+    :jump(target) => :jump(new_target(target))
+    :branch(branch) =>
+      :branch(Branch { ..branch, yes: new_target(branch.yes), no: new_target(branch.no) })
+    :trap(_, _) | :finish => self
+  }
+}
+
 // Whether there's a block to start at, and every block and array that the code names exists.
 pub fn is_well_formed(array_count: Size, blocks: [Block]) -> Bool {
   not blocks.is_empty() and blocks.all(block => {
