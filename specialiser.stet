@@ -2,9 +2,14 @@
 
 pub module
 
+import ./vm/builder
 import ./vm/bytecode
 import ./vm/machine
 
+pub type Builder = builder.Builder
+pub type BuildError = builder.BuildError
+pub type Label = builder.Label
+pub trait Value = builder.Value
 pub type Machine = machine.Machine
 pub type OutOfSteps = machine.OutOfSteps
 pub type Program = bytecode.Program
