@@ -1,0 +1,248 @@
+// The sample: a general ray tracer in bytecode, and a lens to specialise it for.
+//
+// A lens is a row of flat or spherical surfaces on the z axis, and light travels toward +z. Lengths
+// are in millimetres, and wavelengths in micrometres.
+
+pub module
+
+import ./specialiser { ArrayId, Builder, Comparison, Fault, Program, Register }
+
+// The refractive index at the d line, and the Abbe number, as in a glass catalogue.
+pub data Medium { index: F64, abbe: F64 }
+
+pub const air: Medium = Medium { index: 1.0, abbe: F64.infinity() }
+
+// The standard blue, yellow and red lines, by which a Medium is measured.
+pub const f_line = 0.4861
+pub const d_line = 0.5876
+pub const c_line = 0.6563
+
+pub data Surface {
+  // Positive if the centre of curvature is behind the surface, and 0 if it's flat.
+  radius: F64,
+
+  // How far from the axis a ray may cross it.
+  aperture: F64,
+
+  // What's behind it, and how far along the axis the next surface or the sensor is.
+  medium: Medium,
+  gap: F64,
+}
+
+// Where a ray crosses the plane that touches the first surface, and its dx/dz and dy/dz there.
+pub data Ray { x: F64, y: F64, slope_x: F64 = 0.0, slope_y: F64 = 0.0 }
+
+// Why a ray didn't reach the sensor. The tracer traps with the case's position as its code.
+pub type Cause = missed | blocked | reflected | turned_back
+
+// Surfaces are counted from 0.
+pub data Loss { cause: Cause, surface: Int }
+
+// A made-up 50 mm lens of the double Gauss kind.
+pub const sample_lens: List<Surface> = [
+  Surface { radius: 30.37, aperture: 13.5, medium: Medium { index: 1.69, abbe: 54.0 }, gap: 4.0 },
+  Surface { radius: 129.2, aperture: 13.0, medium: air, gap: 0.3 },
+  Surface { radius: 20.44, aperture: 11.5, medium: Medium { index: 1.72, abbe: 50.0 }, gap: 4.5 },
+  Surface { radius: 29.75, aperture: 9.5, medium: air, gap: 1.2 },
+  Surface { radius: 45.36, aperture: 9.0, medium: Medium { index: 1.67, abbe: 32.0 }, gap: 1.6 },
+  Surface { radius: 13.8, aperture: 7.5, medium: air, gap: 7.0 },
+  Surface { radius: 0.0, aperture: 5.8, medium: air, gap: 7.0 },  // The iris.
+  Surface { radius: -15.88, aperture: 8.5, medium: Medium { index: 1.65, abbe: 34.0 }, gap: 1.6 },
+  Surface { radius: 53.9, aperture: 11.0, medium: Medium { index: 1.69, abbe: 54.0 }, gap: 6.0 },
+  Surface { radius: -20.74, aperture: 11.5, medium: air, gap: 0.3 },
+  Surface { radius: 103.35, aperture: 13.5, medium: Medium { index: 1.74, abbe: 45.0 }, gap: 4.0 },
+  Surface { radius: -54.46, aperture: 13.5, medium: air, gap: 34.23 },
+]
+
+// The tracer's first input.
+pub fn describe(lens: [Surface]) -> List<F64> {
+  lens.flat_map(surface => {
+    [
+      surface.radius,
+      surface.aperture,
+      surface.medium.index,
+      surface.medium.abbe,
+      surface.gap,
+    ].list()
+  })
+}
+
+// The tracer's third input.
+pub fn Ray.numbers(self) -> [F64; 4] { [@x, @y, @slope_x, @slope_y] }
+
+// Says how the tracer lost a ray. Any other fault comes from an input that makes no sense, such as
+// a wavelength of 0.
+pub fn loss_of(fault: Fault) -> Loss? {
+  :trap(code, surface) = fault else return none
+  Loss { cause: try Cause.all.get(code), surface: try surface.to_int() }
+}
+
+// Returns the general tracer. Its inputs are `describe(lens)`, `[wavelength]` and `ray.numbers()`,
+// and it outputs the x and y at which the ray meets the sensor.
+pub fn tracer() -> Program {
+  var code = Builder.new()
+  lens = code.input()
+  wavelength = code.input()
+  ray = launch(edit code, code.input())
+  colour = relative_colour(edit code, code.load(wavelength, 0.0))
+  (surface, cursor, end) = (code.move(0.0), code.move(0.0), code.size(lens))
+  (next_surface, sensor) = (code.label(), code.label())
+
+  code.place(next_surface)
+  code.jump_unless(cursor, :less, end, sensor)
+  radius = read_next(edit code, lens, cursor)
+  aperture = read_next(edit code, lens, cursor)
+  index = read_next(edit code, lens, cursor)
+  abbe = read_next(edit code, lens, cursor)
+  gap = read_next(edit code, lens, cursor)
+  disperse(edit code, index, abbe, colour)
+
+  curvature = curvature_of(edit code, radius)
+  advance_to_plane(edit code, ray)
+  hit = meet_surface(edit code, ray, curvature, surface)
+  from_axis = code.add(code.multiply(ray.x, ray.x), code.multiply(ray.y, ray.y))
+  lose_unless(
+    edit code,
+    from_axis,
+    :less_or_equal,
+    code.multiply(aperture, aperture),
+    :blocked,
+    surface,
+  )
+  refract(edit code, ray, hit, index, surface)
+
+  code.subtract(ray.z, gap, into: ray.z)
+  code.add(surface, 1.0, into: surface)
+  code.jump(next_surface)
+
+  code.place(sensor)
+  advance_to_plane(edit code, ray)
+  code.output(ray.x)
+  code.output(ray.y)
+  code.build() catch e { panic("the tracer's code is wrong: {e}") }
+}
+
+// The registers that hold a ray: its position, measured from where the next surface meets the axis,
+// its direction as a unit vector, and the refractive index of what it's in.
+data RayState {
+  x: Register,
+  y: Register,
+  z: Register,
+  dx: Register,
+  dy: Register,
+  dz: Register,
+  index: Register,
+}
+
+// A ray's meeting with a surface. The normal there is (-curvature x, -curvature y, normal_z), and
+// the cosine is of the angle between that and the ray.
+data Hit { curvature: Register, normal_z: Register, cosine: Register }
+
+fn launch(edit code: Builder, input: ArrayId) -> RayState {
+  (x, y) = (code.load(input, 0.0), code.load(input, 1.0))
+  (slope_x, slope_y) = (code.load(input, 2.0), code.load(input, 3.0))
+  sideways = code.add(code.multiply(slope_x, slope_x), code.multiply(slope_y, slope_y))
+  dz = code.divide(1.0, code.sqrt(code.add(sideways, 1.0)))
+  (dx, dy) = (code.multiply(slope_x, dz), code.multiply(slope_y, dz))
+  RayState { x, y, z: code.move(0.0), dx, dy, dz, index: code.move(air.index) }
+}
+
+fn read_next(edit code: Builder, array: ArrayId, cursor: Register) -> Register {
+  item = code.load(array, cursor)
+  code.add(cursor, 1.0, into: cursor)
+  item
+}
+
+// In Cauchy's model, an index is linear in 1 / wavelength². This measures that from the d line, in
+// units of the span from the C line to the F line.
+fn relative_colour(edit code: Builder, wavelength: Register) -> Register {
+  inverse_square = code.divide(1.0, code.multiply(wavelength, wavelength))
+  span = 1.0 / (f_line * f_line) - 1.0 / (c_line * c_line)
+  code.divide(code.subtract(inverse_square, 1.0 / (d_line * d_line)), span)
+}
+
+// Changes a medium's index from the one at the d line to the one for this colour.
+fn disperse(edit code: Builder, index: Register, abbe: Register, colour: Register) {
+  done = code.label()
+  code.jump_if(index, :equal, air.index, done)
+  dispersion = code.divide(code.subtract(index, 1.0), abbe)
+  code.add(index, code.multiply(dispersion, colour), into: index)
+  code.place(done)
+}
+
+fn curvature_of(edit code: Builder, radius: Register) -> Register {
+  (curvature, done) = (code.move(0.0), code.label())
+  code.jump_if(radius, :equal, 0.0, done)
+  code.divide(1.0, radius, into: curvature)
+  code.place(done)
+  curvature
+}
+
+// Moves x and y along the ray to where z is 0.
+fn advance_to_plane(edit code: Builder, ray: RayState) {
+  beyond = code.divide(ray.z, ray.dz)
+  code.subtract(ray.x, code.multiply(ray.dx, beyond), into: ray.x)
+  code.subtract(ray.y, code.multiply(ray.dy, beyond), into: ray.y)
+}
+
+// Moves the ray from the plane z = 0 to the surface that touches it. The formulas, with their f and
+// g, are from Welford's Aberrations of Optical Systems, and stay accurate as a surface flattens.
+fn meet_surface(edit code: Builder, ray: RayState, curvature: Register, surface: Register) -> Hit {
+  hit = Hit { curvature, normal_z: code.move(1.0), cosine: code.move(ray.dz) }
+  done = code.label()
+  code.move(0.0, into: ray.z)
+  code.jump_if(curvature, :equal, 0.0, done)
+
+  f = code.multiply(curvature, code.add(code.multiply(ray.x, ray.x), code.multiply(ray.y, ray.y)))
+  outward = code.add(code.multiply(ray.dx, ray.x), code.multiply(ray.dy, ray.y))
+  g = code.subtract(ray.dz, code.multiply(curvature, outward))
+  cosine_squared = code.subtract(code.multiply(g, g), code.multiply(curvature, f))
+  lose_unless(edit code, cosine_squared, :greater_or_equal, 0.0, :missed, surface)
+  code.sqrt(cosine_squared, into: hit.cosine)
+
+  distance = code.divide(f, code.add(g, hit.cosine))
+  code.add(ray.x, code.multiply(ray.dx, distance), into: ray.x)
+  code.add(ray.y, code.multiply(ray.dy, distance), into: ray.y)
+  code.multiply(ray.dz, distance, into: ray.z)
+
+  // A steep ray can meet the far half of the sphere, where there's no glass.
+  code.subtract(1.0, code.multiply(curvature, ray.z), into: hit.normal_z)
+  lose_unless(edit code, hit.normal_z, :greater, 0.0, :missed, surface)
+  code.place(done)
+  hit
+}
+
+// Bends the ray by Snell's law, as it enters a medium of this index.
+fn refract(edit code: Builder, ray: RayState, hit: Hit, index: Register, surface: Register) {
+  done = code.label()
+  code.jump_if(index, :equal, ray.index, done)
+  ratio = code.divide(ray.index, index)
+  code.move(index, into: ray.index)
+
+  sine_squared = code.subtract(1.0, code.multiply(hit.cosine, hit.cosine))
+  cosine_squared = code.subtract(1.0, code.multiply(code.multiply(ratio, ratio), sine_squared))
+  lose_unless(edit code, cosine_squared, :greater_or_equal, 0.0, :reflected, surface)
+  along_normal = code.subtract(code.sqrt(cosine_squared), code.multiply(ratio, hit.cosine))
+
+  inward = code.multiply(along_normal, hit.curvature)
+  code.subtract(code.multiply(ratio, ray.dx), code.multiply(inward, ray.x), into: ray.dx)
+  code.subtract(code.multiply(ratio, ray.dy), code.multiply(inward, ray.y), into: ray.dy)
+  code.add(code.multiply(ratio, ray.dz), code.multiply(along_normal, hit.normal_z), into: ray.dz)
+  lose_unless(edit code, ray.dz, :greater, 0.0, :turned_back, surface)
+  code.place(done)
+}
+
+// The test is for what a good ray does, so that a NaN is lost too.
+fn lose_unless(
+  edit code: Builder,
+  x: Register,
+  comparison: Comparison,
+  y: any specialiser.Value,
+  cause: Cause,
+  surface: Register,
+) {
+  kept = code.label()
+  code.jump_if(x, comparison, y, kept)
+  code.trap(Int(cause), surface)
+  code.place(kept)
+}

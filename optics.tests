@@ -1,0 +1,133 @@
+import random { Rng }
+import ./specialiser { Machine }
+
+type Fate = lands(F64, F64) | lost(Loss)
+
+fn trace_ray(edit machine: Machine, lens: [Surface], wavelength: F64, ray: Ray) -> Fate {
+  spot = machine.run(
+    [describe(lens), [wavelength], ray.numbers()],
+    max_steps: 10_000,
+  ) catch Fault(fault) {
+    return :lost(loss_of(fault) else panic("{fault}"))
+  }
+
+  :lands(spot[0], spot[1])
+}
+
+fn fate(lens: [Surface], ray: Ray, wavelength: F64 = d_line) -> Fate {
+  var machine = Machine.new(tracer())
+  trace_ray(edit machine, lens, wavelength, ray)
+}
+
+fn glass(radius: F64, index: F64, gap: F64) -> Surface {
+  Surface { radius, aperture: 100.0, medium: Medium { index, abbe: 50.0 }, gap }
+}
+
+// The same physics by another route: spheres about their centres, and Snell's law as the scaling of
+// the part of a direction that lies along the surface.
+type Vector = [F64; 3]
+
+fn dot(a: Vector, b: Vector) -> F64 { a[0] * b[0] + a[1] * b[1] + a[2] * b[2] }
+fn scaled(a: Vector, k: F64) -> Vector { [a[0] * k, a[1] * k, a[2] * k] }
+fn plus(a: Vector, b: Vector) -> Vector { [a[0] + b[0], a[1] + b[1], a[2] + b[2]] }
+
+fn plain_index(medium: Medium, wavelength: F64) -> F64 {
+  b = (medium.index - 1.0) / medium.abbe / (0.4861.powi(-2) - 0.6563.powi(-2))
+  medium.index - b * 0.5876.powi(-2) + b * wavelength.powi(-2)
+}
+
+fn plain_fate(lens: [Surface], wavelength: F64, ray: Ray) -> Fate {
+  slopes: Vector = [ray.slope_x, ray.slope_y, 1.0]
+  var point: Vector = [ray.x, ray.y, 0.0]
+  var heading = scaled(slopes, 1.0 / dot(slopes, slopes).sqrt())
+  var vertex = 0.0, index = 1.0
+  for at, surface in lens {
+    var normal: Vector = [0.0, 0.0, 1.0]
+    if surface.radius == 0.0 {
+      point = plus(point, scaled(heading, (vertex - point[2]) / heading[2]))
+    } else {
+      from_centre = plus(point, [0.0, 0.0, -vertex - surface.radius])
+      nearest = -dot(from_centre, heading)
+      half_chord = (surface.radius.powi(2) - dot(from_centre, from_centre) + nearest.powi(2)).sqrt()
+      step = scaled(heading, nearest - half_chord.copysign(surface.radius))
+      point = plus(point, step)
+      normal = scaled(plus(from_centre, step), -1.0 / surface.radius)
+      if half_chord.is_nan() or normal[2] <= 0.0 {
+        return :lost(Loss { cause: :missed, surface: at })
+      }
+    }
+
+    if point[0].hypot(point[1]) > surface.aperture {
+      return :lost(Loss { cause: :blocked, surface: at })
+    }
+
+    next_index = plain_index(surface.medium, wavelength)
+    along = scaled(plus(heading, scaled(normal, -dot(heading, normal))), index / next_index)
+    if dot(along, along) > 1.0 { return :lost(Loss { cause: :reflected, surface: at }) }
+    heading = plus(along, scaled(normal, (1.0 - dot(along, along)).sqrt()))
+    if heading[2] <= 0.0 { return :lost(Loss { cause: :turned_back, surface: at }) }
+    index = next_index
+    vertex += surface.gap
+  }
+
+  point = plus(point, scaled(heading, (vertex - point[2]) / heading[2]))
+  :lands(point[0], point[1])
+}
+
+fn within(edit rng: Rng, limit: F64) -> F64 { (rng.float() * 2.0 - 1.0) * limit }
+
+fn random_surface(edit rng: Rng) -> Surface {
+  Surface {
+    radius: if rng.below(5) == 0 { 0.0 } else { within(edit rng, 30.0) },
+    aperture: 5.0 + 15.0 * rng.float(),
+    medium: if rng.below(2) == 0 { air } else { Medium { index: 1.4 + rng.float(), abbe: 40.0 } },
+    gap: 5.0 * rng.float(),
+  }
+}
+
+test "the tracer agrees with plain geometry, on lenses that lose rays in every way" {
+  var machine = Machine.new(tracer()), rng = random.new(1), causes = Set<Cause>(), landed = 0
+  for _ in 0..5000 {
+    lens = List.filled_by(rng.below(5), _ => random_surface(edit rng))
+    wavelength = 0.55 + within(edit rng, 0.15)
+    (x, y) = (within(edit rng, 6.0), within(edit rng, 6.0))
+    ray = Ray { x, y, slope_x: within(edit rng, 1.0), slope_y: within(edit rng, 1.0) }
+    match (trace_ray(edit machine, lens, wavelength, ray), plain_fate(lens, wavelength, ray)) {
+      (:lands(actual_x, actual_y), :lands(plain_x, plain_y)) => {
+        expect (actual_x - plain_x).hypot(actual_y - plain_y)
+          < 1e-9 * (1.0 + plain_x.hypot(plain_y))
+        landed += 1
+      }
+      (actual, plain) => {
+        expect actual == plain
+        if actual is :lost(loss) { causes.add(loss.cause) }
+      }
+    }
+  }
+
+  expect causes == Set.of(Cause.all) and landed > 1000
+}
+
+test "one surface focuses where the textbook says" {
+  // The focus is at radius * index / (index - 1).
+  expect fate([glass(10.0, 1.5, 30.0)], Ray { x: 0.001, y: 0.0 }) is :lands(x, _)
+    and x.abs() < 1e-11
+}
+
+test "blue light bends more than red" {
+  (lens, ray) = ([glass(10.0, 1.5, 30.0)], Ray { x: 0.001, y: 0.0 })
+  expect fate(lens, ray, f_line) is :lands(blue, _) and blue < 0.0
+  expect fate(lens, ray, c_line) is :lands(red, _) and red > 0.0
+}
+
+test "the sample lens focuses at 50 mm, and its iris stops a wide ray" {
+  expect sample_lens.size == 12
+  ray = Ray { x: each(-6.0, 0.0, 6.0), y: each(-6.0, 0.0, 4.0), slope_y: 0.02 }
+  expect fate(sample_lens, ray) is :lands(x, y) and x.hypot(y - 50.0 * 0.02) < 0.02
+  expect fate(sample_lens, Ray { x: 9.5, y: 0.0 }) == :lost(Loss { cause: :blocked, surface: 6 })
+}
+
+test "a ray that isn't a number is lost" {
+  expect fate(sample_lens, Ray { x: F64.nan(), y: 0.0 })
+    == :lost(Loss { cause: :missed, surface: 0 })
+}
