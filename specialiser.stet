@@ -2,9 +2,28 @@
 
 pub module
 
+import ./partial/evaluator
 import ./vm/builder
 import ./vm/bytecode
 import ./vm/machine
+
+// Enough for the sample tracer and a lens of some hundreds of surfaces.
+pub const default_budget: Size = 100_000
+
+pub type Specialised = evaluator.Specialised
+
+// Returns a program that does just what this one does on the known inputs. `inputs` has an item for
+// each of the program's inputs, which is none if that one isn't known yet.
+//
+// Each instruction that's examined costs 1 of the budget, and so does each known value that a block
+// starts with. What the budget doesn't cover is left as general code.
+pub fn specialise(
+  program: Program,
+  inputs: [[F64]?],
+  budget: Size = default_budget,
+) -> Specialised {
+  evaluator.specialise(program, inputs, budget)
+}
 
 pub type Builder = builder.Builder
 pub type BuildError = builder.BuildError

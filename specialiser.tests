@@ -1,0 +1,111 @@
+fn run(program: Program, inputs: [[F64]]) -> List<F64> {
+  var machine = Machine.new(program)
+  machine.run(inputs, max_steps: 100_000)
+}
+
+fn bits(numbers: [F64]) -> List<u64> { numbers.map(x => x.bits()) }
+
+// Outputs x to the power n, for the inputs [n] and [x].
+fn power() -> Program {
+  var code = Builder.new()
+  (n, x) = (code.load(code.input(), 0.0), code.load(code.input(), 0.0))
+  (product, done) = (code.move(1.0), code.move(0.0))
+  (again, end) = (code.label(), code.label())
+  code.place(again)
+  code.jump_unless(done, :less, n, end)
+  code.multiply(product, x, into: product)
+  code.add(done, 1.0, into: done)
+  code.jump(again)
+  code.place(end)
+  code.output(product)
+  code.build()
+}
+
+test "a loop with known control is unrolled" {
+  special = specialise(power(), [[5.0], none])
+  expect run(special.program, [[2.0]]) == [32.0] and not special.fell_back
+
+  // A load, five multiplications, the output and the finish.
+  expect special.program.blocks.size == 1 and special.program.instruction_count() == 8
+}
+
+test "a program can be specialised again, until only its answer is left" {
+  once = specialise(power(), [[5.0], none]).program
+  expect specialise(once, [[2.0]]).program.blocks
+    == [Block { instructions: [:output(:constant(32.0))], exit: :finish }]
+}
+
+test "the answer is right wherever the budget runs out" {
+  needed = specialise(power(), [[5.0], none]).spent
+  for budget in 0..=needed {
+    special = specialise(power(), [[5.0], none], budget)
+    expect run(special.program, [[2.0]]) == [32.0] and special.fell_back == (budget < needed)
+  }
+}
+
+test "specialising ends, even if the program never does" {
+  special = specialise(power(), [[F64.infinity()], each<[F64]?>([1.0], none)])
+  expect special.fell_back
+}
+
+test "arithmetic isn't regrouped or simplified" {
+  var code = Builder.new()
+  x = code.load(code.input(), 0.0)
+  code.output(code.subtract(code.add(x, 1e16), 1e16))
+  code.output(code.add(x, 0.0))
+  code.output(code.multiply(x, 0.0))
+  code.output(code.divide(x, 10.0))
+  program = specialise(code.build(), [none]).program
+  expect bits(run(program, [[-0.0]])) == bits([0.0, 0.0, -0.0, -0.0])
+  expect bits(run(program, [[3.0]])) == bits([4.0, 3.0, 0.0, 0.3])
+  expect run(program, [[F64.infinity()]])[2].is_nan()
+}
+
+test "a known fault happens only on the runs that reach it, after their answers" {
+  var code = Builder.new()
+  (divisor, x) = (code.load(code.input(), 0.0), code.load(code.input(), 0.0))
+  end = code.label()
+  code.output(x)
+  code.jump_if(x, :less, 0.0, end)
+  code.divide(1.0, divisor)  // Nothing reads the quotient.
+  code.place(end)
+
+  var machine = Machine.new(specialise(code.build(), [[0.0], none]).program)
+  expect machine.run([[-1.0]]) == [-1.0]
+  expect machine.run([[1.0]]) fails :division_by_zero
+  expect machine.outputs == [1.0]
+}
+
+test "a known array can be indexed by an unknown number" {
+  var code = Builder.new()
+  items = code.input()
+  code.output(code.load(items, code.load(code.input(), 0.0)))
+  program = specialise(code.build(), [[5.0, 6.0], none]).program
+  expect run(program, [[1.0]]) == [6.0]
+  expect run(program, [[2.0]]) fails :bad_index(ArrayId { number: 0 }, _)
+}
+
+// Sets a register to one of two values, by the sign of its input, and then outputs it.
+fn choose_then_output(if_negative: F64, otherwise: F64) -> Program {
+  var code = Builder.new()
+  (chosen, join) = (code.move(if_negative), code.label())
+  code.jump_if(code.load(code.input(), 0.0), :less, 0.0, join)
+  code.move(otherwise, into: chosen)
+  code.place(join)
+  code.output(chosen)
+  code.build()
+}
+
+fn count_outputs(program: Program) -> Int {
+  program.blocks.sum(block => block.instructions.count(instruction => instruction is :output(_)))
+}
+
+test "0 and -0 don't share code" {
+  program = specialise(choose_then_output(-0.0, 0.0), [none]).program
+  expect bits(run(program, [[-1.0]])) == bits([-0.0]) and bits(run(program, [[1.0]])) == bits([0.0])
+}
+
+test "paths with the same known values share code, even if one is a NaN" {
+  value = each(1.0, F64.nan())
+  expect count_outputs(specialise(choose_then_output(value, value), [none]).program) == 1
+}

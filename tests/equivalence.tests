@@ -1,0 +1,54 @@
+// Specialises random programs, and compares them with the originals in the plain interpreter.
+
+import random { Rng }
+import ../specialiser { Program, specialise }
+import ./plain
+import ./tangled
+
+const max_steps = 300
+
+// Specialises for a random choice of known inputs and a random budget, and tries several values of
+// the other inputs. Returns whether it fell back.
+fn check(seed: Int, edit rng: Rng, program: Program) -> Bool {
+  known = List<List<F64>?>.filled_by(program.input_count(), _ => {
+    if rng.below(3) > 0 { tangled.numbers(edit rng) } else { none }
+  })
+
+  budget = rng.below(tangled.pick(edit rng, [10, 100, 3000]))
+  special = specialise(program, known.map(input => input.map(items => items[..])), budget)
+  expect special.spent <= budget
+  expect special.program.instruction_count() <= program.instruction_count() + 3 * budget + 1
+
+  for _ in 0..3 {
+    inputs = known.map(input => input else tangled.numbers(edit rng))
+    var unknown = List<List<F64>>()
+    for at, input in known {
+      if input is none { unknown.push(inputs[at]) }
+    }
+
+    // Falling back can cost one jump. Apart from that, specialising never adds a step.
+    original = plain.run(program, inputs, max_steps)
+    steps = original.steps + Int(special.fell_back)
+    rewritten = plain.run(special.program, unknown, steps)
+    plain.expect_same(seed, original, rewritten)
+
+    // It mustn't end where the original never would. Each of its steps stands for at most a budget
+    // of the original's.
+    if original.ending is :out_of_steps and rewritten.ending is not :out_of_steps {
+      expect plain.run(program, inputs, steps * (budget + 1)).behaviour() == rewritten.behaviour()
+    }
+  }
+
+  special.fell_back
+}
+
+test "a program that jumps anywhere does the same once it's specialised, whatever the budget" {
+  var fallbacks = 0
+  for seed in 0..3000 {
+    var rng = random.new(u64(seed))
+    program = tangled.program(edit rng)
+    fallbacks += Int(check(seed, edit rng, program))
+  }
+
+  expect 500 < fallbacks < 2500
+}
