@@ -131,3 +131,43 @@ test "a ray that isn't a number is lost" {
   expect fate(sample_lens, Ray { x: F64.nan(), y: 0.0 })
     == :lost(Loss { cause: :missed, surface: 0 })
 }
+
+// Returns what a run output, bit for bit, or its fault.
+fn outcome(edit machine: Machine, inputs: [[F64]]) -> Text {
+  spot = machine.run(inputs, max_steps: 10_000) catch Fault(fault) { return "{fault}" }
+  "{spot.map(x => x.bits())}"
+}
+
+test "the specialised tracer gives the general one's bits and losses, in far fewer steps" {
+  var rng = random.new(2), general = Machine.new(tracer())
+  for round in 0..40 {
+    lens = describe(
+      if round == 0 {
+        sample_lens
+      } else {
+        List.filled_by(round % 6, _ => random_surface(edit rng))
+      }
+    )
+    any_colour = specialiser.specialise(tracer(), [lens, none, none])
+    blue = specialiser.specialise(tracer(), [lens, [f_line], none])
+    expect not any_colour.fell_back and not blue.fell_back
+
+    var for_lens = Machine.new(any_colour.program), for_blue = Machine.new(blue.program)
+    for _ in 0..100 {
+      (x, y) = (within(edit rng, 9.0), within(edit rng, 9.0))
+      ray = Ray { x, y, slope_x: within(edit rng, 0.3), slope_y: within(edit rng, 0.3) }.numbers()
+      expected = outcome(edit general, [lens, [f_line], ray])
+      expect outcome(edit for_lens, [[f_line], ray]) == expected
+        and outcome(edit for_blue, [ray]) == expected
+      if round == 0 {
+        expect 100 * for_lens.steps < 75 * general.steps
+          and 100 * for_blue.steps < 65 * general.steps
+      }
+    }
+  }
+}
+
+test "the default budget covers a lens of two hundred surfaces" {
+  lens = describe(List.filled_by(200, at => sample_lens[at % 12]))
+  expect not specialiser.specialise(tracer(), [lens, none, none]).fell_back
+}

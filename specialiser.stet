@@ -16,7 +16,7 @@ pub type Specialised = evaluator.Specialised
 // each of the program's inputs, which is none if that one isn't known yet.
 //
 // Each instruction that's examined costs 1 of the budget, and so does each known value that a block
-// starts with. What the budget doesn't cover is left as general code.
+// starts with and may still need. What the budget doesn't cover is left as general code.
 pub fn specialise(
   program: Program,
   inputs: [[F64]?],

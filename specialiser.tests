@@ -109,3 +109,22 @@ test "paths with the same known values share code, even if one is a NaN" {
   value = each(1.0, F64.nan())
   expect count_outputs(specialise(choose_then_output(value, value), [none]).program) == 1
 }
+
+test "values that are never read again don't stop paths from sharing code" {
+  // Without sharing, these choices would make 2^40 paths.
+  var code = Builder.new()
+  signs = code.input()
+  for at in 0..40 {
+    (chosen, join) = (code.move(-1.0), code.label())
+    code.jump_if(code.load(signs, F64(at)), :less, 0.0, join)
+    code.move(1.0, into: chosen)
+    code.place(join)
+    code.output(chosen)
+  }
+
+  special = specialise(code.build(), [none])
+  expect not special.fell_back and special.program.instruction_count() < 10 * 40
+
+  input = List.filled_by(40, at => if at % 3 == 0 { -1.0 } else { 1.0 })
+  expect run(special.program, [input]) == input
+}

@@ -4,8 +4,9 @@
 // loop is unrolled because each pass reaches its blocks with new values, and it closes when a pass
 // reaches a version that's already been made.
 
-import ../vm/bytecode { Block, Instruction, Program, Source }
+import ../vm/bytecode { Block, Instruction, Program, Register, Source }
 import ../vm/tidy { tidy }
+import ./flow
 import ./known { Fact, Known }
 
 pub data Specialised {
@@ -23,7 +24,8 @@ pub fn specialise(program: Program, inputs: [[F64]?], budget: Size) -> Specialis
   require inputs.size == program.input_count()
 
   arrays = bind_inputs(program.arrays, inputs)
-  var evaluator = Evaluator {}, blocks = List<Block>(), remaining = budget
+  var evaluator = Evaluator { live: flow.live_registers(program.blocks) }
+  var blocks = List<Block>(), remaining = budget
   _ = evaluator.request(0, Known.of([]))
 
   // Versions are made in the order they were requested, so one endless path can't starve the rest.
@@ -41,11 +43,16 @@ pub fn specialise(program: Program, inputs: [[F64]?], budget: Size) -> Specialis
   Specialised { program: tidy(Program { arrays, blocks }), spent: budget - remaining, fell_back }
 }
 
-// A block of the original, and what's known as it starts.
+// A block of the original, and what's known as it starts. Values that no path from there reads are
+// left out, so that states which differ only in those share their code.
 data Version { position: Size, facts: List<Fact> }
 
-// The memo. A version's position in it is the position of its block in the specialised program.
-type Evaluator { versions: Set<Version> = Set() }
+type Evaluator {
+  live: List<Set<Register>>,
+
+  // The memo. A version's position in it is the position of its block in the specialised program.
+  versions: Set<Version> = Set(),
+}
 
 // Known values are charged for as well as instructions, so that the budget limits the memo's size
 // too, and the code that falling back emits.
@@ -67,7 +74,7 @@ fn bind_inputs(arrays: [Source], inputs: [[F64]?]) -> List<Source> {
 
 // Returns where the version of a block for these values is, or will be once it's made.
 fn Evaluator.request(edit self, position: Size, known: Known) -> Size {
-  version = Version { position, facts: known.facts() }
+  version = Version { position, facts: known.facts(@live[position]) }
   @versions.add(version)
   @versions.position(version) else panic("it was just added")
 }

@@ -15,9 +15,11 @@ pub fn Known.of(facts: [Fact]) -> Known {
   Known { values: Map.of(facts, fact => (fact.register, F64.from_bits(fact.bits))) }
 }
 
-// Sorted, so that it doesn't matter in which order the values were learned.
-pub fn Known.facts(self) -> List<Fact> {
+// Returns what's known of these registers. It's sorted, so that it doesn't matter in which order
+// the values were learned.
+pub fn Known.facts(self, wanted: Set<Register>) -> List<Fact> {
   var facts = @values.map((register, value) => Fact { register, bits: value.bits() })
+  facts.retain(fact => wanted.has(fact.register))
   facts.sort_by(fact => fact.register.number)
   facts
 }

@@ -105,6 +105,22 @@ pub fn Block.writes(self) -> List<Register> {
   })
 }
 
+pub fn Instruction.operands(self) -> List<Operand> {
+  match self {
+    :assign(_, :unary(_, x)) | :assign(_, :load(_, x)) | :output(x) => [x]
+    :assign(_, :binary(_, x, y)) => [x, y]
+    :assign(_, :size(_)) => []
+  }
+}
+
+pub fn Exit.operands(self) -> List<Operand> {
+  match self {
+    :branch(branch) => [branch.left, branch.right]
+    :trap(_, detail) => [detail]
+    :jump(_) | :finish => []
+  }
+}
+
 pub fn Exit.targets(self) -> List<Size> {
   match self {
     :jump(target) => [target]
