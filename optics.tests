@@ -171,3 +171,13 @@ test "the default budget covers a lens of two hundred surfaces" {
   lens = describe(List.filled_by(200, at => sample_lens[at % 12]))
   expect not specialiser.specialise(tracer(), [lens, none, none]).fell_back
 }
+
+test "with no lens to unroll, the tracer keeps its loop" {
+  special = specialiser.specialise(tracer(), [none, [f_line], none])
+  expect not special.fell_back
+    and special.program.instruction_count() < 3 * tracer().instruction_count()
+
+  (lens, ray) = (describe(sample_lens), Ray { x: 1.0, y: 2.0 }.numbers())
+  var general = Machine.new(tracer()), for_blue = Machine.new(special.program)
+  expect outcome(edit for_blue, [lens, ray]) == outcome(edit general, [lens, [f_line], ray])
+}

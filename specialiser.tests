@@ -128,3 +128,54 @@ test "values that are never read again don't stop paths from sharing code" {
   input = List.filled_by(40, at => if at % 3 == 0 { -1.0 } else { 1.0 })
   expect run(special.program, [input]) == input
 }
+
+test "a loop with unknown control stays a loop" {
+  special = specialise(power(), [none, [2.0]])
+  expect not special.fell_back
+    and special.program.instruction_count() <= 2 * power().instruction_count()
+
+  n = each(0, 1, 2, 40)
+  expect run(special.program, [[F64(n)]]) == [F64(1 << n)]
+}
+
+// Outputs the value of a polynomial at each of some points, for the inputs coefficients and points.
+fn polynomial() -> Program {
+  var code = Builder.new()
+  (coefficients, points) = (code.input(), code.input())
+  (next_point, next_term, evaluated, end) = (code.label(), code.label(), code.label(), code.label())
+  point = code.move(0.0)
+  code.place(next_point)
+  code.jump_unless(point, :less, code.size(points), end)
+  (x, total, term) = (code.load(points, point), code.move(0.0), code.move(0.0))
+  code.place(next_term)
+  code.jump_unless(term, :less, code.size(coefficients), evaluated)
+  code.add(code.multiply(total, x), code.load(coefficients, term), into: total)
+  code.add(term, 1.0, into: term)
+  code.jump(next_term)
+  code.place(evaluated)
+  code.output(total)
+  code.add(point, 1.0, into: point)
+  code.jump(next_point)
+  code.place(end)
+  code.build()
+}
+
+fn loads_from(program: Program, array: Size) -> Bool {
+  program.blocks.any(block => {
+    block.instructions.any(
+      instruction => instruction is :assign(_, :load(from, _)) and from.number == array
+    )
+  })
+}
+
+test "a known loop is unrolled inside an unknown one" {
+  special = specialise(polynomial(), [[1.0, 2.0, 3.0], none])
+  expect not special.fell_back and not loads_from(special.program, 0)
+  expect run(special.program, [[0.0, 1.0, 10.0]]) == [3.0, 6.0, 123.0]
+}
+
+test "a known loop is unrolled around an unknown one" {
+  special = specialise(polynomial(), [none, [0.0, 1.0, 10.0]])
+  expect not special.fell_back and not loads_from(special.program, 1)
+  expect run(special.program, [[1.0, 2.0, 3.0]]) == [3.0, 6.0, 123.0]
+}

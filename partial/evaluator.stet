@@ -6,8 +6,9 @@
 
 import ../vm/bytecode { Block, Instruction, Program, Register, Source }
 import ../vm/tidy { tidy }
-import ./flow
+import ./flow { Loop }
 import ./known { Fact, Known }
+import ./passes { Passes }
 
 pub data Specialised {
   // Takes only the inputs that weren't known, in their original order.
@@ -24,9 +25,13 @@ pub fn specialise(program: Program, inputs: [[F64]?], budget: Size) -> Specialis
   require inputs.size == program.input_count()
 
   arrays = bind_inputs(program.arrays, inputs)
-  var evaluator = Evaluator { live: flow.live_registers(program.blocks) }
+  var evaluator = Evaluator {
+    live: flow.live_registers(program.blocks),
+    loops: flow.loops(program.blocks),
+  }
+
   var blocks = List<Block>(), remaining = budget
-  _ = evaluator.request(0, Known.of([]))
+  _ = evaluator.request(0, Known.of([]), Passes.new())
 
   // Versions are made in the order they were requested, so one endless path can't starve the rest.
   while blocks.size < evaluator.versions.size {
@@ -39,7 +44,10 @@ pub fn specialise(program: Program, inputs: [[F64]?], budget: Size) -> Specialis
   }
 
   fell_back = blocks.size < evaluator.versions.size
-  if fell_back { fall_back(edit blocks, evaluator.versions, program.blocks) }
+  if fell_back {
+    fall_back(edit blocks, evaluator.versions.keys(), program.blocks)
+  }
+
   Specialised { program: tidy(Program { arrays, blocks }), spent: budget - remaining, fell_back }
 }
 
@@ -49,9 +57,11 @@ data Version { position: Size, facts: List<Fact> }
 
 type Evaluator {
   live: List<Set<Register>>,
+  loops: Map<Size, Loop>,
 
   // The memo. A version's position in it is the position of its block in the specialised program.
-  versions: Set<Version> = Set(),
+  // Each has the loops that it was in when it was first requested.
+  versions: Map<Version, Passes> = Map(),
 }
 
 // Known values are charged for as well as instructions, so that the budget limits the memo's size
@@ -73,10 +83,9 @@ fn bind_inputs(arrays: [Source], inputs: [[F64]?]) -> List<Source> {
 }
 
 // Returns where the version of a block for these values is, or will be once it's made.
-fn Evaluator.request(edit self, position: Size, known: Known) -> Size {
+fn Evaluator.request(edit self, position: Size, known: Known, passes: Passes) -> Size {
   version = Version { position, facts: known.facts(@live[position]) }
-  @versions.add(version)
-  @versions.position(version) else panic("it was just added")
+  @versions.position_or_insert(version, passes)
 }
 
 fn Evaluator.make(edit self, block: Block, version: Version, arrays: [Source]) -> Block {
@@ -90,16 +99,38 @@ fn Evaluator.make(edit self, block: Block, version: Version, arrays: [Source]) -
     }
   }
 
-  exit = known.decide(block.exit).retarget(target => @request(target, known))
-  Block { instructions, exit }
+  exit = known.decide(block.exit)
+  var passes = copy @versions[version]
+  passes.enter(version.position, @loops)
+  passes.note_exit(block.exit, exit is :jump(_), @loops)
+  for target in exit.targets() {
+    if passes.has_unknown_control(target) { @stop_unrolling(target, edit known, edit instructions) }
+  }
+
+  Block { instructions, exit: exit.retarget(target => @request(target, known, passes)) }
+}
+
+// Hands the registers that a loop changes over to the run, so that each later pass reaches the same
+// version of its header. What the loop doesn't change stays known.
+fn Evaluator.stop_unrolling(
+  self,
+  header: Size,
+  edit known: Known,
+  edit instructions: List<Instruction>,
+) {
+  for fact in known.facts(@live[header]) {
+    if @loops[header].writes.has(fact.register) {
+      instructions.push(fact.store())
+      known.forget(fact.register)
+    }
+  }
 }
 
 // Finishes the program with a copy of the general code. Each version that's still owed stores what
 // was known in its registers, and jumps there.
-fn fall_back(edit blocks: List<Block>, versions: Set<Version>, general: [Block]) {
+fn fall_back(edit blocks: List<Block>, versions: [Version], general: [Block]) {
   start = versions.size
-  for at in blocks.size..start {
-    version = versions.key_at(at)
+  for version in versions[blocks.size..] {
     blocks.push(Block {
       instructions: version.facts.map(fact => fact.store()),
       exit: :jump(start + version.position),

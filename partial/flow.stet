@@ -39,6 +39,48 @@ fn add_registers(edit registers: Set<Register>, operands: [Operand]) {
   }
 }
 
+pub data Loop { body: Set<Size>, writes: Set<Register> }
+
+// Returns the loops, by their headers. A loop that can be entered in the middle also gets the
+// blocks that lead there.
+pub fn loops(blocks: [Block]) -> Map<Size, Loop> {
+  before = predecessors(blocks)
+  var found = Map<Size, Loop>()
+  for header, tails in back_edges(blocks) {
+    var body = walk_back(before, tails.filter(tail => tail != header), earlier => earlier != header)
+    body.add(header)
+    found[header] = Loop { body, writes: Set.of(body.keys().flat_map(at => blocks[at].writes())) }
+  }
+
+  found
+}
+
+type Visit = unseen | on_path | done
+
+// Searches depth first for exits that lead back to a block on the path, and returns the blocks that
+// have them, by their targets.
+fn back_edges(blocks: [Block]) -> Map<Size, List<Size>> {
+  var visits = List.filled(blocks.size, Visit.unseen), path: List<Size> = [0]
+  var tails = Map<Size, List<Size>>()
+  visits[0] = :on_path
+  while path.last() is some(at) {
+    targets = blocks[at].exit.targets()
+    if targets.first_where(target => visits[target] is :unseen) is some(next) {
+      visits[next] = :on_path
+      path.push(next)
+    } else {
+      for target in targets {
+        if visits[target] is :on_path { tails.get_or_insert(target, []).push(at) }
+      }
+
+      visits[at] = :done
+      _ = path.pop()
+    }
+  }
+
+  tails
+}
+
 fn predecessors(blocks: [Block]) -> List<List<Size>> {
   var before = List.filled(blocks.size, List<Size>())
   for at, block in blocks {

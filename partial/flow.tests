@@ -28,3 +28,26 @@ test "a register is live exactly when some path reads it before writing it" {
     }
   }
 }
+
+fn branch_to(yes: Size, no: Size) -> Block {
+  zero = Operand.constant(0.0)
+  Block {
+    instructions: [],
+    exit: :branch(bytecode.Branch { left: zero, comparison: :less, right: zero, yes, no }),
+  }
+}
+
+test "loops are found wherever their blocks are, and a join isn't one" {
+  // 0 leads to 4 in two ways. 4, 2 and 3 are a loop, and 2 also repeats by itself.
+  end = Block { instructions: [], exit: :finish }
+  blocks = [
+    branch_to(1, 4),
+    branch_to(4, 4),
+    branch_to(2, 3),
+    branch_to(4, 5),
+    branch_to(2, 5),
+    end,
+  ]
+  bodies = loops(blocks).map((header, found) => (header, found.body.keys().sorted()))
+  expect bodies.sorted() == [(2, [2]), (4, [2, 3, 4])]
+}

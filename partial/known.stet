@@ -24,6 +24,8 @@ pub fn Known.facts(self, wanted: Set<Register>) -> List<Fact> {
   facts
 }
 
+pub fn Known.forget(edit self, register: Register) { @values.swap_remove(register) }
+
 // Returns the instruction that makes a register hold its known value at run time.
 pub fn Fact.store(self) -> Instruction {
   :assign(@register, :unary(:move, :constant(F64.from_bits(@bits))))
@@ -52,7 +54,7 @@ pub fn Known.step(edit self, instruction: Instruction, arrays: [Source]) -> Rema
         @values[to] = value
         :nothing
       } else {
-        @values.swap_remove(to)
+        @forget(to)
         :run(:assign(to, expression))
       }
     }

@@ -2,10 +2,11 @@
 
 import random { Rng }
 import ../specialiser { Program, specialise }
+import ./nested
 import ./plain
 import ./tangled
 
-const max_steps = 300
+const max_steps = 500
 
 // Specialises for a random choice of known inputs and a random budget, and tries several values of
 // the other inputs. Returns whether it fell back.
@@ -47,6 +48,17 @@ test "a program that jumps anywhere does the same once it's specialised, whateve
   for seed in 0..3000 {
     var rng = random.new(u64(seed))
     program = tangled.program(edit rng)
+    fallbacks += Int(check(seed, edit rng, program))
+  }
+
+  expect 500 < fallbacks < 2500
+}
+
+test "so does a program of nested loops" {
+  var fallbacks = 0
+  for seed in 0..3000 {
+    var rng = random.new(u64(seed))
+    program = nested.program(edit rng)
     fallbacks += Int(check(seed, edit rng, program))
   }
 
