@@ -169,17 +169,18 @@ fn Layout.new(program: Program) -> Layout {
 
 fn Layout.slot(edit self, operand: Operand) -> Slot {
   match operand {
-    :constant(value) => {
-      @constants.add(value.bits())
-      u32(@registers.size + (@constants.position(value.bits()) else panic("it was just added")))
-    }
-    // A register that's never written keeps the 0 that it starts with.
-    :register(register) => if @registers.position(register) is some(at) {
+    :constant(value) => @constant_slot(value)
+    :register(register) => {
+      // A register that's never written keeps the 0 that it starts with.
+      at = @registers.position(register) else return @constant_slot(0.0)
       u32(at)
-    } else {
-      @slot(:constant(0.0))
     }
   }
+}
+
+fn Layout.constant_slot(edit self, value: F64) -> Slot {
+  @constants.add(value.bits())
+  u32(@registers.size + (@constants.position(value.bits()) else panic("it was just added")))
 }
 
 fn Layout.instruction_op(edit self, instruction: Instruction) -> Op {
@@ -202,7 +203,7 @@ fn Layout.expression_op(edit self, to: Slot, expression: Expression) -> Op {
     }
     :size(array) => match @homes[array.number] {
       :input(input) => :input_size(to, input)
-      :table(which) => :move(to, @slot(:constant(F64(@tables[which].size))))
+      :table(which) => :move(to, @constant_slot(F64(@tables[which].size)))
     }
   }
 }
