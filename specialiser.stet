@@ -22,6 +22,9 @@ pub fn specialise(
   inputs: [[F64]?],
   budget: Size = default_budget,
 ) -> Specialised {
+  claim terminates
+  claim result.spent <= budget
+
   evaluator.specialise(program, inputs, budget)
 }
 

@@ -64,6 +64,8 @@ fn back_edges(blocks: [Block]) -> Map<Size, List<Size>> {
   var tails = Map<Size, List<Size>>()
   visits[0] = :on_path
   while path.last() is some(at) {
+    decreases (visits.count(visit => visit is :unseen), path.size)
+
     targets = blocks[at].exit.targets()
     if targets.first_where(target => visits[target] is :unseen) is some(next) {
       visits[next] = :on_path
@@ -94,6 +96,10 @@ fn predecessors(blocks: [Block]) -> List<List<Size>> {
 fn walk_back(before: [List<Size>], starts: [Size], may_enter: fn(Size) -> Bool) -> Set<Size> {
   var found = Set.of(starts), done = 0
   while done < found.size {
+    invariant done <= found.size and every i in 0..done { found.key_at(i) < before.size }
+    decreases before.size - done
+
+    proof pigeonhole_in_range(found.keys()[..done], position => position, 0, before.size)
     at = found.key_at(done)
     for earlier in before[at] {
       if may_enter(earlier) { found.add(earlier) }

@@ -78,6 +78,9 @@ pub fn Machine.run(edit self, inputs: [[F64]], max_steps: Size = 1 << 56) -> Lis
     fails Fault | OutOfSteps {
   require inputs.size == @input_count
 
+  claim terminates
+  claim @steps <= max_steps
+
   @outputs.clear()
   @frame[..@register_count].fill(0.0)
   execute(@code, @tables, inputs, max_steps, edit @frame, edit @outputs, edit @steps)

@@ -28,11 +28,18 @@ fn skip_empty_blocks(edit blocks: [Block]) {
 // Appends each block that's only entered by one jump to the block that jumps to it, and drops those
 // that are never entered.
 fn join_chains(blocks: [Block]) -> List<Block> {
-  entries = count_entries(blocks)
+  var entries = count_entries(blocks)
   var heads = Set<Size>.of([0]), joined = List<Block>()
   while joined.size < heads.size {
+    invariant every i in 0..joined.size { heads.key_at(i) < blocks.size }
+    decreases blocks.size - joined.size
+
+    proof pigeonhole_in_range(heads.keys()[..joined.size], head => head, 0, blocks.size)
     var block = copy blocks[heads.key_at(joined.size)]
     while block.exit is :jump(target) and entries[target] == 1 {
+      decreases entries.count(count => count == 1)
+
+      entries[target] = 0
       block.instructions.extend(blocks[target].instructions)
       block.exit = blocks[target].exit
     }
@@ -47,9 +54,11 @@ fn join_chains(blocks: [Block]) -> List<Block> {
 }
 
 // Counts the ways into each block from code that can be reached. The start of a run is one.
-fn count_entries(blocks: [Block]) -> List<Int> {
-  var entries = List.filled(blocks.size, 0), pending: List<Size> = [0]
+fn count_entries(blocks: [Block]) -> List<Size> {
+  var entries = List<Size>.filled(blocks.size, 0), pending: List<Size> = [0]
   while pending.pop() is some(at) {
+    decreases (entries.count(count => count == 0), pending.size)
+
     entries[at] += 1
     if entries[at] == 1 { pending.append(blocks[at].exit.targets()) }
   }
