@@ -4,6 +4,7 @@
 // time. Each read of it is replaced by the value, and it's only written when it's forgotten.
 
 import ../vm/bytecode { Branch, Exit, Expression, Fault, Instruction, Operand, Register, Source }
+import ../vm/meaning { Registers, effect_of, next_after, outcome_of, value_of }
 
 pub type Known { values: Map<Register, F64> = Map() }
 
@@ -45,6 +46,13 @@ pub type Remainder = nothing | run(Instruction) | fault(Instruction)
 
 // Does as much of an instruction as can be done now.
 pub fn Known.step(edit self, instruction: Instruction, arrays: [Source]) -> Remainder {
+  // The two runs do the same, and are still in step afterward.
+  claim every original: Registers, specialised: Registers, items: List<List<F64>> {
+    if (old self).relates(original, specialised) and has_tables(items, arrays) {
+      @accounts_for(effect_of(instruction, original, items), result, original, specialised, items)
+    }
+  }
+
   match instruction {
     :output(x) => :run(:output(@resolve(x)))
     :assign(to, original) => {
@@ -63,6 +71,12 @@ pub fn Known.step(edit self, instruction: Instruction, arrays: [Source]) -> Rema
 
 // Puts the known values into an exit. A branch on known values becomes a jump.
 pub fn Known.decide(self, exit: Exit) -> Exit {
+  claim every original: Registers, specialised: Registers {
+    if @relates(original, specialised) {
+      identical(next_after(result, specialised), next_after(exit, original))
+    }
+  }
+
   match exit {
     :branch(branch) => match (@resolve(branch.left), @resolve(branch.right)) {
       (:constant(x), :constant(y)) =>
@@ -93,5 +107,47 @@ fn fold(expression: Expression, arrays: [Source]) -> F64? fails Fault {
       bytecode.load(array, items, index)
     :size(array) if arrays[array.number] is :table(items) => F64(items.size)
     else => none
+  }
+}
+
+// The claims above are written in terms of these definitions.
+
+// Whether a run of the original and a run of the specialised code are in step: each of the
+// original's registers has the known value, or if there's none, what the specialised run's has.
+pub spec fn Known.relates(self, original: Registers, specialised: Registers) -> Bool {
+  every register: Register {
+    identical(
+      original.get(register) else 0.0,
+      @values.get(register) else (specialised.get(register) else 0.0),
+    )
+  }
+}
+
+// Whether a run's arrays are the known ones, wherever those are known.
+pub spec fn has_tables(items: [List<F64>], arrays: [Source]) -> Bool {
+  items.size == arrays.size and every at, source in arrays {
+    if source is :table(known) { identical(items[at], known) }
+  }
+}
+
+// Whether this knowledge and the remainder, between them, have an instruction's effect.
+pub spec fn Known.accounts_for(
+  self,
+  effect: meaning.Effect,
+  remainder: Remainder,
+  original: Registers,
+  specialised: Registers,
+  items: [List<F64>],
+) -> Bool {
+  match remainder {
+    :nothing =>
+      effect is :write(to, value) and @relates(original.with_entry(to, value), specialised)
+    :fault(rest) => effect is :fault(_) and identical(effect_of(rest, specialised, items), effect)
+    :run(rest) => identical(effect_of(rest, specialised, items), effect) and match effect {
+      :write(to, value) =>
+        @relates(original.with_entry(to, value), specialised.with_entry(to, value))
+      :output(_) => @relates(original, specialised)
+      :fault(_) => true
+    }
   }
 }
