@@ -84,6 +84,12 @@ fn bind_inputs(arrays: [Source], inputs: [[F64]?]) -> List<Source> {
 
 // Returns where the version of a block for these values is, or will be once it's made.
 fn Evaluator.request(edit self, position: Size, known: Known, passes: Passes) -> Size {
+  claim result < @versions.size and @versions.key_at(result).position == position
+  claim @versions.key_at(result).facts == known.facts(@live[position])
+
+  // A later request never moves a version that code already jumps to.
+  claim (old @versions).keys().is_prefix_of(@versions.keys())
+
   version = Version { position, facts: known.facts(@live[position]) }
   @versions.position_or_insert(version, passes)
 }

@@ -13,16 +13,40 @@ pub type Known { values: Map<Register, F64> = Map() }
 pub data Fact { register: Register, bits: u64 }
 
 pub fn Known.of(facts: [Fact]) -> Known {
+  claim every fact in facts { result.values.has(fact.register) }
+  claim every register, value in result.values {
+    facts.any(fact => fact.register == register and identical(F64.from_bits(fact.bits), value))
+  }
+
   Known { values: Map.of(facts, fact => (fact.register, F64.from_bits(fact.bits))) }
 }
 
 // Returns what's known of these registers. It's sorted, so that it doesn't matter in which order
 // the values were learned.
 pub fn Known.facts(self, wanted: Set<Register>) -> List<Fact> {
+  claim every register, value in @values {
+    if wanted.has(register) { result.has(Fact { register, bits: value.bits() }) }
+  }
+
+  claim every fact in result {
+    wanted.has(fact.register)
+      and @values.get(fact.register) is some(value)
+      and fact.bits == value.bits()
+  }
+
   var facts = @values.map((register, value) => Fact { register, bits: value.bits() })
   facts.retain(fact => wanted.has(fact.register))
   facts.sort_by(fact => fact.register.number)
   facts
+}
+
+// A block is made from its facts alone. So whichever state requested it, the block relies on
+// exactly the values that this state had.
+pub proof fn facts_keep_what_is_wanted(known: Known, wanted: Set<Register>, register: Register) {
+  claim identical(
+    Known.of(known.facts(wanted)).values.get(register),
+    if wanted.has(register) { known.values.get(register) } else { none },
+  )
 }
 
 pub fn Known.forget(edit self, register: Register) { @values.swap_remove(register) }
