@@ -10,3 +10,13 @@
 4. Specialising always ends, whatever the program does. When the budget runs out, the result is still right.
 5. A run never depends on the runs before it.
 6. The sample tracer puts a ray where the laws of optics put it, or says which surface lost it.
+
+## Other rules
+- A NaN's sign and payload can't be observed, so all NaNs count as the same value.
+- `min` and `max` return a NaN if either operand is one, and count -0 as less than 0.
+- A register starts each run at 0.
+- Code that runs off its end finishes.
+- A builder refuses a label that's jumped to but never placed, a label that's placed twice, and an array that it didn't declare.
+- A fault doesn't name the instruction that raised it. A bad index names its array by the same number in a specialised program.
+- The tracer starts each ray in air, and treats any medium whose index is exactly 1 as air. A ray that crosses a surface exactly at its aperture gets through.
+- The tracer doesn't check that a lens could be made. It visits the surfaces in order, even if they overlap.
