@@ -99,6 +99,7 @@ fn walk_back(before: [List<Size>], starts: [Size], may_enter: fn(Size) -> Bool) 
     invariant done <= found.size and every i in 0..done { found.key_at(i) < before.size }
     decreases before.size - done
 
+    // No block is found twice, so there can't be more passes than blocks.
     proof pigeonhole_in_range(found.keys()[..done], position => position, 0, before.size)
     at = found.key_at(done)
     for earlier in before[at] {

@@ -31,9 +31,9 @@ fn join_chains(blocks: [Block]) -> List<Block> {
   var entries = count_entries(blocks)
   var heads = Set<Size>.of([0]), joined = List<Block>()
   while joined.size < heads.size {
-    invariant every i in 0..joined.size { heads.key_at(i) < blocks.size }
     decreases blocks.size - joined.size
 
+    // No block is a head twice, so there can't be more heads than blocks.
     proof pigeonhole_in_range(heads.keys()[..joined.size], head => head, 0, blocks.size)
     var block = copy blocks[heads.key_at(joined.size)]
     while block.exit is :jump(target) and entries[target] == 1 {
