@@ -27,7 +27,7 @@ fn main() {
 ```
 A lens is a list of flat or spherical surfaces, each with an aperture, a glass and a gap to the next. optics.stet has the details.
 
-The demo traces 100,000 rays through the sample's twelve surfaces in three ways, and compares the answers. Run it with `stet build demo/main.stet -o tmp/demo && tmp/demo`. On one machine, each specialisation took 0.2 ms, and the tracing took this:
+The demo traces 100,000 rays through the sample's twelve surfaces in three ways, and compares the answers. Run it with `stet build demo/main.stet -o tmp/demo && tmp/demo`. On one machine, each specialisation took 0.2 ms, and the tracing took this at best:
 
 | Tracer | Instructions a ray | All the rays |
 |-|-:|-:|
