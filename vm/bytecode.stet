@@ -129,6 +129,51 @@ pub fn Exit.targets(self) -> List<Size> {
   }
 }
 
+// These visit what the functions above list, without making a list.
+
+pub inline fn Instruction.each_operand(self, visit: fn(Operand)) {
+  match self {
+    :assign(_, :binary(_, x, y)) => {
+      visit(x)
+      visit(y)
+    }
+    :assign(_, :unary(_, x)) | :assign(_, :load(_, x)) | :output(x) => visit(x)
+    :assign(_, :size(_)) => {}
+  }
+}
+
+pub inline fn Exit.each_operand(self, visit: fn(Operand)) {
+  match self {
+    :branch(branch) => {
+      visit(branch.left)
+      visit(branch.right)
+    }
+    :trap(_, detail) => visit(detail)
+    :jump(_) | :finish => {}
+  }
+}
+
+pub inline fn Exit.each_target(self, visit: fn(Size)) {
+  match self {
+    :jump(target) => visit(target)
+    :branch(branch) => {
+      visit(branch.yes)
+      visit(branch.no)
+    }
+    :trap(_, _) | :finish => {}
+  }
+}
+
+// Visits each register that the block reads or writes.
+pub inline fn Block.each_register(self, visit: fn(Register)) {
+  for instruction in @instructions {
+    instruction.each_operand(operand => if operand is :register(register) { visit(register) })
+    if instruction is :assign(to, _) { visit(to) }
+  }
+
+  @exit.each_operand(operand => if operand is :register(register) { visit(register) })
+}
+
 pub fn Exit.retarget<E>(self, new_target: fn(Size) -> Size fails E) -> Exit fails E {
   match self {
     :jump(target) => :jump(new_target(target))

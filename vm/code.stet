@@ -1,0 +1,79 @@
+// The form that a Machine keeps a program in.
+//
+// The code is a row of traces. A trace is a path of blocks that's only entered at its top, so its
+// steps are counted once, when a run leaves it, and not at each instruction.
+
+// A run keeps its numbers in a frame, which has constants as well as registers, so that an op reads
+// both in the same way. An op can name only the first of them, which needs no test of the index.
+pub type Slot = u8
+
+pub const near_size = 256
+
+// A position anywhere in the frame.
+pub type Location = u32
+
+pub type Kind =
+  // Each of these computes a number from `a` and `b`, and puts it in `to`.
+  | move
+  | negate
+  | abs
+  | floor
+  | sqrt
+  | add
+  | subtract
+  | multiply
+  | divide
+  | min
+  | max
+
+  // The detail is the array's number.
+  | load
+  | size
+
+  // These copy from and to a Location that isn't a Slot. That's the detail.
+  | fetch
+  | stash
+  | output
+
+  // The detail is the position of the op that the run goes to, if it leaves the trace.
+  | leave_if_less
+  | leave_unless_less
+  | leave_if_at_most
+  | leave_unless_at_most
+  | leave_if_equal
+  | leave_unless_equal
+  | jump
+
+  // The detail is a position in Code.trap_codes.
+  | trap
+  | finish
+
+pub data Op {
+  kind: Kind,
+  to: Slot = 0,
+  a: Slot = 0,
+  b: Slot = 0,
+  detail: u32 = 0,
+
+  // How many of the program's instructions the trace has begun, once it has begun this op's.
+  steps: u32 = 0,
+}
+
+// An input has its position among a run's inputs.
+pub type Array = input(Size) | table(List<F64>)
+
+pub data Code {
+  ops: List<Op>,
+  arrays: List<Array>,
+  trap_codes: List<Int>,
+
+  // The registers that a trace may read without having written them. A run starts them at 0.
+  carried: List<Location>,
+}
+
+pub inline fn Code.items(self, array: u32, inputs: [[F64]]) -> [F64] {
+  match @arrays[array] {
+    :input(position) => inputs[position]
+    :table(items) => items
+  }
+}

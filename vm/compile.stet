@@ -1,0 +1,195 @@
+// Turns a program into a Machine's code.
+//
+// Each trace is compiled from the bottom up, since by then it's known which results are read.
+
+import ./bytecode {
+  Binary, Block, Branch, Exit, Expression, Instruction, Program, Register, Source, Unary,
+}
+import ./code { Array, Code, Kind, Location, Op, Slot, near_size }
+import ./frame { Layout }
+import ./numbering
+import ./traces { Trace, Traces }
+
+// Returns the code, and the frame that it runs in.
+pub fn compile(program: Program) -> (Code, List<F64>) {
+  if numbering.register_limit(program.blocks) is some(limit) {
+    return compile_blocks(program.arrays, program.blocks, limit)
+  }
+
+  (blocks, originals) = numbering.close_up(program.blocks)
+  compile_blocks(program.arrays, blocks, originals.size)
+}
+
+type Compiler { layout: Layout, ops: List<Op> = [], trap_codes: List<Int> = [] }
+
+fn compile_blocks(sources: [Source], blocks: [Block], register_limit: Size) -> (Code, List<F64>) {
+  traces = Traces.of(blocks)
+  var compiler = Compiler { layout: Layout.new(register_limit) }
+  carried = traces.carried_registers(blocks, register_limit)
+    .map(number => compiler.layout.carry(Register { number }))
+
+  var addresses = List<u32>.filled(blocks.size, 0)
+  compiler.ops.reserve(traces.all.sum(trace => trace.steps))
+  for trace in traces.all {
+    start = compiler.ops.size
+    addresses[traces.order[trace.start]] = u32(start)
+    compiler.trace(blocks, traces, trace)
+    compiler.ops[start..].reverse()
+  }
+
+  Compiler { layout, ops, trap_codes } = take compiler
+  var linked = take ops
+  for edit op in linked {
+    if has_target(op.kind) { op.detail = addresses[op.detail] }
+  }
+
+  (Code { ops: linked, arrays: arrays_of(sources), trap_codes, carried }, layout.into_frame())
+}
+
+table has_target(kind: Kind) -> Bool {
+  :leave_if_less or :leave_if_at_most or :leave_if_equal => true
+  :leave_unless_less or :leave_unless_at_most or :leave_unless_equal => true
+  :jump => true
+  else  => false
+}
+
+fn arrays_of(sources: [Source]) -> List<Array> {
+  var input_count = 0
+  sources.map(source => match source {
+    :table(items) => Array.table(items)
+    :input => {
+      input_count += 1
+      Array.input(input_count - 1)
+    }
+  })
+}
+
+// Until the code is linked, a target is the position of a block.
+fn Compiler.trace(edit self, blocks: [Block], traces: Traces, trace: Trace) {
+  var steps = u32(trace.steps), is_last = true
+  for at in reverse traces.blocks_of(trace) {
+    block = blocks[at]
+    match block.exit {
+      :jump(target) => if is_last { @jump(target, steps) }
+      :branch(branch) => {
+        stays_if_taken = traces.stays_if_taken(blocks, branch)
+        if is_last {
+          @jump(if stays_if_taken { branch.yes } else { branch.no }, steps)
+        }
+
+        @branch(branch, stays_if_taken, steps)
+      }
+      :trap(code, detail) => {
+        @emit(:trap, 0, @layout.read(detail), 0, u32(@trap_codes.size), steps)
+        @trap_codes.push(code)
+      }
+      :finish => @ops.push(Op { kind: :finish, steps })
+    }
+
+    steps -= u32(block.instructions.size + 1)
+    @instructions(block.instructions, steps)
+    is_last = false
+  }
+}
+
+fn Compiler.jump(edit self, target: Size, steps: u32) {
+  @ops.push(Op { kind: :jump, detail: u32(target), steps })
+}
+
+// An ordering is reversed by swapping its operands. Swapping its sides would be wrong for a NaN.
+inline fn Compiler.branch(edit self, branch: Branch, stays_if_taken: Bool, steps: u32) {
+  (left, right) = (@layout.read(branch.left), @layout.read(branch.right))
+  (a, b) = if branch.comparison is :greater | :greater_or_equal {
+    (right, left)
+  } else {
+    (left, right)
+  }
+
+  target = if stays_if_taken { branch.no } else { branch.yes }
+  @emit(leaving_kind(branch.comparison, stays_if_taken), 0, a, b, u32(target), steps)
+}
+
+table leaving_kind(comparison: bytecode.Comparison, stays_if_taken: Bool) -> Kind {
+  :less or :greater                   | true  => :leave_unless_less
+  :less or :greater                   | false => :leave_if_less
+  :less_or_equal or :greater_or_equal | true  => :leave_unless_at_most
+  :less_or_equal or :greater_or_equal | false => :leave_if_at_most
+  :equal                              | true  => :leave_unless_equal
+  :equal                              | false => :leave_if_equal
+  :not_equal                          | true  => :leave_if_equal
+  :not_equal                          | false => :leave_unless_equal
+}
+
+inline fn Compiler.instructions(edit self, instructions: [Instruction], steps_before: u32) {
+  for at, instruction in reverse instructions {
+    steps = steps_before + u32(at + 1)
+    match instruction {
+      :output(x) => @emit(:output, 0, @layout.read(x), 0, 0, steps)
+      :assign(register, expression) => {
+        to = @layout.write(register)
+        if to != 0 or may_fault(expression) { @expression(to, expression, steps) }
+      }
+    }
+  }
+}
+
+inline fn may_fault(expression: Expression) -> Bool {
+  expression is :unary(:sqrt, _) | :binary(:divide, _, _) | :load(_, _)
+}
+
+inline fn Compiler.expression(edit self, to: Location, expression: Expression, steps: u32) {
+  match expression {
+    :unary(operation, x) => @emit(unary_kind(operation), to, @layout.read(x), 0, 0, steps)
+    :binary(operation, x, y) => {
+      (a, b) = (@layout.read(x), @layout.read(y))
+      @emit(binary_kind(operation), to, a, b, 0, steps)
+    }
+    :load(array, index) => @emit(:load, to, @layout.read(index), 0, u32(array.number), steps)
+    :size(array) => @emit(:size, to, 0, 0, u32(array.number), steps)
+  }
+}
+
+table unary_kind(operation: Unary) -> Kind {
+  :move   => :move
+  :negate => :negate
+  :abs    => :abs
+  :floor  => :floor
+  :sqrt   => :sqrt
+}
+
+table binary_kind(operation: Binary) -> Kind {
+  :add      => :add
+  :subtract => :subtract
+  :multiply => :multiply
+  :divide   => :divide
+  :min      => :min
+  :max      => :max
+}
+
+inline fn Compiler.emit(
+  edit self,
+  kind: Kind,
+  to: Location,
+  a: Location,
+  b: Location,
+  detail: u32,
+  steps: u32,
+) {
+  if max(to, max(a, b)) < near_size {
+    @ops.push(Op { kind, to: u8(to), a: u8(a), b: u8(b), detail, steps })
+  } else {
+    @emit_far(Op { kind, detail, steps }, to, [a, b])
+  }
+}
+
+// Passes each value that isn't in a slot through a scratch slot.
+fn Compiler.emit_far(edit self, op: Op, to: Location, operands: [Location; 2]) {
+  if to >= near_size { @ops.push(Op { kind: :stash, a: 0, detail: to }) }
+  (a, b) = (Slot.of(operands[0]) else 0, Slot.of(operands[1]) else 1)
+  @ops.push(Op { ..op, to: Slot.of(to) else 0, a, b })
+  for scratch, from in operands {
+    if from >= near_size {
+      @ops.push(Op { kind: :fetch, to: u8(scratch), detail: from })
+    }
+  }
+}
