@@ -26,6 +26,13 @@ pub type Kind =
   | min
   | max
 
+  // Each of these does the work of two or three instructions, and rounds after each as they do.
+  | add_product             // a + b * c
+  | subtract_product        // a - b * c
+  | product_minus           // b * c - a
+  | sum_of_products         // a * b + c * d
+  | difference_of_products  // a * b - c * d
+
   // The detail is the array's number.
   | load
   | size
@@ -53,6 +60,8 @@ pub data Op {
   to: Slot = 0,
   a: Slot = 0,
   b: Slot = 0,
+  c: Slot = 0,
+  d: Slot = 0,
   detail: u32 = 0,
 
   // How many of the program's instructions the trace has begun, once it has begun this op's.

@@ -3,7 +3,7 @@
 // Each trace is compiled from the bottom up, since by then it's known which results are read.
 
 import ./bytecode {
-  Binary, Block, Branch, Exit, Expression, Instruction, Program, Register, Source, Unary,
+  Binary, Block, Branch, Exit, Expression, Instruction, Operand, Program, Register, Source, Unary,
 }
 import ./code { Array, Code, Kind, Location, Op, Slot, near_size }
 import ./frame { Layout }
@@ -80,7 +80,12 @@ fn Compiler.trace(edit self, blocks: [Block], traces: Traces, trace: Trace) {
         @branch(branch, stays_if_taken, steps)
       }
       :trap(code, detail) => {
-        @emit(:trap, 0, @layout.read(detail), 0, u32(@trap_codes.size), steps)
+        @emit(Op { kind: :trap, detail: u32(@trap_codes.size), steps }, 0, [
+          @layout.read(detail),
+          0,
+          0,
+          0,
+        ])
         @trap_codes.push(code)
       }
       :finish => @ops.push(Op { kind: :finish, steps })
@@ -106,7 +111,8 @@ inline fn Compiler.branch(edit self, branch: Branch, stays_if_taken: Bool, steps
   }
 
   target = if stays_if_taken { branch.no } else { branch.yes }
-  @emit(leaving_kind(branch.comparison, stays_if_taken), 0, a, b, u32(target), steps)
+  kind = leaving_kind(branch.comparison, stays_if_taken)
+  @emit(Op { kind, detail: u32(target), steps }, 0, [a, b, 0, 0])
 }
 
 table leaving_kind(comparison: bytecode.Comparison, stays_if_taken: Bool) -> Kind {
@@ -121,16 +127,72 @@ table leaving_kind(comparison: bytecode.Comparison, stays_if_taken: Bool) -> Kin
 }
 
 inline fn Compiler.instructions(edit self, instructions: [Instruction], steps_before: u32) {
-  for at, instruction in reverse instructions {
-    steps = steps_before + u32(at + 1)
-    match instruction {
-      :output(x) => @emit(:output, 0, @layout.read(x), 0, 0, steps)
+  var end = instructions.size
+  while end > 0 {
+    decreases end
+
+    steps = steps_before + u32(end)
+    end -= 1
+    match instructions[end] {
+      :output(x) => @emit(Op { kind: :output, steps }, 0, [@layout.read(x), 0, 0, 0])
       :assign(register, expression) => {
         to = @layout.write(register)
-        if to != 0 or may_fault(expression) { @expression(to, expression, steps) }
+        if to == 0 and not may_fault(expression) { continue }
+        if expression is :binary(operation, x, y) and operation is :add | :subtract {
+          end -= @sum(to, operation, x, y, instructions[..end])
+        } else {
+          @expression(to, expression, steps)
+        }
       }
     }
   }
+}
+
+// Compiles an addition or a subtraction, along with any products that were made just before it and
+// for it alone. Returns how many of the earlier instructions that took in.
+inline fn Compiler.sum(
+  edit self,
+  to: Location,
+  operation: Binary,
+  x: Operand,
+  y: Operand,
+  earlier: [Instruction],
+) -> Size {
+  claim result <= earlier.size
+
+  is_sum = operation is :add
+  if earlier.last() is some(:assign(product, :binary(:multiply, p, q)))
+      and not @layout.is_read(product)
+      and names(x, product) != names(y, product) {
+    is_right = names(y, product)
+    other = if is_right { x } else { y }
+    if is_right
+        and earlier.get(earlier.size - 2) is some(:assign(first, :binary(:multiply, m, n)))
+        and names(x, first)
+        and not (@layout.is_read(first) or names(p, first) or names(q, first)) {
+      kind: Kind = if is_sum { :sum_of_products } else { :difference_of_products }
+      @emit(Op { kind }, to, [@layout.read(m), @layout.read(n), @layout.read(p), @layout.read(q)])
+      return 2
+    }
+
+    kind: Kind = if is_sum {
+      :add_product
+    } else if is_right {
+      :subtract_product
+    } else {
+      :product_minus
+    }
+
+    @emit(Op { kind }, to, [@layout.read(other), @layout.read(p), @layout.read(q), 0])
+    return 1
+  }
+
+  @emit(Op { kind: binary_kind(operation) }, to, [@layout.read(x), @layout.read(y), 0, 0])
+  0
+}
+
+inline fn names(operand: Operand, register: Register) -> Bool {
+  operand is :register(named) and named == register
 }
 
 inline fn may_fault(expression: Expression) -> Bool {
@@ -139,13 +201,25 @@ inline fn may_fault(expression: Expression) -> Bool {
 
 inline fn Compiler.expression(edit self, to: Location, expression: Expression, steps: u32) {
   match expression {
-    :unary(operation, x) => @emit(unary_kind(operation), to, @layout.read(x), 0, 0, steps)
+    :unary(operation, x) =>
+      @emit(Op { kind: unary_kind(operation), steps }, to, [@layout.read(x), 0, 0, 0])
     :binary(operation, x, y) => {
-      (a, b) = (@layout.read(x), @layout.read(y))
-      @emit(binary_kind(operation), to, a, b, 0, steps)
+      @emit(Op { kind: binary_kind(operation), steps }, to, [
+        @layout.read(x),
+        @layout.read(y),
+        0,
+        0,
+      ])
     }
-    :load(array, index) => @emit(:load, to, @layout.read(index), 0, u32(array.number), steps)
-    :size(array) => @emit(:size, to, 0, 0, u32(array.number), steps)
+    :load(array, index) => {
+      @emit(Op { kind: :load, detail: u32(array.number), steps }, to, [
+        @layout.read(index),
+        0,
+        0,
+        0,
+      ])
+    }
+    :size(array) => @emit(Op { kind: :size, detail: u32(array.number) }, to, [0; 4])
   }
 }
 
@@ -166,27 +240,29 @@ table binary_kind(operation: Binary) -> Kind {
   :max      => :max
 }
 
-inline fn Compiler.emit(
-  edit self,
-  kind: Kind,
-  to: Location,
-  a: Location,
-  b: Location,
-  detail: u32,
-  steps: u32,
-) {
-  if max(to, max(a, b)) < near_size {
-    @ops.push(Op { kind, to: u8(to), a: u8(a), b: u8(b), detail, steps })
+// Adds the op, with these as its slots.
+inline fn Compiler.emit(edit self, op: Op, to: Location, operands: [Location; 4]) {
+  [a, b, c, d] = operands
+  if (to | a | b | c | d) < near_size {
+    @ops.push(Op { ..op, to: u8(to), a: u8(a), b: u8(b), c: u8(c), d: u8(d) })
   } else {
-    @emit_far(Op { kind, detail, steps }, to, [a, b])
+    @emit_far(op, to, [a, b, c, d])
   }
 }
 
 // Passes each value that isn't in a slot through a scratch slot.
-fn Compiler.emit_far(edit self, op: Op, to: Location, operands: [Location; 2]) {
+fn Compiler.emit_far(edit self, op: Op, to: Location, operands: [Location; 4]) {
   if to >= near_size { @ops.push(Op { kind: :stash, a: 0, detail: to }) }
-  (a, b) = (Slot.of(operands[0]) else 0, Slot.of(operands[1]) else 1)
-  @ops.push(Op { ..op, to: Slot.of(to) else 0, a, b })
+  [a, b, c, d] = operands
+  @ops.push(Op {
+    ..op,
+    to: Slot.of(to) else 0,
+    a: Slot.of(a) else 0,
+    b: Slot.of(b) else 1,
+    c: Slot.of(c) else 2,
+    d: Slot.of(d) else 3,
+  })
+
   for scratch, from in operands {
     if from >= near_size {
       @ops.push(Op { kind: :fetch, to: u8(scratch), detail: from })

@@ -64,6 +64,9 @@ pub inline fn Layout.read(edit self, operand: Operand) -> Location {
   }
 }
 
+// Whether any instruction below this point, or in another trace, may read the register's value.
+pub inline fn Layout.is_read(self, register: Register) -> Bool { @locations[register.number] != 0 }
+
 // Returns where an instruction puts its result, which is 0 if nothing reads it.
 pub inline fn Layout.write(edit self, register: Register) -> Location {
   location = @locations[register.number]

@@ -60,6 +60,12 @@ inline fn run_trace(
       :divide => frame[op.to] = Binary.divide.apply(frame[op.a], frame[op.b]) catch _ { return op }
       :min => frame[op.to] = min(frame[op.a], frame[op.b])
       :max => frame[op.to] = max(frame[op.a], frame[op.b])
+      :add_product => frame[op.to] = frame[op.a] + frame[op.b] * frame[op.c]
+      :subtract_product => frame[op.to] = frame[op.a] - frame[op.b] * frame[op.c]
+      :product_minus => frame[op.to] = frame[op.b] * frame[op.c] - frame[op.a]
+      :sum_of_products => frame[op.to] = frame[op.a] * frame[op.b] + frame[op.c] * frame[op.d]
+      :difference_of_products =>
+        frame[op.to] = frame[op.a] * frame[op.b] - frame[op.c] * frame[op.d]
       :load => {
         items = code.items(op.detail, inputs)
         frame[op.to] = bytecode.load(ArrayId { number: op.detail }, items, frame[op.a]) catch _ {
