@@ -33,6 +33,20 @@ pub type Kind =
   | sum_of_products         // a * b + c * d
   | difference_of_products  // a * b - c * d
 
+  // These do the same as the ops above, where the operand that they name is the latest result.
+  | sqrt_last_a
+  | add_last_a
+  | subtract_last_a
+  | subtract_last_b
+  | multiply_last_a
+  | divide_last_a
+  | divide_last_b
+  | add_product_last_a
+  | add_product_last_c
+  | subtract_product_last_a
+  | subtract_product_last_c
+  | difference_of_products_last_a_b
+
   // The detail is the array's number.
   | load
   | size

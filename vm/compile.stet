@@ -6,6 +6,7 @@ import ./bytecode {
   Binary, Block, Branch, Exit, Expression, Instruction, Operand, Program, Register, Source, Unary,
 }
 import ./code { Array, Code, Kind, Location, Op, Slot, near_size }
+import ./forwarding { forward }
 import ./frame { Layout }
 import ./numbering
 import ./traces { Trace, Traces }
@@ -39,18 +40,29 @@ fn compile_blocks(sources: [Source], blocks: [Block], register_limit: Size) -> (
 
   Compiler { layout, ops, trap_codes } = take compiler
   var linked = take ops
-  for edit op in linked {
-    if has_target(op.kind) { op.detail = addresses[op.detail] }
-  }
-
+  link(edit linked, addresses)
   (Code { ops: linked, arrays: arrays_of(sources), trap_codes, carried }, layout.into_frame())
 }
 
-table has_target(kind: Kind) -> Bool {
-  :leave_if_less or :leave_if_at_most or :leave_if_equal => true
-  :leave_unless_less or :leave_unless_at_most or :leave_unless_equal => true
-  :jump => true
-  else  => false
+// Points each op that leaves its trace at its target, and forwards the results within each trace.
+fn link(edit ops: [Op], addresses: [u32]) {
+  var last: Slot? = none
+  for edit op in ops {
+    match op.kind {
+      :leave_if_less | :leave_if_at_most | :leave_if_equal | :leave_unless_less
+        | :leave_unless_at_most | :leave_unless_equal => op.detail = addresses[op.detail]
+      :jump => {
+        op.detail = addresses[op.detail]
+        last = none
+      }
+      :trap | :finish => last = none
+      :stash | :output => {}
+      else => {
+        if last is some(slot) { op = forward(op, slot) }
+        last = op.to
+      }
+    }
+  }
 }
 
 fn arrays_of(sources: [Source]) -> List<Array> {

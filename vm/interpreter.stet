@@ -28,8 +28,8 @@ pub fn execute(
     match op.kind {
       :finish => return (:finished, steps)
       :trap => return (:fault(:trap(code.trap_codes[op.detail], frame[op.a])), steps)
-      :sqrt => return (:fault(:negative_root), steps)
-      :divide => return (:fault(:division_by_zero), steps)
+      :sqrt | :sqrt_last_a => return (:fault(:negative_root), steps)
+      :divide | :divide_last_a | :divide_last_b => return (:fault(:division_by_zero), steps)
       :load => return (:fault(:bad_index(ArrayId { number: op.detail }, frame[op.a])), steps)
       else => start = op.detail
     }
@@ -47,46 +47,62 @@ inline fn run_trace(
   edit frame: [F64],
   edit outputs: List<F64>,
 ) -> read Op {
+  var last = 0.0
   for op in ops {
-    match op.kind {
-      :move => frame[op.to] = frame[op.a]
-      :negate => frame[op.to] = -frame[op.a]
-      :abs => frame[op.to] = frame[op.a].abs()
-      :floor => frame[op.to] = frame[op.a].floor()
-      :sqrt => frame[op.to] = Unary.sqrt.apply(frame[op.a]) catch _ { return op }
-      :add => frame[op.to] = frame[op.a] + frame[op.b]
-      :subtract => frame[op.to] = frame[op.a] - frame[op.b]
-      :multiply => frame[op.to] = frame[op.a] * frame[op.b]
-      :divide => frame[op.to] = Binary.divide.apply(frame[op.a], frame[op.b]) catch _ { return op }
-      :min => frame[op.to] = min(frame[op.a], frame[op.b])
-      :max => frame[op.to] = max(frame[op.a], frame[op.b])
-      :add_product => frame[op.to] = frame[op.a] + frame[op.b] * frame[op.c]
-      :subtract_product => frame[op.to] = frame[op.a] - frame[op.b] * frame[op.c]
-      :product_minus => frame[op.to] = frame[op.b] * frame[op.c] - frame[op.a]
-      :sum_of_products => frame[op.to] = frame[op.a] * frame[op.b] + frame[op.c] * frame[op.d]
-      :difference_of_products =>
-        frame[op.to] = frame[op.a] * frame[op.b] - frame[op.c] * frame[op.d]
+    last = match op.kind {
+      :move => frame[op.a]
+      :negate => -frame[op.a]
+      :abs => frame[op.a].abs()
+      :floor => frame[op.a].floor()
+      :sqrt => Unary.sqrt.apply(frame[op.a]) catch _ { return op }
+      :sqrt_last_a => Unary.sqrt.apply(last) catch _ { return op }
+      :add => frame[op.a] + frame[op.b]
+      :add_last_a => last + frame[op.b]
+      :subtract => frame[op.a] - frame[op.b]
+      :subtract_last_a => last - frame[op.b]
+      :subtract_last_b => frame[op.a] - last
+      :multiply => frame[op.a] * frame[op.b]
+      :multiply_last_a => last * frame[op.b]
+      :divide => Binary.divide.apply(frame[op.a], frame[op.b]) catch _ { return op }
+      :divide_last_a => Binary.divide.apply(last, frame[op.b]) catch _ { return op }
+      :divide_last_b => Binary.divide.apply(frame[op.a], last) catch _ { return op }
+      :min => min(frame[op.a], frame[op.b])
+      :max => max(frame[op.a], frame[op.b])
+      :add_product => frame[op.a] + frame[op.b] * frame[op.c]
+      :add_product_last_a => last + frame[op.b] * frame[op.c]
+      :add_product_last_c => frame[op.a] + frame[op.b] * last
+      :subtract_product => frame[op.a] - frame[op.b] * frame[op.c]
+      :subtract_product_last_a => last - frame[op.b] * frame[op.c]
+      :subtract_product_last_c => frame[op.a] - frame[op.b] * last
+      :product_minus => frame[op.b] * frame[op.c] - frame[op.a]
+      :sum_of_products => frame[op.a] * frame[op.b] + frame[op.c] * frame[op.d]
+      :difference_of_products => frame[op.a] * frame[op.b] - frame[op.c] * frame[op.d]
+      :difference_of_products_last_a_b => last * last - frame[op.c] * frame[op.d]
       :load => {
         items = code.items(op.detail, inputs)
-        frame[op.to] = bytecode.load(ArrayId { number: op.detail }, items, frame[op.a]) catch _ {
-          return op
-        }
+        bytecode.load(ArrayId { number: op.detail }, items, frame[op.a]) catch _ { return op }
       }
-      :size => frame[op.to] = F64(code.items(op.detail, inputs).size)
-      :fetch => frame[op.to] = frame[op.detail]
-      :stash => frame[op.detail] = frame[op.a]
+      :size => F64(code.items(op.detail, inputs).size)
+      :fetch => frame[op.detail]
+      :stash => {
+        frame[op.detail] = frame[op.a]
+        continue
+      }
       :output => {
         if op.steps > steps_left { return op }
         outputs.push(frame[op.a])
+        continue
       }
-      :leave_if_less => if frame[op.a] < frame[op.b] { return op }
-      :leave_unless_less => if not frame[op.a] < frame[op.b] { return op }
-      :leave_if_at_most => if frame[op.a] <= frame[op.b] { return op }
-      :leave_unless_at_most => if not frame[op.a] <= frame[op.b] { return op }
-      :leave_if_equal => if frame[op.a] == frame[op.b] { return op }
-      :leave_unless_equal => if not frame[op.a] == frame[op.b] { return op }
+      :leave_if_less => if frame[op.a] < frame[op.b] { return op } else { continue }
+      :leave_unless_less => if frame[op.a] < frame[op.b] { continue } else { return op }
+      :leave_if_at_most => if frame[op.a] <= frame[op.b] { return op } else { continue }
+      :leave_unless_at_most => if frame[op.a] <= frame[op.b] { continue } else { return op }
+      :leave_if_equal => if frame[op.a] == frame[op.b] { return op } else { continue }
+      :leave_unless_equal => if frame[op.a] == frame[op.b] { continue } else { return op }
       :jump | :trap | :finish => return op
     }
+
+    frame[op.to] = last
   }
 
   panic("a trace ends with a jump, a trap or a finish")
