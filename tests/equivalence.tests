@@ -1,12 +1,29 @@
 // Specialises random programs, and compares them with the originals in the plain interpreter.
 
 import random { Rng }
-import ../specialiser { Program, specialise }
+import ../optics
+import ../specialiser { Program, Specialised, specialise }
+import ../vm/bytecode { Register }
+import ../vm/numbering
+import ./formulas
 import ./nested
 import ./plain
+import ./plain_specialiser
 import ./tangled
 
 const max_steps = 500
+
+// Unlike ==, this tells 0 from -0, and a NaN matches a NaN.
+fn exactly(special: Specialised) -> (Text, List<u64>) {
+  operands = special.program.blocks.flat_map(block => {
+    block.instructions.flat_map(instruction => instruction.operands()) + block.exit.operands()
+  })
+
+  (
+    "{special}",
+    operands.filter_map(x => if x is :constant(value) { some(value.bits()) } else { none }),
+  )
+}
 
 // Specialises for a random choice of known inputs and a random budget, and tries several values of
 // the other inputs. Returns whether it fell back.
@@ -16,7 +33,10 @@ fn check(seed: Int, edit rng: Rng, program: Program) -> Bool {
   })
 
   budget = rng.below(tangled.pick(edit rng, [10, 100, 3000]))
-  special = specialise(program, known.map(input => input.map(items => items[..])), budget)
+  given = known.map(input => input.map(items => items[..]))
+  special = specialise(program, given, budget)
+  expect (seed, exactly(special))
+    == (seed, exactly(plain_specialiser.specialise(program, given, budget)))
   expect special.spent <= budget
   expect special.program.instruction_count() <= program.instruction_count() + 3 * budget + 1
 
@@ -63,4 +83,29 @@ test "so does a program of nested loops" {
   }
 
   expect 500 < fallbacks < 2500
+}
+
+test "so does a program of formulas, with hundreds of registers" {
+  for seed in 0..300 {
+    var rng = random.new(u64(seed))
+    _ = check(seed, edit rng, formulas.program(edit rng, seed % 100))
+  }
+}
+
+test "so does a program whose registers have numbers that are far apart" {
+  for seed in 0..1000 {
+    var rng = random.new(u64(seed))
+    Program { arrays, blocks } = nested.program(edit rng)
+    gap = tangled.pick(edit rng, [9, 1 << 40])
+    spread = numbering.rename(blocks, register => Register { number: register.number * gap })
+    _ = check(seed, edit rng, Program { arrays, blocks: spread })
+  }
+}
+
+test "the sample tracer is specialised just as the plain specialiser does it" {
+  items = optics.describe(optics.sample_lens)
+  given: List<[F64]?> = [each<[F64]?>(items, none), each<[F64]?>([optics.f_line], none), none]
+  budget = each(1000, specialiser.default_budget)
+  expect exactly(specialise(optics.tracer(), given, budget))
+    == exactly(plain_specialiser.specialise(optics.tracer(), given, budget))
 }
