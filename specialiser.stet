@@ -23,7 +23,7 @@ pub fn specialise(
   budget: Size = default_budget,
 ) -> Specialised {
   claim terminates
-  claim result.spent <= budget
+  tested claim result.spent <= budget
 
   evaluator.specialise(program, inputs, budget)
 }

@@ -6,9 +6,10 @@
 
 import ../vm/bytecode { Block, Instruction, Program, Register, Source }
 import ../vm/tidy { tidy }
-import ./flow { Loop }
+import ../vm/numbering
+import ./flow { Flow }
 import ./known { Fact, Known }
-import ./passes { Passes }
+import ./passes { PassLog, Passes }
 
 pub data Specialised {
   // Takes only the inputs that weren't known, in their original order.
@@ -25,28 +26,42 @@ pub fn specialise(program: Program, inputs: [[F64]?], budget: Size) -> Specialis
   require inputs.size == program.input_count()
 
   arrays = bind_inputs(program.arrays, inputs)
+  if numbering.register_limit(program.blocks) is some(limit) {
+    return evaluate(arrays, program.blocks, limit, budget)
+  }
+
+  (blocks, originals) = numbering.close_up(program.blocks)
+  special = evaluate(arrays, blocks, originals.size, budget)
+  renamed = numbering.rename(special.program.blocks, register => originals[register.number])
+  Specialised { ..special, program: Program { ..special.program, blocks: renamed } }
+}
+
+fn evaluate(
+  take arrays: List<Source>,
+  general: [Block],
+  register_limit: Size,
+  budget: Size,
+) -> Specialised {
   var evaluator = Evaluator {
-    live: flow.live_registers(program.blocks),
-    loops: flow.loops(program.blocks),
+    flow: Flow.of(general, register_limit),
+    known: Known.new(register_limit),
   }
 
   var blocks = List<Block>(), remaining = budget
-  _ = evaluator.request(0, Known.of([]), Passes.new())
+  _ = evaluator.request(0, Passes.new())
 
   // Versions are made in the order they were requested, so one endless path can't starve the rest.
   while blocks.size < evaluator.versions.size {
     version = copy evaluator.versions.key_at(blocks.size)
-    block = program.blocks[version.position]
+    block = general[version.position]
     cost = cost_of(block, version)
     if cost > remaining { break }
     remaining -= cost
-    blocks.push(evaluator.make(block, version, arrays))
+    blocks.push(evaluator.make(general, version, arrays))
   }
 
   fell_back = blocks.size < evaluator.versions.size
-  if fell_back {
-    fall_back(edit blocks, evaluator.versions.keys(), program.blocks)
-  }
+  if fell_back { fall_back(edit blocks, evaluator.versions.keys(), general) }
 
   Specialised { program: tidy(Program { arrays, blocks }), spent: budget - remaining, fell_back }
 }
@@ -56,8 +71,12 @@ pub fn specialise(program: Program, inputs: [[F64]?], budget: Size) -> Specialis
 data Version { position: Size, facts: List<Fact> }
 
 type Evaluator {
-  live: List<Set<Register>>,
-  loops: Map<Size, Loop>,
+  flow: Flow,
+  known: Known,
+  passes: PassLog = PassLog.new(),
+
+  // The registers that each loop writes, by its header. A loop is added when it first stays a loop.
+  loop_writes: Map<Size, Set<Register>> = Map(),
 
   // The memo. A version's position in it is the position of its block in the specialised program.
   // Each has the loops that it was in when it was first requested.
@@ -83,21 +102,22 @@ fn bind_inputs(arrays: [Source], inputs: [[F64]?]) -> List<Source> {
 }
 
 // Returns where the version of a block for these values is, or will be once it's made.
-fn Evaluator.request(edit self, position: Size, known: Known, passes: Passes) -> Size {
-  claim result < @versions.size and @versions.key_at(result).position == position
-  claim @versions.key_at(result).facts == known.facts(@live[position])
-
-  // A later request never moves a version that code already jumps to.
-  claim (old @versions).keys().is_prefix_of(@versions.keys())
-
-  version = Version { position, facts: known.facts(@live[position]) }
-  @versions.position_or_insert(version, passes)
+fn Evaluator.request(edit self, position: Size, passes: Passes) -> Size {
+  @versions.position_or_insert(Version { position, facts: @facts_at(position) }, passes)
 }
 
-fn Evaluator.make(edit self, block: Block, version: Version, arrays: [Source]) -> Block {
-  var known = Known.of(version.facts), instructions = List<Instruction>()
+fn Evaluator.facts_at(self, position: Size) -> List<Fact> {
+  var facts = List<Fact>()
+  @known.each_fact(@flow.live_at(position), fact => facts.push(fact))
+  facts
+}
+
+fn Evaluator.make(edit self, general: [Block], version: Version, arrays: [Source]) -> Block {
+  block = general[version.position]
+  var instructions = List<Instruction>()
+  @known.restart(@flow.live_at(version.position), version.facts)
   for instruction in block.instructions {
-    match known.step(instruction, arrays) {
+    match @known.step(instruction, arrays) {
       :nothing => {}
       :run(rest) => instructions.push(rest)
       // No run gets as far as this exit.
@@ -105,29 +125,33 @@ fn Evaluator.make(edit self, block: Block, version: Version, arrays: [Source]) -
     }
   }
 
-  exit = known.decide(block.exit)
-  var passes = copy @versions[version]
-  passes.enter(version.position, @loops)
-  passes.note_exit(block.exit, exit is :jump(_), @loops)
-  for target in exit.targets() {
-    if passes.has_unknown_control(target) { @stop_unrolling(target, edit known, edit instructions) }
-  }
+  exit = @known.decide(block.exit)
+  passes = @passes.after(@versions[version], version.position, block.exit, exit is :jump(_), @flow)
+  exit.each_target(target => {
+    if @passes.has_unknown_control(passes, target) {
+      @stop_unrolling(general, target, edit instructions)
+    }
+  })
 
-  Block { instructions, exit: exit.retarget(target => @request(target, known, passes)) }
+  Block { instructions, exit: exit.retarget(target => @request(target, passes)) }
 }
 
 // Hands the registers that a loop changes over to the run, so that each later pass reaches the same
 // version of its header. What the loop doesn't change stays known.
 fn Evaluator.stop_unrolling(
-  self,
+  edit self,
+  general: [Block],
   header: Size,
-  edit known: Known,
   edit instructions: List<Instruction>,
 ) {
-  for fact in known.facts(@live[header]) {
-    if @loops[header].writes.has(fact.register) {
+  if not @loop_writes.has(header) {
+    @loop_writes[header] = Set.of(@flow.body_of(header).flat_map(at => general[at].writes()))
+  }
+
+  for fact in @facts_at(header) {
+    if @loop_writes[header].has(fact.register) {
       instructions.push(fact.store())
-      known.forget(fact.register)
+      @known.forget(fact.register)
     }
   }
 }

@@ -1,6 +1,8 @@
 import random
+import ../tests/nested
+import ../tests/plain_flow
 import ../tests/tangled
-import ../vm/bytecode { Operand }
+import ../vm/numbering
 
 // Searches forward for a read that no write comes before.
 fn may_read(blocks: [Block], at: Size, register: Register, edit seen: Set<Size>) -> Bool {
@@ -20,11 +22,35 @@ test "a register is live exactly when some path reads it before writing it" {
   for seed in 0..1000 {
     var rng = random.new(u64(seed))
     blocks = tangled.program(edit rng).blocks
-    for at, live in live_registers(blocks) {
+    flow = Flow.of(blocks, 4)
+    for at in 0..blocks.size {
       for number in 0..4 {
         var seen = Set<Size>()
-        expect live.has(Register { number }) == may_read(blocks, at, Register { number }, edit seen)
+        expect has(flow.live_at(at), Register { number })
+          == may_read(blocks, at, Register { number }, edit seen)
       }
+    }
+  }
+}
+
+fn has(words: [Word], register: Register) -> Bool {
+  words.any(
+    word => word.index == register.number / 64 and (word.bits >> (register.number % 64)) & 1 == 1
+  )
+}
+
+test "the analysis finds what the plain one does, with registers in several words" {
+  for seed in 0..1000 {
+    var rng = random.new(u64(seed))
+    program = if seed % 2 == 0 { tangled.program(edit rng) } else { nested.program(edit rng) }
+    blocks = numbering.rename(program.blocks, register => Register { number: register.number * 23 })
+    flow = Flow.of(blocks, 100_000)
+    loops = plain_flow.loops(blocks)
+    for at, live in plain_flow.live_registers(blocks) {
+      expect flow.live_at(at).sum(word => word.bits.count_ones()) == live.size
+      expect live.all(register => has(flow.live_at(at), register))
+      expect flow.body_of(at).sorted() == (loops.get(at)?.body.keys().sorted() else [])
+      for header, found in loops { expect flow.is_in_loop(at, header) == found.body.has(at) }
     }
   }
 }
@@ -48,6 +74,6 @@ test "loops are found wherever their blocks are, and a join isn't one" {
     branch_to(2, 5),
     end,
   ]
-  bodies = loops(blocks).map((header, found) => (header, found.body.keys().sorted()))
-  expect bodies.sorted() == [(2, [2]), (4, [2, 3, 4])]
+  flow = Flow.of(blocks, 0)
+  expect List.filled_by(6, at => flow.body_of(at).sorted()) == [[], [], [2], [], [2, 3, 4], []]
 }

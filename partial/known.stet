@@ -5,59 +5,66 @@
 
 import ../vm/bytecode { Branch, Exit, Expression, Fault, Instruction, Operand, Register, Source }
 import ../vm/meaning { Registers, effect_of, next_after, outcome_of, value_of }
+import ./flow { Word, bit_of, word_of }
 
-pub type Known { values: Map<Register, F64> = Map() }
+// A register is known if its bit in `flags` is set, and then `values` has its value's bits.
+pub type Known { flags: List<u64>, values: List<u64> }
 
-// A Known in a form that can be a Map's key. It has bits and not floats, since 0 == -0 although
-// they give different answers, and a NaN isn't equal to itself.
+// It has bits and not a float, since 0 == -0 although they give different answers, and a NaN isn't
+// equal to itself.
 pub data Fact { register: Register, bits: u64 }
 
-pub fn Known.of(facts: [Fact]) -> Known {
-  claim every fact in facts { result.values.has(fact.register) }
-  claim every register, value in result.values {
-    facts.any(fact => fact.register == register and identical(F64.from_bits(fact.bits), value))
+// Knows nothing yet of the registers below the limit.
+pub fn Known.new(register_limit: Size) -> Known {
+  Known {
+    flags: List.filled(register_limit.ceil_div(64), u64(0)),
+    values: List.filled(register_limit, u64(0)),
   }
-
-  Known { values: Map.of(facts, fact => (fact.register, F64.from_bits(fact.bits))) }
 }
 
-// Returns what's known of these registers. It's sorted, so that it doesn't matter in which order
-// the values were learned.
-pub fn Known.facts(self, wanted: Set<Register>) -> List<Fact> {
-  claim every register, value in @values {
-    if wanted.has(register) { result.has(Fact { register, bits: value.bits() }) }
-  }
-
-  claim every fact in result {
-    wanted.has(fact.register)
-      and @values.get(fact.register) is some(value)
-      and fact.bits == value.bits()
-  }
-
-  var facts = @values.map((register, value) => Fact { register, bits: value.bits() })
-  facts.retain(fact => wanted.has(fact.register))
-  facts.sort_by(fact => fact.register.number)
-  facts
+// Makes these facts all that's known of the live registers. What's left of the others does no harm,
+// since they're written before they're read.
+pub inline fn Known.restart(edit self, live: [Word], facts: [Fact]) {
+  for word in live { @flags[word.index] = 0 }
+  for fact in facts { @learn(fact.register, fact.bits) }
 }
 
-// A block is made from its facts alone. So whichever state requested it, the block relies on
-// exactly the values that this state had.
-pub proof fn facts_keep_what_is_wanted(known: Known, wanted: Set<Register>, register: Register) {
-  claim identical(
-    Known.of(known.facts(wanted)).values.get(register),
-    if wanted.has(register) { known.values.get(register) } else { none },
-  )
+// Visits what's known of these registers. It goes in their order, so that it doesn't matter in
+// which order the values were learned.
+pub inline fn Known.each_fact(self, wanted: [Word], visit: fn(Fact)) {
+  for word in wanted {
+    var left = word.bits & @flags[word.index]
+    while left != 0 {
+      decreases left
+
+      number = 64 * word.index + left.trailing_zeros()
+      visit(Fact { register: Register { number }, bits: @values[number] })
+      left &= left - 1
+    }
+  }
 }
 
-pub fn Known.forget(edit self, register: Register) { @values.swap_remove(register) }
+inline fn Known.get(self, register: Register) -> F64? {
+  if @flags[word_of(register)] & bit_of(register) == 0 { return none }
+  F64.from_bits(@values[register.number])
+}
+
+inline fn Known.learn(edit self, register: Register, bits: u64) {
+  @flags[word_of(register)] |= bit_of(register)
+  @values[register.number] = bits
+}
+
+pub inline fn Known.forget(edit self, register: Register) {
+  @flags[word_of(register)] &= ~bit_of(register)
+}
 
 // Returns the instruction that makes a register hold its known value at run time.
 pub fn Fact.store(self) -> Instruction {
   :assign(@register, :unary(:move, :constant(F64.from_bits(@bits))))
 }
 
-fn Known.resolve(self, operand: Operand) -> Operand {
-  if operand is :register(register) and @values.get(register) is some(value) {
+inline fn Known.resolve(self, operand: Operand) -> Operand {
+  if operand is :register(register) and @get(register) is some(value) {
     :constant(value)
   } else {
     operand
@@ -69,7 +76,7 @@ fn Known.resolve(self, operand: Operand) -> Operand {
 pub type Remainder = nothing | run(Instruction) | fault(Instruction)
 
 // Does as much of an instruction as can be done now.
-pub fn Known.step(edit self, instruction: Instruction, arrays: [Source]) -> Remainder {
+pub inline fn Known.step(edit self, instruction: Instruction, arrays: [Source]) -> Remainder {
   // The two runs do the same, and are still in step afterward.
   claim every original: Registers, specialised: Registers, items: List<List<F64>> {
     if (old self).relates(original, specialised) and has_tables(items, arrays) {
@@ -83,7 +90,7 @@ pub fn Known.step(edit self, instruction: Instruction, arrays: [Source]) -> Rema
       expression = @substitute(original)
       folded = fold(expression, arrays) catch _ { return :fault(:assign(to, expression)) }
       if folded is some(value) {
-        @values[to] = value
+        @learn(to, value.bits())
         :nothing
       } else {
         @forget(to)
@@ -94,7 +101,7 @@ pub fn Known.step(edit self, instruction: Instruction, arrays: [Source]) -> Rema
 }
 
 // Puts the known values into an exit. A branch on known values becomes a jump.
-pub fn Known.decide(self, exit: Exit) -> Exit {
+pub inline fn Known.decide(self, exit: Exit) -> Exit {
   claim every original: Registers, specialised: Registers {
     if @relates(original, specialised) {
       identical(next_after(result, specialised), next_after(exit, original))
@@ -112,7 +119,7 @@ pub fn Known.decide(self, exit: Exit) -> Exit {
   }
 }
 
-fn Known.substitute(self, expression: Expression) -> Expression {
+inline fn Known.substitute(self, expression: Expression) -> Expression {
   match expression {
     :unary(operation, x) => :unary(operation, @resolve(x))
     :binary(operation, x, y) => :binary(operation, @resolve(x), @resolve(y))
@@ -123,7 +130,7 @@ fn Known.substitute(self, expression: Expression) -> Expression {
 
 // Returns an expression's value, if all that it reads is known. There's no algebra here, since in
 // floating point x * 0 needn't be 0, x + 0 needn't be x, and (x + a) + b needn't be x + (a + b).
-fn fold(expression: Expression, arrays: [Source]) -> F64? fails Fault {
+inline fn fold(expression: Expression, arrays: [Source]) -> F64? fails Fault {
   match expression {
     :unary(operation, :constant(x)) => operation.apply(x)
     :binary(operation, :constant(x), :constant(y)) => operation.apply(x, y)
@@ -142,7 +149,7 @@ pub spec fn Known.relates(self, original: Registers, specialised: Registers) -> 
   every register: Register {
     identical(
       original.get(register) else 0.0,
-      @values.get(register) else (specialised.get(register) else 0.0),
+      @get(register) else (specialised.get(register) else 0.0),
     )
   }
 }

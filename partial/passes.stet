@@ -5,29 +5,66 @@
 // those tests. Unrolling such a loop for the sake of a known counter would never reach its end.
 
 import ../vm/bytecode { Exit }
-import ./flow { Loop }
+import ./flow { Flow }
 
 type Control = untested | unknown | known
 
-// The loops that a path is in, by their headers, and the control of the pass that each is making.
-pub type Passes { controls: Map<Size, Control> }
+// A loop that a path is in, and the control of the pass that it's making.
+data Pass { header: Size, control: Control }
 
-pub fn Passes.new() -> Passes { Passes { controls: Map() } }
+// The loops that one path is in, as a part of a PassLog.
+pub type Passes { start: Size, end: Size }
 
-// Moves on to a block, which may be outside some of the loops, and may start a new pass of one.
-pub fn Passes.enter(edit self, position: Size, loops: Map<Size, Loop>) {
-  @controls.retain((header, _) => loops[header].body.has(position))
-  if loops.has(position) { @controls[position] = :untested }
+pub fn Passes.new() -> Passes { Passes { start: 0, end: 0 } }
+
+// Holds every path's Passes. Most blocks don't change theirs, and then nothing is added.
+pub type PassLog { entries: List<Pass> }
+
+pub fn PassLog.new() -> PassLog { PassLog { entries: [] } }
+
+// Moves a path on through a block. That may be outside some of its loops, and may start a new pass
+// of one. Its exit is a test of each loop that it may leave.
+pub inline fn PassLog.after(
+  edit self,
+  before: Passes,
+  position: Size,
+  exit: Exit,
+  is_decided: Bool,
+  flow: Flow,
+) -> Passes {
+  start = @entries.size
+  var has_changed = not flow.body_of(position).is_empty()
+  if has_changed {
+    @entries.push(after_exit(Pass { header: position, control: :untested }, exit, is_decided, flow))
+  }
+
+  for at in before.start..before.end {
+    pass = copy @entries[at]
+    if pass.header == position or not flow.is_in_loop(position, pass.header) {
+      has_changed = true
+    } else {
+      next = after_exit(pass, exit, is_decided, flow)
+      has_changed = has_changed or next.control != pass.control
+      @entries.push(next)
+    }
+  }
+
+  if has_changed { return Passes { start, end: @entries.size } }
+  @entries.truncate(start)
+  before
 }
 
-// Notes the block's exit, which is a test of each loop that it may leave.
-pub fn Passes.note_exit(edit self, exit: Exit, is_decided: Bool, loops: Map<Size, Loop>) {
-  :branch(branch) = exit else return
-  for header, edit control in @controls {
-    if loops[header].body.has(branch.yes) and loops[header].body.has(branch.no) { continue }
-    control = if is_decided or control is :known { :known } else { :unknown }
+inline fn after_exit(pass: Pass, exit: Exit, is_decided: Bool, flow: Flow) -> Pass {
+  if pass.control is :known { return pass }
+  :branch(branch) = exit else return pass
+  if flow.is_in_loop(branch.yes, pass.header) and flow.is_in_loop(branch.no, pass.header) {
+    return pass
   }
+
+  Pass { ..pass, control: if is_decided { :known } else { :unknown } }
 }
 
 // Whether going to this block would repeat a loop whose control is unknown.
-pub fn Passes.has_unknown_control(self, header: Size) -> Bool { @controls.get(header) == :unknown }
+pub inline fn PassLog.has_unknown_control(self, passes: Passes, header: Size) -> Bool {
+  @entries[passes.start..passes.end].any(pass => pass.header == header and pass.control is :unknown)
+}
