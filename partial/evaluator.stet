@@ -4,11 +4,12 @@
 // loop is unrolled because each pass reaches its blocks with new values, and it closes when a pass
 // reaches a version that's already been made.
 
-import ../vm/bytecode { Block, Instruction, Program, Register, Source }
-import ../vm/tidy { tidy }
+import ../vm/bytecode { Block, Program, Register, Source }
+import ../vm/tidy { Draft }
 import ../vm/numbering
 import ./flow { Flow }
 import ./known { Fact, Known }
+import ./memo { Memo, Version }
 import ./passes { PassLog, Passes }
 
 pub data Specialised {
@@ -42,33 +43,39 @@ fn evaluate(
   register_limit: Size,
   budget: Size,
 ) -> Specialised {
+  // These only save the lists from growing. Most programs unroll a few times over.
+  expected_blocks = min(8 * general.size, min(budget, 256))
   var evaluator = Evaluator {
     flow: Flow.of(general, register_limit),
     known: Known.new(register_limit),
+    memo: Memo.new(expected_blocks),
+    draft: Draft.new(expected_blocks, 4 * expected_blocks),
   }
 
-  var blocks = List<Block>(), remaining = budget
+  var remaining = budget
   _ = evaluator.request(0, Passes.new())
 
   // Versions are made in the order they were requested, so one endless path can't starve the rest.
-  while blocks.size < evaluator.versions.size {
-    version = copy evaluator.versions.key_at(blocks.size)
-    block = general[version.position]
-    cost = cost_of(block, version)
+  while evaluator.draft.block_count() < evaluator.memo.count() {
+    decreases remaining
+
+    version = evaluator.memo.version(evaluator.draft.block_count())
+    cost = cost_of(general[version.position], evaluator.memo.facts_of(version))
     if cost > remaining { break }
     remaining -= cost
-    blocks.push(evaluator.make(general, version, arrays))
+    evaluator.make(general, version, arrays)
   }
 
-  fell_back = blocks.size < evaluator.versions.size
-  if fell_back { fall_back(edit blocks, evaluator.versions.keys(), general) }
+  fell_back = evaluator.draft.block_count() < evaluator.memo.count()
+  if fell_back { evaluator.fall_back(general) }
 
-  Specialised { program: tidy(Program { arrays, blocks }), spent: budget - remaining, fell_back }
+  var draft = evaluator.into_draft()
+  Specialised {
+    program: Program { arrays, blocks: draft.tidy() },
+    spent: budget - remaining,
+    fell_back,
+  }
 }
-
-// A block of the original, and what's known as it starts. Values that no path from there reads are
-// left out, so that states which differ only in those share their code.
-data Version { position: Size, facts: List<Fact> }
 
 type Evaluator {
   flow: Flow,
@@ -78,16 +85,17 @@ type Evaluator {
   // The registers that each loop writes, by its header. A loop is added when it first stays a loop.
   loop_writes: Map<Size, Set<Register>> = Map(),
 
-  // The memo. A version's position in it is the position of its block in the specialised program.
-  // Each has the loops that it was in when it was first requested.
-  versions: Map<Version, Passes> = Map(),
+  // A version's number in the memo is the position of its block in the draft.
+  memo: Memo,
+  draft: Draft,
 }
+
+// Frees the rest, so that it isn't in memory along with the finished program.
+fn Evaluator.into_draft(take self) -> Draft { take @draft }
 
 // Known values are charged for as well as instructions, so that the budget limits the memo's size
 // too, and the code that falling back emits.
-fn cost_of(block: Block, version: Version) -> Int {
-  block.instructions.size + 1 + version.facts.size
-}
+fn cost_of(block: Block, facts: [Fact]) -> Int { block.instructions.size + 1 + facts.size }
 
 // A known input becomes a table, which code can still index by a number that isn't known.
 fn bind_inputs(arrays: [Source], inputs: [[F64]?]) -> List<Source> {
@@ -102,55 +110,48 @@ fn bind_inputs(arrays: [Source], inputs: [[F64]?]) -> List<Source> {
 }
 
 // Returns where the version of a block for these values is, or will be once it's made.
-fn Evaluator.request(edit self, position: Size, passes: Passes) -> Size {
-  @versions.position_or_insert(Version { position, facts: @facts_at(position) }, passes)
+inline fn Evaluator.request(edit self, position: Size, passes: Passes) -> Size {
+  @memo.request(position, @flow.live_at(position), @known, passes)
 }
 
-fn Evaluator.facts_at(self, position: Size) -> List<Fact> {
-  var facts = List<Fact>()
-  @known.each_fact(@flow.live_at(position), fact => facts.push(fact))
-  facts
-}
-
-fn Evaluator.make(edit self, general: [Block], version: Version, arrays: [Source]) -> Block {
+// Adds a version's block to the draft.
+fn Evaluator.make(edit self, general: [Block], version: Version, arrays: [Source]) {
   block = general[version.position]
-  var instructions = List<Instruction>()
-  @known.restart(@flow.live_at(version.position), version.facts)
+  @known.restart(@flow.live_at(version.position), @memo.facts_of(version))
   for instruction in block.instructions {
     match @known.step(instruction, arrays) {
       :nothing => {}
-      :run(rest) => instructions.push(rest)
-      // No run gets as far as this exit.
-      :fault(last) => return Block { instructions: instructions + [last], exit: :finish }
+      :run(rest) => @draft.add(rest)
+      :fault(last) => {
+        // No run gets as far as this exit.
+        @draft.add_block([last], :finish)
+        return
+      }
     }
   }
 
-  exit = @known.decide(block.exit)
-  passes = @passes.after(@versions[version], version.position, block.exit, exit is :jump(_), @flow)
+  var exit = @known.decide(block.exit)
+  passes = @passes.after(version.passes, version.position, block.exit, exit is :jump(_), @flow)
   exit.each_target(target => {
-    if @passes.has_unknown_control(passes, target) {
-      @stop_unrolling(general, target, edit instructions)
-    }
+    if @passes.has_unknown_control(passes, target) { @stop_unrolling(general, target) }
   })
 
-  Block { instructions, exit: exit.retarget(target => @request(target, passes)) }
+  exit.edit_targets(target => @request(target, passes))
+  @draft.end_block(exit)
 }
 
 // Hands the registers that a loop changes over to the run, so that each later pass reaches the same
 // version of its header. What the loop doesn't change stays known.
-fn Evaluator.stop_unrolling(
-  edit self,
-  general: [Block],
-  header: Size,
-  edit instructions: List<Instruction>,
-) {
+fn Evaluator.stop_unrolling(edit self, general: [Block], header: Size) {
   if not @loop_writes.has(header) {
     @loop_writes[header] = Set.of(@flow.body_of(header).flat_map(at => general[at].writes()))
   }
 
-  for fact in @facts_at(header) {
+  var facts = List<Fact>()
+  @known.each_fact(@flow.live_at(header), fact => facts.push(fact))
+  for fact in facts {
     if @loop_writes[header].has(fact.register) {
-      instructions.push(fact.store())
+      @draft.add(fact.store())
       @known.forget(fact.register)
     }
   }
@@ -158,16 +159,15 @@ fn Evaluator.stop_unrolling(
 
 // Finishes the program with a copy of the general code. Each version that's still owed stores what
 // was known in its registers, and jumps there.
-fn fall_back(edit blocks: List<Block>, versions: [Version], general: [Block]) {
-  start = versions.size
-  for version in versions[blocks.size..] {
-    blocks.push(Block {
-      instructions: version.facts.map(fact => fact.store()),
-      exit: :jump(start + version.position),
-    })
+fn Evaluator.fall_back(edit self, general: [Block]) {
+  start = @memo.count()
+  for number in @draft.block_count()..start {
+    version = @memo.version(number)
+    for fact in @memo.facts_of(version) { @draft.add(fact.store()) }
+    @draft.end_block(:jump(start + version.position))
   }
 
   for block in general {
-    blocks.push(Block { ..block, exit: block.exit.retarget(target => start + target) })
+    @draft.add_block(block.instructions, block.exit.retarget(target => start + target))
   }
 }

@@ -164,6 +164,15 @@ pub inline fn Exit.each_target(self, visit: fn(Size)) {
   }
 }
 
+pub inline fn Exit.edit_targets(edit self, new_target: fn(Size) -> Size) {
+  if edit self is :jump(target) {
+    target = new_target(target)
+  } else if edit self is :branch(branch) {
+    branch.yes = new_target(branch.yes)
+    branch.no = new_target(branch.no)
+  }
+}
+
 // Visits each register that the block reads or writes.
 pub inline fn Block.each_register(self, visit: fn(Register)) {
   for instruction in @instructions {
@@ -186,9 +195,17 @@ pub fn Exit.retarget<E>(self, new_target: fn(Size) -> Size fails E) -> Exit fail
 // Whether there's a block to start at, and every block and array that the code names exists.
 pub fn is_well_formed(array_count: Size, blocks: [Block]) -> Bool {
   not blocks.is_empty() and blocks.all(block => {
-    block.exit.targets().all(target => target < blocks.size)
+    names_no_block_from(blocks.size, block.exit)
       and block.instructions.all(instruction => names_no_array_from(array_count, instruction))
   })
+}
+
+fn names_no_block_from(limit: Size, exit: Exit) -> Bool {
+  match exit {
+    :jump(target) => target < limit
+    :branch(branch) => branch.yes < limit and branch.no < limit
+    :trap(_, _) | :finish => true
+  }
 }
 
 fn names_no_array_from(limit: Size, instruction: Instruction) -> Bool {
