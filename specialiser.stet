@@ -3,8 +3,10 @@
 pub module
 
 import ./partial/evaluator
+import ./vm/batch
 import ./vm/builder
 import ./vm/bytecode
+import ./vm/interpreter
 import ./vm/machine
 
 // Enough for the sample tracer and a lens of some hundreds of surfaces.
@@ -33,7 +35,8 @@ pub type BuildError = builder.BuildError
 pub type Label = builder.Label
 pub trait Value = builder.Value
 pub type Machine = machine.Machine
-pub type OutOfSteps = machine.OutOfSteps
+pub type OutOfSteps = interpreter.OutOfSteps
+pub type Run = batch.Run
 pub type Program = bytecode.Program
 pub type Register = bytecode.Register
 pub type ArrayId = bytecode.ArrayId

@@ -2,7 +2,7 @@
 //
 // It specialises the tracer for 1,000 slightly different lenses at three wavelengths, scores each
 // lens by 300 rays, and then traces 100,000 rays through each of the ten best.
-// Usage: study [ROUNDS]
+// Usage: study [ROUNDS [one_by_one]]
 
 import random { Rng }
 import specialiser { Fault, Machine, Program }
@@ -60,19 +60,33 @@ fn Spot.scatter(self) -> F64 {
 
 data Score { blur: F64, lost: Int, steps: Int }
 
-fn score(tracers: [Program], rays: [[F64; 4]]) -> Score {
+// How the rays are given to a machine.
+type Calls = together | one_by_one
+
+fn score(tracers: [Program], rays: [[F64; 4]], calls: Calls) -> Score {
   var spots = [Spot {}; field_count], lost = 0, steps = 0
   for tracer in tracers {
     var machine = Machine.new(tracer)
-    for at, ray in rays {
-      landed = machine.run([ray]) catch Fault(_) {
-        lost += 1
-        steps += machine.steps
-        continue
-      }
+    match calls {
+      :together => machine.run_each([], rays, run => {
+        steps += run.steps
+        landed = run.answers() catch Fault(_) {
+          lost += 1
+          return
+        }
 
-      spots[at % field_count].add(landed[0], landed[1])
-      steps += machine.steps
+        spots[run.index % field_count].add(landed[0], landed[1])
+      })
+      :one_by_one => for at, ray in rays {
+        landed = machine.run([ray]) catch Fault(_) {
+          lost += 1
+          steps += machine.steps
+          continue
+        }
+
+        spots[at % field_count].add(landed[0], landed[1])
+        steps += machine.steps
+      }
     }
   }
 
@@ -83,7 +97,7 @@ fn score(tracers: [Program], rays: [[F64; 4]]) -> Score {
 data Candidate { number: Int, blur: F64, tracers: List<Program> }
 
 // Returns a line for each of the best lenses.
-fn study(plan: Plan, seed: u64) -> List<Text> {
+fn study(plan: Plan, seed: u64, calls: Calls) -> List<Text> {
   var rng = random.new(seed), best = List<Candidate>()
   general = optics.tracer()
   quick_rays = spread_rays(edit rng, plan.quick_rays)
@@ -92,7 +106,7 @@ fn study(plan: Plan, seed: u64) -> List<Text> {
     tracers = wavelengths.map(
       wavelength => specialiser.specialise(general, [lens, [wavelength], none]).program
     )
-    blur = score(tracers, quick_rays).blur
+    blur = score(tracers, quick_rays, calls).blur
     best.insert(best.partition_point(other => other.blur <= blur), Candidate {
       number,
       blur,
@@ -104,14 +118,16 @@ fn study(plan: Plan, seed: u64) -> List<Text> {
 
   full_rays = spread_rays(edit rng, plan.full_rays)
   best.map(candidate => {
-    Score { blur, lost, steps } = score(candidate.tracers, full_rays)
+    Score { blur, lost, steps } = score(candidate.tracers, full_rays, calls)
     "lens {candidate.number}: blur {blur} mm, {lost} rays lost, {steps} steps"
   })
 }
 
 fn main() {
-  rounds = Env.args().first()?.to_int() else 1
+  args = Env.args()
+  rounds = args.first()?.to_int() else 1
+  calls: Calls = if args.has("one_by_one") { :one_by_one } else { :together }
   for round in 0..rounds {
-    for line in study(full_plan, u64(round)) { Console.print(line) }
+    for line in study(full_plan, u64(round), calls) { Console.print(line) }
   }
 }

@@ -86,10 +86,13 @@ pub inline fn Comparison.holds(self, x: F64, y: F64) -> Bool {
   }
 }
 
-// An index has to be a whole number, so that a slip in computing one isn't rounded away.
 pub inline fn load(array: ArrayId, items: [F64], index: F64) -> F64 fails Fault {
-  if index.to_int() is some(at) and F64(at) == index and 0 <= at < items.size { return items[at] }
-  fail :bad_index(array, index)
+  items[position(index, items.size) else fail Fault.bad_index(array, index)]
+}
+
+// An index has to be a whole number, so that a slip in computing one isn't rounded away.
+pub inline fn position(index: F64, size: Size) -> Size? {
+  if index.to_int() is some(at) and F64(at) == index and 0 <= at < size { at } else { none }
 }
 
 // Counts each block's exit as an instruction, as a run does.

@@ -92,6 +92,9 @@ pub data Code {
 
   // The registers that a trace may read without having written them. A run starts them at 0.
   carried: List<Location>,
+
+  // How much of the frame the ops use.
+  frame_size: Size,
 }
 
 pub inline fn Code.items(self, array: u32, inputs: [[F64]]) -> [F64] {

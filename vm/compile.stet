@@ -41,7 +41,11 @@ fn compile_blocks(sources: [Source], blocks: [Block], register_limit: Size) -> (
   Compiler { layout, ops, trap_codes } = take compiler
   var linked = take ops
   link(edit linked, addresses)
-  (Code { ops: linked, arrays: arrays_of(sources), trap_codes, carried }, layout.into_frame())
+  frame_size = layout.used_size()
+  (
+    Code { ops: linked, arrays: arrays_of(sources), trap_codes, carried, frame_size },
+    layout.into_frame(),
+  )
 }
 
 // Points each op that leaves its trace at its target, and forwards the results within each trace.

@@ -8,7 +8,7 @@ import ./code { Kind, Op, Slot }
 //
 // Swapping the operands of a sum or a product can't change its bits, since all NaNs count as one.
 pub inline fn forward(op: Op, last: Slot) -> Op {
-  Op { a, b, c, d, .. } = op
+  Op { a, b, c, .. } = op
   match op.kind {
     :sqrt if a == last => Op { ..op, kind: :sqrt_last_a }
     :add if a == last => Op { ..op, kind: :add_last_a }

@@ -39,6 +39,10 @@ pub fn Layout.new(register_limit: Size) -> Layout {
   }
 }
 
+pub fn Layout.used_size(self) -> Size {
+  if @frame.size > near_size { @frame.size } else { @used_slots }
+}
+
 pub fn Layout.into_frame(take self) -> List<F64> { take @frame }
 
 // Gives a register one location for the whole program.

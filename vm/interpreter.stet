@@ -3,6 +3,13 @@
 import ./bytecode { ArrayId, Binary, Fault, Unary }
 import ./code { Code, Op, near_size }
 
+// The caller's limit stopped a run. That isn't one of the program's faults.
+pub data OutOfSteps { max_steps: Int }
+
+pub OutOfSteps is Shown {
+  fn text(self) -> Text { "the program didn't finish within max_steps ({@max_steps})" }
+}
+
 pub type Ending = finished | fault(Fault) | out_of_steps
 
 // Appends the run's answers to `outputs`, and returns how it ended and after how many steps.

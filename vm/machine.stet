@@ -1,16 +1,10 @@
 // Runs programs. A Machine compiles its program once, so that each run is cheap.
 
+import ./batch { Run }
 import ./bytecode { Fault, Program }
 import ./code { Code, near_size }
 import ./compile { compile }
-import ./interpreter { execute }
-
-// The caller's limit stopped a run. That isn't one of the program's faults.
-pub data OutOfSteps { max_steps: Int }
-
-pub OutOfSteps is Shown {
-  fn text(self) -> Text { "the program didn't finish within max_steps ({@max_steps})" }
-}
+import ./interpreter { OutOfSteps, execute }
 
 pub type Machine {
   code: Code,
@@ -43,4 +37,21 @@ pub fn Machine.run(edit self, inputs: [[F64]], max_steps: Size = 1 << 56) -> Lis
     :fault(fault) => fail fault
     :out_of_steps => fail OutOfSteps { max_steps }
   }
+}
+
+// Runs the program once for each item, and passes each run to `visit`, in order. An item is a run's
+// last input, and `common` has the inputs before it.
+//
+// The runs are just what `run` would make, but they're made side by side, which is far faster. The
+// machine's own `outputs` and `steps` don't change.
+pub fn Machine.run_each<n, E>(
+  self,
+  common: [[F64]],
+  items: [[F64; n]],
+  max_steps: Size = 1 << 56,
+  visit: fn(Run) fails E,
+) fails E {
+  require common.size + 1 == @input_count
+
+  batch.run_each(@code, @frame, common, items, max_steps, visit)
 }

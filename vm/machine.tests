@@ -1,12 +1,13 @@
+import arrays
 import random { Rng }
 import ../tests/formulas
 import ../tests/nested
-import ../tests/plain { Ending, Run }
+import ../tests/plain { Ending }
 import ../tests/tangled
 import ./bytecode { Block, Register }
 import ./numbering
 
-fn Machine.observe(edit self, inputs: [List<F64>], max_steps: Size) -> Run {
+fn Machine.observe(edit self, inputs: [List<F64>], max_steps: Size) -> plain.Run {
   var ending = Ending.finished
   _ = @run(inputs.map(input => input[..]), max_steps) catch e {
     ending = match e {
@@ -15,7 +16,7 @@ fn Machine.observe(edit self, inputs: [List<F64>], max_steps: Size) -> Run {
     }
   }
 
-  Run { outputs: @outputs, ending, steps: @steps }
+  plain.Run { outputs: @outputs, ending, steps: @steps }
 }
 
 // Each machine is used several times, so anything that a run leaves behind shows up in the next.
@@ -77,4 +78,81 @@ test "a run may take exactly max_steps" {
   expect machine.run([], max_steps: 2) == [7.0]
   expect machine.run([], max_steps: 1) fails OutOfSteps { max_steps: 1 }
   expect machine.outputs == [7.0]
+}
+
+fn observed(run: Run) -> plain.Run {
+  var ending = Ending.finished
+  _ = run.answers() catch e {
+    ending = match e {
+      Fault(fault) => :fault(fault)
+      OutOfSteps(_) => :out_of_steps
+    }
+  }
+
+  plain.Run { outputs: run.outputs, ending, steps: run.steps }
+}
+
+// Most items are a copy of the first, or differ from it in one number. So the runs go together for
+// a while, and part in every way.
+fn similar_items(edit rng: Rng, count: Size) -> List<[F64; 4]> {
+  first = arrays.map([0; 4], _ => tangled.number(edit rng))
+  odds = 1 + rng.below(8)
+  List.filled_by(count, _ => {
+    var item = first
+    while rng.below(odds + 1) == 0 {
+      item[rng.below(4)] = if rng.below(2) == 0 { tangled.number(edit rng) } else { rng.float() }
+    }
+
+    item
+  })
+}
+
+fn check_each(seed: Int, edit rng: Rng, program: Program, count: Size, max_steps: Size) {
+  (common, items) = (formulas.inputs(edit rng)[0], similar_items(edit rng, count))
+  var visited = 0
+  Machine.new(program).run_each([common], items, max_steps, run => {
+    expected = plain.run(program, [common, items[visited].list()], max_steps)
+    expect (seed, run.index, observed(run).behaviour(), run.steps)
+      == (seed, visited, expected.behaviour(), expected.steps)
+    visited += 1
+  })
+
+  expect visited == count
+}
+
+test "each of many runs matches the plain interpreter's" {
+  for seed in 0..1000 {
+    var rng = random.new(u64(seed))
+    check_each(seed, edit rng, tangled.program(edit rng), seed % 70, rng.below(80))
+    check_each(seed, edit rng, nested.program(edit rng), seed % 70, rng.below(300))
+    check_each(seed, edit rng, formulas.program(edit rng, seed % 20), seed % 70, rng.below(300))
+  }
+}
+
+test "so does each of many runs that have more numbers than an op can name" {
+  for seed in 0..12 {
+    var rng = random.new(u64(seed))
+    check_each(seed, edit rng, formulas.program(edit rng, 600), 35, 20_000)
+  }
+}
+
+test "so does each of thousands of runs" {
+  for seed in 0..4 {
+    var rng = random.new(u64(seed))
+    check_each(seed, edit rng, formulas.program(edit rng, 5), 3000 + 4000 * seed, 300)
+  }
+}
+
+data Enough {}
+
+test "a visit that fails is the last" {
+  var machine =
+    Machine.new(Program { arrays: [:input], blocks: [Block { instructions: [], exit: :finish }] })
+  var visited = 0
+  expect machine.run_each([], List.filled(20_000, [0.0]), run => {
+    visited += 1
+    if run.index == 700 { fail Enough {} }
+  }) fails Enough {}
+
+  expect visited == 701
 }

@@ -1,0 +1,248 @@
+// Carries out many runs of the same code side by side, one in each lane of a vector.
+//
+// The runs go together for as long as they take the same path, and each that traps drops out. Any
+// other that parts from the rest is given up, for the interpreter to run by itself from the start.
+// So the rare endings are only written once, and no run costs much more than it would alone.
+
+import cpu/simd512
+import ./bytecode { ArrayId, Fault }
+import ./code { Code, Op, near_size }
+
+pub const lane_count = 32
+
+// One number for each run. A frame of these has the same layout as a single run's.
+//
+// It's in parts of eight lanes, since the compiler keeps one of those in registers.
+pub type Row = [[F64; 8]; part_count]
+
+const part_count = lane_count / 8
+
+pub inline fn lane_of(row: Row, lane: Size) -> edit F64 { row[lane / 8][lane % 8] }
+
+type Near = [Row; near_size]
+
+// A bit for each run.
+pub type Lanes = u32
+
+// An op on a Row takes about as long as this many on single numbers.
+pub const fewest_lanes = 4
+
+// How far a run got.
+pub data Progress { steps: Int = 0, output_count: Size = 0 }
+
+pub data Trapped { progress: Progress = Progress {}, code: Int = 0, detail: F64 = 0.0 }
+
+// The space for some runs, and how the last ones went. Those that neither finished nor trapped were
+// given up.
+pub type Team {
+  // The frame is in two parts, so that an op's slots need no test.
+  near: Box<Near>,
+  far: List<Row>,
+  pub readonly outputs: List<Row> = [],
+  pub readonly finished: Lanes = 0,
+  pub readonly progress: Progress = Progress {},
+  pub readonly trapped: Lanes = 0,
+  pub readonly traps: [Trapped; lane_count] = [Trapped {}; lane_count],
+}
+
+// `frame` has the code's constants.
+pub simd fn Team.new(frame: [F64]) -> Team {
+  simd512.enable()
+  var near = Box.of([[[0.0; 8]; part_count]; near_size])
+  for at, value in frame.first_items(near_size) { near.value[at] = row_of(value) }
+  Team { near, far: frame[min(frame.size, near_size)..].map(value => row_of(value)) }
+}
+
+// Makes a run for each item, which is its last input. The others are in `common`.
+pub simd fn Team.run<n>(
+  edit self,
+  code: Code,
+  common: [[F64]],
+  items: [[F64; n]],
+  max_steps: Size,
+) {
+  require 0 < items.size <= lane_count
+
+  simd512.enable()
+  @outputs.clear()
+  (@finished, @trapped) = (0, 0)
+  for location in code.carried {
+    if location < near_size {
+      @near.value[location] = row_of(0.0)
+    } else {
+      @far[location - near_size] = row_of(0.0)
+    }
+  }
+
+  var running: Lanes = u32.max_value() >> (lane_count - items.size), start = 0, steps = 0
+  while steps < max_steps and running.count_ones() >= fewest_lanes {
+    for op in code.ops[start..] {
+      edit rows = @near.value
+      var leaving: Lanes = 0
+      match op.kind {
+        :move => compute(edit rows, op, (a, _, _, _) => a)
+        :negate => compute(edit rows, op, (a, _, _, _) => -a)
+        :abs => compute(edit rows, op, (a, _, _, _) => a.abs())
+        :floor => compute(edit rows, op, (a, _, _, _) => a.floor())
+        :sqrt | :sqrt_last_a => {
+          running &= ~lanes_where(rows[op.a], rows[op.a], (a, _) => a < 0.0)
+          compute(edit rows, op, (a, _, _, _) => a.sqrt())
+        }
+        :add | :add_last_a => compute(edit rows, op, (a, b, _, _) => a + b)
+        :subtract | :subtract_last_a | :subtract_last_b =>
+          compute(edit rows, op, (a, b, _, _) => a - b)
+        :multiply | :multiply_last_a => compute(edit rows, op, (a, b, _, _) => a * b)
+        :divide | :divide_last_a | :divide_last_b => {
+          running &= ~lanes_where(rows[op.a], rows[op.b], (_, b) => b == 0.0)
+          compute(edit rows, op, (a, b, _, _) => a / b)
+        }
+        :min => compute(edit rows, op, (a, b, _, _) => min(a, b))
+        :max => compute(edit rows, op, (a, b, _, _) => max(a, b))
+        :add_product | :add_product_last_a | :add_product_last_c =>
+          compute(edit rows, op, (a, b, c, _) => a + b * c)
+        :subtract_product | :subtract_product_last_a | :subtract_product_last_c =>
+          compute(edit rows, op, (a, b, c, _) => a - b * c)
+        :product_minus => compute(edit rows, op, (a, b, c, _) => b * c - a)
+        :sum_of_products => compute(edit rows, op, (a, b, c, d) => a * b + c * d)
+        :difference_of_products | :difference_of_products_last_a_b =>
+          compute(edit rows, op, (a, b, c, d) => a * b - c * d)
+        :load => running = load(code, op, common, items, running, edit rows)
+        :size => {
+          size = if is_item(code, op, common) { n } else { code.items(op.detail, common).size }
+          rows[op.to] = row_of(F64(size))
+        }
+        :fetch => rows[op.to] = @far[op.detail - near_size]
+        :stash => @far[op.detail - near_size] = rows[op.a]
+        :output => @outputs.push(rows[op.a])
+        :leave_if_less => leaving = lanes_where(rows[op.a], rows[op.b], (a, b) => a < b)
+        :leave_unless_less => leaving = ~lanes_where(rows[op.a], rows[op.b], (a, b) => a < b)
+        :leave_if_at_most => leaving = lanes_where(rows[op.a], rows[op.b], (a, b) => a <= b)
+        :leave_unless_at_most => leaving = ~lanes_where(rows[op.a], rows[op.b], (a, b) => a <= b)
+        :leave_if_equal => leaving = lanes_where(rows[op.a], rows[op.b], (a, b) => a == b)
+        :leave_unless_equal => leaving = ~lanes_where(rows[op.a], rows[op.b], (a, b) => a == b)
+        :jump => {
+          (start, steps) = (op.detail, steps + op.steps)
+          break
+        }
+        :trap => return @trap(code, op, running, steps, max_steps)
+        :finish => {
+          @progress = Progress { steps: steps + op.steps, output_count: @outputs.size }
+          if @progress.steps <= max_steps { @finished = running }
+          return
+        }
+      }
+
+      leaving &= running
+      if leaving == 0 { continue }
+
+      running &= ~leaving
+      target = code.ops[op.detail]
+      if target.kind is :trap {
+        @trap(code, target, leaving, steps + op.steps, max_steps)
+      } else if leaving.count_ones() > running.count_ones() {
+        (running, start, steps) = (leaving, op.detail, steps + op.steps)
+        break
+      }
+
+      if running.count_ones() < fewest_lanes { return }
+    }
+  }
+}
+
+inline fn row_of(value: F64) -> Row { [[value; 8]; part_count] }
+
+inline fn compute(edit rows: Near, op: Op, formula: fn(F64, F64, F64, F64) -> F64) {
+  (to, a, b, c, d) = (op.to, op.a, op.b, op.c, op.d)
+  for part in 0..part_count {
+    var values = [0.0; 8]
+    for k in 0..8 {
+      values[k] = formula(rows[a][part][k], rows[b][part][k], rows[c][part][k], rows[d][part][k])
+    }
+
+    rows[to][part] = values
+  }
+}
+
+inline fn lanes_where(a: Row, b: Row, holds: fn(F64, F64) -> Bool) -> Lanes {
+  var lanes: Lanes = 0
+  for part in 0..part_count {
+    var bits: u8 = 0
+    for k in 0..8 {
+      bits |= if holds(a[part][k], b[part][k]) { u8(1) << k } else { 0 }
+    }
+
+    lanes |= u32(bits) << (8 * part)
+  }
+
+  lanes
+}
+
+// Ends these runs, in a trace that they entered after this many steps.
+inline fn Team.trap(edit self, code: Code, op: Op, lanes: Lanes, steps: Int, max_steps: Size) {
+  progress = Progress { steps: steps + op.steps, output_count: @outputs.size }
+  if progress.steps > max_steps { return }
+
+  @trapped |= lanes
+  each_lane(lanes, k => {
+    @traps[k] = Trapped {
+      progress,
+      code: code.trap_codes[op.detail],
+      detail: lane_of(@near.value[op.a], k),
+    }
+  })
+}
+
+pub inline fn each_lane(lanes: Lanes, visit: fn(Size)) {
+  var left = lanes
+  while left != 0 {
+    decreases left
+
+    visit(left.trailing_zeros())
+    left &= left - 1
+  }
+}
+
+// Whether the op's array is the input that differs from one run to the next.
+inline fn is_item(code: Code, op: Op, common: [[F64]]) -> Bool {
+  code.arrays[op.detail] is :input(position) and position == common.size
+}
+
+// Returns the runs that had a good index.
+inline fn load<n>(
+  code: Code,
+  op: Op,
+  common: [[F64]],
+  items: [[F64; n]],
+  running: Lanes,
+  edit rows: Near,
+) -> Lanes {
+  if running == 0 { return 0 }
+
+  // Usually they all have the same index, which then needs only one test.
+  index = lane_of(rows[op.a], running.trailing_zeros())
+  is_shared = running & ~lanes_where(rows[op.a], rows[op.a], (a, _) => a == index) == 0
+  if is_shared and is_item(code, op, common) {
+    at = bytecode.position(index, n) else return 0
+    edit row = rows[op.to]
+    for k, item in items { lane_of(edit row, k) = item[at] }
+    return running
+  }
+
+  if is_shared {
+    array = code.items(op.detail, common)
+    rows[op.to] = row_of(array[bytecode.position(index, array.size) else return 0])
+    return running
+  }
+
+  var good = running
+  each_lane(running, k => {
+    array = if is_item(code, op, common) { items[k][..] } else { code.items(op.detail, common) }
+    if bytecode.position(lane_of(rows[op.a], k), array.size) is some(at) {
+      lane_of(edit rows[op.to], k) = array[at]
+    } else {
+      good &= ~(u32(1) << k)
+    }
+  })
+
+  good
+}
