@@ -3,11 +3,11 @@
 pub module
 
 import ./partial/evaluator
-import ./vm/batch
 import ./vm/builder
 import ./vm/bytecode
 import ./vm/interpreter
 import ./vm/machine
+import ./vm/results
 
 // Enough for the sample tracer and a lens of some hundreds of surfaces.
 pub const default_budget: Size = 100_000
@@ -36,7 +36,7 @@ pub type Label = builder.Label
 pub trait Value = builder.Value
 pub type Machine = machine.Machine
 pub type OutOfSteps = interpreter.OutOfSteps
-pub type Run = batch.Run
+pub type Run = results.Run
 pub type Program = bytecode.Program
 pub type Register = bytecode.Register
 pub type ArrayId = bytecode.ArrayId

@@ -1,29 +1,16 @@
 // Carries out a run for each of many items, and reports them in order.
 
-import ./bytecode { Fault }
+import parallel
 import ./code { Code }
-import ./interpreter { Ending, OutOfSteps, execute }
-import ./lockstep { Team, fewest_lanes, lane_count, lane_of }
+import ./interpreter { execute }
+import ./lockstep { Team, each_lane, fewest_lanes, lane_count }
+import ./results { Outcome, Record, Results, Run }
 
-// One of the runs that Machine.run_each made.
-pub type Run {
-  // The position of its item.
-  pub readonly index: Size,
+// A core makes a share of the runs at a time, which is enough to pay for setting up its team.
+const share_size = 1024
 
-  // What it output and how many instructions it began, whether or not it finished.
-  pub readonly outputs: [F64],
-  pub readonly steps: Int,
-  ending: Ending,
-}
-
-// Returns or fails as Machine.run would have.
-pub inline fn Run.answers(self) -> [F64] fails Fault | OutOfSteps {
-  match @ending {
-    :finished => @outputs
-    :fault(fault) => fail fault
-    :out_of_steps => fail OutOfSteps { max_steps: @steps }
-  }
-}
+// The results of two rounds are in memory at once, however many items there are.
+const round_size = 16 * share_size
 
 pub fn run_each<n, E>(
   code: Code,
@@ -31,64 +18,75 @@ pub fn run_each<n, E>(
   common: [[F64]],
   items: [[F64; n]],
   max_steps: Size,
-  visit: fn(Run) fails E,
+  visit: nonblocking fn(Run) fails E,
 ) fails E {
-  var worker = Worker.new(code, frame, items.size)
-  for start in 0..items.size by share_size {
-    worker.run(code, common, items[start..min(start + share_size, items.size)], max_steps)
-    worker.report(start, visit)
+  if items.size <= share_size {
+    var results = Results.new(items.size)
+    run_share(code, frame, common, items, max_steps, edit results)
+    return results.report(0, visit)
   }
+
+  // Each round is reported while the next is being run, and then they change places.
+  var ready = List<Results>(), next = List<Results>(), reported = 0
+  for round in items.chunks(round_size) {
+    share_count = round.size.ceil_div(share_size)
+    next.truncate(share_count)
+    for _ in next.size..share_count { next.push(Results.new(share_size)) }
+
+    (count, _) = parallel.both_complete(
+      () => report_all(ready, reported, visit),
+      () => next.parallel_each((at, edit results) => {
+        run_share(code, frame, common, round.chunk_up_to(at, share_size), max_steps, edit results)
+      }),
+    )
+    reported = count
+    swap(edit ready, edit next)
+  }
+
+  _ = report_all(ready, reported, visit)
 }
 
-// How many runs a worker makes before they're reported.
-const share_size = 512
+// Returns the index of the run after these.
+fn report_all<E>(shares: [Results], first_index: Size, visit: nonblocking fn(Run) fails E) -> Size
+    fails E {
+  var index = first_index
+  for results in shares {
+    results.report(index, visit)
+    index += results.records.size
+  }
 
-// A run whose outputs end here in Worker.outputs, and start where the last one's ended.
-data Record { end: Size, steps: Int, ending: Ending }
-
-// The space for making runs, and what the latest ones did.
-// It has no team if there are too few runs to pay for one.
-type Worker { team: Team?, frame: List<F64>, outputs: List<F64> = [], records: List<Record> = [] }
-
-fn Worker.new(code: Code, frame: [F64], run_count: Size) -> Worker {
-  team = if run_count > 2 * fewest_lanes { some(Team.new(frame[..code.frame_size])) } else { none }
-  Worker { team, frame: copy frame }
+  index
 }
 
-fn Worker.run<n>(edit self, code: Code, common: [[F64]], items: [[F64; n]], max_steps: Size) {
-  @outputs.clear()
-  @records.clear()
-  @records.reserve(items.size)
-  for group in items.chunks(lane_count) {
-    if edit @team is some(team) { team.run(code, common, group, max_steps) }
-    for k, item in group {
-      lane = u32(1) << k
-      if @team is some(team) and team.finished & lane != 0 {
-        for row in team.outputs { @outputs.push(lane_of(row, k)) }
-        @records.push(Record { end: @outputs.size, steps: team.progress.steps, ending: :finished })
-      } else if @team is some(team) and team.trapped & lane != 0 {
-        trap = team.traps[k]
-        for row in team.outputs[..trap.progress.output_count] { @outputs.push(lane_of(row, k)) }
-        ending = Ending.fault(:trap(trap.code, trap.detail))
-        @records.push(Record { end: @outputs.size, steps: trap.progress.steps, ending })
-      } else {
-        (ending, steps) = execute(code, common + [item[..]], max_steps, edit @frame, edit @outputs)
-        @records.push(Record { end: @outputs.size, steps, ending })
-      }
+fn run_share<n>(
+  code: Code,
+  frame: [F64],
+  common: [[F64]],
+  items: [[F64; n]],
+  max_steps: Size,
+  edit results: Results,
+) {
+  results.restart(items.size)
+  var alone = List<Size>()
+  if items.size > 2 * fewest_lanes {
+    var team = Team.new(frame[..code.frame_size])
+    for first in 0..items.size by lane_count {
+      group = items[first..min(first + lane_count, items.size)]
+      given_up = team.run(code, common, group, max_steps, first, edit results)
+      each_lane(given_up, lane => alone.push(first + lane))
     }
+  } else {
+    alone = List<Size>.filled_by(items.size, at => at)
   }
-}
 
-inline fn Worker.report<E>(self, first_index: Size, visit: fn(Run) fails E) fails E {
-  var start = 0
-  for at, record in @records {
-    visit(Run {
-      index: first_index + at,
-      outputs: @outputs[start..record.end],
-      steps: record.steps,
-      ending: record.ending,
-    })
+  if alone.is_empty() { return }
 
-    start = record.end
+  var scratch = copy frame, inputs = common + [items[0][..]]
+  for at in alone {
+    inputs[common.size] = items[at][..]
+    start = results.outputs.size
+    (ending, steps) = execute(code, inputs, max_steps, edit scratch, edit results.outputs)
+    results.records[at] = Record { start, outcome: results.outcomes.size }
+    results.outcomes.push(Outcome { ending, steps, output_count: results.outputs.size - start })
   }
 }

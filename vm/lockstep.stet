@@ -4,20 +4,22 @@
 // other that parts from the rest is given up, for the interpreter to run by itself from the start.
 // So the rare endings are only written once, and no run costs much more than it would alone.
 
+import hint
 import cpu/simd512
 import ./bytecode { ArrayId, Fault }
 import ./code { Code, Op, near_size }
+import ./results { Outcome, Record, Results }
 
 pub const lane_count = 32
 
 // One number for each run. A frame of these has the same layout as a single run's.
 //
 // It's in parts of eight lanes, since the compiler keeps one of those in registers.
-pub type Row = [[F64; 8]; part_count]
+type Row = [[F64; 8]; part_count]
 
 const part_count = lane_count / 8
 
-pub inline fn lane_of(row: Row, lane: Size) -> edit F64 { row[lane / 8][lane % 8] }
+inline fn lane_of(row: Row, lane: Size) -> edit F64 { row[lane / 8][lane % 8] }
 
 type Near = [Row; near_size]
 
@@ -27,22 +29,12 @@ pub type Lanes = u32
 // An op on a Row takes about as long as this many on single numbers.
 pub const fewest_lanes = 4
 
-// How far a run got.
-pub data Progress { steps: Int = 0, output_count: Size = 0 }
-
-pub data Trapped { progress: Progress = Progress {}, code: Int = 0, detail: F64 = 0.0 }
-
-// The space for some runs, and how the last ones went. Those that neither finished nor trapped were
-// given up.
+// The space for some runs.
 pub type Team {
   // The frame is in two parts, so that an op's slots need no test.
   near: Box<Near>,
   far: List<Row>,
-  pub readonly outputs: List<Row> = [],
-  pub readonly finished: Lanes = 0,
-  pub readonly progress: Progress = Progress {},
-  pub readonly trapped: Lanes = 0,
-  pub readonly traps: [Trapped; lane_count] = [Trapped {}; lane_count],
+  outputs: List<Row> = [],
 }
 
 // `frame` has the code's constants.
@@ -53,19 +45,21 @@ pub simd fn Team.new(frame: [F64]) -> Team {
   Team { near, far: frame[min(frame.size, near_size)..].map(value => row_of(value)) }
 }
 
-// Makes a run for each item, which is its last input. The others are in `common`.
+// Makes a run for each item, which is its last input. The others are in `common`. It puts the runs
+// in the results from the record `first` on, and returns those that it gave up.
 pub simd fn Team.run<n>(
   edit self,
   code: Code,
   common: [[F64]],
   items: [[F64; n]],
   max_steps: Size,
-) {
+  first: Size,
+  edit results: Results,
+) -> Lanes {
   require 0 < items.size <= lane_count
 
   simd512.enable()
   @outputs.clear()
-  (@finished, @trapped) = (0, 0)
   for location in code.carried {
     if location < near_size {
       @near.value[location] = row_of(0.0)
@@ -75,6 +69,7 @@ pub simd fn Team.run<n>(
   }
 
   var running: Lanes = u32.max_value() >> (lane_count - items.size), start = 0, steps = 0
+  var unsettled = running
   while steps < max_steps and running.count_ones() >= fewest_lanes {
     for op in code.ops[start..] {
       edit rows = @near.value
@@ -124,12 +119,8 @@ pub simd fn Team.run<n>(
           (start, steps) = (op.detail, steps + op.steps)
           break
         }
-        :trap => return @trap(code, op, running, steps, max_steps)
-        :finish => {
-          @progress = Progress { steps: steps + op.steps, output_count: @outputs.size }
-          if @progress.steps <= max_steps { @finished = running }
-          return
-        }
+        :trap | :finish =>
+          return unsettled & ~@settle(code, op, running, steps, max_steps, first, edit results)
       }
 
       leaving &= running
@@ -138,15 +129,25 @@ pub simd fn Team.run<n>(
       running &= ~leaving
       target = code.ops[op.detail]
       if target.kind is :trap {
-        @trap(code, target, leaving, steps + op.steps, max_steps)
+        unsettled &= ~@settle(
+          code,
+          target,
+          leaving,
+          steps + op.steps,
+          max_steps,
+          first,
+          edit results,
+        )
       } else if leaving.count_ones() > running.count_ones() {
         (running, start, steps) = (leaving, op.detail, steps + op.steps)
         break
       }
 
-      if running.count_ones() < fewest_lanes { return }
+      if running.count_ones() < fewest_lanes { return unsettled }
     }
   }
+
+  unsettled
 }
 
 inline fn row_of(value: F64) -> Row { [[value; 8]; part_count] }
@@ -177,19 +178,42 @@ inline fn lanes_where(a: Row, b: Row, holds: fn(F64, F64) -> Bool) -> Lanes {
   lanes
 }
 
-// Ends these runs, in a trace that they entered after this many steps.
-inline fn Team.trap(edit self, code: Code, op: Op, lanes: Lanes, steps: Int, max_steps: Size) {
-  progress = Progress { steps: steps + op.steps, output_count: @outputs.size }
-  if progress.steps > max_steps { return }
+// Ends these runs at a trap or a finish, in a trace that they entered after this many steps.
+// Returns the runs that it settled, which are none if the op is past their limit.
+fn Team.settle(
+  self,
+  code: Code,
+  op: Op,
+  lanes: Lanes,
+  steps_before: Int,
+  max_steps: Size,
+  first: Size,
+  edit results: Results,
+) -> Lanes {
+  hint.no_inline()
+  steps = steps_before + op.steps
+  if steps > max_steps { return 0 }
 
-  @trapped |= lanes
-  each_lane(lanes, k => {
-    @traps[k] = Trapped {
-      progress,
-      code: code.trap_codes[op.detail],
-      detail: lane_of(@near.value[op.a], k),
+  output_count = @outputs.size
+  if op.kind is :finish {
+    results.outcomes.push(Outcome { ending: :finished, steps, output_count })
+  }
+
+  each_lane(lanes, lane => {
+    if op.kind is :trap {
+      fault = Fault.trap(code.trap_codes[op.detail], lane_of(@near.value[op.a], lane))
+      results.outcomes.push(Outcome { ending: :fault(fault), steps, output_count })
     }
+
+    results.records[first + lane] = Record {
+      start: results.outputs.size,
+      outcome: results.outcomes.size - 1,
+    }
+
+    for row in @outputs { results.outputs.push(lane_of(row, lane)) }
   })
+
+  lanes
 }
 
 pub inline fn each_lane(lanes: Lanes, visit: fn(Size)) {

@@ -1,10 +1,11 @@
 // Runs programs. A Machine compiles its program once, so that each run is cheap.
 
-import ./batch { Run }
+import ./batch
 import ./bytecode { Fault, Program }
 import ./code { Code, near_size }
 import ./compile { compile }
 import ./interpreter { OutOfSteps, execute }
+import ./results { Run }
 
 pub type Machine {
   code: Code,
@@ -49,7 +50,7 @@ pub fn Machine.run_each<n, E>(
   common: [[F64]],
   items: [[F64; n]],
   max_steps: Size = 1 << 56,
-  visit: fn(Run) fails E,
+  visit: nonblocking fn(Run) fails E,
 ) fails E {
   require common.size + 1 == @input_count
 
