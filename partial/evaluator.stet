@@ -4,7 +4,7 @@
 // loop is unrolled because each pass reaches its blocks with new values, and it closes when a pass
 // reaches a version that's already been made.
 
-import ../vm/bytecode { Block, Program, Register, Source }
+import ../vm/bytecode { Block, Branch, Program, Register, Source }
 import ../vm/tidy { Draft }
 import ../vm/numbering
 import ./flow { Flow }
@@ -109,35 +109,39 @@ fn bind_inputs(arrays: [Source], inputs: [[F64]?]) -> List<Source> {
   bound
 }
 
-// Returns where the version of a block for these values is, or will be once it's made.
-inline fn Evaluator.request(edit self, position: Size, passes: Passes) -> Size {
-  @memo.request(position, @flow.live_at(position), @known, passes)
-}
-
 // Adds a version's block to the draft.
 fn Evaluator.make(edit self, general: [Block], version: Version, arrays: [Source]) {
   block = general[version.position]
   @known.restart(@flow.live_at(version.position), @memo.facts_of(version))
   for instruction in block.instructions {
-    match @known.step(instruction, arrays) {
-      :nothing => {}
-      :run(rest) => @draft.add(rest)
-      :fault(last) => {
-        // No run gets as far as this exit.
-        @draft.add_block([last], :finish)
-        return
-      }
+    if not @known.step(instruction, arrays, edit @draft.instructions) {
+      // No run gets as far as this exit.
+      return @draft.end_block(:finish)
     }
   }
 
-  var exit = @known.decide(block.exit)
+  exit = @known.decide(block.exit)
   passes = @passes.after(version.passes, version.position, block.exit, exit is :jump(_), @flow)
   exit.each_target(target => {
     if @passes.has_unknown_control(passes, target) { @stop_unrolling(general, target) }
   })
 
-  exit.edit_targets(target => @request(target, passes))
-  @draft.end_block(exit)
+  match exit {
+    :jump(target) => {
+      next = @request(target, passes)
+      @draft.end_block(:jump(next))
+    }
+    :branch(branch) => {
+      (yes, no) = (@request(branch.yes, passes), @request(branch.no, passes))
+      @draft.end_block(:branch(Branch { ..branch, yes, no }))
+    }
+    :trap(_, _) | :finish => @draft.end_block(exit)
+  }
+}
+
+// Returns where the version of a block for what's known now is, or will be once it's made.
+fn Evaluator.request(edit self, position: Size, passes: Passes) -> Size {
+  @memo.request(position, @flow.live_at(position), @known, passes)
 }
 
 // Hands the registers that a loop changes over to the run, so that each later pass reaches the same
@@ -151,7 +155,7 @@ fn Evaluator.stop_unrolling(edit self, general: [Block], header: Size) {
   @known.each_fact(@flow.live_at(header), fact => facts.push(fact))
   for fact in facts {
     if @loop_writes[header].has(fact.register) {
-      @draft.add(fact.store())
+      @draft.instructions.push(fact.store())
       @known.forget(fact.register)
     }
   }
@@ -163,7 +167,7 @@ fn Evaluator.fall_back(edit self, general: [Block]) {
   start = @memo.count()
   for number in @draft.block_count()..start {
     version = @memo.version(number)
-    for fact in @memo.facts_of(version) { @draft.add(fact.store()) }
+    for fact in @memo.facts_of(version) { @draft.instructions.push(fact.store()) }
     @draft.end_block(:jump(start + version.position))
   }
 

@@ -26,7 +26,15 @@ pub fn Known.new(register_limit: Size) -> Known {
 // since they're written before they're read.
 pub inline fn Known.restart(edit self, live: [Word], facts: [Fact]) {
   for word in live { @flags[word.index] = 0 }
-  for fact in facts { @learn(fact.register, fact.bits) }
+
+  // The facts are in order, so each word of flags is made without reading it back.
+  var index = 0, bits: u64 = 0
+  for fact in facts {
+    bits = bit_of(fact.register) | (if word_of(fact.register) == index { bits } else { 0 })
+    index = word_of(fact.register)
+    @flags[index] = bits
+    @values[fact.register.number] = fact.bits
+  }
 }
 
 // Visits what's known of these registers. It goes in their order, so that it doesn't matter in
@@ -63,40 +71,86 @@ pub fn Fact.store(self) -> Instruction {
   :assign(@register, :unary(:move, :constant(F64.from_bits(@bits))))
 }
 
-inline fn Known.resolve(self, operand: Operand) -> Operand {
-  if operand is :register(register) and @get(register) is some(value) {
-    :constant(value)
-  } else {
-    operand
+inline fn Known.value(self, operand: Operand) -> F64? {
+  match operand {
+    :constant(value) => value
+    :register(register) => @get(register)
   }
 }
 
-// What a run still has to do for an instruction. One that's sure to fault is left for the run,
-// which may never reach it.
-pub type Remainder = nothing | run(Instruction) | fault(Instruction)
+inline fn Known.resolve(self, operand: Operand) -> Operand {
+  match operand {
+    :constant(value) => :constant(value)
+    :register(register) => if @get(register) is some(value) {
+      :constant(value)
+    } else {
+      :register(register)
+    }
+  }
+}
 
-// Does as much of an instruction as can be done now.
-pub inline fn Known.step(edit self, instruction: Instruction, arrays: [Source]) -> Remainder {
+// Does as much of an instruction as can be done now, and appends what a run still has to do to the
+// code. Returns false if that's sure to fault. It's still left for the run, which may never reach
+// it.
+//
+// There's no algebra here, since in floating point x * 0 needn't be 0, x + 0 needn't be x, and
+// (x + a) + b needn't be x + (a + b).
+pub inline fn Known.step(
+  edit self,
+  instruction: Instruction,
+  arrays: [Source],
+  edit code: List<Instruction>,
+) -> Bool {
   // The two runs do the same, and are still in step afterward.
+  claim (old code).is_prefix_of(code) and code.size <= old code.size + 1
+  claim result or code.size > old code.size
   claim every original: Registers, specialised: Registers, items: List<List<F64>> {
     if (old self).relates(original, specialised) and has_tables(items, arrays) {
-      @accounts_for(effect_of(instruction, original, items), result, original, specialised, items)
+      remainder = remainder_of(code[old code.size..], result)
+      @accounts_for(
+        effect_of(instruction, original, items),
+        remainder,
+        original,
+        specialised,
+        items,
+      )
     }
   }
 
+  folded = @fold(instruction, arrays) catch _ {
+    @emit(instruction, edit code)
+    return false
+  }
+
+  if folded is none { @emit(instruction, edit code) }
+  if instruction is :assign(to, _) {
+    if folded is some(value) { @learn(to, value.bits()) } else { @forget(to) }
+  }
+
+  true
+}
+
+// Returns the value that an instruction assigns, if all that it reads is known.
+inline fn Known.fold(self, instruction: Instruction, arrays: [Source]) -> F64? fails Fault {
   match instruction {
-    :output(x) => :run(:output(@resolve(x)))
-    :assign(to, original) => {
-      expression = @substitute(original)
-      folded = fold(expression, arrays) catch _ { return :fault(:assign(to, expression)) }
-      if folded is some(value) {
-        @learn(to, value.bits())
-        :nothing
-      } else {
-        @forget(to)
-        :run(:assign(to, expression))
-      }
-    }
+    :assign(_, :binary(operation, x, y)) => operation.apply(try @value(x), try @value(y))
+    :assign(_, :unary(operation, x)) => operation.apply(try @value(x))
+    :assign(_, :load(array, index)) if arrays[array.number] is :table(items) =>
+      bytecode.load(array, items, try @value(index))
+    :assign(_, :size(array)) if arrays[array.number] is :table(items) => F64(items.size)
+    else => none
+  }
+}
+
+// Each case is built where it ends up, which is much faster than building it and then moving it.
+inline fn Known.emit(self, instruction: Instruction, edit code: List<Instruction>) {
+  match instruction {
+    :assign(to, :binary(operation, x, y)) =>
+      code.push(:assign(to, :binary(operation, @resolve(x), @resolve(y))))
+    :assign(to, :unary(operation, x)) => code.push(:assign(to, :unary(operation, @resolve(x))))
+    :assign(to, :load(array, index)) => code.push(:assign(to, :load(array, @resolve(index))))
+    :assign(_, :size(_)) => code.push(instruction)
+    :output(x) => code.push(:output(@resolve(x)))
   }
 }
 
@@ -115,29 +169,8 @@ pub inline fn Known.decide(self, exit: Exit) -> Exit {
       (left, right) => :branch(Branch { ..branch, left, right })
     }
     :trap(code, detail) => :trap(code, @resolve(detail))
-    :jump(_) | :finish => exit
-  }
-}
-
-inline fn Known.substitute(self, expression: Expression) -> Expression {
-  match expression {
-    :unary(operation, x) => :unary(operation, @resolve(x))
-    :binary(operation, x, y) => :binary(operation, @resolve(x), @resolve(y))
-    :load(array, index) => :load(array, @resolve(index))
-    :size(_) => expression
-  }
-}
-
-// Returns an expression's value, if all that it reads is known. There's no algebra here, since in
-// floating point x * 0 needn't be 0, x + 0 needn't be x, and (x + a) + b needn't be x + (a + b).
-inline fn fold(expression: Expression, arrays: [Source]) -> F64? fails Fault {
-  match expression {
-    :unary(operation, :constant(x)) => operation.apply(x)
-    :binary(operation, :constant(x), :constant(y)) => operation.apply(x, y)
-    :load(array, :constant(index)) if arrays[array.number] is :table(items) =>
-      bytecode.load(array, items, index)
-    :size(array) if arrays[array.number] is :table(items) => F64(items.size)
-    else => none
+    :jump(target) => :jump(target)
+    :finish => :finish
   }
 }
 
@@ -158,6 +191,19 @@ pub spec fn Known.relates(self, original: Registers, specialised: Registers) -> 
 pub spec fn has_tables(items: [List<F64>], arrays: [Source]) -> Bool {
   items.size == arrays.size and every at, source in arrays {
     if source is :table(known) { identical(items[at], known) }
+  }
+}
+
+// What a run still has to do for an instruction.
+pub spec type Remainder = nothing | run(Instruction) | fault(Instruction)
+
+pub spec fn remainder_of(emitted: [Instruction], goes_on: Bool) -> Remainder {
+  if emitted.is_empty() {
+    :nothing
+  } else if goes_on {
+    :run(emitted[0])
+  } else {
+    :fault(emitted[0])
   }
 }
 

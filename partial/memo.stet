@@ -46,7 +46,13 @@ pub inline fn Memo.version(self, number: Size) -> Version { @versions[number] }
 pub inline fn Memo.facts_of(self, version: Version) -> [Fact] { @facts[version.start..version.end] }
 
 // Returns the number of this block's version for what's known of its live registers.
-pub fn Memo.request(edit self, position: Size, live: [Word], known: Known, passes: Passes) -> Size {
+pub inline fn Memo.request(
+  edit self,
+  position: Size,
+  live: [Word],
+  known: Known,
+  passes: Passes,
+) -> Size {
   // The key is written where a new version's would go, and taken back if it's not new.
   start = @facts.size
   var hash = mix(u64(position))

@@ -10,7 +10,8 @@ pub fn tidy(take program: Program) -> Program {
 }
 
 // Blocks that aren't tidy yet. Their instructions are all in one list, since few of them will last.
-pub type Draft { instructions: List<Instruction>, pieces: List<Piece> }
+// Those after the last block's are the start of the next.
+pub type Draft { pub instructions: List<Instruction>, pieces: List<Piece> }
 
 // A block, whose instructions end here and start where the last one's ended.
 data Piece { end: Size, exit: Exit }
@@ -24,8 +25,6 @@ pub fn Draft.new(blocks: Size, instructions: Size) -> Draft {
 }
 
 pub inline fn Draft.block_count(self) -> Size { @pieces.size }
-
-pub inline fn Draft.add(edit self, instruction: Instruction) { @instructions.push(instruction) }
 
 pub inline fn Draft.end_block(edit self, exit: Exit) {
   @pieces.push(Piece { end: @instructions.size, exit })
@@ -76,15 +75,13 @@ fn Draft.join_chains(self) -> List<Block> {
     instructions.reserve_exact(size)
     tail = follow_chain(@pieces, entries, head, at => instructions.extend(@instructions_of(at)))
 
-    var exit = @pieces[tail].exit
-    exit.edit_targets(target => {
+    joined.push(Block { instructions, exit: @pieces[tail].exit })
+    joined[done].exit.edit_targets(target => {
       if positions[target] is some(position) { return position }
       positions[target] = heads.size
       heads.push(target)
       heads.size - 1
     })
-
-    joined.push(Block { instructions, exit })
   }
 
   joined
