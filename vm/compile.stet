@@ -13,21 +13,36 @@ import ./traces { Trace, Traces }
 
 // Returns the code, and the frame that it runs in.
 pub fn compile(program: Program) -> (Code, List<F64>) {
-  if numbering.register_limit(program.blocks) is some(limit) {
-    return compile_blocks(program.arrays, program.blocks, limit)
+  traces = Traces.of(program.blocks)
+
+  // Most programs' registers fit this guess, which saves a pass to find the highest.
+  guess = 128 + traces.all.sum(trace => trace.steps)
+  if compile_traces(program.arrays, program.blocks, traces, guess) is some(compiled) {
+    return compiled
   }
 
-  (blocks, originals) = numbering.close_up(program.blocks)
-  compile_blocks(program.arrays, blocks, originals.size)
+  compiled = if numbering.register_limit(program.blocks) is some(limit) {
+    compile_traces(program.arrays, program.blocks, traces, limit)
+  } else {
+    (blocks, originals) = numbering.close_up(program.blocks)
+    compile_traces(program.arrays, blocks, traces, originals.size)
+  }
+
+  compiled else panic("every register is below the limit")
 }
 
 type Compiler { layout: Layout, ops: List<Op> = [], trap_codes: List<Int> = [] }
 
-fn compile_blocks(sources: [Source], blocks: [Block], register_limit: Size) -> (Code, List<F64>) {
-  traces = Traces.of(blocks)
+// Returns none if a register's number isn't below the limit.
+fn compile_traces(
+  sources: [Source],
+  blocks: [Block],
+  traces: Traces,
+  register_limit: Size,
+) -> (Code, List<F64>)? {
+  registers = try traces.carried_registers(blocks, register_limit)
   var compiler = Compiler { layout: Layout.new(register_limit) }
-  carried = traces.carried_registers(blocks, register_limit)
-    .map(number => compiler.layout.carry(Register { number }))
+  carried = registers.map(register => compiler.layout.carry(register))
 
   var addresses = List<u32>.filled(blocks.size, 0)
   compiler.ops.reserve(traces.all.sum(trace => trace.steps))

@@ -27,7 +27,7 @@ pub type Layout {
   free_slots: List<Slot> = [],
   free_locations: List<Location> = [],
 
-  // A hash table of the constants that are in slots, which is never more than half full.
+  // The slots of recent constants, by their hashes.
   constants: [Slot; 1 << table_bits] = [0; 1 << table_bits],
 }
 
@@ -86,17 +86,19 @@ pub inline fn Layout.write(edit self, register: Register) -> Location {
   location
 }
 
-fn Layout.constant(edit self, value: F64) -> Location {
+inline fn Layout.constant(edit self, value: F64) -> Location {
   bits = value.bits()
-  var at = Int(((bits ^ (bits >> 32)) *% 0x9e37_79b9_7f4a_7c15) >> (64 - table_bits))
-  while @constants[at] != 0 {
-    if @frame[@constants[at]].bits() == bits { return @constants[at] }
-    at = (at + 1) % @constants.size
-  }
+  bucket = Int(((bits ^ (bits >> 32)) *% 0x9e37_79b9_7f4a_7c15) >> (64 - table_bits))
+  slot = @constants[bucket]
 
+  // If another constant has taken its bucket, it's just kept twice.
+  if slot != 0 and @frame[slot].bits() == bits { slot } else { @add_constant(value, bucket) }
+}
+
+fn Layout.add_constant(edit self, value: F64, bucket: Size) -> Location {
   location = @new_location(lasting_limit)
   @frame[location] = value
-  if Slot.of(location) is some(slot) { @constants[at] = slot }
+  if Slot.of(location) is some(slot) { @constants[bucket] = slot }
   location
 }
 

@@ -1,6 +1,6 @@
 // Divides a program's blocks into traces, which are paths that are only entered at their tops.
 
-import ./bytecode { Block, Branch, Operand }
+import ./bytecode { Block, Branch, Operand, Register }
 
 pub data Trace {
   // Its blocks are this part of Traces.order.
@@ -75,20 +75,36 @@ inline fn is_trap(block: Block) -> Bool {
   block.instructions.is_empty() and block.exit is :trap(_, _)
 }
 
-// Returns the numbers of the registers that some trace reads before it has written them. No other
-// register carries a value from one trace to the next.
-pub fn Traces.carried_registers(self, blocks: [Block], register_limit: Size) -> List<Size> {
+// Returns the registers that some trace reads before it has written them. No other register carries
+// a value from one trace to the next. Returns none if a register's number isn't below the limit.
+pub fn Traces.carried_registers(self, blocks: [Block], register_limit: Size) -> List<Register>? {
   // A register's mark is the count of the latest trace that wrote it, or else is_carried.
-  var marks = List<u32>.filled(register_limit, 0), carried = List<Size>()
+  var marks = List<u32>.filled(register_limit, 0), carried = List<Register>()
   for number, trace in @all {
     mark = u32(number + 1)
     for at in @blocks_of(trace) {
       for instruction in blocks[at].instructions {
-        instruction.each_operand(operand => note_read(operand, mark, edit marks, edit carried))
-        if instruction is :assign(to, _) { marks[to.number] = max(marks[to.number], mark) }
+        is_in_range = match instruction {
+          :assign(_, :binary(_, x, y)) => note_read(x, mark, edit marks, edit carried)
+            and note_read(y, mark, edit marks, edit carried)
+          :assign(_, :unary(_, x)) | :assign(_, :load(_, x)) | :output(x) =>
+            note_read(x, mark, edit marks, edit carried)
+          :assign(_, :size(_)) => true
+        }
+
+        if not is_in_range { return none }
+        if instruction is :assign(to, _) {
+          edit written = try marks.get(to.number)
+          written = max(written, mark)
+        }
       }
 
-      blocks[at].exit.each_operand(operand => note_read(operand, mark, edit marks, edit carried))
+      var is_in_range = true
+      blocks[at].exit.each_operand(operand => {
+        if not note_read(operand, mark, edit marks, edit carried) { is_in_range = false }
+      })
+
+      if not is_in_range { return none }
     }
   }
 
@@ -97,9 +113,19 @@ pub fn Traces.carried_registers(self, blocks: [Block], register_limit: Size) -> 
 
 const is_carried = u32.max_value()
 
-inline fn note_read(operand: Operand, mark: u32, edit marks: [u32], edit carried: List<Size>) {
-  if operand is :register(register) and marks[register.number] < mark {
-    marks[register.number] = is_carried
-    carried.push(register.number)
+// Returns false if the operand is a register that has no mark.
+inline fn note_read(
+  operand: Operand,
+  mark: u32,
+  edit marks: [u32],
+  edit carried: List<Register>,
+) -> Bool {
+  :register(register) = operand else return true
+  edit latest = marks.get(register.number) else return false
+  if latest < mark {
+    latest = is_carried
+    carried.push(register)
   }
+
+  true
 }
