@@ -47,6 +47,11 @@ pub type Kind =
   | subtract_product_last_c
   | difference_of_products_last_a_b
 
+  // In these it's the result before that, as when one number scales two coordinates.
+  | divide_prior_b
+  | add_product_prior_c
+  | subtract_product_prior_c
+
   // The detail is the array's number.
   | load
   | size

@@ -65,19 +65,20 @@ fn compile_traces(
 
 // Points each op that leaves its trace at its target, and forwards the results within each trace.
 fn link(edit ops: [Op], addresses: [u32]) {
-  var last: Slot? = none
+  var last: Slot? = none, prior: Slot? = none
   for edit op in ops {
     match op.kind {
       :leave_if_less | :leave_if_at_most | :leave_if_equal | :leave_unless_less
         | :leave_unless_at_most | :leave_unless_equal => op.detail = addresses[op.detail]
       :jump => {
         op.detail = addresses[op.detail]
-        last = none
+        (last, prior) = (none, none)
       }
-      :trap | :finish => last = none
+      :trap | :finish => (last, prior) = (none, none)
       :stash | :output => {}
       else => {
-        if last is some(slot) { op = forward(op, slot) }
+        op = forward(op, last, prior)
+        prior = if last == op.to { none } else { last }
         last = op.to
       }
     }

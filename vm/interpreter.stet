@@ -36,7 +36,8 @@ pub fn execute(
       :finish => return (:finished, steps)
       :trap => return (:fault(:trap(code.trap_codes[op.detail], frame[op.a])), steps)
       :sqrt | :sqrt_last_a => return (:fault(:negative_root), steps)
-      :divide | :divide_last_a | :divide_last_b => return (:fault(:division_by_zero), steps)
+      :divide | :divide_last_a | :divide_last_b | :divide_prior_b =>
+        return (:fault(:division_by_zero), steps)
       :load => return (:fault(:bad_index(ArrayId { number: op.detail }, frame[op.a])), steps)
       else => start = op.detail
     }
@@ -54,9 +55,9 @@ inline fn run_trace(
   edit frame: [F64],
   edit outputs: List<F64>,
 ) -> read Op {
-  var last = 0.0
+  var last = 0.0, prior = 0.0
   for op in ops {
-    last = match op.kind {
+    value = match op.kind {
       :move => frame[op.a]
       :negate => -frame[op.a]
       :abs => frame[op.a].abs()
@@ -73,14 +74,17 @@ inline fn run_trace(
       :divide => Binary.divide.apply(frame[op.a], frame[op.b]) catch _ { return op }
       :divide_last_a => Binary.divide.apply(last, frame[op.b]) catch _ { return op }
       :divide_last_b => Binary.divide.apply(frame[op.a], last) catch _ { return op }
+      :divide_prior_b => Binary.divide.apply(frame[op.a], prior) catch _ { return op }
       :min => min(frame[op.a], frame[op.b])
       :max => max(frame[op.a], frame[op.b])
       :add_product => frame[op.a] + frame[op.b] * frame[op.c]
       :add_product_last_a => last + frame[op.b] * frame[op.c]
       :add_product_last_c => frame[op.a] + frame[op.b] * last
+      :add_product_prior_c => frame[op.a] + frame[op.b] * prior
       :subtract_product => frame[op.a] - frame[op.b] * frame[op.c]
       :subtract_product_last_a => last - frame[op.b] * frame[op.c]
       :subtract_product_last_c => frame[op.a] - frame[op.b] * last
+      :subtract_product_prior_c => frame[op.a] - frame[op.b] * prior
       :product_minus => frame[op.b] * frame[op.c] - frame[op.a]
       :sum_of_products => frame[op.a] * frame[op.b] + frame[op.c] * frame[op.d]
       :difference_of_products => frame[op.a] * frame[op.b] - frame[op.c] * frame[op.d]
@@ -109,7 +113,8 @@ inline fn run_trace(
       :jump | :trap | :finish => return op
     }
 
-    frame[op.to] = last
+    frame[op.to] = value
+    (prior, last) = (last, value)
   }
 
   panic("a trace ends with a jump, a trap or a finish")

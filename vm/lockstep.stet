@@ -87,16 +87,16 @@ pub simd fn Team.run<n>(
         :subtract | :subtract_last_a | :subtract_last_b =>
           compute(edit rows, op, (a, b, _, _) => a - b)
         :multiply | :multiply_last_a => compute(edit rows, op, (a, b, _, _) => a * b)
-        :divide | :divide_last_a | :divide_last_b => {
+        :divide | :divide_last_a | :divide_last_b | :divide_prior_b => {
           running &= ~lanes_where(rows[op.a], rows[op.b], (_, b) => b == 0.0)
           compute(edit rows, op, (a, b, _, _) => a / b)
         }
         :min => compute(edit rows, op, (a, b, _, _) => min(a, b))
         :max => compute(edit rows, op, (a, b, _, _) => max(a, b))
-        :add_product | :add_product_last_a | :add_product_last_c =>
+        :add_product | :add_product_last_a | :add_product_last_c | :add_product_prior_c =>
           compute(edit rows, op, (a, b, c, _) => a + b * c)
-        :subtract_product | :subtract_product_last_a | :subtract_product_last_c =>
-          compute(edit rows, op, (a, b, c, _) => a - b * c)
+        :subtract_product | :subtract_product_last_a | :subtract_product_last_c
+          | :subtract_product_prior_c => compute(edit rows, op, (a, b, c, _) => a - b * c)
         :product_minus => compute(edit rows, op, (a, b, c, _) => b * c - a)
         :sum_of_products => compute(edit rows, op, (a, b, c, d) => a * b + c * d)
         :difference_of_products | :difference_of_products_last_a_b =>
