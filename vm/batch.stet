@@ -7,7 +7,7 @@ import ./lockstep { Team, each_lane, fewest_lanes, lane_count }
 import ./results { Outcome, Record, Results, Run }
 
 // A core makes a share of the runs at a time, which is enough to pay for setting up its team.
-const share_size = 1024
+const share_size = 512
 
 // The results of two rounds are in memory at once, however many items there are.
 const round_size = 16 * share_size
