@@ -25,7 +25,7 @@ pub fn specialise(
   budget: Size = default_budget,
 ) -> Specialised {
   claim terminates
-  tested claim result.spent <= budget
+  claim result.spent <= budget
 
   evaluator.specialise(program, inputs, budget)
 }

@@ -53,16 +53,29 @@ pub inline fn Known.each_fact(self, wanted: [Word], visit: fn(Fact)) {
 }
 
 inline fn Known.get(self, register: Register) -> F64? {
+  claim identical(result, @lookup(register))
+
   if @flags[word_of(register)] & bit_of(register) == 0 { return none }
   F64.from_bits(@values[register.number])
 }
 
 inline fn Known.learn(edit self, register: Register, bits: u64) {
+  claim every other: Register {
+    identical(
+      @lookup(other),
+      if other == register { some(F64.from_bits(bits)) } else { (old self).lookup(other) },
+    )
+  }
+
   @flags[word_of(register)] |= bit_of(register)
   @values[register.number] = bits
 }
 
 pub inline fn Known.forget(edit self, register: Register) {
+  claim every other: Register {
+    identical(@lookup(other), if other == register { none } else { (old self).lookup(other) })
+  }
+
   @flags[word_of(register)] &= ~bit_of(register)
 }
 
@@ -176,13 +189,26 @@ pub inline fn Known.decide(self, exit: Exit) -> Exit {
 
 // The claims above are written in terms of these definitions.
 
+// Unlike `get`, this has an answer for every register.
+pub spec fn Known.lookup(self, register: Register) -> F64? {
+  if @flags.get(register.number / 64) is some(word)
+      and has_bit(word, register.number % 64)
+      and @values.get(register.number) is some(bits) {
+    F64.from_bits(bits)
+  } else {
+    none
+  }
+}
+
+spec fn has_bit(word: u64, bit: Int) -> Bool { (word >> bit) & 1 == 1 }
+
 // Whether a run of the original and a run of the specialised code are in step: each of the
 // original's registers has the known value, or if there's none, what the specialised run's has.
 pub spec fn Known.relates(self, original: Registers, specialised: Registers) -> Bool {
   every register: Register {
     identical(
       original.get(register) else 0.0,
-      @get(register) else (specialised.get(register) else 0.0),
+      @lookup(register) else (specialised.get(register) else 0.0),
     )
   }
 }

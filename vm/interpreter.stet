@@ -25,10 +25,13 @@ pub fn execute(
 ) -> (Ending, Int) {
   require frame.size >= near_size
 
+  claim result.1 <= max_steps
+
   for location in code.carried { frame[location] = 0.0 }
 
+  // Each trace takes at least one step.
   var start = 0, steps = 0
-  while steps < max_steps {
+  for _ in 0..max_steps {
     op = run_trace(code, code.ops[start..], inputs, max_steps - steps, edit frame, edit outputs)
     steps += op.steps
     if steps > max_steps { break }

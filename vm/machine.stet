@@ -28,7 +28,7 @@ pub fn Machine.run(edit self, inputs: [[F64]], max_steps: Size = 1 << 56) -> Lis
   require inputs.size == @input_count
 
   claim terminates
-  tested claim @steps <= max_steps
+  claim @steps <= max_steps
 
   @outputs.clear()
   (ending, steps) = execute(@code, inputs, max_steps, edit @frame, edit @outputs)
