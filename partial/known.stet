@@ -202,6 +202,21 @@ pub spec fn Known.lookup(self, register: Register) -> F64? {
 
 spec fn has_bit(word: u64, bit: Int) -> Bool { (word >> bit) & 1 == 1 }
 
+// What's known of these registers, in their order.
+pub spec fn Known.facts(self, wanted: [Word]) -> List<Fact> {
+  registers_in(wanted)
+    .filter_map(register => @lookup(register).map(value => Fact { register, bits: value.bits() }))
+}
+
+spec fn registers_in(words: [Word]) -> List<Register> {
+  words.flat_map(word => {
+    List
+      .filled_by(64, bit => bit)
+      .filter(bit => has_bit(word.bits, bit))
+      .map(bit => Register { number: 64 * word.index + bit })
+  })
+}
+
 // Whether a run of the original and a run of the specialised code are in step: each of the
 // original's registers has the known value, or if there's none, what the specialised run's has.
 pub spec fn Known.relates(self, original: Registers, specialised: Registers) -> Bool {

@@ -53,6 +53,12 @@ pub inline fn Memo.request(
   known: Known,
   passes: Passes,
 ) -> Size {
+  claim result < @versions.size and @versions[result].position == position
+  tested claim @facts_of(@versions[result]) == known.facts(live)
+
+  // A later request never moves or changes a version that code already jumps to.
+  claim (old @versions).is_prefix_of(@versions) and (old @facts).is_prefix_of(@facts)
+
   // The key is written where a new version's would go, and taken back if it's not new.
   start = @facts.size
   var hash = mix(u64(position))
