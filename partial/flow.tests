@@ -43,7 +43,11 @@ test "the analysis finds what the plain one does, with registers in several word
   for seed in 0..1000 {
     var rng = random.new(u64(seed))
     program = if seed % 2 == 0 { tangled.program(edit rng) } else { nested.program(edit rng) }
-    blocks = numbering.rename(program.blocks, register => Register { number: register.number * 23 })
+
+    // Some gaps give registers the same bit in different words.
+    gap = tangled.pick(edit rng, [23, 32, 64])
+    blocks =
+      numbering.rename(program.blocks, register => Register { number: register.number * gap })
     flow = Flow.of(blocks, 100_000)
     loops = plain_flow.loops(blocks)
     for at, live in plain_flow.live_registers(blocks) {

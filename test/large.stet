@@ -1,7 +1,7 @@
 // Specialises programs that are far larger or more awkward than the sample, and checks their
 // answers.
 
-import specialiser { Builder, Label, Machine, Program, Register }
+import specialiser { Builder, Fault, Label, Machine, OutOfSteps, Program, Register }
 import specialiser/optics { Ray, Surface }
 
 data Disagreement { name: Text }
@@ -63,6 +63,40 @@ fn deep_nest(depth: Size) -> Program {
   code.build()
 }
 
+// A test makes its runs on one thread, so only here do several cores make them at the same time.
+fn check_each(name: Str, program: Program, common: [[F64]], rays: [[F64; 4]]) {
+  var machine = Machine.new(program), alone = Machine.new(program), visited = 0
+  machine.run_each(common, rays, run => {
+    together = describe_run(run.outputs, run.steps, fault_of(() => { _ = run.answers() }))
+    fault = fault_of(() => { _ = alone.run(common + [rays[visited][..]]) })
+    if run.index != visited or together != describe_run(alone.outputs, alone.steps, fault) {
+      fail Disagreement { name }
+    }
+
+    visited += 1
+  })
+
+  if visited != rays.size { fail Disagreement { name } }
+  Console.print("{name}: {visited} runs agree")
+}
+
+fn fault_of(attempt: fn() fails Fault | OutOfSteps) -> Text {
+  attempt() catch e { return "{e}" }
+  ""
+}
+
+fn describe_run(outputs: [F64], steps: Int, fault: Str) -> Text {
+  "{outputs.map(x => x.bits())} {steps} {fault}"
+}
+
+// Many of these are lost, in all parts of the lens.
+fn scattered_rays(count: Size) -> List<[F64; 4]> {
+  List.filled_by(count, at => {
+    turn = F64(at)
+    [9.0 * turn.sin(), 9.0 * (turn * 0.7).cos(), 0.3 * (turn * 0.01).sin(), 0.1]
+  })
+}
+
 fn main() {
   budget = specialiser.default_budget
   check("a long loop", long_loop(), [2e6], [0.1], 10_000_000)
@@ -80,4 +114,11 @@ fn main() {
   })
 
   check("a long lens", tracer, optics.describe(lens), Ray { x: 1.0, y: 2.0 }.numbers(), 10_000_000)
+
+  sample = optics.describe(optics.sample_lens)
+  for_sample = specialiser.specialise(tracer, [sample, none]).program
+  for_long_lens = specialiser.specialise(tracer, [optics.describe(lens), none], 10_000_000).program
+  check_each("many rays", for_sample, [], scattered_rays(300_001))
+  check_each("many rays, any lens", tracer, [sample], scattered_rays(50_000))
+  check_each("rays through a long lens", for_long_lens, [], scattered_rays(600))
 }

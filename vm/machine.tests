@@ -4,7 +4,7 @@ import ../tests/formulas
 import ../tests/nested
 import ../tests/plain { Ending }
 import ../tests/tangled
-import ./bytecode { Block, Register }
+import ./bytecode { Block, Instruction, Register }
 import ./numbering
 
 fn Machine.observe(edit self, inputs: [List<F64>], max_steps: Size) -> plain.Run {
@@ -141,6 +141,21 @@ test "so does each of thousands of runs" {
     var rng = random.new(u64(seed))
     check_each(seed, edit rng, formulas.program(edit rng, 5), 3000 + 4000 * seed, 300)
   }
+}
+
+test "every register starts each run at 0, however many there are" {
+  var instructions = List<Instruction>()
+  for number in 0..400 {
+    register = Register { number }
+    instructions.push(:output(:register(register)))
+    instructions.push(:assign(register, :unary(:move, :constant(1.0))))
+  }
+
+  var machine =
+    Machine.new(Program { arrays: [:input], blocks: [Block { instructions, exit: :finish }] })
+  zeros = List.filled(400, 0.0)
+  for _ in 0..2 { expect machine.run([[]]) == zeros }
+  machine.run_each([], List.filled(70, [0.0]), run => { expect run.answers() == zeros })
 }
 
 data Enough {}
