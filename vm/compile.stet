@@ -112,12 +112,7 @@ fn Compiler.trace(edit self, blocks: [Block], traces: Traces, trace: Trace) {
         @branch(branch, stays_if_taken, steps)
       }
       :trap(code, detail) => {
-        @emit(Op { kind: :trap, detail: u32(@trap_codes.size), steps }, 0, [
-          @layout.read(detail),
-          0,
-          0,
-          0,
-        ])
+        @emit(Op { kind: :trap, detail: u32(@trap_codes.size), steps }, 0, @layout.read(detail))
         @trap_codes.push(code)
       }
       :finish => @ops.push(Op { kind: :finish, steps })
@@ -144,7 +139,7 @@ inline fn Compiler.branch(edit self, branch: Branch, stays_if_taken: Bool, steps
 
   target = if stays_if_taken { branch.no } else { branch.yes }
   kind = leaving_kind(branch.comparison, stays_if_taken)
-  @emit(Op { kind, detail: u32(target), steps }, 0, [a, b, 0, 0])
+  @emit(Op { kind, detail: u32(target), steps }, 0, a, b)
 }
 
 table leaving_kind(comparison: bytecode.Comparison, stays_if_taken: Bool) -> Kind {
@@ -166,7 +161,7 @@ inline fn Compiler.instructions(edit self, instructions: [Instruction], steps_be
     steps = steps_before + u32(end)
     end -= 1
     match instructions[end] {
-      :output(x) => @emit(Op { kind: :output, steps }, 0, [@layout.read(x), 0, 0, 0])
+      :output(x) => @emit(Op { kind: :output, steps }, 0, @layout.read(x))
       :assign(register, expression) => {
         to = @layout.write(register)
         if to == 0 and not may_fault(expression) { continue }
@@ -203,7 +198,7 @@ inline fn Compiler.sum(
         and names(x, first)
         and not (@layout.is_read(first) or names(p, first) or names(q, first)) {
       kind: Kind = if is_sum { :sum_of_products } else { :difference_of_products }
-      @emit(Op { kind }, to, [@layout.read(m), @layout.read(n), @layout.read(p), @layout.read(q)])
+      @emit(Op { kind }, to, @layout.read(m), @layout.read(n), @layout.read(p), @layout.read(q))
       return 2
     }
 
@@ -215,11 +210,11 @@ inline fn Compiler.sum(
       :product_minus
     }
 
-    @emit(Op { kind }, to, [@layout.read(other), @layout.read(p), @layout.read(q), 0])
+    @emit(Op { kind }, to, @layout.read(other), @layout.read(p), @layout.read(q))
     return 1
   }
 
-  @emit(Op { kind: binary_kind(operation) }, to, [@layout.read(x), @layout.read(y), 0, 0])
+  @emit(Op { kind: binary_kind(operation) }, to, @layout.read(x), @layout.read(y))
   0
 }
 
@@ -233,25 +228,14 @@ inline fn may_fault(expression: Expression) -> Bool {
 
 inline fn Compiler.expression(edit self, to: Location, expression: Expression, steps: u32) {
   match expression {
-    :unary(operation, x) =>
-      @emit(Op { kind: unary_kind(operation), steps }, to, [@layout.read(x), 0, 0, 0])
+    :unary(operation, x) => @emit(Op { kind: unary_kind(operation), steps }, to, @layout.read(x))
     :binary(operation, x, y) => {
-      @emit(Op { kind: binary_kind(operation), steps }, to, [
-        @layout.read(x),
-        @layout.read(y),
-        0,
-        0,
-      ])
+      @emit(Op { kind: binary_kind(operation), steps }, to, @layout.read(x), @layout.read(y))
     }
     :load(array, index) => {
-      @emit(Op { kind: :load, detail: u32(array.number), steps }, to, [
-        @layout.read(index),
-        0,
-        0,
-        0,
-      ])
+      @emit(Op { kind: :load, detail: u32(array.number), steps }, to, @layout.read(index))
     }
-    :size(array) => @emit(Op { kind: :size, detail: u32(array.number) }, to, [0; 4])
+    :size(array) => @emit(Op { kind: :size, detail: u32(array.number) }, to)
   }
 }
 
@@ -273,8 +257,15 @@ table binary_kind(operation: Binary) -> Kind {
 }
 
 // Adds the op, with these as its slots.
-inline fn Compiler.emit(edit self, op: Op, to: Location, operands: [Location; 4]) {
-  [a, b, c, d] = operands
+inline fn Compiler.emit(
+  edit self,
+  op: Op,
+  to: Location,
+  a: Location = 0,
+  b: Location = 0,
+  c: Location = 0,
+  d: Location = 0,
+) {
   if (to | a | b | c | d) < near_size {
     @ops.push(Op { ..op, to: u8(to), a: u8(a), b: u8(b), c: u8(c), d: u8(d) })
   } else {

@@ -4,7 +4,6 @@
 // other that parts from the rest is given up, for the interpreter to run by itself from the start.
 // So the rare endings are only written once, and no run costs much more than it would alone.
 
-import hint
 import cpu/simd512
 import ./bytecode { ArrayId, Fault }
 import ./code { Code, Op, near_size }
@@ -190,7 +189,6 @@ fn Team.settle(
   first: Size,
   edit results: Results,
 ) -> Lanes {
-  hint.no_inline()
   steps = steps_before + op.steps
   if steps > max_steps { return 0 }
 

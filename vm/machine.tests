@@ -1,4 +1,3 @@
-import arrays
 import random { Rng }
 import ../tests/formulas
 import ../tests/nested
@@ -95,7 +94,8 @@ fn observed(run: Run) -> plain.Run {
 // Most items are a copy of the first, or differ from it in one number. So the runs go together for
 // a while, and part in every way.
 fn similar_items(edit rng: Rng, count: Size) -> List<[F64; 4]> {
-  first = arrays.map([0; 4], _ => tangled.number(edit rng))
+  var first = [0.0; 4]
+  for edit number in first { number = tangled.number(edit rng) }
   odds = 1 + rng.below(8)
   List.filled_by(count, _ => {
     var item = first
