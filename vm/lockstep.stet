@@ -2,7 +2,8 @@
 //
 // The runs go together for as long as they take the same path, and each that traps drops out. Any
 // other that parts from the rest is given up, for the interpreter to run by itself from the start.
-// So the rare endings are only written once, and no run costs much more than it would alone.
+// So the rare endings are only written once, and a run costs at most about twice what it would
+// alone.
 
 import cpu/simd512
 import ./bytecode { ArrayId, Fault }

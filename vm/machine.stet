@@ -43,8 +43,9 @@ pub fn Machine.run(edit self, inputs: [[F64]], max_steps: Size = 1 << 56) -> Lis
 // Runs the program once for each item, and passes each run to `visit`, in order. An item is a run's
 // last input, and `common` has the inputs before it.
 //
-// The runs are just what `run` would make, but they're made side by side, which is far faster. The
-// machine's own `outputs` and `steps` don't change.
+// The runs are just what `run` would make, but they're made side by side, which is far faster. So
+// some are made before `visit` has seen the earlier ones. The machine's own `outputs` and `steps`
+// don't change.
 pub fn Machine.run_each<n, E>(
   self,
   common: [[F64]],
