@@ -152,7 +152,7 @@ fn Evaluator.stop_unrolling(edit self, general: [Block], header: Size) {
   }
 
   var facts = List<Fact>()
-  @known.each_fact(@flow.live_at(header), fact => facts.push(fact))
+  @known.list_facts(@flow.live_at(header), edit facts)
   for fact in facts {
     if @loop_writes[header].has(fact.register) {
       @draft.instructions.push(fact.store())

@@ -10,6 +10,20 @@ pub data Word { index: Size, bits: u64 }
 pub inline fn word_of(register: Register) -> Size { register.number >> 6 }
 pub inline fn bit_of(register: Register) -> u64 { u64(1) << (register.number & 63) }
 
+pub spec fn Word.has(self, register: Register) -> Bool {
+  @index == register.number / 64 and has_bit(@bits, register.number % 64)
+}
+
+pub spec fn has_register(words: [Word], register: Register) -> Bool {
+  any word in words { word.has(register) }
+}
+
+pub spec fn are_in_order(words: [Word]) -> Bool {
+  every j in 0..words.size {
+    every i in 0..j { words[i].index < words[j].index }
+  }
+}
+
 pub type Flow {
   // For each block, the registers whose values at its start some path may read.
   live: Groups<Word>,

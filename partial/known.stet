@@ -5,7 +5,7 @@
 
 import ../vm/bytecode { Branch, Exit, Expression, Fault, Instruction, Operand, Register, Source }
 import ../vm/meaning { Registers, effect_of, next_after, outcome_of, value_of }
-import ./flow { Word, bit_of, word_of }
+import ./flow { Word, are_in_order, bit_of, has_register, word_of }
 
 // A register is known if its bit in `flags` is set, and then `values` has its value's bits.
 pub type Known { flags: List<u64>, values: List<u64> }
@@ -25,31 +25,99 @@ pub fn Known.new(register_limit: Size) -> Known {
 // Makes these facts all that's known of the live registers. What's left of the others does no harm,
 // since they're written before they're read.
 pub inline fn Known.restart(edit self, live: [Word], facts: [Fact]) {
-  for word in live { @flags[word.index] = 0 }
+  claim if is_key(facts, live) { @has_key(facts, live) }
+
+  for at, word in live {
+    invariant every i in 0..at { @flags.get(live[i].index) == 0 }
+
+    @flags[word.index] = 0
+  }
 
   // The facts are in order, so each word of flags is made without reading it back.
   var index = 0, bits: u64 = 0
-  for fact in facts {
+  for at, fact in facts {
+    invariant if at == 0 {
+      bits == 0
+    } else {
+      index == facts[at - 1].register.number / 64 and @flags.get(index) == bits
+    }
+
+    invariant if is_key(facts, live) { @has_key(facts[..at], live) }
+
+    spec before = self
     bits = bit_of(fact.register) | (if word_of(fact.register) == index { bits } else { 0 })
     index = word_of(fact.register)
     @flags[index] = bits
     @values[fact.register.number] = fact.bits
+    prove @knows(fact)
+    prove if is_key(facts, live) {
+      every other: Register {
+        if other != fact.register and has_register(live, other) {
+          @bits_of(other) == before.bits_of(other)
+        }
+      }
+    }
   }
 }
 
-// Visits what's known of these registers. It goes in their order, so that it doesn't matter in
+// Appends what's known of these registers. It goes in their order, so that it doesn't matter in
 // which order the values were learned.
-pub inline fn Known.each_fact(self, wanted: [Word], visit: fn(Fact)) {
-  for word in wanted {
+pub inline fn Known.list_facts(self, wanted: [Word], edit facts: List<Fact>) {
+  claim (old facts).is_prefix_of(facts)
+  claim if are_in_order(wanted) {
+    is_key(facts[old facts.size..], wanted) and @has_key(facts[old facts.size..], wanted)
+  }
+
+  spec start = facts.size
+  for at, word in wanted {
+    invariant (old facts).is_prefix_of(facts)
+    invariant if are_in_order(wanted) {
+      @lists(facts[start..], wanted, if at == 0 { 0 } else { 64 * wanted[at - 1].index + 64 })
+    }
+
     var left = word.bits & @flags[word.index]
+    spec var done = 0
     while left != 0 {
+      invariant (old facts).is_prefix_of(facts)
+      invariant 0 <= done <= 64
+      invariant every k in 0..64 {
+        has_bit(left, k) == (k >= done and has_bit(word.bits, k) and has_bit(@flags[word.index], k))
+      }
+
+      invariant if are_in_order(wanted) { @lists(facts[start..], wanted, 64 * word.index + done) }
       decreases left
 
       number = 64 * word.index + left.trailing_zeros()
-      visit(Fact { register: Register { number }, bits: @values[number] })
+      facts.push(Fact { register: Register { number }, bits: @values[number] })
+      spec done = left.trailing_zeros() + 1
+      proof lowest_bit(left)
       left &= left - 1
     }
   }
+}
+
+proof fn lowest_bit(word: u64) {
+  require word != 0
+  claim word.trailing_zeros() < 64 and has_bit(word, word.trailing_zeros())
+  claim every k in 0..64 {
+    if k < word.trailing_zeros() { not has_bit(word, k) }
+  }
+
+  claim every k in 0..64 {
+    has_bit(word & (word - 1), k) == (has_bit(word, k) and k != word.trailing_zeros())
+  }
+}
+
+spec fn Known.lists(self, facts: [Fact], wanted: [Word], limit: Int) -> Bool {
+  is_key(facts, wanted)
+    and (every fact in facts { fact.register.number < limit and @knows(fact) })
+    and every register: Register {
+      if register.number < limit
+          and has_register(wanted, register)
+          and @bits_of(register) is not none {
+        mentions(facts, register)
+      }
+    }
 }
 
 inline fn Known.get(self, register: Register) -> F64? {
@@ -191,30 +259,37 @@ pub inline fn Known.decide(self, exit: Exit) -> Exit {
 
 // Unlike `get`, this has an answer for every register.
 pub spec fn Known.lookup(self, register: Register) -> F64? {
+  if @bits_of(register) is some(bits) { F64.from_bits(bits) } else { none }
+}
+
+pub spec fn Known.bits_of(self, register: Register) -> u64? {
   if @flags.get(register.number / 64) is some(word)
       and has_bit(word, register.number % 64)
       and @values.get(register.number) is some(bits) {
-    F64.from_bits(bits)
+    bits
   } else {
     none
   }
 }
 
-spec fn has_bit(word: u64, bit: Int) -> Bool { (word >> bit) & 1 == 1 }
+pub spec fn Known.knows(self, fact: Fact) -> Bool { @bits_of(fact.register) == fact.bits }
 
-// What's known of these registers, in their order.
-pub spec fn Known.facts(self, wanted: [Word]) -> List<Fact> {
-  registers_in(wanted)
-    .filter_map(register => @lookup(register).map(value => Fact { register, bits: value.bits() }))
+pub spec fn mentions(facts: [Fact], register: Register) -> Bool {
+  any fact in facts { fact.register == register }
 }
 
-spec fn registers_in(words: [Word]) -> List<Register> {
-  words.flat_map(word => {
-    List
-      .filled_by(64, bit => bit)
-      .filter(bit => has_bit(word.bits, bit))
-      .map(bit => Register { number: 64 * word.index + bit })
-  })
+// Whether the facts are about live registers alone, in order and once each.
+pub spec fn is_key(facts: [Fact], live: [Word]) -> Bool {
+  (every fact in facts { has_register(live, fact.register) }) and every j in 0..facts.size {
+    every i in 0..j { facts[i].register.number < facts[j].register.number }
+  }
+}
+
+// Whether each fact is known, bit for bit, and nothing else is known of the live registers.
+pub spec fn Known.has_key(self, facts: [Fact], live: [Word]) -> Bool {
+  (every fact in facts { @knows(fact) }) and every register: Register {
+    if has_register(live, register) and @bits_of(register) is not none { mentions(facts, register) }
+  }
 }
 
 // Whether a run of the original and a run of the specialised code are in step: each of the

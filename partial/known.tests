@@ -11,7 +11,7 @@ fn words_of(registers: [Register]) -> List<Word> {
 
 fn listed(known: Known, wanted: [Word]) -> List<Fact> {
   var facts = List<Fact>()
-  known.each_fact(wanted, fact => facts.push(fact))
+  known.list_facts(wanted, edit facts)
   facts
 }
 

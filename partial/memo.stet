@@ -3,8 +3,8 @@
 // A version is a block of the original, and what's known as it starts. Values that no path from
 // there reads are left out, so that states which differ only in those share their code.
 
-import ./flow { Word }
-import ./known { Fact, Known }
+import ./flow { Word, are_in_order }
+import ./known { Fact, Known, is_key }
 import ./passes { Passes }
 
 pub type Version {
@@ -27,6 +27,7 @@ pub type Memo {
   // of two.
   buckets: List<Size>,
 }
+  claim every version in @versions { version.start <= version.end <= @facts.size }
 
 // It starts with room for about this many versions, and grows.
 pub fn Memo.new(expected: Size) -> Memo {
@@ -54,18 +55,21 @@ pub inline fn Memo.request(
   passes: Passes,
 ) -> Size {
   claim result < @versions.size and @versions[result].position == position
-  tested claim @facts_of(@versions[result]) == known.facts(live)
+  claim if are_in_order(live) {
+    key = @facts_of(@versions[result])
+    is_key(key, live) and known.has_key(key, live)
+  }
 
   // A later request never moves or changes a version that code already jumps to.
   claim (old @versions).is_prefix_of(@versions) and (old @facts).is_prefix_of(@facts)
 
   // The key is written where a new version's would go, and taken back if it's not new.
   start = @facts.size
+  known.list_facts(live, edit @facts)
   var hash = mix(u64(position))
-  known.each_fact(live, fact => {
-    @facts.push(fact)
+  for fact in @facts[start..] {
     hash +%= mix(fact.bits +% u64(fact.register.number) *% 0xd6e8_feb8_6659_fd93)
-  })
+  }
 
   var bucket = first_bucket(hash, @buckets.size)
   for _ in 0..@buckets.size {
