@@ -2,6 +2,7 @@ import random
 import ../tests/nested
 import ../tests/plain_flow
 import ../tests/tangled
+import ../vm/bytecode { Operand, Register }
 import ../vm/numbering
 
 // Searches forward for a read that no write comes before.

@@ -5,7 +5,7 @@
 
 import ../vm/bytecode { Branch, Exit, Expression, Fault, Instruction, Operand, Register, Source }
 import ../vm/meaning { Registers, effect_of, next_after, outcome_of, value_of }
-import ./flow { Word, are_in_order, bit_of, has_register, word_of }
+import ./words { Word, are_in_order, bit_of, has_register, word_of }
 
 // A register is known if its bit in `flags` is set, and then `values` has its value's bits.
 pub type Known { flags: List<u64>, values: List<u64> }

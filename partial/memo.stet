@@ -3,7 +3,7 @@
 // A version is a block of the original, and what's known as it starts. Values that no path from
 // there reads are left out, so that states which differ only in those share their code.
 
-import ./flow { Word, are_in_order }
+import ./words { Word, are_in_order }
 import ./known { Fact, Known, is_key }
 import ./passes { Passes }
 
