@@ -57,6 +57,7 @@ fn evaluate(
 
   // Versions are made in the order they were requested, so one endless path can't starve the rest.
   while evaluator.draft.block_count() < evaluator.memo.count() {
+    invariant evaluator.draft.is_valid()
     decreases remaining
 
     version = evaluator.memo.version(evaluator.draft.block_count())
@@ -111,6 +112,9 @@ fn bind_inputs(arrays: [Source], inputs: [[F64]?]) -> List<Source> {
 
 // Adds a version's block to the draft.
 fn Evaluator.make(edit self, general: [Block], version: Version, arrays: [Source]) {
+  proved require @draft.is_valid()
+  claim @draft.is_valid()
+
   block = general[version.position]
   @known.restart(@flow.live_at(version.position), @memo.facts_of(version))
   for instruction in block.instructions {
@@ -147,6 +151,8 @@ fn Evaluator.request(edit self, position: Size, passes: Passes) -> Size {
 // Hands the registers that a loop changes over to the run, so that each later pass reaches the same
 // version of its header. What the loop doesn't change stays known.
 fn Evaluator.stop_unrolling(edit self, general: [Block], header: Size) {
+  claim @draft.extends(old @draft)
+
   if not @loop_writes.has(header) {
     @loop_writes[header] = Set.of(@flow.body_of(header).flat_map(at => general[at].writes()))
   }
@@ -164,6 +170,9 @@ fn Evaluator.stop_unrolling(edit self, general: [Block], header: Size) {
 // Finishes the program with a copy of the general code. Each version that's still owed stores what
 // was known in its registers, and jumps there.
 fn Evaluator.fall_back(edit self, general: [Block]) {
+  proved require @draft.is_valid()
+  claim @draft.is_valid()
+
   start = @memo.count()
   for number in @draft.block_count()..start {
     version = @memo.version(number)

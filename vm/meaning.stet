@@ -1,7 +1,7 @@
-// What instructions mean, for claims to be stated in. It calls none of the code's own functions, so
+// What programs mean, for claims to be stated in. It calls none of the code's own functions, so
 // that a slip in one of those can't change both.
 
-import ./bytecode { Branch, Exit, Expression, Fault, Instruction, Operand, Register }
+import ./bytecode { Block, Branch, Exit, Expression, Fault, Instruction, Operand, Register }
 
 // A register that's absent holds 0.
 pub type Registers = SpecMap<Register, F64>
@@ -11,8 +11,74 @@ pub spec type Outcome = value(F64) | fault(Fault)
 // What an instruction does.
 pub spec type Effect = write(Register, F64) | output(F64) | fault(Fault)
 
-// Where a run goes at the end of a block.
-pub spec type Next = block(Int) | trap(Int, F64) | finish
+// The block that a run is in, or else how it ended.
+pub spec type Place = block(Int) | finished | fault(Fault)
+
+// A run, part of the way through. `arrays` has the items of each of the program's arrays, whether
+// it's an input or a table, and `steps` counts the instructions and exits that it has begun.
+pub spec data State {
+  arrays: List<List<F64>>,
+  registers: Registers,
+  outputs: List<F64>,
+  steps: Int,
+  place: Place,
+}
+
+// A number of blocks. Unlike an Int that `every` or `any` ranges over, it has no limit.
+pub spec data Count { blocks: Int }
+
+// What a program has done after this many blocks. A run that has ended stays as it is.
+pub spec fn run(blocks: [Block], arrays: [List<F64>], count: Int) -> State {
+  start(arrays).after_blocks(blocks, count)
+}
+
+pub spec fn start(arrays: [List<F64>]) -> State {
+  State { arrays, registers: Registers(), outputs: [], steps: 0, place: :block(0) }
+}
+
+pub spec fn State.is_running(self) -> Bool { @place is :block(_) }
+pub spec fn State.is_at(self, position: Int) -> Bool { @place is :block(at) and at == position }
+
+pub spec fn State.after_blocks(self, blocks: [Block], count: Int) -> State {
+  decreases count
+
+  if count <= 0 { self } else { @after_blocks(blocks, count - 1).next(blocks) }
+}
+
+pub spec fn State.next(self, blocks: [Block]) -> State {
+  if @place is :block(at) and blocks.get(at) is some(block) { @after_block(block) } else { self }
+}
+
+pub spec fn State.after_block(self, block: Block) -> State {
+  @after_all(block.instructions).after_exit(block.exit)
+}
+
+pub spec fn State.after_all(self, code: [Instruction]) -> State {
+  decreases code.size
+  claim identical(result.arrays, @arrays)
+  claim identical(result.place, @place) or (@is_running() and result.place is :fault(_))
+  claim @is_running() or identical(result, self)
+
+  last = code.last() else return self
+  @after_all(code[..code.size - 1]).after(last)
+}
+
+pub spec fn State.after(self, instruction: Instruction) -> State {
+  if not @is_running() { return self }
+  steps = @steps + 1
+  match effect_of(instruction, @registers, @arrays) {
+    :write(to, value) => State { ..self, steps, registers: @registers.with_entry(to, value) }
+    :output(value) => State { ..self, steps, outputs: @outputs + [value] }
+    :fault(fault) => State { ..self, steps, place: :fault(fault) }
+  }
+}
+
+pub spec fn State.after_exit(self, exit: Exit) -> State {
+  if not @is_running() { return self }
+  State { ..self, steps: @steps + 1, place: next_after(exit, @registers) }
+}
+
+pub spec fn State.value(self, register: Register) -> F64 { @registers.get(register) else 0.0 }
 
 pub spec fn value_of(operand: Operand, registers: Registers) -> F64 {
   match operand {
@@ -21,7 +87,6 @@ pub spec fn value_of(operand: Operand, registers: Registers) -> F64 {
   }
 }
 
-// `arrays` has the items of each of the program's arrays, whether it's an input or a table.
 pub spec fn effect_of(
   instruction: Instruction,
   registers: Registers,
@@ -41,6 +106,8 @@ pub spec fn outcome_of(
   registers: Registers,
   arrays: [List<F64>],
 ) -> Outcome {
+  opaque
+
   match expression {
     :unary(operation, operand) => {
       x = value_of(operand, registers)
@@ -76,12 +143,12 @@ pub spec fn outcome_of(
   }
 }
 
-pub spec fn next_after(exit: Exit, registers: Registers) -> Next {
+pub spec fn next_after(exit: Exit, registers: Registers) -> Place {
   match exit {
     :jump(target) => :block(target)
     :branch(branch) => :block(if is_taken(branch, registers) { branch.yes } else { branch.no })
-    :trap(code, detail) => :trap(code, value_of(detail, registers))
-    :finish => :finish
+    :trap(code, detail) => :fault(:trap(code, value_of(detail, registers)))
+    :finish => :finished
   }
 }
 
@@ -97,7 +164,8 @@ spec fn is_taken(branch: Branch, registers: Registers) -> Bool {
   }
 }
 
-// A Program never names an array that it doesn't have, so the empty case is only for completeness.
+// A Program never names an array that it doesn't have, and no array is larger than a Size, so the
+// empty case is only for completeness.
 spec fn items_of(number: Int, arrays: [List<F64>]) -> [F64] {
-  if 0 <= number < arrays.size { arrays[number] } else { [] }
+  if arrays.get(number) is some(items) and items.size <= 1 << 56 { items } else { [] }
 }
