@@ -4,7 +4,9 @@
 // time. Each read of it is replaced by the value, and it's only written when it's forgotten.
 
 import ../vm/bytecode { Branch, Exit, Expression, Fault, Instruction, Operand, Register, Source }
-import ../vm/meaning { Registers, effect_of, next_after, outcome_of, value_of }
+import ../vm/faithful { look_alike }
+import ../vm/meaning { State, effect_of, has_tables, next_after }
+import ../vm/usage { exit_reads, leads_to, reads, writes }
 import ./words { Word, are_in_order, bit_of, has_register, word_of }
 
 // A register is known if its bit in `flags` is set, and then `values` has its value's bits.
@@ -182,24 +184,13 @@ pub inline fn Known.step(
   arrays: [Source],
   edit code: List<Instruction>,
 ) -> Bool {
-  // The two runs do the same, and are still in step afterward.
   claim (old code).is_prefix_of(code) and code.size <= old code.size + 1
   claim result or code.size > old code.size
-  claim every original: Registers, specialised: Registers, items: List<List<F64>> {
-    if (old self).relates(original, specialised) and has_tables(items, arrays) {
-      remainder = remainder_of(code[old code.size..], result)
-      @accounts_for(
-        effect_of(instruction, original, items),
-        remainder,
-        original,
-        specialised,
-        items,
-      )
-    }
-  }
+  claim is_faithful_step(old self, instruction, arrays, self, code[old code.size..], result)
 
   folded = @fold(instruction, arrays) catch _ {
     @emit(instruction, edit code)
+    proof left_step(self, instruction, arrays, self, code[code.size - 1], false)
     return false
   }
 
@@ -208,11 +199,20 @@ pub inline fn Known.step(
     if folded is some(value) { @learn(to, value.bits()) } else { @forget(to) }
   }
 
+  proof if folded is some(value) {
+    folded_step(old self, instruction, arrays, self, value)
+  } else {
+    left_step(old self, instruction, arrays, self, code[code.size - 1], true)
+  }
+
   true
 }
 
 // Returns the value that an instruction assigns, if all that it reads is known.
 inline fn Known.fold(self, instruction: Instruction, arrays: [Source]) -> F64? fails Fault {
+  claim if fails { @is_sure_to_fault(instruction, arrays) }
+  claim if succeeds and result is some(value) { @is_sure_to_give(instruction, arrays, value) }
+
   match instruction {
     :assign(_, :binary(operation, x, y)) => operation.apply(try @value(x), try @value(y))
     :assign(_, :unary(operation, x)) => operation.apply(try @value(x))
@@ -225,6 +225,9 @@ inline fn Known.fold(self, instruction: Instruction, arrays: [Source]) -> F64? f
 
 // Each case is built where it ends up, which is much faster than building it and then moving it.
 inline fn Known.emit(self, instruction: Instruction, edit code: List<Instruction>) {
+  claim code.size == old code.size + 1 and (old code).is_prefix_of(code)
+  claim @is_resolved(instruction, code[code.size - 1])
+
   match instruction {
     :assign(to, :binary(operation, x, y)) =>
       code.push(:assign(to, :binary(operation, @resolve(x), @resolve(y))))
@@ -237,11 +240,7 @@ inline fn Known.emit(self, instruction: Instruction, edit code: List<Instruction
 
 // Puts the known values into an exit. A branch on known values becomes a jump.
 pub inline fn Known.decide(self, exit: Exit) -> Exit {
-  claim every original: Registers, specialised: Registers {
-    if @relates(original, specialised) {
-      identical(next_after(result, specialised), next_after(exit, original))
-    }
-  }
+  claim @is_faithful_exit(exit, result)
 
   match exit {
     :branch(branch) => match (@resolve(branch.left), @resolve(branch.right)) {
@@ -292,55 +291,178 @@ pub spec fn Known.has_key(self, facts: [Fact], live: [Word]) -> Bool {
   }
 }
 
-// Whether a run of the original and a run of the specialised code are in step: each of the
-// original's registers has the known value, or if there's none, what the specialised run's has.
-pub spec fn Known.relates(self, original: Registers, specialised: Registers) -> Bool {
+// What a register holds as far as specialised code is concerned.
+pub spec fn Known.value_in(self, special: State, register: Register) -> F64 {
+  @lookup(register) else special.value(register)
+}
+
+// Whether a run of the original and a run of specialised code are in step on this register.
+pub spec fn Known.agrees(self, original: State, special: State, register: Register) -> Bool {
+  identical(original.value(register), @value_in(special, register))
+}
+
+// Whether both runs have the known arrays and have done the same so far.
+pub spec fn are_running_alike(original: State, special: State, arrays: [Source]) -> Bool {
+  original.is_running()
+    and look_alike(original, special)
+    and identical(original.arrays, special.arrays)
+    and has_tables(original.arrays, arrays)
+}
+
+// Whether two runs that are in step on what an instruction reads go on to do the same, if the
+// second runs the emitted code instead. Nothing is assumed of any other register.
+pub spec fn is_faithful_step(
+  before: Known,
+  instruction: Instruction,
+  arrays: [Source],
+  after: Known,
+  emitted: [Instruction],
+  goes_on: Bool,
+) -> Bool {
+  opaque
+  every original: State, special: State {
+    if are_running_alike(original, special, arrays)
+        and before.agrees_on_reads(original, special, instruction) {
+      (a, b) = (original.after(instruction), special.after_all(emitted))
+      look_alike(a, b)
+        and (not a.is_running()
+          or goes_on and every register: Register {
+            if writes(instruction, register) or before.agrees(original, special, register) {
+              after.agrees(a, b, register)
+            }
+          })
+    }
+  }
+}
+
+pub spec fn Known.agrees_on_reads(
+  self,
+  original: State,
+  special: State,
+  instruction: Instruction,
+) -> Bool {
   every register: Register {
+    not reads(instruction, register) or @agrees(original, special, register)
+  }
+}
+
+// The same for an exit. The decided one reads only registers that aren't known.
+pub spec fn Known.is_faithful_exit(self, exit: Exit, decided: Exit) -> Bool {
+  (every register: Register {
+    not exit_reads(decided, register) or @lookup(register) is none
+  })
+    and (every target: Size { not leads_to(decided, target) or leads_to(exit, target) })
+    and every original: State, special: State {
+      if every register: Register {
+        not exit_reads(exit, register) or @agrees(original, special, register)
+      } {
+        identical(next_after(decided, special.registers), next_after(exit, original.registers))
+      }
+    }
+}
+
+spec fn Known.resolved(self, operand: Operand) -> Operand {
+  if operand is :register(register) and @lookup(register) is some(value) {
+    :constant(value)
+  } else {
+    operand
+  }
+}
+
+spec fn Known.is_resolved(self, instruction: Instruction, emitted: Instruction) -> Bool {
+  identical(emitted, match instruction {
+    :assign(to, :binary(operation, x, y)) =>
+      :assign(to, :binary(operation, @resolved(x), @resolved(y)))
+    :assign(to, :unary(operation, x)) => :assign(to, :unary(operation, @resolved(x)))
+    :assign(to, :load(array, index)) => :assign(to, :load(array, @resolved(index)))
+    :assign(_, :size(_)) => instruction
+    :output(x) => :output(@resolved(x))
+  })
+}
+
+// Whether a run has the known arrays, and what's known of the registers that an instruction reads.
+spec fn Known.is_true_of(self, state: State, instruction: Instruction, arrays: [Source]) -> Bool {
+  has_tables(state.arrays, arrays) and every register: Register {
+    not reads(instruction, register) or @agrees(state, state, register)
+  }
+}
+
+spec fn Known.is_sure_to_fault(self, instruction: Instruction, arrays: [Source]) -> Bool {
+  every state: State {
+    if @is_true_of(state, instruction, arrays) {
+      effect_of(instruction, state.registers, state.arrays) is :fault(_)
+    }
+  }
+}
+
+spec fn Known.is_sure_to_give(
+  self,
+  instruction: Instruction,
+  arrays: [Source],
+  value: F64,
+) -> Bool {
+  instruction is :assign(to, _) and every state: State {
+    if @is_true_of(state, instruction, arrays) {
+      identical(effect_of(instruction, state.registers, state.arrays), :write(to, value))
+    }
+  }
+}
+
+proof fn folded_step(
+  before: Known,
+  instruction: Instruction,
+  arrays: [Source],
+  after: Known,
+  value: F64,
+) {
+  require before.is_sure_to_give(instruction, arrays, value)
+  require every register: Register {
     identical(
-      original.get(register) else 0.0,
-      @lookup(register) else (specialised.get(register) else 0.0),
+      after.lookup(register),
+      if writes(instruction, register) { some(value) } else { before.lookup(register) },
     )
   }
-}
 
-// Whether a run's arrays are the known ones, wherever those are known.
-pub spec fn has_tables(items: [List<F64>], arrays: [Source]) -> Bool {
-  items.size == arrays.size and every at, source in arrays {
-    if source is :table(known) { identical(items[at], known) }
+  claim is_faithful_step(before, instruction, arrays, after, [], true)
+
+  unfold is_faithful_step(before, instruction, arrays, after, [], true)
+  prove every original: State, special: State {
+    if are_running_alike(original, special, arrays)
+        and before.agrees_on_reads(original, special, instruction) {
+      before.is_true_of(original, instruction, arrays)
+    }
   }
 }
 
-// What a run still has to do for an instruction.
-pub spec type Remainder = nothing | run(Instruction) | fault(Instruction)
-
-pub spec fn remainder_of(emitted: [Instruction], goes_on: Bool) -> Remainder {
-  if emitted.is_empty() {
-    :nothing
-  } else if goes_on {
-    :run(emitted[0])
-  } else {
-    :fault(emitted[0])
+proof fn left_step(
+  before: Known,
+  instruction: Instruction,
+  arrays: [Source],
+  after: Known,
+  emitted: Instruction,
+  goes_on: Bool,
+) {
+  require before.is_resolved(instruction, emitted)
+  require goes_on or before.is_sure_to_fault(instruction, arrays)
+  require not goes_on or every register: Register {
+    identical(
+      after.lookup(register),
+      if writes(instruction, register) { none } else { before.lookup(register) },
+    )
   }
-}
 
-// Whether this knowledge and the remainder, between them, have an instruction's effect.
-pub spec fn Known.accounts_for(
-  self,
-  effect: meaning.Effect,
-  remainder: Remainder,
-  original: Registers,
-  specialised: Registers,
-  items: [List<F64>],
-) -> Bool {
-  match remainder {
-    :nothing =>
-      effect is :write(to, value) and @relates(original.with_entry(to, value), specialised)
-    :fault(rest) => effect is :fault(_) and identical(effect_of(rest, specialised, items), effect)
-    :run(rest) => identical(effect_of(rest, specialised, items), effect) and match effect {
-      :write(to, value) =>
-        @relates(original.with_entry(to, value), specialised.with_entry(to, value))
-      :output(_) => @relates(original, specialised)
-      :fault(_) => true
+  claim is_faithful_step(before, instruction, arrays, after, [emitted], goes_on)
+
+  unfold is_faithful_step(before, instruction, arrays, after, [emitted], goes_on)
+  prove every original: State, special: State {
+    if are_running_alike(original, special, arrays)
+        and before.agrees_on_reads(original, special, instruction) {
+      before.is_true_of(original, instruction, arrays)
+        and identical(special.after_all([emitted]), special.after(emitted))
+        and identical(
+          effect_of(emitted, special.registers, special.arrays),
+          effect_of(instruction, original.registers, original.arrays),
+        )
     }
   }
 }

@@ -1,7 +1,7 @@
 // What programs mean, for claims to be stated in. It calls none of the code's own functions, so
 // that a slip in one of those can't change both.
 
-import ./bytecode { Block, Branch, Exit, Expression, Fault, Instruction, Operand, Register }
+import ./bytecode { Block, Branch, Exit, Expression, Fault, Instruction, Operand, Register, Source }
 
 // A register that's absent holds 0.
 pub type Registers = SpecMap<Register, F64>
@@ -34,6 +34,13 @@ pub spec fn run(blocks: [Block], arrays: [List<F64>], count: Int) -> State {
 
 pub spec fn start(arrays: [List<F64>]) -> State {
   State { arrays, registers: Registers(), outputs: [], steps: 0, place: :block(0) }
+}
+
+// Whether a run's arrays are the known ones, wherever those are known.
+pub spec fn has_tables(arrays: [List<F64>], sources: [Source]) -> Bool {
+  arrays.size == sources.size and every at, source in sources {
+    if source is :table(known) { identical(arrays[at], known) }
+  }
 }
 
 pub spec fn State.is_running(self) -> Bool { @place is :block(_) }
