@@ -5,8 +5,10 @@ pub module
 import ./partial/evaluator
 import ./vm/builder
 import ./vm/bytecode
+import ./vm/faithful { retraces }
 import ./vm/interpreter
 import ./vm/machine
+import ./vm/meaning { has_tables }
 import ./vm/results
 
 // Enough for the sample tracer and a lens of some hundreds of surfaces.
@@ -26,6 +28,15 @@ pub fn specialise(
 ) -> Specialised {
   claim terminates
   claim result.spent <= budget
+
+  // Whatever the other inputs are, the result gives the original's answers, in order, and either
+  // ends in just the same way or runs forever as the original does.
+  claim evaluator.are_bound(result.program.arrays, program.arrays, inputs)
+  claim every arrays: List<List<F64>> {
+    if has_tables(arrays, result.program.arrays) {
+      retraces(result.program.blocks, program.blocks, arrays, lag: 1)
+    }
+  }
 
   evaluator.specialise(program, inputs, budget)
 }

@@ -4,13 +4,23 @@
 // loop is unrolled because each pass reaches its blocks with new values, and it closes when a pass
 // reaches a version that's already been made.
 
-import ../vm/bytecode { Block, Branch, Program, Register, Source }
-import ../vm/tidy { Draft }
+import ../vm/bytecode { Block, Branch, Exit, Program, Register, Source }
+import ../vm/faithful { retraces, retraces_twice }
+import ../vm/meaning { has_tables, inputs_before }
 import ../vm/numbering
+import ../vm/renaming { renaming_is_faithful }
+import ../vm/tidy { Draft, appending_keeps_blocks }
+import ../vm/usage { leads_to, stays_inside }
 import ./flow { Flow }
-import ./known { Fact, Known }
-import ./memo { Memo, Version }
+import ./known { Fact, Known, is_key }
+import ./memo { Key, Memo, Version }
 import ./passes { PassLog, Passes }
+import ./versions {
+  Setting, end_in_exit, end_in_fault, end_is_live, hand_over_more, hand_over_nothing, hand_over_one,
+  hands_over, live_is_in_order, more_keys, start_block, step_block,
+}
+import ./whole { falls_back, has_copy, is_complete, is_moved, stores_of, whole_is_faithful }
+import ./words { are_in_order }
 
 pub data Specialised {
   // Takes only the inputs that weren't known, in their original order.
@@ -25,6 +35,12 @@ pub data Specialised {
 
 pub fn specialise(program: Program, inputs: [[F64]?], budget: Size) -> Specialised {
   require inputs.size == program.input_count()
+  claim are_bound(result.program.arrays, program.arrays, inputs)
+  claim every items: List<List<F64>> {
+    if has_tables(items, result.program.arrays) {
+      retraces(result.program.blocks, program.blocks, items, 1)
+    }
+  }
 
   arrays = bind_inputs(program.arrays, inputs)
   if numbering.register_limit(program.blocks) is some(limit) {
@@ -33,7 +49,16 @@ pub fn specialise(program: Program, inputs: [[F64]?], budget: Size) -> Specialis
 
   (blocks, originals) = numbering.close_up(program.blocks)
   special = evaluate(arrays, blocks, originals.size, budget)
-  renamed = numbering.rename(special.program.blocks, register => originals[register.number])
+  renamed = numbering.open_out(special.program.blocks, originals)
+  prove every items: List<List<F64>> {
+    if has_tables(items, special.program.arrays) { retraces(renamed, program.blocks, items, 1) }
+  } by {
+    renaming_is_faithful(blocks, program.blocks, originals, items)
+    renaming_is_faithful(special.program.blocks, renamed, originals, items)
+    retraces_twice(special.program.blocks, blocks, program.blocks, items, 1, 0)
+    retraces_twice(renamed, special.program.blocks, program.blocks, items, 0, 1)
+  }
+
   Specialised { ..special, program: Program { ..special.program, blocks: renamed } }
 }
 
@@ -43,6 +68,12 @@ fn evaluate(
   register_limit: Size,
   budget: Size,
 ) -> Specialised {
+  proved require not general.is_empty() and stays_inside(general)
+  claim identical(result.program.arrays, arrays)
+  claim every items: List<List<F64>> {
+    if has_tables(items, arrays) { retraces(result.program.blocks, general, items, 1) }
+  }
+
   // These only save the lists from growing. Most programs unroll a few times over.
   expected_blocks = min(8 * general.size, min(budget, 256))
   var evaluator = Evaluator {
@@ -53,11 +84,14 @@ fn evaluate(
   }
 
   var remaining = budget
-  _ = evaluator.request(0, Passes.new())
+  spec setting = Setting { general, live: evaluator.flow.live, arrays }
+  prove setting.is_sound() by { unfold setting.is_sound() }
+  _ = evaluator.request(0, Passes.new(), proof_only(setting))
 
   // Versions are made in the order they were requested, so one endless path can't starve the rest.
   while evaluator.draft.block_count() < evaluator.memo.count() {
-    invariant evaluator.draft.is_valid()
+    invariant evaluator.is_sound(setting)
+      and evaluator.memo.keys().first() == Key { position: 0, facts: [] }
     decreases remaining
 
     version = evaluator.memo.version(evaluator.draft.block_count())
@@ -70,12 +104,18 @@ fn evaluate(
   fell_back = evaluator.draft.block_count() < evaluator.memo.count()
   if fell_back { evaluator.fall_back(general) }
 
+  spec (keys, untidy) = (evaluator.memo.keys(), evaluator.draft.blocks())
+  prove is_complete(setting, keys, untidy)
   var draft = evaluator.into_draft()
-  Specialised {
-    program: Program { arrays, blocks: draft.tidy() },
-    spent: budget - remaining,
-    fell_back,
+  blocks = draft.tidy()
+  prove every items: List<List<F64>> {
+    if has_tables(items, arrays) { retraces(blocks, general, items, 1) }
+  } by {
+    whole_is_faithful(setting, keys, untidy, items)
+    retraces_twice(blocks, untidy, general, items, 0, 1)
   }
+
+  Specialised { program: Program { arrays, blocks }, spent: budget - remaining, fell_back }
 }
 
 type Evaluator {
@@ -100,8 +140,12 @@ fn cost_of(block: Block, facts: [Fact]) -> Int { block.instructions.size + 1 + f
 
 // A known input becomes a table, which code can still index by a number that isn't known.
 fn bind_inputs(arrays: [Source], inputs: [[F64]?]) -> List<Source> {
+  claim are_bound(result, arrays, inputs)
+
   var bound = copy arrays, next = 0
-  for edit source in bound {
+  for at, edit source in bound {
+    invariant next == inputs_before(arrays, at) and are_bound(bound[..at], arrays[..at], inputs)
+
     if source is not :input { continue }
     if inputs[next] is some(items) { source = :table(copy items) }
     next += 1
@@ -110,33 +154,155 @@ fn bind_inputs(arrays: [Source], inputs: [[F64]?]) -> List<Source> {
   bound
 }
 
-// Adds a version's block to the draft.
+// Adds the next version's block to the draft.
 fn Evaluator.make(edit self, general: [Block], version: Version, arrays: [Source]) {
-  proved require @draft.is_valid()
-  claim @draft.is_valid()
+  spec setting = Setting { general, live: old @flow.live, arrays }
+  proved require @is_sound(setting)
+    and @memo.keys().get(@draft.blocks().size) == @memo.key_of(version)
+  claim @is_sound(setting) and (old @memo).keys().is_prefix_of(@memo.keys())
+
+  spec key = @memo.key_of(version)
+  @add_version(general, version, arrays)
+  prove every number, block in (old @draft).blocks() {
+    setting.is_version(@memo.keys(), @memo.keys()[number], block)
+  } by {
+    more_keys(setting, (old @memo).keys(), @memo.keys(), (old @memo).keys()[number], block)
+  }
+}
+
+inline fn Evaluator.add_version(edit self, general: [Block], version: Version, arrays: [Source]) {
+  spec setting = Setting { general, live: old @flow.live, arrays }
+  spec key = (old @memo).key_of(version)
+  proved require setting.is_sound() and are_keys(setting, @memo.keys()) and suits(setting, key)
+  proved require @draft.has(@draft.blocks(), [])
+  claim are_keys(setting, @memo.keys()) and (old @memo).keys().is_prefix_of(@memo.keys())
+  claim @draft.has(@draft.blocks(), []) and (old @draft).blocks().is_prefix_of(@draft.blocks())
+  claim @draft.blocks().size == (old @draft).blocks().size + 1
+  claim setting.is_version(@memo.keys(), key, @draft.blocks()[@draft.blocks().size - 1])
 
   block = general[version.position]
   @known.restart(@flow.live_at(version.position), @memo.facts_of(version))
-  for instruction in block.instructions {
-    if not @known.step(instruction, arrays, edit @draft.instructions) {
+  proof start_block(setting, key, @known)
+  spec start = @draft.instructions.size
+  for at, instruction in block.instructions {
+    invariant @draft.extends(old @draft)
+    invariant setting.tracks(key, block.instructions[..at], @draft.instructions[start..], @known)
+
+    spec (before, size) = (@known, @draft.instructions.size)
+    spec code = @draft.instructions[start..]
+    goes_on = @known.step(instruction, arrays, edit @draft.instructions)
+    proof step_block(
+      setting,
+      key,
+      block.instructions,
+      at,
+      code,
+      before,
+      @draft.instructions[size..],
+      @known,
+      goes_on,
+    )
+    prove identical(@draft.instructions[start..], code + @draft.instructions[size..])
+    if not goes_on {
       // No run gets as far as this exit.
-      return @draft.end_block(:finish)
+      proof appending_keeps_blocks(old @draft, @draft)
+      @draft.end_block(:finish)
+      proof end_in_fault(
+        setting,
+        @memo.keys(),
+        key,
+        at + 1,
+        @draft.blocks()[@draft.blocks().size - 1],
+        @known,
+      )
+      return
     }
   }
 
   exit = @known.decide(block.exit)
   passes = @passes.after(version.passes, version.position, block.exit, exit is :jump(_), @flow)
-  exit.each_target(target => {
-    if @passes.has_unknown_control(passes, target) { @stop_unrolling(general, target) }
-  })
+  spec (before, size) = (@known, @draft.instructions.size)
+  spec code = @draft.instructions[start..]
+  proof end_is_live(setting, key.position)
+  prove every target: Size {
+    if leads_to(exit, target) { are_in_order(@flow.live.list(target)) }
+  } by {
+    live_is_in_order(setting, target)
+  }
+
+  @close_loops(general, exit, passes)
+  prove identical(@draft.instructions[start..], code + @draft.instructions[size..])
+  spec stores = @draft.instructions[size..]
+  proof appending_keeps_blocks(old @draft, @draft)
+
+  @end_version(exit, passes, proof_only(setting))
+  proof end_in_exit(
+    setting,
+    @memo.keys(),
+    key,
+    code,
+    before,
+    exit,
+    stores,
+    @known,
+    @draft.blocks()[@draft.blocks().size - 1],
+  )
+}
+
+// Stops unrolling each loop that the exit repeats, if its control is unknown.
+inline fn Evaluator.close_loops(edit self, general: [Block], exit: Exit, passes: Passes) {
+  proved require every target: Size {
+    not leads_to(exit, target) or are_in_order(@flow.live.list(target))
+  }
+
+  claim @has_handed_over(old self)
+
+  proof hand_over_nothing(@known)
+  match exit {
+    :jump(target) => @close_loop(general, target, passes)
+    :branch(branch) => {
+      @close_loop(general, branch.yes, passes)
+      spec middle = self
+      @close_loop(general, branch.no, passes)
+      proof hand_over_twice(old self, middle, self)
+    }
+    :trap(_, _) | :finish => {}
+  }
+}
+
+inline fn Evaluator.close_loop(edit self, general: [Block], target: Size, passes: Passes) {
+  proved require are_in_order(@flow.live.list(target))
+  claim @has_handed_over(old self)
+
+  proof hand_over_nothing(@known)
+  if @passes.has_unknown_control(passes, target) { @stop_unrolling(general, target) }
+}
+
+// Ends the block with this exit, which then leads to its targets' versions for what's known now.
+inline fn Evaluator.end_version(
+  edit self,
+  exit: Exit,
+  passes: Passes,
+  setting: ProofOnly<Setting>,
+) {
+  proved require setting.is_sound()
+    and identical(setting.live, @flow.live)
+    and are_keys(setting, @memo.keys())
+  proved require @draft.is_valid()
+    and every target: Size { not leads_to(exit, target) or setting.has_position(target) }
+  claim are_keys(setting, @memo.keys()) and (old @memo).keys().is_prefix_of(@memo.keys())
+  claim @draft.blocks().last() is some(block)
+    and @draft.has((old @draft).blocks() + [block], [])
+    and identical(block.instructions, (old @draft).open_code())
+    and setting.is_linked(@memo.keys(), @known, exit, block.exit)
 
   match exit {
     :jump(target) => {
-      next = @request(target, passes)
+      next = @request(target, passes, setting)
       @draft.end_block(:jump(next))
     }
     :branch(branch) => {
-      (yes, no) = (@request(branch.yes, passes), @request(branch.no, passes))
+      (yes, no) = (@request(branch.yes, passes, setting), @request(branch.no, passes, setting))
       @draft.end_block(:branch(Branch { ..branch, yes, no }))
     }
     :trap(_, _) | :finish => @draft.end_block(exit)
@@ -144,14 +310,29 @@ fn Evaluator.make(edit self, general: [Block], version: Version, arrays: [Source
 }
 
 // Returns where the version of a block for what's known now is, or will be once it's made.
-fn Evaluator.request(edit self, position: Size, passes: Passes) -> Size {
+fn Evaluator.request(
+  edit self,
+  position: Size,
+  passes: Passes,
+  setting: ProofOnly<Setting>,
+) -> Size {
+  proved require setting.is_sound()
+    and identical(setting.live, @flow.live)
+    and are_keys(setting, @memo.keys())
+  proved require setting.has_position(position)
+  claim are_keys(setting, @memo.keys()) and (old @memo).keys().is_prefix_of(@memo.keys())
+  claim setting.is_version_for(@memo.keys(), @known, position, result)
+  claim result <= (old @memo).keys().size
+
+  proof live_is_in_order(setting, position)
   @memo.request(position, @flow.live_at(position), @known, passes)
 }
 
 // Hands the registers that a loop changes over to the run, so that each later pass reaches the same
 // version of its header. What the loop doesn't change stays known.
 fn Evaluator.stop_unrolling(edit self, general: [Block], header: Size) {
-  claim @draft.extends(old @draft)
+  proved require are_in_order(@flow.live.list(header))
+  claim @has_handed_over(old self)
 
   if not @loop_writes.has(header) {
     @loop_writes[header] = Set.of(@flow.body_of(header).flat_map(at => general[at].writes()))
@@ -159,10 +340,19 @@ fn Evaluator.stop_unrolling(edit self, general: [Block], header: Size) {
 
   var facts = List<Fact>()
   @known.list_facts(@flow.live_at(header), edit facts)
-  for fact in facts {
+  proof hand_over_nothing(@known)
+  for at, fact in facts {
+    invariant @has_handed_over(old self)
+    invariant every i in at..facts.size { @known.knows(facts[i]) }
+
     if @loop_writes[header].has(fact.register) {
+      spec before = self
       @draft.instructions.push(fact.store())
       @known.forget(fact.register)
+      proof {
+        hand_over_one(before.known, fact, @known)
+        hand_over_twice(old self, before, self)
+      }
     }
   }
 }
@@ -170,17 +360,105 @@ fn Evaluator.stop_unrolling(edit self, general: [Block], header: Size) {
 // Finishes the program with a copy of the general code. Each version that's still owed stores what
 // was known in its registers, and jumps there.
 fn Evaluator.fall_back(edit self, general: [Block]) {
-  proved require @draft.is_valid()
+  spec keys = (old @memo).keys()
+  spec made = (old @draft).blocks()
+  proved require @draft.has(made, []) and made.size <= keys.size
   claim @draft.is_valid()
+    and made.is_prefix_of(@draft.blocks())
+    and has_copy(@draft.blocks(), keys.size, general)
+  claim every number in made.size..keys.size {
+    falls_back(@draft.blocks()[number], keys[number], keys.size)
+  }
 
   start = @memo.count()
   for number in @draft.block_count()..start {
+    invariant @draft.has(@draft.blocks(), [])
+      and @draft.blocks().size == number
+      and made.is_prefix_of(@draft.blocks())
+    invariant every earlier in made.size..number {
+      falls_back(@draft.blocks()[earlier], keys[earlier], start)
+    }
+
     version = @memo.version(number)
-    for fact in @memo.facts_of(version) { @draft.instructions.push(fact.store()) }
-    @draft.end_block(:jump(start + version.position))
+    add_stores(@memo.facts_of(version), start + version.position, edit @draft)
   }
 
-  for block in general {
+  spec stubs = @draft.blocks()
+  for at, block in general {
+    invariant @draft.has(@draft.blocks(), [])
+      and @draft.blocks().size == start + at
+      and stubs.is_prefix_of(@draft.blocks())
+    invariant every earlier in 0..at {
+      is_moved(@draft.blocks()[start + earlier], general[earlier], start)
+    }
+
     @draft.add_block(block.instructions, block.exit.retarget(target => start + target))
   }
+}
+
+// Adds a block that stores these values, and then jumps.
+fn add_stores(facts: [Fact], target: Size, edit draft: Draft) {
+  proved require draft.has(draft.blocks(), [])
+  claim draft.blocks().last() is some(block)
+    and draft.has((old draft).blocks() + [block], [])
+    and identical(block.instructions, stores_of(facts))
+    and block.exit is :jump(to)
+    and to == target
+
+  for at, fact in facts {
+    invariant draft.extends(old draft)
+      and identical(draft.instructions[old draft.instructions.size..], stores_of(facts[..at]))
+
+    draft.instructions.push(fact.store())
+  }
+
+  proof appending_keeps_blocks(old draft, draft)
+  draft.end_block(:jump(target))
+}
+
+// The claims above are written in terms of these definitions.
+
+// Whether each known input has become a table of its items, and the other arrays are as they were.
+pub spec fn are_bound(bound: [Source], arrays: [Source], inputs: [[F64]?]) -> Bool {
+  bound.size == arrays.size and every at, source in arrays {
+    if source is :input and inputs.get(inputs_before(arrays, at)) is some(some(known)) {
+      bound[at] is :table(items) and identical(items, known)
+    } else {
+      identical(bound[at], source)
+    }
+  }
+}
+
+// Whether each block of the draft is a right version for its key.
+spec fn Evaluator.is_sound(self, setting: Setting) -> Bool {
+  (keys, blocks) = (@memo.keys(), @draft.blocks())
+  setting.is_sound()
+    and identical(setting.live, @flow.live)
+    and are_keys(setting, keys)
+    and @draft.has(blocks, [])
+    and blocks.size <= keys.size
+    and every number, block in blocks { setting.is_version(keys, keys[number], block) }
+}
+
+spec fn are_keys(setting: Setting, keys: [Key]) -> Bool {
+  every key in keys { suits(setting, key) }
+}
+
+spec fn suits(setting: Setting, key: Key) -> Bool {
+  setting.has_position(key.position) and is_key(key.facts, setting.live.list(key.position))
+}
+
+spec fn Evaluator.has_handed_over(self, before: Evaluator) -> Bool {
+  @draft.extends(before.draft)
+    and hands_over(before.known, @draft.instructions[before.draft.instructions.size..], @known)
+}
+
+proof fn hand_over_twice(first: Evaluator, middle: Evaluator, last: Evaluator) {
+  require middle.has_handed_over(first), last.has_handed_over(middle)
+  claim last.has_handed_over(first)
+
+  (start, size) = (first.draft.instructions.size, middle.draft.instructions.size)
+  (code, more) = (middle.draft.instructions[start..], last.draft.instructions[size..])
+  hand_over_more(first.known, code, middle.known, more, last.known)
+  prove identical(last.draft.instructions[start..], code + more)
 }

@@ -8,7 +8,7 @@ import ./words { Word }
 
 pub type Flow {
   // For each block, the registers whose values at its start some path may read.
-  live: Groups<Word>,
+  pub readonly live: Groups<Word>,
 
   // For each block, the headers of the loops that it's in, in order.
   loops: Groups<Size>,
@@ -20,7 +20,7 @@ pub type Flow {
 
 // Every register's number has to be below the limit.
 pub fn Flow.of(blocks: [Block], register_limit: Size) -> Flow {
-  claim result.fits(blocks)
+  claim covers_reads(result.live, blocks)
 
   before = predecessors(blocks)
   in_loops = loop_members(blocks, before)
@@ -32,9 +32,6 @@ pub fn Flow.of(blocks: [Block], register_limit: Size) -> Flow {
 }
 
 pub inline fn Flow.live_at(self, position: Size) -> [Word] { @live.at(position) }
-
-// Whether no block relies on a register that isn't live there.
-pub spec fn Flow.fits(self, blocks: [Block]) -> Bool { covers_reads(@live, blocks) }
 
 // It's empty unless the block is a loop's header.
 pub inline fn Flow.body_of(self, header: Size) -> [Size] { @bodies.at(header) }

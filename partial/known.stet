@@ -18,6 +18,8 @@ pub data Fact { register: Register, bits: u64 }
 
 // Knows nothing yet of the registers below the limit.
 pub fn Known.new(register_limit: Size) -> Known {
+  claim every register: Register { result.bits_of(register) is none }
+
   Known {
     flags: List.filled(register_limit.ceil_div(64), u64(0)),
     values: List.filled(register_limit, u64(0)),
@@ -143,7 +145,7 @@ inline fn Known.learn(edit self, register: Register, bits: u64) {
 
 pub inline fn Known.forget(edit self, register: Register) {
   claim every other: Register {
-    identical(@lookup(other), if other == register { none } else { (old self).lookup(other) })
+    @bits_of(other) == if other == register { none } else { (old self).bits_of(other) }
   }
 
   @flags[word_of(register)] &= ~bit_of(register)
@@ -151,6 +153,8 @@ pub inline fn Known.forget(edit self, register: Register) {
 
 // Returns the instruction that makes a register hold its known value at run time.
 pub fn Fact.store(self) -> Instruction {
+  claim identical(result, store_of(self))
+
   :assign(@register, :unary(:move, :constant(F64.from_bits(@bits))))
 }
 
@@ -272,6 +276,10 @@ pub spec fn Known.bits_of(self, register: Register) -> u64? {
 }
 
 pub spec fn Known.knows(self, fact: Fact) -> Bool { @bits_of(fact.register) == fact.bits }
+
+pub spec fn store_of(fact: Fact) -> Instruction {
+  :assign(fact.register, :unary(:move, :constant(F64.from_bits(fact.bits))))
+}
 
 pub spec fn mentions(facts: [Fact], register: Register) -> Bool {
   any fact in facts { fact.register == register }

@@ -31,6 +31,8 @@ pub type Memo {
 
 // It starts with room for about this many versions, and grows.
 pub fn Memo.new(expected: Size) -> Memo {
+  claim result.keys().is_empty()
+
   var memo = Memo {
     versions: [],
     facts: [],
@@ -43,8 +45,36 @@ pub fn Memo.new(expected: Size) -> Memo {
 }
 
 pub inline fn Memo.count(self) -> Size { @versions.size }
-pub inline fn Memo.version(self, number: Size) -> Version { @versions[number] }
-pub inline fn Memo.facts_of(self, version: Version) -> [Fact] { @facts[version.start..version.end] }
+
+pub inline fn Memo.version(self, number: Size) -> Version {
+  claim number < @keys().size and @key_of(result) == @keys()[number]
+
+  @versions[number]
+}
+
+pub inline fn Memo.facts_of(self, version: Version) -> [Fact] {
+  claim result == @key_of(version).facts
+
+  @facts[version.start..version.end]
+}
+
+pub spec data Key { position: Int, facts: List<Fact> }
+
+// Each version's key, by its number.
+pub spec fn Memo.keys(self) -> [Key] {
+  claim result.size == @versions.size
+  claim every number, version in @versions { result[number] == @key_of(version) }
+
+  @versions.map(version => @key_of(version))
+}
+
+pub spec fn Memo.key_of(self, version: Version) -> Key {
+  is_inside = version.start <= version.end <= @facts.size
+  Key {
+    position: version.position,
+    facts: if is_inside { @facts[version.start..version.end] } else { [] },
+  }
+}
 
 // Returns the number of this block's version for what's known of its live registers.
 pub inline fn Memo.request(
@@ -54,14 +84,15 @@ pub inline fn Memo.request(
   known: Known,
   passes: Passes,
 ) -> Size {
-  claim result < @versions.size and @versions[result].position == position
-  claim if are_in_order(live) {
-    key = @facts_of(@versions[result])
-    is_key(key, live) and known.has_key(key, live)
-  }
+  claim @keys().get(result) is some(key)
+    and key.position == position
+    and (not are_in_order(live) or (is_key(key.facts, live) and known.has_key(key.facts, live)))
 
   // A later request never moves or changes a version that code already jumps to.
   claim (old @versions).is_prefix_of(@versions) and (old @facts).is_prefix_of(@facts)
+  claim (old self).keys().is_prefix_of(@keys())
+  claim @keys().size == (old self).keys().size
+    or (@keys().size == result + 1 and result == (old self).keys().size)
 
   // The key is written where a new version's would go, and taken back if it's not new.
   start = @facts.size

@@ -43,6 +43,11 @@ pub spec fn has_tables(arrays: [List<F64>], sources: [Source]) -> Bool {
   }
 }
 
+// The position among a run's inputs of the array at `at`, if that's an input.
+pub spec fn inputs_before(sources: [Source], at: Int) -> Int {
+  sources[..at.clamp(0, sources.size)].count(source => source is :input)
+}
+
 pub spec fn State.is_running(self) -> Bool { @place is :block(_) }
 pub spec fn State.is_at(self, position: Int) -> Bool { @place is :block(at) and at == position }
 

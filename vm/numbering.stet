@@ -2,6 +2,8 @@
 // by it. So a program whose numbers are far apart is given new ones first.
 
 import ./bytecode { Block, Branch, Exit, Instruction, Operand, Register }
+import ./renaming { are_distinct, is_renaming, is_same_code, is_same_exit }
+import ./usage { exit_reads, reads, writes }
 
 // Returns a number that's above every register's, or none if a table of that size would be out of
 // proportion to the program.
@@ -18,17 +20,102 @@ pub fn register_limit(blocks: [Block]) -> Size? {
 // Returns the blocks with their registers numbered from 0, and the register that each of those
 // stands for. They keep their order.
 pub fn close_up(blocks: [Block]) -> (List<Block>, List<Register>) {
+  claim is_renaming(result.0, blocks, result.1)
+
   var found = Set<Register>()
-  for block in blocks {
-    block.each_register(register => { found.add(register) })
+  for at, block in blocks {
+    invariant every earlier in 0..at {
+      every register: Register { not names(blocks[earlier], register) or found.has(register) }
+    }
+
+    add_registers(block, edit found)
   }
 
   originals = found.keys().sorted_by(register => register.number)
-  closed = rename(blocks, register => Register {
-    number: originals.partition_point(other => other.number < register.number),
-  })
+  prove are_rising(originals)
+  prove every register in found { originals.has(register) }
+  var closed = List<Block>()
+  for at, block in blocks {
+    invariant is_renaming(closed, blocks[..at], originals)
+
+    closed.push(close_block(block, originals))
+  }
 
   (closed, originals)
+}
+
+fn add_registers(block: Block, edit found: Set<Register>) {
+  claim every register: Register {
+    found.has(register) or not ((old found).has(register) or names(block, register))
+  }
+
+  for at, instruction in block.instructions {
+    invariant every register in old found { found.has(register) }
+    invariant every earlier in 0..at {
+      every register: Register {
+        not touches(block.instructions[earlier], register) or found.has(register)
+      }
+    }
+
+    instruction.each_operand(operand => if operand is :register(register) { found.add(register) })
+    if instruction is :assign(to, _) { found.add(to) }
+  }
+
+  block.exit.each_operand(operand => if operand is :register(register) { found.add(register) })
+}
+
+fn close_block(block: Block, originals: [Register]) -> Block {
+  proved require are_rising(originals)
+  proved require every register: Register { not names(block, register) or originals.has(register) }
+  claim is_same_code(result.instructions, block.instructions, originals)
+  claim is_same_exit(result.exit, block.exit, originals)
+
+  var instructions = List<Instruction>()
+  instructions.reserve_exact(block.instructions.size)
+  for at, instruction in block.instructions {
+    invariant is_same_code(instructions, block.instructions[..at], originals)
+
+    prove every register: Register {
+      not touches(instruction, register) or originals.has(register)
+    }
+
+    instructions.push(rename_instruction(instruction, register => closed_name(register, originals)))
+  }
+
+  Block {
+    instructions,
+    exit: rename_exit(block.exit, register => closed_name(register, originals)),
+  }
+}
+
+fn closed_name(register: Register, originals: [Register]) -> Register {
+  claim if are_rising(originals) and originals.has(register) {
+    originals.get(result.number) == register
+  }
+
+  Register { number: originals.partition_point(other => other.number < register.number) }
+}
+
+spec fn are_rising(registers: [Register]) -> Bool {
+  every j in 0..registers.size {
+    every i in 0..j { registers[i].number < registers[j].number }
+  }
+}
+
+spec fn touches(instruction: Instruction, register: Register) -> Bool {
+  reads(instruction, register) or writes(instruction, register)
+}
+
+spec fn names(block: Block, register: Register) -> Bool {
+  exit_reads(block.exit, register)
+    or any instruction in block.instructions { touches(instruction, register) }
+}
+
+// Undoes close_up, for any code that uses those registers.
+pub fn open_out(blocks: [Block], originals: [Register]) -> List<Block> {
+  claim not are_distinct(originals) or is_renaming(blocks, result, originals)
+
+  rename(blocks, register => originals[register.number])
 }
 
 pub fn rename(blocks: [Block], new_name: fn(Register) -> Register) -> List<Block> {

@@ -51,3 +51,21 @@ pub spec fn needs(block: Block, register: Register) -> Bool {
   reads_first(block.instructions, register)
     or (exit_reads(block.exit, register) and not any_writes(block.instructions, register))
 }
+
+// Whether every exit leads to one of the blocks.
+pub spec fn stays_inside(blocks: [Block]) -> Bool {
+  every block in blocks {
+    match block.exit {
+      :jump(target) => target < blocks.size
+      :branch(branch) => branch.yes < blocks.size and branch.no < blocks.size
+      :trap(_, _) | :finish => true
+    }
+  }
+}
+
+pub proof fn read_first_stays(code: [Instruction], count: Int, register: Register) {
+  require 0 <= count <= code.size
+  claim not reads_first(code[..count], register) or reads_first(code, register)
+
+  if count < code.size { read_first_stays(code[..code.size - 1], count, register) }
+}
