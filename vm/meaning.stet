@@ -20,6 +20,9 @@ pub spec data State {
   arrays: List<List<F64>>,
   registers: Registers,
   outputs: List<F64>,
+
+  // The step at which each output was made.
+  output_steps: List<Int>,
   steps: Int,
   place: Place,
 }
@@ -33,7 +36,14 @@ pub spec fn run(blocks: [Block], arrays: [List<F64>], count: Int) -> State {
 }
 
 pub spec fn start(arrays: [List<F64>]) -> State {
-  State { arrays, registers: Registers(), outputs: [], steps: 0, place: :block(0) }
+  State {
+    arrays,
+    registers: Registers(),
+    outputs: [],
+    output_steps: [],
+    steps: 0,
+    place: :block(0),
+  }
 }
 
 // Whether a run's arrays are the known ones, wherever those are known.
@@ -80,7 +90,12 @@ pub spec fn State.after(self, instruction: Instruction) -> State {
   steps = @steps + 1
   match effect_of(instruction, @registers, @arrays) {
     :write(to, value) => State { ..self, steps, registers: @registers.with_entry(to, value) }
-    :output(value) => State { ..self, steps, outputs: @outputs + [value] }
+    :output(value) => State {
+      ..self,
+      steps,
+      outputs: @outputs + [value],
+      output_steps: @output_steps + [steps],
+    }
     :fault(fault) => State { ..self, steps, place: :fault(fault) }
   }
 }
@@ -145,8 +160,7 @@ pub spec fn outcome_of(
     :size(array) => :value(F64(items_of(array.number, arrays).size))
     :load(array, operand) => {
       index = value_of(operand, registers)
-      items = items_of(array.number, arrays)
-      if index.to_int() is some(at) and F64(at) == index and items.get(at) is some(item) {
+      if item_at(items_of(array.number, arrays), index) is some(item) {
         :value(item)
       } else {
         :fault(:bad_index(array, index))
@@ -164,7 +178,7 @@ pub spec fn next_after(exit: Exit, registers: Registers) -> Place {
   }
 }
 
-spec fn is_taken(branch: Branch, registers: Registers) -> Bool {
+pub spec fn is_taken(branch: Branch, registers: Registers) -> Bool {
   (x, y) = (value_of(branch.left, registers), value_of(branch.right, registers))
   match branch.comparison {
     :less => x < y
@@ -176,8 +190,12 @@ spec fn is_taken(branch: Branch, registers: Registers) -> Bool {
   }
 }
 
+pub spec fn item_at(items: [F64], index: F64) -> F64? {
+  if index.to_int() is some(at) and F64(at) == index { items.get(at) } else { none }
+}
+
 // A Program never names an array that it doesn't have, and no array is larger than a Size, so the
 // empty case is only for completeness.
-spec fn items_of(number: Int, arrays: [List<F64>]) -> [F64] {
+pub spec fn items_of(number: Int, arrays: [List<F64>]) -> [F64] {
   if arrays.get(number) is some(items) and items.size <= 1 << 56 { items } else { [] }
 }
