@@ -161,3 +161,8 @@ pub proof fn ops_add_up(core: Core, first: [Op], second: [Op]) {
 
   if not second.is_empty() { ops_add_up(core, first, second[..second.size - 1]) }
 }
+
+// Swapping the operands of a sum or a product can't change its bits, since all NaNs count as one.
+pub proof fn operands_commute(x: F64, y: F64) {
+  claim identical(x + y, y + x) and identical(x * y, y * x)
+}

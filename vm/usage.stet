@@ -69,3 +69,13 @@ pub proof fn read_first_stays(code: [Instruction], count: Int, register: Registe
 
   if count < code.size { read_first_stays(code[..code.size - 1], count, register) }
 }
+
+pub proof fn usage_adds_up(first: [Instruction], second: [Instruction], register: Register) {
+  claim any_writes(first + second, register)
+    == (any_writes(first, register) or any_writes(second, register))
+  claim reads_first(first + second, register)
+    == (reads_first(first, register)
+      or (reads_first(second, register) and not any_writes(first, register)))
+
+  if not second.is_empty() { usage_adds_up(first, second[..second.size - 1], register) }
+}
