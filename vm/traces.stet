@@ -1,6 +1,7 @@
 // Divides a program's blocks into traces, which are paths that are only entered at their tops.
 
-import ./bytecode { Block, Branch, Operand, Register }
+import ./bytecode { Block, Branch, Exit, Operand, Register }
+import ./usage { any_writes, is_named, leads_to, needs, reads_first }
 
 pub data Trace {
   // Its blocks are this part of Traces.order.
@@ -16,44 +17,107 @@ pub data Traces {
   all: List<Trace>,
   order: List<Size>,
 
+  // The first block of each.
+  heads: List<Size>,
+
   // For each block, how many exits lead to it. The start of a run counts as one.
   entries: List<Size>,
 }
 
 pub fn Traces.of(blocks: [Block]) -> Traces {
-  var entries = List<Size>.filled(blocks.size, 0)
-  entries[0] = 1
-  for block in blocks {
-    block.exit.each_target(target => { entries[target] += 1 })
-  }
+  claim result.divide(blocks)
 
-  var traces = Traces { all: [], order: [], entries }
-  var heads: List<Size> = [0], is_head = List.filled(blocks.size, false)
+  var traces = Traces { all: [], order: [], heads: [0], entries: count_entries(blocks) }
+  var is_head = List.filled(blocks.size, false)
   traces.all.reserve(blocks.size)
   traces.order.reserve(blocks.size)
   is_head[0] = true
-  while traces.all.size < heads.size {
-    start = traces.order.size
-    var next: Size? = heads[traces.all.size], steps = 0
-    while next is some(at) {
-      traces.order.push(at)
-      steps += blocks[at].instructions.size + 1
-      next = traces.next_block(blocks, at)
-      blocks[at].exit.each_target(target => {
-        if target != next and not is_head[target] {
-          is_head[target] = true
-          heads.push(target)
-        }
-      })
+  while traces.all.size < traces.heads.size {
+    invariant traces.divide_so_far(blocks)
+      and are_heads(traces.heads, is_head)
+      and counts_twice(traces.entries, blocks)
+
+    spec before = traces
+    trace = traces.follow(blocks, traces.heads[traces.all.size], edit is_head)
+    prove every earlier in traces.all { traces.has_trace(blocks, earlier) } by {
+      prove traces.path_of(earlier) == before.path_of(earlier)
+      more_heads(blocks, before.path_of(earlier), before.heads, traces.heads)
     }
 
-    traces.all.push(Trace { start, end: traces.order.size, steps })
+    traces.all.push(trace)
   }
 
   traces
 }
 
-pub inline fn Traces.blocks_of(self, trace: Trace) -> [Size] { @order[trace.start..trace.end] }
+inline fn count_entries(blocks: [Block]) -> List<Size> {
+  claim counts_twice(result, blocks)
+
+  var entries = List<Size>.filled(blocks.size, 0)
+  entries[0] = 1
+  for at, block in blocks {
+    invariant counts_twice(entries, blocks[..at])
+
+    block.exit.each_target(target => { entries[target] += 1 })
+  }
+
+  entries
+}
+
+// Appends the blocks of the trace that starts here, and makes a head of each other that they lead
+// to.
+inline fn Traces.follow(edit self, blocks: [Block], head: Size, edit is_head: [Bool]) -> Trace {
+  proved require are_heads(@heads, is_head) and counts_twice(@entries, blocks)
+  claim are_heads(@heads, is_head)
+    and (old @heads).is_prefix_of(@heads)
+    and (old @order).is_prefix_of(@order)
+  claim @has_trace(blocks, result) and @order[result.start] == head
+
+  start = @order.size
+  var next: Size? = head, steps = 0
+  while next is some(at) {
+    invariant are_heads(@heads, is_head)
+      and (old @heads).is_prefix_of(@heads)
+      and (old @order).is_prefix_of(@order)
+    invariant is_path(blocks, @order[start..], next, @heads)
+      and steps == steps_on(blocks, @order[start..])
+    invariant if @order.size == start { next == head } else { @order[start] == head }
+
+    spec (path, heads) = (@order[start..], @heads)
+    @order.push(at)
+    steps += blocks[at].instructions.size + 1
+    next = @next_block(blocks, at)
+    add_heads(blocks[at].exit, next, edit @heads, edit is_head)
+    prove @order[start..] == path + [at]
+    prove goes_on(blocks[at].exit, next, @heads)
+    prove every i in 0..path.size {
+      goes_on(blocks[path[i]].exit, path.get(i + 1) else at, @heads)
+    }
+  }
+
+  Trace { start, end: @order.size, steps }
+}
+
+inline fn add_heads(exit: Exit, next: Size?, edit heads: List<Size>, edit is_head: [Bool]) {
+  proved require are_heads(heads, is_head)
+  claim are_heads(heads, is_head) and (old heads).is_prefix_of(heads)
+  claim every target: Size {
+    not leads_to(exit, target) or target == next or heads.has(target)
+  }
+
+  exit.each_target(target => {
+    if target != next and not is_head[target] {
+      is_head[target] = true
+      heads.push(target)
+    }
+  })
+}
+
+pub inline fn Traces.blocks_of(self, trace: Trace) -> [Size] {
+  claim result == @path_of(trace)
+
+  @order[trace.start..trace.end]
+}
 
 // Returns the block that follows this one in its trace.
 inline fn Traces.next_block(self, blocks: [Block], at: Size) -> Size? {
@@ -78,54 +142,224 @@ inline fn is_trap(block: Block) -> Bool {
 // Returns the registers that some trace reads before it has written them. No other register carries
 // a value from one trace to the next. Returns none if a register's number isn't below the limit.
 pub fn Traces.carried_registers(self, blocks: [Block], register_limit: Size) -> List<Register>? {
-  // A register's mark is the count of the latest trace that wrote it, or else is_carried.
-  var marks = List<u32>.filled(register_limit, 0), carried = List<Register>()
-  for number, trace in @all {
-    mark = u32(number + 1)
-    for at in @blocks_of(trace) {
-      for instruction in blocks[at].instructions {
-        is_in_range = match instruction {
-          :assign(_, :binary(_, x, y)) => note_read(x, mark, edit marks, edit carried)
-            and note_read(y, mark, edit marks, edit carried)
-          :assign(_, :unary(_, x)) | :assign(_, :load(_, x)) | :output(x) =>
-            note_read(x, mark, edit marks, edit carried)
-          :assign(_, :size(_)) => true
-        }
-
-        if not is_in_range { return none }
-        if instruction is :assign(to, _) {
-          edit written = try marks.get(to.number)
-          written = max(written, mark)
-        }
-      }
-
-      var is_in_range = true
-      blocks[at].exit.each_operand(operand => {
-        if not note_read(operand, mark, edit marks, edit carried) { is_in_range = false }
-      })
-
-      if not is_in_range { return none }
-    }
+  require @all.size < is_carried
+  claim if result is some(carried) {
+    every trace in @all { carries_enough(carried, blocks, @path_of(trace)) }
   }
 
-  carried
+  var marks = Marks { latest: List<u32>.filled(register_limit, 0), carried: [] }
+  for number, trace in @all {
+    invariant marks.are_up_to(number) and every earlier in 0..number {
+      carries_enough(marks.carried, blocks, @path_of(@all[earlier]))
+    }
+
+    spec before = marks.carried
+    if not marks.note_trace(blocks, @blocks_of(trace), u32(number + 1)) { return none }
+    prove every register in before { marks.carried.has(register) }
+  }
+
+  take marks.carried
 }
+
+// A register's mark is the count of the latest trace that wrote it, or else is_carried.
+type Marks { latest: List<u32>, carried: List<Register> }
+  claim every number, mark in @latest { mark != is_carried or @carried.has(Register { number }) }
 
 const is_carried = u32.max_value()
 
-// Returns false if the operand is a register that has no mark.
-inline fn note_read(
-  operand: Operand,
-  mark: u32,
-  edit marks: [u32],
-  edit carried: List<Register>,
-) -> Bool {
-  :register(register) = operand else return true
-  edit latest = marks.get(register.number) else return false
-  if latest < mark {
-    latest = is_carried
-    carried.push(register)
+// Each of these returns false if it meets a register that has no mark.
+
+inline fn Marks.note_trace(edit self, blocks: [Block], path: [Size], mark: u32) -> Bool {
+  proved require mark < is_carried and @are_up_to(mark - 1)
+  claim (old @carried).is_prefix_of(@carried)
+  claim not result or (@are_up_to(mark) and carries_enough(@carried, blocks, path))
+
+  for done, at in path {
+    invariant (old @carried).is_prefix_of(@carried)
+      and @are_up_to(mark)
+      and carries_enough(@carried, blocks, path[..done])
+    invariant every register: Register {
+      not @has_mark(register, mark) or is_written_on(blocks, path[..done], register)
+    }
+
+    spec before = @carried
+    if not @note_block(blocks[at], mark) { return false }
+    prove every register in before { @carried.has(register) }
+    prove every i in 0..done + 1 {
+      path[..done + 1][..i] == path[..i] and (i > done or path[..done][..i] == path[..i])
+    }
   }
 
   true
+}
+
+inline fn Marks.note_block(edit self, block: Block, mark: u32) -> Bool {
+  proved require mark < is_carried and @are_up_to(mark)
+  claim (old @carried).is_prefix_of(@carried) and @are_up_to(mark)
+  claim every register: Register {
+    if result {
+      (not needs(block, register) or (old self).has_mark(register, mark) or @carried.has(register))
+        and (not @has_mark(register, mark)
+          or (old self).has_mark(register, mark)
+          or any_writes(block.instructions, register))
+    }
+  }
+
+  for done, instruction in block.instructions {
+    invariant (old @carried).is_prefix_of(@carried) and @are_up_to(mark)
+    invariant every register: Register {
+      not reads_first(block.instructions[..done], register)
+        or (old self).has_mark(register, mark)
+        or @carried.has(register)
+    }
+
+    invariant every register: Register {
+      not @has_mark(register, mark)
+        or (old self).has_mark(register, mark)
+        or any_writes(block.instructions[..done], register)
+    }
+
+    is_in_range = match instruction {
+      :assign(_, :binary(_, x, y)) => @note_read(x, mark) and @note_read(y, mark)
+      :assign(_, :unary(_, x)) | :assign(_, :load(_, x)) | :output(x) => @note_read(x, mark)
+      :assign(_, :size(_)) => true
+    }
+
+    if not is_in_range { return false }
+    if instruction is :assign(to, _) {
+      edit written = @latest.get(to.number) else return false
+      written = max(written, mark)
+    }
+  }
+
+  match block.exit {
+    :branch(branch) => @note_read(branch.left, mark) and @note_read(branch.right, mark)
+    :trap(_, detail) => @note_read(detail, mark)
+    :jump(_) | :finish => true
+  }
+}
+
+inline fn Marks.note_read(edit self, operand: Operand, mark: u32) -> Bool {
+  proved require mark < is_carried and @are_up_to(mark)
+  claim (old @carried).is_prefix_of(@carried) and @are_up_to(mark)
+  claim every register: Register {
+    @has_mark(register, mark) == (old self).has_mark(register, mark)
+      and (not result
+        or not is_named(operand, register)
+        or @has_mark(register, mark)
+        or @carried.has(register))
+      and (not (old @carried).has(register) or @carried.has(register))
+  }
+
+  :register(register) = operand else return true
+  edit latest = @latest.get(register.number) else return false
+  if latest < mark {
+    latest = is_carried
+    @carried.push(register)
+  }
+
+  true
+}
+
+// The claims above are written in terms of these definitions.
+
+// Whether a run starts in the first trace, and leaves each one only for the top of another.
+pub spec fn Traces.divide(self, blocks: [Block]) -> Bool {
+  @all.size == @heads.size and @divide_so_far(blocks)
+}
+
+spec fn Traces.divide_so_far(self, blocks: [Block]) -> Bool {
+  @all.size <= @heads.size and starts_once(@heads) and every number, trace in @all {
+    @has_trace(blocks, trace) and @order[trace.start] == @heads[number]
+  }
+}
+
+spec fn starts_once(heads: [Size]) -> Bool {
+  not heads.is_empty() and every at, head in heads { (head == 0) == (at == 0) }
+}
+
+spec fn are_heads(heads: [Size], is_head: [Bool]) -> Bool {
+  starts_once(heads)
+    and is_head.first() == true
+    and every at, is_one in is_head { not is_one or heads.has(at) }
+}
+
+pub spec fn Traces.path_of(self, trace: Trace) -> [Size] {
+  if trace.start <= trace.end <= @order.size { @order[trace.start..trace.end] } else { [] }
+}
+
+pub spec fn Traces.has_trace(self, blocks: [Block], trace: Trace) -> Bool {
+  trace.start < trace.end <= @order.size
+    and is_path(blocks, @path_of(trace), none, @heads)
+    and trace.steps == steps_on(blocks, @path_of(trace))
+}
+
+// Whether each block goes on to the next, and the last to `after`.
+pub spec fn is_path(blocks: [Block], path: [Size], after: Size?, heads: [Size]) -> Bool {
+  every i, at in path {
+    at < blocks.size
+      and goes_on(blocks[at].exit, if i + 1 < path.size { some(path[i + 1]) } else { after }, heads)
+  }
+}
+
+// Whether one of the exit's ways is to the next block, if there is one, and any other is to a head.
+pub spec fn goes_on(exit: Exit, next: Size?, heads: [Size]) -> Bool {
+  match (exit, next) {
+    (:jump(target), none) => heads.has(target)
+    (:jump(target), some(at)) => target == at
+    (:branch(branch), none) => heads.has(branch.yes) and heads.has(branch.no)
+    (:branch(branch), some(at)) => if branch.yes == at {
+      heads.has(branch.no)
+    } else {
+      branch.no == at and heads.has(branch.yes)
+    }
+    else => true
+  }
+}
+
+pub spec fn steps_on(blocks: [Block], path: [Size]) -> Int {
+  last = path.last() else return 0
+  steps_on(blocks, path[..path.size - 1])
+    + if blocks.get(last) is some(block) { block.instructions.size + 1 } else { 0 }
+}
+
+// Whether a branch whose sides are the same counts as two ways in.
+spec fn counts_twice(entries: [Size], blocks: [Block]) -> Bool {
+  every block in blocks {
+    if block.exit is :branch(branch) and branch.yes == branch.no {
+      entries.get(branch.yes) is some(count) and count >= 2
+    }
+  }
+}
+
+// Whether each register that the path reads is carried, or was written earlier on it.
+pub spec fn carries_enough(carried: [Register], blocks: [Block], path: [Size]) -> Bool {
+  every i, at in path {
+    every register: Register {
+      if blocks.get(at) is some(block) and needs(block, register) {
+        carried.has(register) or is_written_on(blocks, path[..i], register)
+      }
+    }
+  }
+}
+
+pub spec fn is_written_on(blocks: [Block], path: [Size], register: Register) -> Bool {
+  last = path.last() else return false
+  is_written_on(blocks, path[..path.size - 1], register)
+    or (blocks.get(last) is some(block) and any_writes(block.instructions, register))
+}
+
+spec fn Marks.are_up_to(self, limit: Int) -> Bool {
+  every mark in @latest { mark <= limit or mark == is_carried }
+}
+
+spec fn Marks.has_mark(self, register: Register, mark: u32) -> Bool {
+  @latest.get(register.number) == mark
+}
+
+proof fn more_heads(blocks: [Block], path: [Size], heads: [Size], more: [Size]) {
+  require is_path(blocks, path, none, heads), heads.is_prefix_of(more)
+  claim is_path(blocks, path, none, more)
+
+  prove every head in heads { more.has(head) }
 }
