@@ -9,16 +9,20 @@ import ./bytecode {
 }
 import ./code { Array, Code, Kind, Location, Op, Slot, near_size }
 import ./forwarding { forward }
-import ./frame { Layout }
+import ./frame { Layout, values_are_apart }
+import ./landing {
+  Plan, Tail, end_trace, fall_through, is_op_for, keep_trace, start_block, test_branch,
+}
 import ./numbering
-import ./op_meaning { has_result, is_forwarded, target_of }
-import ./traces { Trace, Traces }
+import ./op_meaning { ends_trace, has_result, is_forwarded, starts_trace, target_of }
+import ./traces { Trace, Traces, carries_enough, goes_on, is_written_on, steps_on }
 import ./translation {
   Job, Operands, add_fetch, avoids_scratch, carries_out, compile_job, does, drop_assignment, far_op,
   fetch_nothing, fetches, find_operands, has_read, is_found, keeps_slots_from, near_op, one_product,
   plain_job, skip_fetch, translate_job, translate_more, translate_nothing, translate_output,
   translates, two_products,
 }
+import ./usage { any_writes, exit_reads, needs }
 
 // Returns the code, and the frame that it runs in.
 pub fn compile(program: Program) -> (Code, List<F64>) {
@@ -34,7 +38,7 @@ pub fn compile(program: Program) -> (Code, List<F64>) {
     compile_traces(program.arrays, program.blocks, traces, limit)
   } else {
     (blocks, originals) = numbering.close_up(program.blocks)
-    compile_traces(program.arrays, blocks, traces, originals.size)
+    compile_traces(program.arrays, blocks, Traces.of(blocks), originals.size)
   }
 
   compiled else panic("every register is below the limit")
@@ -47,17 +51,37 @@ fn compile_traces(
   traces: Traces,
   register_limit: Size,
 ) -> (Code, List<F64>)? {
+  proved require traces.divide(blocks)
+
   registers = try traces.carried_registers(blocks, register_limit)
   var compiler = Compiler { layout: Layout.new(register_limit) }
-  carried = registers.map(register => compiler.layout.carry(register))
+  carried = carry_all(registers, edit compiler.layout)
+  spec plan = Plan { blocks, heads: traces.heads, homes: compiler.layout.homes() }
 
   var addresses = List<u32>.filled(blocks.size, 0)
   compiler.ops.reserve(traces.all.sum(trace => trace.steps))
-  for trace in traces.all {
+  for number, trace in traces.all {
+    invariant plan.is_at_rest(compiler.layout)
+      and are_homes(carried, compiler.layout)
+      and addresses.first() == 0
+    invariant starts_trace(compiler.ops, compiler.ops.size)
+      and (number > 0 or compiler.ops.is_empty())
+    invariant every earlier in 0..number {
+      compiler.has_entry(plan, addresses, traces.heads[earlier])
+    }
+
+    spec (before, known) = (compiler, addresses)
     start = compiler.ops.size
-    addresses[traces.order[trace.start]] = u32(start)
-    compiler.trace(blocks, traces, trace)
-    compiler.ops[start..].reverse()
+    addresses[traces.heads[number]] = u32(start)
+    compiler.trace(blocks, traces, trace, proof_only(plan), proof_only(registers))
+    spec tail = compiler.tail_from(start)
+    compiler.turn_round(start)
+    prove compiler.extends(before) and identical(compiler.tail_at(start), tail)
+    prove compiler.has_entry(plan, addresses, traces.heads[number])
+    prove every earlier in 0..number { compiler.has_entry(plan, known, traces.heads[earlier]) } by {
+      address = known[traces.heads[earlier]]
+      keep_trace(plan, before.tail_at(address), compiler.tail_at(address), traces.heads[earlier])
+    }
   }
 
   Compiler { layout, ops, trap_codes } = take compiler
@@ -68,6 +92,49 @@ fn compile_traces(
     Code { ops: linked, arrays: arrays_of(sources), trap_codes, carried, frame_size },
     layout.into_frame(),
   )
+}
+
+// Returns where the registers are.
+fn carry_all(registers: [Register], edit layout: Layout) -> List<Location> {
+  proved require every register: Register { layout.location_of(register) == 0 }
+  claim every register in registers { layout.home_of(register) != 0 }
+  claim are_homes(result, layout)
+
+  var homes = List<Location>()
+  homes.reserve_exact(registers.size)
+  for done, register in registers {
+    invariant every earlier in 0..done { layout.home_of(registers[earlier]) != 0 }
+    invariant are_homes(homes, layout)
+
+    homes.push(layout.carry(register))
+  }
+
+  homes
+}
+
+// Whether an op may write each of these locations, and no register has any other.
+spec fn are_homes(homes: [Location], layout: Layout) -> Bool {
+  (every home in homes { layout.is_variable(home) }) and every register: Register {
+    layout.location_of(register) == layout.home_of(register)
+      and (layout.home_of(register) == 0 or any home in homes { home == layout.home_of(register) })
+  }
+}
+
+// Puts the newest trace's ops in the order that they'll run.
+inline fn Compiler.turn_round(edit self, start: Size) {
+  claim start <= @ops.size and @ops == (old @ops)[..start] + (old self).ops_from(start)
+
+  @ops[start..].reverse()
+}
+
+spec fn Compiler.tail_at(self, address: Int) -> Tail {
+  Tail { layout: @layout, trap_codes: @trap_codes, ops: @ops[address.clamp(0, @ops.size)..] }
+}
+
+spec fn Compiler.has_entry(self, plan: Plan, addresses: [u32], head: Size) -> Bool {
+  addresses.get(head) is some(address)
+    and starts_trace(@ops, address)
+    and plan.runs_block(@tail_at(address), head, 0)
 }
 
 // Points each op that leaves its trace at its target, and forwards the results within each trace.
@@ -104,49 +171,273 @@ fn arrays_of(sources: [Source]) -> List<Array> {
 }
 
 // Until the code is linked, a target is the position of a block.
-fn Compiler.trace(edit self, blocks: [Block], traces: Traces, trace: Trace) {
-  var steps = u32(trace.steps), is_last = true
-  for at in reverse traces.blocks_of(trace) {
-    block = blocks[at]
-    match block.exit {
-      :jump(target) => if is_last { @jump(target, steps) }
-      :branch(branch) => {
-        stays_if_taken = traces.stays_if_taken(blocks, branch)
-        if is_last {
-          @jump(if stays_if_taken { branch.yes } else { branch.no }, steps)
-        }
+fn Compiler.trace(
+  edit self,
+  blocks: [Block],
+  traces: Traces,
+  trace: Trace,
+  plan: ProofOnly<Plan>,
+  carried: ProofOnly<List<Register>>,
+) {
+  spec path = traces.path_of(trace)
+  proved require identical(plan.blocks, blocks)
+    and plan.heads == traces.heads
+    and traces.has_trace(blocks, trace)
+  proved require plan.is_at_rest(@layout) and carries_enough(carried, blocks, path)
+  proved require every register in carried { plan.home_of(register) != 0 }
+  claim @extends(old self) and plan.is_at_rest(@layout) and @has_trace_end(old @ops.size)
+  claim plan.runs_block(@tail_from(old @ops.size), path[0], 0)
 
-        @branch(branch, stays_if_taken, steps)
-      }
-      :trap(code, detail) => {
-        @emit(Op { kind: :trap, detail: u32(@trap_codes.size), steps }, 0, detail)
-        @trap_codes.push(code)
-      }
-      :finish => @ops.push(Op { kind: :finish, steps })
+  var steps = u32(trace.steps), next: Size? = none
+  for i, at in reverse traces.blocks_of(trace) {
+    invariant @extends(old self) and steps == steps_on(blocks, path[..i]) and next == path.get(i)
+    invariant if next is some(below) {
+      @has_trace_end(old @ops.size) and plan.runs_block(@tail_from(old @ops.size), below, steps)
+    } else {
+      @ops.size == old @ops.size
+    }
+
+    invariant every register: Register {
+      @layout.location_of(register) == 0
+        or @layout.home_of(register) != 0
+        or is_written_on(blocks, path[..i], register)
+    }
+
+    block = blocks[at]
+    prove path[..i + 1][..i] == path[..i]
+    spec before = @layout
+    @block(blocks, traces, at, next, steps, proof_only(old @ops.size), plan)
+    prove every register: Register {
+      @layout.location_of(register) == 0
+        or @layout.home_of(register) != 0
+        or is_written_on(blocks, path[..i], register)
+    } by {
+      prove not needs(block, register)
+        or carried.has(register)
+        or is_written_on(blocks, path[..i], register)
+      prove is_written_on(blocks, path[..i + 1], register)
+        == (is_written_on(blocks, path[..i], register) or any_writes(block.instructions, register))
     }
 
     steps -= u32(block.instructions.size + 1)
-    @instructions(block.instructions, steps)
-    is_last = false
+    next = at
+  }
+
+  proof values_are_apart(@layout)
+}
+
+spec fn Compiler.tail_from(self, start: Int) -> Tail {
+  Tail { layout: @layout, trap_codes: @trap_codes, ops: @ops_from(start) }
+}
+
+// Whether a trace's last op, which is emitted first, is here.
+spec fn Compiler.has_trace_end(self, start: Int) -> Bool {
+  @ops.get(start) is some(op) and ends_trace(op)
+}
+
+// Whether the trace that was begun at `start` has been compiled up to the top of the next block.
+spec fn Compiler.is_above(self, next: Size?, steps: Int, start: Int, plan: Plan) -> Bool {
+  plan.has_homes(@layout)
+    and if next is some(below) {
+      @has_trace_end(start) and plan.runs_block(@tail_from(start), below, steps)
+    } else {
+      @ops.size == start
+    }
+}
+
+// The trace has taken `steps` by the end of the block.
+inline fn Compiler.block(
+  edit self,
+  blocks: [Block],
+  traces: Traces,
+  at: Size,
+  next: Size?,
+  steps: u32,
+  start: ProofOnly<Int>,
+  plan: ProofOnly<Plan>,
+) {
+  proved require identical(plan.blocks, blocks)
+    and at < blocks.size
+    and goes_on(blocks[at].exit, next, plan.heads)
+  proved require @is_above(next, steps, start, plan)
+  claim @extends(old self) and @is_above(at, steps - blocks[at].instructions.size - 1, start, plan)
+  claim every register: Register {
+    @layout.location_of(register) == 0
+      or @layout.home_of(register) != 0
+      or needs(blocks[at], register)
+      or ((old @layout).location_of(register) != 0
+        and not any_writes(blocks[at].instructions, register))
+  }
+
+  block = blocks[at]
+  @exit(blocks, traces, block.exit, next, steps, start, plan)
+  spec below = self
+  steps_before = steps - u32(block.instructions.size + 1)
+  @instructions(block.instructions, steps_before)
+  proof {
+    ops_go_in_front(below, self, start)
+    start_block(
+      plan,
+      @tail_from(start),
+      @ops_since(below),
+      below.tail_from(start),
+      at,
+      steps_before,
+    )
   }
 }
 
-fn Compiler.jump(edit self, target: Size, steps: u32) {
-  @ops.push(Op { kind: :jump, detail: u32(target), steps })
+inline fn Compiler.exit(
+  edit self,
+  blocks: [Block],
+  traces: Traces,
+  exit: Exit,
+  next: Size?,
+  steps: u32,
+  start: ProofOnly<Int>,
+  plan: ProofOnly<Plan>,
+) {
+  proved require goes_on(exit, next, plan.heads) and @is_above(next, steps, start, plan)
+  claim @extends(old self)
+    and @has_trace_end(start)
+    and plan.runs_exit(@tail_from(start), exit, steps - 1)
+  claim every register: Register {
+    @layout.location_of(register) == (old @layout).location_of(register)
+      or exit_reads(exit, register)
+  }
+
+  match exit {
+    :jump(target) => @go_on(target, next, steps, start, plan)
+    :branch(branch) => {
+      stays_if_taken = if next is some(at) {
+        branch.yes == at
+      } else {
+        traces.stays_if_taken(blocks, branch)
+      }
+
+      @go_on(if stays_if_taken { branch.yes } else { branch.no }, next, steps, start, plan)
+      @branch(branch, stays_if_taken, steps, start, plan)
+    }
+    :trap(code, detail) => {
+      op = Op { kind: :trap, detail: u32(@trap_codes.size), steps }
+      @trap_codes.push(code)
+      @leave(proof_only(exit), op, detail, start, plan)
+    }
+    :finish => @leave(proof_only(exit), Op { kind: :finish, steps }, none, start, plan)
+  }
+}
+
+// Jumps to the target, unless it's the trace's next block.
+inline fn Compiler.go_on(
+  edit self,
+  target: Size,
+  next: Size?,
+  steps: u32,
+  start: ProofOnly<Int>,
+  plan: ProofOnly<Plan>,
+) {
+  proved require goes_on(:jump(target), next, plan.heads) and @is_above(next, steps, start, plan)
+  claim @extends(old self)
+    and @has_trace_end(start)
+    and plan.runs_exit(@tail_from(start), :jump(target), steps - 1)
+  claim every register: Register {
+    @layout.location_of(register) == (old @layout).location_of(register)
+  }
+
+  if next is none {
+    @leave(
+      proof_only(Exit.jump(target)),
+      Op { kind: :jump, detail: u32(target), steps },
+      none,
+      start,
+      plan,
+    )
+  } else {
+    proof fall_through(plan, @tail_from(start), target, steps - 1)
+  }
+}
+
+// Adds an op that always leaves the trace.
+inline fn Compiler.leave(
+  edit self,
+  exit: ProofOnly<Exit>,
+  op: Op,
+  detail: Operand?,
+  start: ProofOnly<Int>,
+  plan: ProofOnly<Plan>,
+) {
+  spec operands = Operands { a: detail }
+  proved require plan.has_homes(@layout) and (@ops.size == start or @has_trace_end(start))
+  proved require operands.suit(op)
+    and is_op_for(exit, op, operands, @trap_codes, op.steps - 1)
+    and goes_on(exit, none, plan.heads)
+  claim @extends(old self) and has_read(@layout, operands, old @layout)
+  claim @has_trace_end(start) and plan.runs_exit(@tail_from(start), exit, op.steps - 1)
+
+  @emit(op, 0, detail)
+  proof {
+    ops_go_in_front(old self, self, start)
+    end_trace(
+      plan,
+      @tail_from(start),
+      @ops_since(old self),
+      (old self).ops_from(start),
+      exit,
+      op,
+      operands,
+      op.steps - 1,
+    )
+  }
 }
 
 // An ordering is reversed by swapping its operands. Swapping its sides would be wrong for a NaN.
-inline fn Compiler.branch(edit self, branch: Branch, stays_if_taken: Bool, steps: u32) {
-  (left, right) = (branch.left, branch.right)
+inline fn Compiler.branch(
+  edit self,
+  branch: Branch,
+  stays_if_taken: Bool,
+  steps: u32,
+  start: ProofOnly<Int>,
+  plan: ProofOnly<Plan>,
+) {
+  proved require plan.has_homes(@layout)
+    and @has_trace_end(start)
+    and plan.heads.has(if stays_if_taken { branch.no } else { branch.yes })
+  proved require plan.runs_exit(
+    @tail_from(start),
+    :jump(if stays_if_taken { branch.yes } else { branch.no }),
+    steps - 1,
+  )
+  claim @extends(old self)
+    and @has_trace_end(start)
+    and plan.runs_exit(@tail_from(start), :branch(branch), steps - 1)
+  claim every register: Register {
+    @layout.location_of(register) == (old @layout).location_of(register)
+      or exit_reads(:branch(branch), register)
+  }
+
   (a, b) = if branch.comparison is :greater | :greater_or_equal {
-    (right, left)
+    (branch.right, branch.left)
   } else {
-    (left, right)
+    (branch.left, branch.right)
   }
 
   target = if stays_if_taken { branch.no } else { branch.yes }
-  kind = leaving_kind(branch.comparison, stays_if_taken)
-  @emit(Op { kind, detail: u32(target), steps }, 0, a, b)
+  op = Op { kind: leaving_kind(branch.comparison, stays_if_taken), detail: u32(target), steps }
+  @emit(op, 0, a, b)
+  proof {
+    ops_go_in_front(old self, self, start)
+    test_branch(
+      plan,
+      @tail_from(start),
+      @ops_since(old self),
+      (old self).tail_from(start),
+      branch,
+      stays_if_taken,
+      op,
+      Operands { a, b },
+      steps - 1,
+    )
+  }
 }
 
 table leaving_kind(comparison: bytecode.Comparison, stays_if_taken: Bool) -> Kind {

@@ -215,6 +215,12 @@ pub spec fn Layout.home_of(self, register: Register) -> Int {
   if @is_carried.get(register.number) == true { @location_of(register) } else { 0 }
 }
 
+pub spec fn Layout.homes(self) -> [Int] {
+  claim every register: Register { (result.get(register.number) else 0) == @home_of(register) }
+
+  range_list(0, @locations.size).map(number => @home_of(Register { number }))
+}
+
 pub spec fn Layout.constant_at(self, location: Int) -> F64? {
   if @fixed.has(location) { @frame.get(location) } else { none }
 }

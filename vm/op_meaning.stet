@@ -146,6 +146,10 @@ pub spec fn is_test(op: Op) -> Bool {
 
 pub spec fn ends_trace(op: Op) -> Bool { op.kind is :jump | :trap | :finish }
 
+pub spec fn starts_trace(ops: [Op], address: Int) -> Bool {
+  address == 0 or (ops.get(address - 1) is some(op) and ends_trace(op))
+}
+
 // Whether it puts a number in the frame, unless it faults.
 pub spec fn has_result(op: Op) -> Bool { not (is_test(op) or ends_trace(op) or op.kind is :output) }
 
