@@ -8,11 +8,11 @@ import ./bytecode {
   Binary, Block, Branch, Exit, Expression, Instruction, Operand, Program, Register, Source, Unary,
 }
 import ./code { Array, Code, Kind, Location, Op, Slot, near_size }
-import ./forwarding { forward }
 import ./frame { Layout, values_are_apart }
 import ./landing {
   Plan, Tail, end_trace, fall_through, is_op_for, keep_trace, start_block, test_branch,
 }
+import ./link { link }
 import ./numbering
 import ./op_meaning { ends_trace, has_result, is_forwarded, starts_trace, target_of }
 import ./traces { Trace, Traces, carries_enough, goes_on, is_written_on, steps_on }
@@ -135,28 +135,6 @@ spec fn Compiler.has_entry(self, plan: Plan, addresses: [u32], head: Size) -> Bo
   addresses.get(head) is some(address)
     and starts_trace(@ops, address)
     and plan.runs_block(@tail_at(address), head, 0)
-}
-
-// Points each op that leaves its trace at its target, and forwards the results within each trace.
-fn link(edit ops: [Op], addresses: [u32]) {
-  var last: Slot? = none, prior: Slot? = none
-  for edit op in ops {
-    match op.kind {
-      :leave_if_less | :leave_if_at_most | :leave_if_equal | :leave_unless_less
-        | :leave_unless_at_most | :leave_unless_equal => op.detail = addresses[op.detail]
-      :jump => {
-        op.detail = addresses[op.detail]
-        (last, prior) = (none, none)
-      }
-      :trap | :finish => (last, prior) = (none, none)
-      :stash | :output => {}
-      else => {
-        op = forward(op, last, prior)
-        prior = if last == op.to { none } else { last }
-        last = op.to
-      }
-    }
-  }
 }
 
 fn arrays_of(sources: [Source]) -> List<Array> {
