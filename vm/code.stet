@@ -3,6 +3,8 @@
 // The code is a row of traces. A trace is a path of blocks that's only entered at its top, so its
 // steps are counted once, when a run leaves it, and not at each instruction.
 
+part course
+
 // A run keeps its numbers in a frame, which has constants as well as registers, so that an op reads
 // both in the same way. An op can name only the first of them, which needs no test of the index.
 pub type Slot = u8
@@ -100,6 +102,7 @@ pub data Code {
 
   // How much of the frame the ops use.
   frame_size: Size,
+  origin: ProofOnly<Origin>,
 }
 
 pub inline fn Code.items(self, array: u32, inputs: [[F64]]) -> [F64] {

@@ -7,14 +7,19 @@ part emit
 import ./bytecode {
   Binary, Block, Branch, Exit, Expression, Instruction, Operand, Program, Register, Source, Unary,
 }
-import ./code { Array, Code, Kind, Location, Op, Slot, near_size }
+import ./code {
+  Array, Code, Kind, Location, Op, Origin, Slot, acts_like, are_arrays_of, are_homes, is_harmless,
+  near_size,
+}
 import ./frame { Layout, values_are_apart }
 import ./landing {
   Plan, Tail, end_trace, fall_through, is_op_for, keep_trace, start_block, test_branch,
 }
 import ./link { link }
+import ./meaning { Count, State, inputs_before, run }
 import ./numbering
-import ./op_meaning { ends_trace, has_result, is_forwarded, starts_trace, target_of }
+import ./op_meaning { ends_trace, has_result, is_forwarded, starts_trace }
+import ./renaming { are_twins, runs_are_twins }
 import ./traces { Trace, Traces, carries_enough, goes_on, is_written_on, steps_on }
 import ./translation {
   Job, Operands, add_fetch, avoids_scratch, carries_out, compile_job, does, drop_assignment, far_op,
@@ -26,22 +31,55 @@ import ./usage { any_writes, exit_reads, needs }
 
 // Returns the code, and the frame that it runs in.
 pub fn compile(program: Program) -> (Code, List<F64>) {
+  claim is_code_for(result.0, result.1, program.arrays, program.blocks)
+
   traces = Traces.of(program.blocks)
+  prove acts_like(program.blocks, program.blocks) by {
+    unfold acts_like(program.blocks, program.blocks)
+  }
 
   // Most programs' registers fit this guess, which saves a pass to find the highest.
   guess = 128 + traces.all.sum(trace => trace.steps)
-  if compile_traces(program.arrays, program.blocks, traces, guess) is some(compiled) {
+  if compile_traces(program.arrays, program.blocks, traces, guess, proof_only(program.blocks))
+      is some(compiled) {
     return compiled
   }
 
   compiled = if numbering.register_limit(program.blocks) is some(limit) {
-    compile_traces(program.arrays, program.blocks, traces, limit)
+    compile_traces(program.arrays, program.blocks, traces, limit, proof_only(program.blocks))
   } else {
     (blocks, originals) = numbering.close_up(program.blocks)
-    compile_traces(program.arrays, blocks, Traces.of(blocks), originals.size)
+    prove acts_like(blocks, program.blocks) by {
+      prove every state: State, count: Count {
+        are_twins(
+          run(blocks, state.arrays, count.blocks),
+          run(program.blocks, state.arrays, count.blocks),
+          originals,
+        )
+      } by {
+        runs_are_twins(blocks, program.blocks, originals, state.arrays, count.blocks)
+      }
+
+      unfold acts_like(blocks, program.blocks)
+    }
+
+    compile_traces(
+      program.arrays,
+      blocks,
+      Traces.of(blocks),
+      originals.size,
+      proof_only(program.blocks),
+    )
   }
 
   compiled else panic("every register is below the limit")
+}
+
+pub spec fn is_code_for(code: Code, frame: [F64], sources: [Source], blocks: [Block]) -> Bool {
+  code.is_compiled()
+    and code.fits(frame)
+    and identical(code.origin.sources, sources)
+    and identical(code.origin.blocks, blocks)
 }
 
 // Returns none if a register's number isn't below the limit.
@@ -50,8 +88,10 @@ fn compile_traces(
   blocks: [Block],
   traces: Traces,
   register_limit: Size,
+  original: ProofOnly<List<Block>>,
 ) -> (Code, List<F64>)? {
-  proved require traces.divide(blocks)
+  proved require traces.divide(blocks) and acts_like(blocks, original)
+  claim if result is some((code, frame)) { is_code_for(code, frame, sources, original) }
 
   registers = try traces.carried_registers(blocks, register_limit)
   var compiler = Compiler { layout: Layout.new(register_limit) }
@@ -84,14 +124,34 @@ fn compile_traces(
     }
   }
 
+  prove every head in plan.heads { compiler.has_entry(plan, addresses, head) }
+  spec origin = Origin {
+    blocks: original,
+    sources,
+    plan,
+    layout: compiler.layout,
+    unlinked: compiler.ops,
+    addresses,
+  }
+
   Compiler { layout, ops, trap_codes } = take compiler
   var linked = take ops
   link(edit linked, addresses)
-  frame_size = layout.used_size()
-  (
-    Code { ops: linked, arrays: arrays_of(sources), trap_codes, carried, frame_size },
-    layout.into_frame(),
-  )
+  code = Code {
+    ops: linked,
+    arrays: arrays_of(sources),
+    trap_codes,
+    carried,
+    frame_size: layout.used_size(),
+    origin: proof_only(origin),
+  }
+
+  prove code.is_compiled() by { unfold code.is_compiled() }
+  prove every location: Location {
+    identical(code.constant_at(location), layout.constant_at(location))
+  }
+
+  (code, layout.into_frame())
 }
 
 // Returns where the registers are.
@@ -112,14 +172,6 @@ fn carry_all(registers: [Register], edit layout: Layout) -> List<Location> {
   homes
 }
 
-// Whether an op may write each of these locations, and no register has any other.
-spec fn are_homes(homes: [Location], layout: Layout) -> Bool {
-  (every home in homes { layout.is_variable(home) }) and every register: Register {
-    layout.location_of(register) == layout.home_of(register)
-      and (layout.home_of(register) == 0 or any home in homes { home == layout.home_of(register) })
-  }
-}
-
 // Puts the newest trace's ops in the order that they'll run.
 inline fn Compiler.turn_round(edit self, start: Size) {
   claim start <= @ops.size and @ops == (old @ops)[..start] + (old self).ops_from(start)
@@ -138,14 +190,23 @@ spec fn Compiler.has_entry(self, plan: Plan, addresses: [u32], head: Size) -> Bo
 }
 
 fn arrays_of(sources: [Source]) -> List<Array> {
-  var input_count = 0
-  sources.map(source => match source {
-    :table(items) => Array.table(items)
-    :input => {
-      input_count += 1
-      Array.input(input_count - 1)
+  claim are_arrays_of(result, sources)
+
+  var arrays = List<Array>(), input_count = 0
+  arrays.reserve_exact(sources.size)
+  for at, source in sources {
+    invariant input_count == inputs_before(sources, at) and are_arrays_of(arrays, sources[..at])
+
+    match source {
+      :table(items) => arrays.push(:table(items))
+      :input => {
+        arrays.push(:input(input_count))
+        input_count += 1
+      }
     }
-  })
+  }
+
+  arrays
 }
 
 // Until the code is linked, a target is the position of a block.

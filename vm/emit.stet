@@ -3,14 +3,7 @@
 part of compile
 
 type Compiler { layout: Layout, ops: List<Op> = [], trap_codes: List<Int> = [] }
-  claim every op in @ops { is_safe(op, @layout) }
-
-// Whether an op reads only from the frame, and can't write over a constant.
-spec fn is_safe(op: Op, layout: Layout) -> Bool {
-  not is_forwarded(op)
-    and (op.kind is not :stash or op.detail >= near_size)
-    and (not has_result(op) or layout.is_variable(target_of(op)))
-}
+  claim every op in @ops { not is_forwarded(op) and is_harmless(op, @layout) }
 
 // The ops from this position on, in the order that they'll run.
 spec fn Compiler.ops_from(self, start: Int) -> [Op] { @ops[start.clamp(0, @ops.size)..].reversed() }

@@ -58,6 +58,22 @@ pub spec fn inputs_before(sources: [Source], at: Int) -> Int {
   sources[..at.clamp(0, sources.size)].count(source => source is :input)
 }
 
+// The items of each of a program's arrays, in a run that has these inputs.
+pub spec fn arrays_for(sources: [Source], inputs: [[F64]]) -> [List<F64>] {
+  claim result.size == sources.size
+  claim every at in 0..sources.size { identical(result[at], items_for(sources, inputs, at)) }
+
+  range_list(0, sources.size).map(at => items_for(sources, inputs, at))
+}
+
+pub spec fn items_for(sources: [Source], inputs: [[F64]], at: Int) -> [F64] {
+  if sources.get(at) is some(:table(items)) {
+    items
+  } else {
+    inputs.get(inputs_before(sources, at)) else []
+  }
+}
+
 pub spec fn State.is_running(self) -> Bool { @place is :block(_) }
 pub spec fn State.is_at(self, position: Int) -> Bool { @place is :block(at) and at == position }
 
