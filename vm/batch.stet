@@ -20,6 +20,8 @@ pub fn run_each<n, E>(
   max_steps: Size,
   visit: nonblocking fn(Run) fails E,
 ) fails E {
+  proved require code.is_compiled() and code.fits(frame)
+
   if items.size <= share_size {
     var results = Results.new(items.size)
     run_share(code, frame, common, items, max_steps, edit results)
@@ -66,6 +68,8 @@ fn run_share<n>(
   max_steps: Size,
   edit results: Results,
 ) {
+  proved require code.is_compiled() and code.fits(frame)
+
   results.restart(items.size)
   var alone = List<Size>()
   if items.size > 2 * fewest_lanes {
@@ -83,6 +87,8 @@ fn run_share<n>(
 
   var scratch = copy frame, inputs = common + [items[0][..]]
   for at in alone {
+    invariant code.fits(scratch)
+
     inputs[common.size] = items[at][..]
     start = results.outputs.size
     (ending, steps) = execute(code, inputs, max_steps, edit scratch, edit results.outputs)

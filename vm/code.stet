@@ -106,6 +106,10 @@ pub data Code {
 }
 
 pub inline fn Code.items(self, array: u32, inputs: [[F64]]) -> [F64] {
+  claim if are_arrays_of(@arrays, @origin.sources) {
+    identical(result, items_of(array, arrays_for(@origin.sources, inputs)))
+  }
+
   match @arrays[array] {
     :input(position) => inputs[position]
     :table(items) => items

@@ -9,9 +9,9 @@ import ./frame { Layout, values_are_apart }
 import ./interpreter { Ending }
 import ./landing { Plan, Tail }
 import ./link { are_linked, linking_is_faithful, relocated }
-import ./meaning { Count, Place, State, inputs_before, run }
+import ./meaning { Count, Place, State, arrays_for, inputs_before, items_of, run }
 import ./op_meaning { Core, has_result, ops_add_up, starts_trace, target_of }
-import ./report { Report, block_takes_time, run_is_timed, show_report, time_passes }
+import ./report { Report, block_takes_time, is_timed, run_is_timed, show_report, time_passes }
 import ./translation { have_same_outputs }
 
 // The program that some code was compiled from, and what was decided on the way.
@@ -410,5 +410,15 @@ pub proof fn report_limit(code: Code, core: Core, outputs: [F64], max_steps: Int
   } by {
     run_is_timed(code.origin.blocks, core.arrays, count.blocks)
     show_report(report, code.origin.blocks, core.arrays, max_steps, count)
+  }
+}
+
+pub proof fn outputs_have_steps(code: Code, core: Core) {
+  require code.is_seen(core)
+  claim core.output_steps.size == core.outputs.size
+
+  unfold code.is_seen(core)
+  prove every count: Count { is_timed(run(code.origin.blocks, core.arrays, count.blocks)) } by {
+    run_is_timed(code.origin.blocks, core.arrays, count.blocks)
   }
 }

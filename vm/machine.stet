@@ -3,8 +3,10 @@
 import ./batch
 import ./bytecode { Fault, Program }
 import ./code { Code, near_size }
-import ./compile { compile }
+import ./compile { compile, is_code_for }
 import ./interpreter { OutOfSteps, execute }
+import ./meaning { arrays_for }
+import ./report { Report }
 import ./results { Run }
 
 pub type Machine {
@@ -15,11 +17,17 @@ pub type Machine {
   // What the last run output and how many instructions it began, whether or not it finished.
   pub readonly outputs: List<F64> = [],
   pub readonly steps: Int = 0,
+
+  // What it was made from, for claims to name.
+  pub readonly program: ProofOnly<Program>,
 } where frame.size >= near_size
+  claim is_code_for(@code, @frame, @program.arrays, @program.blocks)
 
 pub fn Machine.new(program: Program) -> Machine {
+  claim identical(result.program, program)
+
   (code, frame) = compile(program)
-  Machine { code, frame, input_count: program.input_count() }
+  Machine { code, frame, input_count: program.input_count(), program: proof_only(program) }
 }
 
 // Runs the program on one array for each of its inputs, and returns what it output.
@@ -30,6 +38,17 @@ pub fn Machine.run(edit self, inputs: [[F64]], max_steps: Size = 1 << 56) -> Lis
   claim terminates
   claim @steps <= max_steps
 
+  // Its answers, ending and steps are the program's, whatever the machine has run before.
+  claim identical(@program, old @program)
+  claim if succeeds {
+    identical(result, @outputs) and has_run(self, inputs, max_steps, :finished)
+  }
+
+  claim if fails Fault(fault) { has_run(self, inputs, max_steps, :fault(fault)) }
+  claim if fails OutOfSteps(limit) {
+    limit.max_steps == max_steps and has_run(self, inputs, max_steps, :out_of_steps)
+  }
+
   @outputs.clear()
   (ending, steps) = execute(@code, inputs, max_steps, edit @frame, edit @outputs)
   @steps = steps
@@ -38,6 +57,17 @@ pub fn Machine.run(edit self, inputs: [[F64]], max_steps: Size = 1 << 56) -> Lis
     :fault(fault) => fail fault
     :out_of_steps => fail OutOfSteps { max_steps }
   }
+}
+
+// Whether the last run's outputs and steps, with this ending, are what the program has to do.
+pub spec fn has_run(
+  machine: Machine,
+  inputs: [[F64]],
+  max_steps: Size,
+  ending: interpreter.Ending,
+) -> Bool {
+  report = Report { outputs: machine.outputs, steps: machine.steps, ending }
+  report.is_right(machine.program.blocks, arrays_for(machine.program.arrays, inputs), max_steps)
 }
 
 // Runs the program once for each item, and passes each run to `visit`, in order. An item is a run's
