@@ -169,11 +169,11 @@ pub spec fn Code.core_for(self, frame: [F64], arrays: [List<F64>]) -> Core {
 }
 
 spec fn map_of(frame: [F64]) -> SpecMap<Int, F64> {
-  claim every at in 0..min(frame.size, 1 << 48) { identical(result.get(at), some(frame[at])) }
+  claim every at in 0..min(frame.size, 1 << 56) { identical(result.get(at), some(frame[at])) }
 
   last = frame.last() else return SpecMap<Int, F64>()
   earlier = map_of(frame[..frame.size - 1])
-  if frame.size > 1 << 48 { earlier } else { earlier.with_entry(frame.size - 1, last) }
+  if frame.size > 1 << 56 { earlier } else { earlier.with_entry(frame.size - 1, last) }
 }
 
 pub proof fn set_off(code: Code, frame: [F64], arrays: [List<F64>]) {

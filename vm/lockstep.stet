@@ -5,26 +5,25 @@
 // So the rare endings are only written once, and a run costs at most about twice what it would
 // alone.
 
+part riding
+
 import cpu/simd512
 import ./bytecode { ArrayId, Fault }
-import ./code { Code, Op, near_size }
-import ./results { Outcome, Record, Results }
-
-pub const lane_count = 32
-
-// One number for each run. A frame of these has the same layout as a single run's.
-//
-// It's in parts of eight lanes, since the compiler keeps one of those in registers.
-type Row = [[F64; 8]; part_count]
-
-const part_count = lane_count / 8
-
-inline fn lane_of(row: Row, lane: Size) -> edit F64 { row[lane / 8][lane % 8] }
-
-type Near = [Row; near_size]
-
-// A bit for each run.
-pub type Lanes = u32
+import ./code {
+  Code, Location, Op, are_arrays_of, at_top, code_is_harmless, follow_trace, is_ending, leave_trace,
+  near_size, report_end, set_off,
+}
+import ./interpreter { Ending }
+import ./meaning { arrays_for, item_at, items_of }
+import ./op_meaning {
+  Action, Core, action_of, ends_trace, has_result, source_of, target_of, trap_code,
+}
+import ./report { Report }
+import ./results { Outcome, Record, Results, Share, record_run }
+import ./rows {
+  Lanes, Near, Row, changes_only, compute, has_lane, lane_count, lane_of, lanes_where, number_in,
+  part_count, row_of, take_first,
+}
 
 // An op on a Row takes about as long as this many on single numbers.
 pub const fewest_lanes = 4
@@ -39,9 +38,19 @@ pub type Team {
 
 // `frame` has the code's constants.
 pub simd fn Team.new(frame: [F64]) -> Team {
+  claim result.size() >= frame.size
+  claim every location, value in frame {
+    every lane in 0..lane_count { identical(result.value(location, lane), value) }
+  }
+
   simd512.enable()
   var near = Box.of([[[0.0; 8]; part_count]; near_size])
-  for at, value in frame.first_items(near_size) { near.value[at] = row_of(value) }
+  for at, value in frame.first_items(near_size) {
+    invariant every earlier in 0..at { identical(near.value[earlier], row_of(frame[earlier])) }
+
+    near.value[at] = row_of(value)
+  }
+
   Team { near, far: frame[min(frame.size, near_size)..].map(value => row_of(value)) }
 }
 
@@ -55,80 +64,80 @@ pub simd fn Team.run<n>(
   max_steps: Size,
   first: Size,
   edit results: Results,
+  share: ProofOnly<Share>,
 ) -> Lanes {
   require 0 < items.size <= lane_count
 
-  simd512.enable()
-  @outputs.clear()
-  for location in code.carried {
-    if location < near_size {
-      @near.value[location] = row_of(0.0)
-    } else {
-      @far[location - near_size] = row_of(0.0)
-    }
-  }
+  spec trip = Trip { code, share, first }
+  proved require @fits(code) and trip.is_for(max_steps) and has_items(trip, common, items)
+  claim terminates
+  claim @fits(code)
+    and results.keeps(old results, share)
+    and trip.is_settled(results, items.size, result)
+  claim every lane in 0..lane_count { lane < items.size or not has_lane(result, lane) }
 
+  simd512.enable()
+  proof code_is_harmless(code)
+  @start_runs(code)
   var running: Lanes = u32.max_value() >> (lane_count - items.size), start = 0, steps = 0
   var unsettled = running
+  prove every lane in 0..lane_count { has_lane(running, lane) == (lane < items.size) } by {
+    first_lanes(items.size)
+  }
+
+  prove every lane in 0..items.size { trip.rides(self, lane, 0, 0, 0) } by {
+    mount(trip, self, lane)
+  }
+
   while steps < max_steps and running.count_ones() >= fewest_lanes {
-    for op in code.ops[start..] {
-      edit rows = @near.value
+    invariant @fits(code)
+      and results.keeps(old results, share)
+      and trip.is_settled(results, items.size, unsettled)
+    invariant are_below(running, items.size)
+      and are_below(unsettled, items.size)
+      and trip.all_ride(self, running, start, steps, 0)
+    decreases if running == 0 { 0 } else { max(max_steps - steps, 0) + 1 }
+
+    spec (top, steps_at_top) = (start, steps)
+    proof has_op_ahead(trip, self, running, start, steps, 0)
+    for done, op in code.ops[start..] {
+      invariant @fits(code)
+        and results.keeps(old results, share)
+        and trip.is_settled(results, items.size, unsettled)
+      invariant are_below(running, items.size)
+        and are_below(unsettled, items.size)
+        and trip.all_ride(self, running, start, steps, done)
+      invariant start == top
+        and steps == steps_at_top
+        and (running == 0 or top + done < code.ops.size)
+
       var leaving: Lanes = 0
       match op.kind {
-        :move => compute(edit rows, op, (a, _, _, _) => a)
-        :negate => compute(edit rows, op, (a, _, _, _) => -a)
-        :abs => compute(edit rows, op, (a, _, _, _) => a.abs())
-        :floor => compute(edit rows, op, (a, _, _, _) => a.floor())
-        :sqrt | :sqrt_last_a => {
-          running &= ~lanes_where(rows[op.a], rows[op.a], (a, _) => a < 0.0)
-          compute(edit rows, op, (a, _, _, _) => a.sqrt())
-        }
-        :add | :add_last_a => compute(edit rows, op, (a, b, _, _) => a + b)
-        :subtract | :subtract_last_a | :subtract_last_b =>
-          compute(edit rows, op, (a, b, _, _) => a - b)
-        :multiply | :multiply_last_a => compute(edit rows, op, (a, b, _, _) => a * b)
-        :divide | :divide_last_a | :divide_last_b | :divide_prior_b => {
-          running &= ~lanes_where(rows[op.a], rows[op.b], (_, b) => b == 0.0)
-          compute(edit rows, op, (a, b, _, _) => a / b)
-        }
-        :min => compute(edit rows, op, (a, b, _, _) => min(a, b))
-        :max => compute(edit rows, op, (a, b, _, _) => max(a, b))
-        :add_product | :add_product_last_a | :add_product_last_c | :add_product_prior_c =>
-          compute(edit rows, op, (a, b, c, _) => a + b * c)
-        :subtract_product | :subtract_product_last_a | :subtract_product_last_c
-          | :subtract_product_prior_c => compute(edit rows, op, (a, b, c, _) => a - b * c)
-        :product_minus => compute(edit rows, op, (a, b, c, _) => b * c - a)
-        :sum_of_products => compute(edit rows, op, (a, b, c, d) => a * b + c * d)
-        :difference_of_products | :difference_of_products_last_a_b =>
-          compute(edit rows, op, (a, b, c, d) => a * b - c * d)
-        :load => running = load(code, op, common, items, running, edit rows)
-        :size => {
-          size = if is_item(code, op, common) { n } else { code.items(op.detail, common).size }
-          rows[op.to] = row_of(F64(size))
-        }
-        :fetch => rows[op.to] = @far[op.detail - near_size]
-        :stash => @far[op.detail - near_size] = rows[op.a]
-        :output => @outputs.push(rows[op.a])
-        :leave_if_less => leaving = lanes_where(rows[op.a], rows[op.b], (a, b) => a < b)
-        :leave_unless_less => leaving = ~lanes_where(rows[op.a], rows[op.b], (a, b) => a < b)
-        :leave_if_at_most => leaving = lanes_where(rows[op.a], rows[op.b], (a, b) => a <= b)
-        :leave_unless_at_most => leaving = ~lanes_where(rows[op.a], rows[op.b], (a, b) => a <= b)
-        :leave_if_equal => leaving = lanes_where(rows[op.a], rows[op.b], (a, b) => a == b)
-        :leave_unless_equal => leaving = ~lanes_where(rows[op.a], rows[op.b], (a, b) => a == b)
         :jump => {
+          proof all_jump(trip, self, running, start, steps, done)
           (start, steps) = (op.detail, steps + op.steps)
           break
         }
-        :trap | :finish =>
-          return unsettled & ~@settle(code, op, running, steps, max_steps, first, edit results)
+        :trap | :finish => {
+          proof all_end(trip, self, running, start, steps, done)
+          return unsettled
+            & ~@settle(code, op, running, steps, max_steps, first, edit results, share)
+        }
+        else => {
+          spec (before, were_running) = (self, running)
+          leaving = @step(code, op, common, items, edit running, share, proof_only(first))
+          proof all_step(trip, before, self, were_running, running, leaving, start, steps, done)
+        }
       }
 
       leaving &= running
+      proof has_op_ahead(trip, self, running & ~leaving, start, steps, done + 1)
       if leaving == 0 { continue }
 
       running &= ~leaving
       target = code.ops[op.detail]
       if target.kind is :trap {
+        proof all_end(trip, self, leaving, op.detail, steps + op.steps, 0)
         unsettled &= ~@settle(
           code,
           target,
@@ -137,6 +146,7 @@ pub simd fn Team.run<n>(
           max_steps,
           first,
           edit results,
+          share,
         )
       } else if leaving.count_ones() > running.count_ones() {
         (running, start, steps) = (leaving, op.detail, steps + op.steps)
@@ -150,32 +160,96 @@ pub simd fn Team.run<n>(
   unsettled
 }
 
-inline fn row_of(value: F64) -> Row { [[value; 8]; part_count] }
+inline fn Team.start_runs(edit self, code: Code) {
+  proved require @fits(code)
+    and every location in code.carried { code.constant_at(location) is none }
+  claim @fits(code)
+    and @outputs.is_empty()
+    and every location in code.carried { @is_zero(location) }
 
-inline fn compute(edit rows: Near, op: Op, formula: fn(F64, F64, F64, F64) -> F64) {
-  (to, a, b, c, d) = (op.to, op.a, op.b, op.c, op.d)
-  for part in 0..part_count {
-    var values = [0.0; 8]
-    for k in 0..8 {
-      values[k] = formula(rows[a][part][k], rows[b][part][k], rows[c][part][k], rows[d][part][k])
+  @outputs.clear()
+  for done, location in code.carried {
+    invariant @fits(code)
+      and @outputs.is_empty()
+      and every earlier in 0..done { @is_zero(code.carried[earlier]) }
+
+    if location < near_size {
+      @near.value[location] = row_of(0.0)
+    } else {
+      @far[location - near_size] = row_of(0.0)
     }
-
-    rows[to][part] = values
   }
 }
 
-inline fn lanes_where(a: Row, b: Row, holds: fn(F64, F64) -> Bool) -> Lanes {
-  var lanes: Lanes = 0
-  for part in 0..part_count {
-    var bits: u8 = 0
-    for k in 0..8 {
-      bits |= if holds(a[part][k], b[part][k]) { u8(1) << k } else { 0 }
+// Does an op that doesn't end its trace. It drops the runs that may have faulted, and returns those
+// that leave the trace.
+inline fn Team.step<n>(
+  edit self,
+  code: Code,
+  op: Op,
+  common: [[F64]],
+  items: [[F64; n]],
+  edit running: Lanes,
+  share: ProofOnly<Share>,
+  first: ProofOnly<Int>,
+) -> Lanes {
+  spec trip = Trip { code, share, first }
+  proved require not ends_trace(op)
+    and has_items(trip, common, items)
+    and are_below(running, items.size)
+  claim @has_changed(old self, op)
+  claim every lane in 0..lane_count {
+    if has_lane(running, lane) {
+      has_lane(old running, lane)
+        and trip.has_done(old self, self, op, lane, has_lane(result, lane))
     }
-
-    lanes |= u32(bits) << (8 * part)
   }
 
-  lanes
+  edit rows = @near.value
+  match op.kind {
+    :move => compute(edit rows, op, (a, _, _, _) => a)
+    :negate => compute(edit rows, op, (a, _, _, _) => -a)
+    :abs => compute(edit rows, op, (a, _, _, _) => a.abs())
+    :floor => compute(edit rows, op, (a, _, _, _) => a.floor())
+    :sqrt | :sqrt_last_a => {
+      running &= ~lanes_where(rows[op.a], rows[op.a], (a, _) => a < 0.0)
+      compute(edit rows, op, (a, _, _, _) => a.sqrt())
+    }
+    :add | :add_last_a => compute(edit rows, op, (a, b, _, _) => a + b)
+    :subtract | :subtract_last_a | :subtract_last_b => compute(edit rows, op, (a, b, _, _) => a - b)
+    :multiply | :multiply_last_a => compute(edit rows, op, (a, b, _, _) => a * b)
+    :divide | :divide_last_a | :divide_last_b | :divide_prior_b => {
+      running &= ~lanes_where(rows[op.a], rows[op.b], (_, b) => b == 0.0)
+      compute(edit rows, op, (a, b, _, _) => a / b)
+    }
+    :min => compute(edit rows, op, (a, b, _, _) => min(a, b))
+    :max => compute(edit rows, op, (a, b, _, _) => max(a, b))
+    :add_product | :add_product_last_a | :add_product_last_c | :add_product_prior_c =>
+      compute(edit rows, op, (a, b, c, _) => a + b * c)
+    :subtract_product | :subtract_product_last_a | :subtract_product_last_c
+      | :subtract_product_prior_c => compute(edit rows, op, (a, b, c, _) => a - b * c)
+    :product_minus => compute(edit rows, op, (a, b, c, _) => b * c - a)
+    :sum_of_products => compute(edit rows, op, (a, b, c, d) => a * b + c * d)
+    :difference_of_products | :difference_of_products_last_a_b =>
+      compute(edit rows, op, (a, b, c, d) => a * b - c * d)
+    :load => running = load(code, op, common, items, running, edit rows)
+    :size => {
+      size = if is_item(code, op, common) { n } else { code.items(op.detail, common).size }
+      rows[op.to] = row_of(F64(size))
+    }
+    :fetch => rows[op.to] = @far[op.detail - near_size]
+    :stash => @far[op.detail - near_size] = rows[op.a]
+    :output => @outputs.push(rows[op.a])
+    :leave_if_less => return lanes_where(rows[op.a], rows[op.b], (a, b) => a < b)
+    :leave_unless_less => return ~lanes_where(rows[op.a], rows[op.b], (a, b) => a < b)
+    :leave_if_at_most => return lanes_where(rows[op.a], rows[op.b], (a, b) => a <= b)
+    :leave_unless_at_most => return ~lanes_where(rows[op.a], rows[op.b], (a, b) => a <= b)
+    :leave_if_equal => return lanes_where(rows[op.a], rows[op.b], (a, b) => a == b)
+    :leave_unless_equal => return ~lanes_where(rows[op.a], rows[op.b], (a, b) => a == b)
+    :jump | :trap | :finish => {}
+  }
+
+  0
 }
 
 // Ends these runs at a trap or a finish, in a trace that they entered after this many steps.
@@ -189,16 +263,49 @@ fn Team.settle(
   max_steps: Size,
   first: Size,
   edit results: Results,
+  share: ProofOnly<Share>,
 ) -> Lanes {
+  proved require op.kind is :trap | :finish
+  proved require steps_before + op.steps > max_steps or every lane in 0..lane_count {
+    not has_lane(lanes, lane)
+      or share.accepts(first + lane, @report_of(code, op, lane, steps_before + op.steps))
+  }
+
+  claim results.keeps(old results, share)
+  claim every lane in 0..lane_count {
+    not has_lane(result, lane) or results.has_right(first + lane, share)
+  }
+
   steps = steps_before + op.steps
   if steps > max_steps { return 0 }
 
   output_count = @outputs.size
   if op.kind is :finish {
     results.outcomes.push(Outcome { ending: :finished, steps, output_count })
+    proof record_run(old results, results, -1, share)
   }
 
-  each_lane(lanes, lane => {
+  var left = lanes
+  while left != 0 {
+    invariant results.keeps(old results, share)
+    invariant op.kind is :trap
+      or identical(
+        results.outcomes.last(),
+        some(Outcome { ending: :finished, steps, output_count }),
+      )
+    invariant every lane in 0..lane_count {
+      if has_lane(left, lane) {
+        has_lane(lanes, lane)
+      } else {
+        not has_lane(lanes, lane)
+          or (first + lane < results.records.size and results.has_right(first + lane, share))
+      }
+    }
+
+    decreases left
+
+    spec before = results
+    lane = take_first(edit left)
     if op.kind is :trap {
       fault = Fault.trap(code.trap_codes[op.detail], lane_of(@near.value[op.a], lane))
       results.outcomes.push(Outcome { ending: :fault(fault), steps, output_count })
@@ -209,19 +316,23 @@ fn Team.settle(
       outcome: results.outcomes.size - 1,
     }
 
-    for row in @outputs { results.outputs.push(lane_of(row, lane)) }
-  })
+    @copy_outputs(lane, edit results.outputs)
+    prove identical(results.report_at(first + lane), some(@report_of(code, op, lane, steps)))
+    prove results.has_right(first + lane, share)
+    proof record_run(before, results, first + lane, share)
+  }
 
   lanes
 }
 
-pub inline fn each_lane(lanes: Lanes, visit: fn(Size)) {
-  var left = lanes
-  while left != 0 {
-    decreases left
+inline fn Team.copy_outputs(self, lane: Size, edit outputs: List<F64>) {
+  proved require lane < lane_count
+  claim identical(outputs, old outputs + @outputs_of(lane))
 
-    visit(left.trailing_zeros())
-    left &= left - 1
+  for done, row in @outputs {
+    invariant identical(outputs, old outputs + @outputs_of(lane)[..done])
+
+    outputs.push(lane_of(row, lane))
   }
 }
 
@@ -239,33 +350,91 @@ inline fn load<n>(
   running: Lanes,
   edit rows: Near,
 ) -> Lanes {
+  proved require are_below(running, items.size)
+  claim changes_only(old rows, rows, op.to)
+  claim every lane in 0..lane_count {
+    if has_lane(result, lane) {
+      has_lane(running, lane)
+        and has_loaded(array_of(code, op, common, items[lane]), (old rows)[op.a], rows[op.to], lane)
+    }
+  }
+
   if running == 0 { return 0 }
 
   // Usually they all have the same index, which then needs only one test.
   index = lane_of(rows[op.a], running.trailing_zeros())
   is_shared = running & ~lanes_where(rows[op.a], rows[op.a], (a, _) => a == index) == 0
+  prove every lane in 0..lane_count {
+    if is_shared and has_lane(running, lane) { number_in(rows[op.a], lane) == index }
+  }
+
   if is_shared and is_item(code, op, common) {
     at = bytecode.position(index, n) else return 0
     edit row = rows[op.to]
-    for k, item in items { lane_of(edit row, k) = item[at] }
+    for k, item in items {
+      invariant k <= lane_count
+        and every lane in 0..k { identical(number_in(row, lane), items[lane][at]) }
+
+      lane_of(edit row, k) = item[at]
+    }
+
+    prove every lane in 0..lane_count {
+      if has_lane(running, lane) {
+        identical(
+          item_at(items[lane], number_in((old rows)[op.a], lane)),
+          item_at(items[lane], index),
+        )
+      }
+    } by {
+      equal_indexes(items[lane], number_in((old rows)[op.a], lane), index)
+    }
+
     return running
   }
 
   if is_shared {
     array = code.items(op.detail, common)
+    prove every lane in 0..lane_count {
+      if has_lane(running, lane) {
+        identical(item_at(array, number_in(rows[op.a], lane)), item_at(array, index))
+      }
+    } by {
+      equal_indexes(array, number_in(rows[op.a], lane), index)
+    }
+
     rows[op.to] = row_of(array[bytecode.position(index, array.size) else return 0])
     return running
   }
 
-  var good = running
-  each_lane(running, k => {
+  var good = running, left = running
+  while left != 0 {
+    invariant changes_only(old rows, rows, op.to)
+    invariant every lane in 0..lane_count {
+      if has_lane(left, lane) {
+        has_lane(running, lane)
+          and identical(number_in(rows[op.a], lane), number_in((old rows)[op.a], lane))
+      } else {
+        not has_lane(good, lane)
+          or (has_lane(running, lane)
+            and has_loaded(
+              array_of(code, op, common, items[lane]),
+              (old rows)[op.a],
+              rows[op.to],
+              lane,
+            ))
+      }
+    }
+
+    decreases left
+
+    k = take_first(edit left)
     array = if is_item(code, op, common) { items[k][..] } else { code.items(op.detail, common) }
     if bytecode.position(lane_of(rows[op.a], k), array.size) is some(at) {
       lane_of(edit rows[op.to], k) = array[at]
     } else {
       good &= ~(u32(1) << k)
     }
-  })
+  }
 
   good
 }

@@ -1,7 +1,8 @@
 // What some runs did, kept until they can be reported in order.
 
-import ./bytecode { Fault }
+import ./bytecode { Block, Fault }
 import ./interpreter { Ending, OutOfSteps }
+import ./report { Report }
 
 // One of the runs that Machine.run_each made.
 pub type Run {
@@ -43,6 +44,8 @@ pub fn Results.new(run_count: Size) -> Results {
 
 // Forgets the runs that it had, and makes a blank record for each of this many.
 pub fn Results.restart(edit self, run_count: Size) {
+  claim @records.size == run_count
+
   @records.clear()
   @records.grow_to(run_count, Record { start: 0, outcome: 0 })
   @outcomes.clear()
@@ -54,5 +57,51 @@ pub inline fn Results.report<E>(self, first_index: Size, visit: fn(Run) fails E)
     outcome = @outcomes[record.outcome]
     outputs = @outputs[record.start..record.start + outcome.output_count]
     visit(Run { index: first_index + at, outputs, steps: outcome.steps, ending: outcome.ending })
+  }
+}
+
+// The claims about runs that are made together are written in terms of these definitions.
+
+// Some runs that are to be made of one program, with the arrays that each of them has.
+pub spec data Share { blocks: List<Block>, arrays: List<List<List<F64>>>, max_steps: Int }
+
+pub spec fn Share.accepts(self, at: Int, report: Report) -> Bool {
+  @arrays.get(at) is some(arrays) and report.is_right(@blocks, arrays, @max_steps)
+}
+
+pub spec fn Results.report_at(self, at: Int) -> Report? {
+  record = try @records.get(at)
+  outcome = try @outcomes.get(record.outcome)
+  end = record.start + outcome.output_count
+  if end > @outputs.size { return none }
+  Report { outputs: @outputs[record.start..end], steps: outcome.steps, ending: outcome.ending }
+}
+
+pub spec fn Results.has_right(self, at: Int, share: Share) -> Bool {
+  opaque
+  @report_at(at) is some(report) and share.accepts(at, report)
+}
+
+// Whether each record that was right still is.
+pub spec fn Results.keeps(self, before: Results, share: Share) -> Bool {
+  @records.size == before.records.size
+    and every at in 0..@records.size { not before.has_right(at, share) or @has_right(at, share) }
+}
+
+// Recording one run rightly doesn't spoil the others.
+pub proof fn record_run(before: Results, after: Results, at: Int, share: Share) {
+  require before.outcomes.is_prefix_of(after.outcomes), before.outputs.is_prefix_of(after.outputs)
+  require after.records.size == before.records.size
+  require every other in 0..before.records.size {
+    after.records[other] == before.records[other]
+      or (other == at and after.report_at(at) is some(report) and share.accepts(at, report))
+  }
+
+  claim after.keeps(before, share)
+
+  prove every other in 0..before.records.size {
+    if before.report_at(other) is not none and after.records[other] == before.records[other] {
+      identical(after.report_at(other), before.report_at(other))
+    }
   }
 }
