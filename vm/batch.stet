@@ -22,7 +22,7 @@ pub fn run_each<n, E>(
   max_steps: Size,
   visit: nonblocking fn(Run) fails E,
 ) fails E {
-  proved require code.is_compiled() and code.fits(frame)
+  proved require code.is_compiled() and code.fits(frame) and code.takes(common.size + 1)
 
   if items.size <= share_size {
     var results = Results.new(items.size)
@@ -71,7 +71,8 @@ fn run_share<n>(
   edit results: Results,
 ) {
   spec share = share_of(code, common, items, max_steps)
-  proved require code.is_compiled() and code.fits(frame)
+  proved require code.is_compiled() and code.fits(frame) and code.takes(common.size + 1)
+  claim never panics
   claim terminates
   claim results.records.size == items.size
     and every at in 0..items.size { results.has_right(at, share) }
@@ -82,6 +83,7 @@ fn run_share<n>(
     var team = Team.new(frame[..code.frame_size])
     proof code_is_harmless(code)
     for group in 0..items.size.ceil_div(lane_count) {
+      invariant every at in alone { at < items.size }
       invariant team.fits(code) and results.records.size == items.size
       invariant every at in 0..min(group * lane_count, items.size) {
         alone.has(at) or results.has_right(at, share)
@@ -97,7 +99,7 @@ fn run_share<n>(
         edit results,
         proof_only(share),
       )
-      add_lanes(given_up, first, edit alone)
+      add_lanes(given_up, first, edit alone, proof_only(items.size))
       prove every at in first..min(first + lane_count, items.size) {
         has_lane(given_up, at - first) or results.has_right(first + (at - first), share)
       }
@@ -132,12 +134,17 @@ fn run_share<n>(
   }
 }
 
-inline fn add_lanes(lanes: Lanes, first: Size, edit positions: List<Size>) {
+inline fn add_lanes(lanes: Lanes, first: Size, edit positions: List<Size>, limit: ProofOnly<Size>) {
+  proved require every at in positions { at < limit }
+  proved require every lane in 0..lane_count { not has_lane(lanes, lane) or first + lane < limit }
+  claim every at in positions { at < limit }
   claim every at in old positions { positions.has(at) }
   claim every lane in 0..lane_count { not has_lane(lanes, lane) or positions.has(first + lane) }
 
   var left = lanes
   while left != 0 {
+    invariant every at in positions { at < limit }
+    invariant every lane in 0..lane_count { not has_lane(left, lane) or has_lane(lanes, lane) }
     invariant every at in old positions { positions.has(at) }
     invariant every lane in 0..lane_count {
       has_lane(left, lane) or not has_lane(lanes, lane) or positions.has(first + lane)

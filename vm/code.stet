@@ -104,6 +104,30 @@ pub data Code {
   frame_size: Size,
   origin: ProofOnly<Origin>,
 }
+  where ops.all(op => op.is_in_range(ops.size, arrays.size, trap_codes.size, frame_size))
+    and carried.all(location => location < frame_size)
+
+// Whether what its detail names exists. It's checked once, so that a run can't panic.
+inline fn Op.is_in_range(
+  self,
+  op_count: Size,
+  array_count: Size,
+  trap_count: Size,
+  frame_size: Size,
+) -> Bool {
+  match @kind {
+    :load | :size => @detail < array_count
+    :fetch | :stash => near_size <= @detail < frame_size
+    :trap => @detail < trap_count
+    :leave_if_less | :leave_unless_less | :leave_if_at_most | :leave_unless_at_most
+      | :leave_if_equal | :leave_unless_equal | :jump => @detail < op_count
+    else => true
+  }
+}
+
+pub spec fn Code.has_all_for(self, op: Op) -> Bool {
+  op.is_in_range(@ops.size, @arrays.size, @trap_codes.size, @frame_size)
+}
 
 pub inline fn Code.items(self, array: u32, inputs: [[F64]]) -> [F64] {
   claim if are_arrays_of(@arrays, @origin.sources) {

@@ -78,6 +78,7 @@ pub fn compile(program: Program) -> (Code, List<F64>) {
 pub spec fn is_code_for(code: Code, frame: [F64], sources: [Source], blocks: [Block]) -> Bool {
   code.is_compiled()
     and code.fits(frame)
+    and code.takes(sources.count(source => source is :input))
     and identical(code.origin.sources, sources)
     and identical(code.origin.blocks, blocks)
 }
@@ -191,11 +192,17 @@ spec fn Compiler.has_entry(self, plan: Plan, addresses: [u32], head: Size) -> Bo
 
 fn arrays_of(sources: [Source]) -> List<Array> {
   claim are_arrays_of(result, sources)
+  claim every array in result {
+    if array is :input(position) { position < sources.count(source => source is :input) }
+  }
 
   var arrays = List<Array>(), input_count = 0
   arrays.reserve_exact(sources.size)
   for at, source in sources {
     invariant input_count == inputs_before(sources, at) and are_arrays_of(arrays, sources[..at])
+    invariant every array in arrays {
+      if array is :input(position) { position < input_count }
+    }
 
     match source {
       :table(items) => arrays.push(:table(items))

@@ -96,8 +96,15 @@ pub spec fn Code.constant_at(self, location: Int) -> F64? {
 
 // Whether a frame has the code's constants. Anything may be left over in the rest of it.
 pub spec fn Code.fits(self, frame: [F64]) -> Bool {
-  every location: Location {
+  frame.size >= max(near_size, @frame_size) and every location: Location {
     @constant_at(location) is none or identical(frame.get(location), @constant_at(location))
+  }
+}
+
+// Whether a run with this many inputs has each one that the code reads.
+pub spec fn Code.takes(self, input_count: Int) -> Bool {
+  every array in @arrays {
+    if array is :input(position) { position < input_count }
   }
 }
 

@@ -81,7 +81,7 @@ pub fn Layout.used_size(self) -> Size {
 }
 
 pub fn Layout.into_frame(take self) -> List<F64> {
-  claim @is_in(result) and result.size >= near_size
+  claim @is_in(result) and result.size >= near_size and result.size >= @used_size()
 
   take @frame
 }

@@ -35,7 +35,9 @@ pub fn execute(
   require frame.size >= near_size
 
   spec arrays = arrays_for(code.origin.sources, inputs)
-  proved require code.is_compiled() and code.fits(frame)
+  proved require code.is_compiled() and code.fits(frame) and code.takes(inputs.size)
+  claim never panics
+  claim terminates
   claim result.1 <= max_steps
   claim code.fits(frame) and (old outputs).is_prefix_of(outputs)
   claim Report { outputs: outputs[old outputs.size..], steps: result.1, ending: result.0 }.is_right(
@@ -63,7 +65,11 @@ pub fn execute(
       and is_mirrored(core, frame, old outputs, outputs)
       and core.steps == steps
 
-    proof at_top(code, core, start)
+    proof {
+      at_top(code, core, start)
+      follow_trace(code, core, start)
+    }
+
     spec (top, address) = (core, start)
     (op, count) = run_trace(
       code,
@@ -127,6 +133,10 @@ inline fn run_trace(
   earlier: ProofOnly<List<F64>>,
 ) -> (read Op, ProofOnly<Int>) {
   require frame.size >= near_size
+  proved require code.takes(inputs.size)
+    and code.frame_size <= frame.size
+    and not top.after_ops(ops).is_inside()
+  proved require every op in ops { code.has_all_for(op) }
   proved require are_fed(ops)
     and (every op in ops { code.spares_constants(op) })
     and are_arrays_of(code.arrays, code.origin.sources)
@@ -134,6 +144,7 @@ inline fn run_trace(
     and identical(top.arrays, arrays_for(code.origin.sources, inputs))
     and is_mirrored(top, frame, earlier, outputs)
   proved require every step in top.output_steps { step <= top.steps + steps_left }
+  claim never panics
   claim ops.get(result.1) == result.0
     and is_mirrored(top.after_ops(ops[..result.1]), frame, earlier, outputs)
   claim stops_at(top, top.after_ops(ops[..result.1]), result.0, top.steps + steps_left)

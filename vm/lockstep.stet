@@ -70,6 +70,8 @@ pub simd fn Team.run<n>(
 
   spec trip = Trip { code, share, first }
   proved require @fits(code) and trip.is_for(max_steps) and has_items(trip, common, items)
+  proved require code.takes(common.size + 1) and first + items.size <= results.records.size
+  claim never panics
   claim terminates
   claim @fits(code)
     and results.keeps(old results, share)
@@ -96,6 +98,7 @@ pub simd fn Team.run<n>(
     invariant are_below(running, items.size)
       and are_below(unsettled, items.size)
       and trip.all_ride(self, running, start, steps, 0)
+    invariant steps >= 0
     decreases if running == 0 { 0 } else { max(max_steps - steps, 0) + 1 }
 
     spec (top, steps_at_top) = (start, steps)
@@ -197,6 +200,11 @@ inline fn Team.step<n>(
   proved require not ends_trace(op)
     and has_items(trip, common, items)
     and are_below(running, items.size)
+  proved require code.has_all_for(op)
+    and code.takes(common.size + 1)
+    and code.frame_size <= @size()
+    and items.size <= lane_count
+  claim never panics
   claim @has_changed(old self, op)
   claim every lane in 0..lane_count {
     if has_lane(running, lane) {
@@ -265,12 +273,16 @@ fn Team.settle(
   edit results: Results,
   share: ProofOnly<Share>,
 ) -> Lanes {
+  proved require 0 <= steps_before <= 1 << 57
   proved require op.kind is :trap | :finish
+    and code.has_all_for(op)
+    and are_below(lanes, results.records.size - first)
   proved require steps_before + op.steps > max_steps or every lane in 0..lane_count {
     not has_lane(lanes, lane)
       or share.accepts(first + lane, @report_of(code, op, lane, steps_before + op.steps))
   }
 
+  claim never panics
   claim results.keeps(old results, share)
   claim every lane in 0..lane_count {
     not has_lane(result, lane) or results.has_right(first + lane, share)

@@ -21,7 +21,7 @@ pub type Machine {
   // What it was made from, for claims to name.
   pub readonly program: ProofOnly<Program>,
 } where frame.size >= near_size
-  claim is_code_for(@code, @frame, @program.arrays, @program.blocks)
+  claim is_code_for(@code, @frame, @program.arrays, @program.blocks) and @code.takes(@input_count)
 
 pub fn Machine.new(program: Program) -> Machine {
   claim identical(result.program, program)
@@ -36,6 +36,7 @@ pub fn Machine.run(edit self, inputs: [[F64]], max_steps: Size = 1 << 56) -> Lis
   require inputs.size == @input_count
 
   claim terminates
+  claim never panics
   claim @steps <= max_steps
 
   // Its answers, ending and steps are the program's, whatever the machine has run before.

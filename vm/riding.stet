@@ -71,7 +71,7 @@ spec fn Team.is_zero(self, location: Int) -> Bool {
 
 // Whether every lane has the code's constants.
 pub spec fn Team.fits(self, code: Code) -> Bool {
-  every location: Location {
+  code.frame_size <= @size() and every location: Location {
     if code.constant_at(location) is some(value) {
       location < @size()
         and every lane in 0..lane_count { identical(@value(location, lane), value) }
