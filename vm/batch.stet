@@ -5,6 +5,7 @@ import ./code { Code, code_is_harmless }
 import ./interpreter { execute }
 import ./lockstep { Team, fewest_lanes }
 import ./meaning { arrays_for }
+import ./reporter { Reporter }
 import ./results { Outcome, Record, Results, Run, Share, record_run }
 import ./rows { Lanes, has_lane, lane_count, take_first }
 
@@ -14,69 +15,156 @@ const share_size = 512
 // The results of two rounds are in memory at once, however many items there are.
 const round_size = 16 * share_size
 
+// What all the runs have in common: the code, a frame with its constants, and the inputs that come
+// before an item.
+pub type Loaded { pub readonly code: read Code, frame: [F64], pub readonly common: [[F64]] }
+  claim @code.is_compiled() and @code.fits(@frame) and @code.takes(@common.size + 1)
+
+pub inline fn Loaded.new(code: Code, frame: [F64], common: [[F64]]) -> Loaded {
+  proved require code.is_compiled() and code.fits(frame) and code.takes(common.size + 1)
+
+  Loaded { code, frame, common }
+}
+
 pub fn run_each<n, E>(
-  code: Code,
-  frame: [F64],
-  common: [[F64]],
+  loaded: Loaded,
   items: [[F64; n]],
   max_steps: Size,
+  edit reporter: Reporter,
   visit: nonblocking fn(Run) fails E,
 ) fails E {
-  proved require code.is_compiled() and code.fits(frame) and code.takes(common.size + 1)
+  spec all = share_of(loaded, items, max_steps)
+  proved require reporter.count == 0 and identical(reporter.owed, all)
+  claim if succeeds {
+    reporter.count == items.size and identical(reporter.owed, all)
+  }
 
   if items.size <= share_size {
     var results = Results.new(items.size)
-    run_share(code, frame, common, items, max_steps, edit results)
-    return results.report(0, visit)
+    run_share(loaded, items, max_steps, edit results)
+    prove every at in 0..items.size {
+      results.report_at(at) is some(found) and all.accepts(at, found)
+    } by {
+      unfold results.has_right(at, all)
+    }
+
+    return report(results, edit reporter, visit)
   }
 
   // Each round is reported while the next is being run, and then they change places.
-  var ready = List<Results>(), next = List<Results>(), reported = 0
-  for round in items.chunks(round_size) {
-    share_count = round.size.ceil_div(share_size)
-    next.truncate(share_count)
-    for _ in next.size..share_count { next.push(Results.new(share_size)) }
+  var ready = List<Results>(), next = List<Results>()
+  for number in 0..items.size.ceil_div(round_size) {
+    invariant identical(reporter.owed, all)
+      and are_ready(ready, reporter.count, min(number * round_size, items.size), all)
 
-    (count, _) = parallel.both_complete(
-      () => report_all(ready, reported, visit),
-      () => next.parallel_each((at, edit results) => {
-        run_share(code, frame, common, round.chunk_up_to(at, share_size), max_steps, edit results)
-      }),
+    first = number * round_size
+    _ = parallel.both_complete(
+      () => report_all(ready, first, edit reporter, visit),
+      () => run_round(loaded, items, first, max_steps, edit next),
     )
-    reported = count
     swap(edit ready, edit next)
   }
 
-  _ = report_all(ready, reported, visit)
+  report_all(ready, items.size, edit reporter, visit)
 }
 
-// Returns the index of the run after these.
-fn report_all<E>(shares: [Results], first_index: Size, visit: nonblocking fn(Run) fails E) -> Size
-    fails E {
-  var index = first_index
-  for results in shares {
-    results.report(index, visit)
-    index += results.records.size
+// Makes the runs of the round that starts at this item, a share on each core.
+fn run_round<n>(
+  loaded: Loaded,
+  items: [[F64; n]],
+  first: Size,
+  max_steps: Size,
+  edit shares: List<Results>,
+) {
+  spec all = share_of(loaded, items, max_steps)
+  proved require first < items.size
+  claim never panics
+  claim terminates
+  claim are_ready(shares, first, min(first + round_size, items.size), all)
+
+  end = min(first + round_size, items.size)
+  share_count = (end - first).ceil_div(share_size)
+  shares.truncate(share_count)
+  for _ in shares.size..share_count { shares.push(Results.new(share_size)) }
+
+  shares.parallel_each((at, edit results) => {
+    invariant every earlier in 0..at {
+      is_share(shares[earlier], first + earlier * share_size, end, all)
+    }
+
+    start = first + at * share_size
+    run_share(loaded, items[start..min(start + share_size, end)], max_steps, edit results)
+    prove every i in 0..results.records.size {
+      results.report_at(i) is some(found) and all.accepts(start + i, found)
+    } by {
+      unfold results.has_right(
+        i,
+        share_of(loaded, items[start..min(start + share_size, end)], max_steps),
+      )
+    }
+  })
+}
+
+// Reports the runs up to the item `end`.
+fn report_all<E>(
+  shares: [Results],
+  end: Size,
+  edit reporter: Reporter,
+  visit: nonblocking fn(Run) fails E,
+) fails E {
+  proved require are_ready(shares, reporter.count, end, reporter.owed)
+  claim if succeeds {
+    reporter.count == end and identical(reporter.owed, old reporter.owed)
   }
 
-  index
+  for at, results in shares {
+    invariant reporter.count == min(old reporter.count + at * share_size, end)
+      and identical(reporter.owed, old reporter.owed)
+
+    report(results, edit reporter, visit)
+  }
 }
 
-fn run_share<n>(
-  code: Code,
-  frame: [F64],
-  common: [[F64]],
-  items: [[F64; n]],
-  max_steps: Size,
-  edit results: Results,
-) {
-  spec share = share_of(code, common, items, max_steps)
-  proved require code.is_compiled() and code.fits(frame) and code.takes(common.size + 1)
+inline fn report<E>(results: Results, edit reporter: Reporter, visit: fn(Run) fails E) fails E {
+  proved require are_right(results, reporter.count, reporter.owed)
+  claim if succeeds {
+    reporter.count == old reporter.count + results.records.size
+      and identical(reporter.owed, old reporter.owed)
+  }
+
+  for at in 0..results.records.size {
+    invariant reporter.count == old reporter.count + at
+      and identical(reporter.owed, old reporter.owed)
+
+    reporter.report(results.run_at(at, reporter.count), visit)
+  }
+}
+
+// Whether these are the right results of the runs from `first` to `end`, a share at a time.
+spec fn are_ready(shares: [Results], first: Int, end: Int, all: Share) -> Bool {
+  first <= end
+    and shares.size == (end - first).ceil_div(share_size)
+    and every at, results in shares { is_share(results, first + at * share_size, end, all) }
+}
+
+spec fn is_share(results: Results, first: Int, end: Int, all: Share) -> Bool {
+  results.records.size == min(share_size, end - first) and are_right(results, first, all)
+}
+
+spec fn are_right(results: Results, first: Int, all: Share) -> Bool {
+  every at in 0..results.records.size {
+    results.report_at(at) is some(found) and all.accepts(first + at, found)
+  }
+}
+
+fn run_share<n>(loaded: Loaded, items: [[F64; n]], max_steps: Size, edit results: Results) {
+  spec share = share_of(loaded, items, max_steps)
   claim never panics
   claim terminates
   claim results.records.size == items.size
     and every at in 0..items.size { results.has_right(at, share) }
 
+  (code, frame, common) = (loaded.code, loaded.frame, loaded.common)
   results.restart(items.size)
   var alone = List<Size>()
   if items.size > 2 * fewest_lanes {
@@ -156,10 +244,11 @@ inline fn add_lanes(lanes: Lanes, first: Size, edit positions: List<Size>, limit
   }
 }
 
-spec fn share_of<n>(code: Code, common: [[F64]], items: [[F64; n]], max_steps: Size) -> Share {
+spec fn share_of<n>(loaded: Loaded, items: [[F64; n]], max_steps: Size) -> Share {
+  origin = loaded.code.origin
   Share {
-    blocks: code.origin.blocks,
-    arrays: items.map(item => arrays_for(code.origin.sources, common + [item[..]])),
+    blocks: origin.blocks,
+    arrays: items.map(item => arrays_for(origin.sources, loaded.common + [item[..]])),
     max_steps,
   }
 }

@@ -7,7 +7,8 @@ import ./compile { compile, is_code_for }
 import ./interpreter { OutOfSteps, execute }
 import ./meaning { arrays_for }
 import ./report { Report }
-import ./results { Run }
+import ./reporter { Reporter }
+import ./results { Run, Share }
 
 pub type Machine {
   code: Code,
@@ -86,5 +87,16 @@ pub fn Machine.run_each<n, E>(
 ) fails E {
   require common.size + 1 == @input_count
 
-  batch.run_each(@code, @frame, common, items, max_steps, visit)
+  var reporter = Reporter.new(
+    proof_only(
+      Share {
+        blocks: @program.blocks,
+        arrays: items.map(item => arrays_for(@program.arrays, common + [item[..]])),
+        max_steps,
+      }
+    )
+  )
+
+  batch.run_each(batch.Loaded.new(@code, @frame, common), items, max_steps, edit reporter, visit)
+  reporter.finish()
 }

@@ -17,6 +17,15 @@ pub type Run {
 
 // Returns or fails as Machine.run would have.
 pub inline fn Run.answers(self) -> [F64] fails Fault | OutOfSteps {
+  claim if succeeds {
+    report_of(self).ending is :finished and identical(result, @outputs)
+  }
+
+  claim if fails Fault(fault) { identical(report_of(self).ending, :fault(fault)) }
+  claim if fails OutOfSteps(limit) {
+    report_of(self).ending is :out_of_steps and limit.max_steps == @steps
+  }
+
   match @ending {
     :finished => @outputs
     :fault(fault) => fail fault
@@ -52,12 +61,17 @@ pub fn Results.restart(edit self, run_count: Size) {
   @outputs.clear()
 }
 
-pub inline fn Results.report<E>(self, first_index: Size, visit: fn(Run) fails E) fails E {
-  for at, record in @records {
-    outcome = @outcomes[record.outcome]
-    outputs = @outputs[record.start..record.start + outcome.output_count]
-    visit(Run { index: first_index + at, outputs, steps: outcome.steps, ending: outcome.ending })
-  }
+pub inline fn Results.run_at(self, at: Size, index: Size) -> Run {
+  claim result.index == index and identical(@report_at(at), some(report_of(result)))
+
+  record = @records[at]
+  outcome = @outcomes[record.outcome]
+  outputs = @outputs[record.start..record.start + outcome.output_count]
+  Run { index, outputs, steps: outcome.steps, ending: outcome.ending }
+}
+
+pub spec fn report_of(run: Run) -> Report {
+  Report { outputs: run.outputs, steps: run.steps, ending: run.ending }
 }
 
 // The claims about runs that are made together are written in terms of these definitions.
