@@ -69,6 +69,19 @@ pub proof fn both_end_alike(
   }
 }
 
+pub proof fn ends_once(blocks: [Block], arrays: [List<F64>], count: Int, end: State) {
+  require ends_like(blocks, arrays, end), not run(blocks, arrays, count).is_running()
+  claim look_alike(run(blocks, arrays, count), end)
+
+  prove every other: Count {
+    if not run(blocks, arrays, other.blocks).is_running() {
+      identical(run(blocks, arrays, other.blocks), run(blocks, arrays, count))
+    }
+  } by {
+    stays_ended(meaning.start(arrays), blocks, min(count, other.blocks), max(count, other.blocks))
+  }
+}
+
 pub proof fn use_retrace(
   rewritten: [Block],
   original: [Block],
