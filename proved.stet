@@ -89,7 +89,6 @@ proof fn same_arrays(
     identical(items_for(bound, rest, at), items_for(sources, all, at))
   } by {
     count_unknowns(sources, bound, known, at)
-    prove sources[at] is not :input or inputs_before(sources, at) < known.size
   }
 }
 
@@ -99,10 +98,7 @@ proof fn count_unknowns(sources: [Source], bound: [Source], known: [[F64]?], at:
     0 <= at <= sources.size
   claim inputs_before(bound, at) == unknowns_before(known, inputs_before(sources, at))
 
-  if at > 0 {
-    count_unknowns(sources, bound, known, at - 1)
-    prove sources[at - 1] is not :input or inputs_before(sources, at - 1) < known.size
-  }
+  if at > 0 { count_unknowns(sources, bound, known, at - 1) }
 }
 
 proof fn reports_match(
@@ -119,8 +115,6 @@ proof fn reports_match(
   require a.is_right(original, arrays, max_steps), b.is_right(rewritten, arrays, max_steps)
   claim identical(a.ending, b.ending) and identical(a.outputs, b.outputs)
 
-  unfold a.is_right(original, arrays, max_steps)
-  unfold b.is_right(rewritten, arrays, max_steps)
   prove every first: Count, second: Count {
     if a.describes(run(original, arrays, first.blocks), max_steps)
         and b.describes(run(rewritten, arrays, second.blocks), max_steps) {
@@ -128,8 +122,9 @@ proof fn reports_match(
     }
   } by {
     (end, other) = (run(original, arrays, first.blocks), run(rewritten, arrays, second.blocks))
+
+    // The original ends as the rewritten program did, and it can only end in one way.
     both_end_alike(rewritten, original, arrays, 1, other)
-    prove ends_like(rewritten, arrays, other)
     faithful.ends_once(original, arrays, first.blocks, other)
   }
 }

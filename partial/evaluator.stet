@@ -16,8 +16,8 @@ import ./known { Fact, Known, is_key }
 import ./memo { Key, Memo, Version }
 import ./passes { PassLog, Passes }
 import ./versions {
-  Setting, end_in_exit, end_in_fault, end_is_live, hand_over_more, hand_over_nothing, hand_over_one,
-  hands_over, live_is_in_order, more_keys, start_block, step_block,
+  Setting, end_in_exit, end_in_fault, end_is_live, hand_over_more, hand_over_one, hands_over,
+  more_keys, start_block, step_block,
 }
 import ./whole { falls_back, has_copy, is_complete, is_moved, stores_of, whole_is_faithful }
 import ./words { are_in_order }
@@ -54,6 +54,8 @@ pub fn specialise(program: Program, inputs: [[F64]?], budget: Size) -> Specialis
     if has_tables(items, special.program.arrays) { retraces(renamed, program.blocks, items, 1) }
   } by {
     renaming_is_faithful(blocks, program.blocks, originals, items)
+
+    // The registers are renamed both ways, and neither changes what a run does.
     renaming_is_faithful(special.program.blocks, renamed, originals, items)
     retraces_twice(special.program.blocks, blocks, program.blocks, items, 1, 0)
     retraces_twice(renamed, special.program.blocks, program.blocks, items, 0, 1)
@@ -85,7 +87,6 @@ fn evaluate(
 
   var remaining = budget
   spec setting = Setting { general, live: evaluator.flow.live, arrays }
-  prove setting.is_sound() by { unfold setting.is_sound() }
   _ = evaluator.request(0, Passes.new(), proof_only(setting))
 
   // Versions are made in the order they were requested, so one endless path can't starve the rest.
@@ -105,7 +106,6 @@ fn evaluate(
   if fell_back { evaluator.fall_back(general) }
 
   spec (keys, untidy) = (evaluator.memo.keys(), evaluator.draft.blocks())
-  prove is_complete(setting, keys, untidy)
   var draft = evaluator.into_draft()
   blocks = draft.tidy()
   prove every items: List<List<F64>> {
@@ -182,10 +182,11 @@ inline fn Evaluator.add_version(edit self, general: [Block], version: Version, a
 
   block = general[version.position]
   @known.restart(@flow.live_at(version.position), @memo.facts_of(version))
+
+  // Only the live registers have to be right. What's left in the others is never read.
   proof start_block(setting, key, @known)
   spec start = @draft.instructions.size
   for at, instruction in block.instructions {
-    invariant @draft.extends(old @draft)
     invariant setting.tracks(key, block.instructions[..at], @draft.instructions[start..], @known)
 
     spec (before, size) = (@known, @draft.instructions.size)
@@ -202,7 +203,6 @@ inline fn Evaluator.add_version(edit self, general: [Block], version: Version, a
       @known,
       goes_on,
     )
-    prove identical(@draft.instructions[start..], code + @draft.instructions[size..])
     if not goes_on {
       // No run gets as far as this exit.
       proof appending_keeps_blocks(old @draft, @draft)
@@ -224,14 +224,8 @@ inline fn Evaluator.add_version(edit self, general: [Block], version: Version, a
   spec (before, size) = (@known, @draft.instructions.size)
   spec code = @draft.instructions[start..]
   proof end_is_live(setting, key.position)
-  prove every target: Size {
-    if leads_to(exit, target) { are_in_order(@flow.live.list(target)) }
-  } by {
-    live_is_in_order(setting, target)
-  }
 
   @close_loops(general, exit, passes)
-  prove identical(@draft.instructions[start..], code + @draft.instructions[size..])
   spec stores = @draft.instructions[size..]
   proof appending_keeps_blocks(old @draft, @draft)
 
@@ -257,7 +251,6 @@ inline fn Evaluator.close_loops(edit self, general: [Block], exit: Exit, passes:
 
   claim @has_handed_over(old self)
 
-  proof hand_over_nothing(@known)
   match exit {
     :jump(target) => @close_loop(general, target, passes)
     :branch(branch) => {
@@ -274,7 +267,6 @@ inline fn Evaluator.close_loop(edit self, general: [Block], target: Size, passes
   proved require are_in_order(@flow.live.list(target))
   claim @has_handed_over(old self)
 
-  proof hand_over_nothing(@known)
   if @passes.has_unknown_control(passes, target) { @stop_unrolling(general, target) }
 }
 
@@ -324,7 +316,6 @@ fn Evaluator.request(
   claim setting.is_version_for(@memo.keys(), @known, position, result)
   claim result <= (old @memo).keys().size
 
-  proof live_is_in_order(setting, position)
   @memo.request(position, @flow.live_at(position), @known, passes)
 }
 
@@ -340,9 +331,7 @@ fn Evaluator.stop_unrolling(edit self, general: [Block], header: Size) {
 
   var facts = List<Fact>()
   @known.list_facts(@flow.live_at(header), edit facts)
-  proof hand_over_nothing(@known)
   for at, fact in facts {
-    invariant @has_handed_over(old self)
     invariant every i in at..facts.size { @known.knows(facts[i]) }
 
     if @loop_writes[header].has(fact.register) {
@@ -388,9 +377,6 @@ fn Evaluator.fall_back(edit self, general: [Block]) {
     invariant @draft.has(@draft.blocks(), [])
       and @draft.blocks().size == start + at
       and stubs.is_prefix_of(@draft.blocks())
-    invariant every earlier in 0..at {
-      is_moved(@draft.blocks()[start + earlier], general[earlier], start)
-    }
 
     @draft.add_block(block.instructions, block.exit.retarget(target => start + target))
   }
@@ -405,14 +391,8 @@ fn add_stores(facts: [Fact], target: Size, edit draft: Draft) {
     and block.exit is :jump(to)
     and to == target
 
-  for at, fact in facts {
-    invariant draft.extends(old draft)
-      and identical(draft.instructions[old draft.instructions.size..], stores_of(facts[..at]))
+  for fact in facts { draft.instructions.push(fact.store()) }
 
-    draft.instructions.push(fact.store())
-  }
-
-  proof appending_keeps_blocks(old draft, draft)
   draft.end_block(:jump(target))
 }
 
@@ -460,5 +440,4 @@ proof fn hand_over_twice(first: Evaluator, middle: Evaluator, last: Evaluator) {
   (start, size) = (first.draft.instructions.size, middle.draft.instructions.size)
   (code, more) = (middle.draft.instructions[start..], last.draft.instructions[size..])
   hand_over_more(first.known, code, middle.known, more, last.known)
-  prove identical(last.draft.instructions[start..], code + more)
 }

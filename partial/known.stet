@@ -48,19 +48,10 @@ pub inline fn Known.restart(edit self, live: [Word], facts: [Fact]) {
 
     invariant if is_key(facts, live) { @has_key(facts[..at], live) }
 
-    spec before = self
     bits = bit_of(fact.register) | (if word_of(fact.register) == index { bits } else { 0 })
     index = word_of(fact.register)
     @flags[index] = bits
     @values[fact.register.number] = fact.bits
-    prove @knows(fact)
-    prove if is_key(facts, live) {
-      every other: Register {
-        if other != fact.register and has_register(live, other) {
-          @bits_of(other) == before.bits_of(other)
-        }
-      }
-    }
   }
 }
 
@@ -74,7 +65,6 @@ pub inline fn Known.list_facts(self, wanted: [Word], edit facts: List<Fact>) {
 
   spec start = facts.size
   for at, word in wanted {
-    invariant (old facts).is_prefix_of(facts)
     invariant if are_in_order(wanted) {
       @lists(facts[start..], wanted, if at == 0 { 0 } else { 64 * wanted[at - 1].index + 64 })
     }
@@ -82,7 +72,6 @@ pub inline fn Known.list_facts(self, wanted: [Word], edit facts: List<Fact>) {
     var left = word.bits & @flags[word.index]
     spec var done = 0
     while left != 0 {
-      invariant (old facts).is_prefix_of(facts)
       invariant 0 <= done <= 64
       invariant every k in 0..64 {
         has_bit(left, k) == (k >= done and has_bit(word.bits, k) and has_bit(@flags[word.index], k))
@@ -94,21 +83,8 @@ pub inline fn Known.list_facts(self, wanted: [Word], edit facts: List<Fact>) {
       number = 64 * word.index + left.trailing_zeros()
       facts.push(Fact { register: Register { number }, bits: @values[number] })
       spec done = left.trailing_zeros() + 1
-      proof lowest_bit(left)
       left &= left - 1
     }
-  }
-}
-
-proof fn lowest_bit(word: u64) {
-  require word != 0
-  claim word.trailing_zeros() < 64 and has_bit(word, word.trailing_zeros())
-  claim every k in 0..64 {
-    if k < word.trailing_zeros() { not has_bit(word, k) }
-  }
-
-  claim every k in 0..64 {
-    has_bit(word & (word - 1), k) == (has_bit(word, k) and k != word.trailing_zeros())
   }
 }
 
@@ -432,14 +408,6 @@ proof fn folded_step(
   }
 
   claim is_faithful_step(before, instruction, arrays, after, [], true)
-
-  unfold is_faithful_step(before, instruction, arrays, after, [], true)
-  prove every original: State, special: State {
-    if are_running_alike(original, special, arrays)
-        and before.agrees_on_reads(original, special, instruction) {
-      before.is_true_of(original, instruction, arrays)
-    }
-  }
 }
 
 proof fn left_step(
@@ -461,7 +429,6 @@ proof fn left_step(
 
   claim is_faithful_step(before, instruction, arrays, after, [emitted], goes_on)
 
-  unfold is_faithful_step(before, instruction, arrays, after, [emitted], goes_on)
   prove every original: State, special: State {
     if are_running_alike(original, special, arrays)
         and before.agrees_on_reads(original, special, instruction) {

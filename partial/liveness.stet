@@ -95,11 +95,6 @@ inline fn seed(uses: [Use], edit live: [u64], edit writes: [u64], edit reached: 
   }
 
   for done, use in uses {
-    invariant lists_reached(reached, live)
-    invariant every i in 0..done {
-      live.get(uses[i].block) == uses[i].reads and writes.get(uses[i].block) == uses[i].writes
-    }
-
     invariant every at in 0..live.size {
       (live[at] == 0 and writes[at] == 0) or any i in 0..done { uses[i].block == at }
     }

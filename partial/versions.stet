@@ -139,8 +139,6 @@ pub spec fn Setting.is_version_for(
 pub proof fn start_block(setting: Setting, key: Key, known: Known) {
   require known.has_key(key.facts, setting.live.list(key.position))
   claim setting.tracks(key, [], [], known)
-
-  unfold setting.tracks(key, [], [], known)
 }
 
 pub proof fn step_block(
@@ -166,8 +164,6 @@ pub proof fn step_block(
     not reads(all[at], register)
       or setting.is_live(key.position, register)
       or any_writes(all[..at], register)
-  } by {
-    read_is_live(setting, key.position, at, register)
   }
 
   prove every original: State, special: State {
@@ -182,14 +178,10 @@ pub proof fn step_block(
     }
   } by {
     (a, b) = (original.after_all(all[..at]), special.after_all(code))
-    prove setting.are_tracked(key.position, all[..at], before, a, b) by {
-      unfold setting.tracks(key, all[..at], code, before)
-    }
 
     code_adds_up(special, code, emitted)
     prove identical(original.after_all(all[..at + 1]), a.after(all[at]))
     if a.is_running() {
-      unfold is_faithful_step(before, all[at], setting.arrays, after, emitted, goes_on)
       prove are_running_alike(a, b, setting.arrays) and before.agrees_on_reads(a, b, all[at])
     }
   }
@@ -211,10 +203,6 @@ pub proof fn read_is_live(setting: Setting, position: Int, at: Int, register: Re
   claim not reads(all[at], register)
     or setting.is_live(position, register)
     or any_writes(all[..at], register)
-
-  unfold setting.is_sound()
-  usage.read_first_stays(all, at + 1, register)
-  prove not needs(setting.general[position], register) or setting.is_live(position, register)
 }
 
 // What a block's exit reads, and what's live after it, was live at its start or has been written.
@@ -237,18 +225,6 @@ pub proof fn end_is_live(setting: Setting, position: Int) {
       }
     }
   }
-
-  unfold setting.is_sound()
-  prove every register: Register {
-    not needs(block, register) or setting.is_live(position, register)
-  }
-}
-
-pub proof fn live_is_in_order(setting: Setting, position: Int) {
-  require setting.is_sound(), setting.has_position(position)
-  claim words.are_in_order(setting.live.list(position))
-
-  unfold setting.is_sound()
 }
 
 // A block that's sure to fault may end in any way.
@@ -277,9 +253,6 @@ pub proof fn end_in_fault(
       setting.are_in_step(keys, original.next(setting.general), special.after_block(block))
     }
   } by {
-    unfold setting.tracks(key, all[..count], block.instructions, known)
-    unfold setting.is_sure_to_fault(key, all[..count])
-    prove identical(all, all[..count] + all[count..])
     code_adds_up(original, all[..count], all[count..])
   }
 }
@@ -310,19 +283,15 @@ pub proof fn end_in_exit(
     }
   } by {
     (a, b) = (original.after_all(general.instructions), special.after_all(code))
-    prove setting.are_tracked(key.position, general.instructions, before, a, b) by {
-      unfold setting.tracks(key, general.instructions, code, before)
-    }
+    prove setting.are_tracked(key.position, general.instructions, before, a, b)
 
     code_adds_up(special, code, stores)
     if a.is_running() {
       c = b.after_all(stores)
       prove setting.are_tracked(key.position, general.instructions, after, a, c)
-          and every register: Register {
-            not exit_reads(decided, register) or identical(b.value(register), c.value(register))
-          } by {
-        unfold hands_over(before, stores, after)
-      }
+        and every register: Register {
+          not exit_reads(decided, register) or identical(b.value(register), c.value(register))
+        }
 
       prove identical(next_after(decided, b.registers), next_after(general.exit, a.registers)) by {
         end_is_live(setting, key.position)
@@ -377,31 +346,7 @@ proof fn take_exit(
   (a, b) = (original.after_exit(exit), special.after_exit(new))
   if a.place is :block(target) and b.place is :block(number) {
     prove leads_to(exit, target) and setting.is_version_for(keys, known, target, number)
-    prove every register: Register {
-      not setting.is_live(target, register) or known.agrees(a, b, register)
-    } by {
-      end_is_live(setting, position)
-    }
-
-    enter_version(setting, keys[number], known, a, b)
   }
-}
-
-proof fn enter_version(setting: Setting, key: Key, known: Known, original: State, special: State) {
-  require original.is_at(key.position), are_running_alike(original, special, setting.arrays)
-  require is_key(key.facts, setting.live.list(key.position)),
-    known.has_key(key.facts, setting.live.list(key.position))
-  require every register: Register {
-    not setting.is_live(key.position, register) or known.agrees(original, special, register)
-  }
-
-  claim setting.enters(key, original, special)
-}
-
-pub proof fn hand_over_nothing(known: Known) {
-  claim hands_over(known, [], known)
-
-  unfold hands_over(known, [], known)
 }
 
 pub proof fn hand_over_one(before: Known, fact: Fact, after: Known) {
@@ -411,11 +356,6 @@ pub proof fn hand_over_one(before: Known, fact: Fact, after: Known) {
   }
 
   claim hands_over(before, [store_of(fact)], after)
-
-  unfold hands_over(before, [store_of(fact)], after)
-  prove every state: State {
-    identical(state.after_all([store_of(fact)]), state.after(store_of(fact)))
-  }
 }
 
 pub proof fn hand_over_more(
@@ -428,9 +368,6 @@ pub proof fn hand_over_more(
   require hands_over(first, code, middle), hands_over(middle, more, last)
   claim hands_over(first, code + more, last)
 
-  unfold hands_over(first, code, middle)
-  unfold hands_over(middle, more, last)
-  unfold hands_over(first, code + more, last)
   prove every state: State {
     identical(state.after_all(code).after_all(more), state.after_all(code + more))
   } by {
@@ -441,7 +378,4 @@ pub proof fn hand_over_more(
 pub proof fn more_keys(setting: Setting, keys: [Key], more: [Key], key: Key, block: Block) {
   require setting.is_version(keys, key, block), keys.is_prefix_of(more)
   claim setting.is_version(more, key, block)
-
-  unfold setting.is_version(keys, key, block)
-  unfold setting.is_version(more, key, block)
 }

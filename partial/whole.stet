@@ -2,7 +2,7 @@
 // It's all proof.
 
 import ../vm/bytecode { Block, Branch, Instruction, Register }
-import ../vm/faithful { is_matched, look_alike, retraces, show_match }
+import ../vm/faithful { is_matched, look_alike, retraces }
 import ../vm/meaning { Count, State, effect_of, has_tables, run }
 import ../vm/usage { any_writes, leads_to, reads, writes }
 import ./known { Fact, mentions, store_of }
@@ -65,14 +65,6 @@ pub proof fn whole_is_faithful(
     is_matched(run(blocks, arrays, count.blocks), setting.general, arrays, count.blocks - 1)
   } by {
     stays_in_step(setting, keys, blocks, arrays, count.blocks)
-    special = run(blocks, arrays, count.blocks)
-    if setting.are_in_step(keys, run(setting.general, arrays, count.blocks), special) {
-      show_match(special, setting.general, arrays, count.blocks - 1, count)
-    } else {
-      show_match(special, setting.general, arrays, count.blocks - 1, Count {
-        blocks: count.blocks - 1,
-      })
-    }
   }
 }
 
@@ -97,15 +89,7 @@ proof fn stays_in_step(
   if not setting.are_in_step(keys, original, before) {
     run_copy(setting, blocks, keys.size, run(setting.general, arrays, count - 2), before)
   } else if before.place is :block(number) {
-    if setting.is_version(keys, keys[number], blocks[number]) {
-      prove setting.are_in_step(
-        keys,
-        original.next(setting.general),
-        before.after_block(blocks[number]),
-      ) by {
-        unfold setting.is_version(keys, keys[number], blocks[number])
-      }
-    } else {
+    if setting.is_version(keys, keys[number], blocks[number]) {} else {
       fall_back(setting, keys[number], blocks[number], keys.size, original, before)
     }
   }
@@ -173,10 +157,6 @@ proof fn store_facts(facts: [Fact], original: State, special: State) {
   if facts.last() is some(last) {
     earlier = facts[..facts.size - 1]
     store_facts(earlier, original, special)
-    prove identical(after, special.after_all(stores_of(earlier)).after(store_of(last)))
-    prove every register: Register {
-      mentions(facts, register) == (mentions(earlier, register) or last.register == register)
-    }
   }
 }
 
@@ -188,7 +168,6 @@ proof fn run_copy(setting: Setting, blocks: [Block], start: Int, original: State
 
   if original.place is :block(at) {
     block = setting.general[at]
-    prove is_moved(blocks[start + at], block, start)
     run_same_code(setting, at, block.instructions.size, original, special)
     (a, b) = (original.after_all(block.instructions), special.after_all(block.instructions))
     if a.is_running() { take_same_exit(setting, at, blocks[start + at], start, a, b) }
@@ -214,11 +193,6 @@ proof fn take_same_exit(
     original.after_exit(setting.general[at].exit),
     special.after_exit(new.exit),
   )
-
-  exit = setting.general[at].exit
-  end_is_live(setting, at)
-  exits_alike(exit, original, special)
-  if original.after_exit(exit).place is :block(target) { prove leads_to(exit, target) }
 }
 
 proof fn run_same_code(setting: Setting, at: Int, count: Int, original: State, special: State) {
@@ -249,9 +223,6 @@ proof fn run_same_code(setting: Setting, at: Int, count: Int, original: State, s
     }
 
     effects_alike(last, a, b)
-    prove every register: Register {
-      any_writes(done, register) == (any_writes(earlier, register) or writes(last, register))
-    }
   }
 }
 

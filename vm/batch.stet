@@ -42,11 +42,6 @@ pub fn run_each<n, E>(
   if items.size <= share_size {
     var results = Results.new(items.size)
     run_share(loaded, items, max_steps, edit results)
-    prove every at in 0..items.size {
-      results.report_at(at) is some(found) and all.accepts(at, found)
-    } by {
-      unfold results.has_right(at, all)
-    }
 
     return report(results, edit reporter, visit)
   }
@@ -96,11 +91,6 @@ fn run_round<n>(
     run_share(loaded, items[start..min(start + share_size, end)], max_steps, edit results)
     prove every i in 0..results.records.size {
       results.report_at(i) is some(found) and all.accepts(start + i, found)
-    } by {
-      unfold results.has_right(
-        i,
-        share_of(loaded, items[start..min(start + share_size, end)], max_steps),
-      )
     }
   })
 }
@@ -132,12 +122,7 @@ inline fn report<E>(results: Results, edit reporter: Reporter, visit: fn(Run) fa
       and identical(reporter.owed, old reporter.owed)
   }
 
-  for at in 0..results.records.size {
-    invariant reporter.count == old reporter.count + at
-      and identical(reporter.owed, old reporter.owed)
-
-    reporter.report(results.run_at(at, reporter.count), visit)
-  }
+  for at in 0..results.records.size { reporter.report(results.run_at(at, reporter.count), visit) }
 }
 
 // Whether these are the right results of the runs from `first` to `end`, a share at a time.
@@ -169,10 +154,7 @@ fn run_share<n>(loaded: Loaded, items: [[F64; n]], max_steps: Size, edit results
   var alone = List<Size>()
   if items.size > 2 * fewest_lanes {
     var team = Team.new(frame[..code.frame_size])
-    proof code_is_harmless(code)
     for group in 0..items.size.ceil_div(lane_count) {
-      invariant every at in alone { at < items.size }
-      invariant team.fits(code) and results.records.size == items.size
       invariant every at in 0..min(group * lane_count, items.size) {
         alone.has(at) or results.has_right(at, share)
       }
@@ -188,36 +170,25 @@ fn run_share<n>(loaded: Loaded, items: [[F64; n]], max_steps: Size, edit results
         proof_only(share),
       )
       add_lanes(given_up, first, edit alone, proof_only(items.size))
-      prove every at in first..min(first + lane_count, items.size) {
-        has_lane(given_up, at - first) or results.has_right(first + (at - first), share)
-      }
     }
   } else {
     alone = List<Size>.filled_by(items.size, at => at)
-    prove every at in 0..items.size { alone[at] == at }
   }
 
   if alone.is_empty() { return }
 
   var scratch = copy frame, inputs = common + [items[0][..]]
   for done, at in alone {
-    invariant code.fits(scratch)
-      and inputs.size == common.size + 1
-      and identical(inputs[..common.size], common)
-    invariant results.records.size == items.size
     invariant every other in 0..items.size {
       results.has_right(other, share) or any i in done..alone.size { alone[i] == other }
     }
 
     spec before = results
     inputs[common.size] = items[at][..]
-    prove identical(inputs, common + [items[at][..]])
     start = results.outputs.size
     (ending, steps) = execute(code, inputs, max_steps, edit scratch, edit results.outputs)
     results.records[at] = Record { start, outcome: results.outcomes.size }
     results.outcomes.push(Outcome { ending, steps, output_count: results.outputs.size - start })
-    prove results.report_at(at) is some(report) and share.accepts(at, report)
-    prove results.has_right(at, share)
     proof record_run(before, results, at, share)
   }
 }
@@ -231,9 +202,7 @@ inline fn add_lanes(lanes: Lanes, first: Size, edit positions: List<Size>, limit
 
   var left = lanes
   while left != 0 {
-    invariant every at in positions { at < limit }
     invariant every lane in 0..lane_count { not has_lane(left, lane) or has_lane(lanes, lane) }
-    invariant every at in old positions { positions.has(at) }
     invariant every lane in 0..lane_count {
       has_lane(left, lane) or not has_lane(lanes, lane) or positions.has(first + lane)
     }

@@ -11,7 +11,7 @@ import ./code {
   Array, Code, Kind, Location, Op, Origin, Slot, acts_like, are_arrays_of, are_homes, is_harmless,
   near_size,
 }
-import ./frame { Layout, values_are_apart }
+import ./frame { Layout }
 import ./landing {
   Plan, Tail, end_trace, fall_through, is_op_for, keep_trace, start_block, test_branch,
 }
@@ -22,10 +22,9 @@ import ./op_meaning { ends_trace, has_result, is_forwarded, starts_trace }
 import ./renaming { are_twins, runs_are_twins }
 import ./traces { Trace, Traces, carries_enough, goes_on, is_written_on, steps_on }
 import ./translation {
-  Job, Operands, add_fetch, avoids_scratch, carries_out, compile_job, does, drop_assignment, far_op,
-  fetch_nothing, fetches, find_operands, has_read, is_found, keeps_slots_from, near_op, one_product,
-  plain_job, skip_fetch, translate_job, translate_more, translate_nothing, translate_output,
-  translates, two_products,
+  Job, Operands, add_fetch, avoids_scratch, carries_out, does, far_op, fetches, find_operands,
+  has_read, is_found, keeps_slots_from, one_product, plain_job, translate_job, translate_more,
+  translate_output, translates, two_products,
 }
 import ./usage { any_writes, exit_reads, needs }
 
@@ -34,9 +33,6 @@ pub fn compile(program: Program) -> (Code, List<F64>) {
   claim is_code_for(result.0, result.1, program.arrays, program.blocks)
 
   traces = Traces.of(program.blocks)
-  prove acts_like(program.blocks, program.blocks) by {
-    unfold acts_like(program.blocks, program.blocks)
-  }
 
   // Most programs' registers fit this guess, which saves a pass to find the highest.
   guess = 128 + traces.all.sum(trace => trace.steps)
@@ -59,8 +55,6 @@ pub fn compile(program: Program) -> (Code, List<F64>) {
       } by {
         runs_are_twins(blocks, program.blocks, originals, state.arrays, count.blocks)
       }
-
-      unfold acts_like(blocks, program.blocks)
     }
 
     compile_traces(
@@ -115,17 +109,13 @@ fn compile_traces(
     start = compiler.ops.size
     addresses[traces.heads[number]] = u32(start)
     compiler.trace(blocks, traces, trace, proof_only(plan), proof_only(registers))
-    spec tail = compiler.tail_from(start)
     compiler.turn_round(start)
-    prove compiler.extends(before) and identical(compiler.tail_at(start), tail)
-    prove compiler.has_entry(plan, addresses, traces.heads[number])
     prove every earlier in 0..number { compiler.has_entry(plan, known, traces.heads[earlier]) } by {
       address = known[traces.heads[earlier]]
       keep_trace(plan, before.tail_at(address), compiler.tail_at(address), traces.heads[earlier])
     }
   }
 
-  prove every head in plan.heads { compiler.has_entry(plan, addresses, head) }
   spec origin = Origin {
     blocks: original,
     sources,
@@ -147,7 +137,7 @@ fn compile_traces(
     origin: proof_only(origin),
   }
 
-  prove code.is_compiled() by { unfold code.is_compiled() }
+  prove code.is_compiled()
   prove every location: Location {
     identical(code.constant_at(location), layout.constant_at(location))
   }
@@ -163,12 +153,7 @@ fn carry_all(registers: [Register], edit layout: Layout) -> List<Location> {
 
   var homes = List<Location>()
   homes.reserve_exact(registers.size)
-  for done, register in registers {
-    invariant every earlier in 0..done { layout.home_of(registers[earlier]) != 0 }
-    invariant are_homes(homes, layout)
-
-    homes.push(layout.carry(register))
-  }
+  for register in registers { homes.push(layout.carry(register)) }
 
   homes
 }
@@ -200,9 +185,6 @@ fn arrays_of(sources: [Source]) -> List<Array> {
   arrays.reserve_exact(sources.size)
   for at, source in sources {
     invariant input_count == inputs_before(sources, at) and are_arrays_of(arrays, sources[..at])
-    invariant every array in arrays {
-      if array is :input(position) { position < input_count }
-    }
 
     match source {
       :table(items) => arrays.push(:table(items))
@@ -250,26 +232,12 @@ fn Compiler.trace(
     }
 
     block = blocks[at]
-    prove path[..i + 1][..i] == path[..i]
     spec before = @layout
     @block(blocks, traces, at, next, steps, proof_only(old @ops.size), plan)
-    prove every register: Register {
-      @layout.location_of(register) == 0
-        or @layout.home_of(register) != 0
-        or is_written_on(blocks, path[..i], register)
-    } by {
-      prove not needs(block, register)
-        or carried.has(register)
-        or is_written_on(blocks, path[..i], register)
-      prove is_written_on(blocks, path[..i + 1], register)
-        == (is_written_on(blocks, path[..i], register) or any_writes(block.instructions, register))
-    }
 
     steps -= u32(block.instructions.size + 1)
     next = at
   }
-
-  proof values_are_apart(@layout)
 }
 
 spec fn Compiler.tail_from(self, start: Int) -> Tail {
@@ -321,7 +289,6 @@ inline fn Compiler.block(
   steps_before = steps - u32(block.instructions.size + 1)
   @instructions(block.instructions, steps_before)
   proof {
-    ops_go_in_front(below, self, start)
     start_block(
       plan,
       @tail_from(start),
@@ -422,7 +389,6 @@ inline fn Compiler.leave(
 
   @emit(op, 0, detail)
   proof {
-    ops_go_in_front(old self, self, start)
     end_trace(
       plan,
       @tail_from(start),

@@ -5,13 +5,13 @@ part of code
 import ./bytecode { Block, Register, Source }
 import ./faithful { blocks_add_up }
 import ./forwarding { are_fed, trace_is_fed }
-import ./frame { Layout, values_are_apart }
+import ./frame { Layout }
 import ./interpreter { Ending }
 import ./landing { Plan, Tail }
 import ./link { are_linked, linking_is_faithful, relocated }
 import ./meaning { Count, Place, State, arrays_for, inputs_before, items_of, run }
 import ./op_meaning { Core, has_result, ops_add_up, starts_trace, target_of }
-import ./report { Report, block_takes_time, is_timed, run_is_timed, show_report, time_passes }
+import ./report { Report, block_takes_time, is_timed, run_is_timed, time_passes }
 import ./translation { have_same_outputs }
 
 // The program that some code was compiled from, and what was decided on the way.
@@ -122,18 +122,6 @@ pub proof fn code_is_harmless(code: Code) {
   }
 
   claim are_arrays_of(code.arrays, code.origin.sources)
-
-  unfold code.is_compiled()
-  if code.origin.layout is some(layout) {
-    values_are_apart(layout)
-    prove every location: Location {
-      identical(code.constant_at(location), layout.constant_at(location))
-    }
-
-    prove every at, op in code.ops { code.spares_constants(op) } by {
-      prove is_harmless(code.origin.unlinked[at], layout)
-    }
-  }
 }
 
 // Whether a run of the code is at the top of the trace at this address, and is in step with the
@@ -190,8 +178,7 @@ pub proof fn set_off(code: Code, frame: [F64], arrays: [List<F64>]) {
   claim code.is_on_course(code.core_for(frame, arrays), 0)
 
   core = code.core_for(frame, arrays)
-  prove code.is_at_head(core, 0, Count { blocks: 0 }) by { unfold code.is_compiled() }
-  unfold code.is_on_course(core, 0)
+  prove code.is_at_head(core, 0, Count { blocks: 0 })
 }
 
 // Whether the program's run has, at some point, done just what this one has.
@@ -213,15 +200,6 @@ spec fn shows(core: Core, state: State) -> Bool {
 proof fn see(code: Code, core: Core, count: Count) {
   require code.is_compiled(), shows(core, run(code.origin.plan.blocks, core.arrays, count.blocks))
   claim code.is_seen(core)
-
-  prove acts_like(code.origin.plan.blocks, code.origin.blocks) by { unfold code.is_compiled() }
-
-  state = meaning.start(core.arrays)
-  prove shows(core, run(code.origin.blocks, state.arrays, count.blocks)) by {
-    unfold acts_like(code.origin.plan.blocks, code.origin.blocks)
-  }
-
-  unfold code.is_seen(core)
 }
 
 pub proof fn at_top(code: Code, core: Core, address: Int) {
@@ -242,10 +220,7 @@ pub proof fn at_top(code: Code, core: Core, address: Int) {
         and every step in core.output_steps { step <= core.steps }
     }
   } by {
-    see(code, core, count)
     run_is_timed(code.origin.plan.blocks, core.arrays, count.blocks)
-    unfold code.is_compiled()
-    prove starts_trace(code.origin.unlinked, address)
   }
 
   trace_is_fed(code.ops, address)
@@ -256,7 +231,6 @@ pub proof fn follow_trace(code: Code, core: Core, address: Int) {
   require code.is_on_course(core, address), 0 <= address <= code.ops.size
   claim has_followed(code, core, core.after_ops(code.ops[address..]))
 
-  unfold code.is_on_course(core, address)
   prove every count: Count {
     if code.is_at_head(core, address, count) {
       has_followed(code, core, core.after_ops(code.ops[address..]))
@@ -288,18 +262,12 @@ proof fn follow_from(code: Code, core: Core, address: Int, count: Count) {
   Origin { plan, unlinked, addresses, .. } = code.origin
   state = run(plan.blocks, core.arrays, count.blocks)
   run_is_timed(plan.blocks, core.arrays, count.blocks)
-  prove are_linked(code.ops, unlinked, addresses)
-      and every head in plan.heads { head < addresses.size } by {
-    unfold code.is_compiled()
-  }
 
   end = core.after_ops(unlinked[address..])
   linking_is_faithful(core, code.ops[address..], unlinked[address..], addresses)
-  code_is_harmless(code)
   constants_stay(code, core, code.ops[address..])
   enter_trace(code, core, address, state)
   block_takes_time(state, plan.blocks)
-  unfold plan.lands(end, state.next(plan.blocks))
   prove every more: Count {
     if more.blocks >= 0
         and plan.has_landed(end, state.next(plan.blocks).after_blocks(plan.blocks, more.blocks)) {
@@ -308,14 +276,11 @@ proof fn follow_from(code: Code, core: Core, address: Int, count: Count) {
   } by {
     total = Count { blocks: count.blocks + 1 + more.blocks }
     blocks_add_up(meaning.start(core.arrays), plan.blocks, count.blocks + 1, more.blocks)
-    prove identical(run(plan.blocks, core.arrays, count.blocks + 1), state.next(plan.blocks))
     time_passes(meaning.start(core.arrays), plan.blocks, count.blocks + 1, total.blocks)
-    prove plan.has_landed(end, run(plan.blocks, core.arrays, total.blocks))
     see(code, relocated(end, addresses), total)
     if relocated(end, addresses).place is some(:block(next)) {
       resumed = Core { ..end, place: none }
       prove code.is_at_head(resumed, next, total)
-      prove code.is_on_course(resumed, next) by { unfold code.is_on_course(resumed, next) }
     }
   }
 }
@@ -337,15 +302,10 @@ proof fn enter_trace(code: Code, core: Core, address: Int, state: State) {
   claim state.place is :block(head) and 0 <= head < plan.blocks.size
   claim plan.lands(core.after_ops(code.origin.unlinked[address..]), state.next(plan.blocks))
 
-  unfold code.is_compiled()
   if code.origin.layout is some(layout) and state.place is :block(head) {
     tail = Tail { layout, trap_codes: code.trap_codes, ops: code.origin.unlinked[address..] }
-    prove every location: Location {
-      identical(code.constant_at(location), layout.constant_at(location))
-    }
 
     prove plan.runs_block(tail, head, 0) and tail.suits(core, state, 0)
-    unfold plan.runs_block(tail, head, 0)
   }
 }
 
@@ -353,10 +313,7 @@ pub proof fn constants_stay(code: Code, core: Core, ops: [Op]) {
   require code.has_constants(core), every op in ops { code.spares_constants(op) }
   claim code.has_constants(core.after_ops(ops))
 
-  if ops.last() is some(last) {
-    constants_stay(code, core, ops[..ops.size - 1])
-    op_meaning.only_results_are_put(core.after_ops(ops[..ops.size - 1]), last)
-  }
+  if ops.last() is some(last) { constants_stay(code, core, ops[..ops.size - 1]) }
 }
 
 // The same as follow_trace, for a run that has left its trace at the last of `count` ops.
@@ -367,7 +324,6 @@ pub proof fn leave_trace(code: Code, core: Core, address: Int, count: Int) {
 
   ops = code.ops[address..]
   follow_trace(code, core, address)
-  prove ops == ops[..count] + ops[count..]
   ops_add_up(core, ops[..count], ops[count..])
 }
 
@@ -384,15 +340,6 @@ pub proof fn report_end(code: Code, core: Core, ending: Ending, max_steps: Int) 
 
   spec report = Report { outputs: core.outputs, steps: core.steps, ending }
   claim report.is_right(code.origin.blocks, core.arrays, max_steps)
-
-  unfold code.is_seen(core)
-  prove every count: Count {
-    if shows(core, run(code.origin.blocks, core.arrays, count.blocks)) {
-      report.is_right(code.origin.blocks, core.arrays, max_steps)
-    }
-  } by {
-    show_report(report, code.origin.blocks, core.arrays, max_steps, count)
-  }
 }
 
 // A run is out of steps if its next output or its ending is past the limit, and no earlier output
@@ -409,14 +356,12 @@ pub proof fn report_limit(code: Code, core: Core, outputs: [F64], max_steps: Int
   spec report = Report { outputs, steps: max_steps, ending: :out_of_steps }
   claim report.is_right(code.origin.blocks, core.arrays, max_steps)
 
-  unfold code.is_seen(core)
   prove every count: Count {
     if shows(core, run(code.origin.blocks, core.arrays, count.blocks)) {
       report.is_right(code.origin.blocks, core.arrays, max_steps)
     }
   } by {
     run_is_timed(code.origin.blocks, core.arrays, count.blocks)
-    show_report(report, code.origin.blocks, core.arrays, max_steps, count)
   }
 }
 
@@ -424,7 +369,6 @@ pub proof fn outputs_have_steps(code: Code, core: Core) {
   require code.is_seen(core)
   claim core.output_steps.size == core.outputs.size
 
-  unfold code.is_seen(core)
   prove every count: Count { is_timed(run(code.origin.blocks, core.arrays, count.blocks)) } by {
     run_is_timed(code.origin.blocks, core.arrays, count.blocks)
   }

@@ -19,8 +19,6 @@ spec fn Compiler.extends(self, before: Compiler) -> Bool {
 proof fn ops_go_in_front(before: Compiler, after: Compiler, start: Int) {
   require before.ops.is_prefix_of(after.ops), 0 <= start <= before.ops.size
   claim after.ops_from(start) == after.ops_since(before) + before.ops_from(start)
-
-  prove after.ops[start..] == before.ops[start..] + after.ops[before.ops.size..]
 }
 
 inline fn Compiler.instructions(edit self, instructions: [Instruction], steps_before: u32) {
@@ -28,16 +26,7 @@ inline fn Compiler.instructions(edit self, instructions: [Instruction], steps_be
     and translates(@layout, @ops_since(old self), instructions, old @layout, steps_before)
 
   var end = instructions.size
-  proof translate_nothing(@layout, steps_before + end)
   while end > 0 {
-    invariant 0 <= end <= instructions.size and @extends(old self)
-    invariant translates(
-      @layout,
-      @ops_since(old self),
-      instructions[end..],
-      old @layout,
-      steps_before + end,
-    )
     decreases end
 
     spec (below, done) = (self, end)
@@ -53,8 +42,6 @@ inline fn Compiler.instructions(edit self, instructions: [Instruction], steps_be
         old @layout,
         steps_before + end,
       )
-      ops_go_in_front(below, self, old @ops.size)
-      prove identical(instructions[end..done] + instructions[done..], instructions[end..])
     }
   }
 }
@@ -77,26 +64,17 @@ inline fn Compiler.last_of(edit self, instructions: [Instruction], steps: u32) -
       op = Op { kind: :output, steps }
       @emit(op, 0, x)
       proof translate_output(@layout, @ops_since(old self), op, x, old @layout, steps - 1)
-      prove identical(instructions[last..], [:output(x)])
       1
     }
     :assign(register, expression) => {
       to = @layout.write(register)
-      prove identical(instructions[last..], [:assign(register, expression)])
-      if to == 0 and not may_fault(expression) {
-        proof drop_assignment(@layout, register, expression, old @layout, steps - 1)
-        return 1
-      }
+      if to == 0 and not may_fault(expression) { return 1 }
 
       spec written = @layout
       spec job = Job { code: instructions[last..], register, steps: steps - 1 }
       var fused = 0
       if expression is :binary(operation, x, y) and operation is :add | :subtract {
         fused = @sum(to, operation, x, y, instructions[..last], proof_only(job))
-        prove identical(
-          instructions[..last][last - fused..] + job.code,
-          instructions[last - fused..],
-        )
       } else {
         @expression(to, expression, steps, proof_only(job))
       }
@@ -150,10 +128,6 @@ inline fn Compiler.sum(
         and names(x, first)
         and not (@layout.is_read(first) or names(p, first) or names(q, first)) {
       op = Op { kind: if is_sum { :sum_of_products } else { :difference_of_products } }
-      prove identical(earlier[earlier.size - 2..], [
-        earlier[earlier.size - 2],
-        earlier[earlier.size - 1],
-      ])
       proof two_products(
         widened(job, earlier, 2),
         first,
@@ -175,7 +149,6 @@ inline fn Compiler.sum(
       :product_minus
     }
 
-    prove identical(earlier[earlier.size - 1..], [earlier[earlier.size - 1]])
     proof one_product(
       widened(job, earlier, 1),
       product,
@@ -192,9 +165,7 @@ inline fn Compiler.sum(
   }
 
   op = Op { kind: binary_kind(operation) }
-  proof plain_job(job, :binary(operation, x, y), op, Operands { a: x, b: y }, @layout)
   @compute(job, op, to, x, y)
-  prove identical(widened(job, earlier, 0), job)
   0
 }
 
@@ -224,17 +195,14 @@ inline fn Compiler.expression(
     }
     :binary(operation, x, y) => {
       op = Op { kind: binary_kind(operation), steps }
-      proof plain_job(job, expression, op, Operands { a: x, b: y }, @layout)
       @compute(job, op, to, x, y)
     }
     :load(array, index) => {
       op = Op { kind: :load, detail: u32(array.number), steps }
-      proof plain_job(job, expression, op, Operands { a: index }, @layout)
       @compute(job, op, to, index)
     }
     :size(array) => {
       op = Op { kind: :size, detail: u32(array.number) }
-      proof plain_job(job, expression, op, Operands {}, @layout)
       @compute(job, op, to)
     }
   }
@@ -276,7 +244,6 @@ inline fn Compiler.compute(
   claim @extends(old self) and job.is_compiled(@layout, @ops_since(old self), to, old @layout)
 
   @emit(op, to, a, b, c, d)
-  proof compile_job(job, @layout, @ops_since(old self), op, to, operands, old @layout)
 }
 
 // Adds the op, with these as its operands.
@@ -328,8 +295,6 @@ inline fn Compiler.place(
   if (to | a | b | c | d) < near_size {
     near = Op { ..op, to: u8(to), a: u8(a), b: u8(b), c: u8(c), d: u8(d) }
     @ops.push(near)
-    proof near_op(near, op)
-    prove @ops_since(old self) == [near]
   } else {
     @place_far(op, to, [a, b, c, d])
   }
@@ -371,35 +336,23 @@ fn Compiler.place_far(edit self, op: Op, to: Location, operands: [Location; 4]) 
   spec placed = self
   @fetch(operands)
   proof {
-    prove operands == [a, b, c, d]
     far_op(@ops_since(placed), near, stashed.ops_since(old self), op, to, a, b, c, d)
-    ops_go_in_front(stashed, placed, old @ops.size)
-    ops_go_in_front(placed, self, old @ops.size)
-    prove @ops_since(old self) == @ops_since(placed) + [near] + stashed.ops_since(old self)
   }
 }
 
 inline fn Compiler.fetch(edit self, operands: [Location; 4]) {
   claim (old @ops).is_prefix_of(@ops) and fetches(@ops_since(old self), operands)
 
-  proof fetch_nothing()
   for scratch, from in operands {
     invariant (old @ops).is_prefix_of(@ops) and fetches(@ops_since(old self), operands[..scratch])
-    invariant keeps_slots_from(@ops_since(old self), scratch)
 
     spec below = self
-    prove operands[..scratch + 1] == operands[..scratch] + [from]
     if from >= near_size {
       op = Op { kind: :fetch, to: u8(scratch), detail: from }
       @ops.push(op)
       proof {
         add_fetch(op, below.ops_since(old self), operands[..scratch])
-        prove @ops_since(old self) == [op] + below.ops_since(old self) by {
-          ops_go_in_front(below, self, old @ops.size)
-        }
       }
-    } else {
-      proof skip_fetch(@ops_since(old self), operands[..scratch], from)
-    }
+    } else {}
   }
 }

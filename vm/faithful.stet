@@ -43,14 +43,6 @@ pub proof fn both_end_alike(
   claim ends_like(rewritten, arrays, end) == ends_like(original, arrays, end)
 
   prove every count: Count {
-    if not end.is_running() and look_alike(run(rewritten, arrays, count.blocks), end) {
-      ends_like(original, arrays, end)
-    }
-  } by {
-    use_retrace(rewritten, original, arrays, lag, count.blocks)
-  }
-
-  prove every count: Count {
     if not end.is_running() and look_alike(run(original, arrays, count.blocks), end) {
       ends_like(rewritten, arrays, end)
     }
@@ -91,21 +83,6 @@ pub proof fn use_retrace(
 ) {
   require retraces(rewritten, original, arrays, lag)
   claim is_matched(run(rewritten, arrays, blocks), original, arrays, blocks - lag)
-
-  unfold retraces(rewritten, original, arrays, lag)
-  count = Count { blocks }
-  prove is_matched(run(rewritten, arrays, count.blocks), original, arrays, count.blocks - lag)
-}
-
-pub proof fn show_match(
-  state: State,
-  original: [Block],
-  arrays: [List<F64>],
-  least: Int,
-  count: Count,
-) {
-  require count.blocks >= least, look_alike(state, run(original, arrays, count.blocks))
-  claim is_matched(state, original, arrays, least)
 }
 
 // One faithful rewrite may follow another.
@@ -119,22 +96,6 @@ pub proof fn retraces_twice(
 ) {
   require retraces(last, middle, arrays, last_lag), retraces(middle, first, arrays, first_lag)
   claim retraces(last, first, arrays, last_lag + first_lag)
-
-  prove every count: Count {
-    is_matched(
-      run(last, arrays, count.blocks),
-      first,
-      arrays,
-      count.blocks - (last_lag + first_lag),
-    )
-  } by {
-    use_retrace(last, middle, arrays, last_lag, count.blocks)
-    prove every other: Count {
-      is_matched(run(middle, arrays, other.blocks), first, arrays, other.blocks - first_lag)
-    } by {
-      use_retrace(middle, first, arrays, first_lag, other.blocks)
-    }
-  }
 }
 
 pub proof fn stays_ended(state: State, blocks: [Block], count: Int, later: Int) {

@@ -100,14 +100,5 @@ pub proof fn trace_is_fed(ops: [Op], address: Int) {
 
   prove every at in 0..ops.size - address {
     recent_after(ops[address..][..at]) == recent_after(ops[..address + at])
-  } by {
-    starts_afresh(ops, address, at)
   }
-}
-
-proof fn starts_afresh(ops: [Op], address: Int, count: Int) {
-  require starts_trace(ops, address), 0 <= count <= ops.size - address
-  claim recent_after(ops[address..][..count]) == recent_after(ops[..address + count])
-
-  if count > 0 { starts_afresh(ops, address, count - 1) }
 }

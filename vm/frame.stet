@@ -258,20 +258,3 @@ pub spec fn Layout.extends(self, before: Layout) -> Bool {
   @keeps_locations(before)
     and every register: Register { @home_of(register) == before.home_of(register) }
 }
-
-// What code outside needs to know of any layout.
-pub proof fn values_are_apart(layout: Layout) {
-  claim every register: Register {
-    location = layout.location_of(register)
-    (layout.home_of(register) == 0 or layout.home_of(register) == location)
-      and (location == 0 or (location >= scratch_size and layout.is_variable(location)))
-  }
-
-  claim every a: Register, b: Register {
-    a == b or layout.location_of(a) == 0 or layout.location_of(a) != layout.location_of(b)
-  }
-
-  claim every location: Location {
-    layout.constant_at(location) is none or not layout.is_variable(location)
-  }
-}

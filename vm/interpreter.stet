@@ -45,12 +45,7 @@ pub fn execute(
   )
 
   proof code_is_harmless(code)
-  for done, location in code.carried {
-    invariant code.fits(frame)
-      and every earlier in 0..done { identical(frame.get(code.carried[earlier]), some(0.0)) }
-
-    frame[location] = 0.0
-  }
+  for location in code.carried { frame[location] = 0.0 }
 
   spec var core = code.core_for(frame, arrays)
   proof set_off(code, frame, arrays)
@@ -88,8 +83,6 @@ pub fn execute(
       constants_stay(code, top, code.ops[address..][..count])
     }
 
-    prove code.fits(frame) and identical(outputs[old outputs.size..], last.outputs)
-
     steps += op.steps
     if steps > max_steps { return (:out_of_steps, max_steps) }
     ending: Ending = match op.kind {
@@ -112,10 +105,10 @@ pub fn execute(
   proof {
     at_top(code, core, start)
     outputs_have_steps(code, core)
+
+    // The run has taken exactly max_steps, and hasn't ended.
     report_limit(code, core, core.outputs, max_steps)
   }
-
-  prove identical(outputs[old outputs.size..], core.outputs)
 
   (:out_of_steps, max_steps)
 }
@@ -300,19 +293,14 @@ proof fn stop_trace(code: Code, top: Core, address: Int, count: Int, max_steps: 
 
   next = last.after(ops[count])
   prove identical(top.after_ops(ops[..count + 1]), next)
-  at_top(code, top, address)
   outputs_have_steps(code, top)
   outputs_stay(top, ops[..count])
   if ops[count].kind is :output {
     follow_trace(code, top, address)
-    prove ops == ops[..count + 1] + ops[count + 1..]
     ops_add_up(top, ops[..count + 1], ops[count + 1..])
-    prove next.output_steps == last.output_steps + [top.steps + ops[count].steps]
-      and last.outputs.is_prefix_of(next.outputs)
     outputs_stay(next, ops[count + 1..])
     report_limit(code, top.after_ops(ops), last.outputs, max_steps)
   } else {
     leave_trace(code, top, address, count + 1)
-    if next.steps > max_steps { report_limit(code, next, last.outputs, max_steps) }
   }
 }

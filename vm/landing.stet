@@ -3,7 +3,7 @@
 import ./bytecode { Block, Branch, Exit, Register }
 import ./code { Op }
 import ./faithful { blocks_add_up }
-import ./frame { Layout, values_are_apart }
+import ./frame { Layout }
 import ./meaning { Count, State, is_taken }
 import ./op_meaning { Action, Core, ops_add_up, trap_code }
 import ./translation {
@@ -65,16 +65,10 @@ pub spec fn Plan.runs_block(self, tail: Tail, position: Int, steps: Int) -> Bool
   }
 }
 
-proof fn land(plan: Plan, core: Core, state: State, count: Count) {
-  require count.blocks >= 0, plan.has_landed(core, state.after_blocks(plan.blocks, count.blocks))
-  claim plan.lands(core, state)
-}
-
 proof fn land_later(plan: Plan, core: Core, state: State) {
   require plan.lands(core, state.next(plan.blocks))
   claim plan.lands(core, state)
 
-  unfold plan.lands(core, state.next(plan.blocks))
   prove every count: Count {
     if count.blocks >= 0
         and plan.has_landed(core, state.next(plan.blocks).after_blocks(plan.blocks, count.blocks)) {
@@ -82,8 +76,6 @@ proof fn land_later(plan: Plan, core: Core, state: State) {
     }
   } by {
     blocks_add_up(state, plan.blocks, 1, count.blocks)
-    prove identical(state.after_blocks(plan.blocks, 1), state.next(plan.blocks))
-    land(plan, core, state, Count { blocks: count.blocks + 1 })
   }
 }
 
@@ -93,7 +85,6 @@ proof fn leave(plan: Plan, core: Core, first: [Op], rest: [Op], state: State) {
   claim plan.lands(core.after_ops(first + rest), state)
 
   ops_add_up(core, first, rest)
-  land(plan, core.after_ops(first + rest), state, Count { blocks: 0 })
 }
 
 // Whether the op does just what the exit does, to leave the trace after this many steps.
@@ -136,17 +127,10 @@ pub proof fn end_trace(
     }
   } by {
     action = operands.action(op, state, core.trap_codes)
-    if exit is :trap(code, _) { prove trap_code(core.trap_codes, op.detail) == code }
-    prove identical(action, :go(state.after_exit(exit).place))
-    prove are_similar(core.after_ops(ops), core.perform(action, 0, op.steps)) by {
-      unfold does(tail.layout, ops, op, 0, operands)
-    }
+    prove are_similar(core.after_ops(ops), core.perform(action, 0, op.steps))
 
-    values_are_apart(tail.layout)
     leave(plan, core, ops, rest, state.after_exit(exit))
   }
-
-  unfold plan.runs_exit(tail, exit, steps)
 }
 
 pub proof fn fall_through(plan: Plan, tail: Tail, target: Size, steps: Int) {
@@ -159,15 +143,9 @@ pub proof fn fall_through(plan: Plan, tail: Tail, target: Size, steps: Int) {
     }
   } by {
     there = state.after_exit(:jump(target))
-    prove tail.suits(core, there, steps + 1) and there.is_at(target)
-    prove plan.lands(core.after_ops(tail.ops), there.next(plan.blocks)) by {
-      unfold plan.runs_block(tail, target, steps + 1)
-    }
 
     land_later(plan, core.after_ops(tail.ops), there)
   }
-
-  unfold plan.runs_exit(tail, :jump(target), steps)
 }
 
 // Whether the op leaves the trace just when the branch takes the side that doesn't stay.
@@ -213,25 +191,17 @@ pub proof fn test_branch(
     }
   } by {
     action = operands.action(op, state, core.trap_codes)
-    prove are_similar(core.after_ops(ops), core.perform(action, 0, op.steps)) by {
-      unfold does(tail.layout, ops, op, 0, operands)
-    }
+    prove are_similar(core.after_ops(ops), core.perform(action, 0, op.steps))
 
     if is_taken(branch, state.registers) == stays_if_taken {
       prove action is :nothing
         and identical(state.after_exit(:branch(branch)), state.after_exit(staying))
       suits_below(tail.layout, operands, below.layout, core, core.after_ops(ops), state, steps)
       ops_add_up(core, ops, below.ops)
-      prove below.suits(core.after_ops(ops), state, steps)
-      unfold plan.runs_exit(below, staying, steps)
     } else {
-      prove identical(action, :go(state.after_exit(:branch(branch)).place))
-      values_are_apart(tail.layout)
       leave(plan, core, ops, below.ops, state.after_exit(:branch(branch)))
     }
   }
-
-  unfold plan.runs_exit(tail, :branch(branch), steps)
 }
 
 pub proof fn start_block(
@@ -254,24 +224,19 @@ pub proof fn start_block(
   claim plan.runs_block(tail, position, steps)
     and translation.needs_only(tail.layout, block.instructions, below.layout)
 
-  unfold translates(tail.layout, ops, block.instructions, below.layout, steps)
   prove every core: Core, state: State {
     if tail.suits(core, state, steps) and state.is_at(position) {
       plan.lands(core.after_ops(tail.ops), state.next(plan.blocks))
     }
   } by {
     (done, after) = (core.after_ops(ops), state.after_all(block.instructions))
-    prove are_level(below.layout, done, after, steps + block.instructions.size)
     if after.is_running() {
       ops_add_up(core, ops, below.ops)
       prove below.suits(done, after, steps + block.instructions.size)
-      unfold plan.runs_exit(below, block.exit, steps + block.instructions.size)
     } else {
       leave(plan, core, ops, below.ops, after)
     }
   }
-
-  unfold plan.runs_block(tail, position, steps)
 }
 
 // Whether only the carried registers have locations, as is so between traces.
@@ -296,15 +261,6 @@ pub proof fn keep_trace(plan: Plan, tail: Tail, later: Tail, head: Size) {
       plan.lands(core.after_ops(later.ops), state.next(plan.blocks))
     }
   } by {
-    prove tail.suits(core, state, 0)
-    prove plan.lands(core.after_ops(tail.ops), state.next(plan.blocks))
-    prove not core.after_ops(tail.ops).is_inside() by {
-      unfold plan.lands(core.after_ops(tail.ops), state.next(plan.blocks))
-    }
-
-    prove later.ops == tail.ops + later.ops[tail.ops.size..]
     ops_add_up(core, tail.ops, later.ops[tail.ops.size..])
   }
-
-  unfold plan.runs_block(later, head, 0)
 }

@@ -12,7 +12,6 @@ pub fn link(edit ops: [Op], addresses: [u32]) {
 
   var last: Slot? = none, prior: Slot? = none
   for at, edit op in ops {
-    invariant every i in 0..at { is_linked(ops[i], (old ops)[i], addresses) }
     invariant are_fed(ops[..at]) and Recent { last, prior } == recent_after(ops[..at])
 
     match op.kind {
@@ -69,9 +68,4 @@ pub proof fn linking_is_faithful(core: Core, linked: [Op], ops: [Op], addresses:
 proof fn link_one(core: Core, linked: Op, op: Op, addresses: [u32]) {
   require core.is_inside(), is_linked(linked, op, addresses)
   claim identical(core.after(linked), relocated(core.after(op), addresses))
-
-  if not is_test(op) and op.kind is not :jump {
-    prove identical(core.after(linked), core.after(op))
-    prove core.after(op).place is not some(:block(_))
-  }
 }

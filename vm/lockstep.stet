@@ -45,11 +45,7 @@ pub simd fn Team.new(frame: [F64]) -> Team {
 
   simd512.enable()
   var near = Box.of([[[0.0; 8]; part_count]; near_size])
-  for at, value in frame.first_items(near_size) {
-    invariant every earlier in 0..at { identical(near.value[earlier], row_of(frame[earlier])) }
-
-    near.value[at] = row_of(value)
-  }
+  for at, value in frame.first_items(near_size) { near.value[at] = row_of(value) }
 
   Team { near, far: frame[min(frame.size, near_size)..].map(value => row_of(value)) }
 }
@@ -171,11 +167,7 @@ inline fn Team.start_runs(edit self, code: Code) {
     and every location in code.carried { @is_zero(location) }
 
   @outputs.clear()
-  for done, location in code.carried {
-    invariant @fits(code)
-      and @outputs.is_empty()
-      and every earlier in 0..done { @is_zero(code.carried[earlier]) }
-
+  for location in code.carried {
     if location < near_size {
       @near.value[location] = row_of(0.0)
     } else {
@@ -294,12 +286,10 @@ fn Team.settle(
   output_count = @outputs.size
   if op.kind is :finish {
     results.outcomes.push(Outcome { ending: :finished, steps, output_count })
-    proof record_run(old results, results, -1, share)
   }
 
   var left = lanes
   while left != 0 {
-    invariant results.keeps(old results, share)
     invariant op.kind is :trap
       or identical(
         results.outcomes.last(),
@@ -330,7 +320,6 @@ fn Team.settle(
 
     @copy_outputs(lane, edit results.outputs)
     prove identical(results.report_at(first + lane), some(@report_of(code, op, lane, steps)))
-    prove results.has_right(first + lane, share)
     proof record_run(before, results, first + lane, share)
   }
 
@@ -341,11 +330,7 @@ inline fn Team.copy_outputs(self, lane: Size, edit outputs: List<F64>) {
   proved require lane < lane_count
   claim identical(outputs, old outputs + @outputs_of(lane))
 
-  for done, row in @outputs {
-    invariant identical(outputs, old outputs + @outputs_of(lane)[..done])
-
-    outputs.push(lane_of(row, lane))
-  }
+  for row in @outputs { outputs.push(lane_of(row, lane)) }
 }
 
 // Whether the op's array is the input that differs from one run to the next.

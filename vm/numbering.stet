@@ -33,7 +33,6 @@ pub fn close_up(blocks: [Block]) -> (List<Block>, List<Register>) {
 
   originals = found.keys().sorted_by(register => register.number)
   prove are_rising(originals)
-  prove every register in found { originals.has(register) }
   var closed = List<Block>()
   for at, block in blocks {
     invariant is_renaming(closed, blocks[..at], originals)
@@ -50,7 +49,6 @@ fn add_registers(block: Block, edit found: Set<Register>) {
   }
 
   for at, instruction in block.instructions {
-    invariant every register in old found { found.has(register) }
     invariant every earlier in 0..at {
       every register: Register {
         not touches(block.instructions[earlier], register) or found.has(register)
@@ -74,10 +72,6 @@ fn close_block(block: Block, originals: [Register]) -> Block {
   instructions.reserve_exact(block.instructions.size)
   for at, instruction in block.instructions {
     invariant is_same_code(instructions, block.instructions[..at], originals)
-
-    prove every register: Register {
-      not touches(instruction, register) or originals.has(register)
-    }
 
     instructions.push(rename_instruction(instruction, register => closed_name(register, originals)))
   }

@@ -171,10 +171,6 @@ pub proof fn operands_commute(x: F64, y: F64) {
   claim identical(x + y, y + x) and identical(x * y, y * x)
 }
 
-pub proof fn only_results_are_put(core: Core, op: Op) {
-  claim has_result(op) or identical(core.after(op).frame, core.frame)
-}
-
 pub proof fn outputs_stay(core: Core, ops: [Op]) {
   spec end = core.after_ops(ops)
   claim core.outputs.is_prefix_of(end.outputs) and core.output_steps.is_prefix_of(end.output_steps)

@@ -1,7 +1,7 @@
 // Why a program stays the same when its registers are given new numbers. It's all proof.
 
 import ./bytecode { Block, Branch, Exit, Instruction, Operand, Register }
-import ./faithful { is_matched, retraces, show_match }
+import ./faithful { is_matched, retraces }
 import ./meaning { Count, State, run }
 
 // Whether the closed blocks are the open ones, with each register's position in `originals` for its
@@ -81,8 +81,6 @@ pub proof fn renaming_is_faithful(
       and is_matched(run(open, arrays, count.blocks), closed, arrays, count.blocks)
   } by {
     runs_are_twins(closed, open, originals, arrays, count.blocks)
-    show_match(run(closed, arrays, count.blocks), open, arrays, count.blocks, count)
-    show_match(run(open, arrays, count.blocks), closed, arrays, count.blocks, count)
   }
 }
 

@@ -41,8 +41,6 @@ pub proof fn reports_agree(
   require a.is_right(blocks, arrays, max_steps), b.is_right(blocks, arrays, max_steps)
   claim identical(a, b)
 
-  unfold a.is_right(blocks, arrays, max_steps)
-  unfold b.is_right(blocks, arrays, max_steps)
   prove every first: Count, second: Count {
     if a.describes(run(blocks, arrays, first.blocks), max_steps)
         and b.describes(run(blocks, arrays, second.blocks), max_steps) {
@@ -73,27 +71,13 @@ proof fn later_report_agrees(
 
   claim identical(a, b)
 
-  run_is_timed(blocks, arrays, first)
   run_is_timed(blocks, arrays, second)
   time_passes(meaning.start(arrays), blocks, first, second)
   if not early.is_running() { stays_ended(meaning.start(arrays), blocks, first, second) }
   if a.ending is :out_of_steps {
-    prove b.ending is :out_of_steps
     prove a.outputs.size >= late.output_steps.size or late.output_steps[a.outputs.size] > max_steps
     prove b.outputs.size >= a.outputs.size or late.output_steps[b.outputs.size] <= max_steps
-    prove a.outputs.size == b.outputs.size
   }
-}
-
-pub proof fn show_report(
-  report: Report,
-  blocks: [Block],
-  arrays: [List<F64>],
-  max_steps: Int,
-  count: Count,
-) {
-  require report.describes(run(blocks, arrays, count.blocks), max_steps)
-  claim report.is_right(blocks, arrays, max_steps)
 }
 
 // Whether each output has a step, which are in order and have been taken.
@@ -151,13 +135,5 @@ proof fn code_takes_time(state: State, code: [Instruction]) {
   claim is_after(state.after_all(code), state)
     and (not is_timed(state) or is_timed(state.after_all(code)))
 
-  if code.last() is some(last) {
-    code_takes_time(state, code[..code.size - 1])
-    step_takes_time(state.after_all(code[..code.size - 1]), last)
-  }
-}
-
-proof fn step_takes_time(state: State, instruction: Instruction) {
-  claim is_after(state.after(instruction), state)
-    and (not is_timed(state) or is_timed(state.after(instruction)))
+  if code.last() is some(last) { code_takes_time(state, code[..code.size - 1]) }
 }

@@ -112,10 +112,4 @@ pub proof fn record_run(before: Results, after: Results, at: Int, share: Share) 
   }
 
   claim after.keeps(before, share)
-
-  prove every other in 0..before.records.size {
-    if before.report_at(other) is not none and after.records[other] == before.records[other] {
-      identical(after.report_at(other), before.report_at(other))
-    }
-  }
 }

@@ -178,11 +178,6 @@ proof fn first_lanes(count: Int) {
   }
 }
 
-proof fn some_lane(lanes: Lanes) {
-  claim lanes == 0
-    or (lanes.trailing_zeros() < lane_count and has_lane(lanes, lanes.trailing_zeros()))
-}
-
 // A run that's still in a trace hasn't come to the end of the code.
 proof fn ride(trip: Trip, top: Core, team: Team, lane: Int, start: Int, done: Int) {
   require trip.code.is_on_course(top, start),
@@ -194,7 +189,6 @@ proof fn ride(trip: Trip, top: Core, team: Team, lane: Int, start: Int, done: In
   claim trip.rides(team, lane, start, top.steps, done)
 
   follow_trace(trip.code, top, start)
-  prove trip.rides_from(top, team, lane, start, top.steps, done)
 }
 
 proof fn mount(trip: Trip, team: Team, lane: Int) {
@@ -245,7 +239,6 @@ proof fn ride_on(
 
   claim trip.rides_on(after, lane, start, steps, done, leaves)
 
-  unfold trip.rides(before, lane, start, steps, done)
   prove every top: Core {
     if trip.rides_from(top, before, lane, start, steps, done) {
       trip.rides_on(after, lane, start, steps, done, leaves)
@@ -257,7 +250,6 @@ proof fn ride_on(
     if leaves {
       leave_trace(trip.code, top, start, done + 1)
       resumed = Core { ..next, place: none }
-      at_top(trip.code, resumed, op.detail)
       ride(trip, resumed, after, lane, op.detail, 0)
     } else {
       ride(trip, top, after, lane, start, done + 1)
@@ -275,9 +267,6 @@ proof fn take_op(trip: Trip, top: Core, team: Team, lane: Int, start: Int, steps
     top.after_ops(trip.code.ops[start..][..done + 1]),
     core.perform(trip.action_in(team, op, lane), target_of(op), op.steps),
   )
-
-  at_top(trip.code, top, start)
-  prove identical(top.after_ops(trip.code.ops[start..][..done + 1]), core.after(op))
 }
 
 proof fn mirror_op(
@@ -299,15 +288,6 @@ proof fn mirror_op(
     next.place is some(:block(to)) and to == op.detail and next.steps == core.steps + op.steps
   } else {
     next.is_inside() and next.steps == core.steps
-  }
-
-  action = trip.action_in(before, op, lane)
-  prove match action {
-    :put(_) => has_result(op)
-    :output(value) => op.kind is :output and identical(value, before.value(op.a, lane))
-    :go(:block(to)) => not has_result(op) and op.kind is not :output and to == op.detail
-    :nothing => not has_result(op) and op.kind is not :output
-    else => true
   }
 }
 
@@ -347,8 +327,6 @@ proof fn all_step(
   } by {
     ride_on(trip, before, after, lane, start, steps, done, has_lane(leaving, lane))
   }
-
-  some_lane(leaving & running)
 }
 
 proof fn all_jump(trip: Trip, team: Team, running: Lanes, start: Int, steps: Int, done: Int) {
@@ -366,8 +344,6 @@ proof fn all_jump(trip: Trip, team: Team, running: Lanes, start: Int, steps: Int
   } by {
     ride_on(trip, team, team, lane, start, steps, done, true)
   }
-
-  some_lane(running)
 }
 
 proof fn all_end(trip: Trip, team: Team, lanes: Lanes, start: Int, steps: Int, done: Int) {
@@ -394,17 +370,12 @@ proof fn all_end(trip: Trip, team: Team, lanes: Lanes, start: Int, steps: Int, d
     }
   } by {
     report = team.report_of(trip.code, op, lane, steps + op.steps)
-    unfold trip.rides(team, lane, start, steps, done)
     prove every top: Core {
       if trip.rides_from(top, team, lane, start, steps, done) {
         trip.share.accepts(trip.first + lane, report)
       }
     } by {
-      take_op(trip, top, team, lane, start, steps, done)
       end = top.after_ops(trip.code.ops[start..][..done + 1])
-      prove is_ending(report.ending, end.place)
-        and end.steps == report.steps
-        and identical(end.outputs, report.outputs)
       leave_trace(trip.code, top, start, done + 1)
       report_end(trip.code, end, report.ending, trip.share.max_steps)
     }
@@ -415,7 +386,4 @@ proof fn all_end(trip: Trip, team: Team, lanes: Lanes, start: Int, steps: Int, d
 proof fn has_op_ahead(trip: Trip, team: Team, lanes: Lanes, start: Int, steps: Int, done: Int) {
   require trip.all_ride(team, lanes, start, steps, done)
   claim lanes == 0 or start + done < trip.code.ops.size
-
-  some_lane(lanes)
-  unfold trip.rides(team, lanes.trailing_zeros(), start, steps, done)
 }

@@ -1,7 +1,7 @@
 // Why a program stays the same when its jumps are followed ahead of time. It's all proof.
 
 import ./bytecode { Block, Branch, Exit, Instruction }
-import ./faithful { blocks_add_up, code_adds_up, is_matched, retraces, show_match }
+import ./faithful { blocks_add_up, code_adds_up, is_matched, retraces }
 import ./meaning { Count, State, run, start }
 
 // Blocks that each jump to the next.
@@ -30,11 +30,7 @@ spec fn code_on(blocks: [Block], path: [Int]) -> [Instruction] {
     + if blocks.get(last) is some(block) { block.instructions } else { [] }
 }
 
-pub proof fn empty_route(blocks: [Block], at: Int) {
-  claim is_route(blocks, at, [], at)
-
-  show_route(blocks, at, Path { blocks: [] }, at)
-}
+pub proof fn empty_route(blocks: [Block], at: Int) { claim is_route(blocks, at, [], at) }
 
 proof fn show_route(blocks: [Block], from: Int, path: Path, to: Int) {
   require is_path(blocks, from, path.blocks, to)
@@ -59,15 +55,12 @@ pub proof fn join_routes(
   require is_route(blocks, from, first, middle), is_route(blocks, middle, second, to)
   claim is_route(blocks, from, first + second, to)
 
-  unfold is_route(blocks, from, first, middle)
-  unfold is_route(blocks, middle, second, to)
   prove every a: Path, b: Path {
     if is_path(blocks, from, a.blocks, middle) and is_path(blocks, middle, b.blocks, to) {
       is_route(blocks, from, code_on(blocks, a.blocks) + code_on(blocks, b.blocks), to)
     }
   } by {
     join_paths(blocks, from, a.blocks, middle, b.blocks, to)
-    show_route(blocks, from, Path { blocks: a.blocks + b.blocks }, to)
   }
 }
 
@@ -116,11 +109,6 @@ pub spec fn is_redirected(new: Exit, exit: Exit, blocks: [Block], heads: [Size])
 
 spec fn arrives(blocks: [Block], from: Int, heads: [Size], to: Int) -> Bool {
   heads.get(to) is some(head) and is_route(blocks, from, [], head)
-}
-
-pub proof fn more_heads(new: Block, blocks: [Block], head: Int, heads: [Size], more: [Size]) {
-  require is_shortcut(new, blocks, head, heads), heads.is_prefix_of(more)
-  claim is_shortcut(new, blocks, head, more)
 }
 
 pub proof fn shortcuts_are_faithful(
@@ -199,7 +187,6 @@ proof fn catch_up_later(
     }
   } by {
     blocks_add_up(state, blocks, first, count.blocks)
-    show_catch_up(new, state, blocks, heads, first + least, Count { blocks: first + count.blocks })
   }
 }
 
@@ -207,10 +194,7 @@ proof fn keeps_up(new: [Block], blocks: [Block], heads: [Size], arrays: [List<F6
   require are_shortcuts(new, blocks, heads)
   claim catches_up(run(new, arrays, count), start(arrays), blocks, heads, count)
 
-  if count <= 0 {
-    show_catch_up(start(arrays), start(arrays), blocks, heads, count, Count { blocks: 0 })
-    return
-  }
+  if count <= 0 { return }
 
   keeps_up(new, blocks, heads, arrays, count - 1)
   before = run(new, arrays, count - 1)
@@ -260,7 +244,6 @@ proof fn take_chain(
 
   last = blocks[tail]
   code = new.instructions[..new.instructions.size - last.instructions.size]
-  prove identical(new.instructions, code + last.instructions)
   code_adds_up(before, code, last.instructions)
   take_route(before, state, blocks, head, code, tail)
   prove every count: Count {
@@ -279,7 +262,6 @@ proof fn take_chain(
       blocks,
       heads,
     )
-    prove identical(state.after_blocks(blocks, count.blocks + 1), there.after_block(last))
     catch_up_later(before.after_block(new), state, blocks, heads, count.blocks + 1, 0)
   }
 }
@@ -296,12 +278,8 @@ proof fn take_exit(
   claim catches_up(before.after_exit(new), state.after_exit(exit), blocks, heads, 0)
 
   (a, b) = (before.after_exit(new), state.after_exit(exit))
-  prove are_level(a, b)
   if a.place is :block(to) and b.place is :block(from) {
-    prove arrives(blocks, from, heads, to)
     take_route(a, b, blocks, from, [], heads[to])
-  } else {
-    show_catch_up(a, b, blocks, heads, 0, Count { blocks: 0 })
   }
 }
 
@@ -323,7 +301,6 @@ proof fn take_route(
       and has_arrived(before.after_all(code), state.after_blocks(blocks, count.blocks), to)
   }
 
-  unfold is_route(blocks, from, code, to)
   prove every path: Path {
     if is_path(blocks, from, path.blocks, to) and identical(code, code_on(blocks, path.blocks)) {
       any count: Count {
@@ -333,14 +310,6 @@ proof fn take_route(
     }
   } by {
     take_path(before, state, blocks, from, path.blocks, to)
-    show_arrival(before.after_all(code), state, blocks, to, Count { blocks: path.blocks.size })
-  }
-}
-
-proof fn show_arrival(new: State, state: State, blocks: [Block], to: Int, taken: Count) {
-  require taken.blocks >= 0, has_arrived(new, state.after_blocks(blocks, taken.blocks), to)
-  claim any count: Count {
-    count.blocks >= 0 and has_arrived(new, state.after_blocks(blocks, count.blocks), to)
   }
 }
 
@@ -371,11 +340,5 @@ proof fn stays_level(a: State, b: State, code: [Instruction]) {
   if code.last() is some(last) {
     earlier = code[..code.size - 1]
     stays_level(a, b, earlier)
-    stays_level_once(a.after_all(earlier), b.after_all(earlier), last)
   }
-}
-
-proof fn stays_level_once(a: State, b: State, instruction: Instruction) {
-  require are_level(a, b)
-  claim are_level(a.after(instruction), b.after(instruction))
 }

@@ -85,7 +85,6 @@ pub inline fn lanes_where(a: Row, b: Row, holds: fn(F64, F64) -> Bool) -> Lanes 
       bits |= if holds(a[part][k], b[part][k]) { u8(1) << k } else { 0 }
     }
 
-    proof add_part(lanes, bits, part)
     lanes |= u32(bits) << (8 * part)
   }
 
@@ -115,12 +114,4 @@ pub spec fn has_lane(lanes: Lanes, lane: Int) -> Bool { has_bit32(lanes, lane) }
 
 pub spec fn changes_only(before: Near, after: Near, slot: Int) -> Bool {
   every other in 0..near_size { other == slot or identical(after[other], before[other]) }
-}
-
-proof fn add_part(lanes: Lanes, bits: u8, part: Int) {
-  require 0 <= part < part_count
-  claim every lane in 0..lane_count {
-    has_lane(lanes | (u32(bits) << (8 * part)), lane)
-      == (has_lane(lanes, lane) or (lane / 8 == part and has_bit(bits, lane % 8)))
-  }
 }

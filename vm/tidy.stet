@@ -56,7 +56,6 @@ pub fn Draft.add_block(edit self, instructions: [Instruction], exit: Exit) {
   }
 
   @instructions.extend(instructions)
-  proof appending_keeps_blocks(old self, self)
   @end_block(exit)
 }
 
@@ -90,7 +89,7 @@ fn Draft.skip_empty_blocks(edit self) {
   spec blocks = @blocks()
   var destinations = List<Size>.filled_by(@pieces.size, at => at)
   spec heads = destinations
-  prove every at in 0..blocks.size { is_route(blocks, at, [], at) } by { empty_route(blocks, at) }
+  prove every at in 0..blocks.size { is_route(blocks, at, [], at) }
   for at, piece in reverse @pieces {
     invariant destinations.size == blocks.size
     invariant every from, to in destinations { to < blocks.size and is_route(blocks, from, [], to) }
@@ -105,7 +104,6 @@ fn Draft.skip_empty_blocks(edit self) {
   }
 
   for at, edit piece in @pieces {
-    invariant every i in 0..blocks.size { @pieces[i].end == (old @pieces)[i].end }
     invariant every i in 0..at {
       is_redirected(@pieces[i].exit, blocks[i].exit, blocks, heads)
     }
@@ -113,9 +111,7 @@ fn Draft.skip_empty_blocks(edit self) {
     piece.exit.edit_targets(target => destinations[target])
   }
 
-  prove every at in 0..blocks.size { is_shortcut(@blocks()[at], blocks, at, heads) } by {
-    prove is_chain(blocks, at, @blocks()[at].instructions, at)
-  }
+  prove every at in 0..blocks.size { is_shortcut(@blocks()[at], blocks, at, heads) }
 
   prove every arrays: List<List<F64>> {
     if not @pieces.is_empty() { retraces(@blocks(), blocks, arrays, 0) }
@@ -138,7 +134,6 @@ fn Draft.join_chains(self) -> List<Block> {
   joined.reserve_exact(count_heads(@pieces, entries))
   spec blocks = @blocks()
   while joined.size < heads.blocks.size {
-    invariant joined.size <= heads.blocks.size and heads.blocks.first() == 0
     invariant every at, block in joined {
       is_shortcut(block, blocks, heads.blocks[at], heads.blocks)
     }
@@ -147,18 +142,10 @@ fn Draft.join_chains(self) -> List<Block> {
 
     head = heads.blocks[joined.size]
     (instructions, tail) = @chain_from(head, entries)
-    spec earlier = heads.blocks
     var exit = @pieces[tail].exit
     exit.edit_targets(target => heads.position_of(target))
     prove every at in heads.blocks { is_route(blocks, at, [], at) } by { empty_route(blocks, at) }
-    prove is_redirected(exit, blocks[tail].exit, blocks, heads.blocks)
-    prove every at, block in joined {
-      is_shortcut(block, blocks, heads.blocks[at], heads.blocks)
-    } by {
-      routes.more_heads(block, blocks, earlier[at], earlier, heads.blocks)
-    }
 
-    prove is_shortcut(Block { instructions, exit }, blocks, head, heads.blocks)
     joined.push(Block { instructions, exit })
   }
 
@@ -206,8 +193,6 @@ inline fn Draft.chain_from(self, head: Size, entries: [Size]) -> (List<Instructi
   instructions.reserve_exact(size)
   proof empty_route(@blocks(), head)
   for _ in 1..@pieces.size {
-    invariant is_route(@blocks(), head, instructions, at)
-
     next = joined_after(@pieces[at], entries) else break
     proof {
       jump_route(@blocks(), at, next)
@@ -218,9 +203,7 @@ inline fn Draft.chain_from(self, head: Size, entries: [Size]) -> (List<Instructi
     at = next
   }
 
-  spec route = instructions
   instructions.extend(@instructions_of(at))
-  prove identical(instructions[..route.size], route)
   (instructions, at)
 }
 
@@ -300,6 +283,4 @@ pub proof fn appending_keeps_blocks(before: Draft, after: Draft) {
     before.blocks(),
     before.open_code() + after.instructions[before.instructions.size..],
   )
-
-  prove every at in 0..before.pieces.size { identical(after.blocks()[at], before.blocks()[at]) }
 }

@@ -37,12 +37,7 @@ pub fn Traces.of(blocks: [Block]) -> Traces {
       and are_heads(traces.heads, is_head)
       and counts_twice(traces.entries, blocks)
 
-    spec before = traces
     trace = traces.follow(blocks, traces.heads[traces.all.size], edit is_head)
-    prove every earlier in traces.all { traces.has_trace(blocks, earlier) } by {
-      prove traces.path_of(earlier) == before.path_of(earlier)
-      more_heads(blocks, before.path_of(earlier), before.heads, traces.heads)
-    }
 
     traces.all.push(trace)
   }
@@ -55,9 +50,7 @@ inline fn count_entries(blocks: [Block]) -> List<Size> {
 
   var entries = List<Size>.filled(blocks.size, 0)
   entries[0] = 1
-  for at, block in blocks {
-    invariant counts_twice(entries, blocks[..at])
-
+  for block in blocks {
     block.exit.each_target(target => { entries[target] += 1 })
   }
 
@@ -76,23 +69,14 @@ inline fn Traces.follow(edit self, blocks: [Block], head: Size, edit is_head: [B
   start = @order.size
   var next: Size? = head, steps = 0
   while next is some(at) {
-    invariant are_heads(@heads, is_head)
-      and (old @heads).is_prefix_of(@heads)
-      and (old @order).is_prefix_of(@order)
     invariant is_path(blocks, @order[start..], next, @heads)
       and steps == steps_on(blocks, @order[start..])
     invariant if @order.size == start { next == head } else { @order[start] == head }
 
-    spec (path, heads) = (@order[start..], @heads)
     @order.push(at)
     steps += blocks[at].instructions.size + 1
     next = @next_block(blocks, at)
     add_heads(blocks[at].exit, next, edit @heads, edit is_head)
-    prove @order[start..] == path + [at]
-    prove goes_on(blocks[at].exit, next, @heads)
-    prove every i in 0..path.size {
-      goes_on(blocks[path[i]].exit, path.get(i + 1) else at, @heads)
-    }
   }
 
   Trace { start, end: @order.size, steps }
@@ -149,13 +133,7 @@ pub fn Traces.carried_registers(self, blocks: [Block], register_limit: Size) -> 
 
   var marks = Marks { latest: List<u32>.filled(register_limit, 0), carried: [] }
   for number, trace in @all {
-    invariant marks.are_up_to(number) and every earlier in 0..number {
-      carries_enough(marks.carried, blocks, @path_of(@all[earlier]))
-    }
-
-    spec before = marks.carried
     if not marks.note_trace(blocks, @blocks_of(trace), u32(number + 1)) { return none }
-    prove every register in before { marks.carried.has(register) }
   }
 
   take marks.carried
@@ -175,19 +153,11 @@ inline fn Marks.note_trace(edit self, blocks: [Block], path: [Size], mark: u32) 
   claim not result or (@are_up_to(mark) and carries_enough(@carried, blocks, path))
 
   for done, at in path {
-    invariant (old @carried).is_prefix_of(@carried)
-      and @are_up_to(mark)
-      and carries_enough(@carried, blocks, path[..done])
     invariant every register: Register {
       not @has_mark(register, mark) or is_written_on(blocks, path[..done], register)
     }
 
-    spec before = @carried
     if not @note_block(blocks[at], mark) { return false }
-    prove every register in before { @carried.has(register) }
-    prove every i in 0..done + 1 {
-      path[..done + 1][..i] == path[..i] and (i > done or path[..done][..i] == path[..i])
-    }
   }
 
   true
@@ -206,7 +176,6 @@ inline fn Marks.note_block(edit self, block: Block, mark: u32) -> Bool {
   }
 
   for done, instruction in block.instructions {
-    invariant (old @carried).is_prefix_of(@carried) and @are_up_to(mark)
     invariant every register: Register {
       not reads_first(block.instructions[..done], register)
         or (old self).has_mark(register, mark)
@@ -355,11 +324,4 @@ spec fn Marks.are_up_to(self, limit: Int) -> Bool {
 
 spec fn Marks.has_mark(self, register: Register, mark: u32) -> Bool {
   @latest.get(register.number) == mark
-}
-
-proof fn more_heads(blocks: [Block], path: [Size], heads: [Size], more: [Size]) {
-  require is_path(blocks, path, none, heads), heads.is_prefix_of(more)
-  claim is_path(blocks, path, none, more)
-
-  prove every head in heads { more.has(head) }
 }

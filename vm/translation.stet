@@ -3,7 +3,7 @@
 import ./bytecode { Binary, Expression, Instruction, Operand, Register }
 import ./code { Location, Op, near_size }
 import ./faithful { code_adds_up }
-import ./frame { Layout, scratch_size, values_are_apart }
+import ./frame { Layout, scratch_size }
 import ./meaning { State, value_of }
 import ./op_meaning { Action, Core, action_of, arity_of, ops_add_up }
 import ./usage { any_writes, is_named, reads_first, usage_adds_up }
@@ -69,12 +69,6 @@ pub spec fn needs_only(top: Layout, code: [Instruction], bottom: Layout) -> Bool
   }
 }
 
-pub proof fn translate_nothing(layout: Layout, steps: Int) {
-  claim translates(layout, [], [], layout, steps)
-
-  unfold translates(layout, [], [], layout, steps)
-}
-
 pub proof fn translate_more(
   top: Layout,
   first_ops: [Op],
@@ -90,9 +84,6 @@ pub proof fn translate_more(
   require top.extends(middle)
   claim translates(top, first_ops + ops, first + code, bottom, steps)
 
-  unfold translates(top, first_ops, first, middle, steps)
-  unfold translates(middle, ops, code, bottom, steps + first.size)
-  unfold translates(top, first_ops + ops, first + code, bottom, steps)
   prove every register: Register {
     any_writes(first + code, register)
         == (any_writes(first, register) or any_writes(code, register))
@@ -115,7 +106,6 @@ pub proof fn translate_more(
   } by {
     ops_add_up(core, first_ops, ops)
     code_adds_up(state, first, code)
-    prove are_level(middle, core.after_ops(first_ops), state.after_all(first), steps + first.size)
   }
 }
 
@@ -169,32 +159,6 @@ proof fn actions_alike(
   )
 }
 
-pub proof fn near_op(near: Op, op: Op) {
-  require is_same_op(near, op), op.kind is not :fetch | :stash
-  claim carries_out([near], op, near.to, near.a, near.b, near.c, near.d)
-
-  prove every core: Core {
-    if core.is_inside() {
-      action = action_of(
-        op,
-        core.at(near.a),
-        core.at(near.b),
-        core.at(near.c),
-        core.at(near.d),
-        core.arrays,
-        core.trap_codes,
-      )
-      identical(core.after_ops([near]), core.perform(action, near.to, op.steps))
-    }
-  } by {
-    values = [core.at(near.a), core.at(near.b), core.at(near.c), core.at(near.d)]
-    actions_alike(near, op, values, values, core.arrays, core.trap_codes)
-    prove identical(core.after_ops([near]), core.after(near))
-  }
-
-  unfold carries_out([near], op, near.to, near.a, near.b, near.c, near.d)
-}
-
 // Whether the ops copy each of these locations that's far to the scratch slot of its position.
 pub spec fn fetches(ops: [Op], locations: [Location]) -> Bool {
   opaque
@@ -205,20 +169,6 @@ pub spec fn fetches(ops: [Op], locations: [Location]) -> Bool {
       }
     }
   }
-}
-
-pub proof fn fetch_nothing() {
-  claim fetches([], [])
-
-  unfold fetches([], [])
-}
-
-pub proof fn skip_fetch(ops: [Op], locations: [Location], next: Location) {
-  require fetches(ops, locations), next < near_size
-  claim fetches(ops, locations + [next])
-
-  unfold fetches(ops, locations)
-  unfold fetches(ops, locations + [next])
 }
 
 pub proof fn add_fetch(op: Op, ops: [Op], locations: [Location]) {
@@ -246,12 +196,9 @@ pub proof fn add_fetch(op: Op, ops: [Op], locations: [Location]) {
       frame: core.frame.with_entry(op.to, core.at(op.detail)),
     })
 
-    unfold fetches(ops, locations)
     prove fetched.is_inside()
     slot_stays(fetched, ops, op.to)
   }
-
-  unfold fetches([op] + ops, locations + [op.detail])
 }
 
 pub spec fn keeps_slots_from(ops: [Op], slot: Int) -> Bool {
@@ -305,11 +252,8 @@ pub proof fn far_op(
     locations = [a, b, c, d]
     prove are_similar(ready, core) and every at, location in locations {
       location < near_size or identical(ready.at(at), core.at(location))
-    } by {
-      unfold fetches(before, locations)
     }
 
-    prove locations[0] == a and locations[1] == b and locations[2] == c and locations[3] == d
     actions_alike(
       near,
       op,
@@ -329,8 +273,6 @@ pub proof fn far_op(
       })
     }
   }
-
-  unfold carries_out(before + [near] + after, op, to, a, b, c, d)
 }
 
 // What an op reads, as the program names it.
@@ -438,10 +380,7 @@ pub proof fn find_operands(
       core.arrays,
       core.trap_codes,
     )
-    unfold carries_out(ops, op, to, a, b, c, d)
   }
-
-  unfold does(layout, ops, op, to, operands)
 }
 
 // A layout has all that the one below it has, if only reads come between them.
@@ -456,8 +395,6 @@ pub proof fn suits_below(
 ) {
   require has_read(top, operands, bottom), suits(top, core, state, steps), are_similar(after, core)
   claim suits(bottom, after, state, steps)
-
-  values_are_apart(bottom)
 }
 
 // Instructions
@@ -481,27 +418,7 @@ pub proof fn translate_output(
     if suits(top, core, state, steps) {
       are_level(bottom, core.after_ops(ops), state.after_all([instruction]), steps + 1)
     }
-  } by {
-    prove identical(state.after_all([instruction]), state.after(instruction))
-    action = Operands { a: x }.action(op, state, core.trap_codes)
-    prove identical(action, :output(value_of(x, state.registers)))
-    done = core.perform(action, 0, op.steps)
-    prove are_similar(core.after_ops(ops), done) by {
-      unfold does(top, ops, op, 0, Operands { a: x })
-    }
-
-    suits_below(
-      top,
-      Operands { a: x },
-      bottom,
-      done,
-      core.after_ops(ops),
-      state.after(instruction),
-      steps + 1,
-    )
   }
-
-  unfold translates(top, ops, [instruction], bottom, steps)
 }
 
 // Whether the register has given its location back, unless it's carried.
@@ -510,30 +427,6 @@ pub spec fn has_written(top: Layout, register: Register, bottom: Layout) -> Bool
     top.location_of(other)
       == if other == register { top.home_of(other) } else { bottom.location_of(other) }
   }
-}
-
-pub proof fn drop_assignment(
-  top: Layout,
-  register: Register,
-  expression: Expression,
-  bottom: Layout,
-  steps: Int,
-) {
-  require has_written(top, register, bottom), bottom.location_of(register) == 0
-  require expression is not :unary(:sqrt, _) | :binary(:divide, _, _) | :load(_, _)
-  claim translates(top, [], [:assign(register, expression)], bottom, steps)
-
-  instruction = Instruction.assign(register, expression)
-  prove every core: Core, state: State {
-    if suits(top, core, state, steps) {
-      are_level(bottom, core.after_ops([]), state.after_all([instruction]), steps + 1)
-    }
-  } by {
-    prove identical(state.after_all([instruction]), state.after(instruction))
-    prove meaning.outcome_of(expression, state.registers, state.arrays) is :value(_)
-  }
-
-  unfold translates(top, [], [instruction], bottom, steps)
 }
 
 // Instructions that one op is to stand for, the register that the last one writes, and the steps
@@ -591,36 +484,6 @@ spec fn Job.has_result(self, before: Core, core: Core, state: State, to: Int) ->
     and state.steps == core.steps + @steps + @code.size
 }
 
-pub proof fn compile_job(
-  job: Job,
-  top: Layout,
-  ops: [Op],
-  op: Op,
-  to: Int,
-  operands: Operands,
-  bottom: Layout,
-) {
-  require job.is_done_by(op, operands, bottom),
-    does(top, ops, op, to, operands),
-    has_read(top, operands, bottom)
-  claim job.is_compiled(top, ops, to, bottom)
-
-  unfold job.is_done_by(op, operands, bottom)
-  prove every core: Core, state: State {
-    if suits(top, core, state, job.steps) {
-      job.has_result(core, core.after_ops(ops), state.after_all(job.code), to)
-    }
-  } by {
-    action = operands.action(op, state, core.trap_codes)
-    prove job.has_effect(op, action, state)
-    prove are_similar(core.after_ops(ops), core.perform(action, to, op.steps)) by {
-      unfold does(top, ops, op, to, operands)
-    }
-  }
-
-  unfold job.is_compiled(top, ops, to, bottom)
-}
-
 // The location that a result goes to is free above it, so the job's operands may be there too.
 pub proof fn translate_job(job: Job, top: Layout, ops: [Op], middle: Layout, bottom: Layout) {
   require has_written(middle, job.register, bottom),
@@ -628,7 +491,6 @@ pub proof fn translate_job(job: Job, top: Layout, ops: [Op], middle: Layout, bot
   claim translates(top, ops, job.code, bottom, job.steps) and top.extends(bottom)
 
   to = bottom.location_of(job.register)
-  unfold job.is_compiled(top, ops, to, middle)
   prove every core: Core, state: State {
     if suits(top, core, state, job.steps) {
       are_level(bottom, core.after_ops(ops), state.after_all(job.code), job.steps + job.code.size)
@@ -637,8 +499,6 @@ pub proof fn translate_job(job: Job, top: Layout, ops: [Op], middle: Layout, bot
     (done, after) = (core.after_ops(ops), state.after_all(job.code))
     prove job.has_result(core, done, after, to)
     if after.is_running() {
-      values_are_apart(bottom)
-      prove has_constants(bottom, done)
       prove every register: Register {
         bottom.location_of(register) == 0
           or identical(done.at(bottom.location_of(register)), after.value(register))
@@ -647,8 +507,6 @@ pub proof fn translate_job(job: Job, top: Layout, ops: [Op], middle: Layout, bot
       }
     }
   }
-
-  unfold translates(top, ops, job.code, bottom, job.steps)
 }
 
 proof fn unwritten_stays(state: State, code: [Instruction], register: Register) {
@@ -708,18 +566,7 @@ pub proof fn plain_job(
     }
   } by {
     prove identical(state.after_all(job.code), state.after(instruction))
-    prove identical(
-      operands.action(op, state, core.trap_codes),
-      match meaning.outcome_of(expression, state.registers, state.arrays) {
-        :value(value) => Action.put(value)
-        :fault(fault) => Action.go(:fault(fault))
-      },
-    ) by {
-      cases expression
-    }
   }
-
-  unfold job.is_done_by(op, operands, layout)
 }
 
 // A sum or a difference of a product and another operand.
@@ -755,33 +602,9 @@ pub proof fn one_product(
       job.has_effect(op, operands.action(op, state, core.trap_codes), state)
     }
   } by {
-    prove identical(state.after_all([first]), state.after(first))
-    prove identical(state.after_all(job.code), state.after(first).after(last))
-    assign_product(state, product, p, q)
     (made, other) = (state.after(first).value(product), value_in(state, operands.a))
     op_meaning.operands_commute(made, other)
-    prove identical(
-      meaning.outcome_of(:binary(operation, x, y), state.after(first).registers, state.arrays),
-      :value(
-        if operation is :add {
-          other + made
-        } else if is_named(y, product) {
-          other - made
-        } else {
-          made - other
-        }
-      ),
-    )
   }
-
-  prove every register: Register {
-    any_writes(job.code, register) == (register == product or register == job.register)
-      and (not operands.name(register) or reads_first(job.code, register))
-  } by {
-    usage_adds_up([first], [last], register)
-  }
-
-  unfold job.is_done_by(op, operands, layout)
 }
 
 // A sum or a difference of two products.
@@ -822,8 +645,6 @@ pub proof fn two_products(
       job.has_effect(op, operands.action(op, state, core.trap_codes), state)
     }
   } by {
-    prove identical(state.after_all([first]), state.after(first))
-    prove identical(state.after_all([first, second]), state.after(first).after(second))
     prove identical(state.after_all(job.code), state.after(first).after(second).after(last))
     if operands.a is some(m)
         and operands.b is some(n)
@@ -833,17 +654,6 @@ pub proof fn two_products(
       assign_product(state.after(first), right, p, q)
     }
   }
-
-  prove every register: Register {
-    any_writes(job.code, register)
-        == (register == left or register == right or register == job.register)
-      and (not operands.name(register) or reads_first(job.code, register))
-  } by {
-    usage_adds_up([first], [second], register)
-    usage_adds_up([first, second], [last], register)
-  }
-
-  unfold job.is_done_by(op, operands, layout)
 }
 
 proof fn assign_product(state: State, to: Register, x: Operand, y: Operand) {
