@@ -29,6 +29,41 @@ test "each call emits its own operation" {
   expect run(code, []) == [2.25, 2.25, -3.0, 1.5, 0.75, -5.25, -6.75, -0.75, -2.25, 3.0, 4.0, 3.0]
 }
 
+test "each call writes the register that it's given" {
+  var code = Builder.new()
+  (squares, x) = (code.table([0.0, 1.0, 4.0]), code.move(-2.25))
+  targets = List.filled_by(13, _ => code.move(9.0))
+  code.move(x, into: targets[0])
+  code.negate(x, into: targets[1])
+  code.abs(x, into: targets[2])
+  code.floor(x, into: targets[3])
+  code.sqrt(2.25, into: targets[4])
+  code.add(x, 3.0, into: targets[5])
+  code.subtract(x, 3.0, into: targets[6])
+  code.multiply(x, 3.0, into: targets[7])
+  code.divide(x, 3.0, into: targets[8])
+  code.min(x, 3.0, into: targets[9])
+  code.max(x, 3.0, into: targets[10])
+  code.load(squares, 2.0, into: targets[11])
+  code.size(squares, into: targets[12])
+  for target in targets { code.output(target) }
+  expect run(code, [])
+    == [-2.25, 2.25, 2.25, -3.0, 1.5, 0.75, -5.25, -6.75, -0.75, -2.25, 3.0, 4.0, 3.0]
+}
+
+test "jump_if jumps just when its comparison holds, and jump_unless when it doesn't, even on a NaN" {
+  (comparison, x) = (each(Comparison.all), each(0.0, 1.0, 2.0, F64.nan()))
+  var code = Builder.new()
+  (first, second) = (code.label(), code.label())
+  code.jump_if(x, comparison, 1.0, first)
+  code.output(0.0)
+  code.place(first)
+  code.jump_unless(x, comparison, 1.0, second)
+  code.output(1.0)
+  code.place(second)
+  expect run(code, []) == [if comparison.holds(x, 1.0) { 1.0 } else { 0.0 }]
+}
+
 test "a loop adds up its input" {
   var code = Builder.new()
   items = code.input()

@@ -87,6 +87,9 @@ pub fn Machine.run_each<n, E>(
 ) fails E {
   require common.size + 1 == @input_count
 
+  // Reporter has the rest: each visit is the next item's, and its run is the program's.
+  claim if succeeds { Reporter.finish called }
+
   var reporter = Reporter.new(
     proof_only(
       Share {

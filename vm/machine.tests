@@ -3,6 +3,7 @@ import ../tests/formulas
 import ../tests/nested
 import ../tests/plain { Ending }
 import ../tests/tangled
+import ./builder { Builder }
 import ./bytecode { Block, Instruction, Register }
 import ./numbering
 
@@ -164,10 +165,40 @@ test "a visit that fails is the last" {
   var machine =
     Machine.new(Program { arrays: [:input], blocks: [Block { instructions: [], exit: :finish }] })
   var visited = 0
-  expect machine.run_each([], List.filled(20_000, [0.0]), run => {
+  (count, last) = each((20, 7), (20_000, 700), (20_000, 19_000))
+  expect machine.run_each([], List.filled(count, [0.0]), run => {
     visited += 1
-    if run.index == 700 { fail Enough {} }
+    if run.index == last { fail Enough {} }
   }) fails Enough {}
 
-  expect visited == 701
+  expect visited == last + 1
+}
+
+// Outputs its input, and then counts down from it.
+fn countdown() -> Program {
+  var code = Builder.new()
+  (count, again) = (code.load(code.input(), 0.0), code.label())
+  code.output(count)
+  code.place(again)
+  code.jump_if(code.subtract(count, 1.0, into: count), :greater, 0.0, again)
+  code.build()
+}
+
+// The sizes are on each side of a team, a share and a round. Each run has an answer of its own, and
+// they take different steps, so that some are stopped by the limit and their neighbours aren't.
+test "each item is visited once and in order, with its own limit, however many there are" {
+  count = each(0, 1, 8, 9, 32, 33, 512, 513, 8192, 8193, 16_385)
+  items = List.filled_by(count, at => [
+    if at % 11 == 10 { F64.infinity() } else { F64(at % 7 / 5) * 3.0 + 1.0 / F64(at + 2) },
+  ])
+  (program, max_steps) = (countdown(), each(5, 6, 12))
+  var visited = 0
+  Machine.new(program).run_each([], items, max_steps, run => {
+    expected = plain.run(program, [items[visited].list()], max_steps)
+    expect (run.index, observed(run).behaviour(), run.steps)
+      == (visited, expected.behaviour(), expected.steps)
+    visited += 1
+  })
+
+  expect visited == count
 }
