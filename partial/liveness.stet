@@ -8,7 +8,11 @@ import ./words { Word, are_in_order, has_register }
 
 // Spreads each Word's reads back through the blocks that don't write them. It visits only the
 // blocks where those are live, so registers that are used briefly cost little in a large program.
-pub fn live_registers(blocks: [Block], before: Groups<Size>, word_count: Size) -> Groups<Word> {
+internal fn live_registers(
+  blocks: [Block],
+  before: Groups<Size>,
+  word_count: Size,
+) -> Groups<Word> {
   proved require lists_predecessors(before, blocks)
   claim covers_reads(result, blocks)
 

@@ -20,13 +20,13 @@ const round_size = 16 * share_size
 pub type Loaded { pub readonly code: read Code, frame: [F64], pub readonly common: [[F64]] }
   claim @code.is_compiled() and @code.fits(@frame) and @code.takes(@common.size + 1)
 
-pub inline fn Loaded.new(code: Code, frame: [F64], common: [[F64]]) -> Loaded {
+internal inline fn Loaded.new(code: Code, frame: [F64], common: [[F64]]) -> Loaded {
   proved require code.is_compiled() and code.fits(frame) and code.takes(common.size + 1)
 
   Loaded { code, frame, common }
 }
 
-pub fn run_each<n, E>(
+internal fn run_each<n, E>(
   loaded: Loaded,
   items: [[F64; n]],
   max_steps: Size,

@@ -51,7 +51,7 @@ test "each call writes the register that it's given" {
     == [-2.25, 2.25, 2.25, -3.0, 1.5, 0.75, -5.25, -6.75, -0.75, -2.25, 3.0, 4.0, 3.0]
 }
 
-test "jump_if jumps just when its comparison holds, and jump_unless when it doesn't, even on a NaN" {
+test "jump_if jumps when its comparison holds, and jump_unless when it doesn't, even on a NaN" {
   (comparison, x) = (each(Comparison.all), each(0.0, 1.0, 2.0, F64.nan()))
   var code = Builder.new()
   (first, second) = (code.label(), code.label())

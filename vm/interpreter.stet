@@ -25,7 +25,7 @@ pub type Ending = finished | fault(Fault) | out_of_steps
 //
 // The limit is only tested where a run does something that can be seen. So it may compute a little
 // past the limit, but nothing comes of that.
-pub fn execute(
+internal fn execute(
   code: Code,
   inputs: [[F64]],
   max_steps: Size,

@@ -6,7 +6,7 @@ import ./meaning { Place }
 import ./op_meaning { Core, is_forwarded, is_test }
 
 // Points each op that leaves its trace at its target, and forwards the results within each trace.
-pub fn link(edit ops: [Op], addresses: [u32]) {
+internal fn link(edit ops: [Op], addresses: [u32]) {
   proved require every op in ops { not is_forwarded(op) }
   claim are_linked(ops, old ops, addresses) and are_fed(ops)
 

@@ -52,7 +52,7 @@ pub simd fn Team.new(frame: [F64]) -> Team {
 
 // Makes a run for each item, which is its last input. The others are in `common`. It puts the runs
 // in the results from the record `first` on, and returns those that it gave up.
-pub simd fn Team.run<n>(
+internal simd fn Team.run<n>(
   edit self,
   code: Code,
   common: [[F64]],

@@ -22,6 +22,15 @@ pub spec type Action = nothing | put(F64) | output(F64) | go(Place)
 pub spec fn Core.at(self, location: Int) -> F64 { @frame.get(location) else 0.0 }
 pub spec fn Core.is_inside(self) -> Bool { @place is none }
 
+// A proof's Ints have no limit, but a location does.
+pub spec fn Core.with_value(self, location: Int, value: F64) -> Core {
+  if 0 <= location <= u32.max_value() {
+    Core { ..self, frame: @frame.with_entry(location, value) }
+  } else {
+    self
+  }
+}
+
 pub spec fn Core.after_ops(self, ops: [Op]) -> Core {
   decreases ops.size
   claim identical(result.arrays, @arrays) and result.trap_codes == @trap_codes
@@ -49,7 +58,7 @@ pub spec fn Core.perform(self, action: Action, to: Int, steps_in_trace: Int) -> 
   steps = @steps + steps_in_trace
   match action {
     :nothing => self
-    :put(value) => Core { ..self, frame: @frame.with_entry(to, value) }
+    :put(value) => @with_value(to, value)
     :output(value) => Core {
       ..self,
       outputs: @outputs + [value],

@@ -8,7 +8,7 @@ pub type Reporter { pub readonly count: Size, pub readonly owed: ProofOnly<Share
 
 pub fn Reporter.new(owed: ProofOnly<Share>) -> Reporter { Reporter { count: 0, owed } }
 
-pub inline fn Reporter.report<E>(edit self, run: Run, visit: fn(Run) fails E) fails E {
+internal inline fn Reporter.report<E>(edit self, run: Run, visit: fn(Run) fails E) fails E {
   // It's the next item's run, and has just the answers, ending and steps that the program gives it.
   proved require run.index == @count and @owed.accepts(@count, report_of(run))
 
@@ -16,7 +16,7 @@ pub inline fn Reporter.report<E>(edit self, run: Run, visit: fn(Run) fails E) fa
   visit(run)
 }
 
-pub fn Reporter.finish(self) {
+internal fn Reporter.finish(self) {
   // No item has been left out.
   proved require @count == @owed.arrays.size
 }

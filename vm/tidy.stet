@@ -42,16 +42,16 @@ pub fn Draft.new(blocks: Size, instructions: Size) -> Draft {
 pub inline fn Draft.block_count(self) -> Size { @pieces.size }
 
 pub inline fn Draft.end_block(edit self, exit: Exit) {
-  proved require @is_valid()
-  claim @has((old self).blocks() + [Block { instructions: (old self).open_code(), exit }], [])
+  claim if (old self).is_valid() {
+    @has((old self).blocks() + [Block { instructions: (old self).open_code(), exit }], [])
+  }
 
   @pieces.push(Piece { end: @instructions.size, exit })
 }
 
 pub fn Draft.add_block(edit self, instructions: [Instruction], exit: Exit) {
-  proved require @is_valid()
-  claim @is_valid()
-  claim if (old self).open_code().is_empty() {
+  claim if (old self).is_valid() { @is_valid() }
+  claim if (old self).is_valid() and (old self).open_code().is_empty() {
     @has((old self).blocks() + [Block { instructions, exit }], [])
   }
 
@@ -60,7 +60,6 @@ pub fn Draft.add_block(edit self, instructions: [Instruction], exit: Exit) {
 }
 
 pub fn Draft.tidy(edit self) -> List<Block> {
-  proved require @is_valid()
   claim every arrays: List<List<F64>> { retraces(result, (old self).blocks(), arrays, 0) }
 
   @skip_empty_blocks()
@@ -81,8 +80,6 @@ inline fn Draft.instructions_of(self, at: Size) -> [Instruction] {
 // Points each exit past the blocks that only jump. One pass, from the end, skips any chain that
 // runs forward, and can't be caught in an empty loop.
 fn Draft.skip_empty_blocks(edit self) {
-  proved require @is_valid()
-  claim @is_valid()
   claim @pieces.is_empty()
     or every arrays: List<List<F64>> { retraces(@blocks(), (old self).blocks(), arrays, 0) }
 

@@ -191,10 +191,7 @@ pub proof fn add_fetch(op: Op, ops: [Op], locations: [Location]) {
     ops_add_up(core, [op], ops)
     fetched = core.after(op)
     prove identical(core.after_ops([op]), fetched)
-    prove identical(fetched, Core {
-      ..core,
-      frame: core.frame.with_entry(op.to, core.at(op.detail)),
-    })
+    prove identical(fetched, core.with_value(op.to, core.at(op.detail)))
 
     prove fetched.is_inside()
     slot_stays(fetched, ops, op.to)
@@ -267,10 +264,7 @@ pub proof fn far_op(
     if to >= near_size {
       prove action is :put(_) | :go(_)
       prove identical(core.after_ops(before + [near] + after), done.after(after[0]))
-      prove not done.is_inside() or identical(done.after(after[0]), Core {
-        ..done,
-        frame: done.frame.with_entry(to, done.at(0)),
-      })
+      prove not done.is_inside() or identical(done.after(after[0]), done.with_value(to, done.at(0)))
     }
   }
 }
@@ -479,7 +473,7 @@ pub spec fn Job.is_compiled(self, top: Layout, ops: [Op], to: Int, bottom: Layou
 
 spec fn Job.has_result(self, before: Core, core: Core, state: State, to: Int) -> Bool {
   if not state.is_running() { return have_met(core, state) }
-  are_similar(core, Core { ..before, frame: before.frame.with_entry(to, state.value(@register)) })
+  are_similar(core, before.with_value(to, state.value(@register)))
     and have_same_outputs(core, state)
     and state.steps == core.steps + @steps + @code.size
 }
