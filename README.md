@@ -100,16 +100,29 @@ Every value is an F64, and an operand is a register or a constant. A program rea
 A machine compiles its program into traces, which are paths that are only entered at the top. It drops results that nothing reads, unless they might fault, and does a sum and its products in one operation, still rounding after each. `steps` counts the program's own instructions all the same.
 
 ## What's proved, and what's tested
-Proved:
-- `specialise` ends, for every program and input, and the cost that it reports is within the budget. `Machine.run` ends, and counts no more than `max_steps`.
-- Whatever is folded or emitted for one instruction has just that instruction's effect: the same bits, output or fault. A specialised exit goes the same way as the original.
-- The memo returns a block only for the same position, and never changes a block's key once it has one.
+The proofs are stated in terms of vm/meaning.stet, which says what a program does and calls none of the package's code. A claim about a result covers the calls that return. Your own project doesn't have to prove them again, though `stet prove deps` does.
+
+Proved, for every program, input and budget:
+- **A specialised program does just what its original does.** It gives the same answers, bit for bit and in order, and then finishes, has the same fault or runs forever, as the original does. That covers finding the live registers, closing loops, falling back, removing jumps and renumbering registers. See `specialise` in specialiser.stet.
+- **A block is reused only when the known values it relies on match.** A memo key has exactly the known values of the live registers, bit for bit, and a block starts with exactly those. Nothing is assumed of what's left in its dead registers.
+- **Specialising ends,** and the cost that it reports is within the budget.
+- **`Machine.run` gives the program's answers, fault and steps,** whatever the machine has run before. That covers traces, fused operations, dropped results, reused slots and forwarding. It fails with `OutOfSteps` just when the program needs more than `max_steps`, and then has the outputs that were made in time. It ends, and doesn't panic.
+- **`run_each` reports each item once and in order,** unless `visit` fails. Each run has the answers, fault and steps that `run` would give it, under its own `max_steps`. Making the runs ends, and doesn't panic. See vm/reporter.stet.
+- **These fit together.** Machines for a program and for its specialised form give the same answers and fault, unless `max_steps` stops one. See proved.stet.
+
+Where the proofs stop:
+- `run_each` is proved for items of 1, 3, 4 and 16 numbers, since the prover takes one size at a time. The code is the same for every size.
+- That a whole call of `run_each` ends is proved with a `visit` that does nothing. Yours has to end too.
+- The claims about visits are on `Reporter.report`, which is the only code that calls `visit`. They wouldn't see a call that went round it, so the visits are tested as well.
+- The proofs take it that the compiler's vector code and threads do what the source says, and that memory doesn't run out. test/large.stet tries the built code on the cores and vectors that it finds.
+
+Checked at run time, with a panic:
+- That a call has the right number of inputs.
+- That a new machine's code names only the arrays, locations, traps and targets that it has.
 
 Only tested:
-- That the memo's key has exactly the known values of the live registers, so 0 never stands in for -0, and that a block starts with just those values.
-- That those pieces add up to a whole program with the original's answers and faults. That includes finding which registers a block relies on, closing loops, falling back and removing jumps. Thousands of random programs are specialised at random budgets, and compared with their originals in a plain interpreter. Each result also has to be exactly what a plain specialiser returns.
-- That a specialised run takes no more steps than the original, apart from one jump if it falls back, and that the code's growth is within the limit above.
-- The machine's answers, faults and steps, from both `run` and `run_each`, against that same interpreter. That `run_each` ends is only tested too.
-- The builder, by examples.
+- That specialising helps, since the proofs would allow a result that's just the original. Tests cover unrolling, that states share code when they differ only in dead values, that a specialised run takes no more steps than the original, apart from one jump if it falls back, and that the code's growth is within the limit above. Thousands of random programs are specialised at random budgets, and each result has to be exactly what a plain specialiser returns.
+- That `specialise` and `Machine.new` don't panic, and that `Machine.new` ends.
+- That vm/meaning.stet says what this page does. The specialiser and the machine are proved against it, and tested against a separate plain interpreter.
+- The builder, by examples. Only its last step, which removes jumps, is proved.
 - The tracer, against plain geometry.
-- That the package doesn't panic. Passing the wrong number of inputs is checked at run time, and does panic.
