@@ -179,3 +179,28 @@ test "a known loop is unrolled around an unknown one" {
   expect not special.fell_back and not loads_from(special.program, 1)
   expect run(special.program, [[1.0, 2.0, 3.0]]) == [3.0, 6.0, 123.0]
 }
+
+// Counts to n in each of some rounds, for the inputs [rounds] and [n, skips]. If `skips` is 1, it
+// enters the counting loop in the middle, and so leaves out each 0.
+fn rounds_of_counting() -> Program {
+  var code = Builder.new()
+  (rounds, counting) = (code.load(code.input(), 0.0), code.input())
+  (n, skips, round) = (code.load(counting, 0.0), code.load(counting, 1.0), code.move(0.0))
+  (next_round, again, middle) = (code.label(), code.label(), code.label())
+  code.place(next_round)
+  count = code.move(0.0)
+  code.jump_if(skips, :equal, 1.0, middle)
+  code.place(again)
+  code.output(count)
+  code.place(middle)
+  code.jump_if(code.add(count, 1.0, into: count), :less, n, again)
+  code.jump_if(code.add(round, 1.0, into: round), :less, rounds, next_round)
+  code.build()
+}
+
+test "a known loop is unrolled around an unknown one that has two ways in" {
+  special = specialise(rounds_of_counting(), [[2.0], none])
+  expect not special.fell_back and special.program.instruction_count() < 50
+  expect run(special.program, [[3.0, 0.0]]) == [0.0, 1.0, 2.0, 0.0, 1.0, 2.0]
+  expect run(special.program, [[3.0, 1.0]]) == [1.0, 2.0, 1.0, 2.0]
+}
