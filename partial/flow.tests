@@ -82,3 +82,35 @@ test "loops are found wherever their blocks are, and a join isn't one" {
   flow = Flow.of(blocks, 0)
   expect List.filled_by(6, at => flow.body_of(at).sorted()) == [[], [], [2], [], [2, 3, 4], []]
 }
+
+// Whether one block leads to another by at least one exit, without leaving the loop.
+fn leads_within(blocks: [Block], body: [Size], from: Size, to: Size) -> Bool {
+  var found = Set.of(blocks[from].exit.targets().filter(next => body.has(next))), done = 0
+  while done < found.size {
+    found.extend(blocks[found.key_at(done)].exit.targets().filter(next => body.has(next)))
+    done += 1
+  }
+
+  found.has(to)
+}
+
+test "a run can go round all of a loop, and two loops are either apart or one inside the other" {
+  for seed in 0..1000 {
+    var rng = random.new(u64(seed))
+    blocks = tangled.program(edit rng).blocks
+    flow = Flow.of(blocks, 4)
+    for header in 0..blocks.size {
+      body = flow.body_of(header)
+      for at in body {
+        expect leads_within(blocks, body, header, at) and leads_within(blocks, body, at, header)
+        expect at == header or flow.body_of(at).all(inner => inner != header and body.has(inner))
+      }
+
+      for other in 0..blocks.size {
+        expect body.has(other)
+          or flow.body_of(other).has(header)
+          or not flow.body_of(other).any(at => body.has(at))
+      }
+    }
+  }
+}
