@@ -13,8 +13,7 @@ pub type Flow {
   // For each block, the headers of the loops that it's in, in order.
   loops: Groups<Size>,
 
-  // For each block that's a loop's header, the blocks of that loop. A loop that can be entered in
-  // the middle also gets the blocks that lead there.
+  // For each block that's a loop's header, the blocks of that loop.
   bodies: Groups<Size>,
 }
 
@@ -62,13 +61,16 @@ fn predecessors(blocks: [Block]) -> Groups<Size> {
 
 // Returns a pair of a header and a block for each block of each loop, in the order of the headers.
 fn loop_members(blocks: [Block], before: Groups<Size>) -> List<(Size, Size)> {
-  tails = Groups.of(blocks.size, back_edges(blocks))
+  (edges, descendants) = search(blocks)
+  tails = Groups.of(blocks.size, edges)
   var found = List<(Size, Size)>(), latest_loop = List<Size?>.filled(blocks.size, none)
   found.reserve(blocks.size)
   for header in 0..blocks.size {
     if tails.at(header).is_empty() { continue }
 
-    // The loop is what leads to a tail without passing the header. No block joins it twice.
+    // The loop is what the search found from the header, and leads to a tail. Other blocks may
+    // lead into its middle. No block joins it twice.
+    (first_found, end_found) = descendants[header]
     first = found.size
     latest_loop[header] = header
     found.push((header, header))
@@ -76,6 +78,7 @@ fn loop_members(blocks: [Block], before: Groups<Size>) -> List<(Size, Size)> {
       (_, at) = found.get(done) else break
       for earlier in if at == header { tails.at(header) } else { before.at(at) } {
         if latest_loop[earlier] == header { continue }
+        if not (first_found <= descendants[earlier].0 < end_found) { continue }
         latest_loop[earlier] = header
         found.push((header, earlier))
       }
@@ -89,9 +92,13 @@ type Visit = unseen | on_path | done
 
 // Searches depth first for exits that lead back to a block on the path. Returns pairs of such a
 // target and the block that has the exit.
-fn back_edges(blocks: [Block]) -> List<(Size, Size)> {
+//
+// It numbers the blocks from 1 as it finds them, and also returns the range of numbers that it gave
+// out while each block was on the path.
+fn search(blocks: [Block]) -> (List<(Size, Size)>, List<(Int, Int)>) {
   var visits = List.filled(blocks.size, Visit.unseen), path = List<Size>()
-  var edges = List<(Size, Size)>()
+  var edges = List<(Size, Size)>(), descendants = List.filled(blocks.size, (0, 0)), count = 1
+  descendants[0].0 = count
   path.reserve(blocks.size)
   path.push(0)
   visits[0] = :on_path
@@ -101,17 +108,20 @@ fn back_edges(blocks: [Block]) -> List<(Size, Size)> {
     if first_unseen(blocks[at], visits) is some(next) {
       visits[next] = :on_path
       path.push(next)
+      count += 1
+      descendants[next].0 = count
     } else {
       blocks[at].exit.each_target(target => if visits[target] is :on_path {
         edges.push((target, at))
       })
 
       visits[at] = :done
+      descendants[at].1 = count + 1
       _ = path.pop()
     }
   }
 
-  edges
+  (edges, descendants)
 }
 
 inline fn first_unseen(block: Block, visits: [Visit]) -> Size? {

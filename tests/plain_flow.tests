@@ -41,44 +41,37 @@ fn add_registers(edit registers: Set<Register>, operands: [Operand]) {
 
 pub data Loop { body: Set<Size>, writes: Set<Register> }
 
-// Returns the loops, by their headers. A loop that can be entered in the middle also gets the
-// blocks that lead there.
+// Returns the loops, by their headers. A loop is the blocks that a depth-first search finds from
+// its header, and that lead back there through one another.
 pub fn loops(blocks: [Block]) -> Map<Size, Loop> {
-  before = predecessors(blocks)
-  var found = Map<Size, Loop>()
-  for header, tails in back_edges(blocks) {
-    var body = walk_back(before, tails.filter(tail => tail != header), earlier => earlier != header)
-    body.add(header)
-    found[header] = Loop { body, writes: Set.of(body.keys().flat_map(at => blocks[at].writes())) }
-  }
-
+  var found = Map<Size, Loop>(), seen = Set<Size>()
+  _ = search(blocks, predecessors(blocks), 0, edit seen, edit found)
   found
 }
 
-type Visit = unseen | on_path | done
+// Adds the loops among the blocks that it finds from here, and returns those blocks.
+fn search(
+  blocks: [Block],
+  before: [List<Size>],
+  at: Size,
+  edit seen: Set<Size>,
+  edit found: Map<Size, Loop>,
+) -> Set<Size> {
+  if not seen.add(at) { return Set() }
+  var descendants = Set<Size>.of([at])
+  for target in blocks[at].exit.targets() {
+    descendants.add_all(search(blocks, before, target, edit seen, edit found))
+  }
 
-// Searches depth first for exits that lead back to a block on the path, and returns the blocks that
-// have them, by their targets.
-fn back_edges(blocks: [Block]) -> Map<Size, List<Size>> {
-  var visits = List.filled(blocks.size, Visit.unseen), path: List<Size> = [0]
-  var tails = Map<Size, List<Size>>()
-  visits[0] = :on_path
-  while path.last() is some(at) {
-    targets = blocks[at].exit.targets()
-    if targets.first_where(target => visits[target] is :unseen) is some(next) {
-      visits[next] = :on_path
-      path.push(next)
-    } else {
-      for target in targets {
-        if visits[target] is :on_path { tails.get_or_insert(target, []).push(at) }
-      }
-
-      visits[at] = :done
-      _ = path.pop()
+  if before[at].any(tail => descendants.has(tail)) {
+    body = walk_back(before, [at], earlier => descendants.has(earlier))
+    found[at] = Loop {
+      body,
+      writes: Set.of(body.keys().flat_map(member => blocks[member].writes())),
     }
   }
 
-  tails
+  descendants
 }
 
 fn predecessors(blocks: [Block]) -> List<List<Size>> {
