@@ -204,3 +204,26 @@ test "a known loop is unrolled around an unknown one that has two ways in" {
   expect run(special.program, [[3.0, 0.0]]) == [0.0, 1.0, 2.0, 0.0, 1.0, 2.0]
   expect run(special.program, [[3.0, 1.0]]) == [1.0, 2.0, 1.0, 2.0]
 }
+
+// Outputs the items of its input before the first 0, apart from the negative ones.
+fn skip_negatives() -> Program {
+  var code = Builder.new()
+  (items, at) = (code.input(), code.move(0.0))
+  (again, end) = (code.label(), code.label())
+  code.place(again)
+  item = code.load(items, at)
+  code.add(at, 1.0, into: at)
+  code.jump_if(item, :less, 0.0, again)
+  code.jump_if(item, :equal, 0.0, end)
+  code.output(item)
+  code.jump(again)
+  code.place(end)
+  code.build()
+}
+
+test "an unknown loop stays a loop, even if a pass can skip its test for leaving" {
+  special = specialise(skip_negatives(), [none])
+  expect not special.fell_back
+    and special.program.instruction_count() <= 3 * skip_negatives().instruction_count()
+  expect run(special.program, [[-1.0, 2.0, -3.0, -4.0, 5.0, 0.0, 6.0]]) == [2.0, 5.0]
+}
