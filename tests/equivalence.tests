@@ -3,7 +3,7 @@
 import random { Rng }
 import ../optics
 import ../specialiser { Program, Specialised, specialise }
-import ../vm/bytecode { Register }
+import ../vm/bytecode { Block, Register }
 import ../vm/numbering
 import ./formulas
 import ./nested
@@ -99,6 +99,39 @@ test "so does a program whose registers have numbers that are far apart" {
     gap = tangled.pick(edit rng, [9, 1 << 40])
     spread = numbering.rename(blocks, register => Register { number: register.number * gap })
     _ = check(seed, edit rng, Program { arrays, blocks: spread })
+  }
+}
+
+// Makes every branch test an input, and has each block output a known count of the blocks so far.
+fn with_unknown_control(take program: Program) -> Program {
+  Program { arrays, blocks } = take program
+  (input, count) = (Register { number: 10 }, Register { number: 11 })
+  var changed: List<Block> = [
+    Block {
+      instructions: [
+        :assign(input, :size(specialiser.ArrayId { number: 0 })),
+        :assign(count, :unary(:move, :constant(0.0))),
+      ],
+      exit: :jump(1),
+    },
+  ]
+
+  for block in blocks {
+    var instructions = copy block.instructions, exit = block.exit.retarget(target => target + 1)
+    instructions.push(:assign(count, :binary(:add, :register(count), :constant(1.0))))
+    instructions.push(:output(:register(count)))
+    if edit exit is :branch(branch) { branch.left = :register(input) }
+    changed.push(Block { instructions, exit })
+  }
+
+  Program { arrays, blocks: changed }
+}
+
+test "if known values decide no branch, no loop is unrolled until the budget runs out" {
+  for seed in 0..2000 {
+    var rng = random.new(u64(seed))
+    program = with_unknown_control(tangled.program(edit rng))
+    expect (seed, specialise(program, [none, none]).fell_back) == (seed, false)
   }
 }
 
