@@ -227,3 +227,26 @@ test "an unknown loop stays a loop, even if a pass can skip its test for leaving
     and special.program.instruction_count() <= 3 * skip_negatives().instruction_count()
   expect run(special.program, [[-1.0, 2.0, -3.0, -4.0, 5.0, 0.0, 6.0]]) == [2.0, 5.0]
 }
+
+test "an interpreter of known code is unrolled, though its passes skip its test for leaving" {
+  // 1 doubles a number, 2 outputs it unless it's negative, and anything else stops.
+  var code = Builder.new()
+  (text, x, at) = (code.input(), code.load(code.input(), 0.0), code.move(0.0))
+  (again, double, end) = (code.label(), code.label(), code.label())
+  code.place(again)
+  opcode = code.load(text, at)
+  code.add(at, 1.0, into: at)
+  code.jump_if(opcode, :equal, 1.0, double)
+  code.jump_unless(opcode, :equal, 2.0, end)
+  code.jump_if(x, :less, 0.0, again)
+  code.output(x)
+  code.jump(again)
+  code.place(double)
+  code.add(x, x, into: x)
+  code.jump(again)
+  code.place(end)
+
+  special = specialise(code.build(), [[1.0, 2.0, 1.0, 1.0, 2.0, 0.0], none])
+  expect not special.fell_back and not loads_from(special.program, 0)
+  expect run(special.program, [[3.0]]) == [6.0, 24.0]
+}

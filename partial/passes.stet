@@ -3,11 +3,15 @@
 //
 // A loop's control is unknown if a pass tests whether to leave it, and known values decide none of
 // those tests. Unrolling such a loop for the sake of a known counter would never reach its end.
+//
+// A pass may also go round without such a test, as an interpreter's does once it has found an
+// instruction's handler. Then its control is unknown if known values decide none of its branches.
 
 import ../vm/bytecode { Exit }
 import ./flow { Flow }
 
-type Control = untested | unknown | known
+// A pass is `steered` if it has made no test for leaving, but known values decided another branch.
+type Control = untested | steered | unknown | known
 
 // A loop that a path is in, and the control of the pass that it's making.
 data Pass { header: Size, control: Control }
@@ -58,7 +62,11 @@ inline fn after_exit(pass: Pass, exit: Exit, is_decided: Bool, flow: Flow) -> Pa
   if pass.control is :known { return pass }
   :branch(branch) = exit else return pass
   if flow.is_in_loop(branch.yes, pass.header) and flow.is_in_loop(branch.no, pass.header) {
-    return pass
+    return if is_decided and pass.control is :untested {
+      Pass { ..pass, control: :steered }
+    } else {
+      pass
+    }
   }
 
   Pass { ..pass, control: if is_decided { :known } else { :unknown } }
@@ -66,5 +74,7 @@ inline fn after_exit(pass: Pass, exit: Exit, is_decided: Bool, flow: Flow) -> Pa
 
 // Whether going to this block would repeat a loop whose control is unknown.
 pub inline fn PassLog.has_unknown_control(self, passes: Passes, header: Size) -> Bool {
-  @entries[passes.start..passes.end].any(pass => pass.header == header and pass.control is :unknown)
+  @entries[passes.start..passes.end].any(
+    pass => pass.header == header and pass.control is :untested | :unknown
+  )
 }

@@ -219,30 +219,35 @@ fn fold(expression: Expression, arrays: [Source]) -> F64? fails Fault {
   }
 }
 
-type Control = untested | unknown | known
+// For each of a pass's branches, whether it may leave the loop and whether known values decided it.
+data Test { may_leave: Bool, is_decided: Bool }
 
-// The loops that a path is in, by their headers, and the control of the pass that each is making.
-type Passes { controls: Map<Size, Control> }
+// The loops that a path is in, by their headers, and the tests of the pass that each is making.
+type Passes { tests: Map<Size, List<Test>> }
 
-fn Passes.new() -> Passes { Passes { controls: Map() } }
+fn Passes.new() -> Passes { Passes { tests: Map() } }
 
 // Moves on to a block, which may be outside some of the loops, and may start a new pass of one.
 fn Passes.enter(edit self, position: Size, loops: Map<Size, Loop>) {
-  @controls.retain((header, _) => loops[header].body.has(position))
-  if loops.has(position) { @controls[position] = :untested }
+  @tests.retain((header, _) => loops[header].body.has(position))
+  if loops.has(position) { @tests[position] = [] }
 }
 
-// Notes the block's exit, which is a test of each loop that it may leave.
 fn Passes.note_exit(edit self, exit: Exit, is_decided: Bool, loops: Map<Size, Loop>) {
-  :branch(branch) = exit else return
-  for header, edit control in @controls {
-    if loops[header].body.has(branch.yes) and loops[header].body.has(branch.no) { continue }
-    control = if is_decided or control is :known { :known } else { :unknown }
+  if exit is not :branch(_) { return }
+  for header, edit tests in @tests {
+    may_leave = not exit.targets().all(target => loops[header].body.has(target))
+    _ = tests.push_unique(Test { may_leave, is_decided })
   }
 }
 
-// Whether going to this block would repeat a loop whose control is unknown.
-fn Passes.has_unknown_control(self, header: Size) -> Bool { @controls.get(header) == :unknown }
+// Whether going to this block would repeat a loop whose control is unknown. The tests for leaving
+// settle that, if there are any.
+fn Passes.has_unknown_control(self, header: Size) -> Bool {
+  tests = @tests.get(header) else return false
+  leaving = tests.filter(test => test.may_leave)
+  not (if leaving.is_empty() { tests[..] } else { leaving[..] }).any(test => test.is_decided)
+}
 
 fn tidy(take program: Program) -> Program {
   Program { arrays, blocks } = take program
