@@ -1,7 +1,7 @@
 // Checks that memory is in proportion to the work, by counting the bytes that a call asks for. That
 // includes each list's earlier sizes, so it's a few times what's in use at once.
 
-import random
+import random { Rng }
 import sim
 import ../specialiser { Builder, Program, specialise }
 
@@ -27,4 +27,31 @@ fn state_machine(count: Size) -> Program {
 test "a state machine of two thousand states is analysed in a few megabytes" {
   program = state_machine(2000)
   expect sim.bytes_allocated(() => { _ = specialise(program, [none], budget: 0) }) < 8_000_000
+}
+
+// Returns a row of blocks that each may jump up to `back` blocks back, or `forward` blocks on. So
+// it may have a deep nest of loops, or many in a row, and they may have many ways in and out.
+//
+// Each block writes a register of its own, and some branch on a known count.
+fn maze(edit rng: Rng, size: Size, back: Size, forward: Size) -> Program {
+  var code = Builder.new()
+  (x, count) = (code.load(code.input(), 0.0), code.move(0.0))
+  labels = List.filled_by(size, _ => code.label())
+  for at, label in labels {
+    code.place(label)
+    code.output(code.add(x, count))
+    if rng.below(10) == 0 { code.add(count, 1.0, into: count) }
+    target = (at - back + rng.below(back + forward + 1)).clamp(0, size - 1)
+    code.jump_if(if rng.below(10) == 0 { count } else { x }, :less, 0.0, labels[target])
+  }
+
+  code.build()
+}
+
+test "specialising takes memory in proportion to the program and the budget, whatever its loops" {
+  var rng = random.new(1)
+  program = maze(edit rng, 2000, back: each(1, 30, 2000), forward: each(0, 30, 2000))
+  budget = each(0, 50_000)
+  expect sim.bytes_allocated(() => { _ = specialise(program, [none], budget) })
+    < 500 * (program.instruction_count() + budget)
 }
