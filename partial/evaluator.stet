@@ -123,9 +123,6 @@ type Evaluator {
   known: Known,
   passes: PassLog = PassLog.new(),
 
-  // The registers that each loop writes, by its header. A loop is added when it first stays a loop.
-  loop_writes: Map<Size, Set<Register>> = Map(),
-
   // A version's number in the memo is the position of its block in the draft.
   memo: Memo,
   draft: Draft,
@@ -220,12 +217,13 @@ inline fn Evaluator.add_version(edit self, general: [Block], version: Version, a
   }
 
   exit = @known.decide(block.exit)
-  passes = @passes.after(version.passes, version.position, block.exit, exit is :jump(_), @flow)
+  passes =
+    @passes.after(version.passes, version.position, block.exit, exit is :jump(_), @flow.loops)
   spec (before, size) = (@known, @draft.instructions.size)
   spec code = @draft.instructions[start..]
   proof end_is_live(setting, key.position)
 
-  @close_loops(general, exit, passes)
+  @close_loops(exit, passes)
   spec stores = @draft.instructions[size..]
   proof appending_keeps_blocks(old @draft, @draft)
 
@@ -244,7 +242,7 @@ inline fn Evaluator.add_version(edit self, general: [Block], version: Version, a
 }
 
 // Stops unrolling each loop that the exit repeats, if its control is unknown.
-inline fn Evaluator.close_loops(edit self, general: [Block], exit: Exit, passes: Passes) {
+inline fn Evaluator.close_loops(edit self, exit: Exit, passes: Passes) {
   proved require every target: Size {
     not leads_to(exit, target) or are_in_order(@flow.live.list(target))
   }
@@ -252,22 +250,22 @@ inline fn Evaluator.close_loops(edit self, general: [Block], exit: Exit, passes:
   claim @has_handed_over(old self)
 
   match exit {
-    :jump(target) => @close_loop(general, target, passes)
+    :jump(target) => @close_loop(target, passes)
     :branch(branch) => {
-      @close_loop(general, branch.yes, passes)
+      @close_loop(branch.yes, passes)
       spec middle = self
-      @close_loop(general, branch.no, passes)
+      @close_loop(branch.no, passes)
       proof hand_over_twice(old self, middle, self)
     }
     :trap(_, _) | :finish => {}
   }
 }
 
-inline fn Evaluator.close_loop(edit self, general: [Block], target: Size, passes: Passes) {
+inline fn Evaluator.close_loop(edit self, target: Size, passes: Passes) {
   proved require are_in_order(@flow.live.list(target))
   claim @has_handed_over(old self)
 
-  if @passes.has_unknown_control(passes, target) { @stop_unrolling(general, target) }
+  if @passes.has_unknown_control(passes, target) { @stop_unrolling(target) }
 }
 
 // Ends the block with this exit, which then leads to its targets' versions for what's known now.
@@ -321,20 +319,16 @@ fn Evaluator.request(
 
 // Hands the registers that a loop changes over to the run, so that each later pass reaches the same
 // version of its header. What the loop doesn't change stays known.
-fn Evaluator.stop_unrolling(edit self, general: [Block], header: Size) {
+fn Evaluator.stop_unrolling(edit self, header: Size) {
   proved require are_in_order(@flow.live.list(header))
   claim @has_handed_over(old self)
-
-  if not @loop_writes.has(header) {
-    @loop_writes[header] = Set.of(@flow.body_of(header).flat_map(at => general[at].writes()))
-  }
 
   var facts = List<Fact>()
   @known.list_facts(@flow.live_at(header), edit facts)
   for at, fact in facts {
     invariant every i in at..facts.size { @known.knows(facts[i]) }
 
-    if @loop_writes[header].has(fact.register) {
+    if @flow.loops.writes(header, fact.register) {
       spec before = self
       @draft.instructions.push(fact.store())
       @known.forget(fact.register)

@@ -40,6 +40,12 @@ fn has(words: [Word], register: Register) -> Bool {
   )
 }
 
+// Lists the blocks of the loop that has this header, if there is one.
+fn body_of(flow: Flow, blocks: [Block], header: Size) -> List<Size> {
+  body = flow.loops.body_of(header) else return []
+  List<Size>.filled_by(blocks.size, at => at).filter(at => body.has(flow.loops.rank_of(at)))
+}
+
 test "the analysis finds what the plain one does, with registers in several words" {
   for seed in 0..1000 {
     var rng = random.new(u64(seed))
@@ -51,11 +57,14 @@ test "the analysis finds what the plain one does, with registers in several word
       numbering.rename(program.blocks, register => Register { number: register.number * gap })
     flow = Flow.of(blocks, 100_000)
     loops = plain_flow.loops(blocks)
+    written = Set.of(blocks.flat_map(block => block.writes()))
     for at, live in plain_flow.live_registers(blocks) {
       expect flow.live_at(at).sum(word => word.bits.count_ones()) == live.size
       expect live.all(register => has(flow.live_at(at), register))
-      expect flow.body_of(at).sorted() == (loops.get(at)?.body.keys().sorted() else [])
-      for header, found in loops { expect flow.is_in_loop(at, header) == found.body.has(at) }
+      expect body_of(flow, blocks, at) == (loops.get(at)?.body.keys().sorted() else [])
+      for register in written {
+        expect flow.loops.writes(at, register) == (loops.get(at)?.writes.has(register) else false)
+      }
     }
   }
 }
@@ -80,7 +89,7 @@ test "loops are found wherever their blocks are, and a join isn't one" {
     end,
   ]
   flow = Flow.of(blocks, 0)
-  expect List.filled_by(6, at => flow.body_of(at).sorted()) == [[], [], [2], [], [2, 3, 4], []]
+  expect List.filled_by(6, at => body_of(flow, blocks, at)) == [[], [], [2], [], [2, 3, 4], []]
 }
 
 // Whether one block leads to another by at least one exit, without leaving the loop.
@@ -100,16 +109,17 @@ test "a run can go round all of a loop, and two loops are either apart or one in
     blocks = tangled.program(edit rng).blocks
     flow = Flow.of(blocks, 4)
     for header in 0..blocks.size {
-      body = flow.body_of(header)
+      body = body_of(flow, blocks, header)
       for at in body {
         expect leads_within(blocks, body, header, at) and leads_within(blocks, body, at, header)
-        expect at == header or flow.body_of(at).all(inner => inner != header and body.has(inner))
+        expect at == header
+          or body_of(flow, blocks, at).all(inner => inner != header and body.has(inner))
       }
 
       for other in 0..blocks.size {
         expect body.has(other)
-          or flow.body_of(other).has(header)
-          or not flow.body_of(other).any(at => body.has(at))
+          or body_of(flow, blocks, other).has(header)
+          or not body_of(flow, blocks, other).any(at => body.has(at))
       }
     }
   }

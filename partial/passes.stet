@@ -8,7 +8,7 @@
 // instruction's handler. Then its control is unknown if known values decide none of its branches.
 
 import ../vm/bytecode { Exit }
-import ./flow { Flow }
+import ./loops { Loops }
 
 // A pass is `steered` if it has made no test for leaving, but known values decided another branch.
 type Control = untested | steered | unknown | known
@@ -34,20 +34,22 @@ pub inline fn PassLog.after(
   position: Size,
   exit: Exit,
   is_decided: Bool,
-  flow: Flow,
+  loops: Loops,
 ) -> Passes {
   start = @entries.size
-  var has_changed = not flow.body_of(position).is_empty()
+  var has_changed = loops.body_of(position) is not none
   if has_changed {
-    @entries.push(after_exit(Pass { header: position, control: :untested }, exit, is_decided, flow))
+    @entries.push(
+      after_exit(Pass { header: position, control: :untested }, exit, is_decided, loops)
+    )
   }
 
   for at in before.start..before.end {
     pass = copy @entries[at]
-    if pass.header == position or not flow.is_in_loop(position, pass.header) {
+    if pass.header == position or not is_in_loop(loops, position, pass.header) {
       has_changed = true
     } else {
-      next = after_exit(pass, exit, is_decided, flow)
+      next = after_exit(pass, exit, is_decided, loops)
       has_changed = has_changed or next.control != pass.control
       @entries.push(next)
     }
@@ -58,10 +60,10 @@ pub inline fn PassLog.after(
   before
 }
 
-inline fn after_exit(pass: Pass, exit: Exit, is_decided: Bool, flow: Flow) -> Pass {
+inline fn after_exit(pass: Pass, exit: Exit, is_decided: Bool, loops: Loops) -> Pass {
   if pass.control is :known { return pass }
   :branch(branch) = exit else return pass
-  if flow.is_in_loop(branch.yes, pass.header) and flow.is_in_loop(branch.no, pass.header) {
+  if is_in_loop(loops, branch.yes, pass.header) and is_in_loop(loops, branch.no, pass.header) {
     return if is_decided and pass.control is :untested {
       Pass { ..pass, control: :steered }
     } else {
@@ -77,4 +79,8 @@ pub inline fn PassLog.has_unknown_control(self, passes: Passes, header: Size) ->
   @entries[passes.start..passes.end].any(
     pass => pass.header == header and pass.control is :untested | :unknown
   )
+}
+
+inline fn is_in_loop(loops: Loops, position: Size, header: Size) -> Bool {
+  loops.body_of(header) is some(body) and body.has(loops.rank_of(position))
 }
