@@ -265,7 +265,7 @@ inline fn Evaluator.close_loop(edit self, target: Size, passes: Passes) {
   proved require are_in_order(@flow.live.list(target))
   claim @has_handed_over(old self)
 
-  if @passes.has_unknown_control(passes, target) { @stop_unrolling(target) }
+  if @passes.has_unknown_control(passes, target, @flow.loops) { @stop_unrolling(target) }
 }
 
 // Ends the block with this exit, which then leads to its targets' versions for what's known now.

@@ -14,7 +14,18 @@ pub type Rank = u32
 // The ranks from `start` to just before `end`.
 pub data Span { start: Rank, end: Rank }
 
+// Every span covers this one, and its hull with another is that other.
+pub inline fn Span.empty() -> Span { Span { start: Rank.max_value(), end: 0 } }
+
+pub inline fn Span.of(rank: Rank) -> Span { Span { start: rank, end: rank + 1 } }
+pub inline fn Span.is_empty(self) -> Bool { @end <= @start }
 pub inline fn Span.has(self, rank: Rank) -> Bool { @start <= rank < @end }
+pub inline fn Span.covers(self, other: Span) -> Bool { @start <= other.start and other.end <= @end }
+
+// The smallest span that covers both.
+pub inline fn Span.hull(self, other: Span) -> Span {
+  Span { start: min(@start, other.start), end: max(@end, other.end) }
+}
 
 pub type Loops {
   // For each block. One that no run can reach has a rank that's in no loop.

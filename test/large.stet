@@ -63,6 +63,23 @@ fn deep_nest(depth: Size) -> Program {
   code.build()
 }
 
+// Each state may end the run, or go back to the state of half its number. So the loops nest about
+// as deep as there are states, and each step can leave thousands of them.
+fn state_machine(count: Size) -> Program {
+  var code = Builder.new()
+  (stop, x) = (code.load(code.input(), 0.0), code.load(code.input(), 0.0))
+  (states, end) = (List.filled_by(count, _ => code.label()), code.label())
+  for at, state in states {
+    code.place(state)
+    code.jump_if(code.subtract(x, 1.0, into: x), :less, stop, end)
+    code.jump_if(x, :equal, F64(at), states[at / 2])
+  }
+
+  code.place(end)
+  code.output(x)
+  code.build()
+}
+
 // A test makes its runs on one thread, so only here do several cores make them at the same time.
 fn check_each(name: Str, program: Program, common: [[F64]], rays: [[F64; 4]]) {
   var machine = Machine.new(program), alone = Machine.new(program), visited = 0
@@ -104,6 +121,7 @@ fn main() {
   weights = List.filled_by(50_000, at => F64(at).sqrt())
   check("many choices", many_choices(weights.size), weights, weights.map(x => x.sin()), budget)
   check("a deep nest", deep_nest(300), [7.0], [1.0], budget)
+  check("a state machine", state_machine(200_000), [0.0], [300_000.0], 10_000_000)
 
   tracer = specialiser.specialise(optics.tracer(), [none, [optics.d_line], none]).program
   window = Surface { radius: 1e6, aperture: 50.0, medium: optics.sample_lens[0].medium, gap: 0.01 }

@@ -6,6 +6,7 @@ import ../specialiser { Program, Specialised, specialise }
 import ../vm/bytecode { Block, Register }
 import ../vm/numbering
 import ./formulas
+import ./mazes
 import ./nested
 import ./plain
 import ./plain_specialiser
@@ -89,6 +90,14 @@ test "so does a program of formulas, with hundreds of registers" {
   for seed in 0..300 {
     var rng = random.new(u64(seed))
     _ = check(seed, edit rng, formulas.program(edit rng, seed % 100))
+  }
+}
+
+test "so does a program whose loops are dozens deep" {
+  for seed in 0..100 {
+    var rng = random.new(u64(seed))
+    (back, forward) = (tangled.pick(edit rng, [3, 10, 60]), tangled.pick(edit rng, [0, 3, 60]))
+    _ = check(seed, edit rng, mazes.program(edit rng, 60, back, forward, counts: true))
   }
 }
 

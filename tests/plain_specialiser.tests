@@ -223,17 +223,17 @@ fn fold(expression: Expression, arrays: [Source]) -> F64? fails Fault {
 data Test { may_leave: Bool, is_decided: Bool }
 
 // The loops that a path is in, by their headers, and the tests of the pass that each is making.
-type Passes { tests: Map<Size, List<Test>> }
+pub type Passes { tests: Map<Size, List<Test>> }
 
-fn Passes.new() -> Passes { Passes { tests: Map() } }
+pub fn Passes.new() -> Passes { Passes { tests: Map() } }
 
 // Moves on to a block, which may be outside some of the loops, and may start a new pass of one.
-fn Passes.enter(edit self, position: Size, loops: Map<Size, Loop>) {
+pub fn Passes.enter(edit self, position: Size, loops: Map<Size, Loop>) {
   @tests.retain((header, _) => loops[header].body.has(position))
   if loops.has(position) { @tests[position] = [] }
 }
 
-fn Passes.note_exit(edit self, exit: Exit, is_decided: Bool, loops: Map<Size, Loop>) {
+pub fn Passes.note_exit(edit self, exit: Exit, is_decided: Bool, loops: Map<Size, Loop>) {
   if exit is not :branch(_) { return }
   for header, edit tests in @tests {
     may_leave = not exit.targets().all(target => loops[header].body.has(target))
@@ -243,7 +243,7 @@ fn Passes.note_exit(edit self, exit: Exit, is_decided: Bool, loops: Map<Size, Lo
 
 // Whether going to this block would repeat a loop whose control is unknown. The tests for leaving
 // settle that, if there are any.
-fn Passes.has_unknown_control(self, header: Size) -> Bool {
+pub fn Passes.has_unknown_control(self, header: Size) -> Bool {
   tests = @tests.get(header) else return false
   leaving = tests.filter(test => test.may_leave)
   not (if leaving.is_empty() { tests[..] } else { leaving[..] }).any(test => test.is_decided)
