@@ -2,6 +2,8 @@
 
 ## Open questions
 - SPEC.md asks for "exactly the original's answers and faults" and also for fewer instructions, so the two programs can't reach a limit on steps at the same point. Running out of steps is therefore the caller's limit and not a fault of the program.
+- Should `run_each` limit how far it runs ahead of `visit`? It keeps the outputs of up to 16,384 runs, so 20,000 runs of 10,000 outputs each take 1.3 GB, where `run` takes a few megabytes. A limit would bound that, but would leave cores and lanes idle for such programs.
+- Should the tracer refuse a lens that can't be made? If two surfaces cross inside their apertures, it follows the ray backward to the second and gives an answer with no warning. It also reads a negative aperture as a positive one. Refusing the first would rule out a negative gap too, which designers use on purpose.
 
 ## Rules that must always hold
 1. A specialised program gives the answers that the original gives, bit for bit and in the same order.

@@ -27,7 +27,9 @@ fn main() {
 ```
 A lens is a list of flat or spherical surfaces, each with an aperture, a glass and a gap to the next. optics.stet has the details.
 
-`run_each(common, items, visit)` makes one run for each item, which is that run's last input. `common` has any inputs before it. It passes the runs to `visit` in order, with just the answers, faults and steps that `machine.run([ray])` gives for one ray. But it makes 32 at a time in vector lanes, and uses every core for more than 512 items, so give it all the rays that you have. It may make runs ahead of `visit`, which can't wait for input or a timer.
+`run_each(common, items, visit)` makes one run for each item, which is that run's last input. `common` has any inputs before it. It passes the runs to `visit` in order, with just the answers, faults and steps that `machine.run([ray])` gives for one ray. But it makes 32 at a time in vector lanes, and uses every core for more than 512 items, so give it all the rays that you have. `visit` can't wait for input or a timer.
+
+It makes up to 16,384 runs ahead of `visit`, and keeps their outputs until then. So pass fewer items at a time if each run outputs thousands of numbers. And give it `max_steps` if any item's run might not end, since that would hold up the visits to earlier items too.
 
 The demo traces 100,000 rays, one by one, through the sample's twelve surfaces in three ways, and compares the answers. Run it with `stet build demo/main.stet -o tmp/demo && tmp/demo`. On one machine, the tracing took this at best:
 
@@ -94,7 +96,7 @@ Every value is an F64, and an operand is a register or a constant. A program rea
 ## How it specialises
 - **The memo.** A block is specialised once for each set of known values that it's reached with. Values that no path from there reads are left out, and the rest are compared by their bits.
 - **Loops.** A loop is unrolled for as long as known values decide one of its tests for leaving. If a pass goes round without making such a test, any branch that they decide will do. After a pass that has neither, the rest stays a loop, and what the loop doesn't change stays known.
-- **The budget.** Each instruction that's examined costs 1, and so does each known value that a block starts with. The default is 100,000, and the sample lens needs about 2,300. When it runs out, the unfinished paths store their known values and jump into a copy of the general code, and the result's `fell_back` is true. A unit takes from 0.01 µs to 0.1 µs in a very large result, needs about 40 bytes, and adds at most three instructions. The budget doesn't cover one analysis of the original, whose cost is at most about its blocks times the registers that are in use across them, or looking through those registers, 64 at a time, as each block is specialised.
+- **The budget.** Each instruction that's examined costs 1, and so does each known value that a block starts with. The default is 100,000, and the sample lens needs about 2,300. When it runs out, the unfinished paths store their known values and jump into a copy of the general code, and the result's `fell_back` is true. A unit takes from 0.01 µs to 0.1 µs in a very large result, needs about 40 bytes, and adds at most three instructions. The budget doesn't cover one analysis of the original, whose cost is about its size, plus at most its blocks times the registers that are in use across them, or looking through those registers, 64 at a time, as each block is specialised.
 
 ## How it runs
 A machine compiles its program into traces, which are paths that are only entered at the top. It drops results that nothing reads, unless they might fault, and does a sum and its products in one operation, still rounding after each. `steps` counts the program's own instructions all the same.
@@ -113,7 +115,7 @@ Proved, for every program, input and budget:
 Where the proofs stop:
 - `run_each` is proved for items of 1, 3, 4 and 16 numbers, since the prover takes one size at a time. The code is the same for every size.
 - That a whole call of `run_each` ends is proved with a `visit` that does nothing. Yours has to end too.
-- The claims about visits are on `Reporter.report`, which is the only code that calls `visit`. They wouldn't see a call that went round it, so the visits are tested as well.
+- What's proved is that the right runs reach `Reporter.report`. That it passes each to `visit` once, and that nothing else calls `visit`, is only tested.
 - The proofs take it that the compiler's vector code and threads do what the source says, and that memory doesn't run out. test/large.stet tries the built code on the cores and vectors that it finds.
 
 Checked at run time, with a panic:
@@ -121,7 +123,7 @@ Checked at run time, with a panic:
 - That a new machine's code names only the arrays, locations, traps and targets that it has.
 
 Only tested:
-- That specialising helps, since the proofs would allow a result that's just the original. Tests cover unrolling, that states share code when they differ only in dead values, that a specialised run takes no more steps than the original, apart from one jump if it falls back, and that the code's growth is within the limit above. Thousands of random programs are specialised at random budgets, and each result has to be exactly what a plain specialiser returns.
+- That specialising helps, since the proofs would allow a result that's just the original. Tests cover unrolling, that a loop which known values don't steer stays a loop, that memory is in proportion to the program and the budget, that states share code when they differ only in dead values, that a specialised run takes no more steps than the original, apart from one jump if it falls back, and that the code's growth is within the limit above. Thousands of random programs are specialised at random budgets, and each result has to be exactly what a plain specialiser returns.
 - That `specialise` and `Machine.new` don't panic, and that `Machine.new` ends.
 - That vm/meaning.stet says what this page does. The specialiser and the machine are proved against it, and tested against a separate plain interpreter.
 - The builder, by examples. Only its last step, which removes jumps, is proved.
