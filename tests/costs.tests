@@ -3,7 +3,7 @@
 
 import random
 import sim
-import ../specialiser { Builder, Program, specialise }
+import ../specialiser { Builder, Machine, Program, specialise }
 import ./mazes
 
 // Each state reads a symbol, and goes on to the next state or to some other one.
@@ -43,4 +43,34 @@ test "specialising takes memory in proportion to the program and the cost, whate
   budget = each(0, 50_000)
   bytes = sim.bytes_allocated(() => { spent = specialise(program, [none], budget).spent })
   expect bytes < 500 * (program.instruction_count() + spent)
+}
+
+// Finds where a number is in a sorted table, for the inputs table and [x].
+fn binary_search() -> Program {
+  var code = Builder.new()
+  (items, x) = (code.input(), code.load(code.input(), 0.0))
+  (low, high) = (code.move(0.0), code.size(items))
+  (again, below, end) = (code.label(), code.label(), code.label())
+  code.place(again)
+  code.jump_unless(code.add(low, 1.0), :less, high, end)
+  middle = code.floor(code.multiply(code.add(low, high), 0.5))
+  code.jump_if(x, :less, code.load(items, middle), below)
+  code.move(middle, into: low)
+  code.jump(again)
+  code.place(below)
+  code.move(middle, into: high)
+  code.jump(again)
+  code.place(end)
+  code.output(low)
+  code.build()
+}
+
+test "searching a large known table many times doesn't copy it again and again" {
+  items = List.filled_by(3000, at => F64(at) + 0.5)
+  machine = Machine.new(specialise(binary_search(), [items, none]).program)
+  bytes = sim.bytes_allocated(() => {
+    machine.run_each([], items.map(x => [x]), run => { expect run.answers() == [F64(run.index)] })
+  })
+
+  expect bytes < 2_000_000
 }
