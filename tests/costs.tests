@@ -3,8 +3,11 @@
 
 import random
 import sim
-import ../specialiser { Builder, Machine, Program, specialise }
+import ../specialiser { Block, Branch, Builder, Machine, Operand, Program, specialise }
+import ./formulas
 import ./mazes
+import ./nested
+import ./tangled
 
 // Each state reads a symbol, and goes on to the next state or to some other one.
 fn state_machine(count: Size) -> Program {
@@ -73,4 +76,37 @@ test "searching a large known table many times doesn't copy it again and again" 
   })
 
   expect bytes < 2_000_000
+}
+
+// Returns the program, but with this many outputs of constants in front that no run reaches.
+fn with_unread_constants(take program: Program, count: Size) -> Program {
+  Program { arrays, blocks } = take program
+  (zero, unread) = (Operand.constant(0.0), blocks.size + 1)
+  never_taken = Branch { left: zero, comparison: :less, right: zero, yes: unread, no: 1 }
+  var padded: List<Block> = [Block { instructions: [], exit: :branch(never_taken) }]
+  for block in blocks {
+    padded.push(Block { ..block, exit: block.exit.retarget(at => at + 1) })
+  }
+
+  padded.push(Block {
+    instructions: List.filled_by(count, at => :output(:constant(F64(at)))),
+    exit: :finish,
+  })
+
+  Program { arrays, blocks: padded }
+}
+
+test "run_each takes no memory for constants that its runs don't read" {
+  for seed in 0..30 {
+    var rng = random.new(u64(seed))
+    program = if seed % 2 == 0 { nested.program(edit rng) } else { formulas.program(edit rng, 20) }
+    common = tangled.numbers(edit rng)
+    items = List.filled_by(tangled.pick(edit rng, [1, 40, 600]), _ => [tangled.number(edit rng)])
+    bytes = [300, 5000].map(count => {
+      machine = Machine.new(with_unread_constants(program, count))
+      sim.bytes_allocated(() => machine.run_each([common], items, 300, _ => {}))
+    })
+
+    expect (seed, bytes[1]) == (seed, bytes[0])
+  }
 }
