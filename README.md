@@ -53,6 +53,7 @@ bench/study.stet is a tolerance study. It specialises the tracer for 1,000 lense
 Specialising the sample takes about 21 µs, and making its machine 8 µs. A ray then takes about 500 ns by `run`, or 75 ns of one core by `run_each`. Nothing in the package is shared between calls, so a study can also give each core its own lenses, with `parallel.map`.
 
 - `run_each` gains only while most runs take the same path, apart from traps. A run that parts from the rest starts again by itself, so runs that all branch differently take about as long as they do with `run`.
+- For every 512 items, `run_each` sets up 256 bytes for each register that's in use at once or across traces. Constants beyond the first 200 or so cost it no memory.
 - An instruction is fastest when its operands are among the first 200 or so constants and long-lived registers. Beyond those, each operand costs about as much as another instruction.
 
 ## Build a program of your own

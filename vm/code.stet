@@ -7,6 +7,8 @@ part course
 
 // A run keeps its numbers in a frame, which has constants as well as registers, so that an op reads
 // both in the same way. An op can name only the first of them, which needs no test of the index.
+//
+// `run_each` copies the frame many times, so a constant that doesn't get a slot is kept in an op.
 pub type Slot = u8
 
 pub const near_size = 256
@@ -58,6 +60,9 @@ pub type Kind =
   | load
   | size
 
+  // Puts the op's own number in `to`.
+  | constant
+
   // These copy from and to a Location that isn't a Slot. That's the detail.
   | fetch
   | stash
@@ -88,6 +93,15 @@ pub data Op {
   // How many of the program's instructions the trace has begun, once it has begun this op's.
   steps: u32 = 0,
 }
+
+// A constant has no detail, and can't end a run, so those two fields hold its bits.
+pub inline fn Op.for_constant(value: F64, to: Slot) -> Op {
+  claim result.kind is :constant and result.to == to and identical(result.number(), value)
+
+  Op { kind: :constant, to, detail: u32.wrap(value.bits()), steps: u32.wrap(value.bits() >> 32) }
+}
+
+pub inline fn Op.number(self) -> F64 { F64.from_bits((u64(@steps) << 32) | u64(@detail)) }
 
 // An input has its position among a run's inputs.
 pub type Array = input(Size) | table(List<F64>)

@@ -11,7 +11,7 @@ import ./code {
   Array, Code, Kind, Location, Op, Origin, Slot, acts_like, are_arrays_of, are_homes, is_harmless,
   near_size,
 }
-import ./frame { Layout }
+import ./frame { Layout, Spot }
 import ./landing {
   Plan, Tail, end_trace, fall_through, is_op_for, keep_trace, start_block, test_branch,
 }

@@ -272,28 +272,21 @@ inline fn Compiler.emit(
   proof find_operands(@layout, @ops_since(old self), op, to, operands, at_a, at_b, at_c, at_d)
 }
 
-inline fn locate(edit layout: Layout, operand: Operand?) -> Location {
+inline fn locate(edit layout: Layout, operand: Operand?) -> Spot {
   claim has_read(layout, Operands { a: operand }, old layout) and is_found(layout, result, operand)
 
-  if operand is some(x) { layout.read(x) } else { 0 }
+  if operand is some(x) { layout.read(x) } else { :at(0) }
 }
 
 // Adds the op, with these as its slots.
-inline fn Compiler.place(
-  edit self,
-  op: Op,
-  to: Location,
-  a: Location,
-  b: Location,
-  c: Location,
-  d: Location,
-) {
+inline fn Compiler.place(edit self, op: Op, to: Location, a: Spot, b: Spot, c: Spot, d: Spot) {
   proved require @can_place(op, to) and avoids_scratch(op, a, b, c, d)
   claim (old @ops).is_prefix_of(@ops) and carries_out(@ops_since(old self), op, to, a, b, c, d)
   claim to != 0 or (@ops.get(old @ops.size) is some(last) and last.kind == op.kind)
 
-  if (to | a | b | c | d) < near_size {
-    near = Op { ..op, to: u8(to), a: u8(a), b: u8(b), c: u8(c), d: u8(d) }
+  if (a, b, c, d) is (:at(at_a), :at(at_b), :at(at_c), :at(at_d))
+      and (to | at_a | at_b | at_c | at_d) < near_size {
+    near = Op { ..op, to: u8(to), a: u8(at_a), b: u8(at_b), c: u8(at_c), d: u8(at_d) }
     @ops.push(near)
   } else {
     @place_far(op, to, [a, b, c, d])
@@ -305,7 +298,7 @@ spec fn Compiler.can_place(self, op: Op, to: Location) -> Bool {
 }
 
 // Passes each value that isn't in a slot through a scratch slot.
-fn Compiler.place_far(edit self, op: Op, to: Location, operands: [Location; 4]) {
+fn Compiler.place_far(edit self, op: Op, to: Location, operands: [Spot; 4]) {
   proved require @can_place(op, to)
     and avoids_scratch(op, operands[0], operands[1], operands[2], operands[3])
   claim (old @ops).is_prefix_of(@ops)
@@ -326,10 +319,10 @@ fn Compiler.place_far(edit self, op: Op, to: Location, operands: [Location; 4]) 
   near = Op {
     ..op,
     to: Slot.of(to) else 0,
-    a: Slot.of(a) else 0,
-    b: Slot.of(b) else 1,
-    c: Slot.of(c) else 2,
-    d: Slot.of(d) else 3,
+    a: a.slot() else 0,
+    b: b.slot() else 1,
+    c: c.slot() else 2,
+    d: d.slot() else 3,
   }
 
   @ops.push(near)
@@ -340,19 +333,21 @@ fn Compiler.place_far(edit self, op: Op, to: Location, operands: [Location; 4]) 
   }
 }
 
-inline fn Compiler.fetch(edit self, operands: [Location; 4]) {
+inline fn Compiler.fetch(edit self, operands: [Spot; 4]) {
   claim (old @ops).is_prefix_of(@ops) and fetches(@ops_since(old self), operands)
 
   for scratch, from in operands {
     invariant (old @ops).is_prefix_of(@ops) and fetches(@ops_since(old self), operands[..scratch])
 
+    if from.slot() is not none { continue }
+
     spec below = self
-    if from >= near_size {
-      op = Op { kind: :fetch, to: u8(scratch), detail: from }
-      @ops.push(op)
-      proof {
-        add_fetch(op, below.ops_since(old self), operands[..scratch])
-      }
-    } else {}
+    op = match from {
+      :at(location) => Op { kind: :fetch, to: u8(scratch), detail: location }
+      :constant(value) => Op.for_constant(value, u8(scratch))
+    }
+
+    @ops.push(op)
+    proof add_fetch(op, from, below.ops_since(old self), operands[..scratch])
   }
 }

@@ -17,6 +17,13 @@ const lasting_limit = 208
 
 const table_bits = 9
 
+// Where an op finds an operand. A constant that didn't get a slot isn't in the frame.
+pub type Spot = at(Location) | constant(F64)
+
+pub inline fn Spot.slot(self) -> Slot? {
+  if self is :at(location) { Slot.of(location) } else { none }
+}
+
 pub type Layout {
   // The frame as a run starts, with the constants in it.
   frame: List<F64>,
@@ -36,8 +43,10 @@ pub type Layout {
 }
   claim scratch_size <= @used_slots <= near_size <= @frame.size
     and @is_carried.size == @locations.size
+
+  // Every constant in the frame has a slot, so the frame doesn't grow with their number.
   claim every location: Int {
-    not @fixed.has(location) or is_taken(location, @used_slots, @frame.size)
+    not @fixed.has(location) or scratch_size <= location < @used_slots
   }
   claim every slot in @constants { slot == 0 or @fixed.has(slot) }
 
@@ -103,7 +112,7 @@ pub fn Layout.carry(edit self, register: Register) -> Location {
 }
 
 // Returns where an instruction finds this operand.
-pub inline fn Layout.read(edit self, operand: Operand) -> Location {
+pub inline fn Layout.read(edit self, operand: Operand) -> Spot {
   claim @extends(old self) and @has_at(result, operand)
   claim every other: Register {
     @location_of(other) == (old self).location_of(other)
@@ -118,7 +127,7 @@ pub inline fn Layout.read(edit self, operand: Operand) -> Location {
         @locations[register.number] = location
       }
 
-      @locations[register.number]
+      :at(@locations[register.number])
     }
   }
 }
@@ -151,25 +160,27 @@ pub inline fn Layout.write(edit self, register: Register) -> Location {
   location
 }
 
-inline fn Layout.constant(edit self, value: F64) -> Location {
-  claim @keeps_locations(old self) and identical(@constant_at(result), some(value))
+inline fn Layout.constant(edit self, value: F64) -> Spot {
+  claim @keeps_locations(old self) and @has_at(result, :constant(value))
 
   bits = value.bits()
   bucket = Int(((bits ^ (bits >> 32)) *% 0x9e37_79b9_7f4a_7c15) >> (64 - table_bits))
   slot = @constants[bucket]
 
   // If another constant has taken its bucket, it's just kept twice.
-  if slot != 0 and @frame[slot].bits() == bits { slot } else { @add_constant(value, bucket) }
+  if slot != 0 and @frame[slot].bits() == bits { return :at(slot) }
+  if @used_slots < lasting_limit { :at(@add_constant(value, bucket)) } else { :constant(value) }
 }
 
-fn Layout.add_constant(edit self, value: F64, bucket: Size) -> Location {
+fn Layout.add_constant(edit self, value: F64, bucket: Size) -> Slot {
+  proved require @used_slots < lasting_limit
   claim @keeps_locations(old self) and identical(@constant_at(result), some(value))
 
-  location = @new_location(lasting_limit)
-  @frame[location] = value
-  @fixed = proof_only(@fixed.with_key(location))
-  if Slot.of(location) is some(slot) { @constants[bucket] = slot }
-  location
+  slot = u8(@new_location(lasting_limit))
+  @frame[slot] = value
+  @fixed = proof_only(@fixed.with_key(slot))
+  @constants[bucket] = slot
+  slot
 }
 
 fn Layout.spare_location(edit self) -> Location {
@@ -181,6 +192,7 @@ fn Layout.spare_location(edit self) -> Location {
 fn Layout.new_location(edit self, slot_limit: Size) -> Location {
   proved require slot_limit <= near_size
   claim @keeps_locations(old self) and @is_spare(result) and not (old self).is_variable(result)
+  claim old @used_slots >= slot_limit or result < near_size
 
   if @used_slots < slot_limit {
     @used_slots += 1
@@ -231,10 +243,13 @@ pub spec fn Layout.is_variable(self, location: Int) -> Bool {
     or (is_taken(location, @used_slots, @frame.size) and not @fixed.has(location))
 }
 
-pub spec fn Layout.has_at(self, location: Int, operand: Operand) -> Bool {
-  location >= scratch_size and match operand {
-    :constant(value) => identical(@constant_at(location), some(value))
-    :register(register) => @location_of(register) == location
+pub spec fn Layout.has_at(self, spot: Spot, operand: Operand) -> Bool {
+  match spot {
+    :constant(value) => identical(operand, :constant(value))
+    :at(location) => location >= scratch_size and match operand {
+      :constant(value) => identical(@constant_at(location), some(value))
+      :register(register) => @location_of(register) == location
+    }
   }
 }
 

@@ -194,6 +194,7 @@ inline fn run_trace(
         }
       }
       :size => F64(code.items(op.detail, inputs).size)
+      :constant => op.number()
       :fetch => frame[op.detail]
       :stash => {
         frame[op.detail] = frame[op.a]

@@ -237,6 +237,7 @@ inline fn Team.step<n>(
       size = if is_item(code, op, common) { n } else { code.items(op.detail, common).size }
       rows[op.to] = row_of(F64(size))
     }
+    :constant => rows[op.to] = row_of(op.number())
     :fetch => rows[op.to] = @far[op.detail - near_size]
     :stash => @far[op.detail - near_size] = rows[op.a]
     :output => @outputs.push(rows[op.a])

@@ -83,6 +83,7 @@ pub spec fn action_of(
   (array, leave) = (ArrayId { number: op.detail }, Action.go(:block(op.detail)))
   match op.kind {
     :move | :fetch | :stash => :put(a)
+    :constant => :put(op.number())
     :negate => :put(-a)
     :abs => :put(a.abs())
     :floor => :put(a.floor())
@@ -137,7 +138,7 @@ pub spec fn trap_code(trap_codes: [Int], at: Int) -> Int {
 // How many of a, b, c and d an op reads.
 pub spec fn arity_of(op: Op) -> Int {
   match op.kind {
-    :size | :jump | :finish => 0
+    :constant | :size | :jump | :finish => 0
     :move | :negate | :abs | :floor | :sqrt | :sqrt_last_a | :load | :fetch | :stash | :output
       | :trap => 1
     :add_product | :add_product_last_a | :add_product_last_c | :add_product_prior_c

@@ -3,7 +3,7 @@
 import ./bytecode { Binary, Expression, Instruction, Operand, Register }
 import ./code { Location, Op, near_size }
 import ./faithful { code_adds_up }
-import ./frame { Layout, scratch_size }
+import ./frame { Layout, Spot, scratch_size }
 import ./meaning { State, value_of }
 import ./op_meaning { Action, Core, action_of, arity_of, ops_add_up }
 import ./usage { any_writes, is_named, reads_first, usage_adds_up }
@@ -118,25 +118,41 @@ pub spec fn are_similar(a: Core, b: Core) -> Bool {
   }
 }
 
-// Whether the ops do what this one would, if its slots could be any locations.
-pub spec fn carries_out(ops: [Op], op: Op, to: Int, a: Int, b: Int, c: Int, d: Int) -> Bool {
+spec fn value_at(core: Core, spot: Spot) -> F64 {
+  match spot {
+    :at(location) => core.at(location)
+    :constant(value) => value
+  }
+}
+
+// Whether the ops do what this one would, if its slots could be any spots.
+pub spec fn carries_out(ops: [Op], op: Op, to: Int, a: Spot, b: Spot, c: Spot, d: Spot) -> Bool {
   opaque
   every core: Core {
     if core.is_inside() {
-      action =
-        action_of(op, core.at(a), core.at(b), core.at(c), core.at(d), core.arrays, core.trap_codes)
+      action = action_of(
+        op,
+        value_at(core, a),
+        value_at(core, b),
+        value_at(core, c),
+        value_at(core, d),
+        core.arrays,
+        core.trap_codes,
+      )
       are_similar(core.after_ops(ops), core.perform(action, to, op.steps))
     }
   }
 }
 
-// Whether none of the locations that the op reads is a scratch slot.
-pub spec fn avoids_scratch(op: Op, a: Int, b: Int, c: Int, d: Int) -> Bool {
+spec fn is_scratch(spot: Spot) -> Bool { spot is :at(location) and location < scratch_size }
+
+// Whether none of the spots that the op reads is a scratch slot.
+pub spec fn avoids_scratch(op: Op, a: Spot, b: Spot, c: Spot, d: Spot) -> Bool {
   op.kind is not :fetch | :stash
-    and (arity_of(op) < 1 or a >= scratch_size)
-    and (arity_of(op) < 2 or b >= scratch_size)
-    and (arity_of(op) < 3 or c >= scratch_size)
-    and (arity_of(op) < 4 or d >= scratch_size)
+    and (arity_of(op) < 1 or not is_scratch(a))
+    and (arity_of(op) < 2 or not is_scratch(b))
+    and (arity_of(op) < 3 or not is_scratch(c))
+    and (arity_of(op) < 4 or not is_scratch(d))
 }
 
 pub spec fn is_same_op(a: Op, b: Op) -> Bool {
@@ -159,39 +175,39 @@ proof fn actions_alike(
   )
 }
 
-// Whether the ops copy each of these locations that's far to the scratch slot of its position.
-pub spec fn fetches(ops: [Op], locations: [Location]) -> Bool {
+// Whether the ops copy each of these spots that isn't a slot to the scratch slot of its position.
+pub spec fn fetches(ops: [Op], spots: [Spot]) -> Bool {
   opaque
   every core: Core {
-    if core.is_inside() {
-      are_similar(core.after_ops(ops), core) and every at, location in locations {
-        location < near_size or identical(core.after_ops(ops).at(at), core.at(location))
-      }
-    }
+    if core.is_inside() { has_fetched(core.after_ops(ops), core, spots) }
   }
 }
 
-pub proof fn add_fetch(op: Op, ops: [Op], locations: [Location]) {
-  require fetches(ops, locations),
-    op.kind is :fetch,
-    op.to == locations.size,
-    op.to < scratch_size,
-    op.detail >= near_size
+spec fn has_fetched(after: Core, before: Core, spots: [Spot]) -> Bool {
+  are_similar(after, before) and every at, spot in spots {
+    spot.slot() is not none or identical(after.at(at), value_at(before, spot))
+  }
+}
+
+pub proof fn add_fetch(op: Op, spot: Spot, ops: [Op], spots: [Spot]) {
+  require fetches(ops, spots), op.to == spots.size, op.to < scratch_size
+  require match spot {
+    :at(location) => op.kind is :fetch and op.detail == location and location >= near_size
+    :constant(value) => op.kind is :constant and identical(op.number(), value)
+  }
+
   require keeps_slots_from(ops, op.to)
-  claim fetches([op] + ops, locations + [op.detail])
+  claim fetches([op] + ops, spots + [spot])
 
   prove every core: Core {
     if core.is_inside() {
-      are_similar(core.after_ops([op] + ops), core)
-        and every at, location in locations + [op.detail] {
-          location < near_size or identical(core.after_ops([op] + ops).at(at), core.at(location))
-        }
+      has_fetched(core.after_ops([op] + ops), core, spots + [spot])
     }
   } by {
     ops_add_up(core, [op], ops)
     fetched = core.after(op)
     prove identical(core.after_ops([op]), fetched)
-    prove identical(fetched, core.with_value(op.to, core.at(op.detail)))
+    prove identical(fetched, core.with_value(op.to, value_at(core, spot)))
 
     prove fetched.is_inside()
     slot_stays(fetched, ops, op.to)
@@ -199,7 +215,7 @@ pub proof fn add_fetch(op: Op, ops: [Op], locations: [Location]) {
 }
 
 pub spec fn keeps_slots_from(ops: [Op], slot: Int) -> Bool {
-  every op in ops { op.kind is :fetch and op.to < slot }
+  every op in ops { op.kind is :fetch | :constant and op.to < slot }
 }
 
 proof fn slot_stays(core: Core, ops: [Op], slot: Int) {
@@ -209,8 +225,8 @@ proof fn slot_stays(core: Core, ops: [Op], slot: Int) {
   if not ops.is_empty() { slot_stays(core, ops[..ops.size - 1], slot) }
 }
 
-spec fn slot_for(location: Int, scratch: Int) -> Int {
-  if location < near_size { location } else { scratch }
+spec fn slot_for(spot: Spot, scratch: Int) -> Int {
+  if spot.slot() is some(slot) { slot } else { scratch }
 }
 
 pub proof fn far_op(
@@ -219,15 +235,15 @@ pub proof fn far_op(
   after: [Op],
   op: Op,
   to: Location,
-  a: Location,
-  b: Location,
-  c: Location,
-  d: Location,
+  a: Spot,
+  b: Spot,
+  c: Spot,
+  d: Spot,
 ) {
   require fetches(before, [a, b, c, d]),
     is_same_op(near, op),
     avoids_scratch(op, a, b, c, d),
-    near.to == slot_for(to, 0)
+    near.to == slot_for(:at(to), 0)
   require near.a == slot_for(a, 0),
     near.b == slot_for(b, 1),
     near.c == slot_for(c, 2),
@@ -238,24 +254,36 @@ pub proof fn far_op(
 
   prove every core: Core {
     if core.is_inside() {
-      action =
-        action_of(op, core.at(a), core.at(b), core.at(c), core.at(d), core.arrays, core.trap_codes)
+      action = action_of(
+        op,
+        value_at(core, a),
+        value_at(core, b),
+        value_at(core, c),
+        value_at(core, d),
+        core.arrays,
+        core.trap_codes,
+      )
       are_similar(core.after_ops(before + [near] + after), core.perform(action, to, op.steps))
     }
   } by {
-    action =
-      action_of(op, core.at(a), core.at(b), core.at(c), core.at(d), core.arrays, core.trap_codes)
+    action = action_of(
+      op,
+      value_at(core, a),
+      value_at(core, b),
+      value_at(core, c),
+      value_at(core, d),
+      core.arrays,
+      core.trap_codes,
+    )
     ready = core.after_ops(before)
-    locations = [a, b, c, d]
-    prove are_similar(ready, core) and every at, location in locations {
-      location < near_size or identical(ready.at(at), core.at(location))
-    }
+    spots = [a, b, c, d]
+    prove has_fetched(ready, core, spots)
 
     actions_alike(
       near,
       op,
       [ready.at(near.a), ready.at(near.b), ready.at(near.c), ready.at(near.d)],
-      [core.at(a), core.at(b), core.at(c), core.at(d)],
+      [value_at(core, a), value_at(core, b), value_at(core, c), value_at(core, d)],
       core.arrays,
       core.trap_codes,
     )
@@ -331,8 +359,8 @@ pub spec fn has_read(top: Layout, operands: Operands, bottom: Layout) -> Bool {
   }
 }
 
-pub spec fn is_found(layout: Layout, location: Int, operand: Operand?) -> Bool {
-  if operand is some(x) { layout.has_at(location, x) } else { true }
+pub spec fn is_found(layout: Layout, spot: Spot, operand: Operand?) -> Bool {
+  if operand is some(x) { layout.has_at(spot, x) } else { true }
 }
 
 pub proof fn find_operands(
@@ -341,10 +369,10 @@ pub proof fn find_operands(
   op: Op,
   to: Int,
   operands: Operands,
-  a: Location,
-  b: Location,
-  c: Location,
-  d: Location,
+  a: Spot,
+  b: Spot,
+  c: Spot,
+  d: Spot,
 ) {
   require carries_out(ops, op, to, a, b, c, d), operands.suit(op)
   require is_found(layout, a, operands.a),
@@ -364,7 +392,7 @@ pub proof fn find_operands(
     actions_alike(
       op,
       op,
-      [core.at(a), core.at(b), core.at(c), core.at(d)],
+      [value_at(core, a), value_at(core, b), value_at(core, c), value_at(core, d)],
       [
         value_in(state, operands.a),
         value_in(state, operands.b),
