@@ -96,7 +96,7 @@ Every value is an F64, and an operand is a register or a constant. A program rea
 
 ## How it specialises
 - **The memo.** A block is specialised once for each set of known values that it's reached with. Values that no path from there reads are left out, and the rest are compared by their bits.
-- **Loops.** A loop is unrolled for as long as known values decide one of its tests for leaving. If a pass goes round without making such a test, any branch that they decide will do. After a pass that has neither, the rest stays a loop, and what the loop doesn't change stays known.
+- **Loops.** A loop is unrolled for as long as known values decide one of each pass's tests for leaving, or any of its branches if it makes no such test. Otherwise the rest stays a loop, and what the loop doesn't change stays known. So a test of a known flag inside an unknown loop can keep it unrolling until the budget runs out.
 - **The budget.** Each instruction that's examined costs 1, and so does each known value that a block starts with. The default is 100,000, and the sample lens needs about 2,300. When it runs out, the unfinished paths store their known values and jump into a copy of the general code, and the result's `fell_back` is true. A unit takes from 0.01 µs to 0.1 µs in a very large result, needs about 40 bytes, and adds at most three instructions. The budget doesn't cover one analysis of the original, whose cost is about its size, plus at most its blocks times the registers that are in use across them, or looking through those registers, 64 at a time, as each block is specialised.
 
 ## How it runs
