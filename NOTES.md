@@ -1,9 +1,7 @@
 # Notes
 
 ## Open questions
-- SPEC.md asks for "exactly the original's answers and faults" and also for fewer instructions, so the two programs can't reach a limit on steps at the same point. Running out of steps is therefore the caller's limit and not a fault of the program.
-- Should `run_each` limit how far it runs ahead of `visit`? It keeps the outputs of up to 16,384 runs, so 20,000 runs of 10,000 outputs each take 1.3 GB, where `run` takes a few megabytes. A limit would bound that, but would leave cores and lanes idle for such programs.
-- Should the tracer refuse a lens that can't be made? If two surfaces cross inside their apertures, it follows the ray backward to the second and gives an answer with no warning. It also reads a negative aperture as a positive one. Refusing the first would rule out a negative gap too, which designers use on purpose.
+None.
 
 ## Rules that must always hold
 1. A specialised program gives the answers that the original gives, bit for bit and in the same order.
@@ -12,6 +10,10 @@
 4. Specialising always ends, whatever the program does. When the budget runs out, the result is still right.
 5. A run never depends on the runs before it or beside it. `run_each` gives each item the answers, fault and steps that `run` would, on any processor and any number of cores.
 6. The sample tracer puts a ray where the laws of optics put it, or says which surface lost it.
+7. A ray that gets through an asphere is bent at a point that's really on it, inside its aperture. A search that hasn't settled never yields a spot.
+8. Every trace ends, and searching for a crossing gives no fault but "blocked".
+9. An aspheric lens gives the same bits and losses in general and specialised, at any budget, and one by one or many at once.
+10. A lens with no asphere gives the bits and losses that it gave before there were aspheres. Once it's known, a ray takes no more instructions than it did then.
 
 ## Other rules
 - A NaN's sign and payload can't be observed, so all NaNs count as the same value.
@@ -22,4 +24,6 @@
 - A builder refuses a label that's jumped to but never placed, a label that's placed twice, and an array that it didn't declare.
 - A fault doesn't name the instruction that raised it. A bad index names its array by the same number in a specialised program.
 - The tracer starts each ray in air, and treats any medium whose index is exactly 1 as air. A ray that crosses a surface exactly at its aperture gets through.
-- The tracer doesn't check that a lens could be made. It visits the surfaces in order, even if they overlap.
+- A surface is an asphere unless its conic constant and all its coefficients are 0. It ends at its aperture, or sooner where its conic does.
+- A ray whose whole line crosses an asphere just once, from front to back, is refracted there. One with no such crossing is blocked, and never missed. One that crosses several times may be taken at any crossing from front to back, or be blocked.
+- An asphere blocks the ray if the ray, the conic constant or a coefficient isn't a number.

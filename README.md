@@ -25,11 +25,11 @@ fn main() {
   })
 }
 ```
-A lens is a list of flat or spherical surfaces, each with an aperture, a glass and a gap to the next. optics.stet has the details.
+A lens is a list of flat or spherical surfaces, each with an aperture, a glass and a gap to the next. optics.stet has the details. The tracer doesn't check that a lens could be made. It visits the surfaces in order, even if they cross, and it ignores an aperture's sign.
 
 `run_each(common, items, visit)` makes one run for each item, which is that run's last input. `common` has any inputs before it. It passes the runs to `visit` in order, with just the answers, faults and steps that `machine.run([ray])` gives for one ray. But it makes 32 at a time in vector lanes, and uses every core for more than 512 items, so give it all the rays that you have. `visit` can't wait for input or a timer.
 
-It makes up to 16,384 runs ahead of `visit`, and keeps their outputs until then. So pass fewer items at a time if each run outputs thousands of numbers. And give it `max_steps` if any item's run might not end, since that would hold up the visits to earlier items too.
+It makes up to 16,384 runs ahead of `visit`, and keeps their outputs until then, with no limit on their size. So pass fewer items at a time if each run outputs thousands of numbers. And give it `max_steps` if any item's run might not end, since that would hold up the visits to earlier items too.
 
 The demo traces 100,000 rays, one by one, through the sample's twelve surfaces in three ways, and compares the answers. Run it with `stet build demo/main.stet -o tmp/demo && tmp/demo`. On one machine, the tracing took this at best:
 
@@ -92,7 +92,7 @@ Every value is an F64, and an operand is a register or a constant. A program rea
 | `label`, `place`, `jump`, `jump_if`, `jump_unless` | Control flow, with IEEE 754's six comparisons |
 | `trap`, `finish` | End the run, with a `:trap` fault or without one |
 
-`Machine.run` returns the answers, or fails with a `Fault`. Either way, `machine.outputs` and `machine.steps` say what the run did. Give it `max_steps` if the program might not end, and it fails with `OutOfSteps` there.
+`Machine.run` returns the answers, or fails with a `Fault`. Either way, `machine.outputs` and `machine.steps` say what the run did. Give it `max_steps` if the program might not end, and it fails with `OutOfSteps` there. That's the caller's limit and not a fault, so a specialised program may finish within a limit that stops its original.
 
 ## How it specialises
 - **The memo.** A block is specialised once for each set of known values that it's reached with. Values that no path from there reads are left out, and the rest are compared by their bits.
