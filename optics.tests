@@ -181,3 +181,27 @@ test "with no lens to unroll, the tracer keeps its loop" {
   var general = Machine.new(tracer()), for_blue = Machine.new(special.program)
   expect outcome(edit for_blue, [lens, ray]) == outcome(edit general, [lens, [f_line], ray])
 }
+
+// These figures were recorded before the tracer had aspheres.
+test "a lens with no asphere keeps its bits, its losses and its steps once it's known" {
+  var rng = random.new(3), general = Machine.new(tracer()), digest: u64 = 0
+  var steps_for_lens = 0, steps_for_blue = 0
+  for round in 0..200 {
+    lens = describe(List.filled_by(round % 6, _ => random_surface(edit rng)))
+    var for_lens = Machine.new(specialiser.specialise(tracer(), [lens, none, none]).program)
+    var for_blue = Machine.new(specialiser.specialise(tracer(), [lens, [f_line], none]).program)
+    for _ in 0..50 {
+      (x, y) = (within(edit rng, 6.0), within(edit rng, 6.0))
+      ray = Ray { x, y, slope_x: within(edit rng, 1.0), slope_y: within(edit rng, 1.0) }.numbers()
+      expected = outcome(edit general, [lens, [f_line], ray])
+      expect outcome(edit for_lens, [[f_line], ray]) == expected
+        and outcome(edit for_blue, [ray]) == expected
+      for byte in expected.bytes { digest = (digest ^ u64(byte)) *% 0x100_0000_01b3 }
+      steps_for_lens += for_lens.steps
+      steps_for_blue += for_blue.steps
+    }
+  }
+
+  expect digest == 17114524064828478393
+  expect steps_for_lens <= 969_363 and steps_for_blue <= 863_735
+}
