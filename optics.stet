@@ -1,9 +1,11 @@
 // The sample: a general ray tracer in bytecode, and a lens to specialise it for.
 //
-// A lens is a row of flat or spherical surfaces on the z axis, and light travels toward +z. Lengths
-// are in millimetres, and wavelengths in micrometres.
+// A lens is a row of flat, spherical or aspheric surfaces on the z axis, and light travels toward
+// +z. Lengths are in millimetres, and wavelengths in micrometres.
 
 pub module
+
+part asphere
 
 import ./specialiser { ArrayId, Builder, Comparison, Fault, Program, Register }
 
@@ -27,6 +29,10 @@ pub data Surface {
   // What's behind it, and how far along the axis the next surface or the sensor is.
   medium: Medium,
   gap: F64,
+
+  // An asphere's k, and its A4, A6, A8 and so on. If they're all 0, it's a sphere or a flat.
+  conic: F64 = 0.0,
+  coefficients: List<F64> = [],
 }
 
 // Where a ray crosses the plane that touches the first surface, and its dx/dz and dy/dz there.
@@ -54,17 +60,26 @@ pub const sample_lens: List<Surface> = [
   Surface { radius: -54.46, aperture: 13.5, medium: air, gap: 34.23 },
 ]
 
-// The tracer's first input.
+// The tracer's first input. Each surface has five numbers, a count of its aspheric terms, and then
+// those terms.
 pub fn describe(lens: [Surface]) -> List<F64> {
-  lens.flat_map(surface => {
-    [
-      surface.radius,
-      surface.aperture,
-      surface.medium.index,
-      surface.medium.abbe,
-      surface.gap,
-    ].list()
-  })
+  var numbers = List<F64>()
+  for surface in lens {
+    terms = surface.aspheric_terms()
+    Medium { index, abbe } = surface.medium
+    numbers.extend([surface.radius, surface.aperture, index, abbe, surface.gap, F64(terms.size)])
+    numbers.extend(terms)
+  }
+
+  numbers
+}
+
+// Returns k and the coefficients, without any zeros at the end. So a sphere or a flat has none.
+fn Surface.aspheric_terms(self) -> List<F64> {
+  var terms: List<F64> = [@conic]
+  terms.extend(@coefficients)
+  while terms.last() is some(term) and term == 0.0 { _ = terms.pop() }
+  terms
 }
 
 // The tracer's third input.
@@ -95,9 +110,12 @@ pub fn tracer() -> Program {
   index = read_next(edit code, lens, cursor)
   abbe = read_next(edit code, lens, cursor)
   gap = read_next(edit code, lens, cursor)
+  term_count = read_next(edit code, lens, cursor)
   disperse(edit code, index, abbe, colour)
 
   curvature = curvature_of(edit code, radius)
+  (aspheric, met) = (code.label(), code.label())
+  code.jump_if(term_count, :greater, 0.0, aspheric)
   advance_to_plane(edit code, ray)
   hit = meet_surface(edit code, ray, curvature, surface)
   from_axis = code.add(code.multiply(ray.x, ray.x), code.multiply(ray.y, ray.y))
@@ -109,6 +127,13 @@ pub fn tracer() -> Program {
     :blocked,
     surface,
   )
+  code.jump(met)
+
+  code.place(aspheric)
+  asphere = read_asphere(edit code, lens, cursor, term_count, curvature, aperture)
+  meet_asphere(edit code, ray, asphere, hit, surface)
+
+  code.place(met)
   refract(edit code, ray, hit, index, surface)
 
   code.subtract(ray.z, gap, into: ray.z)
@@ -170,8 +195,10 @@ fn disperse(edit code: Builder, index: Register, abbe: Register, colour: Registe
   code.place(done)
 }
 
+// A flat's 0 comes from its radius. With the lens unknown, a constant would have the specialiser
+// make a second copy of the code for aspheres.
 fn curvature_of(edit code: Builder, radius: Register) -> Register {
-  (curvature, done) = (code.move(0.0), code.label())
+  (curvature, done) = (code.abs(radius), code.label())
   code.jump_if(radius, :equal, 0.0, done)
   code.divide(1.0, radius, into: curvature)
   code.place(done)

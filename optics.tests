@@ -6,7 +6,7 @@ type Fate = lands(F64, F64) | lost(Loss)
 fn trace_ray(edit machine: Machine, lens: [Surface], wavelength: F64, ray: Ray) -> Fate {
   spot = machine.run(
     [describe(lens), [wavelength], ray.numbers()],
-    max_steps: 10_000,
+    max_steps: 100_000,
   ) catch Fault(fault) {
     return :lost(loss_of(fault) else panic("{fault}"))
   }
@@ -36,14 +36,94 @@ fn plain_index(medium: Medium, wavelength: F64) -> F64 {
   medium.index - b * 0.5876.powi(-2) + b * wavelength.powi(-2)
 }
 
-fn plain_fate(lens: [Surface], wavelength: F64, ray: Ray) -> Fate {
+fn is_asphere(surface: Surface) -> Bool {
+  surface.conic != 0.0 or surface.coefficients.any(coefficient => coefficient != 0.0)
+}
+
+fn plain_curvature(surface: Surface) -> F64 {
+  if surface.radius == 0.0 { 0.0 } else { 1.0 / surface.radius }
+}
+
+// Returns an asphere's z at this distance from the axis, and its dz/dr there.
+fn plain_sag(surface: Surface, r: F64) -> (F64, F64) {
+  c = plain_curvature(surface)
+  root = max(1.0 - (1.0 + surface.conic) * (c * r).powi(2), 0.0).sqrt()
+  var z = c * r * r / (1.0 + root), slope = c * r / root
+  for at, coefficient in surface.coefficients {
+    z += coefficient * r.powi(4 + 2 * at)
+    slope += F64(4 + 2 * at) * coefficient * r.powi(3 + 2 * at)
+  }
+
+  (z, slope)
+}
+
+// Returns how far from the axis an asphere ends.
+fn plain_rim(surface: Surface) -> F64 {
+  conic_end = 1.0 / (plain_curvature(surface).abs() * (1.0 + surface.conic).sqrt())
+  if conic_end < surface.aperture.abs() { conic_end } else { surface.aperture.abs() }
+}
+
+fn is_behind(surface: Surface, point: Vector) -> Bool {
+  point[2] >= plain_sag(surface, point[0].hypot(point[1])).0
+}
+
+data Crossing { point: Vector, is_front_to_back: Bool }
+
+// Walks along the part of a slanted line that's within an asphere's rim, in small steps.
+fn plain_crossings(surface: Surface, point: Vector, heading: Vector) -> List<Crossing> {
+  sideways = heading[0].powi(2) + heading[1].powi(2)
+  nearest =
+    plus(point, scaled(heading, -(point[0] * heading[0] + point[1] * heading[1]) / sideways))
+  half_chord =
+    ((plain_rim(surface).powi(2) - nearest[0].powi(2) - nearest[1].powi(2)) / sideways).sqrt()
+  if half_chord.is_nan() { return [] }
+
+  stops =
+    List.filled_by(401, at => plus(nearest, scaled(heading, half_chord * F64(at - 200) / 200.0)))
+  sides = stops.map(stop => is_behind(surface, stop))
+  var crossings = List<Crossing>()
+  for at in 1..stops.size {
+    if sides[at - 1] == sides[at] { continue }
+    var before = stops[at - 1], after = stops[at]
+    for _ in 0..70 {
+      middle = scaled(plus(before, after), 0.5)
+      if is_behind(surface, middle) == sides[at] { after = middle } else { before = middle }
+    }
+
+    crossings.push(Crossing { point: after, is_front_to_back: sides[at] })
+  }
+
+  crossings
+}
+
+// Returns where an asphere may take a ray. None means that it may block it.
+fn allowed_points(crossings: [Crossing]) -> List<Vector?> {
+  var allowed = List<Vector?>()
+  for crossing in crossings {
+    if crossing.is_front_to_back { allowed.push(crossing.point) }
+  }
+
+  if allowed.is_empty() or crossings.size > 1 { allowed.push(none) }
+  allowed
+}
+
+// Where aspheres allow a ray several fates, the digits of `choice` pick one.
+fn plain_fate(lens: [Surface], wavelength: F64, ray: Ray, choice: Int = 0) -> Fate {
   slopes: Vector = [ray.slope_x, ray.slope_y, 1.0]
   var point: Vector = [ray.x, ray.y, 0.0]
   var heading = scaled(slopes, 1.0 / dot(slopes, slopes).sqrt())
-  var vertex = 0.0, index = 1.0
+  var vertex = 0.0, index = 1.0, digits = choice
   for at, surface in lens {
     var normal: Vector = [0.0, 0.0, 1.0]
-    if surface.radius == 0.0 {
+    if is_asphere(surface) {
+      allowed = allowed_points(plain_crossings(surface, plus(point, [0.0, 0.0, -vertex]), heading))
+      met = allowed[digits % allowed.size] else return :lost(Loss { cause: :blocked, surface: at })
+      digits /= allowed.size
+      point = plus(met, [0.0, 0.0, vertex])
+      r = met[0].hypot(met[1])
+      slope = plain_sag(surface, r).1
+      normal = scaled([-slope * met[0] / r, -slope * met[1] / r, 1.0], 1.0 / slope.hypot(1.0))
+    } else if surface.radius == 0.0 {
       point = plus(point, scaled(heading, (vertex - point[2]) / heading[2]))
     } else {
       from_centre = plus(point, [0.0, 0.0, -vertex - surface.radius])
@@ -134,7 +214,7 @@ test "a ray that isn't a number is lost" {
 
 // Returns what a run output, bit for bit, or its fault.
 fn outcome(edit machine: Machine, inputs: [[F64]]) -> Text {
-  spot = machine.run(inputs, max_steps: 10_000) catch Fault(fault) { return "{fault}" }
+  spot = machine.run(inputs, max_steps: 100_000) catch Fault(fault) { return "{fault}" }
   "{spot.map(x => x.bits())}"
 }
 
@@ -204,4 +284,95 @@ test "a lens with no asphere keeps its bits, its losses and its steps once it's 
 
   expect digest == 17114524064828478393
   expect steps_for_lens <= 969_363 and steps_for_blue <= 863_735
+}
+
+fn asphere(radius: F64, conic: F64, coefficients: [F64], aperture: F64, gap: F64) -> Surface {
+  Surface { ..glass(radius, 1.5, gap), aperture, conic, coefficients }
+}
+
+fn lost_at(surface: Int, cause: Cause) -> Fate { :lost(Loss { cause, surface }) }
+
+fn Fate.is_at(self, x: F64, y: F64) -> Bool {
+  self is :lands(spot_x, spot_y) and (spot_x - x).hypot(spot_y - y) < 1e-8
+}
+
+test "an ellipsoid focuses perfectly, and ends before its aperture" {
+  lens = [asphere(10.0, -4.0 / 9.0, [], 20.0, 30.0)]
+  expect fate(lens, Ray { x: 0.0, y: each(0.0, 1.0, 11.0, 13.0, 13.416) }).is_at(0.0, 0.0)
+  expect fate(lens, Ray { x: 0.0, y: each(13.417, 14.0) }) == lost_at(0, :blocked)
+}
+
+test "a corrector plate takes a ray just at its aperture, whatever the aperture's sign" {
+  lens = [asphere(0.0, 0.0, [0.0001], each(10.0, -10.0), 100.0)]
+  expect fate(lens, Ray { x: 0.0, y: 10.0 }).is_at(0.0, -2.974256298)
+  expect fate(lens, Ray { x: 0.0, y: 10.001 }) == lost_at(0, :blocked)
+}
+
+test "an asphere takes a ray that misses the sphere beneath it" {
+  (inner, outer) = (Ray { x: 0.0, y: 4.0, slope_y: 0.5 }, Ray { x: 0.0, y: 5.0, slope_y: 1.0 })
+  lens = [asphere(5.0, 0.0, [-0.006], 4.5, 10.0)]
+  expect fate(lens, inner).is_at(0.0, 8.076703698) and fate(lens, outer) == lost_at(0, :blocked)
+  expect fate([asphere(5.0, 0.0, [0.0], 4.5, 10.0)], each(inner, outer)) == lost_at(0, :missed)
+}
+
+test "the aperture applies where the ray crosses, even if that's behind it" {
+  lens = [asphere(-10.0, -1.0, [], 8.0, 20.0)]
+  expect fate(lens, Ray { x: 0.0, y: 9.0, slope_y: 0.5 }).is_at(0.0, 20.824543812)
+  expect fate(lens, Ray { x: 0.0, y: 7.5, slope_y: -0.5 }) == lost_at(0, :blocked)
+}
+
+test "an asphere blocks a ray if the ray or any term isn't a number" {
+  var numbers = [0.0, 1.0, 0.0, 0.0, 0.0, 0.0001, 0.0]
+  numbers[each(0..7)] = F64.nan()
+  [x, y, slope_x, slope_y, conic, a4, a6] = numbers
+  lens = [asphere(each(0.0, 20.0), conic, [a4, a6], 10.0, 100.0)]
+  expect fate(lens, Ray { x, y, slope_x, slope_y }) == lost_at(0, :blocked)
+}
+
+test "terms that are all 0 leave a sphere as it was" {
+  zero = each(0.0, -0.0)
+  lens = sample_lens.map(surface => Surface { ..surface, conic: zero, coefficients: [zero; 3] })
+  expect describe(lens) == describe(sample_lens)
+}
+
+// Each term moves the edge by up to a few millimetres, so many of these have hills and valleys.
+fn random_asphere(edit rng: Rng) -> Surface {
+  surface = random_surface(edit rng)
+  Surface {
+    ..surface,
+    conic: if rng.below(4) == 0 { -1.0 } else { within(edit rng, 3.0) },
+    coefficients: List.filled_by(
+      rng.below(5),
+      at => within(edit rng, 8.0) / surface.aperture.powi(4 + 2 * at),
+    ),
+  }
+}
+
+fn random_mixed_lens(edit rng: Rng, size: Size) -> List<Surface> {
+  List.filled_by(size, _ => if rng.below(4) == 0 {
+    random_surface(edit rng)
+  } else {
+    random_asphere(edit rng)
+  })
+}
+
+fn Fate.is_near(self, other: Fate) -> Bool {
+  (:lands(x, y), :lands(other_x, other_y)) = (self, other) else return self == other
+  (x - other_x).hypot(y - other_y) < 1e-9 * (1.0 + other_x.hypot(other_y))
+}
+
+test "aspheres agree with plain geometry, among spheres and however often they're crossed" {
+  var machine = Machine.new(tracer()), rng = random.new(4), causes = Set<Cause>(), landed = 0
+  for round in 0..5000 {
+    lens = random_mixed_lens(edit rng, 1 + rng.below(3))
+    wavelength = 0.55 + within(edit rng, 0.15)
+    (x, y, steepest) = (within(edit rng, 6.0), within(edit rng, 6.0), 0.3 * F64(1 << rng.below(5)))
+    ray = Ray { x, y, slope_x: within(edit rng, steepest), slope_y: within(edit rng, steepest) }
+    actual = trace_ray(edit machine, lens, wavelength, ray)
+    is_allowed = any choice in 0..27 { actual.is_near(plain_fate(lens, wavelength, ray, choice)) }
+    expect (round, is_allowed) == (round, true)
+    if actual is :lost(loss) { causes.add(loss.cause) } else { landed += 1 }
+  }
+
+  expect causes == Set.of(Cause.all) and landed > 1000
 }

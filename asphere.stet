@@ -1,0 +1,231 @@
+// The tracer's code for finding where a ray crosses an asphere.
+//
+// With c for its curvature, at a distance r from the axis an asphere lies at
+//
+//   z = c r² / (1 + √(1 − (1 + k) c² r²)) + A4 r⁴ + A6 r⁶ + …
+//
+// Its rim is a circle. A line that passes through that circle goes from the front of the surface to
+// the back, so it has a crossing that a search can't fail to find. Any other line ends on the side
+// that it started on, so it crosses an even number of times, and is blocked.
+
+part of optics
+
+import arrays
+
+// How far a point may be from the true crossing, in millimetres.
+const tolerance = 1e-11
+
+// These stand in for an infinite r² or z at the rim, since infinity times 0 isn't a number.
+const widest_rim_squared = 1e200
+const deepest_rim = 1e300
+
+data Asphere {
+  curvature: Register,
+
+  // (1 + k) c².
+  closing: Register,
+
+  // The r² at which it ends.
+  rim_squared: Register,
+
+  // Where its coefficients are, from A4 up.
+  lens: ArrayId,
+  start: Register,
+  end: Register,
+}
+
+// An asphere's z at some distance from the axis. The normal there is along (-tilt x, -tilt y,
+// root), where `root` is the one in the formula. That stays finite even where the surface is
+// upright.
+data Profile { z: Register, tilt: Register, root: Register }
+
+// Reads an asphere's terms, and leaves the cursor after them.
+fn read_asphere(
+  edit code: Builder,
+  lens: ArrayId,
+  cursor: Register,
+  term_count: Register,
+  curvature: Register,
+  aperture: Register,
+) -> Asphere {
+  (conic, start) = (code.load(lens, cursor), code.add(cursor, 1.0))
+  end = code.add(cursor, term_count, into: cursor)
+  closing = code.multiply(code.add(conic, 1.0), code.multiply(curvature, curvature))
+  rim_squared = code.min(code.multiply(aperture, aperture), widest_rim_squared)
+
+  // An ellipsoid ends where the root is 0. That's rounded up, since a root that was left at 1e-8
+  // would cut off a visible band of the surface.
+  done = code.label()
+  code.jump_unless(closing, :greater, 0.0, done)
+  code.min(rim_squared, code.divide(1.0 + F64.epsilon(), closing), into: rim_squared)
+  code.place(done)
+  Asphere { curvature, closing, rim_squared, lens, start, end }
+}
+
+// Moves the ray to a point where it crosses the asphere from front to back, and fills in the hit.
+fn meet_asphere(edit code: Builder, ray: RayState, asphere: Asphere, hit: Hit, surface: Register) {
+  to_rim = pass_rim(edit code, ray, asphere, surface)
+
+  // Distances are measured from the ray's nearest point to the vertex, which keeps them small.
+  beyond = code.add(outward(edit code, ray, ray.x, ray.y), code.multiply(ray.dz, ray.z))
+  for (position, heading) in [(ray.x, ray.dx), (ray.y, ray.dy), (ray.z, ray.dz)] {
+    code.subtract(position, code.multiply(heading, beyond), into: position)
+  }
+
+  // The search starts from a 0 that the specialiser can't know, and so it stays a loop. From known
+  // values, the specialiser would make code for each way that the search could go.
+  zero = code.multiply(to_rim, 0.0)
+  probe = Probe.new(edit code)
+  bisect(edit code, ray, asphere, zero, probe, surface)
+
+  for (position, found) in [(ray.x, probe.x), (ray.y, probe.y), (ray.z, probe.z)] {
+    code.move(found, into: position)
+  }
+
+  // Only absurd terms can make the normal overflow or vanish.
+  Profile { tilt, root, .. } = probe.profile
+  sideways = code.multiply(code.multiply(tilt, probe.from_axis), tilt)
+  length = code.sqrt(code.add(sideways, code.multiply(root, root)))
+  lose_unless(edit code, length, :greater, 0.0, :blocked, surface)
+  lose_unless(edit code, length, :less, F64.infinity(), :blocked, surface)
+  scale = code.divide(1.0, length)
+  code.multiply(tilt, scale, into: hit.curvature)
+  code.multiply(root, scale, into: hit.normal_z)
+  code.multiply(probe.facing, scale, into: hit.cosine)
+}
+
+// Blocks the ray unless its line passes through the circle of the rim, and returns how far along it
+// that is. A NaN in the ray or in any term is blocked here.
+fn pass_rim(edit code: Builder, ray: RayState, asphere: Asphere, surface: Register) -> Register {
+  rim = Profile.new(edit code)
+  find_profile(edit code, asphere, asphere.rim_squared, rim)
+  rim_z = code.min(code.max(rim.z, -deepest_rim), deepest_rim)
+
+  lose_unless(edit code, ray.dz, :greater, 0.0, :blocked, surface)
+  distance = code.divide(code.subtract(rim_z, ray.z), ray.dz)
+  x = code.add(ray.x, code.multiply(ray.dx, distance))
+  y = code.add(ray.y, code.multiply(ray.dy, distance))
+  from_axis = code.add(code.multiply(x, x), code.multiply(y, y))
+  lose_unless(edit code, from_axis, :less_or_equal, asphere.rim_squared, :blocked, surface)
+  distance
+}
+
+// Leaves the probe at a crossing from front to back. It strides out until it has a point in front
+// of the surface and a later one behind it, and then halves the gap until rounding stops it.
+//
+// Each stride doubles, so one that finds nothing soon overflows, and then the ray is blocked.
+fn bisect(
+  edit code: Builder,
+  ray: RayState,
+  asphere: Asphere,
+  zero: Register,
+  probe: Probe,
+  surface: Register,
+) {
+  distance = code.move(zero)
+  (front, back) = (code.subtract(zero, F64.infinity()), code.add(zero, F64.infinity()))
+  (again, behind, narrowed, done) = (code.label(), code.label(), code.label(), code.label())
+
+  code.place(again)
+  take_probe(edit code, ray, asphere, distance, probe)
+  code.jump_if(probe.depth, :greater_or_equal, 0.0, behind)
+  lose_unless(edit code, probe.depth, :less, 0.0, :blocked, surface)
+  code.move(distance, into: front)
+  code.jump(narrowed)
+  code.place(behind)
+  code.move(distance, into: back)
+
+  code.place(narrowed)
+  stride = code.add(code.abs(distance), 1.0)
+  code.jump_unless(code.subtract(back, front), :greater, code.multiply(stride, F64.epsilon()), done)
+  middle = code.multiply(code.add(front, back), 0.5)
+  (lowest, highest) = (code.subtract(distance, stride), code.add(distance, stride))
+  code.min(code.max(middle, lowest), highest, into: distance)
+  code.jump(again)
+
+  // The ray passed through the rim, so it can only end up outside it by rounding.
+  code.place(done)
+  outside = code.subtract(code.sqrt(probe.from_axis), code.sqrt(asphere.rim_squared))
+  lose_unless(edit code, outside, :less_or_equal, tolerance, :blocked, surface)
+}
+
+// A point on the ray, and what the surface is like at that distance from the axis.
+data Probe {
+  x: Register,
+  y: Register,
+  z: Register,
+
+  // The point's r².
+  from_axis: Register,
+  profile: Profile,
+
+  // How far it is behind the surface, along the axis.
+  depth: Register,
+
+  // The dot product of the ray's direction and the profile's normal.
+  facing: Register,
+}
+
+fn Probe.new(edit code: Builder) -> Probe {
+  [x, y, z, from_axis, depth, facing] = arrays.map([0.0; 6], zero => code.move(zero))
+  Probe { x, y, z, from_axis, profile: Profile.new(edit code), depth, facing }
+}
+
+fn Profile.new(edit code: Builder) -> Profile {
+  Profile { z: code.move(0.0), tilt: code.move(0.0), root: code.move(0.0) }
+}
+
+// Puts the probe this far along the ray. Beyond the rim, the surface is taken to go on as a flat.
+// That gives every point a side, and adds no crossing to a line that passes through the rim.
+fn take_probe(
+  edit code: Builder,
+  ray: RayState,
+  asphere: Asphere,
+  distance: Register,
+  probe: Probe,
+) {
+  Probe { x, y, z, from_axis, profile, depth, facing } = probe
+  code.add(ray.x, code.multiply(ray.dx, distance), into: x)
+  code.add(ray.y, code.multiply(ray.dy, distance), into: y)
+  code.add(ray.z, code.multiply(ray.dz, distance), into: z)
+  code.add(code.multiply(x, x), code.multiply(y, y), into: from_axis)
+  find_profile(edit code, asphere, code.min(from_axis, asphere.rim_squared), profile)
+  code.subtract(z, profile.z, into: depth)
+
+  away = outward(edit code, ray, x, y)
+  code.subtract(
+    code.multiply(profile.root, ray.dz),
+    code.multiply(profile.tilt, away),
+    into: facing,
+  )
+}
+
+// The dot product of the ray's direction and (x, y, 0).
+fn outward(edit code: Builder, ray: RayState, x: Register, y: Register) -> Register {
+  code.add(code.multiply(ray.dx, x), code.multiply(ray.dy, y))
+}
+
+// Fills in the profile at an r² that's within the rim.
+fn find_profile(edit code: Builder, asphere: Asphere, from_axis: Register, profile: Profile) {
+  // Horner's rule gives A4 + A6 r² + …, and its derivative with respect to r².
+  (sum, derivative, at) = (code.move(0.0), code.move(0.0), code.move(asphere.end))
+  (again, done) = (code.label(), code.label())
+  code.place(again)
+  code.jump_unless(at, :greater, asphere.start, done)
+  coefficient = code.load(asphere.lens, code.subtract(at, 1.0, into: at))
+  code.add(sum, code.multiply(derivative, from_axis), into: derivative)
+  code.add(coefficient, code.multiply(sum, from_axis), into: sum)
+  code.jump(again)
+  code.place(done)
+
+  // At an ellipsoid's rim, rounding can take this just below 0.
+  root_squared = code.subtract(1.0, code.multiply(asphere.closing, from_axis))
+  root = code.sqrt(code.max(root_squared, 0.0), into: profile.root)
+  conic_part = code.divide(asphere.curvature, code.add(root, 1.0))
+  code.multiply(code.add(conic_part, code.multiply(sum, from_axis)), from_axis, into: profile.z)
+
+  // dz/dr is r (c / root + 2 rise), where `rise` is the derivative of A4 r⁴ + … with respect to r².
+  doubled = code.add(sum, sum)
+  rise = code.multiply(code.add(doubled, code.multiply(derivative, from_axis)), from_axis)
+  code.add(asphere.curvature, code.multiply(code.add(root, root), rise), into: profile.tilt)
+}
