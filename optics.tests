@@ -376,3 +376,134 @@ test "aspheres agree with plain geometry, among spheres and however often they'r
 
   expect causes == Set.of(Cause.all) and landed > 1000
 }
+
+// Takes one asphere and a ray, and outputs the point at which the tracer would bend it.
+fn crossing_finder() -> Machine {
+  var code = Builder.new()
+  lens = code.input()
+  ray = launch(edit code, code.input())
+  (radius, aperture, count) = (code.load(lens, 0.0), code.load(lens, 1.0), code.load(lens, 5.0))
+  curvature = curvature_of(edit code, radius)
+  shape = read_asphere(edit code, lens, code.move(6.0), count, curvature, aperture)
+  hit = Hit { curvature, normal_z: code.move(0.0), cosine: code.move(0.0) }
+  meet_asphere(edit code, ray, shape, hit, code.move(0.0))
+  for position in [ray.x, ray.y, ray.z] { code.output(position) }
+  Machine.new(code.build() catch e { panic("{e}") })
+}
+
+// Returns none if the ray is blocked. It panics at any other fault, and if the search doesn't end.
+fn crossing(edit finder: Machine, surface: Surface, ray: Ray) -> Vector? {
+  point = finder.run([describe([surface]), ray.numbers()], max_steps: 1_000_000) catch e {
+    if e is Fault(fault) and loss_of(fault) == Loss { cause: :blocked, surface: 0 } { return none }
+    panic("{e}")
+  }
+
+  [point[0], point[1], point[2]]
+}
+
+fn distance_between(a: Vector, b: Vector) -> F64 {
+  apart = plus(a, scaled(b, -1.0))
+  dot(apart, apart).sqrt()
+}
+
+fn aimed_at(point: Vector, slope_x: F64, slope_y: F64) -> Ray {
+  Ray { x: point[0] - slope_x * point[2], y: point[1] - slope_y * point[2], slope_x, slope_y }
+}
+
+test "a single crossing is found to 1e-9 mm, however steep the ray or near the rim" {
+  set_time_limit(120s)
+  var finder = crossing_finder(), rng = random.new(5), steep = 0
+  for round in 0..10_000 {
+    surface = random_asphere(edit rng)
+    r = plain_rim(surface) * (1.0 - 10.0.pow(-6.0 * rng.float().powi(2)))
+    angle = within(edit rng, 3.14)
+    point: Vector = [r * angle.cos(), r * angle.sin(), plain_sag(surface, r).0]
+    steepest = 10.0.pow(within(edit rng, 4.0))
+    ray = aimed_at(point, within(edit rng, steepest), within(edit rng, steepest))
+    [only] = plain_crossings(surface, point, [ray.slope_x, ray.slope_y, 1.0]) else continue
+
+    // The walk can step over a pair of crossings, and then it finds some other than the target.
+    if not only.is_front_to_back or distance_between(only.point, point) > 1e-6 { continue }
+    found = crossing(edit finder, surface, ray) else panic("round {round} is blocked")
+    expect (round, distance_between(found, point) < 1e-9) == (round, true)
+    if steepest > 100.0 { steep += 1 }
+  }
+
+  expect steep > 100
+}
+
+test "a ray that all but lies in a flat asphere is bent where it crosses" {
+  var finder = crossing_finder()
+  (flat, slope_y) = (asphere(0.0, -1.0, [], 5.0, 10.0), each(1e3, 1e13, 1e100))
+  expect crossing(edit finder, flat, Ray { x: 1.0, y: 3.0, slope_y }) is some(found)
+    and distance_between(found, [1.0, 3.0, 0.0]) < 1e-9
+  expect crossing(edit finder, flat, Ray { x: 1.0, y: 6.0, slope_y }) is none
+}
+
+test "an ellipsoid reaches all the way to where it's upright" {
+  var finder = crossing_finder()
+  for tenths in 1..200 {
+    surface = asphere(F64(tenths) / 10.0, 0.3, [], 100.0, 10.0)
+    (depth, r) = (surface.radius / 1.3, plain_rim(surface))
+
+    // This is 1e-8 mm short of the rim, where r differs from the rim's by less than rounding.
+    point: Vector = [0.0, r, depth - 1e-8]
+    expect crossing(edit finder, surface, aimed_at(point, 0.0, -0.25)) is some(found)
+      and distance_between(found, point) < 1e-9
+  }
+}
+
+test "an aperture can be as wide as you like" {
+  aperture = each(1e3, 1e30, 1e300, F64.infinity())
+  plate = asphere(0.0, 0.0, [0.0001], aperture, 100.0)
+  expect fate([plate], Ray { x: 0.0, y: 10.0 }).is_at(0.0, -2.974256298)
+
+  (narrow, ray) = (asphere(10.0, -3.0, [], 20.0, 30.0), Ray { x: 1.0, y: 2.0, slope_y: 0.4 })
+  expect fate([Surface { ..narrow, aperture }], ray).is_near(plain_fate([narrow], d_line, ray))
+}
+
+// Often a number that no real lens or ray has.
+fn wild(edit rng: Rng, usual: F64) -> F64 {
+  odd = [0.0, 1.0, 5e-324, 1e-160, 1e-17, 1e17, 1e160, 1e308, F64.infinity(), F64.nan()]
+  match rng.below(12) {
+    0 => odd[rng.below(odd.size)].copysign(within(edit rng, 1.0))
+    1 => within(edit rng, 1.0) * 10.0.pow(within(edit rng, 20.0))
+    2 => 0.0
+    else => usual
+  }
+}
+
+test "whatever the numbers, a search ends, and either blocks the ray or finds the surface" {
+  set_time_limit(120s)
+  var finder = crossing_finder(), rng = random.new(6), found_count = 0
+  for round in 0..30_000 {
+    tame = random_asphere(edit rng)
+    surface = Surface {
+      ..tame,
+      radius: wild(edit rng, tame.radius),
+      aperture: wild(edit rng, tame.aperture),
+      conic: wild(edit rng, tame.conic),
+      coefficients: tame.coefficients.map(coefficient => wild(edit rng, coefficient)),
+    }
+
+    if not is_asphere(surface) { continue }
+    [x, y, slope_x, slope_y] =
+      arrays.map([6.0, 6.0, 1.0, 1.0], limit => wild(edit rng, within(edit rng, limit)))
+    found = crossing(edit finder, surface, Ray { x, y, slope_x, slope_y }) else continue
+    expect (round, is_on(surface, found)) == (round, true)
+    found_count += 1
+  }
+
+  expect found_count > 5000
+}
+
+// Whether the point is inside the rim, and the surface passes it within 1e-9 mm and rounding. That
+// grows with the distance from the vertex, since places on the ray are measured from near there.
+fn is_on(surface: Surface, point: Vector) -> Bool {
+  (r, rim) = (point[0].hypot(point[1]), plain_rim(surface))
+  (across, along) = (1e-9 + 1e-14 * r, 1e-9 + 1e-14 * r.hypot(point[2]))
+  sags = [max(r - across, 0.0), r, r + across].map(near => plain_sag(surface, near).0)
+  r <= rim + across
+    and sags.any(z => z <= point[2] + along)
+    and sags.any(z => z >= point[2] - along)
+}
