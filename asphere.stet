@@ -15,6 +15,13 @@ import arrays
 // How far a point may be from the true crossing, in millimetres.
 const tolerance = 1e-11
 
+// Every ray makes at least this many passes of Newton's method, which is enough for nearly all. So
+// they take the same path, and `run_each` can keep them side by side.
+const fewest_passes = 5.0
+
+// A ray that hasn't settled by now is left to bisection, which takes about 55.
+const most_passes = 12.0
+
 // These stand in for an infinite r² or z at the rim, since infinity times 0 isn't a number.
 const widest_rim_squared = 1e200
 const deepest_rim = 1e300
@@ -75,11 +82,13 @@ fn meet_asphere(edit code: Builder, ray: RayState, asphere: Asphere, hit: Hit, s
   // The search starts from a 0 that the specialiser can't know, and so it stays a loop. From known
   // values, the specialiser would make code for each way that the search could go.
   zero = code.multiply(to_rim, 0.0)
-  probe = Probe.new(edit code)
+  (probe, found) = (Probe.new(edit code), code.label())
+  try_newton(edit code, ray, asphere, zero, probe, found)
   bisect(edit code, ray, asphere, zero, probe, surface)
 
-  for (position, found) in [(ray.x, probe.x), (ray.y, probe.y), (ray.z, probe.z)] {
-    code.move(found, into: position)
+  code.place(found)
+  for (position, probed) in [(ray.x, probe.x), (ray.y, probe.y), (ray.z, probe.z)] {
+    code.move(probed, into: position)
   }
 
   // Only absurd terms can make the normal overflow or vanish.
@@ -108,6 +117,43 @@ fn pass_rim(edit code: Builder, ray: RayState, asphere: Asphere, surface: Regist
   from_axis = code.add(code.multiply(x, x), code.multiply(y, y))
   lose_unless(edit code, from_axis, :less_or_equal, asphere.rim_squared, :blocked, surface)
   distance
+}
+
+// Jumps to `found` if Newton's method settles on a crossing from front to back, with the probe
+// there. Otherwise it goes on to the code that follows.
+fn try_newton(
+  edit code: Builder,
+  ray: RayState,
+  asphere: Asphere,
+  zero: Register,
+  probe: Probe,
+  found: Label,
+) {
+  (distance, passes) = (code.move(zero), code.move(zero))
+  (again, step, settled, give_up) = (code.label(), code.label(), code.label(), code.label())
+
+  code.place(again)
+  take_probe(edit code, ray, asphere, distance, probe)
+  code.jump_if(code.add(passes, 1.0, into: passes), :less, fewest_passes, step)
+
+  // Both the depth and the next step have to be small. The step alone is 0 wherever the surface is
+  // upright, and the depth alone is small along a ray that grazes it. This also fails unless the
+  // ray faces the surface.
+  error = code.multiply(code.abs(probe.depth), code.max(probe.profile.root, probe.facing))
+  code.jump_if(error, :less, code.multiply(probe.facing, tolerance), settled)
+  code.jump_unless(passes, :less, most_passes, give_up)
+
+  // Along the ray, the depth grows at facing / root. If it doesn't grow, the step is just a bad
+  // one.
+  code.place(step)
+  rate = code.max(probe.facing, 1e-300)
+  overshoot = code.divide(code.multiply(probe.depth, probe.profile.root), rate)
+  code.subtract(distance, overshoot, into: distance)
+  code.jump(again)
+
+  code.place(settled)
+  code.jump_if(probe.from_axis, :less_or_equal, asphere.rim_squared, found)
+  code.place(give_up)
 }
 
 // Leaves the probe at a crossing from front to back. It strides out until it has a point in front

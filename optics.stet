@@ -7,7 +7,7 @@ pub module
 
 part asphere
 
-import ./specialiser { ArrayId, Builder, Comparison, Fault, Program, Register }
+import ./specialiser { ArrayId, Builder, Comparison, Fault, Label, Program, Register }
 
 // The refractive index at the d line, and the Abbe number, as in a glass catalogue.
 pub data Medium { index: F64, abbe: F64 }
@@ -58,6 +58,59 @@ pub const sample_lens: List<Surface> = [
   Surface { radius: -20.74, aperture: 11.5, medium: air, gap: 0.3 },
   Surface { radius: 103.35, aperture: 13.5, medium: Medium { index: 1.74, abbe: 45.0 }, gap: 4.0 },
   Surface { radius: -54.46, aperture: 13.5, medium: air, gap: 34.23 },
+]
+
+// A made-up 4 mm lens for a phone: a stop, and then three plastic elements with aspheres on both
+// sides.
+pub const phone_lens: List<Surface> = [
+  Surface { radius: 0.0, aperture: 0.7, medium: air, gap: 0.05 },
+  Surface {
+    radius: 1.337,
+    aperture: 1.05,
+    medium: Medium { index: 1.535, abbe: 56.0 },
+    gap: 0.621,
+    conic: -0.467,
+    coefficients: [0.0424, -0.0379, 0.0651, -0.0149],
+  },
+  Surface {
+    radius: 5.513,
+    aperture: 1.0,
+    medium: air,
+    gap: 0.518,
+    coefficients: [-0.0182, -0.0268, 0.0276, -0.049],
+  },
+  Surface {
+    radius: -1.0524,
+    aperture: 0.9,
+    medium: Medium { index: 1.632, abbe: 23.0 },
+    gap: 0.3,
+    conic: -1.167,
+    coefficients: [0.0914, 0.1311, 0.1618, -0.3847],
+  },
+  Surface {
+    radius: -1.4739,
+    aperture: 1.0,
+    medium: air,
+    gap: 0.505,
+    conic: -1.606,
+    coefficients: [0.1139, 0.1981, 0.0698, -0.0909],
+  },
+  Surface {
+    radius: 4.206,
+    aperture: 1.85,
+    medium: Medium { index: 1.535, abbe: 56.0 },
+    gap: 1.789,
+    conic: -5.49,
+    coefficients: [-0.03295, 0.01938, -0.002588, 0.000024],
+  },
+  Surface {
+    radius: 3.749,
+    aperture: 2.15,
+    medium: air,
+    gap: 0.967,
+    conic: -7.61,
+    coefficients: [-0.01607, 0.00307, -0.000979, 0.000161],
+  },
 ]
 
 // The tracer's first input. Each surface has five numbers, a count of its aspheric terms, and then

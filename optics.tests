@@ -507,3 +507,51 @@ fn is_on(surface: Surface, point: Vector) -> Bool {
     and sags.any(z => z <= point[2] + along)
     and sags.any(z => z >= point[2] - along)
 }
+
+test "the phone lens puts rays where the ticket's reference does" {
+  expect fate(phone_lens, Ray { x: 0.0, y: 0.5 }).is_at(0.0, 0.000647313)
+  expect fate(phone_lens, Ray { x: 0.3, y: -0.4, slope_x: 0.2, slope_y: 0.4 })
+    .is_at(0.799698730, 1.603090200)
+  expect fate(phone_lens, Ray { x: 0.0, y: 0.6, slope_y: 0.55 }, f_line).is_at(0.0, 2.188126033)
+  expect fate(phone_lens, Ray { x: 0.0, y: 0.0, slope_y: 0.7 }) == lost_at(5, :blocked)
+  expect fate(phone_lens, Ray { x: 0.0, y: 0.0, slope_y: 0.8 }) == lost_at(4, :reflected)
+}
+
+fn sample_with_nine_coefficients() -> List<Surface> {
+  coefficients = [1e-7, 1e-10, 1e-13, 1e-16, 1e-19, 1e-22, 1e-25, 1e-28, 1e-31]
+  sample_lens.map(surface => Surface { ..surface, conic: -0.01, coefficients: coefficients.list() })
+}
+
+test "twelve surfaces can have nine coefficients each" {
+  expect fate(sample_with_nine_coefficients(), Ray { x: 1.0, y: 2.0, slope_y: 0.1 })
+    .is_at(-0.000957291, 4.992151632)
+}
+
+// `run_each` is only fast if nearly all rays take the same path, apart from where they're lost.
+test "known aspheres take a quarter fewer steps, and 99% of the rays that land take the same number" {
+  var rng = random.new(7)
+  is_phone = each(true, false)
+  lens = describe(if is_phone { phone_lens } else { sample_with_nine_coefficients() })
+  special = specialiser.specialise(tracer(), [lens, [d_line], none])
+  expect not special.fell_back
+    and not specialiser.specialise(tracer(), [lens, none, none]).fell_back
+
+  var general = Machine.new(tracer()), known = Machine.new(special.program)
+  var landed = List<Int>(), general_steps = 0, known_steps = 0
+  for _ in 0..2000 {
+    ray = if is_phone {
+      Ray { x: within(edit rng, 0.7), y: within(edit rng, 0.7), slope_y: 0.55 * rng.float() }
+    } else {
+      Ray { x: within(edit rng, 8.0), y: within(edit rng, 8.0) - 2.0, slope_y: 0.1 }
+    }
+
+    expect outcome(edit known, [ray.numbers()])
+      == outcome(edit general, [lens, [d_line], ray.numbers()])
+    general_steps += general.steps
+    known_steps += known.steps
+    if not known.outputs.is_empty() { landed.push(known.steps) }
+  }
+
+  expect 4 * known_steps <= 3 * general_steps and landed.size > 1400
+  expect 100 * landed.count(steps => steps == landed.min()) >= 99 * landed.size
+}
