@@ -555,3 +555,46 @@ test "known aspheres take a quarter fewer steps, and 99% of the rays that land t
   expect 4 * known_steps <= 3 * general_steps and landed.size > 1400
   expect 100 * landed.count(steps => steps == landed.min()) >= 99 * landed.size
 }
+
+fn outcomes_together(machine: Machine, common: [[F64]], rays: [[F64; 4]]) -> List<Text> {
+  var outcomes = List<Text>()
+  machine.run_each(common, rays, run => {
+    spot = run.answers() catch Fault(fault) { return outcomes.push("{fault}") }
+    outcomes.push("{spot.map(x => x.bits())}")
+  })
+
+  outcomes
+}
+
+test "aspheres give the same bits and losses at any budget, and one by one or many at once" {
+  set_time_limit(120s)
+  var rng = random.new(8), general = Machine.new(tracer()), fell_back = 0
+  for round in 0..200 {
+    (surfaces, width) = if round % 10 == 0 {
+      (phone_lens, 0.7)
+    } else {
+      (random_mixed_lens(edit rng, 1 + round % 4), 6.0)
+    }
+
+    (lens, blue) = (describe(surfaces), [f_line])
+    rays = List.filled_by(
+      70,
+      _ => arrays.map([width, width, 0.6, 0.6], limit => within(edit rng, limit)),
+    )
+    expected = rays.map(ray => outcome(edit general, [lens, blue, ray]))
+    expect outcomes_together(general, [lens, blue], rays) == expected
+
+    for budget in [rng.below(3000), specialiser.default_budget] {
+      for_blue = specialiser.specialise(tracer(), [lens, blue, none], budget)
+      var machine = Machine.new(for_blue.program)
+      expect rays.map(ray => outcome(edit machine, [ray])) == expected
+      expect outcomes_together(machine, [], rays) == expected
+
+      for_lens = specialiser.specialise(tracer(), [lens, none, none], budget)
+      expect outcomes_together(Machine.new(for_lens.program), [blue], rays) == expected
+      if for_blue.fell_back { fell_back += 1 }
+    }
+  }
+
+  expect 50 < fell_back < 200
+}

@@ -139,4 +139,17 @@ fn main() {
   check_each("many rays", for_sample, [], scattered_rays(300_001))
   check_each("many rays, any lens", tracer, [sample], scattered_rays(50_000))
   check_each("rays through a long lens", for_long_lens, [], scattered_rays(600))
+
+  wavy = lens.map(surface => Surface { ..surface, conic: -0.5, coefficients: [1e-9, -1e-12] })
+  ray = Ray { x: 1.0, y: 2.0 }.numbers()
+  check("a long aspheric lens", tracer, optics.describe(wavy), ray, 10_000_000)
+  detailed = Surface { ..window, aperture: 1.0, coefficients: List.filled(100_000, 1e-6) }
+  check("many coefficients", tracer, optics.describe([detailed]), [0.5, 0.5, 0.1, 0.1], budget)
+
+  phone = optics.describe(optics.phone_lens)
+  for_phone = specialiser.specialise(tracer, [phone, none]).program
+  narrow_rays =
+    scattered_rays(100_001).map(wide => [wide[0] / 15.0, wide[1] / 15.0, 2.5 * wide[2], 0.5])
+  check_each("many rays through aspheres", for_phone, [], narrow_rays)
+  check_each("many rays, any aspheres", tracer, [phone], narrow_rays[..20_000])
 }

@@ -145,7 +145,7 @@ test "if known values decide no branch, no loop is unrolled until the budget run
 }
 
 test "the sample tracer is specialised just as the plain specialiser does it" {
-  items = optics.describe(optics.sample_lens)
+  items = optics.describe(each(optics.sample_lens, optics.phone_lens))
   given: List<[F64]?> = [each<[F64]?>(items, none), each<[F64]?>([optics.f_line], none), none]
   budget = each(1000, specialiser.default_budget)
   expect exactly(specialise(optics.tracer(), given, budget))
