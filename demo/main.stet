@@ -1,8 +1,9 @@
-// Traces the same rays through the sample lens with the general tracer and with two specialised
+// Traces the same rays through each sample lens with the general tracer and with two specialised
 // ones, and compares their answers and their work.
 
+import random
 import specialiser { Fault, Machine, Program }
-import specialiser/optics { Ray }
+import specialiser/optics { Ray, Surface }
 
 const wavelength = optics.d_line
 
@@ -15,6 +16,16 @@ fn rays() -> List<Ray> {
     x: 16.0 * (F64(at % columns) / F64(columns - 1) - 0.5),
     y: 16.0 * (F64(at / columns) / F64(rows - 1) - 0.5) - 2.0,
     slope_y: 0.1,
+  })
+}
+
+// These come from all over the picture, in no order, and fill a square around the phone's stop.
+fn phone_rays() -> List<Ray> {
+  var rng = random.new(1)
+  List.filled_by(columns * rows, _ => Ray {
+    x: 1.4 * (rng.float() - 0.5),
+    y: 1.4 * (rng.float() - 0.5),
+    slope_y: 0.55 * rng.float(),
   })
 }
 
@@ -36,10 +47,27 @@ fn trace_all(name: Str, program: Program, fixed: [[F64]], all_rays: [Ray]) -> Tr
     traced.steps += machine.steps
   }
 
-  Console.print(
-    "{name.pad_end(20)} {traced.steps / all_rays.size} instructions a ray, {milliseconds(start)} ms in all"
-  )
+  report(name, traced, start)
   traced
+}
+
+// Does the same in one call, for a program whose only input is the ray.
+fn trace_together(name: Str, program: Program, all_rays: [Ray]) -> Trace {
+  start = Clock.monotonic()
+  var traced = Trace {}
+  Machine.new(program).run_each([], all_rays.map(ray => ray.numbers()), run => {
+    traced.steps += run.steps
+    spot = run.answers() catch Fault(fault) { return traced.losses.push((run.index, fault)) }
+    traced.spots.push((spot[0], spot[1]))
+  })
+
+  report(name, traced, start)
+  traced
+}
+
+fn report(name: Str, traced: Trace, start: MonotonicTime) {
+  steps = traced.steps / (traced.spots.size + traced.losses.size)
+  Console.print("{name.pad_end(20)} {steps} instructions a ray, {milliseconds(start)} ms in all")
 }
 
 fn milliseconds(since: MonotonicTime) -> Text {
@@ -59,30 +87,39 @@ fn describe_image(spots: [(F64, F64)]) -> Text {
   "{spots.size} reach the sensor, {height.to_fixed(2)} mm from the axis, with an RMS blur of {(blur * 1000.0).to_fixed(1)} µm"
 }
 
-fn main() -> u8 {
+// Returns where the rays land, or none if the tracers disagree.
+fn compare_tracers(surfaces: [Surface], all_rays: [Ray]) -> List<(F64, F64)>? {
   tracer = optics.tracer()
-  lens = optics.describe(optics.sample_lens)
+  lens = optics.describe(surfaces)
 
   start = Clock.monotonic()
   for_lens = specialiser.specialise(tracer, [lens, none, none])
   for_colour = specialiser.specialise(tracer, [lens, [wavelength], none])
-  Console.print(
-    "Specialised twice for {optics.sample_lens.size} surfaces in {milliseconds(start)} ms"
-  )
+  Console.print("Specialised twice for {surfaces.size} surfaces in {milliseconds(start)} ms")
 
-  all_rays = rays()
   general = trace_all("general", tracer, [lens, [wavelength]], all_rays)
   specialised = [
     trace_all("lens known", for_lens.program, [[wavelength]], all_rays),
     trace_all("lens, colour known", for_colour.program, [], all_rays),
+    trace_together("the same, together", for_colour.program, all_rays),
   ]
 
   if not specialised.all(traced => traced.matches(general)) {
     Log.line("the tracers disagree")
-    return 1
+    return none
   }
 
   Console.print("All three agree on {all_rays.size} rays")
-  Console.print(describe_image(general.spots))
+  general.spots
+}
+
+fn main() -> u8 {
+  Console.print("A 4 mm phone lens, with aspheres")
+  phone_spots = compare_tracers(optics.phone_lens, phone_rays()) else return 1
+  Console.print("{phone_spots.size} reach the sensor\n")
+
+  Console.print("A 50 mm lens, with spheres")
+  spots = compare_tracers(optics.sample_lens, rays()) else return 1
+  Console.print(describe_image(spots))
   0
 }
