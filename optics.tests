@@ -377,7 +377,8 @@ test "aspheres agree with plain geometry, among spheres and however often they'r
   expect causes == Set.of(Cause.all) and landed > 1000
 }
 
-// Takes one asphere and a ray, and outputs the point at which the tracer would bend it.
+// Takes one asphere and a ray, and outputs the point at which the tracer would bend it, and then
+// the curvature and normal_z of the hit.
 fn crossing_finder() -> Machine {
   var code = Builder.new()
   lens = code.input()
@@ -387,18 +388,22 @@ fn crossing_finder() -> Machine {
   shape = read_asphere(edit code, lens, code.move(6.0), count, curvature, aperture)
   hit = Hit { curvature, normal_z: code.move(0.0), cosine: code.move(0.0) }
   meet_asphere(edit code, ray, shape, hit, code.move(0.0))
-  for position in [ray.x, ray.y, ray.z] { code.output(position) }
+  for number in [ray.x, ray.y, ray.z, hit.curvature, hit.normal_z] { code.output(number) }
   Machine.new(code.build() catch e { panic("{e}") })
 }
 
-// Returns none if the ray is blocked. It panics at any other fault, and if the search doesn't end.
+// Returns none if the ray is blocked. It panics at any other fault, if the search doesn't end, and
+// if the normal isn't a unit vector.
 fn crossing(edit finder: Machine, surface: Surface, ray: Ray) -> Vector? {
   point = finder.run([describe([surface]), ray.numbers()], max_steps: 1_000_000) catch e {
     if e is Fault(fault) and loss_of(fault) == Loss { cause: :blocked, surface: 0 } { return none }
     panic("{e}")
   }
 
-  [point[0], point[1], point[2]]
+  [x, y, z, curvature, normal_z] = point else panic("it outputs five numbers")
+  length = (curvature * x.hypot(y)).hypot(normal_z)
+  if not ((length - 1.0).abs() < 1e-9) { panic("the normal's length is {length}") }
+  [x, y, z]
 }
 
 fn distance_between(a: Vector, b: Vector) -> F64 {
@@ -412,13 +417,22 @@ fn aimed_at(point: Vector, slope_x: F64, slope_y: F64) -> Ray {
 
 test "a single crossing is found to 1e-9 mm, however steep the ray or near the rim" {
   set_time_limit(120s)
+
+  // A steep ray grazes a shallow surface, and so is close to it long before it crosses.
+  shallowness = each(1.0, 1e5)
   var finder = crossing_finder(), rng = random.new(5), steep = 0
   for round in 0..10_000 {
-    surface = random_asphere(edit rng)
+    deep = random_asphere(edit rng)
+    surface = Surface {
+      ..deep,
+      radius: deep.radius * shallowness,
+      coefficients: deep.coefficients.map(coefficient => coefficient / shallowness),
+    }
+
     r = plain_rim(surface) * (1.0 - 10.0.pow(-6.0 * rng.float().powi(2)))
     angle = within(edit rng, 3.14)
     point: Vector = [r * angle.cos(), r * angle.sin(), plain_sag(surface, r).0]
-    steepest = 10.0.pow(within(edit rng, 4.0))
+    steepest = shallowness * 10.0.pow(within(edit rng, 4.0))
     ray = aimed_at(point, within(edit rng, steepest), within(edit rng, steepest))
     [only] = plain_crossings(surface, point, [ray.slope_x, ray.slope_y, 1.0]) else continue
 
@@ -426,7 +440,7 @@ test "a single crossing is found to 1e-9 mm, however steep the ray or near the r
     if not only.is_front_to_back or distance_between(only.point, point) > 1e-6 { continue }
     found = crossing(edit finder, surface, ray) else panic("round {round} is blocked")
     expect (round, distance_between(found, point) < 1e-9) == (round, true)
-    if steepest > 100.0 { steep += 1 }
+    if steepest > 100.0 * shallowness { steep += 1 }
   }
 
   expect steep > 100
@@ -440,6 +454,23 @@ test "a ray that all but lies in a flat asphere is bent where it crosses" {
   expect crossing(edit finder, flat, Ray { x: 1.0, y: 6.0, slope_y }) is none
 }
 
+test "a ray that all but lies in the plane of the rim is never bent outside it" {
+  // The first is a ring-shaped hill, whose rim is at z = 0. The second's is at z = 1.
+  (a6, rim_z) = each((-1.0 / 4096.0, 0.0), (0.0, 1.0))
+  surface = asphere(0.0, 0.0, [1.0 / 256.0, a6], 4.0, 10.0)
+  var finder = crossing_finder(), rng = random.new(9), found_count = 0
+  for round in 0..2000 {
+    steepest = 10.0.pow(10.0 + 8.0 * rng.float())
+    point: Vector = [within(edit rng, 4.0), within(edit rng, 4.0), rim_z]
+    ray = aimed_at(point, within(edit rng, steepest), within(edit rng, steepest))
+    found = crossing(edit finder, surface, ray) else continue
+    expect (round, is_on(surface, found)) == (round, true)
+    found_count += 1
+  }
+
+  expect found_count > 500
+}
+
 test "an ellipsoid reaches all the way to where it's upright" {
   var finder = crossing_finder()
   for tenths in 1..200 {
@@ -451,6 +482,14 @@ test "an ellipsoid reaches all the way to where it's upright" {
     expect crossing(edit finder, surface, aimed_at(point, 0.0, -0.25)) is some(found)
       and distance_between(found, point) < 1e-9
   }
+}
+
+test "a search that starts level with an upright rim doesn't stop there" {
+  // The ray is nearest to the vertex at r = 5, which is where the ellipsoid ends.
+  var finder = crossing_finder()
+  surface = asphere(10.0, 3.0, [], 100.0, 10.0)
+  ray = Ray { x: 0.0, y: 5.3125 + 4.0 * F64.epsilon() * F64(each(-4..5)), slope_y: -0.25 }
+  expect crossing(edit finder, surface, ray) is some(found) and is_on(surface, found)
 }
 
 test "an aperture can be as wide as you like" {
