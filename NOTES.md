@@ -24,6 +24,4 @@ None.
 - A builder refuses a label that's jumped to but never placed, a label that's placed twice, and an array that it didn't declare.
 - A fault doesn't name the instruction that raised it. A bad index names its array by the same number in a specialised program.
 - The tracer starts each ray in air, and treats any medium whose index is exactly 1 as air. A ray that crosses a surface exactly at its aperture gets through.
-- A surface is an asphere unless its conic constant and all its coefficients are 0. It ends at its aperture, or sooner where its conic does.
-- A ray whose whole line crosses an asphere just once, from front to back, is refracted there. One with no such crossing is blocked, and never missed. One that crosses several times may be taken at any crossing from front to back, or be blocked.
-- An asphere blocks the ray if the ray, the conic constant or a coefficient isn't a number.
+- An asphere blocks a ray whose numbers overflow: one with a slope above about 1e154, or one that meets it where its own slope is that large. An aperture above 1e100 mm counts as 1e100 mm.

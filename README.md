@@ -25,32 +25,45 @@ fn main() {
   })
 }
 ```
-A lens is a list of flat or spherical surfaces, each with an aperture, a glass and a gap to the next. optics.stet has the details. The tracer doesn't check that a lens could be made. It visits the surfaces in order, even if they cross, and it ignores an aperture's sign.
+A lens is a list of flat, spherical or aspheric surfaces, each with an aperture, a glass and a gap to the next. optics.stet has the details. The tracer doesn't check that a lens could be made. It visits the surfaces in order, even if they cross, and it ignores an aperture's sign.
 
 `run_each(common, items, visit)` makes one run for each item, which is that run's last input. `common` has any inputs before it. It passes the runs to `visit` in order, with just the answers, faults and steps that `machine.run([ray])` gives for one ray. But it makes 32 at a time in vector lanes, and uses every core for more than 512 items, so give it all the rays that you have. `visit` can't wait for input or a timer.
 
 It makes up to 16,384 runs ahead of `visit`, and keeps their outputs until then, with no limit on their size. So pass fewer items at a time if each run outputs thousands of numbers. And give it `max_steps` if any item's run might not end, since that would hold up the visits to earlier items too.
 
-The demo traces 100,000 rays, one by one, through the sample's twelve surfaces in three ways, and compares the answers. Run it with `stet build demo/main.stet -o tmp/demo && tmp/demo`. On one machine, the tracing took this at best:
+The demo traces 100,000 rays through each of two samples with three tracers, and compares the answers. `sample_lens` is a 50 mm lens with twelve flat or spherical surfaces, and `phone_lens` is a 4 mm lens with a stop and six aspheres. Run it with `stet build demo/main.stet -o tmp/demo && tmp/demo`. On one core of one machine, the tracing took this at best:
 
-| Tracer | Instructions a ray | All the rays |
-|-|-:|-:|
-| General | 911 | 133 ms |
-| Lens known | 637 | 74 ms |
-| Lens and wavelength known | 583 | 59 ms |
+| Tracer | 50 mm: instructions a ray | All the rays | Phone: instructions a ray | All the rays |
+|-|-:|-:|-:|-:|
+| General, one by one | 945 | 144 ms | 2,661 | 386 ms |
+| Lens known, one by one | 637 | 73 ms | 1,660 | 197 ms |
+| Lens and wavelength known, one by one | 583 | 60 ms | 1,633 | 186 ms |
+| The same, by `run_each` | 583 | 11 ms | 1,633 | 28 ms |
 
 Nearly all that's left is arithmetic on the ray, which can't be regrouped without changing its rounding.
+
+## Aspheres
+A `Surface` may have a conic constant k, as in `conic: -0.467`, and any number of coefficients from A4 up, as in `coefficients: [0.0424, -0.0379]`. With c = 1 / radius, or 0 for a radius of 0, at a distance r from the axis it lies at
+
+z = c r² / (1 + √(1 − (1 + k) c² r²)) + A4 r⁴ + A6 r⁶ + …
+
+Its rim is at its aperture, or sooner where that root would be of a negative number. If k and the coefficients are all 0, as they are when left out, it's a sphere or a flat. Otherwise it's an asphere, and the ray's whole line counts, behind it too:
+- **A ray that crosses it just once, from front to back,** is refracted there, even if it's steep or misses the sphere beneath. The crossing is right to 1e-9 mm, as far as rounding allows.
+- **A ray with no such crossing** is `blocked`, and never `missed`. So is any ray if it, k or a coefficient isn't a number.
+- **A ray that crosses it several times may be taken at any crossing from front to back, or be blocked.** It's blocked unless its line passes through the circle of the rim. So give an asphere its real aperture: a generous one adds steep walls that slanted rays cross a second time.
+
+The tracer tries Newton's method, and bisects if that doesn't settle in 12 passes. Every ray makes at least five, so that nearly all take the same path and `run_each` can keep them side by side. A ray that needs more is traced by itself, and bisecting takes about ten times as long as five passes.
 
 ## Speed
 bench/study.stet is a tolerance study. It specialises the tracer for 1,000 lenses at three wavelengths, traces 300 rays with each result, and then 100,000 with each result for the ten best lenses. Run it with `stet build bench/study.stet -o tmp/study && tmp/study 10`, for ten rounds. On a machine with four cores and AVX-512, whose times vary by a third, a round took this at best:
 
 | The rays are traced by | Time | Peak memory |
 |-|-:|-:|
-| `run_each` | 0.31 s | 6.8 MB |
-| `run_each`, on one core | 0.48 s | 6.4 MB |
-| `run`, one by one | 2.3 s | 5.5 MB |
+| `run_each` | 0.40 s | 7.7 MB |
+| `run_each`, on one core | 0.53 s | 6.5 MB |
+| `run`, one by one | 2.4 s | 5.5 MB |
 
-Specialising the sample takes about 21 µs, and making its machine 8 µs. A ray then takes about 500 ns by `run`, or 75 ns of one core by `run_each`. Nothing in the package is shared between calls, so a study can also give each core its own lenses, with `parallel.map`.
+Specialising the 50 mm sample takes about 36 µs, and making its machine 11 µs. A ray then takes about 600 ns by `run`, or 85 ns of one core by `run_each`. Specialising the phone lens takes about 70 µs. Nothing in the package is shared between calls, so a study can also give each core its own lenses, with `parallel.map`.
 
 - `run_each` gains only while most runs take the same path, apart from traps. A run that parts from the rest starts again by itself, so runs that all branch differently take about as long as they do with `run`.
 - For every 512 items, `run_each` sets up 256 bytes for each register that's in use at once or across traces. Constants beyond the first 200 or so cost it no memory.
@@ -97,7 +110,7 @@ Every value is an F64, and an operand is a register or a constant. A program rea
 ## How it specialises
 - **The memo.** A block is specialised once for each set of known values that it's reached with. Values that no path from there reads are left out, and the rest are compared by their bits.
 - **Loops.** A loop is unrolled for as long as known values decide one of each pass's tests for leaving, or any of its branches if it makes no such test. Otherwise the rest stays a loop, and what the loop doesn't change stays known. So a test of a known flag inside an unknown loop can keep it unrolling until the budget runs out.
-- **The budget.** Each instruction that's examined costs 1, and so does each known value that a block starts with. The default is 100,000, and the sample lens needs about 2,300. When it runs out, the unfinished paths store their known values and jump into a copy of the general code, and the result's `fell_back` is true. A unit takes from 0.01 µs to 0.1 µs in a very large result, needs about 40 bytes, and adds at most three instructions. The budget doesn't cover one analysis of the original, whose cost is about its size, plus at most its blocks times the registers that are in use across them, or looking through those registers, 64 at a time, as each block is specialised.
+- **The budget.** Each instruction that's examined costs 1, and so does each known value that a block starts with. The default is 100,000, and the 50 mm sample needs about 2,400, the phone lens 6,300, and twelve aspheres of nine coefficients 18,000. When it runs out, the unfinished paths store their known values and jump into a copy of the general code, and the result's `fell_back` is true. A unit takes from 0.01 µs to 0.1 µs in a very large result, needs about 40 bytes, and adds at most three instructions. The budget doesn't cover one analysis of the original, whose cost is about its size, plus at most its blocks times the registers that are in use across them, or looking through those registers, 64 at a time, as each block is specialised.
 
 ## How it runs
 A machine compiles its program into traces, which are paths that are only entered at the top. It drops results that nothing reads, unless they might fault, and does a sum and its products in one operation, still rounding after each. `steps` counts the program's own instructions all the same.
@@ -128,4 +141,5 @@ Only tested:
 - That `specialise` and `Machine.new` don't panic, and that `Machine.new` ends.
 - That vm/meaning.stet says what this page does. The specialiser and the machine are proved against it, and tested against a separate plain interpreter.
 - The builder, by examples. Only its last step, which removes jumps, is proved.
-- The tracer, against plain geometry.
+- The tracer, against plain geometry. For aspheres, that covers steep rays, rays near the rim and rays that cross several times. Random absurd numbers test that a search ends, gives no other fault, and only finds points that are on the surface and inside its rim. The tracer checks on every ray that its search has settled.
+- That a lens with no asphere gives the bits and losses that it did before there were aspheres, and that the samples' rays mostly take one path. The times above are measured by hand.

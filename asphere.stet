@@ -143,8 +143,7 @@ fn try_newton(
   code.jump_if(error, :less, code.multiply(probe.facing, tolerance), settled)
   code.jump_unless(passes, :less, most_passes, give_up)
 
-  // Along the ray, the depth grows at facing / root. If it doesn't grow, the step is just a bad
-  // one.
+  // Along the ray, the depth grows at facing / root. If it doesn't, the step is merely wasted.
   code.place(step)
   rate = code.max(probe.facing, 1e-300)
   overshoot = code.divide(code.multiply(probe.depth, probe.profile.root), rate)
