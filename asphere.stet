@@ -10,8 +10,6 @@
 
 part of optics
 
-import arrays
-
 // How far a point may be from the true crossing, in millimetres.
 const tolerance = 1e-11
 
@@ -212,7 +210,8 @@ data Probe {
 }
 
 fn Probe.new(edit code: Builder) -> Probe {
-  [x, y, z, from_axis, depth, facing] = arrays.map([0.0; 6], zero => code.move(zero))
+  (x, y, z) = (code.move(0.0), code.move(0.0), code.move(0.0))
+  (from_axis, depth, facing) = (code.move(0.0), code.move(0.0), code.move(0.0))
   Probe { x, y, z, from_axis, profile: Profile.new(edit code), depth, facing }
 }
 

@@ -526,9 +526,9 @@ test "whatever the numbers, a search ends, and either blocks the ray or finds th
     }
 
     if not is_asphere(surface) { continue }
-    [x, y, slope_x, slope_y] =
-      arrays.map([6.0, 6.0, 1.0, 1.0], limit => wild(edit rng, within(edit rng, limit)))
-    found = crossing(edit finder, surface, Ray { x, y, slope_x, slope_y }) else continue
+    numbers = [6.0, 6.0, 1.0, 1.0].map(limit => wild(edit rng, within(edit rng, limit)))
+    ray = Ray { x: numbers[0], y: numbers[1], slope_x: numbers[2], slope_y: numbers[3] }
+    found = crossing(edit finder, surface, ray) else continue
     expect (round, is_on(surface, found)) == (round, true)
     found_count += 1
   }
@@ -616,10 +616,12 @@ test "aspheres give the same bits and losses at any budget, and one by one or ma
     }
 
     (lens, blue) = (describe(surfaces), [f_line])
-    rays = List.filled_by(
-      70,
-      _ => arrays.map([width, width, 0.6, 0.6], limit => within(edit rng, limit)),
-    )
+    rays = List.filled_by(70, _ => [
+      within(edit rng, width),
+      within(edit rng, width),
+      within(edit rng, 0.6),
+      within(edit rng, 0.6),
+    ])
     expected = rays.map(ray => outcome(edit general, [lens, blue, ray]))
     expect outcomes_together(general, [lens, blue], rays) == expected
 
