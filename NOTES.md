@@ -1,7 +1,7 @@
 # Notes
 
 ## Open questions
-None.
+- **What should become of a ray that hasn't settled when its surface's passes are up?** The ticket for `passes` says that it's then bent and goes on, but that would bend it off the surface, against rules 6 and 7. So that ray alone searches on, as it does after the usual five, and the number isn't a limit on its cost. Blocking it would keep to the number, but would report a good ray as lost.
 
 ## Rules that must always hold
 1. A specialised program gives the answers that the original gives, bit for bit and in the same order.
@@ -12,8 +12,9 @@ None.
 6. The sample tracer puts a ray where the laws of optics put it, or says which surface lost it.
 7. A ray that gets through an asphere is bent at a point that's really on it, inside its aperture. A search that hasn't settled never yields a spot.
 8. Every trace ends, and searching for a crossing gives no fault but "blocked".
-9. An aspheric lens gives the same bits and losses in general and specialised, at any budget, and one by one or many at once.
+9. Whatever its passes, an aspheric lens gives the same bits and losses in general and specialised, at any budget, and one by one or many at once.
 10. A lens with no asphere gives the bits and losses that it gave before there were aspheres. Once it's known, a ray takes no more instructions than it did then.
+11. A lens that gives no `passes` has the bits and losses that it had before a surface could give them. Once it's known, a ray takes no more instructions than it did then.
 
 ## Other rules
 - A NaN's sign and payload can't be observed, so all NaNs count as the same value.
