@@ -639,3 +639,36 @@ test "aspheres give the same bits and losses at any budget, and one by one or ma
 
   expect 50 < fell_back < 200
 }
+
+// These figures were recorded before a surface could give its passes.
+test "a lens that gives no passes keeps its bits and losses, and its costs once it's known" {
+  set_time_limit(120s)
+  var rng = random.new(10), general = Machine.new(tracer()), digest: u64 = 0
+  var steps_for_lens = 0, steps_for_blue = 0
+  for round in 0..200 {
+    lens = describe(random_mixed_lens(edit rng, 1 + round % 4))
+    var for_lens = Machine.new(specialiser.specialise(tracer(), [lens, none, none]).program)
+    var for_blue = Machine.new(specialiser.specialise(tracer(), [lens, [f_line], none]).program)
+    for _ in 0..50 {
+      (x, y) = (within(edit rng, 6.0), within(edit rng, 6.0))
+      ray = Ray { x, y, slope_x: within(edit rng, 1.0), slope_y: within(edit rng, 1.0) }.numbers()
+      expected = outcome(edit general, [lens, [f_line], ray])
+      expect outcome(edit for_lens, [[f_line], ray]) == expected
+        and outcome(edit for_blue, [ray]) == expected
+      for byte in expected.bytes { digest = (digest ^ u64(byte)) *% 0x100_0000_01b3 }
+      steps_for_lens += for_lens.steps
+      steps_for_blue += for_blue.steps
+    }
+  }
+
+  expect digest == 12997502200534600425
+  expect steps_for_lens <= 3_744_640 and steps_for_blue <= 3_634_498
+}
+
+// A long lens that needed more of the budget could fall back, and its rays would take more steps.
+test "a lens that gives no passes needs no more of the budget than it did" {
+  lenses = [sample_lens, phone_lens, sample_with_nine_coefficients()]
+  spent =
+    lenses.map(lens => specialiser.specialise(tracer(), [describe(lens), [d_line], none]).spent)
+  expect spent[0] <= 2440 and spent[1] <= 6333 and spent[2] <= 18_446
+}
