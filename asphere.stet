@@ -13,10 +13,6 @@ part of optics
 // How far a point may be from the true crossing, in millimetres.
 const tolerance = 1e-11
 
-// Every ray makes at least this many passes of Newton's method, which is enough for nearly all. So
-// they take the same path, and `run_each` can keep them side by side.
-const fewest_passes = 5.0
-
 // A ray that hasn't settled by now is left to bisection, which takes about 55.
 const most_passes = 12.0
 
@@ -33,6 +29,10 @@ data Asphere {
   // The r² at which it ends.
   rim_squared: Register,
 
+  // Every ray makes at least this many passes of Newton's method. Those that have settled by then
+  // take the same path, so `run_each` can keep them side by side.
+  fewest_passes: Register,
+
   // Where its coefficients are, from A4 up.
   lens: ArrayId,
   start: Register,
@@ -44,7 +44,7 @@ data Asphere {
 // upright.
 data Profile { z: Register, tilt: Register, root: Register }
 
-// Reads an asphere's terms, and leaves the cursor after them.
+// Reads an asphere's passes and terms, and leaves the cursor after them.
 fn read_asphere(
   edit code: Builder,
   lens: ArrayId,
@@ -53,6 +53,8 @@ fn read_asphere(
   curvature: Register,
   aperture: Register,
 ) -> Asphere {
+  // `describe` never gives more than the most, but a trace has to end whoever wrote the numbers.
+  fewest_passes = code.min(read_next(edit code, lens, cursor), most_passes)
   (conic, start) = (code.load(lens, cursor), code.add(cursor, 1.0))
   end = code.add(cursor, term_count, into: cursor)
   closing = code.multiply(code.add(conic, 1.0), code.multiply(curvature, curvature))
@@ -64,7 +66,7 @@ fn read_asphere(
   code.jump_unless(closing, :greater, 0.0, done)
   code.min(rim_squared, code.divide(1.0 + F64.epsilon(), closing), into: rim_squared)
   code.place(done)
-  Asphere { curvature, closing, rim_squared, lens, start, end }
+  Asphere { curvature, closing, rim_squared, fewest_passes, lens, start, end }
 }
 
 // Moves the ray to a point where it crosses the asphere from front to back, and fills in the hit.
@@ -132,7 +134,7 @@ fn try_newton(
 
   code.place(again)
   take_probe(edit code, ray, asphere, distance, probe)
-  code.jump_if(code.add(passes, 1.0, into: passes), :less, fewest_passes, step)
+  code.jump_if(code.add(passes, 1.0, into: passes), :less, asphere.fewest_passes, step)
 
   // Both the depth and the next step have to be small. The step alone is 0 wherever the surface is
   // upright, and the depth alone is small along a ray that grazes it. This also fails unless the

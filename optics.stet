@@ -19,6 +19,8 @@ pub const f_line = 0.4861
 pub const d_line = 0.5876
 pub const c_line = 0.6563
 
+pub type Passes = Int where 1 <= it <= 12
+
 pub data Surface {
   // Positive if the centre of curvature is behind the surface, and 0 if it's flat.
   radius: F64,
@@ -33,6 +35,10 @@ pub data Surface {
   // An asphere's k, and its A4, A6, A8 and so on. If they're all 0, it's a sphere or a flat.
   conic: F64 = 0.0,
   coefficients: List<F64> = [],
+
+  // How many passes a ray makes in searching for an asphere. One that hasn't settled by then makes
+  // more. Five is enough for nearly all, and a sphere or a flat needs no search.
+  passes: Passes = 5,
 }
 
 // Where a ray crosses the plane that touches the first surface, and its dx/dz and dy/dz there.
@@ -113,14 +119,15 @@ pub const phone_lens: List<Surface> = [
   },
 ]
 
-// The tracer's first input. Each surface has five numbers, a count of its aspheric terms, and then
-// those terms.
+// The tracer's first input. Each surface has five numbers and a count of its aspheric terms. An
+// asphere then has its passes, and those terms.
 pub fn describe(lens: [Surface]) -> List<F64> {
   var numbers = List<F64>()
   for surface in lens {
     terms = surface.aspheric_terms()
     Medium { index, abbe } = surface.medium
     numbers.extend([surface.radius, surface.aperture, index, abbe, surface.gap, F64(terms.size)])
+    if not terms.is_empty() { numbers.push(F64(surface.passes)) }
     numbers.extend(terms)
   }
 
@@ -185,6 +192,9 @@ pub fn tracer() -> Program {
   code.place(aspheric)
   asphere = read_asphere(edit code, lens, cursor, term_count, curvature, aperture)
   meet_asphere(edit code, ray, asphere, hit, surface)
+
+  // Reading this again spares the budget, which would pay to keep it in each block of the search.
+  code.size(lens, into: end)
 
   code.place(met)
   refract(edit code, ray, hit, index, surface)
