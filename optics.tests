@@ -356,6 +356,16 @@ fn random_mixed_lens(edit rng: Rng, size: Size) -> List<Surface> {
   })
 }
 
+// Gives each surface its own passes, often too few, or else leaves them as they are. It has its own
+// generator, so that a test draws the same lenses and rays either way.
+type Designer { gives_passes: Bool, rng: Rng = random.new(11) }
+
+fn Designer.revise(edit self, surface: Surface) -> Surface {
+  if not @gives_passes { return surface }
+  most = if @rng.below(2) == 0 { 3 } else { 12 }
+  Surface { ..surface, passes: 1 + @rng.below(most) }
+}
+
 fn Fate.is_near(self, other: Fate) -> Bool {
   (:lands(x, y), :lands(other_x, other_y)) = (self, other) else return self == other
   (x - other_x).hypot(y - other_y) < 1e-9 * (1.0 + other_x.hypot(other_y))
@@ -363,8 +373,9 @@ fn Fate.is_near(self, other: Fate) -> Bool {
 
 test "aspheres agree with plain geometry, among spheres and however often they're crossed" {
   var machine = Machine.new(tracer()), rng = random.new(4), causes = Set<Cause>(), landed = 0
+  var designer = Designer { gives_passes: each(false, true) }
   for round in 0..5000 {
-    lens = random_mixed_lens(edit rng, 1 + rng.below(3))
+    lens = random_mixed_lens(edit rng, 1 + rng.below(3)).map(surface => designer.revise(surface))
     wavelength = 0.55 + within(edit rng, 0.15)
     (x, y, steepest) = (within(edit rng, 6.0), within(edit rng, 6.0), 0.3 * F64(1 << rng.below(5)))
     ray = Ray { x, y, slope_x: within(edit rng, steepest), slope_y: within(edit rng, steepest) }
@@ -421,8 +432,9 @@ test "a single crossing is found to 1e-9 mm, however steep the ray or near the r
   // A steep ray grazes a shallow surface, and so is close to it long before it crosses.
   shallowness = each(1.0, 1e5)
   var finder = crossing_finder(), rng = random.new(5), steep = 0
+  var designer = Designer { gives_passes: each(false, true) }
   for round in 0..10_000 {
-    deep = random_asphere(edit rng)
+    deep = designer.revise(random_asphere(edit rng))
     surface = Surface {
       ..deep,
       radius: deep.radius * shallowness,
@@ -515,8 +527,9 @@ fn wild(edit rng: Rng, usual: F64) -> F64 {
 test "whatever the numbers, a search ends, and either blocks the ray or finds the surface" {
   set_time_limit(120s)
   var finder = crossing_finder(), rng = random.new(6), found_count = 0
+  var designer = Designer { gives_passes: each(false, true) }
   for round in 0..30_000 {
-    tame = random_asphere(edit rng)
+    tame = designer.revise(random_asphere(edit rng))
     surface = Surface {
       ..tame,
       radius: wild(edit rng, tame.radius),
@@ -608,6 +621,7 @@ fn outcomes_together(machine: Machine, common: [[F64]], rays: [[F64; 4]]) -> Lis
 test "aspheres give the same bits and losses at any budget, and one by one or many at once" {
   set_time_limit(120s)
   var rng = random.new(8), general = Machine.new(tracer()), fell_back = 0
+  var designer = Designer { gives_passes: each(false, true) }
   for round in 0..200 {
     (surfaces, width) = if round % 10 == 0 {
       (phone_lens, 0.7)
@@ -615,7 +629,7 @@ test "aspheres give the same bits and losses at any budget, and one by one or ma
       (random_mixed_lens(edit rng, 1 + round % 4), 6.0)
     }
 
-    (lens, blue) = (describe(surfaces), [f_line])
+    (lens, blue) = (describe(surfaces.map(surface => designer.revise(surface))), [f_line])
     rays = List.filled_by(70, _ => [
       within(edit rng, width),
       within(edit rng, width),
@@ -710,6 +724,21 @@ test "one pass is enough for a ray through the vertex, and each further one cost
   lens = with_passes(plate, passes)
   expect fate(lens, ray).is_at(0.0, 19.518001459)
   expect 4 * (steps_when_known(lens, ray) - for_one) == (passes - 1) * (for_five - for_one)
+}
+
+test "a ray that hasn't settled when its passes are up searches on, and lands where it should" {
+  passes = each(1..=12)
+  plate = with_passes([asphere(0.0, 0.0, [0.0001], 10.0, 100.0)], passes)
+  edge = Ray { x: 0.0, y: 10.0 }
+  expect fate(plate, edge).is_at(0.0, -2.974256298)
+
+  // This ray needs two passes, and finding that it hasn't settled after one takes six steps.
+  if passes == 1 {
+    expect steps_when_known(plate, edge) == steps_when_known(with_passes(plate, 2), edge) + 6
+  }
+
+  slanted = Ray { x: 0.3, y: -0.4, slope_x: 0.2, slope_y: 0.4 }
+  expect fate(with_passes(phone_lens, passes), slanted).is_at(0.799698730, 1.603090200)
 }
 
 test "a lens can mix surfaces that give their passes with ones that don't" {
