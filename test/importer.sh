@@ -24,3 +24,29 @@ if grep 'lenses.specialiser/.*: proved' proved.txt; then
   echo "an importer has to prove the package's claims"
   exit 1
 fi
+
+# A number of passes that's out of range stops the caller as it makes the surface, even a flat one.
+cat >src/main.stet <<'END'
+import lenses/specialiser/optics { Surface }
+
+fn main() {
+  [word] = Env.args() else panic("it takes one argument")
+  passes = word.to_int() else panic("it takes a number")
+  flat = Surface { radius: 0.0, aperture: 1.0, medium: optics.air, gap: 1.0, passes }
+  Console.print("{flat.passes}")
+}
+END
+
+stet build src/main.stet -o passes >/dev/null
+for passes in 1 12; do
+  test "$(./passes $passes)" = $passes
+done
+
+for passes in 0 13; do
+  if ./passes $passes 2>refusal.txt; then
+    echo "a surface can have $passes passes"
+    exit 1
+  fi
+
+  grep -q "doesn't meet its type's .where. clause" refusal.txt || { cat refusal.txt; exit 1; }
+done

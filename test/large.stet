@@ -152,4 +152,11 @@ fn main() {
     scattered_rays(100_001).map(wide => [wide[0] / 15.0, wide[1] / 15.0, 2.5 * wide[2], 0.5])
   check_each("many rays through aspheres", for_phone, [], narrow_rays)
   check_each("many rays, any aspheres", tracer, [phone], narrow_rays[..20_000])
+
+  // Four passes are too few for some of these rays, which then part from the rest.
+  hurried = optics.describe(optics.phone_lens.map(surface => Surface { ..surface, passes: 4 }))
+  for_hurried = specialiser.specialise(tracer, [hurried, none]).program
+  check_each("many rays, too few passes", for_hurried, [], narrow_rays)
+  varied = List.filled_by(wavy.size, at => Surface { ..wavy[at], passes: 1 + at % 12 })
+  check("a long lens with passes", tracer, optics.describe(varied), ray, 10_000_000)
 }
