@@ -35,7 +35,7 @@ The demo traces 100,000 rays through each of two samples with three tracers, and
 
 | Tracer | 50 mm: instructions a ray | All the rays | Phone: instructions a ray | All the rays |
 |-|-:|-:|-:|-:|
-| General, one by one | 945 | 144 ms | 2,661 | 386 ms |
+| General, one by one | 945 | 144 ms | 2,680 | 386 ms |
 | Lens known, one by one | 637 | 73 ms | 1,660 | 197 ms |
 | Lens and wavelength known, one by one | 583 | 60 ms | 1,633 | 186 ms |
 | The same, by `run_each` | 583 | 11 ms | 1,633 | 28 ms |
@@ -52,7 +52,20 @@ Its rim is at its aperture, or sooner where that root would be of a negative num
 - **A ray with no such crossing** is `blocked`, and never `missed`. So is any ray if it, k or a coefficient isn't a number.
 - **A ray that crosses it several times may be taken at any crossing from front to back, or be blocked.** It's blocked unless its line passes through the circle of the rim. So give an asphere its real aperture: a generous one adds steep walls that slanted rays cross a second time.
 
-The tracer tries Newton's method, and bisects if that doesn't settle in 12 passes. Every ray makes at least five, so that nearly all take the same path and `run_each` can keep them side by side. A ray that needs more is traced by itself, and bisecting takes about ten times as long as five passes.
+The tracer tries Newton's method, and bisects if that doesn't settle in 12 passes. By default every ray makes at least five, so that nearly all take the same path and `run_each` can keep them side by side. A ray that needs more is traced by itself, and bisecting takes about ten times as long as five passes.
+
+### Choosing the passes
+A `Surface` may give its own number in place of five, from 1 to 12, as in `Surface { ..surface, passes: 4 }`. It has no effect on a sphere or a flat. On any surface, a literal outside that range doesn't compile, and a computed number panics as the surface is made. `optics.Passes.of(n)` tests one first.
+
+**The number isn't a limit.** A ray that has settled after that many passes is bent and goes on. One that hasn't searches on, since it would otherwise be bent at a point that isn't on the surface. So too few passes cost no accuracy, but the rays take different paths, and `run_each` slows down. Give the fewest that nearly all your rays need.
+
+Here are the demo's rays through the 50 mm sample, with k = −0.01 and A4 = 1e-7, A6 = 1e-10 and so on to A20 on all twelve surfaces, and with the lens and wavelength known. Four passes save a sixth of the instructions, and still keep the rays together:
+
+| Passes | Instructions a ray | All the rays, one by one | By `run_each`, on one core |
+|-|-:|-:|-:|
+| 5, or none given | 4,908 | 485 ms | 49 ms |
+| 4 | 4,063 | 433 ms | 42 ms |
+| 3, which is too few | 3,445 | 363 ms | 78 ms |
 
 ## Speed
 bench/study.stet is a tolerance study. It specialises the tracer for 1,000 lenses at three wavelengths, traces 300 rays with each result, and then 100,000 with each result for the ten best lenses. Run it with `stet build bench/study.stet -o tmp/study && tmp/study 10`, for ten rounds. On a machine with four cores and AVX-512, whose times vary by a third, a round took this at best:
@@ -110,7 +123,7 @@ Every value is an F64, and an operand is a register or a constant. A program rea
 ## How it specialises
 - **The memo.** A block is specialised once for each set of known values that it's reached with. Values that no path from there reads are left out, and the rest are compared by their bits.
 - **Loops.** A loop is unrolled for as long as known values decide one of each pass's tests for leaving, or any of its branches if it makes no such test. Otherwise the rest stays a loop, and what the loop doesn't change stays known. So a test of a known flag inside an unknown loop can keep it unrolling until the budget runs out.
-- **The budget.** Each instruction that's examined costs 1, and so does each known value that a block starts with. The default is 100,000, and the 50 mm sample needs about 2,400, the phone lens 6,300, and twelve aspheres of nine coefficients 18,000. When it runs out, the unfinished paths store their known values and jump into a copy of the general code, and the result's `fell_back` is true. A unit takes from 0.01 µs to 0.1 µs in a very large result, needs about 40 bytes, and adds at most three instructions. The budget doesn't cover one analysis of the original, whose cost is about its size, plus at most its blocks times the registers that are in use across them, or looking through those registers, 64 at a time, as each block is specialised.
+- **The budget.** Each instruction that's examined costs 1, and so does each known value that a block starts with. The default is 100,000, and the 50 mm sample needs about 2,400, the phone lens 6,200, and twelve aspheres of nine coefficients 18,000. When it runs out, the unfinished paths store their known values and jump into a copy of the general code, and the result's `fell_back` is true. A unit takes from 0.01 µs to 0.1 µs in a very large result, needs about 40 bytes, and adds at most three instructions. The budget doesn't cover one analysis of the original, whose cost is about its size, plus at most its blocks times the registers that are in use across them, or looking through those registers, 64 at a time, as each block is specialised.
 
 ## How it runs
 A machine compiles its program into traces, which are paths that are only entered at the top. It drops results that nothing reads, unless they might fault, and does a sum and its products in one operation, still rounding after each. `steps` counts the program's own instructions all the same.
@@ -134,6 +147,7 @@ Where the proofs stop:
 
 Checked at run time, with a panic:
 - That a call has the right number of inputs.
+- That a surface's `passes` is from 1 to 12.
 - That a new machine's code names only the arrays, locations, traps and targets that it has.
 
 Only tested:
@@ -141,5 +155,5 @@ Only tested:
 - That `specialise` and `Machine.new` don't panic, and that `Machine.new` ends.
 - That vm/meaning.stet says what this page does. The specialiser and the machine are proved against it, and tested against a separate plain interpreter.
 - The builder, by examples. Only its last step, which removes jumps, is proved.
-- The tracer, against plain geometry. For aspheres, that covers steep rays, rays near the rim and rays that cross several times. Random absurd numbers test that a search ends, gives no other fault, and only finds points that are on the surface and inside its rim. The tracer checks on every ray that its search has settled.
-- That a lens with no asphere gives the bits and losses that it did before there were aspheres, and that the samples' rays mostly take one path. The times above are measured by hand.
+- The tracer, against plain geometry. For aspheres, that covers steep rays, rays near the rim and rays that cross several times. Random absurd numbers test that a search ends, gives no other fault, and only finds points that are on the surface and inside its rim. Those tests run both with the default passes and with random ones. The tracer checks on every ray that its search has settled.
+- That a lens with no asphere gives the bits and losses that it did before there were aspheres, that one which gives no `passes` keeps the bits, losses and specialised steps that it had before it could, and that the samples' rays mostly take one path. The times above are measured by hand.

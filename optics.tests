@@ -766,3 +766,7 @@ test "a trace ends even if its passes didn't come from describe" {
   spot = machine.run([lens, [d_line], Ray { x: 0.0, y: 10.0 }.numbers()], max_steps: 2000)
   expect Fate.lands(spot[0], spot[1]).is_at(0.0, -2.974256298)
 }
+
+test "a caller can test a number of passes before giving it" {
+  expect Passes.of(each(0, 13)) is none and Passes.of(1) == 1 and Passes.of(12) == 12
+}
