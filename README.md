@@ -129,20 +129,21 @@ Every value is an F64, and an operand is a register or a constant. A program rea
 A machine compiles its program into traces, which are paths that are only entered at the top. It drops results that nothing reads, unless they might fault, and does a sum and its products in one operation, still rounding after each. `steps` counts the program's own instructions all the same.
 
 ## What's proved, and what's tested
-The proofs are stated in terms of vm/meaning.stet, which says what a program does and calls none of the package's code. A claim about a result covers the calls that return. Your own project doesn't have to prove them again, though `stet prove deps` does.
+The proofs are about the specialiser and the machine. That the tracer puts a ray in the right place is only tested. Your own project doesn't have to prove anything again, though `stet prove deps` does.
 
 Proved, for every program, input and budget:
-- **A specialised program does just what its original does.** It gives the same answers, bit for bit and in order, and then finishes, has the same fault or runs forever, as the original does. That covers finding the live registers, closing loops, falling back, removing jumps and renumbering registers. See `specialise` in specialiser.stet.
-- **A block is reused only when the known values it relies on match.** A memo key has exactly the known values of the live registers, bit for bit, and a block starts with exactly those. Nothing is assumed of what's left in its dead registers.
+- **A specialised program does just what its original does.** It gives the same answers, bit for bit and in order, and then finishes, has the same fault or runs forever, as the original does. That holds when the budget runs out too. See `specialise` in specialiser.stet.
+- **A block is reused only when the known values it relies on match,** bit for bit.
 - **Specialising ends,** and the cost that it reports is within the budget.
-- **`Machine.run` gives the program's answers, fault and steps,** whatever the machine has run before. That covers traces, fused operations, dropped results, reused slots and forwarding. It fails with `OutOfSteps` just when the program needs more than `max_steps`, and then has the outputs that were made in time. It ends, and doesn't panic.
-- **`run_each` reports each item once and in order,** unless `visit` fails. Each run has the answers, fault and steps that `run` would give it, under its own `max_steps`. Making the runs ends, and doesn't panic. See vm/reporter.stet.
-- **These fit together.** Machines for a program and for its specialised form give the same answers and fault, unless `max_steps` stops one. See proved.stet.
+- **`Machine.run` gives the program's answers, fault and steps,** whatever the machine has run before. Given the right number of inputs, it doesn't panic.
+- **A run stops at `max_steps`.** It fails with `OutOfSteps` just when the program needs more, and then has the outputs that were made in time. The default is 2^56 steps, so without a limit of yours, an endless program runs for years.
+- **Machines for a program and for its specialised form give the same answers and fault,** unless `max_steps` stops one. See proved.stet.
+- **`run_each` has one run for each item, in order,** unless `visit` fails. Each has the answers, fault and steps that `run` would give it, under its own `max_steps`. Making the runs ends, and doesn't panic. See vm/reporter.stet.
 
 Where the proofs stop:
-- `run_each` is proved for items of 1, 3, 4 and 16 numbers, since the prover takes one size at a time. The code is the same for every size.
-- That a whole call of `run_each` ends is proved with a `visit` that does nothing. Yours has to end too.
-- What's proved is that the right runs reach `Reporter.report`. That it passes each to `visit` once, and that nothing else calls `visit`, is only tested.
+- `run_each` is proved for items of 1, 3, 4 and 16 numbers, and a ray has 4. The code is the same for every size.
+- That a whole call of `run_each` ends without a panic, visits and all, is proved only for items of 1, 3 and 16 numbers, and with a `visit` that does nothing. For rays it's only tested.
+- The last step of `run_each`, which hands each run to `visit`, is only tested. So is that nothing else calls `visit`.
 - The proofs take it that the compiler's vector code and threads do what the source says, and that memory doesn't run out. test/large.stet tries the built code on the cores and vectors that it finds.
 
 Checked at run time, with a panic:
@@ -152,8 +153,9 @@ Checked at run time, with a panic:
 
 Only tested:
 - That specialising helps, since the proofs would allow a result that's just the original. Tests cover unrolling, that a loop which known values don't steer stays a loop, that memory is in proportion to the program and the budget, that states share code when they differ only in dead values, that a specialised run takes no more steps than the original, apart from one jump if it falls back, and that the code's growth is within the limit above. Thousands of random programs are specialised at random budgets, and each result has to be exactly what a plain specialiser returns.
-- That `specialise` and `Machine.new` don't panic, and that `Machine.new` ends.
-- That vm/meaning.stet says what this page does. The specialiser and the machine are proved against it, and tested against a separate plain interpreter.
+- That the budget limits the work that's really done, and that a result's `spent` and `fell_back` are right.
+- That `specialise` and `Machine.new` don't panic, and that `Machine.new` ends. What's proved of their results covers the calls that return.
+- That each instruction does what this page says. The specialiser and the machine are proved against the definitions in vm/meaning.stet, which call none of the package's code, and are tested against a separate plain interpreter.
 - The builder, by examples. Only its last step, which removes jumps, is proved.
 - The tracer, against plain geometry. For aspheres, that covers steep rays, rays near the rim and rays that cross several times. Random absurd numbers test that a search ends, gives no other fault, and only finds points that are on the surface and inside its rim. Those tests run both with the default passes and with random ones. The tracer checks on every ray that its search has settled.
 - That a lens with no asphere gives the bits and losses that it did before there were aspheres, that one which gives no `passes` keeps the bits, losses and specialised steps that it had before it could, and that the samples' rays mostly take one path. The times above are measured by hand.
