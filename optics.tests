@@ -770,3 +770,26 @@ test "a trace ends even if its passes didn't come from describe" {
 test "a caller can test a number of passes before giving it" {
   expect Passes.of(each(0, 13)) is none and Passes.of(1) == 1 and Passes.of(12) == 12
 }
+
+test "a ray whose line crosses a steep asphere twice is bent where it goes from front to back" {
+  (dome, bowl) = (asphere(10.0, -1e-9, [], 10.0, 30.0), asphere(-10.0, -1e-9, [], 10.0, 30.0))
+  expect fate([dome], Ray { x: 0.0, y: 5.5, slope_y: 0.5 }).is_at(0.0, 4.678533140)
+  expect fate([bowl], Ray { x: 0.0, y: -5.5, slope_y: 0.5 }).is_at(0.0, -9.486103516)
+
+  ellipsoid = asphere(10.0, -4.0 / 9.0, [], 13.0, 30.0)
+  (y, spot) = each((5.0, 7.406493065), (6.0, 5.531935370), (4.5, 8.040843771))
+  expect fate([ellipsoid], Ray { x: 0.0, y, slope_y: 0.6 }).is_at(0.0, spot)
+}
+
+test "a condenser takes a ray that nearly grazes it, and blocks one that passes by" {
+  lens = with_passes([asphere(8.8, -1.0, [0.00009], 12.0, 14.0)], each(1, 5, 12))
+  expect fate(lens, Ray { x: 2.0, y: 3.0, slope_x: 0.2, slope_y: 1.0 })
+    .is_at(1.635666180, 6.811513343)
+  expect fate(lens, Ray { x: 0.0, y: 4.0, slope_y: 1.0 }).is_at(0.0, 6.843399222)
+  expect fate(lens, Ray { x: 0.0, y: 4.5, slope_y: 1.0 }) == lost_at(0, :blocked)
+}
+
+test "a generous aperture loses no slanted ray" {
+  plate = asphere(0.0, 0.0, [0.0001], each(10.0, 100.0, 1e30, F64.infinity()), 100.0)
+  expect fate([plate], Ray { x: 0.0, y: 1.0, slope_y: 0.02 }).is_at(0.0, 2.319847109)
+}
