@@ -1,7 +1,8 @@
 import random { Rng }
 import ./specialiser { Machine }
 
-type Fate = lands(F64, F64) | lost(Loss)
+// Only plain geometry stops at `crosses_twice`, and only if it's asked to.
+type Fate = lands(F64, F64) | lost(Loss) | crosses_twice(Int)
 
 fn trace_ray(edit machine: Machine, lens: [Surface], wavelength: F64, ray: Ray) -> Fate {
   spot = machine.run(
@@ -96,19 +97,31 @@ fn plain_crossings(surface: Surface, point: Vector, heading: Vector) -> List<Cro
   crossings
 }
 
+// Whether its slope both rises and falls between its axis and its rim.
+fn waves(surface: Surface) -> Bool {
+  slopes = List.filled_by(100, at => plain_sag(surface, plain_rim(surface) * F64(at) / 99.001).1)
+  not slopes.is_sorted() and not slopes.reversed().is_sorted()
+}
+
 // Returns where an asphere may take a ray. None means that it may block it.
-fn allowed_points(crossings: [Crossing]) -> List<Vector?> {
+fn allowed_points(surface: Surface, crossings: [Crossing]) -> List<Vector?> {
   var allowed = List<Vector?>()
   for crossing in crossings {
     if crossing.is_front_to_back { allowed.push(crossing.point) }
   }
 
-  if allowed.is_empty() or crossings.size > 1 { allowed.push(none) }
+  if allowed.is_empty() or (crossings.size > 1 and waves(surface)) { allowed.push(none) }
   allowed
 }
 
 // Where aspheres allow a ray several fates, the digits of `choice` pick one.
-fn plain_fate(lens: [Surface], wavelength: F64, ray: Ray, choice: Int = 0) -> Fate {
+fn plain_fate(
+  lens: [Surface],
+  wavelength: F64,
+  ray: Ray,
+  choice: Int = 0,
+  stops_at_pairs: Bool = false,
+) -> Fate {
   slopes: Vector = [ray.slope_x, ray.slope_y, 1.0]
   var point: Vector = [ray.x, ray.y, 0.0]
   var heading = scaled(slopes, 1.0 / dot(slopes, slopes).sqrt())
@@ -116,7 +129,12 @@ fn plain_fate(lens: [Surface], wavelength: F64, ray: Ray, choice: Int = 0) -> Fa
   for at, surface in lens {
     var normal: Vector = [0.0, 0.0, 1.0]
     if is_asphere(surface) {
-      allowed = allowed_points(plain_crossings(surface, plus(point, [0.0, 0.0, -vertex]), heading))
+      crossings = plain_crossings(surface, plus(point, [0.0, 0.0, -vertex]), heading)
+      if stops_at_pairs and crossings.size > 0 and crossings.size % 2 == 0 {
+        return :crosses_twice(at)
+      }
+
+      allowed = allowed_points(surface, crossings)
       met = allowed[digits % allowed.size] else return :lost(Loss { cause: :blocked, surface: at })
       digits /= allowed.size
       point = plus(met, [0.0, 0.0, vertex])
@@ -654,29 +672,48 @@ test "aspheres give the same bits and losses at any budget, and one by one or ma
   expect 50 < fell_back < 200
 }
 
-// These figures were recorded before a surface could give its passes.
+// These figures were recorded when an asphere blocked every ray that crossed it an even number of
+// times. The steps leave out the rays that an asphere blocked, and may rise by 25 at each asphere.
 test "a lens that gives no passes keeps its bits and losses, and its costs once it's known" {
   set_time_limit(120s)
   var rng = random.new(10), general = Machine.new(tracer()), digest: u64 = 0
-  var steps_for_lens = 0, steps_for_blue = 0
+  var steps_for_lens = 0, steps_for_blue = 0, allowance = 0
   for round in 0..200 {
-    lens = describe(random_mixed_lens(edit rng, 1 + round % 4))
+    surfaces = random_mixed_lens(edit rng, 1 + round % 4)
+    lens = describe(surfaces)
     var for_lens = Machine.new(specialiser.specialise(tracer(), [lens, none, none]).program)
     var for_blue = Machine.new(specialiser.specialise(tracer(), [lens, [f_line], none]).program)
     for _ in 0..50 {
       (x, y) = (within(edit rng, 6.0), within(edit rng, 6.0))
-      ray = Ray { x, y, slope_x: within(edit rng, 1.0), slope_y: within(edit rng, 1.0) }.numbers()
+      aimed = Ray { x, y, slope_x: within(edit rng, 1.0), slope_y: within(edit rng, 1.0) }
+      ray = aimed.numbers()
       expected = outcome(edit general, [lens, [f_line], ray])
       expect outcome(edit for_lens, [[f_line], ray]) == expected
         and outcome(edit for_blue, [ray]) == expected
-      for byte in expected.bytes { digest = (digest ^ u64(byte)) *% 0x100_0000_01b3 }
+
+      plain = plain_fate(surfaces, f_line, aimed, stops_at_pairs: true)
+      recorded = if plain is :crosses_twice(at) {
+        "{Fault.trap(Int(Cause.blocked), F64(at))}"
+      } else {
+        expected
+      }
+
+      for byte in recorded.bytes { digest = (digest ^ u64(byte)) *% 0x100_0000_01b3 }
+      reached = match plain {
+        :lands(_, _) => surfaces.size
+        :lost(loss) if loss.cause != :blocked or not is_asphere(surfaces[loss.surface]) =>
+          loss.surface + 1
+        :lost(_) | :crosses_twice(_) => continue
+      }
+
+      allowance += 25 * surfaces[..reached].count(is_asphere)
       steps_for_lens += for_lens.steps
       steps_for_blue += for_blue.steps
     }
   }
 
   expect digest == 12997502200534600425
-  expect steps_for_lens <= 3_744_640 and steps_for_blue <= 3_634_498
+  expect steps_for_lens <= 3_005_908 + allowance and steps_for_blue <= 2_927_286 + allowance
 }
 
 // A long lens that needed more of the budget could fall back, and its rays would take more steps.
@@ -792,4 +829,69 @@ test "a condenser takes a ray that nearly grazes it, and blocks one that passes 
 test "a generous aperture loses no slanted ray" {
   plate = asphere(0.0, 0.0, [0.0001], each(10.0, 100.0, 1e30, F64.infinity()), 100.0)
   expect fate([plate], Ray { x: 0.0, y: 1.0, slope_y: 0.02 }).is_at(0.0, 2.319847109)
+}
+
+// A dome or a bowl. Its coefficients all bend it the way that its radius does.
+fn random_dome(edit rng: Rng) -> Surface {
+  surface = random_asphere(edit rng)
+  way = within(edit rng, 1.0)
+  coefficients = surface.coefficients.map(coefficient => coefficient.copysign(way))
+  radius = if surface.radius == 0.0 and coefficients.is_empty() { 10.0 } else { surface.radius }
+  Surface { ..surface, radius: radius.copysign(way), coefficients }
+}
+
+fn point_on(surface: Surface, r: F64, angle: F64) -> Vector {
+  [r * angle.cos(), r * angle.sin(), plain_sag(surface, r).0]
+}
+
+// Many of these are close to the rim.
+fn random_distance(edit rng: Rng, surface: Surface) -> F64 {
+  plain_rim(surface) * (1.0 - 10.0.pow(-6.0 * rng.float().powi(4)))
+}
+
+test "a dome or a bowl takes a ray through any two of its points, however wide its aperture" {
+  set_time_limit(120s)
+  var finder = crossing_finder(), rng = random.new(12)
+  var designer = Designer { gives_passes: each(false, true) }
+  for round in 0..5000 {
+    surface = designer.revise(random_dome(edit rng))
+    (a, b) = (
+      point_on(surface, random_distance(edit rng, surface), within(edit rng, 3.14)),
+      point_on(surface, random_distance(edit rng, surface), within(edit rng, 3.14)),
+    )
+
+    // Between the points, the line is behind a dome and in front of a bowl.
+    is_dome = a[2] > 0.0
+    entry = if (a[2] < b[2]) == is_dome { a } else { b }
+    ray = aimed_at(entry, (b[0] - a[0]) / (b[2] - a[2]), (b[1] - a[1]) / (b[2] - a[2]))
+    aperture = surface.aperture * [1.0, 1.0, 10.0, F64.infinity()][round % 4]
+    found = crossing(edit finder, Surface { ..surface, aperture }, ray)
+      else panic("round {round} is blocked")
+    expect (round, distance_between(found, entry) < 1e-9) == (round, true)
+  }
+}
+
+test "a ray that dips into a dome or a bowl by a hair is taken, and one that clears it is blocked" {
+  set_time_limit(120s)
+  var finder = crossing_finder(), rng = random.new(13)
+  var designer = Designer { gives_passes: each(false, true) }
+  for round in 0..3000 {
+    surface = designer.revise(random_dome(edit rng))
+    r = plain_rim(surface) * (0.05 + 0.94 * rng.float())
+    (angle, turn) = (within(edit rng, 3.14), within(edit rng, 1.5))
+
+    // A line with these slopes touches the surface at the point.
+    point = point_on(surface, r, angle)
+    slope = 1.0 / (plain_sag(surface, r).1 * turn.cos())
+    (slope_x, slope_y) = (slope * (angle + turn).cos(), slope * (angle + turn).sin())
+    inward: Vector = [0.0, 0.0, point[2] * 10.0.pow(-3.0 - 9.0 * rng.float())]
+    clear = aimed_at(plus(point, scaled(inward, -1.0)), slope_x, slope_y)
+    expect (round, crossing(edit finder, surface, clear) is none) == (round, true)
+
+    dip = plus(point, inward)
+    found = crossing(edit finder, surface, aimed_at(dip, slope_x, slope_y))
+      else panic("round {round} is blocked")
+    is_entry = (found[2] < dip[2]) == (point[2] > 0.0)
+    expect (round, is_on(surface, found), is_entry) == (round, true, true)
+  }
 }
