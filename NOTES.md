@@ -1,8 +1,5 @@
 # Notes
 
-## Open questions
-- **What should become of a ray that hasn't settled when its surface's passes are up?** The ticket for `passes` says that it's then bent and goes on, but that would bend it off the surface, against rules 6 and 7. So that ray alone searches on, as it does after the usual five, and the number isn't a limit on its cost. Blocking it would keep to the number, but would report a good ray as lost.
-
 ## Rules that must always hold
 1. A specialised program gives the answers that the original gives, bit for bit and in the same order.
 2. It faults exactly when the original does, with the same fault, after the same answers. A fault on a path that a run doesn't take harms neither that run nor the specialiser.
@@ -14,7 +11,8 @@
 8. Every trace ends, and searching for a crossing gives no fault but "blocked".
 9. Whatever its passes, an aspheric lens gives the same bits and losses in general and specialised, at any budget, and one by one or many at once.
 10. A lens with no asphere gives the bits and losses that it gave before there were aspheres. Once it's known, a ray takes no more instructions than it did then.
-11. A lens that gives no `passes` has the bits and losses that it had before a surface could give them. Once it's known, a ray takes no more instructions than it did then.
+11. A lens that gives no `passes` has the bits and losses that it had before a surface could give them. The exception is a ray that an asphere blocked then, though it crosses it several times. Once the lens is known, a ray takes at most 25 more instructions at each asphere than it did then, unless an asphere blocked it.
+12. With sensible numbers, a dome or a bowl never blocks a ray that crosses it from front to back inside its rim, whatever its passes.
 
 ## Other rules
 - A NaN's sign and payload can't be observed, so all NaNs count as the same value.
@@ -26,3 +24,4 @@
 - A fault doesn't name the instruction that raised it. A bad index names its array by the same number in a specialised program.
 - The tracer starts each ray in air, and treats any medium whose index is exactly 1 as air. A ray that crosses a surface exactly at its aperture gets through.
 - An asphere blocks a ray whose numbers overflow: one with a slope above about 1e154, or one that meets it where its own slope is that large. An aperture above 1e100 mm counts as 1e100 mm.
+- A ray that crosses an asphere twice may be blocked if its nearest point to the vertex is a kilometre or more from the axis, since rounding could then put it off the surface.

@@ -49,10 +49,11 @@ z = c r² / (1 + √(1 − (1 + k) c² r²)) + A4 r⁴ + A6 r⁶ + …
 
 Its rim is at its aperture, or sooner where that root would be of a negative number. If k and the coefficients are all 0, as they are when left out, it's a sphere or a flat. Otherwise it's an asphere, and the ray's whole line counts, behind it too:
 - **A ray that crosses it just once, from front to back,** is refracted there, even if it's steep or misses the sphere beneath. The crossing is right to 1e-9 mm, as far as rounding allows.
+- **So is one that crosses a dome or a bowl twice,** at its crossing from front to back, however nearly it grazes. That's any asphere that curves only one way from its axis to its rim, as every plain conic does.
 - **A ray with no such crossing** is `blocked`, and never `missed`. So is any ray if it, k or a coefficient isn't a number.
-- **A ray that crosses it several times may be taken at any crossing from front to back, or be blocked.** It's blocked unless its line passes through the circle of the rim. So give an asphere its real aperture: a generous one adds steep walls that slanted rays cross a second time.
+- **If the asphere waves, a ray that crosses it several times may be taken at any crossing from front to back, or be blocked.** So give such an asphere its real aperture: a generous one adds steep walls that slanted rays cross a second time.
 
-The tracer tries Newton's method, and bisects if that doesn't settle in 12 passes. By default every ray makes at least five, so that nearly all take the same path and `run_each` can keep them side by side. A ray that needs more is traced by itself, and bisecting takes about ten times as long as five passes.
+The tracer tries Newton's method, and bisects if that doesn't settle in 12 passes. By default every ray makes at least five, so that nearly all take the same path and `run_each` can keep them side by side. A ray that needs more is traced by itself, and bisecting takes about ten times as long as five passes. A ray that passes outside the rim is blocked at once, unless it's steep enough that it might have crossed twice. Finding that it didn't takes a whole search.
 
 ### Choosing the passes
 A `Surface` may give its own number in place of five, from 1 to 12, as in `Surface { ..surface, passes: 4 }`. It has no effect on a sphere or a flat. On any surface, a literal outside that range doesn't compile, and a computed number panics as the surface is made. `optics.Passes.of(n)` tests one first.

@@ -6,7 +6,8 @@
 //
 // Its rim is a circle. A line that passes through that circle goes from the front of the surface to
 // the back, so it has a crossing that a search can't fail to find. Any other line ends on the side
-// that it started on, so it crosses an even number of times, and is blocked.
+// that it started on, so it only crosses if it strays to the far side on the way. At a dome or a
+// bowl it can do that just once, and its slope says which way to look.
 
 part of optics
 
@@ -16,9 +17,14 @@ const tolerance = 1e-11
 // A ray that hasn't settled by now is left to bisection, which takes about 55.
 const most_passes = 12.0
 
-// These stand in for an infinite r² or z at the rim, since infinity times 0 isn't a number.
+// These stand in for an infinite r² at the rim and an infinite distance to its plane, since
+// infinity times 0 isn't a number.
 const widest_rim_squared = 1e200
-const deepest_rim = 1e300
+const farthest_rim = 1e300
+
+// Places on a ray are measured from its nearest point to the vertex. If that's further from the
+// axis than this, they may be too far apart to find the surface by.
+const farthest_start = 1e6
 
 data Asphere {
   curvature: Register,
@@ -43,6 +49,19 @@ data Asphere {
 // root), where `root` is the one in the formula. That stays finite even where the surface is
 // upright.
 data Profile { z: Register, tilt: Register, root: Register }
+
+// Where a ray's line meets the plane of the rim.
+data Passage {
+  // How far along the ray that is.
+  distance: Register,
+
+  // How far its r² is beyond the rim's. Unless that's positive, the line is sure to cross.
+  excess: Register,
+
+  // Positive if the line is leaving the axis by then, and so was in front of the plane as it
+  // passed.
+  outward: Register,
+}
 
 // Reads an asphere's passes and terms, and leaves the cursor after them.
 fn read_asphere(
@@ -71,7 +90,7 @@ fn read_asphere(
 
 // Moves the ray to a point where it crosses the asphere from front to back, and fills in the hit.
 fn meet_asphere(edit code: Builder, ray: RayState, asphere: Asphere, hit: Hit, surface: Register) {
-  to_rim = pass_rim(edit code, ray, asphere, surface)
+  passage = pass_rim(edit code, ray, asphere, surface)
 
   // Distances are measured from the ray's nearest point to the vertex, which keeps them small.
   beyond = code.add(outward(edit code, ray, ray.x, ray.y), code.multiply(ray.dz, ray.z))
@@ -81,10 +100,10 @@ fn meet_asphere(edit code: Builder, ray: RayState, asphere: Asphere, hit: Hit, s
 
   // The search starts from a 0 that the specialiser can't know, and so it stays a loop. From known
   // values, the specialiser would make code for each way that the search could go.
-  zero = code.multiply(to_rim, 0.0)
+  zero = code.multiply(passage.distance, 0.0)
   (probe, found) = (Probe.new(edit code), code.label())
   try_newton(edit code, ray, asphere, zero, probe, found)
-  bisect(edit code, ray, asphere, zero, probe, surface)
+  bisect(edit code, ray, asphere, passage, zero, probe, surface)
 
   code.place(found)
   for (position, probed) in [(ray.x, probe.x), (ray.y, probe.y), (ray.z, probe.z)] {
@@ -103,20 +122,32 @@ fn meet_asphere(edit code: Builder, ray: RayState, asphere: Asphere, hit: Hit, s
   code.multiply(probe.facing, scale, into: hit.cosine)
 }
 
-// Blocks the ray unless its line passes through the circle of the rim, and returns how far along it
-// that is. A NaN in the ray or in any term is blocked here.
-fn pass_rim(edit code: Builder, ray: RayState, asphere: Asphere, surface: Register) -> Register {
+// Blocks the ray if its line passes outside the rim, and is too shallow to have crossed a dome or a
+// bowl. That spares most lost rays the search, in which they would part from the rest.
+fn pass_rim(edit code: Builder, ray: RayState, asphere: Asphere, surface: Register) -> Passage {
   rim = Profile.new(edit code)
   find_profile(edit code, asphere, asphere.rim_squared, rim)
-  rim_z = code.min(code.max(rim.z, -deepest_rim), deepest_rim)
 
   lose_unless(edit code, ray.dz, :greater, 0.0, :blocked, surface)
-  distance = code.divide(code.subtract(rim_z, ray.z), ray.dz)
+  to_plane = code.divide(code.subtract(rim.z, ray.z), ray.dz)
+  distance = code.min(code.max(to_plane, -farthest_rim), farthest_rim)
   x = code.add(ray.x, code.multiply(ray.dx, distance))
   y = code.add(ray.y, code.multiply(ray.dy, distance))
   from_axis = code.add(code.multiply(x, x), code.multiply(y, y))
-  lose_unless(edit code, from_axis, :less_or_equal, asphere.rim_squared, :blocked, surface)
-  distance
+  excess = code.subtract(from_axis, asphere.rim_squared)
+
+  // A line that crosses twice faces away from the surface at one crossing, and more so from there
+  // to the plane. The root is kept above 0 so that a ray along the axis faces an upright rim.
+  away = outward(edit code, ray, x, y)
+  upright = code.multiply(code.max(rim.root, 1e-100), ray.dz)
+  facing = code.subtract(upright, code.multiply(rim.tilt, away))
+
+  // A very wide rim can give a good ray a NaN here, so those are left to the search.
+  kept = code.label()
+  code.jump_unless(code.min(excess, facing), :greater, 0.0, kept)
+  code.trap(Int(Cause.blocked), surface)
+  code.place(kept)
+  Passage { distance, excess, outward: away }
 }
 
 // Jumps to `found` if Newton's method settles on a crossing from front to back, with the probe
@@ -163,16 +194,18 @@ fn bisect(
   edit code: Builder,
   ray: RayState,
   asphere: Asphere,
+  passage: Passage,
   zero: Register,
   probe: Probe,
   surface: Register,
 ) {
   distance = code.move(zero)
   (front, back) = (code.subtract(zero, F64.infinity()), code.add(zero, F64.infinity()))
-  (again, behind, narrowed, done) = (code.label(), code.label(), code.label(), code.label())
+  (again, behind, narrowed) = (code.label(), code.label(), code.label())
 
   code.place(again)
   take_probe(edit code, ray, asphere, distance, probe)
+  seek_far_side(edit code, ray, asphere, passage, zero, probe, surface)
   code.jump_if(probe.depth, :greater_or_equal, 0.0, behind)
   lose_unless(edit code, probe.depth, :less, 0.0, :blocked, surface)
   code.move(distance, into: front)
@@ -182,16 +215,45 @@ fn bisect(
 
   code.place(narrowed)
   stride = code.add(code.abs(distance), 1.0)
-  code.jump_unless(code.subtract(back, front), :greater, code.multiply(stride, F64.epsilon()), done)
   middle = code.multiply(code.add(front, back), 0.5)
   (lowest, highest) = (code.subtract(distance, stride), code.add(distance, stride))
   code.min(code.max(middle, lowest), highest, into: distance)
-  code.jump(again)
+  code.jump_if(code.subtract(back, front), :greater, code.multiply(stride, F64.epsilon()), again)
 
-  // The ray passed through the rim, so it can only end up outside it by rounding.
-  code.place(done)
+  // A ray that's sure to cross can only end up outside the rim by rounding.
+  lose_unless(edit code, passage.excess, :less_or_equal, 0.0, :blocked, surface)
   outside = code.subtract(code.sqrt(probe.from_axis), code.sqrt(asphere.rim_squared))
   lose_unless(edit code, outside, :less_or_equal, tolerance, :blocked, surface)
+}
+
+// Steers the bisection of a line that isn't yet sure to cross, by giving the probe a depth whose
+// sign says which way to go: in toward the rim, and then to where the line comes closest to the far
+// side. Once a probe is on that side, the line is sure to cross, and true depths lead there.
+fn seek_far_side(
+  edit code: Builder,
+  ray: RayState,
+  asphere: Asphere,
+  passage: Passage,
+  zero: Register,
+  probe: Probe,
+  surface: Register,
+) {
+  (outside, reached, done) = (code.label(), code.label(), code.label())
+  code.jump_if(passage.excess, :less_or_equal, 0.0, done)
+  code.jump_unless(probe.from_axis, :less_or_equal, asphere.rim_squared, outside)
+  code.jump_if(code.multiply(passage.outward, probe.depth), :greater, 0.0, reached)
+  code.negate(code.multiply(passage.outward, probe.facing), into: probe.depth)
+  code.jump(done)
+
+  code.place(outside)
+  code.move(outward(edit code, ray, probe.x, probe.y), into: probe.depth)
+  code.jump(done)
+
+  code.place(reached)
+  start = code.max(code.abs(ray.x), code.abs(ray.y))
+  lose_unless(edit code, start, :less, farthest_start, :blocked, surface)
+  code.move(zero, into: passage.excess)
+  code.place(done)
 }
 
 // A point on the ray, and what the surface is like at that distance from the axis.
@@ -256,12 +318,12 @@ fn find_profile(edit code: Builder, asphere: Asphere, from_axis: Register, profi
   // Horner's rule gives A4 + A6 r² + …, and its derivative with respect to r².
   (sum, derivative, at) = (code.move(0.0), code.move(0.0), code.move(asphere.end))
   (again, done) = (code.label(), code.label())
-  code.place(again)
   code.jump_unless(at, :greater, asphere.start, done)
+  code.place(again)
   coefficient = code.load(asphere.lens, code.subtract(at, 1.0, into: at))
   code.add(sum, code.multiply(derivative, from_axis), into: derivative)
   code.add(coefficient, code.multiply(sum, from_axis), into: sum)
-  code.jump(again)
+  code.jump_if(at, :greater, asphere.start, again)
   code.place(done)
 
   // At an ellipsoid's rim, rounding can take this just below 0.

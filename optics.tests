@@ -755,7 +755,7 @@ test "two passes are enough for a ray that's parallel to the axis" {
 test "one pass is enough for a ray through the vertex, and each further one costs the same" {
   (plate, ray) = ([asphere(0.0, 0.0, [0.0001], 10.0, 100.0)], Ray { x: 0.0, y: 0.0, slope_y: 0.3 })
   (for_one, for_five) = (steps_when_known(with_passes(plate, 1), ray), steps_when_known(plate, ray))
-  expect for_one <= 135 and for_one < for_five <= 300
+  expect for_one <= 135 + 25 and for_one < for_five <= 300 + 25
 
   passes = each(1..=12)
   lens = with_passes(plate, passes)
@@ -894,4 +894,29 @@ test "a ray that dips into a dome or a bowl by a hair is taken, and one that cle
     is_entry = (found[2] < dip[2]) == (point[2] > 0.0)
     expect (round, is_on(surface, found), is_entry) == (round, true, true)
   }
+}
+
+test "an infinite aperture takes a ray that all but lies in the plane of the vertex" {
+  var finder = crossing_finder()
+  plate = asphere(0.0, 0.0, [0.0001], F64.infinity(), 10.0)
+  expect crossing(edit finder, plate, Ray { x: 0.0, y: 0.0, slope_y: 1e10 }) is some(found)
+    and distance_between(found, [0.0, 0.0, 0.0]) < 1e-9
+}
+
+test "a ray that's too far out to be followed to the surface is blocked" {
+  var finder = crossing_finder()
+  needle = asphere(3.4, -1.0, [-1.0], 1e160, 10.0)
+  expect crossing(edit finder, needle, Ray { x: 0.0, y: 2.1e9, slope_y: 0.68 }) is none
+}
+
+// A ray that searched in vain would part from the rest in `run_each`.
+test "a shallow ray that passes outside the rim is blocked without a search" {
+  lens = [asphere(each(10.0, -10.0), -4.0 / 9.0, [], each(10.0, 20.0), 30.0)]
+  ray = Ray { x: 0.0, y: 14.0, slope_y: if lens[0].aperture == 10.0 { 0.3 } else { 0.0 } }
+  expect fate(lens, ray) == lost_at(0, :blocked) and steps_when_known(lens, ray) < 50
+}
+
+test "a ray that only bisecting can place takes at most 25 more steps than it did" {
+  lens = [asphere(10.0, 3.0, [], 100.0, 10.0)]
+  expect steps_when_known(lens, aimed_at([0.0, 5.0, 2.5 - 1e-8], 0.0, -0.25)) <= 3197 + 25
 }

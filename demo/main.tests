@@ -42,13 +42,25 @@ fn count_steps(surfaces: [Surface], all_rays: [Ray]) -> (Int, Map<Int, Int>) {
   (total, landed)
 }
 
-test "with four passes at twelve mild aspheres, rays take one path and 4,150 instructions" {
+test "with four passes at twelve mild aspheres, rays take one path and 4,450 instructions" {
   set_time_limit(120s)
   coefficients: List<F64> = [1e-7, 1e-10, 1e-13, 1e-16, 1e-19, 1e-22, 1e-25, 1e-28, 1e-31]
   lens =
     optics.sample_lens.map(surface => Surface { ..surface, conic: -0.01, coefficients, passes: 4 })
   (total, landed) = count_steps(lens, rays())
-  expect total <= 4150 * 100_000 and landed.values() == [85_740]
+  expect total <= (4150 + 12 * 25) * 100_000 and landed.values() == [85_740]
+}
+
+// A search in vain takes more steps than this whole lens, and would be made by one ray at a time.
+test "twelve mild aspheres lose rays without searching for them" {
+  set_time_limit(120s)
+  lens = optics.sample_lens.map(surface => Surface { ..surface, conic: -0.01 })
+  var lost = List<Int>(), landed = List<Int>()
+  Machine.new(specialised_for(lens)).run_each([], rays().map(ray => ray.numbers()), run => {
+    if run.outputs.is_empty() { lost.push(run.steps) } else { landed.push(run.steps) }
+  })
+
+  expect lost.max() is some(most) and landed.all(steps => steps > most)
 }
 
 test "with seven passes, all the rays that get through the phone lens take one path" {
