@@ -1,5 +1,8 @@
+import random { Rng }
 import ../optics { Medium, Surface }
-import ../specialiser
+import ../specialiser { Builder, Machine }
+import ../tests/plain
+import ../tests/tangled { pick }
 import ./bytecode { Program }
 import ./compile { compile }
 
@@ -36,10 +39,56 @@ test "rays that a stop blocks behind a long lens aren't traced again" {
   lens = optics.describe(long_lens(count, coefficient_count))
   program = specialiser.specialise(optics.tracer(), [lens, [optics.d_line], none]).program
   rays = List.filled_by(lane_count, at => [0.0, F64(at % 10), 0.0, 0.0])
-  specialiser.Machine.new(program).run_each([], rays, run => {
+  Machine.new(program).run_each([], rays, run => {
     if run.index % 10 >= 5 { expect run.answers() fails :trap(1, _) }
     if run.index == 4 and count == 10 { expect (run.answers()[1] - 3.999284297).abs() < 1e-8 }
   })
 
   expect count_given_up(program, rays) == 0
+}
+
+// Traps if its input is one of the numbers from 0 to 19, and otherwise finishes. Between its tests
+// it makes values from new constants, and they're all still needed at the end.
+fn sieve(edit rng: Rng, values_between: Size) -> Program {
+  var code = Builder.new()
+  x = code.load(code.input(), 0.0)
+  var values = List.filled(1, x)
+  for number in 0..20 {
+    for _ in 0..values_between { values.push(code.add(x, rng.float())) }
+    if rng.below(4) == 0 { code.output(x) }
+
+    kept = code.label()
+    code.jump_unless(x, :equal, F64(number), kept)
+    if rng.below(2) == 0 {
+      code.trap(number, rng.float())
+    } else {
+      code.trap(number, pick(edit rng, values))
+    }
+
+    code.place(kept)
+  }
+
+  for value in values { code.output(value) }
+  code.build()
+}
+
+test "no run that traps is made again, however many constants and registers its program has" {
+  for seed in 0..100 {
+    var rng = random.new(u64(seed))
+    program = sieve(edit rng, pick(edit rng, [0, 5, 15, 40]))
+    items =
+      List.filled_by(lane_count, at => [F64(if at < fewest_lanes { 20 } else { rng.below(25) })])
+    expect (seed, count_given_up(program, items)) == (seed, 0)
+
+    Machine.new(program).run_each([], items, run => {
+      expected = plain.run(program, [items[run.index].list()], 10_000)
+      expect run.outputs == expected.outputs and run.steps == expected.steps
+      _ = run.answers() catch Fault(fault) {
+        expect expected.ending == :fault(fault)
+        return
+      }
+
+      expect expected.ending == :finished
+    })
+  }
 }
