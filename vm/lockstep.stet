@@ -120,7 +120,7 @@ internal simd fn Team.run<n>(
         :trap | :finish => {
           proof all_end(trip, self, running, start, steps, done)
           return unsettled
-            & ~@settle(code, op, running, steps, max_steps, first, edit results, share)
+            & ~@settle(code, op, op, running, steps, max_steps, first, edit results, share)
         }
         else => {
           spec (before, were_running) = (self, running)
@@ -135,10 +135,16 @@ internal simd fn Team.run<n>(
 
       running &= ~leaving
       target = code.ops[op.detail]
-      if target.kind is :trap {
-        proof all_end(trip, self, leaving, op.detail, steps + op.steps, 0)
+      if trap_at(code, op.detail) is some(trap) {
+        proof if target.kind is :trap {
+          all_end(trip, self, leaving, op.detail, steps + op.steps, 0)
+        } else {
+          all_end_far(trip, self, leaving, op.detail, steps + op.steps)
+        }
+
         unsettled &= ~@settle(
           code,
+          trap,
           target,
           leaving,
           steps + op.steps,
@@ -253,12 +259,25 @@ inline fn Team.step<n>(
   0
 }
 
+// Returns the trap, if that's all that the trace at this address does. A trap whose number has no
+// slot comes after an op that brings it to one.
+inline fn trap_at(code: Code, address: Size) -> Op? {
+  first = code.ops[address]
+  if first.kind is :trap { return first }
+  if first.kind is not :constant | :fetch { return none }
+  next = try code.ops.get(address + 1)
+  if next.kind is :trap and next.a == first.to { next } else { none }
+}
+
 // Ends these runs at a trap or a finish, in a trace that they entered after this many steps.
 // Returns the runs that it settled, which are none if the op is past their limit.
+//
+// `reader` is the op that reads a trap's number, which is the trap itself if that's in a slot.
 fn Team.settle(
   self,
   code: Code,
   op: Op,
+  reader: Op,
   lanes: Lanes,
   steps_before: Int,
   max_steps: Size,
@@ -270,9 +289,10 @@ fn Team.settle(
   proved require op.kind is :trap | :finish
     and code.has_all_for(op)
     and are_below(lanes, results.records.size - first)
+  proved require code.has_all_for(reader) and code.frame_size <= @size()
   proved require steps_before + op.steps > max_steps or every lane in 0..lane_count {
     not has_lane(lanes, lane)
-      or share.accepts(first + lane, @report_of(code, op, lane, steps_before + op.steps))
+      or share.accepts(first + lane, @report_of(code, op, reader, lane, steps_before + op.steps))
   }
 
   claim never panics
@@ -310,7 +330,7 @@ fn Team.settle(
     spec before = results
     lane = take_first(edit left)
     if op.kind is :trap {
-      fault = Fault.trap(code.trap_codes[op.detail], lane_of(@near.value[op.a], lane))
+      fault = Fault.trap(code.trap_codes[op.detail], @number_read(reader, lane))
       results.outcomes.push(Outcome { ending: :fault(fault), steps, output_count })
     }
 
@@ -320,11 +340,24 @@ fn Team.settle(
     }
 
     @copy_outputs(lane, edit results.outputs)
-    prove identical(results.report_at(first + lane), some(@report_of(code, op, lane, steps)))
+    prove identical(
+      results.report_at(first + lane),
+      some(@report_of(code, op, reader, lane, steps)),
+    )
     proof record_run(before, results, first + lane, share)
   }
 
   lanes
+}
+
+inline fn Team.number_read(self, op: Op, lane: Size) -> F64 {
+  claim identical(result, @operand_of(op, lane))
+
+  match op.kind {
+    :constant => op.number()
+    :fetch => lane_of(@far[op.detail - near_size], lane)
+    else => lane_of(@near.value[op.a], lane)
+  }
 }
 
 inline fn Team.copy_outputs(self, lane: Size, edit outputs: List<F64>) {

@@ -161,9 +161,13 @@ spec fn are_below(lanes: Lanes, count: Int) -> Bool {
   every lane in 0..lane_count { lane < count or not has_lane(lanes, lane) }
 }
 
-spec fn Team.report_of(self, code: Code, op: Op, lane: Int, steps: Int) -> Report {
+spec fn Team.operand_of(self, op: Op, lane: Int) -> F64 {
+  if op.kind is :constant { op.number() } else { @value(source_of(op), lane) }
+}
+
+spec fn Team.report_of(self, code: Code, op: Op, reader: Op, lane: Int, steps: Int) -> Report {
   ending: Ending = if op.kind is :trap {
-    :fault(:trap(trap_code(code.trap_codes, op.detail), @value(op.a, lane)))
+    :fault(:trap(trap_code(code.trap_codes, op.detail), @operand_of(reader, lane)))
   } else {
     :finished
   }
@@ -359,17 +363,20 @@ proof fn all_end(trip: Trip, team: Team, lanes: Lanes, start: Int, steps: Int, d
     not has_lane(lanes, lane)
       or trip.share.accepts(
         trip.first + lane,
-        team.report_of(trip.code, op, lane, steps + op.steps),
+        team.report_of(trip.code, op, op, lane, steps + op.steps),
       )
   }
 
   if steps + op.steps > trip.share.max_steps { return }
   prove every lane in 0..lane_count {
     if has_lane(lanes, lane) {
-      trip.share.accepts(trip.first + lane, team.report_of(trip.code, op, lane, steps + op.steps))
+      trip.share.accepts(
+        trip.first + lane,
+        team.report_of(trip.code, op, op, lane, steps + op.steps),
+      )
     }
   } by {
-    report = team.report_of(trip.code, op, lane, steps + op.steps)
+    report = team.report_of(trip.code, op, op, lane, steps + op.steps)
     prove every top: Core {
       if trip.rides_from(top, team, lane, start, steps, done) {
         trip.share.accepts(trip.first + lane, report)
@@ -377,6 +384,52 @@ proof fn all_end(trip: Trip, team: Team, lanes: Lanes, start: Int, steps: Int, d
     } by {
       end = top.after_ops(trip.code.ops[start..][..done + 1])
       leave_trace(trip.code, top, start, done + 1)
+      report_end(trip.code, end, report.ending, trip.share.max_steps)
+    }
+  }
+}
+
+// The same, for runs at the top of a trace that brings a number to a slot and then traps with it.
+proof fn all_end_far(trip: Trip, team: Team, lanes: Lanes, start: Int, steps: Int) {
+  require trip.all_ride(team, lanes, start, steps, 0),
+    0 <= start < trip.code.ops.size - 1,
+    trip.is_for(trip.share.max_steps)
+
+  spec (reader, op) = (trip.code.ops[start], trip.code.ops[start + 1])
+
+  require reader.kind is :constant | :fetch, source_of(reader) < team.size()
+  require op.kind is :trap, op.a == reader.to
+
+  claim steps + op.steps > trip.share.max_steps or every lane in 0..lane_count {
+    not has_lane(lanes, lane)
+      or trip.share.accepts(
+        trip.first + lane,
+        team.report_of(trip.code, op, reader, lane, steps + op.steps),
+      )
+  }
+
+  if steps + op.steps > trip.share.max_steps { return }
+  prove every lane in 0..lane_count {
+    if has_lane(lanes, lane) {
+      trip.share.accepts(
+        trip.first + lane,
+        team.report_of(trip.code, op, reader, lane, steps + op.steps),
+      )
+    }
+  } by {
+    report = team.report_of(trip.code, op, reader, lane, steps + op.steps)
+    prove every top: Core {
+      if trip.rides_from(top, team, lane, start, steps, 0) {
+        trip.share.accepts(trip.first + lane, report)
+      }
+    } by {
+      end = top.after_ops(trip.code.ops[start..][..2])
+      prove identical(
+        top.after_ops(trip.code.ops[start..][..1]),
+        top.with_value(reader.to, team.operand_of(reader, lane)),
+      )
+      prove identical(end, top.with_value(reader.to, team.operand_of(reader, lane)).after(op))
+      leave_trace(trip.code, top, start, 2)
       report_end(trip.code, end, report.ending, trip.share.max_steps)
     }
   }
