@@ -1,6 +1,9 @@
 // Checks which loops are unrolled, and that those which aren't cost little.
 
-import ../specialiser { Builder, Machine, Program, specialise }
+import random
+import ../specialiser { Builder, Machine, Program, Specialised, specialise }
+import ./plain
+import ./series { Extra, Shape }
 
 // Adds up the unknown numbers this many times, and then each known number times the first unknown
 // one. It outputs that total, and then the sums.
@@ -39,4 +42,59 @@ test "unknown sums in a row leave the budget for the known loop after them" {
   var machine = Machine.new(special.program)
   expect machine.run([[2.0, 3.0, 4.0]]) == [10_100.0].list() + List.filled(count, 9.0)
   expect count > 8 or machine.steps <= 400
+}
+
+// Whether all the loops that read the known input, which is the first, have been unrolled.
+fn is_unrolled(special: Specialised) -> Bool {
+  not special.fell_back and special.program.blocks.all(block => {
+    block.instructions.all(
+      instruction => not (instruction is :assign(_, :load(from, _)) and from.number == 0)
+    )
+  })
+}
+
+// Specialises the program for three known numbers, and checks that against the original.
+fn checked(seed: Int, program: Program) -> Specialised {
+  known: List<F64> = [2.0, 3.0, 5.0]
+  special = specialise(program, [known, none])
+  expect (seed, is_unrolled(special)) == (seed, true)
+
+  inputs: List<List<F64>> = [[], [7.0], [1.0, 1.0, 1.0], [2.0, 0.0], [-1.0]]
+  for unknown in inputs {
+    original = plain.run(program, [known, unknown], 100_000)
+    plain.expect_same(seed, original, plain.run(special.program, [unknown], original.steps))
+  }
+
+  special
+}
+
+test "unknown loops of any one shape add code and cost in proportion to their number" {
+  var rng = random.new(1)
+  program = series.program(edit rng, 40, [each(Shape.all)], [each(Extra.all)])
+  special = checked(0, program)
+  expect special.program.instruction_count() <= 3 * program.instruction_count()
+  expect special.spent <= 8 * program.instruction_count()
+}
+
+test "so does any mix of them" {
+  for seed in 0..100 {
+    var rng = random.new(u64(seed))
+    program = series.program(edit rng, 1 + seed, Shape.all, Extra.all)
+    special = checked(seed, program)
+    expect special.program.instruction_count() <= 3 * program.instruction_count()
+    expect special.spent <= 8 * program.instruction_count()
+  }
+}
+
+test "a known loop's counter stays known after an unknown break that comes before its own test" {
+  var code = Builder.new()
+  (items, x, at) = (code.input(), code.load(code.input(), 0.0), code.move(0.0))
+  (search, rest) = (code.label(), code.label())
+  code.place(search)
+  code.jump_if(x, :equal, code.load(items, at), rest)
+  code.jump_if(code.add(at, 1.0, into: at), :less, 2.0, search)
+  code.place(rest)
+  code.output(code.load(items, at))
+  code.jump_if(code.add(at, 1.0, into: at), :less, code.size(items), rest)
+  _ = checked(0, code.build())
 }
