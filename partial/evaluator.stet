@@ -15,9 +15,10 @@ import ./flow { Flow }
 import ./known { Fact, Known, is_key }
 import ./memo { Key, Memo, Version }
 import ./passes { PassLog, Passes }
+import ./scout { Scout, Terrain }
 import ./versions {
   Setting, end_in_exit, end_in_fault, end_is_live, hand_over_more, hand_over_one, hands_over,
-  more_keys, start_block, step_block,
+  more_keys, hand_over_first, start_block, step_block,
 }
 import ./whole { falls_back, has_copy, is_complete, is_moved, stores_of, whole_is_faithful }
 import ./words { are_in_order }
@@ -81,6 +82,7 @@ fn evaluate(
   var evaluator = Evaluator {
     flow: Flow.of(general, register_limit),
     known: Known.new(register_limit),
+    scout: Scout.new(general, register_limit),
     memo: Memo.new(expected_blocks),
     draft: Draft.new(expected_blocks, 4 * expected_blocks),
   }
@@ -99,6 +101,7 @@ fn evaluate(
     cost = cost_of(general[version.position], evaluator.memo.facts_of(version))
     if cost > remaining { break }
     remaining -= cost
+    evaluator.scout.earn(cost + evaluator.flow.live_at(version.position).size)
     evaluator.make(general, version, arrays)
   }
 
@@ -122,6 +125,7 @@ type Evaluator {
   flow: Flow,
   known: Known,
   passes: PassLog = PassLog.new(),
+  scout: Scout,
 
   // A version's number in the memo is the position of its block in the draft.
   memo: Memo,
@@ -182,7 +186,9 @@ inline fn Evaluator.add_version(edit self, general: [Block], version: Version, a
 
   // Only the live registers have to be right. What's left in the others is never read.
   proof start_block(setting, key, @known)
-  spec start = @draft.instructions.size
+  spec (start, at_start) = (@draft.instructions.size, @known)
+  @close_early(general, arrays, version)
+  proof hand_over_first(setting, key, at_start, @draft.instructions[start..], @known)
   for at, instruction in block.instructions {
     invariant setting.tracks(key, block.instructions[..at], @draft.instructions[start..], @known)
 
@@ -219,6 +225,11 @@ inline fn Evaluator.add_version(edit self, general: [Block], version: Version, a
   exit = @known.decide(block.exit)
   passes =
     @passes.after(version.passes, version.position, block.exit, exit is :jump(_), @flow.loops)
+  if exit is :branch(branch) {
+    terrain = Terrain { general, arrays, flow: @flow }
+    @scout.look_past_guard(terrain, version.position, branch, @known)
+  }
+
   spec (before, size) = (@known, @draft.instructions.size)
   spec code = @draft.instructions[start..]
   proof end_is_live(setting, key.position)
@@ -239,6 +250,28 @@ inline fn Evaluator.add_version(edit self, general: [Block], version: Version, a
     @known,
     @draft.blocks()[@draft.blocks().size - 1],
   )
+}
+
+// Forgets what an unknown loop changes, if the version starts a pass of one or is its join. So the
+// code after the loop is made once, however a run gets there.
+inline fn Evaluator.close_early(edit self, general: [Block], arrays: [Source], version: Version) {
+  proved require are_in_order(@flow.live.list(version.position))
+  claim @has_handed_over(old self)
+
+  position = version.position
+  if @flow.loops.joined_at(position) is some(header) and @scout.is_unknown(header) {
+    @stop_unrolling(header, position)
+  }
+
+  spec middle = self
+  if @flow.loops.body_of(position) is not none
+      and (@flow.loops.leads_to_join(position)
+        or @memo.facts_of(version).any(fact => @flow.loops.writes(position, fact.register))) {
+    @scout.look(Terrain { general, arrays, flow: @flow }, position, position, @known)
+    if @scout.is_unknown(position) { @stop_unrolling(position, position) }
+  }
+
+  proof hand_over_twice(old self, middle, self)
 }
 
 // Stops unrolling each loop that the exit repeats, if its control is unknown.
@@ -265,7 +298,7 @@ inline fn Evaluator.close_loop(edit self, target: Size, passes: Passes) {
   proved require are_in_order(@flow.live.list(target))
   claim @has_handed_over(old self)
 
-  if @passes.has_unknown_control(passes, target, @flow.loops) { @stop_unrolling(target) }
+  if @passes.has_unknown_control(passes, target, @flow.loops) { @stop_unrolling(target, target) }
 }
 
 // Ends the block with this exit, which then leads to its targets' versions for what's known now.
@@ -317,14 +350,14 @@ fn Evaluator.request(
   @memo.request(position, @flow.live_at(position), @known, passes)
 }
 
-// Hands the registers that a loop changes over to the run, so that each later pass reaches the same
-// version of its header. What the loop doesn't change stays known.
-fn Evaluator.stop_unrolling(edit self, header: Size) {
-  proved require are_in_order(@flow.live.list(header))
+// Hands the registers that a loop changes over to the run, as it comes to the block at `position`.
+// So each later pass reaches the same versions. What the loop doesn't change stays known.
+fn Evaluator.stop_unrolling(edit self, header: Size, position: Size) {
+  proved require are_in_order(@flow.live.list(position))
   claim @has_handed_over(old self)
 
   var facts = List<Fact>()
-  @known.list_facts(@flow.live_at(header), edit facts)
+  @known.list_facts(@flow.live_at(position), edit facts)
   for at, fact in facts {
     invariant every i in at..facts.size { @known.knows(facts[i]) }
 

@@ -57,11 +57,13 @@ test "the analysis finds what the plain one does, with registers in several word
       numbering.rename(program.blocks, register => Register { number: register.number * gap })
     flow = Flow.of(blocks, 100_000)
     loops = plain_flow.loops(blocks)
+    joins = plain_flow.joins(blocks, loops)
     written = Set.of(blocks.flat_map(block => block.writes()))
     for at, live in plain_flow.live_registers(blocks) {
       expect flow.live_at(at).sum(word => word.bits.count_ones()) == live.size
       expect live.all(register => has(flow.live_at(at), register))
       expect body_of(flow, blocks, at) == (loops.get(at)?.body.keys().sorted() else [])
+      expect flow.loops.joined_at(at) == joins.get(at).map(header => header)
       for register in written {
         expect flow.loops.writes(at, register) == (loops.get(at)?.writes.has(register) else false)
       }

@@ -100,6 +100,9 @@ spec fn Known.lists(self, facts: [Fact], wanted: [Word], limit: Int) -> Bool {
     }
 }
 
+// Returns the bits of those of these registers that are known.
+pub inline fn Known.bits_in(self, word: Word) -> u64 { word.bits & @flags[word.index] }
+
 inline fn Known.get(self, register: Register) -> F64? {
   claim identical(result, @lookup(register))
 

@@ -32,6 +32,11 @@ pub type Loops {
   ranks: List<Rank>,
   bodies: List<Span?>,
 
+  // For each block that's a join, its loop's header. A join is where a way out of a loop meets
+  // another way, and the program goes on. If several loops lead there, it's the largest one's.
+  joins: List<Size?>,
+  has_join: List<Bool>,
+
   // For each register, the ranks of the blocks that write it, in order.
   writers: Groups<Rank>,
 }
@@ -59,7 +64,13 @@ pub fn Loops.of(blocks: [Block], register_limit: Size) -> Loops {
     }
   }
 
-  Loops { ranks, bodies, writers: Groups.of(register_limit, writes) }
+  joins = joins_of(blocks, search, nests, ranks)
+  var has_join = List.filled(blocks.size, false)
+  for join in joins {
+    if join is some(header) { has_join[header] = true }
+  }
+
+  Loops { ranks, bodies, joins, has_join, writers: Groups.of(register_limit, writes) }
 }
 
 pub inline fn Loops.rank_of(self, position: Size) -> Rank { @ranks[position] }
@@ -67,11 +78,45 @@ pub inline fn Loops.rank_of(self, position: Size) -> Rank { @ranks[position] }
 // It's none unless the block is a loop's header.
 pub inline fn Loops.body_of(self, header: Size) -> Span? { @bodies[header] }
 
+// It's none unless the block is a join.
+pub inline fn Loops.joined_at(self, position: Size) -> Size? { @joins[position] }
+
+pub inline fn Loops.leads_to_join(self, header: Size) -> Bool { @has_join[header] }
+
 // Whether the block is the header of a loop that writes the register.
 pub fn Loops.writes(self, header: Size, register: Register) -> Bool {
   body = @bodies[header] else return false
   ranks = @writers.at(register.number)
   ranks.get(ranks.partition_point(rank => rank < body.start)) is some(first) and body.has(first)
+}
+
+// An edge counts as a way out of only the innermost loop that it starts in.
+fn joins_of(blocks: [Block], search: Search, nests: [Nest], ranks: [Rank]) -> List<Size?> {
+  var joins = List<Size?>.filled(blocks.size, none), ways_in = List.filled(blocks.size, 0)
+  for from in search.finished {
+    innermost = if nests[from].is_loop { some(from) } else { nests[from].outer }
+    blocks[from].exit.each_target(to => {
+      if is_within(from, to, nests, ranks) { return }
+      ways_in[to] += 1
+      header = innermost else return
+      if is_within(to, header, nests, ranks) { return }
+      if joins[to] is some(other) and (nests[other].size, other) > (nests[header].size, header) {
+        return
+      }
+
+      joins[to] = header
+    })
+  }
+
+  for at, edit join in joins {
+    if ways_in[at] < 2 or blocks[at].exit is :trap(_, _) | :finish { join = none }
+  }
+
+  joins
+}
+
+inline fn is_within(block: Size, header: Size, nests: [Nest], ranks: [Rank]) -> Bool {
+  ranks[header] <= ranks[block] < ranks[header] + nests[header].size
 }
 
 data Edge { from: Size, to: Size }

@@ -141,6 +141,17 @@ pub proof fn start_block(setting: Setting, key: Key, known: Known) {
   claim setting.tracks(key, [], [], known)
 }
 
+pub proof fn hand_over_first(
+  setting: Setting,
+  key: Key,
+  before: Known,
+  stores: [Instruction],
+  after: Known,
+) {
+  require setting.tracks(key, [], [], before), hands_over(before, stores, after)
+  claim setting.tracks(key, [], stores, after)
+}
+
 pub proof fn step_block(
   setting: Setting,
   key: Key,

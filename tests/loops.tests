@@ -35,7 +35,7 @@ fn sums_in_a_row(count: Size) -> Program {
 }
 
 test "unknown sums in a row leave the budget for the known loop after them" {
-  (count, most) = each((8, 500), (40, 1200))
+  (count, most) = each((8, 500), (40, 1200), (2000, 40_000))
   special = specialise(sums_in_a_row(count), [List.filled_by(100, at => F64(at + 1)), none])
   expect not special.fell_back and special.program.instruction_count() <= most
 

@@ -74,6 +74,32 @@ fn search(
   descendants
 }
 
+// Returns the header of each join's loop. A join is a block that the program goes on from, and that
+// has several ways in, of which one leaves the innermost loop that it starts in.
+pub fn joins(blocks: [Block], all_loops: Map<Size, Loop>) -> Map<Size, Size> {
+  var found = Map<Size, Size>(), reached = Set<Size>(), unused = Map<Size, Loop>()
+  before = predecessors(blocks)
+  _ = search(blocks, before, 0, edit reached, edit unused)
+  for at, block in blocks {
+    ways_in = before[at].filter(
+      from => reached.has(from) and not (all_loops.get(at)?.body.has(from) else false)
+    )
+    if ways_in.size < 2 or block.exit.targets().is_empty() { continue }
+
+    innermost = ways_in.filter_map(from => {
+      around = all_loops.keys().filter(header => all_loops[header].body.has(from))
+      around.min_by(header => all_loops[header].body.size).map(header => header)
+    })
+
+    left = innermost.filter(header => not all_loops[header].body.has(at))
+    if left.max_by(header => (all_loops[header].body.size, header)) is some(header) {
+      found[at] = header
+    }
+  }
+
+  found
+}
+
 fn predecessors(blocks: [Block]) -> List<List<Size>> {
   var before = List.filled(blocks.size, List<Size>())
   for at, block in blocks {

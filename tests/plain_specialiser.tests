@@ -6,14 +6,18 @@ import ../vm/bytecode {
   Block, Branch, Exit, Expression, Fault, Instruction, Operand, Program, Register, Source,
 }
 import ./plain_flow { Loop }
+import ./plain_scout
 
 pub fn specialise(program: Program, inputs: [[F64]?], budget: Size) -> Specialised {
   require inputs.size == program.input_count()
 
   arrays = bind_inputs(program.arrays, inputs)
+  loops = plain_flow.loops(program.blocks)
   var evaluator = Evaluator {
+    general: program.blocks,
     live: plain_flow.live_registers(program.blocks),
-    loops: plain_flow.loops(program.blocks),
+    loops,
+    joins: plain_flow.joins(program.blocks, loops),
   }
 
   var blocks = List<Block>(), remaining = budget
@@ -42,8 +46,13 @@ pub fn specialise(program: Program, inputs: [[F64]?], budget: Size) -> Specialis
 data Version { position: Size, facts: List<Fact> }
 
 type Evaluator {
+  general: List<Block>,
   live: List<Set<Register>>,
   loops: Map<Size, Loop>,
+  joins: Map<Size, Size>,
+
+  // For each loop, whether it was unknown at the latest look.
+  is_unknown: Map<Size, Bool> = Map(),
 
   // The memo. A version's position in it is the position of its block in the specialised program.
   // Each has the loops that it was in when it was first requested.
@@ -76,6 +85,18 @@ fn Evaluator.request(edit self, position: Size, known: Known, passes: Passes) ->
 
 fn Evaluator.make(edit self, block: Block, version: Version, arrays: [Source]) -> Block {
   var known = Known.of(version.facts), instructions = List<Instruction>()
+  position = version.position
+  if @joins.get(position) is some(header) and @is_unknown.get(header) == true {
+    stop_unrolling(@loops[header].writes, @live[position], edit known, edit instructions)
+  }
+
+  if @loops.has(position) {
+    @look(position, position, known, arrays)
+    if @is_unknown[position] {
+      stop_unrolling(@loops[position].writes, @live[position], edit known, edit instructions)
+    }
+  }
+
   for instruction in block.instructions {
     match known.step(instruction, arrays) {
       :nothing => {}
@@ -89,23 +110,51 @@ fn Evaluator.make(edit self, block: Block, version: Version, arrays: [Source]) -
   var passes = copy @versions[version]
   passes.enter(version.position, @loops)
   passes.note_exit(block.exit, exit is :jump(_), @loops)
+  if exit is :branch(branch) {
+    @look_past_guard(position, branch.yes, branch.no, known, arrays)
+    @look_past_guard(position, branch.no, branch.yes, known, arrays)
+  }
+
   for target in exit.targets() {
-    if passes.has_unknown_control(target) { @stop_unrolling(target, edit known, edit instructions) }
+    if passes.has_unknown_control(target) {
+      stop_unrolling(@loops[target].writes, @live[target], edit known, edit instructions)
+    }
   }
 
   Block { instructions, exit: exit.retarget(target => @request(target, known, passes)) }
 }
 
+fn Evaluator.look(edit self, start: Size, header: Size, known: Known, arrays: [Source]) {
+  registers = Set.of(known.values.keys())
+  @is_unknown[header] =
+    plain_scout.is_unknown(@general, arrays, start, header, @loops[header].body, registers)
+}
+
+fn Evaluator.look_past_guard(
+  edit self,
+  guard: Size,
+  entry: Size,
+  join: Size,
+  known: Known,
+  arrays: [Source],
+) {
+  header = copy @joins.get(join) else return
+  if @loops[header].body.has(guard) { return }
+  if entry == header or @general[entry].exit == :jump(header) {
+    @look(entry, header, known, arrays)
+  }
+}
+
 // Hands the registers that a loop changes over to the run, so that each later pass reaches the same
 // version of its header. What the loop doesn't change stays known.
-fn Evaluator.stop_unrolling(
-  self,
-  header: Size,
+fn stop_unrolling(
+  writes: Set<Register>,
+  live: Set<Register>,
   edit known: Known,
   edit instructions: List<Instruction>,
 ) {
-  for fact in known.facts(@live[header]) {
-    if @loops[header].writes.has(fact.register) {
+  for fact in known.facts(live) {
+    if writes.has(fact.register) {
       instructions.push(fact.store())
       known.forget(fact.register)
     }

@@ -8,7 +8,16 @@ import ./tangled { pick }
 pub type Shape = tests_first | tests_last | tests_midway | jumps_to_test | guarded
 
 // What a pass does, besides adding an unknown number to a sum and counting.
-pub type Extra = nothing | breaks | traps | sets_flag | sets_flag_and_breaks | loops | loops_and_breaks | nests | chooses
+pub type Extra =
+  | nothing
+  | breaks
+  | traps
+  | sets_flag
+  | sets_flag_and_breaks
+  | loops
+  | loops_and_breaks
+  | nests
+  | chooses
 
 pub data Arrays { known: ArrayId, unknown: ArrayId }
 
@@ -74,7 +83,8 @@ pub fn unknown_loop(
       code.multiply(item, factor, into: item)
       code.jump_if(code.add(inner, 1.0, into: inner), :less, code.size(arrays.known), repeat)
     }
-    :nests => code.add(other, unknown_loop(edit code, arrays, limit, shape, :nothing)[1], into: other)
+    :nests =>
+      code.add(other, unknown_loop(edit code, arrays, limit, shape, :nothing)[1], into: other)
     :chooses => {
       code.jump_if(code.load(arrays.known, 0.0), :less, 0.0, skip)
       code.negate(item, into: item)
@@ -85,7 +95,13 @@ pub fn unknown_loop(
   code.add(sum, item, into: sum)
   code.add(at, 1.0, into: at)
   code.place(test)
-  if shape is :tests_first | :tests_midway { code.jump(again) } else { code.jump_if(at, :less, limit, again) }
+  if shape is :tests_first | :tests_midway {
+    code.jump(again)
+  } else {
+    code.jump_if(at, :less, limit, again)
+  }
+
   code.place(done)
-  [at, sum, other]
+  writes_other = shape is :tests_midway or extra is :sets_flag | :sets_flag_and_breaks | :nests
+  if writes_other { [at, sum, other] } else { [at, sum] }
 }
