@@ -98,3 +98,28 @@ test "a known loop's counter stays known after an unknown break that comes befor
   code.jump_if(code.add(at, 1.0, into: at), :less, code.size(items), rest)
   _ = checked(0, code.build())
 }
+
+// For each known factor, halves x until it's at most 1, and multiplies it by the factor. Both loops
+// start at the same instruction.
+fn halve_and_scale(tests_first: Bool) -> Program {
+  var code = Builder.new()
+  (factors, x, at) = (code.input(), code.load(code.input(), 0.0), code.move(0.0))
+  (again, small) = (code.label(), code.label())
+  code.place(again)
+  if tests_first { code.jump_unless(x, :greater, 1.0, small) }
+  code.multiply(x, 0.5, into: x)
+  if tests_first { code.jump(again) } else { code.jump_if(x, :greater, 1.0, again) }
+  code.place(small)
+  code.multiply(x, code.load(factors, at), into: x)
+  code.jump_if(code.add(at, 1.0, into: at), :less, code.size(factors), again)
+  code.output(x)
+  code.build()
+}
+
+test "a known loop is unrolled though its body starts with an unknown one" {
+  (tests_first, answer, most) =
+    each((false, 0.009250826906771871, 415), (true, 1.1841058440667995, 600))
+  special = specialise(halve_and_scale(tests_first), [List.filled(100, 1.9), none])
+  var machine = Machine.new(special.program)
+  expect machine.run([[100.0]]) == [answer] and machine.steps <= most and is_unrolled(special)
+}
