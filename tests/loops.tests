@@ -123,3 +123,13 @@ test "a known loop is unrolled though its body starts with an unknown one" {
   var machine = Machine.new(special.program)
   expect machine.run([[100.0]]) == [answer] and machine.steps <= most and is_unrolled(special)
 }
+
+test "whatever the unknown loop, padding the starts of those around it gains nothing" {
+  (depth, shape, extra) = (each(1, 2, 3), each(Shape.all), each(Extra.all))
+  shared = checked(0, series.nest(depth, shape, extra, is_padded: false)).program
+  padded = checked(0, series.nest(depth, shape, extra, is_padded: true)).program
+  expect shared.instruction_count() <= 2 * padded.instruction_count()
+
+  unknown: List<F64> = [7.0, 7.0, 7.0]
+  expect plain.run(shared, [unknown], 100_000).steps <= plain.run(padded, [unknown], 100_000).steps
+}

@@ -1,4 +1,4 @@
-// Makes random programs of unknown loops in a row, in all the shapes that a compiler gives them.
+// Makes programs of unknown loops, in a row or inside known ones, in all the shapes that a compiler gives them.
 // Their inputs are some known numbers and some unknown ones.
 
 import random { Rng }
@@ -19,7 +19,7 @@ pub type Extra =
   | nests
   | chooses
 
-pub data Arrays { known: ArrayId, unknown: ArrayId }
+data Arrays { known: ArrayId, unknown: ArrayId }
 
 // The loops are followed by a known one, and then all their results are output.
 pub fn program(edit rng: Rng, count: Size, shapes: [Shape], extras: [Extra]) -> Program {
@@ -27,7 +27,7 @@ pub fn program(edit rng: Rng, count: Size, shapes: [Shape], extras: [Extra]) -> 
   arrays = Arrays { known: code.input(), unknown: code.input() }
   var limit = code.size(arrays.unknown)
   for _ in 0..count {
-    made = unknown_loop(edit code, arrays, limit, pick(edit rng, shapes), pick(edit rng, extras))
+    made = unknown_loop(edit code, arrays, limit, pick(edit rng, shapes), pick(edit rng, extras), zeros(edit code))
     results.extend(made)
 
     // Some loops go as far as the last one got.
@@ -42,15 +42,45 @@ pub fn program(edit rng: Rng, count: Size, shapes: [Shape], extras: [Extra]) -> 
   code.build()
 }
 
-// Returns the registers that the loop writes, its counter first. They all start at a known 0.
-pub fn unknown_loop(
+// Known loops around an unknown one, which all start at the same instruction unless they're padded
+// apart. So each sets the counters of those inside it at its end, for the next pass.
+pub fn nest(depth: Size, shape: Shape, extra: Extra, is_padded: Bool) -> Program {
+  var code = Builder.new()
+  arrays = Arrays { known: code.input(), unknown: code.input() }
+  (limit, registers) = (code.size(arrays.unknown), zeros(edit code))
+  outer = List.filled_by(depth, _ => (code.move(0.0), code.label()))
+  for (_, again) in outer {
+    code.place(again)
+    if is_padded { code.move(0.0) }
+  }
+
+  var inner = unknown_loop(edit code, arrays, limit, shape, extra, registers)
+  for (at, again) in reverse outer {
+    code.output(code.load(arrays.known, at))
+    for register in inner {
+      code.output(register)
+      code.move(0.0, into: register)
+    }
+
+    code.jump_if(code.add(at, 1.0, into: at), :less, code.size(arrays.known), again)
+    inner = [at]
+  }
+
+  code.build()
+}
+
+fn zeros(edit code: Builder) -> [Register; 3] { [code.move(0.0), code.move(0.0), code.move(0.0)] }
+
+// Returns those of the registers that the loop writes, its counter first. They have to hold 0.
+fn unknown_loop(
   edit code: Builder,
   arrays: Arrays,
   limit: Register,
   shape: Shape,
   extra: Extra,
+  registers: [Register; 3],
 ) -> List<Register> {
-  (at, sum, other) = (code.move(0.0), code.move(0.0), code.move(0.0))
+  [at, sum, other] = registers
   (again, test, done) = (code.label(), code.label(), code.label())
   if shape is :jumps_to_test { code.jump(test) }
   if shape is :guarded {
@@ -84,7 +114,7 @@ pub fn unknown_loop(
       code.jump_if(code.add(inner, 1.0, into: inner), :less, code.size(arrays.known), repeat)
     }
     :nests =>
-      code.add(other, unknown_loop(edit code, arrays, limit, shape, :nothing)[1], into: other)
+      code.add(other, unknown_loop(edit code, arrays, limit, shape, :nothing, zeros(edit code))[1], into: other)
     :chooses => {
       code.jump_if(code.load(arrays.known, 0.0), :less, 0.0, skip)
       code.negate(item, into: item)
