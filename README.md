@@ -124,6 +124,7 @@ Every value is an F64, and an operand is a register or a constant. A program rea
 ## How it specialises
 - **The memo.** A block is specialised once for each set of known values that it's reached with. Values that no path from there reads are left out, and the rest are compared by their bits.
 - **Loops.** A loop is unrolled for as long as known values decide one of each pass's tests for leaving, or any of its branches if it makes no such test. Otherwise the rest stays a loop, and what the loop doesn't change stays known. So a test of a known flag inside an unknown loop can keep it unrolling until the budget runs out. A register that nothing has written isn't known, though it holds 0, so a loop whose counter is read before anything writes it may stay a loop.
+- **Loops that start at the same instruction** are told apart by their tests, so a known loop is unrolled though its body starts with an unknown one. The other way round, a known loop needs a start of its own, which setting its counter gives it.
 - **Unknown loops in a row** add code and cost in proportion to their number, even if they break, or a test in front may skip them. The specialiser looks through a pass first, and if known values can't decide those tests, it forgets what the loop changes from the start. That look doesn't follow values, so it counts a test that a known flag would skip, and it gives up in very deep nests. Then the first pass is still unrolled, and the code after the loop may be made twice. It's also made for each set of known values that other branches leave, such as a flag that's set on the way out after a break.
 - **The budget.** Each instruction that's examined costs 1, and so does each known value that a block starts with. The default is 100,000, and the 50 mm sample needs about 2,400, the phone lens 6,200, and twelve aspheres of nine coefficients 18,000. When it runs out, the unfinished paths store their known values and jump into a copy of the general code, and the result's `fell_back` is true. A unit takes from 0.01 µs to 0.1 µs in a very large result, needs about 40 bytes, and adds at most three instructions. The budget doesn't cover one analysis of the original, whose cost is about its size, plus at most its blocks times the registers that are in use across them, or looking through those registers, 64 at a time, as each block is specialised. Looking through loops isn't counted either, but is limited to eight times the rest of the work.
 

@@ -21,7 +21,6 @@ import ./versions {
   more_keys, hand_over_first, start_block, step_block,
 }
 import ./whole { falls_back, has_copy, is_complete, is_moved, stores_of, whole_is_faithful }
-import ./words { are_in_order }
 
 pub data Specialised {
   // Takes only the inputs that weren't known, in their original order.
@@ -234,7 +233,7 @@ inline fn Evaluator.add_version(edit self, general: [Block], version: Version, a
   spec code = @draft.instructions[start..]
   proof end_is_live(setting, key.position)
 
-  @close_loops(exit, passes)
+  @close_loops(general, arrays, version.position, exit, passes)
   spec stores = @draft.instructions[size..]
   proof appending_keeps_blocks(old @draft, @draft)
 
@@ -255,50 +254,76 @@ inline fn Evaluator.add_version(edit self, general: [Block], version: Version, a
 // Forgets what an unknown loop changes, if the version starts a pass of one or is its join. So the
 // code after the loop is made once, however a run gets there.
 inline fn Evaluator.close_early(edit self, general: [Block], arrays: [Source], version: Version) {
-  proved require are_in_order(@flow.live.list(version.position))
   claim @has_handed_over(old self)
 
   position = version.position
   if @flow.loops.joined_at(position) is some(header) and @scout.is_unknown(header) {
-    @stop_unrolling(header, position)
+    @hand_over(@changed_by(header, position))
   }
 
   spec middle = self
   if @flow.loops.body_of(position) is not none
       and (@flow.loops.leads_to_join(position)
         or @memo.facts_of(version).any(fact => @flow.loops.writes(position, fact.register))) {
-    @scout.look(Terrain { general, arrays, flow: @flow }, position, position, @known)
-    if @scout.is_unknown(position) { @stop_unrolling(position, position) }
+    match @scout.look(Terrain { general, arrays, flow: @flow }, position, position, @known) {
+      :steered => {}
+      :unknown => @hand_over(@changed_by(position, position))
+      :starts_with(inner) =>
+        @hand_over(@changed_by(position, position).filter(register => inner.writes.has(register)))
+    }
   }
 
   proof hand_over_twice(old self, middle, self)
 }
 
-// Stops unrolling each loop that the exit repeats, if its control is unknown.
-inline fn Evaluator.close_loops(edit self, exit: Exit, passes: Passes) {
-  proved require every target: Size {
-    not leads_to(exit, target) or are_in_order(@flow.live.list(target))
-  }
-
+// Stops unrolling each loop that the exit of the block `from` repeats, if its control is unknown.
+inline fn Evaluator.close_loops(
+  edit self,
+  general: [Block],
+  arrays: [Source],
+  from: Size,
+  exit: Exit,
+  passes: Passes,
+) {
   claim @has_handed_over(old self)
 
-  match exit {
-    :jump(target) => @close_loop(target, passes)
-    :branch(branch) => {
-      @close_loop(branch.yes, passes)
-      spec middle = self
-      @close_loop(branch.no, passes)
-      proof hand_over_twice(old self, middle, self)
+  exit.each_target(target => {
+    invariant @has_handed_over(old self)
+
+    spec before = self
+    if @passes.has_unknown_control(passes, target, @flow.loops) {
+      @close_loop(general, arrays, from, target, passes)
     }
-    :trap(_, _) | :finish => {}
-  }
+
+    proof hand_over_twice(old self, before, self)
+  })
 }
 
-inline fn Evaluator.close_loop(edit self, target: Size, passes: Passes) {
-  proved require are_in_order(@flow.live.list(target))
+// Forgets what the loop changes, so that each later pass reaches the same version of its header. If
+// the pass was only an inner loop's, the outer one's counters stay known.
+fn Evaluator.close_loop(
+  edit self,
+  general: [Block],
+  arrays: [Source],
+  from: Size,
+  header: Size,
+  passes: Passes,
+) {
   claim @has_handed_over(old self)
 
-  if @passes.has_unknown_control(passes, target, @flow.loops) { @stop_unrolling(target, target) }
+  var changed = @changed_by(header, header)
+  if changed.is_empty() { return }
+  verdict = @scout.judge(Terrain { general, arrays, flow: @flow }, header, header, @known)
+  if verdict is :starts_with(inner) {
+    if inner.unknown.has(from) {
+      changed.retain(register => inner.writes.has(register))
+    } else if inner.blocks.has(from) and @passes.has_decided(passes, header, @flow.loops) {
+      // This repeats a known inner loop, whose test wasn't one for leaving the outer.
+      return
+    }
+  }
+
+  @hand_over(changed)
 }
 
 // Ends the block with this exit, which then leads to its targets' versions for what's known now.
@@ -350,25 +375,31 @@ fn Evaluator.request(
   @memo.request(position, @flow.live_at(position), @known, passes)
 }
 
-// Hands the registers that a loop changes over to the run, as it comes to the block at `position`.
-// So each later pass reaches the same versions. What the loop doesn't change stays known.
-fn Evaluator.stop_unrolling(edit self, header: Size, position: Size) {
-  proved require are_in_order(@flow.live.list(position))
-  claim @has_handed_over(old self)
-
+// Returns the known registers that the loop writes, of those that are live at `position`.
+fn Evaluator.changed_by(self, header: Size, position: Size) -> List<Register> {
   var facts = List<Fact>()
   @known.list_facts(@flow.live_at(position), edit facts)
-  for at, fact in facts {
-    invariant every i in at..facts.size { @known.knows(facts[i]) }
+  facts.filter_map(fact => if @flow.loops.writes(header, fact.register) {
+    some(fact.register)
+  } else {
+    none
+  })
+}
 
-    if @flow.loops.writes(header, fact.register) {
-      spec before = self
-      @draft.instructions.push(fact.store())
-      @known.forget(fact.register)
-      proof {
-        hand_over_one(before.known, fact, @known)
-        hand_over_twice(old self, before, self)
-      }
+// Has the run store what's known of these registers, and forgets it.
+fn Evaluator.hand_over(edit self, registers: [Register]) {
+  claim @has_handed_over(old self)
+
+  for register in registers {
+    invariant @has_handed_over(old self)
+
+    fact = @known.fact_of(register) else continue
+    spec before = self
+    @draft.instructions.push(fact.store())
+    @known.forget(register)
+    proof {
+      hand_over_one(before.known, fact, @known)
+      hand_over_twice(old self, before, self)
     }
   }
 }

@@ -103,6 +103,13 @@ spec fn Known.lists(self, facts: [Fact], wanted: [Word], limit: Int) -> Bool {
 // Returns the bits of those of these registers that are known.
 pub inline fn Known.bits_in(self, word: Word) -> u64 { word.bits & @flags[word.index] }
 
+pub inline fn Known.fact_of(self, register: Register) -> Fact? {
+  claim if result is some(fact) { fact.register == register and @knows(fact) }
+
+  if @flags[word_of(register)] & bit_of(register) == 0 { return none }
+  Fact { register, bits: @values[register.number] }
+}
+
 inline fn Known.get(self, register: Register) -> F64? {
   claim identical(result, @lookup(register))
 

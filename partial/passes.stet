@@ -82,6 +82,11 @@ pub inline fn PassLog.has_unknown_control(
     and (tests.decided.is_empty() or not body.covers(tests.undecided))
 }
 
+// Whether known values have decided any branch of the pass that going to this header would end.
+pub fn PassLog.has_decided(self, passes: Passes, header: Size, loops: Loops) -> Bool {
+  not @around(passes, loops.rank_of(header)).tests.decided.is_empty()
+}
+
 // Leaves the loops that don't have this rank.
 inline fn PassLog.around(self, passes: Passes, rank: Rank) -> Passes {
   var left = passes

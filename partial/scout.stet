@@ -5,23 +5,39 @@
 // the first pass with other values known than after the rest, and all that follows would be made
 // twice.
 //
+// Loops that start at the same block are found as one. If known values steer only some of the ways
+// round, the others are an inner loop, and only what that changes has to be forgotten.
+//
 // It goes by the rule in passes.stet. But it follows only which registers may be known, and not
 // their values, so it can be wrong. It then takes a loop to be steered when it isn't.
 
-import ../vm/bytecode { Block, Branch, Exit, Expression, Operand, Source }
+import ../vm/bytecode { Block, Branch, Exit, Expression, Operand, Register, Source }
 import ./flow { Flow }
+import ./groups { Groups }
 import ./known { Known }
 import ./words { Word, bit_of, word_of }
 
 // What stays the same from one look to the next.
 pub data Terrain { general: [Block], arrays: [Source], flow: read Flow }
 
+// Known values may steer every way round a loop, or none, or only some, and then the rest belong to
+// inner loops that start at its header too.
+pub type Verdict = steered | unknown | starts_with(Frozen<Inner>)
+
+pub data Inner {
+  blocks: Set<Size>,
+
+  // The blocks of the innermost loop if that's unknown, and the registers that they write.
+  unknown: Set<Size>,
+  writes: Set<Register>,
+}
+
 pub type Scout {
   // How much more it may examine. A nest of loops would otherwise cost its size times its depth.
   allowance: Int,
 
   // By the header, the block that the look started at, and which of its live registers were known.
-  verdicts: Map<List<u64>, Bool> = Map(),
+  verdicts: Map<List<u64>, Verdict> = Map(),
   key: List<u64> = [],
 
   // The headers of the loops that were unknown at the latest look.
@@ -53,24 +69,60 @@ pub inline fn Scout.earn(edit self, work: Int) { @allowance += allowance_per_uni
 
 pub inline fn Scout.is_unknown(self, header: Size) -> Bool { @unknown.has(header) }
 
+// Judges a loop, and remembers for its joins whether it's unknown.
+pub fn Scout.look(
+  edit self,
+  terrain: Terrain,
+  start: Size,
+  header: Size,
+  known: Known,
+) -> ignorable Verdict {
+  verdict = @judge(terrain, start, header, known)
+  if verdict is :unknown { @unknown.add(header) } else { @unknown.swap_remove(header) }
+  verdict
+}
+
 // Judges a loop for a run that's at `start`, which is its header or a block that jumps there.
-pub fn Scout.look(edit self, terrain: Terrain, start: Size, header: Size, known: Known) {
+pub fn Scout.judge(
+  edit self,
+  terrain: Terrain,
+  start: Size,
+  header: Size,
+  known: Known,
+) -> Verdict {
   @key.clear()
   @key.extend([u64(header), u64(start)])
   for word in terrain.flow.live_at(start) { @key.push(known.bits_in(word)) }
 
-  is_unknown = if @verdicts.get(@key) is some(verdict) {
-    verdict
-  } else if @allowance > 0 {
-    verdict =
-      @survey(terrain, start, header) is some(pass) and pass.steering(terrain.general).is_empty()
-    @verdicts[@key] = verdict
-    verdict
+  if @verdicts.get(@key) is some(verdict) { return verdict }
+  if @allowance <= 0 { return :steered }
+
+  verdict: Verdict = if @survey(terrain, start, header) is some(survey) {
+    @narrow(survey, terrain.general)
   } else {
-    false
+    :steered
   }
 
-  if is_unknown { @unknown.add(header) } else { @unknown.swap_remove(header) }
+  @verdicts[@key] = verdict
+  verdict
+}
+
+// Drops the ways round that may be steered, until none of those that are left can be.
+fn Scout.narrow(edit self, take whole: Survey, general: [Block]) -> Verdict {
+  var survey = take whole, steering = survey.steering(general), blocks = Set<Size>()
+  if steering.is_empty() { return :unknown }
+  while not steering.is_empty() {
+    decreases @allowance
+
+    @allowance -= survey.body.size + 1
+    survey.drop_after(steering, general)
+    if blocks.is_empty() { blocks = survey.body }
+    if blocks.is_empty() or @allowance < 0 { return :steered }
+    steering = survey.steering(general)
+  }
+
+  writes = Set.of(survey.body.keys().flat_map(at => general[at].writes()))
+  :starts_with(Frozen.of(Inner { blocks, unknown: take survey.body, writes }))
 }
 
 // Judges the loop that a branch guards, if one side enters it and the other skips to its join. That
@@ -189,6 +241,30 @@ fn Survey.steering(self, general: [Block]) -> List<Size> {
     at => not @is_test(general[at].exit) and may_go(general[at].exit, to => to == @header)
   )
   if goes_round { early.intersection(@decidable).keys() } else { [] }
+}
+
+// Keeps just the blocks that lead back to the header by an edge that none of these comes before.
+fn Survey.drop_after(edit self, steering: [Size], general: [Block]) {
+  steered = @after(steering, general, _ => true)
+  var kept =
+    @body.filter(at => not steered.has(at) and may_go(general[at].exit, to => to == @header))
+  if not kept.is_empty() {
+    var edges = List<(Size, Size)>()
+    for from in @body {
+      general[from].exit.each_target(to => {
+        if to != @header and @body.position(to) is some(group) { edges.push((group, from)) }
+      })
+    }
+
+    before = Groups.of(@body.size, edges)
+    for done in 0..@body.size {
+      if done == kept.size { break }
+      kept.extend(before.at(@body.position(kept.key_at(done)) else panic("it came from the body")))
+    }
+  }
+
+  @decidable.retain_all(kept)
+  @body = kept
 }
 
 fn Survey.is_test(self, exit: Exit) -> Bool { may_go(exit, to => not @body.has(to)) }

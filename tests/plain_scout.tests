@@ -3,17 +3,45 @@
 
 import ../vm/bytecode { Block, Operand, Register, Source }
 
-// Whether known values can't steer the loop, for a run that's at its header or just before it.
-pub fn is_unknown(
+// Returns the blocks of the loop, and then of each smaller one that's left once the ways round that
+// known values may steer are dropped. The last can't be steered, and may be empty. The run is at
+// the header or just before it.
+pub fn nest(
   blocks: [Block],
   arrays: [Source],
   start: Size,
   header: Size,
-  body: Set<Size>,
+  whole: Set<Size>,
   known: Set<Register>,
-) -> Bool {
+) -> List<Set<Size>> {
   at_header = if start == header { copy known } else { known_after(blocks[start], arrays, known) }
-  steering(blocks, header, body, decidable(blocks, arrays, header, body, at_header)).is_empty()
+  decided = decidable(blocks, arrays, header, whole, at_header)
+  var body = copy whole, bodies = List<Set<Size>>()
+  loop {
+    bodies.push(body)
+    if body.is_empty() { return bodies }
+    steers = steering(blocks, header, body, decided)
+    if steers.is_empty() { return bodies }
+
+    onward = Map.of(body.keys(), at => (at, within_pass(blocks, header, body, at)))
+    tails = body.filter(
+      at => blocks[at].exit.targets().has(header) and not steers.any(from => onward[from].has(at))
+    )
+    body = body.filter(at => onward[at].has_any(tails))
+  }
+}
+
+// Returns a block, and those of the body that it leads to without going through the header.
+fn within_pass(blocks: [Block], header: Size, body: Set<Size>, from: Size) -> Set<Size> {
+  var found = Set.of([from]), done = 0
+  while done < found.size {
+    found.extend(
+      blocks[found.key_at(done)].exit.targets().filter(to => to != header and body.has(to))
+    )
+    done += 1
+  }
+
+  found
 }
 
 fn known_after(block: Block, arrays: [Source], before: Set<Register>) -> Set<Register> {

@@ -91,10 +91,8 @@ fn Evaluator.make(edit self, block: Block, version: Version, arrays: [Source]) -
   }
 
   if @loops.has(position) {
-    @look(position, position, known, arrays)
-    if @is_unknown[position] {
-      stop_unrolling(@loops[position].writes, @live[position], edit known, edit instructions)
-    }
+    body = @look(position, position, known, arrays)
+    stop_unrolling(@writes_of(body), @live[position], edit known, edit instructions)
   }
 
   for instruction in block.instructions {
@@ -117,17 +115,44 @@ fn Evaluator.make(edit self, block: Block, version: Version, arrays: [Source]) -
 
   for target in exit.targets() {
     if passes.has_unknown_control(target) {
-      stop_unrolling(@loops[target].writes, @live[target], edit known, edit instructions)
+      nest = @nest(target, target, known, arrays)
+      inner = nest[nest.size - 1]
+      is_known_inner = not inner.has(position) and nest[1].has(position)
+      if is_known_inner and passes.tests[target].any(test => test.is_decided) { continue }
+      writes = if inner.has(position) { @writes_of(inner) } else { copy @loops[target].writes }
+      stop_unrolling(writes, @live[target], edit known, edit instructions)
     }
   }
 
   Block { instructions, exit: exit.retarget(target => @request(target, known, passes)) }
 }
 
-fn Evaluator.look(edit self, start: Size, header: Size, known: Known, arrays: [Source]) {
+fn Evaluator.nest(
+  self,
+  start: Size,
+  header: Size,
+  known: Known,
+  arrays: [Source],
+) -> List<Set<Size>> {
   registers = Set.of(known.values.keys())
-  @is_unknown[header] =
-    plain_scout.is_unknown(@general, arrays, start, header, @loops[header].body, registers)
+  plain_scout.nest(@general, arrays, start, header, @loops[header].body, registers)
+}
+
+fn Evaluator.look(
+  edit self,
+  start: Size,
+  header: Size,
+  known: Known,
+  arrays: [Source],
+) -> ignorable Set<Size> {
+  nest = @nest(start, header, known, arrays)
+  body = copy nest[nest.size - 1]
+  @is_unknown[header] = body == @loops[header].body
+  body
+}
+
+fn Evaluator.writes_of(self, body: Set<Size>) -> Set<Register> {
+  Set.of(body.keys().flat_map(at => @general[at].writes()))
 }
 
 fn Evaluator.look_past_guard(

@@ -1,5 +1,5 @@
-// Makes programs of unknown loops, in a row or inside known ones, in all the shapes that a compiler gives them.
-// Their inputs are some known numbers and some unknown ones.
+// Makes programs of unknown loops, in a row or inside known ones, in all the shapes that a compiler
+// gives them. Their inputs are some known numbers and some unknown ones.
 
 import random { Rng }
 import ../specialiser { ArrayId, Builder, Program, Register }
@@ -27,7 +27,14 @@ pub fn program(edit rng: Rng, count: Size, shapes: [Shape], extras: [Extra]) -> 
   arrays = Arrays { known: code.input(), unknown: code.input() }
   var limit = code.size(arrays.unknown)
   for _ in 0..count {
-    made = unknown_loop(edit code, arrays, limit, pick(edit rng, shapes), pick(edit rng, extras), zeros(edit code))
+    made = unknown_loop(
+      edit code,
+      arrays,
+      limit,
+      pick(edit rng, shapes),
+      pick(edit rng, extras),
+      zeros(edit code),
+    )
     results.extend(made)
 
     // Some loops go as far as the last one got.
@@ -113,8 +120,11 @@ fn unknown_loop(
       code.multiply(item, factor, into: item)
       code.jump_if(code.add(inner, 1.0, into: inner), :less, code.size(arrays.known), repeat)
     }
-    :nests =>
-      code.add(other, unknown_loop(edit code, arrays, limit, shape, :nothing, zeros(edit code))[1], into: other)
+    :nests => code.add(
+      other,
+      unknown_loop(edit code, arrays, limit, shape, :nothing, zeros(edit code))[1],
+      into: other,
+    )
     :chooses => {
       code.jump_if(code.load(arrays.known, 0.0), :less, 0.0, skip)
       code.negate(item, into: item)
