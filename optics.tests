@@ -920,3 +920,17 @@ test "a ray that only bisecting can place takes at most 25 more steps than it di
   lens = [asphere(10.0, 3.0, [], 100.0, 10.0)]
   expect steps_when_known(lens, aimed_at([0.0, 5.0, 2.5 - 1e-8], 0.0, -0.25)) <= 3197 + 25
 }
+
+fn with_last_gap(lens: [Surface], gap: F64) -> List<Surface> {
+  var changed = copy lens
+  changed[lens.size - 1].gap = gap
+  changed
+}
+
+test "a last gap that's infinite or isn't a number blocks a ray at the last surface" {
+  gap = each(F64.nan(), F64.infinity(), -F64.infinity())
+  (sample, phone) = (with_last_gap(sample_lens, gap), with_last_gap(phone_lens, gap))
+  expect fate(sample, Ray { x: 0.0, y: 2.0, slope_y: 0.1 }) == lost_at(11, :blocked)
+  expect fate(sample, Ray { x: 0.0, y: 12.0, slope_y: 0.1 }) == lost_at(2, :blocked)
+  expect fate(phone, Ray { x: 0.0, y: 0.5 }) == lost_at(6, :blocked)
+}
