@@ -934,3 +934,39 @@ test "a last gap that's infinite or isn't a number blocks a ray at the last surf
   expect fate(sample, Ray { x: 0.0, y: 12.0, slope_y: 0.1 }) == lost_at(2, :blocked)
   expect fate(phone, Ray { x: 0.0, y: 0.5 }) == lost_at(6, :blocked)
 }
+
+test "no ray lands if any gap isn't finite, and one that's lost before that gap is lost as ever" {
+  var rng = random.new(14), general = Machine.new(tracer()), at_last = 0
+  for round in 0..300 {
+    lens = if round % 2 == 0 {
+      random_mixed_lens(edit rng, 1 + round % 3)
+    } else {
+      List.filled_by(1 + round % 3, _ => random_surface(edit rng))
+    }
+
+    var broken = copy lens
+    at = rng.below(lens.size)
+    broken[at].gap = [F64.nan(), F64.infinity(), -F64.infinity()][rng.below(3)]
+    numbers = describe(broken)
+    var known = Machine.new(specialiser.specialise(tracer(), [numbers, [d_line], none]).program)
+    for _ in 0..20 {
+      (x, y) = (within(edit rng, 6.0), within(edit rng, 6.0))
+      ray = Ray { x, y, slope_x: within(edit rng, 0.5), slope_y: within(edit rng, 0.5) }
+      (sound, actual) =
+        (trace_ray(edit general, lens, d_line, ray), trace_ray(edit general, broken, d_line, ray))
+      if sound is :lost(loss) and loss.surface <= at {
+        expect (round, actual) == (round, sound)
+      } else if at == lens.size - 1 {
+        expect (round, actual) == (round, lost_at(at, :blocked))
+        at_last += 1
+      } else {
+        expect (round, actual is :lost(_)) == (round, true)
+      }
+
+      expect outcome(edit known, [ray.numbers()])
+        == outcome(edit general, [numbers, [d_line], ray.numbers()])
+    }
+  }
+
+  expect at_last > 1000
+}
