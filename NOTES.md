@@ -10,8 +10,8 @@
 7. A ray that gets through an asphere is bent at a point that's really on it, inside its aperture. A search that hasn't settled never yields a spot.
 8. Every trace ends, and searching for a crossing gives no fault but "blocked".
 9. Whatever its passes, an aspheric lens gives the same bits and losses in general and specialised, at any budget, and one by one or many at once.
-10. A lens with no asphere gives the bits and losses that it gave before there were aspheres. Once it's known, a ray takes no more instructions than it did then.
-11. A lens that gives no `passes` has the bits and losses that it had before a surface could give them. The exception is a ray that an asphere blocked then, though it crosses it several times. Once the lens is known, a ray takes at most 25 more instructions at each asphere than it did then, unless an asphere blocked it.
+10. A lens with no asphere gives the bits and losses that it gave before there were aspheres, if its last gap is finite. Once it's known, a ray takes no more instructions than it did then.
+11. A lens that gives no `passes` has the bits and losses that it had before a surface could give them. The exceptions are a last gap that isn't finite, and a ray that an asphere blocked then, though it crosses it several times. Once the lens is known, a ray takes at most 25 more instructions at each asphere than it did then, unless an asphere blocked it.
 12. With sensible numbers, a dome or a bowl never blocks a ray that crosses it from front to back inside its rim, whatever its passes.
 
 ## Other rules

@@ -25,7 +25,7 @@ fn main() {
   })
 }
 ```
-A lens is a list of flat, spherical or aspheric surfaces, each with an aperture, a glass and a gap to the next. optics.stet has the details. The tracer doesn't check that a lens could be made. It visits the surfaces in order, even if they cross, and it ignores an aperture's sign.
+A lens is a list of flat, spherical or aspheric surfaces, each with an aperture, a glass and a gap to the next. optics.stet has the details. The tracer doesn't check that a lens could be made. It visits the surfaces in order, even if they cross, and it ignores an aperture's sign. But if the last gap is infinite or isn't a number, a ray that gets through the last surface is `blocked` there.
 
 `run_each(common, items, visit)` makes one run for each item, which is that run's last input. `common` has any inputs before it. It passes the runs to `visit` in order, with just the answers, faults and steps that `machine.run([ray])` gives for one ray. But it makes 32 at a time in vector lanes, and uses every core for more than 512 items, so give it all the rays that you have. `visit` can't wait for input or a timer.
 

@@ -160,16 +160,17 @@ pub fn tracer() -> Program {
   wavelength = code.input()
   ray = launch(edit code, code.input())
   colour = relative_colour(edit code, code.load(wavelength, 0.0))
-  (surface, cursor, end) = (code.move(0.0), code.move(0.0), code.size(lens))
+  (surface, cursor, gap) = (code.move(0.0), code.move(0.0), code.move(0.0))
   (next_surface, sensor) = (code.label(), code.label())
 
+  // Reading the size each time spares the budget, which would pay to keep it in every block.
   code.place(next_surface)
-  code.jump_unless(cursor, :less, end, sensor)
+  code.jump_unless(cursor, :less, code.size(lens), sensor)
   radius = read_next(edit code, lens, cursor)
   aperture = read_next(edit code, lens, cursor)
   index = read_next(edit code, lens, cursor)
   abbe = read_next(edit code, lens, cursor)
-  gap = read_next(edit code, lens, cursor)
+  read_next(edit code, lens, cursor, into: gap)
   term_count = read_next(edit code, lens, cursor)
   disperse(edit code, index, abbe, colour)
 
@@ -193,9 +194,6 @@ pub fn tracer() -> Program {
   asphere = read_asphere(edit code, lens, cursor, term_count, curvature, aperture)
   meet_asphere(edit code, ray, asphere, hit, surface)
 
-  // Reading this again spares the budget, which would pay to keep it in each block of the search.
-  code.size(lens, into: end)
-
   code.place(met)
   refract(edit code, ray, hit, index, surface)
 
@@ -205,6 +203,10 @@ pub fn tracer() -> Program {
 
   code.place(sensor)
   advance_to_plane(edit code, ray)
+
+  // After any other gap that isn't finite, the next surface loses the ray.
+  last = code.subtract(surface, 1.0)
+  lose_unless(edit code, code.abs(gap), :less, F64.infinity(), :blocked, last)
   code.output(ray.x)
   code.output(ray.y)
   code.build() catch e { panic("the tracer's code is wrong: {e}") }
@@ -235,8 +237,13 @@ fn launch(edit code: Builder, input: ArrayId) -> RayState {
   RayState { x, y, z: code.move(0.0), dx, dy, dz, index: code.move(air.index) }
 }
 
-fn read_next(edit code: Builder, array: ArrayId, cursor: Register) -> Register {
-  item = code.load(array, cursor)
+fn read_next(
+  edit code: Builder,
+  array: ArrayId,
+  cursor: Register,
+  into: Register? = none,
+) -> ignorable Register {
+  item = code.load(array, cursor, into)
   code.add(cursor, 1.0, into: cursor)
   item
 }
