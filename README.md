@@ -35,10 +35,10 @@ The demo traces 100,000 rays through each of two samples with three tracers, and
 
 | Tracer | 50 mm: instructions a ray | All the rays | Phone: instructions a ray | All the rays |
 |-|-:|-:|-:|-:|
-| General, one by one | 945 | 144 ms | 2,680 | 386 ms |
-| Lens known, one by one | 637 | 73 ms | 1,660 | 197 ms |
-| Lens and wavelength known, one by one | 583 | 60 ms | 1,633 | 186 ms |
-| The same, by `run_each` | 583 | 11 ms | 1,633 | 28 ms |
+| General, one by one | 960 | 144 ms | 2,585 | 386 ms |
+| Lens known, one by one | 637 | 73 ms | 1,707 | 197 ms |
+| Lens and wavelength known, one by one | 583 | 60 ms | 1,680 | 186 ms |
+| The same, by `run_each` | 583 | 11 ms | 1,680 | 28 ms |
 
 Nearly all that's left is arithmetic on the ray, which can't be regrouped without changing its rounding.
 
@@ -64,9 +64,9 @@ Here are the demo's rays through the 50 mm sample, with k = −0.01 and A4 = 1e-
 
 | Passes | Instructions a ray | All the rays, one by one | By `run_each`, on one core |
 |-|-:|-:|-:|
-| 5, or none given | 4,908 | 485 ms | 49 ms |
-| 4 | 4,063 | 433 ms | 42 ms |
-| 3, which is too few | 3,445 | 363 ms | 78 ms |
+| 5, or none given | 5,021 | 485 ms | 49 ms |
+| 4 | 4,175 | 433 ms | 42 ms |
+| 3, which is too few | 3,557 | 363 ms | 78 ms |
 
 ## Speed
 bench/study.stet is a tolerance study. It specialises the tracer for 1,000 lenses at three wavelengths, traces 300 rays with each result, and then 100,000 with each result for the ten best lenses. Run it with `stet build bench/study.stet -o tmp/study && tmp/study 10`, for ten rounds. On a machine with four cores and AVX-512, whose times vary by a third, a round took this at best:
@@ -79,7 +79,7 @@ bench/study.stet is a tolerance study. It specialises the tracer for 1,000 lense
 
 Specialising the 50 mm sample takes about 36 µs, and making its machine 11 µs. A ray then takes about 600 ns by `run`, or 85 ns of one core by `run_each`. Specialising the phone lens takes about 70 µs. Nothing in the package is shared between calls, so a study can also give each core its own lenses, with `parallel.map`.
 
-- `run_each` gains only while most runs take the same path, apart from traps. A run that parts from the rest starts again by itself, so runs that all branch differently take about as long as they do with `run`.
+- `run_each` gains only while most runs take the same path, apart from branches straight to a trap. A run that parts from the rest starts again by itself, so runs that all branch differently take about as long as they do with `run`.
 - For every 512 items, `run_each` sets up 256 bytes for each register that's in use at once or across traces. Constants beyond the first 200 or so cost it no memory.
 - An instruction is fastest when its operands are among the first 200 or so constants and long-lived registers. Beyond those, each operand costs about as much as another instruction.
 
@@ -126,7 +126,7 @@ Every value is an F64, and an operand is a register or a constant. A program rea
 - **Loops.** A loop is unrolled for as long as known values decide one of each pass's tests for leaving, or any of its branches if it makes no such test. Otherwise the rest stays a loop, and what the loop doesn't change stays known. So a test of a known flag inside an unknown loop can keep it unrolling until the budget runs out. A register that nothing has written isn't known, though it holds 0, so a loop whose counter is read before anything writes it may stay a loop.
 - **Loops that start at the same instruction** are told apart by their tests, so a known loop is unrolled though its body starts with an unknown one. The other way round, a known loop needs a start of its own, which setting its counter gives it.
 - **Unknown loops in a row** add code and cost in proportion to their number, even if they break, or a test in front may skip them. The specialiser looks through a pass first, and if known values can't decide those tests, it forgets what the loop changes from the start. That look doesn't follow values, so it counts a test that a known flag would skip, and it gives up in very deep nests. Then the first pass is still unrolled, and the code after the loop may be made twice. It's also made for each set of known values that other branches leave, such as a flag that's set on the way out after a break.
-- **The budget.** Each instruction that's examined costs 1, and so does each known value that a block starts with. The default is 100,000, and the 50 mm sample needs about 2,400, the phone lens 6,200, and twelve aspheres of nine coefficients 18,000. When it runs out, the unfinished paths store their known values and jump into a copy of the general code, and the result's `fell_back` is true. A unit takes from 0.01 µs to 0.1 µs in a very large result, needs about 40 bytes, and adds at most three instructions. The budget doesn't cover one analysis of the original, whose cost is about its size, plus at most its blocks times the registers that are in use across them, or looking through those registers, 64 at a time, as each block is specialised. Looking through loops isn't counted either, but is limited to eight times the rest of the work.
+- **The budget.** Each instruction that's examined costs 1, and so does each known value that a block starts with. The default is 100,000, and the 50 mm sample needs about 2,300, the phone lens 5,500, and twelve aspheres of nine coefficients 14,000. When it runs out, the unfinished paths store their known values and jump into a copy of the general code, and the result's `fell_back` is true. A unit takes from 0.01 µs to 0.1 µs in a very large result, needs about 40 bytes, and adds at most three instructions. The budget doesn't cover one analysis of the original, whose cost is about its size, plus at most its blocks times the registers that are in use across them, or looking through those registers, 64 at a time, as each block is specialised. Looking through loops isn't counted either, but is limited to eight times the rest of the work.
 
 ## How it runs
 A machine compiles its program into traces, which are paths that are only entered at the top. It drops results that nothing reads, unless they might fault, and does a sum and its products in one operation, still rounding after each. `steps` counts the program's own instructions all the same.
@@ -155,10 +155,10 @@ Checked at run time, with a panic:
 - That a new machine's code names only the arrays, locations, traps and targets that it has.
 
 Only tested:
-- That specialising helps, since the proofs would allow a result that's just the original. Tests cover unrolling, that a loop which known values don't steer stays a loop, that memory is in proportion to the program and the budget, that states share code when they differ only in dead values, that a specialised run takes no more steps than the original, apart from one jump if it falls back, and that the code's growth is within the limit above. Thousands of random programs are specialised at random budgets, and each result has to be exactly what a plain specialiser returns.
+- That specialising helps, since the proofs would allow a result that's just the original. Tests cover unrolling, that a loop which known values don't steer stays a loop, that such loops in a row cost in proportion to their number, that loops may share their start, that memory is in proportion to the program and the budget, that states share code when they differ only in dead values, that a specialised run takes no more steps than the original, apart from one jump if it falls back, and that the code's growth is within the limit above. Thousands of random programs are specialised at random budgets, and each result has to be exactly what a plain specialiser returns.
 - That the budget limits the work that's really done, and that a result's `spent` and `fell_back` are right.
 - That `specialise` and `Machine.new` don't panic, and that `Machine.new` ends. What's proved of their results covers the calls that return.
 - That each instruction does what this page says. The specialiser and the machine are proved against the definitions in vm/meaning.stet, which call none of the package's code, and are tested against a separate plain interpreter.
 - The builder, by examples. Only its last step, which removes jumps, is proved.
-- The tracer, against plain geometry. For aspheres, that covers steep rays, rays near the rim and rays that cross several times. Random absurd numbers test that a search ends, gives no other fault, and only finds points that are on the surface and inside its rim. Those tests run both with the default passes and with random ones. The tracer checks on every ray that its search has settled.
-- That a lens with no asphere gives the bits and losses that it did before there were aspheres, that one which gives no `passes` keeps the bits, losses and specialised steps that it had before it could, and that the samples' rays mostly take one path. The times above are measured by hand.
+- The tracer, against plain geometry. For aspheres, that covers steep rays, rays near the rim, rays that cross several times, and rays that cross a dome or a bowl twice or all but touch it. Random absurd numbers test that a search ends, gives no other fault, and only finds points that are on the surface and inside its rim. Those tests run both with the default passes and with random ones. The tracer checks on every ray that its search has settled.
+- That a lens with no asphere gives the bits and losses that it did before there were aspheres, that one which gives no `passes` keeps its bits, losses and steps as NOTES.md says, that the samples' rays mostly take one path, and that `run_each` doesn't start a run again for a trap, however large the program. The times above are measured by hand.

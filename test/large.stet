@@ -63,6 +63,24 @@ fn deep_nest(depth: Size) -> Program {
   code.build()
 }
 
+// Sums of the unknown numbers, one after another, which each start at the known number.
+fn many_sums(count: Size) -> Program {
+  var code = Builder.new()
+  (start, items) = (code.load(code.input(), 0.0), code.input())
+  sums = List.filled_by(count, _ => {
+    (sum, at, again, done) = (code.move(start), code.move(0.0), code.label(), code.label())
+    code.jump_unless(at, :less, code.size(items), done)
+    code.place(again)
+    code.add(sum, code.load(items, at), into: sum)
+    code.jump_if(code.add(at, 1.0, into: at), :less, code.size(items), again)
+    code.place(done)
+    sum
+  })
+
+  for sum in sums { code.output(sum) }
+  code.build()
+}
+
 // Each state may end the run, or go back to the state of half its number. So the loops nest about
 // as deep as there are states, and each step can leave thousands of them.
 fn state_machine(count: Size) -> Program {
@@ -121,6 +139,8 @@ fn main() {
   weights = List.filled_by(50_000, at => F64(at).sqrt())
   check("many choices", many_choices(weights.size), weights, weights.map(x => x.sin()), budget)
   check("a deep nest", deep_nest(300), [7.0], [1.0], budget)
+  check("a deeper nest", deep_nest(10_000), [7.0], [1.0], budget)
+  check("many sums", many_sums(5000), [7.0], [2.0, 3.0], 10_000_000)
   check("a state machine", state_machine(200_000), [0.0], [300_000.0], 10_000_000)
 
   tracer = specialiser.specialise(optics.tracer(), [none, [optics.d_line], none]).program
@@ -152,6 +172,16 @@ fn main() {
     scattered_rays(100_001).map(wide => [wide[0] / 15.0, wide[1] / 15.0, 2.5 * wide[2], 0.5])
   check_each("many rays through aspheres", for_phone, [], narrow_rays)
   check_each("many rays, any aspheres", tracer, [phone], narrow_rays[..20_000])
+
+  // These cross a steep dome once, twice or not at all.
+  dome = optics.describe([Surface { ..window, radius: 8.8, aperture: 12.0, conic: -1.0 }])
+  steep_rays = scattered_rays(50_000).map(wide => [wide[0], wide[1], wide[2], 1.0])
+  check_each(
+    "steep rays at a dome",
+    specialiser.specialise(tracer, [dome, none]).program,
+    [],
+    steep_rays,
+  )
 
   // Four passes are too few for some of these rays, which then part from the rest.
   hurried = optics.describe(optics.phone_lens.map(surface => Surface { ..surface, passes: 4 }))
