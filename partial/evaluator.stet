@@ -288,8 +288,6 @@ inline fn Evaluator.close_loops(
   claim @has_handed_over(old self)
 
   exit.each_target(target => {
-    invariant @has_handed_over(old self)
-
     spec before = self
     if @passes.has_unknown_control(passes, target, @flow.loops) {
       @close_loop(general, arrays, from, target, passes)
@@ -391,8 +389,6 @@ fn Evaluator.hand_over(edit self, registers: [Register]) {
   claim @has_handed_over(old self)
 
   for register in registers {
-    invariant @has_handed_over(old self)
-
     fact = @known.fact_of(register) else continue
     spec before = self
     @draft.instructions.push(fact.store())
