@@ -7,18 +7,12 @@
 4. Specialising always ends, whatever the program does. When the budget runs out, the result is still right.
 5. A run never depends on the runs before it or beside it. `run_each` gives each item the answers, fault and steps that `run` would, on any processor and any number of cores.
 6. The sample tracer puts a ray where the laws of optics put it, or says which surface lost it.
-7. A ray that gets through an asphere is bent at a point that's really on it, inside its aperture. A search that hasn't settled never yields a spot.
-8. Every trace ends, and searching for a crossing gives no fault but "blocked".
-9. Whatever its passes, an aspheric lens gives the same bits and losses in general and specialised, at any budget, and one by one or many at once.
-10. A lens with no asphere gives the bits and losses that it gave before there were aspheres, if its last gap is finite. Once it's known, a ray takes no more instructions than it did then.
-11. A lens that gives no `passes` has the bits and losses that it had before a surface could give them. The exceptions are a last gap that isn't finite, and a ray that an asphere blocked then, though it crosses it several times. Once the lens is known, a ray takes at most 25 more instructions at each asphere than it did then, unless an asphere blocked it.
-12. With sensible numbers, a dome or a bowl never blocks a ray that crosses it from front to back inside its rim, whatever its passes.
+7. Every trace ends, and the search at an asphere either bends the ray at a point that's really on the surface, inside its aperture, or blocks it. It gives no other fault, and never yields a spot if it hasn't settled. With sensible numbers, a dome or a bowl never blocks a ray that crosses it from front to back inside its rim, whatever its passes.
 
 ## Other rules
 - A NaN's sign and payload can't be observed, so all NaNs count as the same value.
 - `min` and `max` return a NaN if either operand is one, and count -0 as less than 0.
-- A register starts each run at 0.
-- `max_steps` limits each of `run_each`'s runs separately. If `visit` fails, no later run is reported, though some may have been made.
+- If `run_each`'s `visit` fails, no later run is reported, though some may have been made.
 - Code that runs off its end finishes.
 - A builder refuses a label that's jumped to but never placed, a label that's placed twice, and an array that it didn't declare.
 - A fault doesn't name the instruction that raised it. A bad index names its array by the same number in a specialised program.

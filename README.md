@@ -107,7 +107,7 @@ fn main() {
   Console.print("{answers[0]} in {machine.steps} steps")  // 32 in 8 steps
 }
 ```
-Every value is an F64, and an operand is a register or a constant. A program reads arrays of numbers, and its only writable memory is its registers. A call that computes returns a new register, unless it's given one as `into`.
+Every value is an F64, and an operand is a register or a constant. A program reads arrays of numbers, and its only writable memory is its registers, which start each run at 0. A call that computes returns a new register, unless it's given one as `into`.
 
 | Builder's calls | What they do |
 |-|-|
@@ -161,4 +161,4 @@ Only tested:
 - That each instruction does what this page says. The specialiser and the machine are proved against the definitions in vm/meaning.stet, which call none of the package's code, and are tested against a separate plain interpreter.
 - The builder, by examples. Only its last step, which removes jumps, is proved.
 - The tracer, against plain geometry. For aspheres, that covers steep rays, rays near the rim, rays that cross several times, and rays that cross a dome or a bowl twice or all but touch it. Random absurd numbers test that a search ends, gives no other fault, and only finds points that are on the surface and inside its rim. Those tests run both with the default passes and with random ones. The tracer checks on every ray that its search has settled.
-- That a lens with no asphere gives the bits and losses that it did before there were aspheres, that one which gives no `passes` keeps its bits, losses and steps as NOTES.md says, that the samples' rays mostly take one path, and that `run_each` doesn't start a run again for a trap, however large the program. The times above are measured by hand.
+- That a lens with no asphere gives the bits and losses that it did before there were aspheres, that one which gives no `passes` keeps its recorded bits, losses and steps, that the samples' rays mostly take one path, and that `run_each` doesn't start a run again for a trap, however large the program. The times above are measured by hand.
