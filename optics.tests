@@ -970,3 +970,34 @@ test "no ray lands if any gap isn't finite, and one that's lost before that gap 
 
   expect at_last > 1000
 }
+
+fn singlet(medium: Medium) -> List<Surface> {
+  [
+    Surface { radius: 50.0, aperture: 10.0, medium, gap: 4.0 },
+    Surface { radius: 0.0, aperture: 10.0, medium: air, gap: 94.0 },
+  ]
+}
+
+test "a singlet brings rays near its focus, and blocks one just outside its aperture" {
+  lens = singlet(Medium { index: 1.5168, abbe: 64.17 })
+  expect fate(lens, Ray { x: 0.0, y: 1.0 }).is_at(0.0, 0.001042489)
+  expect fate(lens, Ray { x: 0.0, y: 5.0 }).is_at(0.0, -0.008829196)
+  expect fate(lens, Ray { x: 0.0, y: 10.001 }) == lost_at(0, :blocked)
+}
+
+test "an index of 1 is air whatever the Abbe number, and a ray just at the aperture gets through" {
+  medium = Medium { index: 1.0, abbe: 0.0 }
+  lens = [Surface { radius: 0.0, aperture: 5.0, medium, gap: 10.0 }]
+  expect fate(lens, Ray { x: 3.0, y: 4.0, slope_x: 0.5 }).is_at(8.0, 4.0)
+  expect fate(lens, Ray { x: 3.0, y: 4.001, slope_x: 0.5 }) == lost_at(0, :blocked)
+}
+
+test "a wavelength or a glass's Abbe number of 0 is a fault, and not a loss" {
+  (index, abbe, wavelength) = each((1.5168, 64.17, 0.0), (1.5, 0.0, d_line))
+  (lens, ray) = (describe(singlet(Medium { index, abbe })), Ray { x: 0.0, y: 1.0 }.numbers())
+  var machine = Machine.new(tracer())
+  expect machine.run([lens, [wavelength], ray]) fails :division_by_zero
+  expect loss_of(:division_by_zero) is none
+}
+
+test "a trap whose code isn't a cause is no loss" { expect loss_of(:trap(7, -2.0)) is none }

@@ -250,3 +250,70 @@ test "an interpreter of known code is unrolled, though its passes skip its test 
   expect not special.fell_back and not loads_from(special.program, 0)
   expect run(special.program, [[3.0]]) == [6.0, 24.0]
 }
+
+// Returns the message of the run's failure, if it has one.
+fn failure(program: Program, input: [F64], max_steps: Size = 100) -> Text? {
+  var machine = Machine.new(program)
+  _ = machine.run([input], max_steps) catch e { return "{e}" }
+  none
+}
+
+test "each failure of a run says what went wrong" {
+  var code = Builder.new()
+  code.output(code.divide(1.0, code.sqrt(code.load(code.input(), 1.0))))
+  program = code.build()
+  expect run(program, [[9.0, 4.0]]) == [0.5]
+  expect failure(program, [9.0, 0.0]) == "division by zero"
+  expect failure(program, [9.0, -4.0]) == "square root of a negative number"
+  expect failure(program, [9.0]) == "array 0 has no item 1"
+  expect failure(program, [9.0, 4.0], max_steps: 2)
+    == "the program didn't finish within max_steps (2)"
+}
+
+// Outputs its input, and then traps if that's negative.
+fn trap_if_negative() -> Program {
+  var code = Builder.new()
+  (x, negative) = (code.load(code.input(), 0.0), code.label())
+  code.output(x)
+  code.jump_if(x, :less, 0.0, negative)
+  code.finish()
+  code.place(negative)
+  code.trap(7, x)
+  code.build()
+}
+
+test "a trap gives its code and its number, after the run's outputs" {
+  var machine = Machine.new(trap_if_negative())
+  expect machine.run([[3.0]]) == [3.0] and machine.steps == 4
+  expect machine.run([[-2.0]]) fails :trap(7, _)
+  expect machine.outputs == [-2.0] and failure(trap_if_negative(), [-2.0]) == "trap 7 (-2)"
+}
+
+test "run_each leaves the machine's own outputs and steps alone" {
+  var machine = Machine.new(trap_if_negative()), visited = 0
+  _ = machine.run([[3.0]])
+  machine.run_each([], List.filled(40, [-2.0]), made => {
+    expect made.answers() fails :trap(7, _)
+    expect made.outputs == [-2.0]
+    visited += 1
+  })
+
+  expect visited == 40 and machine.outputs == [3.0] and machine.steps == 4
+}
+
+test "min and max put -0 below 0, and pass on a NaN, however they're run" {
+  var code = Builder.new()
+  input = code.input()
+  (x, y) = (code.load(input, 0.0), code.load(input, 1.0))
+  code.output(code.min(x, y))
+  code.output(code.max(x, y))
+  program = code.build()
+
+  nan = F64.nan()
+  (a, b, expected) = each((0.0, -0.0, [-0.0, 0.0]), (1.0, nan, [nan, nan]))
+  item = each([a, b], [b, a])
+  expect bits(run(program, [item])) == bits(expected)
+  expect bits(run(specialise(program, [item]).program, [])) == bits(expected)
+  Machine.new(program)
+    .run_each([], List.filled(40, item), made => { expect bits(made.answers()) == bits(expected) })
+}

@@ -133,3 +133,19 @@ test "whatever the unknown loop, padding the starts of those around it gains not
   unknown: List<F64> = [7.0, 7.0, 7.0]
   expect plain.run(shared, [unknown], 100_000).steps <= plain.run(padded, [unknown], 100_000).steps
 }
+
+test "a test of a known flag unrolls an unknown loop until the budget runs out, and does no harm" {
+  var code = Builder.new()
+  (flag, n) = (code.load(code.input(), 0.0), code.load(code.input(), 0.0))
+  (count, again, done) = (code.move(0.0), code.label(), code.label())
+  code.place(again)
+  code.jump_if(flag, :greater, 0.0, done)
+  code.jump_if(code.add(count, 1.0, into: count), :less, n, again)
+  code.place(done)
+  code.output(count)
+
+  special = specialise(code.build(), [[0.0], none])
+  var machine = Machine.new(special.program)
+  expect special.fell_back
+  expect machine.run([[50.0]]) == [50.0] and machine.run([[20_000.0]]) == [20_000.0]
+}

@@ -106,3 +106,10 @@ test "an array has to be declared" {
   code.size(ArrayId { number: 0 })
   expect code.build() fails :unknown_array
 }
+
+test "a refusal says what's wrong with the code" {
+  first = Label { number: 0 }
+  expect "{BuildError.never_placed(first)}" == "label 0 is jumped to, but never placed"
+  expect "{BuildError.placed_twice(first)}" == "label 0 is placed twice"
+  expect "{BuildError.unknown_array}" == "the code reads an array that this builder didn't declare"
+}
