@@ -15,7 +15,8 @@ import ./flow { Flow }
 import ./known { Fact, Known, is_key }
 import ./memo { Key, Memo, Version }
 import ./passes { PassLog, Passes }
-import ./scout { Scout, Terrain }
+import ./scout { Scout }
+import ./terrain { Terrain }
 import ./versions {
   Setting, end_in_exit, end_in_fault, end_is_live, hand_over_more, hand_over_one, hands_over,
   more_keys, hand_over_first, start_block, step_block,
@@ -79,7 +80,7 @@ fn evaluate(
   // These only save the lists from growing. Most programs unroll a few times over.
   expected_blocks = min(8 * general.size, min(budget, 256))
   var evaluator = Evaluator {
-    flow: Flow.of(general, register_limit),
+    terrain: Terrain { general, arrays, flow: Flow.of(general, register_limit) },
     known: Known.new(register_limit),
     scout: Scout.new(general, register_limit),
     memo: Memo.new(expected_blocks),
@@ -87,7 +88,7 @@ fn evaluate(
   }
 
   var remaining = budget
-  spec setting = Setting { general, live: evaluator.flow.live, arrays }
+  spec setting = evaluator.setting()
   _ = evaluator.request(0, Passes.new(), proof_only(setting))
 
   // Versions are made in the order they were requested, so one endless path can't starve the rest.
@@ -100,8 +101,8 @@ fn evaluate(
     cost = cost_of(general[version.position], evaluator.memo.facts_of(version))
     if cost > remaining { break }
     remaining -= cost
-    evaluator.scout.earn(cost + evaluator.flow.live_at(version.position).size)
-    evaluator.make(general, version, arrays)
+    evaluator.scout.earn(cost + evaluator.terrain.flow.live_at(version.position).size)
+    evaluator.make(version)
   }
 
   fell_back = evaluator.draft.block_count() < evaluator.memo.count()
@@ -121,7 +122,7 @@ fn evaluate(
 }
 
 type Evaluator {
-  flow: Flow,
+  terrain: Terrain,
   known: Known,
   passes: PassLog = PassLog.new(),
   scout: Scout,
@@ -155,14 +156,14 @@ fn bind_inputs(arrays: [Source], inputs: [[F64]?]) -> List<Source> {
 }
 
 // Adds the next version's block to the draft.
-fn Evaluator.make(edit self, general: [Block], version: Version, arrays: [Source]) {
-  spec setting = Setting { general, live: old @flow.live, arrays }
+fn Evaluator.make(edit self, version: Version) {
+  spec setting = (old self).setting()
   proved require @is_sound(setting)
     and @memo.keys().get(@draft.blocks().size) == @memo.key_of(version)
   claim @is_sound(setting) and (old @memo).keys().is_prefix_of(@memo.keys())
 
   spec key = @memo.key_of(version)
-  @add_version(general, version, arrays)
+  @add_version(version)
   prove every number, block in (old @draft).blocks() {
     setting.is_version(@memo.keys(), @memo.keys()[number], block)
   } by {
@@ -170,8 +171,8 @@ fn Evaluator.make(edit self, general: [Block], version: Version, arrays: [Source
   }
 }
 
-inline fn Evaluator.add_version(edit self, general: [Block], version: Version, arrays: [Source]) {
-  spec setting = Setting { general, live: old @flow.live, arrays }
+inline fn Evaluator.add_version(edit self, version: Version) {
+  spec setting = (old self).setting()
   spec key = (old @memo).key_of(version)
   proved require setting.is_sound() and are_keys(setting, @memo.keys()) and suits(setting, key)
   proved require @draft.has(@draft.blocks(), [])
@@ -180,20 +181,20 @@ inline fn Evaluator.add_version(edit self, general: [Block], version: Version, a
   claim @draft.blocks().size == (old @draft).blocks().size + 1
   claim setting.is_version(@memo.keys(), key, @draft.blocks()[@draft.blocks().size - 1])
 
-  block = general[version.position]
-  @known.restart(@flow.live_at(version.position), @memo.facts_of(version))
+  block = @terrain.general[version.position]
+  @known.restart(@terrain.flow.live_at(version.position), @memo.facts_of(version))
 
   // Only the live registers have to be right. What's left in the others is never read.
   proof start_block(setting, key, @known)
   spec (start, at_start) = (@draft.instructions.size, @known)
-  @close_early(general, arrays, version)
+  @close_early(version)
   proof hand_over_first(setting, key, at_start, @draft.instructions[start..], @known)
   for at, instruction in block.instructions {
     invariant setting.tracks(key, block.instructions[..at], @draft.instructions[start..], @known)
 
     spec (before, size) = (@known, @draft.instructions.size)
     spec code = @draft.instructions[start..]
-    goes_on = @known.step(instruction, arrays, edit @draft.instructions)
+    goes_on = @known.step(instruction, @terrain.arrays, edit @draft.instructions)
     proof step_block(
       setting,
       key,
@@ -222,18 +223,22 @@ inline fn Evaluator.add_version(edit self, general: [Block], version: Version, a
   }
 
   exit = @known.decide(block.exit)
-  passes =
-    @passes.after(version.passes, version.position, block.exit, exit is :jump(_), @flow.loops)
+  passes = @passes.after(
+    version.passes,
+    version.position,
+    block.exit,
+    exit is :jump(_),
+    @terrain.flow.loops,
+  )
   if exit is :branch(branch) {
-    terrain = Terrain { general, arrays, flow: @flow }
-    @scout.look_past_guard(terrain, version.position, branch, @known)
+    @scout.look_past_guard(@terrain, version.position, branch, @known)
   }
 
   spec (before, size) = (@known, @draft.instructions.size)
   spec code = @draft.instructions[start..]
   proof end_is_live(setting, key.position)
 
-  @close_loops(general, arrays, version.position, exit, passes)
+  @close_loops(version.position, exit, passes)
   spec stores = @draft.instructions[size..]
   proof appending_keeps_blocks(old @draft, @draft)
 
@@ -253,19 +258,20 @@ inline fn Evaluator.add_version(edit self, general: [Block], version: Version, a
 
 // Forgets what an unknown loop changes, if the version starts a pass of one or is its join. So the
 // code after the loop is made once, however a run gets there.
-inline fn Evaluator.close_early(edit self, general: [Block], arrays: [Source], version: Version) {
+inline fn Evaluator.close_early(edit self, version: Version) {
   claim @has_handed_over(old self)
 
   position = version.position
-  if @flow.loops.joined_at(position) is some(header) and @scout.is_unknown(header) {
+  if @terrain.flow.loops.joined_at(position) is some(header) and @scout.is_unknown(header) {
     @hand_over(@changed_by(header, position))
   }
 
   spec middle = self
-  if @flow.loops.body_of(position) is not none
-      and (@flow.loops.leads_to_join(position)
-        or @memo.facts_of(version).any(fact => @flow.loops.writes(position, fact.register))) {
-    match @scout.look(Terrain { general, arrays, flow: @flow }, position, position, @known) {
+  if @terrain.flow.loops.body_of(position) is not none
+      and (@terrain.flow.loops.leads_to_join(position)
+        or @memo.facts_of(version)
+          .any(fact => @terrain.flow.loops.writes(position, fact.register))) {
+    match @scout.look(@terrain, position, position, @known) {
       :steered => {}
       :unknown => @hand_over(@changed_by(position, position))
       :starts_with(inner) =>
@@ -277,20 +283,13 @@ inline fn Evaluator.close_early(edit self, general: [Block], arrays: [Source], v
 }
 
 // Stops unrolling each loop that the exit of the block `from` repeats, if its control is unknown.
-inline fn Evaluator.close_loops(
-  edit self,
-  general: [Block],
-  arrays: [Source],
-  from: Size,
-  exit: Exit,
-  passes: Passes,
-) {
+inline fn Evaluator.close_loops(edit self, from: Size, exit: Exit, passes: Passes) {
   claim @has_handed_over(old self)
 
   exit.each_target(target => {
     spec before = self
-    if @passes.has_unknown_control(passes, target, @flow.loops) {
-      @close_loop(general, arrays, from, target, passes)
+    if @passes.has_unknown_control(passes, target, @terrain.flow.loops) {
+      @close_loop(from, target, passes)
     }
 
     proof hand_over_twice(old self, before, self)
@@ -299,23 +298,16 @@ inline fn Evaluator.close_loops(
 
 // Forgets what the loop changes, so that each later pass reaches the same version of its header. If
 // the pass was only an inner loop's, the outer one's counters stay known.
-fn Evaluator.close_loop(
-  edit self,
-  general: [Block],
-  arrays: [Source],
-  from: Size,
-  header: Size,
-  passes: Passes,
-) {
+fn Evaluator.close_loop(edit self, from: Size, header: Size, passes: Passes) {
   claim @has_handed_over(old self)
 
   var changed = @changed_by(header, header)
   if changed.is_empty() { return }
-  verdict = @scout.judge(Terrain { general, arrays, flow: @flow }, header, header, @known)
+  verdict = @scout.judge(@terrain, header, header, @known)
   if verdict is :starts_with(inner) {
     if inner.unknown.has(from) {
       changed.retain(register => inner.writes.has(register))
-    } else if inner.blocks.has(from) and @passes.has_decided(passes, header, @flow.loops) {
+    } else if inner.blocks.has(from) and @passes.has_decided(passes, header, @terrain.flow.loops) {
       // This repeats a known inner loop, whose test wasn't one for leaving the outer.
       return
     }
@@ -332,7 +324,7 @@ inline fn Evaluator.end_version(
   setting: ProofOnly<Setting>,
 ) {
   proved require setting.is_sound()
-    and identical(setting.live, @flow.live)
+    and identical(setting.live, @terrain.flow.live)
     and are_keys(setting, @memo.keys())
   proved require @draft.is_valid()
     and every target: Size { not leads_to(exit, target) or setting.has_position(target) }
@@ -363,21 +355,21 @@ fn Evaluator.request(
   setting: ProofOnly<Setting>,
 ) -> Size {
   proved require setting.is_sound()
-    and identical(setting.live, @flow.live)
+    and identical(setting.live, @terrain.flow.live)
     and are_keys(setting, @memo.keys())
   proved require setting.has_position(position)
   claim are_keys(setting, @memo.keys()) and (old @memo).keys().is_prefix_of(@memo.keys())
   claim setting.is_version_for(@memo.keys(), @known, position, result)
   claim result <= (old @memo).keys().size
 
-  @memo.request(position, @flow.live_at(position), @known, passes)
+  @memo.request(position, @terrain.flow.live_at(position), @known, passes)
 }
 
 // Returns the known registers that the loop writes, of those that are live at `position`.
 fn Evaluator.changed_by(self, header: Size, position: Size) -> List<Register> {
   var facts = List<Fact>()
-  @known.list_facts(@flow.live_at(position), edit facts)
-  facts.filter_map(fact => if @flow.loops.writes(header, fact.register) {
+  @known.list_facts(@terrain.flow.live_at(position), edit facts)
+  facts.filter_map(fact => if @terrain.flow.loops.writes(header, fact.register) {
     some(fact.register)
   } else {
     none
@@ -463,11 +455,15 @@ pub spec fn are_bound(bound: [Source], arrays: [Source], inputs: [[F64]?]) -> Bo
   }
 }
 
+spec fn Evaluator.setting(self) -> Setting {
+  Setting { general: @terrain.general, live: @terrain.flow.live, arrays: @terrain.arrays }
+}
+
 // Whether each block of the draft is a right version for its key.
 spec fn Evaluator.is_sound(self, setting: Setting) -> Bool {
   (keys, blocks) = (@memo.keys(), @draft.blocks())
   setting.is_sound()
-    and identical(setting.live, @flow.live)
+    and identical(setting, @setting())
     and are_keys(setting, keys)
     and @draft.has(blocks, [])
     and blocks.size <= keys.size

@@ -12,13 +12,10 @@
 // their values, so it can be wrong. It then takes a loop to be steered when it isn't.
 
 import ../vm/bytecode { Block, Branch, Exit, Expression, Operand, Register, Source }
-import ./flow { Flow }
 import ./groups { Groups }
 import ./known { Known }
+import ./terrain { Terrain }
 import ./words { Word, bit_of, word_of }
-
-// What stays the same from one look to the next.
-pub data Terrain { general: [Block], arrays: [Source], flow: read Flow }
 
 // Known values may steer every way round a loop, or none, or only some, and then the rest belong to
 // inner loops that start at its header too.
