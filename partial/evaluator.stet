@@ -11,11 +11,11 @@ import ../vm/numbering
 import ../vm/renaming { renaming_is_faithful }
 import ../vm/tidy { Draft, appending_keeps_blocks }
 import ../vm/usage { leads_to, stays_inside }
+import ./closer { Closer }
 import ./flow { Flow }
 import ./known { Fact, Known, is_key }
 import ./memo { Key, Memo, Version }
-import ./passes { PassLog, Passes }
-import ./scout { Scout }
+import ./passes { Passes }
 import ./terrain { Terrain }
 import ./versions {
   Setting, end_in_exit, end_in_fault, end_is_live, hand_over_more, hand_over_one, hands_over,
@@ -82,7 +82,7 @@ fn evaluate(
   var evaluator = Evaluator {
     terrain: Terrain { general, arrays, flow: Flow.of(general, register_limit) },
     known: Known.new(register_limit),
-    scout: Scout.new(general, register_limit),
+    closer: Closer.new(general, register_limit),
     memo: Memo.new(expected_blocks),
     draft: Draft.new(expected_blocks, 4 * expected_blocks),
   }
@@ -101,7 +101,7 @@ fn evaluate(
     cost = cost_of(general[version.position], evaluator.memo.facts_of(version))
     if cost > remaining { break }
     remaining -= cost
-    evaluator.scout.earn(cost + evaluator.terrain.flow.live_at(version.position).size)
+    evaluator.closer.earn(cost + evaluator.terrain.flow.live_at(version.position).size)
     evaluator.make(version)
   }
 
@@ -124,8 +124,7 @@ fn evaluate(
 type Evaluator {
   terrain: Terrain,
   known: Known,
-  passes: PassLog = PassLog.new(),
-  scout: Scout,
+  closer: Closer,
 
   // A version's number in the memo is the position of its block in the draft.
   memo: Memo,
@@ -187,7 +186,7 @@ inline fn Evaluator.add_version(edit self, version: Version) {
   // Only the live registers have to be right. What's left in the others is never read.
   proof start_block(setting, key, @known)
   spec (start, at_start) = (@draft.instructions.size, @known)
-  @close_early(version)
+  @close_at_start(version)
   proof hand_over_first(setting, key, at_start, @draft.instructions[start..], @known)
   for at, instruction in block.instructions {
     invariant setting.tracks(key, block.instructions[..at], @draft.instructions[start..], @known)
@@ -223,22 +222,13 @@ inline fn Evaluator.add_version(edit self, version: Version) {
   }
 
   exit = @known.decide(block.exit)
-  passes = @passes.after(
-    version.passes,
-    version.position,
-    block.exit,
-    exit is :jump(_),
-    @terrain.flow.loops,
-  )
-  if exit is :branch(branch) {
-    @scout.look_past_guard(@terrain, version.position, branch, @known)
-  }
+  passes = @closer.follow(@terrain, version.passes, version.position, exit, @known)
 
   spec (before, size) = (@known, @draft.instructions.size)
   spec code = @draft.instructions[start..]
   proof end_is_live(setting, key.position)
 
-  @close_loops(version.position, exit, passes)
+  @close_at_exit(version.position, exit, passes)
   spec stores = @draft.instructions[size..]
   proof appending_keeps_blocks(old @draft, @draft)
 
@@ -256,64 +246,31 @@ inline fn Evaluator.add_version(edit self, version: Version) {
   )
 }
 
-// Forgets what an unknown loop changes, if the version starts a pass of one or is its join. So the
-// code after the loop is made once, however a run gets there.
-inline fn Evaluator.close_early(edit self, version: Version) {
+// Closes the loop that the version is a join of, and then the one that it starts a pass of, if
+// their control is unknown.
+inline fn Evaluator.close_at_start(edit self, version: Version) {
   claim @has_handed_over(old self)
 
-  position = version.position
-  if @terrain.flow.loops.joined_at(position) is some(header) and @scout.is_unknown(header) {
-    @hand_over(@changed_by(header, position))
-  }
+  if @closer.at_join(@terrain, version.position, @known) is some(changed) { @hand_over(changed) }
 
   spec middle = self
-  if @terrain.flow.loops.body_of(position) is not none
-      and (@terrain.flow.loops.leads_to_join(position)
-        or @memo.facts_of(version)
-          .any(fact => @terrain.flow.loops.writes(position, fact.register))) {
-    match @scout.look(@terrain, position, position, @known) {
-      :steered => {}
-      :unknown => @hand_over(@changed_by(position, position))
-      :starts_with(inner) =>
-        @hand_over(@changed_by(position, position).filter(register => inner.writes.has(register)))
-    }
-  }
+  if @closer.before_pass(@terrain, @memo, version, @known) is some(changed) { @hand_over(changed) }
 
   proof hand_over_twice(old self, middle, self)
 }
 
-// Stops unrolling each loop that the exit of the block `from` repeats, if its control is unknown.
-inline fn Evaluator.close_loops(edit self, from: Size, exit: Exit, passes: Passes) {
+// Closes each loop that the exit of the block `from` repeats, if its control is unknown.
+inline fn Evaluator.close_at_exit(edit self, from: Size, exit: Exit, passes: Passes) {
   claim @has_handed_over(old self)
 
   exit.each_target(target => {
     spec before = self
-    if @passes.has_unknown_control(passes, target, @terrain.flow.loops) {
-      @close_loop(from, target, passes)
+    if @closer.after_pass(@terrain, from, target, passes, @known) is some(changed) {
+      @hand_over(changed)
     }
 
     proof hand_over_twice(old self, before, self)
   })
-}
-
-// Forgets what the loop changes, so that each later pass reaches the same version of its header. If
-// the pass was only an inner loop's, the outer one's counters stay known.
-fn Evaluator.close_loop(edit self, from: Size, header: Size, passes: Passes) {
-  claim @has_handed_over(old self)
-
-  var changed = @changed_by(header, header)
-  if changed.is_empty() { return }
-  verdict = @scout.judge(@terrain, header, header, @known)
-  if verdict is :starts_with(inner) {
-    if inner.unknown.has(from) {
-      changed.retain(register => inner.writes.has(register))
-    } else if inner.blocks.has(from) and @passes.has_decided(passes, header, @terrain.flow.loops) {
-      // This repeats a known inner loop, whose test wasn't one for leaving the outer.
-      return
-    }
-  }
-
-  @hand_over(changed)
 }
 
 // Ends the block with this exit, which then leads to its targets' versions for what's known now.
@@ -363,17 +320,6 @@ fn Evaluator.request(
   claim result <= (old @memo).keys().size
 
   @memo.request(position, @terrain.flow.live_at(position), @known, passes)
-}
-
-// Returns the known registers that the loop writes, of those that are live at `position`.
-fn Evaluator.changed_by(self, header: Size, position: Size) -> List<Register> {
-  var facts = List<Fact>()
-  @known.list_facts(@terrain.flow.live_at(position), edit facts)
-  facts.filter_map(fact => if @terrain.flow.loops.writes(header, fact.register) {
-    some(fact.register)
-  } else {
-    none
-  })
 }
 
 // Has the run store what's known of these registers, and forgets it.

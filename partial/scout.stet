@@ -11,7 +11,7 @@
 // It goes by the rule in passes.stet. But it follows only which registers may be known, and not
 // their values, so it can be wrong. It then takes a loop to be steered when it isn't.
 
-import ../vm/bytecode { Block, Branch, Exit, Expression, Operand, Register, Source }
+import ../vm/bytecode { Block, Exit, Expression, Operand, Register, Source }
 import ./groups { Groups }
 import ./known { Known }
 import ./terrain { Terrain }
@@ -19,14 +19,16 @@ import ./words { Word, bit_of, word_of }
 
 // Known values may steer every way round a loop, or none, or only some, and then the rest belong to
 // inner loops that start at its header too.
-pub type Verdict = steered | unknown | starts_with(Frozen<Inner>)
+pub type Verdict = steered | unsteered | starts_with(Frozen<Inner>)
 
 pub data Inner {
+  // The blocks of all the inner loops.
   blocks: Set<Size>,
 
-  // The blocks of the innermost loop if that's unknown, and the registers that they write.
-  unknown: Set<Size>,
-  writes: Set<Register>,
+  // The blocks of the innermost one, which known values can't steer, and the registers that they
+  // write.
+  unsteered: Set<Size>,
+  unsteered_writes: Set<Register>,
 }
 
 pub type Scout {
@@ -35,10 +37,9 @@ pub type Scout {
 
   // By the header, the block that the look started at, and which of its live registers were known.
   verdicts: Map<List<u64>, Verdict> = Map(),
-  key: List<u64> = [],
 
-  // The headers of the loops that were unknown at the latest look.
-  unknown: Set<Size> = Set(),
+  // Only `judge` uses this, to look up a verdict without allocating.
+  key: List<u64> = [],
 
   // A bit for each register that may be known, at the point that a look has got to.
   flags: List<u64>,
@@ -64,21 +65,6 @@ pub fn Scout.new(general: [Block], register_limit: Size) -> Scout {
 
 pub inline fn Scout.earn(edit self, work: Int) { @allowance += allowance_per_unit * work }
 
-pub inline fn Scout.is_unknown(self, header: Size) -> Bool { @unknown.has(header) }
-
-// Judges a loop, and remembers for its joins whether it's unknown.
-pub fn Scout.look(
-  edit self,
-  terrain: Terrain,
-  start: Size,
-  header: Size,
-  known: Known,
-) -> ignorable Verdict {
-  verdict = @judge(terrain, start, header, known)
-  if verdict is :unknown { @unknown.add(header) } else { @unknown.swap_remove(header) }
-  verdict
-}
-
 // Judges a loop for a run that's at `start`, which is its header or a block that jumps there.
 pub fn Scout.judge(
   edit self,
@@ -94,7 +80,7 @@ pub fn Scout.judge(
   if @verdicts.get(@key) is some(verdict) { return verdict }
   if @allowance <= 0 { return :steered }
 
-  verdict: Verdict = if @survey(terrain, start, header) is some(survey) {
+  verdict: Verdict = if @survey(terrain, start, header, known) is some(survey) {
     @narrow(survey, terrain.general)
   } else {
     :steered
@@ -107,7 +93,7 @@ pub fn Scout.judge(
 // Drops the ways round that may be steered, until none of those that are left can be.
 fn Scout.narrow(edit self, take whole: Survey, general: [Block]) -> Verdict {
   var survey = take whole, steering = survey.steering(general), blocks = Set<Size>()
-  if steering.is_empty() { return :unknown }
+  if steering.is_empty() { return :unsteered }
   while not steering.is_empty() {
     decreases @allowance
 
@@ -118,41 +104,21 @@ fn Scout.narrow(edit self, take whole: Survey, general: [Block]) -> Verdict {
     steering = survey.steering(general)
   }
 
-  writes = Set.of(survey.body.keys().flat_map(at => general[at].writes()))
-  :starts_with(Frozen.of(Inner { blocks, unknown: take survey.body, writes }))
-}
-
-// Judges the loop that a branch guards, if one side enters it and the other skips to its join. That
-// may be specialised before the header is.
-pub inline fn Scout.look_past_guard(
-  edit self,
-  terrain: Terrain,
-  guard: Size,
-  branch: Branch,
-  known: Known,
-) {
-  loops = terrain.flow.loops
-  for (entry, join) in [(branch.yes, branch.no), (branch.no, branch.yes)] {
-    header = loops.joined_at(join) else continue
-    if loops.body_of(header) is some(body)
-        and not body.has(loops.rank_of(guard))
-        and (entry == header or terrain.general[entry].exit == :jump(header)) {
-      @look(terrain, entry, header, known)
-    }
-  }
+  unsteered_writes = Set.of(survey.body.keys().flat_map(at => general[at].writes()))
+  :starts_with(Frozen.of(Inner { blocks, unsteered: take survey.body, unsteered_writes }))
 }
 
 // A loop's blocks, and those whose branches known values may decide.
 data Survey { header: Size, body: Set<Size>, decidable: Set<Size> }
 
 // Returns none if the header's own test steers the loop, or if the allowance runs out.
-fn Scout.survey(edit self, terrain: Terrain, start: Size, header: Size) -> Survey? {
+fn Scout.survey(edit self, terrain: Terrain, start: Size, header: Size, known: Known) -> Survey? {
   Terrain { general, arrays, flow } = terrain
   span = try flow.loops.body_of(header)
 
   var body = Set<Size>.of([start]), pending = Deque<Size>(), decidable = Set<Size>()
   @seen.clear()
-  @seen.extend(@key[2..])
+  for word in flow.live_at(start) { @seen.push(known.bits_in(word)) }
   @places[start] = 0
   pending.push_back(start)
   while pending.pop_front() is some(at) {
