@@ -183,24 +183,20 @@ fn random_surface(edit rng: Rng) -> Surface {
   }
 }
 
+fn random_ray(edit rng: Rng, widest: F64, steepest: F64) -> Ray {
+  (x, y) = (within(edit rng, widest), within(edit rng, widest))
+  Ray { x, y, slope_x: within(edit rng, steepest), slope_y: within(edit rng, steepest) }
+}
+
 test "the tracer agrees with plain geometry, on lenses that lose rays in every way" {
   var machine = Machine.new(tracer()), rng = random.new(1), causes = Set<Cause>(), landed = 0
-  for _ in 0..5000 {
+  for round in 0..5000 {
     lens = List.filled_by(rng.below(5), _ => random_surface(edit rng))
     wavelength = 0.55 + within(edit rng, 0.15)
-    (x, y) = (within(edit rng, 6.0), within(edit rng, 6.0))
-    ray = Ray { x, y, slope_x: within(edit rng, 1.0), slope_y: within(edit rng, 1.0) }
-    match (trace_ray(edit machine, lens, wavelength, ray), plain_fate(lens, wavelength, ray)) {
-      (:lands(actual_x, actual_y), :lands(plain_x, plain_y)) => {
-        expect (actual_x - plain_x).hypot(actual_y - plain_y)
-          < 1e-9 * (1.0 + plain_x.hypot(plain_y))
-        landed += 1
-      }
-      (actual, plain) => {
-        expect actual == plain
-        if actual is :lost(loss) { causes.add(loss.cause) }
-      }
-    }
+    ray = random_ray(edit rng, 6.0, 1.0)
+    actual = trace_ray(edit machine, lens, wavelength, ray)
+    expect (round, actual.is_near(plain_fate(lens, wavelength, ray))) == (round, true)
+    if actual is :lost(loss) { causes.add(loss.cause) } else { landed += 1 }
   }
 
   expect causes == Set.of(Cause.all) and landed > 1000
@@ -237,29 +233,20 @@ fn outcome(edit machine: Machine, inputs: [[F64]]) -> Text {
 }
 
 test "the specialised tracer gives the general one's bits and losses, in far fewer steps" {
-  var rng = random.new(2), general = Machine.new(tracer())
+  var rng = random.new(2)
   for round in 0..40 {
-    lens = describe(
+    var tracers = Tracers.new(
       if round == 0 {
         sample_lens
       } else {
         List.filled_by(round % 6, _ => random_surface(edit rng))
       }
     )
-    any_colour = specialiser.specialise(tracer(), [lens, none, none])
-    blue = specialiser.specialise(tracer(), [lens, [f_line], none])
-    expect not any_colour.fell_back and not blue.fell_back
-
-    var for_lens = Machine.new(any_colour.program), for_blue = Machine.new(blue.program)
     for _ in 0..100 {
-      (x, y) = (within(edit rng, 9.0), within(edit rng, 9.0))
-      ray = Ray { x, y, slope_x: within(edit rng, 0.3), slope_y: within(edit rng, 0.3) }.numbers()
-      expected = outcome(edit general, [lens, [f_line], ray])
-      expect outcome(edit for_lens, [[f_line], ray]) == expected
-        and outcome(edit for_blue, [ray]) == expected
+      tracers.compare(random_ray(edit rng, 9.0, 0.3))
       if round == 0 {
-        expect 100 * for_lens.steps < 75 * general.steps
-          and 100 * for_blue.steps < 65 * general.steps
+        expect 100 * tracers.for_lens.steps < 75 * tracers.general.steps
+          and 100 * tracers.for_blue.steps < 65 * tracers.general.steps
       }
     }
   }
@@ -280,28 +267,58 @@ test "with no lens to unroll, the tracer keeps its loop" {
   expect outcome(edit for_blue, [lens, ray]) == outcome(edit general, [lens, [f_line], ray])
 }
 
-// These figures were recorded before the tracer had aspheres.
-test "a lens with no asphere keeps its bits, its losses and its steps once it's known" {
-  var rng = random.new(3), general = Machine.new(tracer()), digest: u64 = 0
-  var steps_for_lens = 0, steps_for_blue = 0
+// Specialised for a lens, and for the F line too, to be compared with the general tracer.
+type Tracers { lens: List<F64>, general: Machine, for_lens: Machine, for_blue: Machine }
+
+fn Tracers.new(surfaces: [Surface]) -> Tracers {
+  (general, lens) = (tracer(), describe(surfaces))
+  any_colour = specialiser.specialise(general, [lens, none, none])
+  blue = specialiser.specialise(general, [lens, [f_line], none])
+  expect not any_colour.fell_back and not blue.fell_back
+  Tracers {
+    lens,
+    general: Machine.new(general),
+    for_lens: Machine.new(any_colour.program),
+    for_blue: Machine.new(blue.program),
+  }
+}
+
+// Expects all three to give a blue ray the same outcome, and returns that.
+fn Tracers.compare(edit self, ray: Ray) -> ignorable Text {
+  numbers = ray.numbers()
+  expected = outcome(edit @general, [@lens, [f_line], numbers])
+  expect outcome(edit @for_lens, [[f_line], numbers]) == expected
+    and outcome(edit @for_blue, [numbers]) == expected
+  expected
+}
+
+// A hash of what some rays did, in order.
+type Digest { value: u64 = 0 }
+
+fn Digest.add(edit self, text: Str) {
+  for byte in text.bytes { @value = (@value ^ u64(byte)) *% 0x100_0000_01b3 }
+}
+
+// The steps that some rays took in the two specialised tracers.
+data Steps { for_lens: Int = 0, for_blue: Int = 0 }
+
+fn Steps.add(edit self, tracers: Tracers) {
+  @for_lens += tracers.for_lens.steps
+  @for_blue += tracers.for_blue.steps
+}
+
+test "lenses with no asphere keep their recorded bits and losses, and their steps once known" {
+  var rng = random.new(3), digest = Digest {}, steps = Steps {}
   for round in 0..200 {
-    lens = describe(List.filled_by(round % 6, _ => random_surface(edit rng)))
-    var for_lens = Machine.new(specialiser.specialise(tracer(), [lens, none, none]).program)
-    var for_blue = Machine.new(specialiser.specialise(tracer(), [lens, [f_line], none]).program)
+    var tracers = Tracers.new(List.filled_by(round % 6, _ => random_surface(edit rng)))
     for _ in 0..50 {
-      (x, y) = (within(edit rng, 6.0), within(edit rng, 6.0))
-      ray = Ray { x, y, slope_x: within(edit rng, 1.0), slope_y: within(edit rng, 1.0) }.numbers()
-      expected = outcome(edit general, [lens, [f_line], ray])
-      expect outcome(edit for_lens, [[f_line], ray]) == expected
-        and outcome(edit for_blue, [ray]) == expected
-      for byte in expected.bytes { digest = (digest ^ u64(byte)) *% 0x100_0000_01b3 }
-      steps_for_lens += for_lens.steps
-      steps_for_blue += for_blue.steps
+      digest.add(tracers.compare(random_ray(edit rng, 6.0, 1.0)))
+      steps.add(tracers)
     }
   }
 
-  expect digest == 17114524064828478393
-  expect steps_for_lens <= 969_363 and steps_for_blue <= 863_735
+  expect digest.value == 17114524064828478393
+  expect steps.for_lens <= 969_363 and steps.for_blue <= 863_735
 }
 
 fn asphere(radius: F64, conic: F64, coefficients: [F64], aperture: F64, gap: F64) -> Surface {
@@ -648,12 +665,7 @@ test "aspheres give the same bits and losses at any budget, and one by one or ma
     }
 
     (lens, blue) = (describe(surfaces.map(surface => designer.revise(surface))), [f_line])
-    rays = List.filled_by(70, _ => [
-      within(edit rng, width),
-      within(edit rng, width),
-      within(edit rng, 0.6),
-      within(edit rng, 0.6),
-    ])
+    rays = List.filled_by(70, _ => random_ray(edit rng, width, 0.6).numbers())
     expected = rays.map(ray => outcome(edit general, [lens, blue, ray]))
     expect outcomes_together(general, [lens, blue], rays) == expected
 
@@ -676,21 +688,13 @@ test "aspheres give the same bits and losses at any budget, and one by one or ma
 // times. The steps leave out the rays that an asphere blocked, and may rise by 25 at each asphere.
 test "a lens that gives no passes keeps its bits and losses, and its costs once it's known" {
   set_time_limit(120s)
-  var rng = random.new(10), general = Machine.new(tracer()), digest: u64 = 0
-  var steps_for_lens = 0, steps_for_blue = 0, allowance = 0
+  var rng = random.new(10), digest = Digest {}, steps = Steps {}, allowance = 0
   for round in 0..200 {
     surfaces = random_mixed_lens(edit rng, 1 + round % 4)
-    lens = describe(surfaces)
-    var for_lens = Machine.new(specialiser.specialise(tracer(), [lens, none, none]).program)
-    var for_blue = Machine.new(specialiser.specialise(tracer(), [lens, [f_line], none]).program)
+    var tracers = Tracers.new(surfaces)
     for _ in 0..50 {
-      (x, y) = (within(edit rng, 6.0), within(edit rng, 6.0))
-      aimed = Ray { x, y, slope_x: within(edit rng, 1.0), slope_y: within(edit rng, 1.0) }
-      ray = aimed.numbers()
-      expected = outcome(edit general, [lens, [f_line], ray])
-      expect outcome(edit for_lens, [[f_line], ray]) == expected
-        and outcome(edit for_blue, [ray]) == expected
-
+      aimed = random_ray(edit rng, 6.0, 1.0)
+      expected = tracers.compare(aimed)
       plain = plain_fate(surfaces, f_line, aimed, stops_at_pairs: true)
       recorded = if plain is :crosses_twice(at) {
         "{Fault.trap(Int(Cause.blocked), F64(at))}"
@@ -698,7 +702,7 @@ test "a lens that gives no passes keeps its bits and losses, and its costs once 
         expected
       }
 
-      for byte in recorded.bytes { digest = (digest ^ u64(byte)) *% 0x100_0000_01b3 }
+      digest.add(recorded)
       reached = match plain {
         :lands(_, _) => surfaces.size
         :lost(loss) if loss.cause != :blocked or not is_asphere(surfaces[loss.surface]) =>
@@ -707,13 +711,12 @@ test "a lens that gives no passes keeps its bits and losses, and its costs once 
       }
 
       allowance += 25 * surfaces[..reached].count(is_asphere)
-      steps_for_lens += for_lens.steps
-      steps_for_blue += for_blue.steps
+      steps.add(tracers)
     }
   }
 
-  expect digest == 12997502200534600425
-  expect steps_for_lens <= 3_005_908 + allowance and steps_for_blue <= 2_927_286 + allowance
+  expect digest.value == 12997502200534600425
+  expect steps.for_lens <= 3_005_908 + allowance and steps.for_blue <= 2_927_286 + allowance
 }
 
 // A long lens that needed more of the budget could fall back, and its rays would take more steps.
@@ -950,8 +953,7 @@ test "no ray lands if any gap isn't finite, and one that's lost before that gap 
     numbers = describe(broken)
     var known = Machine.new(specialiser.specialise(tracer(), [numbers, [d_line], none]).program)
     for _ in 0..20 {
-      (x, y) = (within(edit rng, 6.0), within(edit rng, 6.0))
-      ray = Ray { x, y, slope_x: within(edit rng, 0.5), slope_y: within(edit rng, 0.5) }
+      ray = random_ray(edit rng, 6.0, 0.5)
       (sound, actual) =
         (trace_ray(edit general, lens, d_line, ray), trace_ray(edit general, broken, d_line, ray))
       if sound is :lost(loss) and loss.surface <= at {
