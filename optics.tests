@@ -1,8 +1,7 @@
 import random { Rng }
 import ./specialiser { Machine }
 
-// Only plain geometry stops at `crosses_twice`, and only if it's asked to.
-type Fate = lands(F64, F64) | lost(Loss) | crosses_twice(Int)
+type Fate = lands(F64, F64) | lost(Loss)
 
 fn trace_ray(edit machine: Machine, lens: [Surface], wavelength: F64, ray: Ray) -> Fate {
   spot = machine.run(
@@ -115,13 +114,7 @@ fn allowed_points(surface: Surface, crossings: [Crossing]) -> List<Vector?> {
 }
 
 // Where aspheres allow a ray several fates, the digits of `choice` pick one.
-fn plain_fate(
-  lens: [Surface],
-  wavelength: F64,
-  ray: Ray,
-  choice: Int = 0,
-  stops_at_pairs: Bool = false,
-) -> Fate {
+fn plain_fate(lens: [Surface], wavelength: F64, ray: Ray, choice: Int = 0) -> Fate {
   slopes: Vector = [ray.slope_x, ray.slope_y, 1.0]
   var point: Vector = [ray.x, ray.y, 0.0]
   var heading = scaled(slopes, 1.0 / dot(slopes, slopes).sqrt())
@@ -130,10 +123,6 @@ fn plain_fate(
     var normal: Vector = [0.0, 0.0, 1.0]
     if is_asphere(surface) {
       crossings = plain_crossings(surface, plus(point, [0.0, 0.0, -vertex]), heading)
-      if stops_at_pairs and crossings.size > 0 and crossings.size % 2 == 0 {
-        return :crosses_twice(at)
-      }
-
       allowed = allowed_points(surface, crossings)
       met = allowed[digits % allowed.size] else return :lost(Loss { cause: :blocked, surface: at })
       digits /= allowed.size
@@ -595,7 +584,7 @@ fn is_on(surface: Surface, point: Vector) -> Bool {
     and sags.any(z => z >= point[2] - along)
 }
 
-test "the phone lens puts rays where the ticket's reference does" {
+test "the phone lens lands rays at their known spots, and loses steep ones" {
   expect fate(phone_lens, Ray { x: 0.0, y: 0.5 }).is_at(0.0, 0.000647313)
   expect fate(phone_lens, Ray { x: 0.3, y: -0.4, slope_x: 0.2, slope_y: 0.4 })
     .is_at(0.799698730, 1.603090200)
@@ -684,47 +673,37 @@ test "aspheres give the same bits and losses at any budget, and one by one or ma
   expect 50 < fell_back < 200
 }
 
-// These figures were recorded when an asphere blocked every ray that crossed it an even number of
-// times. The steps leave out the rays that an asphere blocked, and may rise by 25 at each asphere.
-test "a lens that gives no passes keeps its bits and losses, and its costs once it's known" {
+// Rays that an asphere blocks are counted apart, since a search in vain takes so many steps.
+test "aspheric lenses keep their recorded bits and losses, and their steps once known" {
   set_time_limit(120s)
-  var rng = random.new(10), digest = Digest {}, steps = Steps {}, allowance = 0
+  var rng = random.new(10), digest = Digest {}, blocked = Steps {}, others = Steps {}
   for round in 0..200 {
-    surfaces = random_mixed_lens(edit rng, 1 + round % 4)
-    var tracers = Tracers.new(surfaces)
+    lens = random_mixed_lens(edit rng, 1 + round % 4)
+    var tracers = Tracers.new(lens)
     for _ in 0..50 {
-      aimed = random_ray(edit rng, 6.0, 1.0)
-      expected = tracers.compare(aimed)
-      plain = plain_fate(surfaces, f_line, aimed, stops_at_pairs: true)
-      recorded = if plain is :crosses_twice(at) {
-        "{Fault.trap(Int(Cause.blocked), F64(at))}"
+      ray = random_ray(edit rng, 6.0, 1.0)
+      digest.add(tracers.compare(ray))
+      if trace_ray(edit tracers.general, lens, f_line, ray) is :lost(loss)
+          and loss.cause == :blocked
+          and is_asphere(lens[loss.surface]) {
+        blocked.add(tracers)
       } else {
-        expected
+        others.add(tracers)
       }
-
-      digest.add(recorded)
-      reached = match plain {
-        :lands(_, _) => surfaces.size
-        :lost(loss) if loss.cause != :blocked or not is_asphere(surfaces[loss.surface]) =>
-          loss.surface + 1
-        :lost(_) | :crosses_twice(_) => continue
-      }
-
-      allowance += 25 * surfaces[..reached].count(is_asphere)
-      steps.add(tracers)
     }
   }
 
-  expect digest.value == 12997502200534600425
-  expect steps.for_lens <= 3_005_908 + allowance and steps.for_blue <= 2_927_286 + allowance
+  expect digest.value == 7364917722147009625
+  expect others.for_lens <= 3_715_352 and others.for_blue <= 3_625_689
+  expect blocked.for_lens <= 9_548_633 and blocked.for_blue <= 9_522_203
 }
 
 // A long lens that needed more of the budget could fall back, and its rays would take more steps.
-test "a lens that gives no passes needs no more of the budget than it did" {
+test "each sample needs no more of the budget than is recorded" {
   lenses = [sample_lens, phone_lens, sample_with_nine_coefficients()]
   spent =
     lenses.map(lens => specialiser.specialise(tracer(), [describe(lens), [d_line], none]).spent)
-  expect spent[0] <= 2440 and spent[1] <= 6333 and spent[2] <= 18_446
+  expect spent[0] <= 2313 and spent[1] <= 5539 and spent[2] <= 14_347
 }
 
 fn with_passes(lens: [Surface], passes: Passes) -> List<Surface> {
@@ -758,7 +737,7 @@ test "two passes are enough for a ray that's parallel to the axis" {
 test "one pass is enough for a ray through the vertex, and each further one costs the same" {
   (plate, ray) = ([asphere(0.0, 0.0, [0.0001], 10.0, 100.0)], Ray { x: 0.0, y: 0.0, slope_y: 0.3 })
   (for_one, for_five) = (steps_when_known(with_passes(plate, 1), ray), steps_when_known(plate, ray))
-  expect for_one <= 135 + 25 and for_one < for_five <= 300 + 25
+  expect for_one <= 134 and for_one < for_five <= 310
 
   passes = each(1..=12)
   lens = with_passes(plate, passes)
@@ -919,9 +898,9 @@ test "a shallow ray that passes outside the rim is blocked without a search" {
   expect fate(lens, ray) == lost_at(0, :blocked) and steps_when_known(lens, ray) < 50
 }
 
-test "a ray that only bisecting can place takes at most 25 more steps than it did" {
+test "a ray that only bisecting can place takes no more steps than is recorded" {
   lens = [asphere(10.0, 3.0, [], 100.0, 10.0)]
-  expect steps_when_known(lens, aimed_at([0.0, 5.0, 2.5 - 1e-8], 0.0, -0.25)) <= 3197 + 25
+  expect steps_when_known(lens, aimed_at([0.0, 5.0, 2.5 - 1e-8], 0.0, -0.25)) <= 3215
 }
 
 fn with_last_gap(lens: [Surface], gap: F64) -> List<Surface> {
@@ -938,7 +917,7 @@ test "a last gap that's infinite or isn't a number blocks a ray at the last surf
   expect fate(phone, Ray { x: 0.0, y: 0.5 }) == lost_at(6, :blocked)
 }
 
-test "no ray lands if any gap isn't finite, and one that's lost before that gap is lost as ever" {
+test "no ray lands if any gap isn't finite, and one that's lost before that gap is lost in the same way" {
   var rng = random.new(14), general = Machine.new(tracer()), at_last = 0
   for round in 0..300 {
     lens = if round % 2 == 0 {
