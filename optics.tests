@@ -1,181 +1,14 @@
 import random { Rng }
 import ./specialiser { Machine }
-
-type Fate = lands(F64, F64) | lost(Loss)
-
-fn trace_ray(edit machine: Machine, lens: [Surface], wavelength: F64, ray: Ray) -> Fate {
-  spot = machine.run(
-    [describe(lens), [wavelength], ray.numbers()],
-    max_steps: 100_000,
-  ) catch Fault(fault) {
-    return :lost(loss_of(fault) else panic("{fault}"))
-  }
-
-  :lands(spot[0], spot[1])
+import ./tests/lenses {
+  Designer, aimed_at, asphere, glass, random_asphere, random_dome, random_mixed_lens, random_ray,
+  random_surface, sample_with_nine_coefficients, with_passes, within,
 }
-
-fn fate(lens: [Surface], ray: Ray, wavelength: F64 = d_line) -> Fate {
-  var machine = Machine.new(tracer())
-  trace_ray(edit machine, lens, wavelength, ray)
+import ./tests/plain_optics {
+  Fate, Vector, distance_between, is_asphere, is_on, lost_at, plain_crossings, plain_fate,
+  plain_rim, plain_sag, plus, point_on, scaled,
 }
-
-fn glass(radius: F64, index: F64, gap: F64) -> Surface {
-  Surface { radius, aperture: 100.0, medium: Medium { index, abbe: 50.0 }, gap }
-}
-
-// The same physics by another route: spheres about their centres, and Snell's law as the scaling of
-// the part of a direction that lies along the surface.
-type Vector = [F64; 3]
-
-fn dot(a: Vector, b: Vector) -> F64 { a[0] * b[0] + a[1] * b[1] + a[2] * b[2] }
-fn scaled(a: Vector, k: F64) -> Vector { [a[0] * k, a[1] * k, a[2] * k] }
-fn plus(a: Vector, b: Vector) -> Vector { [a[0] + b[0], a[1] + b[1], a[2] + b[2]] }
-
-fn plain_index(medium: Medium, wavelength: F64) -> F64 {
-  b = (medium.index - 1.0) / medium.abbe / (0.4861.powi(-2) - 0.6563.powi(-2))
-  medium.index - b * 0.5876.powi(-2) + b * wavelength.powi(-2)
-}
-
-fn is_asphere(surface: Surface) -> Bool {
-  surface.conic != 0.0 or surface.coefficients.any(coefficient => coefficient != 0.0)
-}
-
-fn plain_curvature(surface: Surface) -> F64 {
-  if surface.radius == 0.0 { 0.0 } else { 1.0 / surface.radius }
-}
-
-// Returns an asphere's z at this distance from the axis, and its dz/dr there.
-fn plain_sag(surface: Surface, r: F64) -> (F64, F64) {
-  c = plain_curvature(surface)
-  root = max(1.0 - (1.0 + surface.conic) * (c * r).powi(2), 0.0).sqrt()
-  var z = c * r * r / (1.0 + root), slope = c * r / root
-  for at, coefficient in surface.coefficients {
-    z += coefficient * r.powi(4 + 2 * at)
-    slope += F64(4 + 2 * at) * coefficient * r.powi(3 + 2 * at)
-  }
-
-  (z, slope)
-}
-
-// Returns how far from the axis an asphere ends.
-fn plain_rim(surface: Surface) -> F64 {
-  conic_end = 1.0 / (plain_curvature(surface).abs() * (1.0 + surface.conic).sqrt())
-  if conic_end < surface.aperture.abs() { conic_end } else { surface.aperture.abs() }
-}
-
-fn is_behind(surface: Surface, point: Vector) -> Bool {
-  point[2] >= plain_sag(surface, point[0].hypot(point[1])).0
-}
-
-data Crossing { point: Vector, is_front_to_back: Bool }
-
-// Walks along the part of a slanted line that's within an asphere's rim, in small steps.
-fn plain_crossings(surface: Surface, point: Vector, heading: Vector) -> List<Crossing> {
-  sideways = heading[0].powi(2) + heading[1].powi(2)
-  nearest =
-    plus(point, scaled(heading, -(point[0] * heading[0] + point[1] * heading[1]) / sideways))
-  half_chord =
-    ((plain_rim(surface).powi(2) - nearest[0].powi(2) - nearest[1].powi(2)) / sideways).sqrt()
-  if half_chord.is_nan() { return [] }
-
-  stops =
-    List.filled_by(401, at => plus(nearest, scaled(heading, half_chord * F64(at - 200) / 200.0)))
-  sides = stops.map(stop => is_behind(surface, stop))
-  var crossings = List<Crossing>()
-  for at in 1..stops.size {
-    if sides[at - 1] == sides[at] { continue }
-    var before = stops[at - 1], after = stops[at]
-    for _ in 0..70 {
-      middle = scaled(plus(before, after), 0.5)
-      if is_behind(surface, middle) == sides[at] { after = middle } else { before = middle }
-    }
-
-    crossings.push(Crossing { point: after, is_front_to_back: sides[at] })
-  }
-
-  crossings
-}
-
-// Whether its slope both rises and falls between its axis and its rim.
-fn waves(surface: Surface) -> Bool {
-  slopes = List.filled_by(100, at => plain_sag(surface, plain_rim(surface) * F64(at) / 99.001).1)
-  not slopes.is_sorted() and not slopes.reversed().is_sorted()
-}
-
-// Returns where an asphere may take a ray. None means that it may block it.
-fn allowed_points(surface: Surface, crossings: [Crossing]) -> List<Vector?> {
-  var allowed = List<Vector?>()
-  for crossing in crossings {
-    if crossing.is_front_to_back { allowed.push(crossing.point) }
-  }
-
-  if allowed.is_empty() or (crossings.size > 1 and waves(surface)) { allowed.push(none) }
-  allowed
-}
-
-// Where aspheres allow a ray several fates, the digits of `choice` pick one.
-fn plain_fate(lens: [Surface], wavelength: F64, ray: Ray, choice: Int = 0) -> Fate {
-  slopes: Vector = [ray.slope_x, ray.slope_y, 1.0]
-  var point: Vector = [ray.x, ray.y, 0.0]
-  var heading = scaled(slopes, 1.0 / dot(slopes, slopes).sqrt())
-  var vertex = 0.0, index = 1.0, digits = choice
-  for at, surface in lens {
-    var normal: Vector = [0.0, 0.0, 1.0]
-    if is_asphere(surface) {
-      crossings = plain_crossings(surface, plus(point, [0.0, 0.0, -vertex]), heading)
-      allowed = allowed_points(surface, crossings)
-      met = allowed[digits % allowed.size] else return :lost(Loss { cause: :blocked, surface: at })
-      digits /= allowed.size
-      point = plus(met, [0.0, 0.0, vertex])
-      r = met[0].hypot(met[1])
-      slope = plain_sag(surface, r).1
-      normal = scaled([-slope * met[0] / r, -slope * met[1] / r, 1.0], 1.0 / slope.hypot(1.0))
-    } else if surface.radius == 0.0 {
-      point = plus(point, scaled(heading, (vertex - point[2]) / heading[2]))
-    } else {
-      from_centre = plus(point, [0.0, 0.0, -vertex - surface.radius])
-      nearest = -dot(from_centre, heading)
-      half_chord = (surface.radius.powi(2) - dot(from_centre, from_centre) + nearest.powi(2)).sqrt()
-      step = scaled(heading, nearest - half_chord.copysign(surface.radius))
-      point = plus(point, step)
-      normal = scaled(plus(from_centre, step), -1.0 / surface.radius)
-      if half_chord.is_nan() or normal[2] <= 0.0 {
-        return :lost(Loss { cause: :missed, surface: at })
-      }
-    }
-
-    if point[0].hypot(point[1]) > surface.aperture {
-      return :lost(Loss { cause: :blocked, surface: at })
-    }
-
-    next_index = plain_index(surface.medium, wavelength)
-    along = scaled(plus(heading, scaled(normal, -dot(heading, normal))), index / next_index)
-    if dot(along, along) > 1.0 { return :lost(Loss { cause: :reflected, surface: at }) }
-    heading = plus(along, scaled(normal, (1.0 - dot(along, along)).sqrt()))
-    if heading[2] <= 0.0 { return :lost(Loss { cause: :turned_back, surface: at }) }
-    index = next_index
-    vertex += surface.gap
-  }
-
-  point = plus(point, scaled(heading, (vertex - point[2]) / heading[2]))
-  :lands(point[0], point[1])
-}
-
-fn within(edit rng: Rng, limit: F64) -> F64 { (rng.float() * 2.0 - 1.0) * limit }
-
-fn random_surface(edit rng: Rng) -> Surface {
-  Surface {
-    radius: if rng.below(5) == 0 { 0.0 } else { within(edit rng, 30.0) },
-    aperture: 5.0 + 15.0 * rng.float(),
-    medium: if rng.below(2) == 0 { air } else { Medium { index: 1.4 + rng.float(), abbe: 40.0 } },
-    gap: 5.0 * rng.float(),
-  }
-}
-
-fn random_ray(edit rng: Rng, widest: F64, steepest: F64) -> Ray {
-  (x, y) = (within(edit rng, widest), within(edit rng, widest))
-  Ray { x, y, slope_x: within(edit rng, steepest), slope_y: within(edit rng, steepest) }
-}
+import ./tests/tracing { fate, outcome, steps_when_known, trace_ray }
 
 test "the tracer agrees with plain geometry, on lenses that lose rays in every way" {
   var machine = Machine.new(tracer()), rng = random.new(1), causes = Set<Cause>(), landed = 0
@@ -213,12 +46,6 @@ test "the sample lens focuses at 50 mm, and its iris stops a wide ray" {
 test "a ray that isn't a number is lost" {
   expect fate(sample_lens, Ray { x: F64.nan(), y: 0.0 })
     == :lost(Loss { cause: :missed, surface: 0 })
-}
-
-// Returns what a run output, bit for bit, or its fault.
-fn outcome(edit machine: Machine, inputs: [[F64]]) -> Text {
-  spot = machine.run(inputs, max_steps: 100_000) catch Fault(fault) { return "{fault}" }
-  "{spot.map(x => x.bits())}"
 }
 
 test "the specialised tracer gives the general one's bits and losses, in far fewer steps" {
@@ -310,16 +137,6 @@ test "lenses with no asphere keep their recorded bits and losses, and their step
   expect steps.for_lens <= 969_363 and steps.for_blue <= 863_735
 }
 
-fn asphere(radius: F64, conic: F64, coefficients: [F64], aperture: F64, gap: F64) -> Surface {
-  Surface { ..glass(radius, 1.5, gap), aperture, conic, coefficients }
-}
-
-fn lost_at(surface: Int, cause: Cause) -> Fate { :lost(Loss { cause, surface }) }
-
-fn Fate.is_at(self, x: F64, y: F64) -> Bool {
-  self is :lands(spot_x, spot_y) and (spot_x - x).hypot(spot_y - y) < 1e-8
-}
-
 test "an ellipsoid focuses perfectly, and ends before its aperture" {
   lens = [asphere(10.0, -4.0 / 9.0, [], 20.0, 30.0)]
   expect fate(lens, Ray { x: 0.0, y: each(0.0, 1.0, 11.0, 13.0, 13.416) }).is_at(0.0, 0.0)
@@ -357,42 +174,6 @@ test "terms that are all 0 leave a sphere as it was" {
   zero = each(0.0, -0.0)
   lens = sample_lens.map(surface => Surface { ..surface, conic: zero, coefficients: [zero; 3] })
   expect describe(lens) == describe(sample_lens)
-}
-
-// Each term moves the edge by up to a few millimetres, so many of these have hills and valleys.
-fn random_asphere(edit rng: Rng) -> Surface {
-  surface = random_surface(edit rng)
-  Surface {
-    ..surface,
-    conic: if rng.below(4) == 0 { -1.0 } else { within(edit rng, 3.0) },
-    coefficients: List.filled_by(
-      rng.below(5),
-      at => within(edit rng, 8.0) / surface.aperture.powi(4 + 2 * at),
-    ),
-  }
-}
-
-fn random_mixed_lens(edit rng: Rng, size: Size) -> List<Surface> {
-  List.filled_by(size, _ => if rng.below(4) == 0 {
-    random_surface(edit rng)
-  } else {
-    random_asphere(edit rng)
-  })
-}
-
-// Gives each surface its own passes, often too few, or else leaves them as they are. It has its own
-// generator, so that a test draws the same lenses and rays either way.
-type Designer { gives_passes: Bool, rng: Rng = random.new(11) }
-
-fn Designer.revise(edit self, surface: Surface) -> Surface {
-  if not @gives_passes { return surface }
-  most = if @rng.below(2) == 0 { 3 } else { 12 }
-  Surface { ..surface, passes: 1 + @rng.below(most) }
-}
-
-fn Fate.is_near(self, other: Fate) -> Bool {
-  (:lands(x, y), :lands(other_x, other_y)) = (self, other) else return self == other
-  (x - other_x).hypot(y - other_y) < 1e-9 * (1.0 + other_x.hypot(other_y))
 }
 
 test "aspheres agree with plain geometry, among spheres and however often they're crossed" {
@@ -439,15 +220,6 @@ fn crossing(edit finder: Machine, surface: Surface, ray: Ray) -> Vector? {
   length = (curvature * x.hypot(y)).hypot(normal_z)
   if not ((length - 1.0).abs() < 1e-9) { panic("the normal's length is {length}") }
   [x, y, z]
-}
-
-fn distance_between(a: Vector, b: Vector) -> F64 {
-  apart = plus(a, scaled(b, -1.0))
-  dot(apart, apart).sqrt()
-}
-
-fn aimed_at(point: Vector, slope_x: F64, slope_y: F64) -> Ray {
-  Ray { x: point[0] - slope_x * point[2], y: point[1] - slope_y * point[2], slope_x, slope_y }
 }
 
 test "a single crossing is found to 1e-9 mm, however steep the ray or near the rim" {
@@ -573,17 +345,6 @@ test "whatever the numbers, a search ends, and either blocks the ray or finds th
   expect found_count > 5000
 }
 
-// Whether the point is inside the rim, and the surface passes it within 1e-9 mm and rounding. That
-// grows with the distance from the vertex, since places on the ray are measured from near there.
-fn is_on(surface: Surface, point: Vector) -> Bool {
-  (r, rim) = (point[0].hypot(point[1]), plain_rim(surface))
-  (across, along) = (1e-9 + 1e-14 * r, 1e-9 + 1e-14 * r.hypot(point[2]))
-  sags = [max(r - across, 0.0), r, r + across].map(near => plain_sag(surface, near).0)
-  r <= rim + across
-    and sags.any(z => z <= point[2] + along)
-    and sags.any(z => z >= point[2] - along)
-}
-
 test "the phone lens lands rays at their known spots, and loses steep ones" {
   expect fate(phone_lens, Ray { x: 0.0, y: 0.5 }).is_at(0.0, 0.000647313)
   expect fate(phone_lens, Ray { x: 0.3, y: -0.4, slope_x: 0.2, slope_y: 0.4 })
@@ -591,11 +352,6 @@ test "the phone lens lands rays at their known spots, and loses steep ones" {
   expect fate(phone_lens, Ray { x: 0.0, y: 0.6, slope_y: 0.55 }, f_line).is_at(0.0, 2.188126033)
   expect fate(phone_lens, Ray { x: 0.0, y: 0.0, slope_y: 0.7 }) == lost_at(5, :blocked)
   expect fate(phone_lens, Ray { x: 0.0, y: 0.0, slope_y: 0.8 }) == lost_at(4, :reflected)
-}
-
-fn sample_with_nine_coefficients() -> List<Surface> {
-  coefficients = [1e-7, 1e-10, 1e-13, 1e-16, 1e-19, 1e-22, 1e-25, 1e-28, 1e-31]
-  sample_lens.map(surface => Surface { ..surface, conic: -0.01, coefficients: coefficients.list() })
 }
 
 test "twelve surfaces can have nine coefficients each" {
@@ -706,22 +462,6 @@ test "each sample needs no more of the budget than is recorded" {
   expect spent[0] <= 2313 and spent[1] <= 5539 and spent[2] <= 14_347
 }
 
-fn with_passes(lens: [Surface], passes: Passes) -> List<Surface> {
-  lens.map(surface => Surface { ..surface, passes })
-}
-
-// Returns a ray's steps with the lens and wavelength known. It panics unless the general tracer
-// gives the same outcome.
-fn steps_when_known(lens: [Surface], ray: Ray) -> Int {
-  special = specialiser.specialise(tracer(), [describe(lens), [d_line], none])
-  if special.fell_back { panic("the budget ran out") }
-
-  var general = Machine.new(tracer()), known = Machine.new(special.program)
-  expected = outcome(edit general, [describe(lens), [d_line], ray.numbers()])
-  if outcome(edit known, [ray.numbers()]) != expected { panic("the tracers disagree") }
-  known.steps
-}
-
 test "four passes are enough for mild aspheres" {
   lens = with_passes(sample_with_nine_coefficients(), 4)
   expect fate(lens, Ray { x: 1.0, y: 2.0, slope_y: 0.1 }).is_at(-0.000957291, 4.992151632)
@@ -811,19 +551,6 @@ test "a condenser takes a ray that nearly grazes it, and blocks one that passes 
 test "a generous aperture loses no slanted ray" {
   plate = asphere(0.0, 0.0, [0.0001], each(10.0, 100.0, 1e30, F64.infinity()), 100.0)
   expect fate([plate], Ray { x: 0.0, y: 1.0, slope_y: 0.02 }).is_at(0.0, 2.319847109)
-}
-
-// A dome or a bowl. Its coefficients all bend it the way that its radius does.
-fn random_dome(edit rng: Rng) -> Surface {
-  surface = random_asphere(edit rng)
-  way = within(edit rng, 1.0)
-  coefficients = surface.coefficients.map(coefficient => coefficient.copysign(way))
-  radius = if surface.radius == 0.0 and coefficients.is_empty() { 10.0 } else { surface.radius }
-  Surface { ..surface, radius: radius.copysign(way), coefficients }
-}
-
-fn point_on(surface: Surface, r: F64, angle: F64) -> Vector {
-  [r * angle.cos(), r * angle.sin(), plain_sag(surface, r).0]
 }
 
 // Many of these are close to the rim.
