@@ -1,33 +1,11 @@
 // Traces the same rays through each sample lens with the general tracer and with two specialised
 // ones, and compares their answers and their work.
 
-import random
 import specialiser { Fault, Machine, Program }
 import specialiser/optics { Ray, Surface }
+import ./rays { phone_rays, sample_rays }
 
 const wavelength = optics.d_line
-
-// The rays come from one distant point, in a grid that's a little wider than the lens lets through.
-const columns = 400
-const rows = 250
-
-fn rays() -> List<Ray> {
-  List.filled_by(columns * rows, at => Ray {
-    x: 16.0 * (F64(at % columns) / F64(columns - 1) - 0.5),
-    y: 16.0 * (F64(at / columns) / F64(rows - 1) - 0.5) - 2.0,
-    slope_y: 0.1,
-  })
-}
-
-// These come from all over the picture, in no order, and fill a square around the phone's stop.
-fn phone_rays() -> List<Ray> {
-  var rng = random.new(1)
-  List.filled_by(columns * rows, _ => Ray {
-    x: 1.4 * (rng.float() - 0.5),
-    y: 1.4 * (rng.float() - 0.5),
-    slope_y: 0.55 * rng.float(),
-  })
-}
 
 data Trace { spots: List<(F64, F64)> = [], losses: List<(Int, Fault)> = [], steps: Int = 0 }
 
@@ -119,7 +97,7 @@ fn main() -> u8 {
   Console.print("{phone_spots.size} reach the sensor\n")
 
   Console.print("A 50 mm lens, with spheres")
-  spots = compare_tracers(optics.sample_lens, rays()) else return 1
+  spots = compare_tracers(optics.sample_lens, sample_rays()) else return 1
   Console.print(describe_image(spots))
   0
 }

@@ -1,6 +1,5 @@
-// Checks that a specialised tracer does what the general one does, and what that costs. A limit
-// that a test calls recorded is what the tracer once took, so a change may lower it but not raise
-// it.
+// Checks that a specialised tracer does what the general one does, and what that costs. A recorded
+// limit is what the tracer took when it was measured, and a change shouldn't raise it.
 
 import random
 import ../optics { Ray, Surface, d_line, describe, f_line, phone_lens, sample_lens, tracer }
@@ -10,7 +9,7 @@ import ./lenses {
   sample_with_nine_coefficients, within,
 }
 import ./plain_optics { is_asphere, lost_at }
-import ./tracing { fate, outcome, steps_when_known, trace_ray }
+import ./tracing { Digest, fate, outcome, steps_when_known, trace_ray }
 
 // Specialised for a lens, and for the F line too, to be compared with the general tracer.
 type Tracers { lens: List<F64>, general: Machine, for_lens: Machine, for_blue: Machine }
@@ -160,13 +159,6 @@ test "a shallow ray that passes outside the rim is blocked without a search" {
 test "a ray that only bisecting can place takes no more steps than is recorded" {
   lens = [asphere(10.0, 3.0, [], 100.0, 10.0)]
   expect steps_when_known(lens, aimed_at([0.0, 5.0, 2.5 - 1e-8], 0.0, -0.25)) <= 3215
-}
-
-// A hash of what some rays did, in order.
-type Digest { value: u64 = 0 }
-
-fn Digest.add(edit self, text: Str) {
-  for byte in text.bytes { @value = (@value ^ u64(byte)) *% 0x100_0000_01b3 }
 }
 
 // The steps that some rays took in the two specialised tracers.

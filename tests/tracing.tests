@@ -26,14 +26,31 @@ pub fn outcome(edit machine: Machine, inputs: [[F64]]) -> Text {
   "{spot.map(x => x.bits())}"
 }
 
+// Returns a machine for the tracer with the lens and the d line known.
+pub fn machine_for(lens: [Surface]) -> Machine {
+  special = specialiser.specialise(tracer(), [describe(lens), [d_line], none])
+  if special.fell_back { panic("the budget ran out") }
+  Machine.new(special.program)
+}
+
 // Returns a ray's steps with the lens and wavelength known. It panics unless the general tracer
 // gives the same outcome.
 pub fn steps_when_known(lens: [Surface], ray: Ray) -> Int {
-  special = specialiser.specialise(tracer(), [describe(lens), [d_line], none])
-  if special.fell_back { panic("the budget ran out") }
-
-  var general = Machine.new(tracer()), known = Machine.new(special.program)
+  var general = Machine.new(tracer()), known = machine_for(lens)
   expected = outcome(edit general, [describe(lens), [d_line], ray.numbers()])
   if outcome(edit known, [ray.numbers()]) != expected { panic("the tracers disagree") }
   known.steps
+}
+
+// A hash of what some rays did, in order.
+pub data Digest { value: u64 = 0 }
+
+const digest_prime: u64 = 0x100_0000_01b3
+
+pub fn Digest.add(edit self, text: Str) {
+  for byte in text.bytes { @value = (@value ^ u64(byte)) *% digest_prime }
+}
+
+pub fn Digest.add_spot(edit self, x: F64, y: F64) {
+  @value = (@value ^ x.bits()) *% digest_prime +% y.bits()
 }
