@@ -88,12 +88,13 @@ fn read_asphere(
   Asphere { curvature, closing, rim_squared, fewest_passes, lens, start, end }
 }
 
-// Moves the ray to a point where it crosses the asphere from front to back, and fills in the hit.
+// Moves the ray to a point where it crosses the asphere from front to back inside its rim, and
+// fills in the hit.
 fn meet_asphere(edit code: Builder, ray: RayState, asphere: Asphere, hit: Hit, surface: Register) {
   passage = pass_rim(edit code, ray, asphere, surface)
 
   // Distances are measured from the ray's nearest point to the vertex, which keeps them small.
-  beyond = code.add(outward(edit code, ray, ray.x, ray.y), code.multiply(ray.dz, ray.z))
+  beyond = code.add(outward_at(edit code, ray, ray.x, ray.y), code.multiply(ray.dz, ray.z))
   for (position, heading) in [(ray.x, ray.dx), (ray.y, ray.dy), (ray.z, ray.dz)] {
     code.subtract(position, code.multiply(heading, beyond), into: position)
   }
@@ -117,7 +118,7 @@ fn meet_asphere(edit code: Builder, ray: RayState, asphere: Asphere, hit: Hit, s
   lose_unless(edit code, length, :greater, 0.0, :blocked, surface)
   lose_unless(edit code, length, :less, F64.infinity(), :blocked, surface)
   scale = code.divide(1.0, length)
-  code.multiply(tilt, scale, into: hit.curvature)
+  code.multiply(tilt, scale, into: hit.tilt)
   code.multiply(root, scale, into: hit.normal_z)
   code.multiply(probe.facing, scale, into: hit.cosine)
 }
@@ -133,12 +134,12 @@ fn pass_rim(edit code: Builder, ray: RayState, asphere: Asphere, surface: Regist
   distance = code.min(code.max(to_plane, -farthest_rim), farthest_rim)
   x = code.add(ray.x, code.multiply(ray.dx, distance))
   y = code.add(ray.y, code.multiply(ray.dy, distance))
-  from_axis = code.add(code.multiply(x, x), code.multiply(y, y))
+  from_axis = sum_of_squares(edit code, x, y)
   excess = code.subtract(from_axis, asphere.rim_squared)
 
   // A line that crosses twice faces away from the surface at one crossing, and more so from there
   // to the plane. The root is kept above 0 so that a ray along the axis faces an upright rim.
-  away = outward(edit code, ray, x, y)
+  away = outward_at(edit code, ray, x, y)
   upright = code.multiply(code.max(rim.root, 1e-100), ray.dz)
   facing = code.subtract(upright, code.multiply(rim.tilt, away))
 
@@ -246,7 +247,7 @@ fn seek_far_side(
   code.jump(done)
 
   code.place(outside)
-  code.move(outward(edit code, ray, probe.x, probe.y), into: probe.depth)
+  code.move(outward_at(edit code, ray, probe.x, probe.y), into: probe.depth)
   code.jump(done)
 
   code.place(reached)
@@ -296,21 +297,16 @@ fn take_probe(
   code.add(ray.x, code.multiply(ray.dx, distance), into: x)
   code.add(ray.y, code.multiply(ray.dy, distance), into: y)
   code.add(ray.z, code.multiply(ray.dz, distance), into: z)
-  code.add(code.multiply(x, x), code.multiply(y, y), into: from_axis)
+  sum_of_squares(edit code, x, y, into: from_axis)
   find_profile(edit code, asphere, code.min(from_axis, asphere.rim_squared), profile)
   code.subtract(z, profile.z, into: depth)
 
-  away = outward(edit code, ray, x, y)
+  away = outward_at(edit code, ray, x, y)
   code.subtract(
     code.multiply(profile.root, ray.dz),
     code.multiply(profile.tilt, away),
     into: facing,
   )
-}
-
-// The dot product of the ray's direction and (x, y, 0).
-fn outward(edit code: Builder, ray: RayState, x: Register, y: Register) -> Register {
-  code.add(code.multiply(ray.dx, x), code.multiply(ray.dy, y))
 }
 
 // Fills in the profile at an r² that's within the rim.

@@ -100,7 +100,7 @@ test "terms that are all 0 leave a sphere as it was" {
 }
 
 // Takes one asphere and a ray, and outputs the point at which the tracer would bend it, and then
-// the curvature and normal_z of the hit.
+// the tilt and normal_z of the hit.
 fn crossing_finder() -> Machine {
   var code = Builder.new()
   lens = code.input()
@@ -108,9 +108,9 @@ fn crossing_finder() -> Machine {
   (radius, aperture, count) = (code.load(lens, 0.0), code.load(lens, 1.0), code.load(lens, 5.0))
   curvature = curvature_of(edit code, radius)
   shape = read_asphere(edit code, lens, code.move(6.0), count, curvature, aperture)
-  hit = Hit { curvature, normal_z: code.move(0.0), cosine: code.move(0.0) }
+  hit = Hit.new(edit code, curvature)
   meet_asphere(edit code, ray, shape, hit, code.move(0.0))
-  for number in [ray.x, ray.y, ray.z, hit.curvature, hit.normal_z] { code.output(number) }
+  for number in [ray.x, ray.y, ray.z, hit.tilt, hit.normal_z] { code.output(number) }
   Machine.new(code.build() catch e { panic("{e}") })
 }
 
@@ -122,8 +122,8 @@ fn crossing(edit finder: Machine, surface: Surface, ray: Ray) -> Vector? {
     panic("{e}")
   }
 
-  [x, y, z, curvature, normal_z] = point else panic("it outputs five numbers")
-  length = (curvature * x.hypot(y)).hypot(normal_z)
+  [x, y, z, tilt, normal_z] = point else panic("it outputs five numbers")
+  length = (tilt * x.hypot(y)).hypot(normal_z)
   if not ((length - 1.0).abs() < 1e-9) { panic("the normal's length is {length}") }
   [x, y, z]
 }

@@ -8,6 +8,7 @@ pub module
 part asphere
 
 import ./specialiser { ArrayId, Builder, Comparison, Fault, Label, Program, Register }
+import ./vm/builder { new_register }
 
 // The refractive index at the d line, and the Abbe number, as in a glass catalogue.
 pub data Medium { index: F64, abbe: F64 }
@@ -175,19 +176,9 @@ pub fn tracer() -> Program {
   disperse(edit code, index, abbe, colour)
 
   curvature = curvature_of(edit code, radius)
-  (aspheric, met) = (code.label(), code.label())
+  (hit, aspheric, met) = (Hit.new(edit code, curvature), code.label(), code.label())
   code.jump_if(term_count, :greater, 0.0, aspheric)
-  advance_to_plane(edit code, ray)
-  hit = meet_surface(edit code, ray, curvature, surface)
-  from_axis = code.add(code.multiply(ray.x, ray.x), code.multiply(ray.y, ray.y))
-  lose_unless(
-    edit code,
-    from_axis,
-    :less_or_equal,
-    code.multiply(aperture, aperture),
-    :blocked,
-    surface,
-  )
+  meet_sphere(edit code, ray, curvature, aperture, hit, surface)
   code.jump(met)
 
   code.place(aspheric)
@@ -224,14 +215,20 @@ data RayState {
   index: Register,
 }
 
-// A ray's meeting with a surface. The normal there is (-curvature x, -curvature y, normal_z), and
-// the cosine is of the angle between that and the ray.
-data Hit { curvature: Register, normal_z: Register, cosine: Register }
+// A ray's meeting with a surface. The unit normal there is (-tilt x, -tilt y, normal_z), and the
+// cosine is of the angle between that and the ray.
+data Hit { tilt: Register, normal_z: Register, cosine: Register }
+
+// A sphere's tilt is its curvature, so they share a register, which saves each ray a move. An
+// asphere overwrites it, once it has no more need of its curvature.
+fn Hit.new(edit code: Builder, curvature: Register) -> Hit {
+  Hit { tilt: curvature, normal_z: new_register(edit code), cosine: new_register(edit code) }
+}
 
 fn launch(edit code: Builder, input: ArrayId) -> RayState {
   (x, y) = (code.load(input, 0.0), code.load(input, 1.0))
   (slope_x, slope_y) = (code.load(input, 2.0), code.load(input, 3.0))
-  sideways = code.add(code.multiply(slope_x, slope_x), code.multiply(slope_y, slope_y))
+  sideways = sum_of_squares(edit code, slope_x, slope_y)
   dz = code.divide(1.0, code.sqrt(code.add(sideways, 1.0)))
   (dx, dy) = (code.multiply(slope_x, dz), code.multiply(slope_y, dz))
   RayState { x, y, z: code.move(0.0), dx, dy, dz, index: code.move(air.index) }
@@ -282,16 +279,26 @@ fn advance_to_plane(edit code: Builder, ray: RayState) {
   code.subtract(ray.y, code.multiply(ray.dy, beyond), into: ray.y)
 }
 
-// Moves the ray from the plane z = 0 to the surface that touches it. The formulas, with their f and
-// g, are from Welford's Aberrations of Optical Systems, and stay accurate as a surface flattens.
-fn meet_surface(edit code: Builder, ray: RayState, curvature: Register, surface: Register) -> Hit {
-  hit = Hit { curvature, normal_z: code.move(1.0), cosine: code.move(ray.dz) }
-  done = code.label()
+// Moves the ray to where it crosses a sphere or a flat inside its aperture, and fills in the hit.
+// The formulas, with their f and g, are from Welford's Aberrations of Optical Systems, and stay
+// accurate as a surface flattens.
+fn meet_sphere(
+  edit code: Builder,
+  ray: RayState,
+  curvature: Register,
+  aperture: Register,
+  hit: Hit,
+  surface: Register,
+) {
+  advance_to_plane(edit code, ray)
+  code.move(1.0, into: hit.normal_z)
+  code.move(ray.dz, into: hit.cosine)
   code.move(0.0, into: ray.z)
-  code.jump_if(curvature, :equal, 0.0, done)
+  crossed = code.label()
+  code.jump_if(curvature, :equal, 0.0, crossed)
 
-  f = code.multiply(curvature, code.add(code.multiply(ray.x, ray.x), code.multiply(ray.y, ray.y)))
-  outward = code.add(code.multiply(ray.dx, ray.x), code.multiply(ray.dy, ray.y))
+  f = code.multiply(curvature, sum_of_squares(edit code, ray.x, ray.y))
+  outward = outward_at(edit code, ray, ray.x, ray.y)
   g = code.subtract(ray.dz, code.multiply(curvature, outward))
   cosine_squared = code.subtract(code.multiply(g, g), code.multiply(curvature, f))
   lose_unless(edit code, cosine_squared, :greater_or_equal, 0.0, :missed, surface)
@@ -305,8 +312,11 @@ fn meet_surface(edit code: Builder, ray: RayState, curvature: Register, surface:
   // A steep ray can meet the far half of the sphere, where there's no glass.
   code.subtract(1.0, code.multiply(curvature, ray.z), into: hit.normal_z)
   lose_unless(edit code, hit.normal_z, :greater, 0.0, :missed, surface)
-  code.place(done)
-  hit
+
+  code.place(crossed)
+  from_axis = sum_of_squares(edit code, ray.x, ray.y)
+  widest = code.multiply(aperture, aperture)
+  lose_unless(edit code, from_axis, :less_or_equal, widest, :blocked, surface)
 }
 
 // Bends the ray by Snell's law, as it enters a medium of this index.
@@ -321,12 +331,27 @@ fn refract(edit code: Builder, ray: RayState, hit: Hit, index: Register, surface
   lose_unless(edit code, cosine_squared, :greater_or_equal, 0.0, :reflected, surface)
   along_normal = code.subtract(code.sqrt(cosine_squared), code.multiply(ratio, hit.cosine))
 
-  inward = code.multiply(along_normal, hit.curvature)
+  inward = code.multiply(along_normal, hit.tilt)
   code.subtract(code.multiply(ratio, ray.dx), code.multiply(inward, ray.x), into: ray.dx)
   code.subtract(code.multiply(ratio, ray.dy), code.multiply(inward, ray.y), into: ray.dy)
   code.add(code.multiply(ratio, ray.dz), code.multiply(along_normal, hit.normal_z), into: ray.dz)
   lose_unless(edit code, ray.dz, :greater, 0.0, :turned_back, surface)
   code.place(done)
+}
+
+fn sum_of_squares(
+  edit code: Builder,
+  x: Register,
+  y: Register,
+  into: Register? = none,
+) -> ignorable Register {
+  code.add(code.multiply(x, x), code.multiply(y, y), into)
+}
+
+// The dot product of the ray's direction and (x, y, 0). It's positive if the ray is moving away
+// from the axis there.
+fn outward_at(edit code: Builder, ray: RayState, x: Register, y: Register) -> Register {
+  code.add(code.multiply(ray.dx, x), code.multiply(ray.dy, y))
 }
 
 // The test is for what a good ray does, so that a NaN is lost too.

@@ -212,20 +212,22 @@ pub fn Builder.trap(edit self, code: Int, detail: any Value) {
 
 pub fn Builder.finish(edit self) { @end_block(:finish) }
 
+// Returns a register that no instruction has written yet, for a value that several branches give.
+// It isn't a method, so that it stays inside the package.
+pub fn new_register(edit builder: Builder) -> Register {
+  builder.register_count += 1
+  Register { number: builder.register_count - 1 }
+}
+
 fn Builder.declare(edit self, take source: Source) -> ArrayId {
   @arrays.push(source)
   ArrayId { number: @arrays.size - 1 }
 }
 
 fn Builder.assign(edit self, into: Register?, expression: Expression) -> Register {
-  register = into else @new_register()
+  register = into else new_register(edit self)
   @open_block.push(:assign(register, expression))
   register
-}
-
-fn Builder.new_register(edit self) -> Register {
-  @register_count += 1
-  Register { number: @register_count - 1 }
 }
 
 fn Builder.branch(
