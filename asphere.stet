@@ -50,17 +50,22 @@ data Asphere {
 // upright.
 data Profile { z: Register, tilt: Register, root: Register }
 
-// Where a ray's line meets the plane of the rim.
-data Passage {
-  // How far along the ray that is.
-  distance: Register,
+// What the search for one crossing starts from, and what steers its bisection.
+data Search {
+  // A 0 that the specialiser can't know, so that the search stays a loop. From known values, the
+  // specialiser would make code for each way that it could go.
+  zero: Register,
 
-  // How far its r² is beyond the rim's. Unless that's positive, the line is sure to cross.
-  excess: Register,
+  // Positive if the line is leaving the axis when it meets the plane of the rim, and so was in
+  // front of that plane as it passed.
+  leaving: Register,
 
-  // Positive if the line is leaving the axis by then, and so was in front of the plane as it
-  // passed.
-  outward: Register,
+  // At most 0 once the line is sure to cross. That's so from the start if it passes through the
+  // rim, and otherwise once bisection has found a point on the far side.
+  doubt: Register,
+
+  // Negative if bisection should look further along the ray than its latest probe.
+  side: Register,
 }
 
 // Reads an asphere's passes and terms, and leaves the cursor after them.
@@ -91,7 +96,7 @@ fn read_asphere(
 // Moves the ray to a point where it crosses the asphere from front to back inside its rim, and
 // fills in the hit.
 fn meet_asphere(edit code: Builder, ray: RayState, asphere: Asphere, hit: Hit, surface: Register) {
-  passage = pass_rim(edit code, ray, asphere, surface)
+  search = start_search(edit code, ray, asphere, surface)
 
   // Distances are measured from the ray's nearest point to the vertex, which keeps them small.
   beyond = code.add(outward_at(edit code, ray, ray.x, ray.y), code.multiply(ray.dz, ray.z))
@@ -99,12 +104,9 @@ fn meet_asphere(edit code: Builder, ray: RayState, asphere: Asphere, hit: Hit, s
     code.subtract(position, code.multiply(heading, beyond), into: position)
   }
 
-  // The search starts from a 0 that the specialiser can't know, and so it stays a loop. From known
-  // values, the specialiser would make code for each way that the search could go.
-  zero = code.multiply(passage.distance, 0.0)
   (probe, found) = (Probe.new(edit code), code.label())
-  try_newton(edit code, ray, asphere, zero, probe, found)
-  bisect(edit code, ray, asphere, passage, zero, probe, surface)
+  try_newton(edit code, ray, asphere, search, probe, found)
+  bisect(edit code, ray, asphere, search, probe, surface)
 
   code.place(found)
   for (position, probed) in [(ray.x, probe.x), (ray.y, probe.y), (ray.z, probe.z)] {
@@ -123,9 +125,10 @@ fn meet_asphere(edit code: Builder, ray: RayState, asphere: Asphere, hit: Hit, s
   code.multiply(probe.facing, scale, into: hit.cosine)
 }
 
-// Blocks the ray if its line passes outside the rim, and is too shallow to have crossed a dome or a
-// bowl. That spares most lost rays the search, in which they would part from the rest.
-fn pass_rim(edit code: Builder, ray: RayState, asphere: Asphere, surface: Register) -> Passage {
+// Finds where the ray's line meets the plane of the rim. It blocks the ray if that's outside the
+// rim, and the line is too shallow to have crossed a dome or a bowl. That spares most lost rays the
+// search, in which they would part from the rest.
+fn start_search(edit code: Builder, ray: RayState, asphere: Asphere, surface: Register) -> Search {
   rim = Profile.new(edit code)
   find_profile(edit code, asphere, asphere.rim_squared, rim)
 
@@ -139,16 +142,20 @@ fn pass_rim(edit code: Builder, ray: RayState, asphere: Asphere, surface: Regist
 
   // A line that crosses twice faces away from the surface at one crossing, and more so from there
   // to the plane. The root is kept above 0 so that a ray along the axis faces an upright rim.
-  away = outward_at(edit code, ray, x, y)
-  upright = code.multiply(code.max(rim.root, 1e-100), ray.dz)
-  facing = code.subtract(upright, code.multiply(rim.tilt, away))
+  outward = outward_at(edit code, ray, x, y)
+  facing = facing_at(edit code, ray, Profile { ..rim, root: code.max(rim.root, 1e-100) }, outward)
 
   // A very wide rim can give a good ray a NaN here, so those are left to the search.
   kept = code.label()
   code.jump_unless(code.min(excess, facing), :greater, 0.0, kept)
   code.trap(Int(Cause.blocked), surface)
   code.place(kept)
-  Passage { distance, excess, outward: away }
+  Search {
+    zero: code.multiply(distance, 0.0),
+    leaving: outward,
+    doubt: excess,
+    side: code.move(0.0),
+  }
 }
 
 // Jumps to `found` if Newton's method settles on a crossing from front to back, with the probe
@@ -157,28 +164,29 @@ fn try_newton(
   edit code: Builder,
   ray: RayState,
   asphere: Asphere,
-  zero: Register,
+  search: Search,
   probe: Probe,
   found: Label,
 ) {
-  (distance, passes) = (code.move(zero), code.move(zero))
+  (distance, passes) = (code.move(search.zero), code.move(search.zero))
   (again, step, settled, give_up) = (code.label(), code.label(), code.label(), code.label())
 
   code.place(again)
   take_probe(edit code, ray, asphere, distance, probe)
+  depth = depth_of(edit code, probe)
   code.jump_if(code.add(passes, 1.0, into: passes), :less, asphere.fewest_passes, step)
 
   // Both the depth and the next step have to be small. The step alone is 0 wherever the surface is
   // upright, and the depth alone is small along a ray that grazes it. This also fails unless the
   // ray faces the surface.
-  error = code.multiply(code.abs(probe.depth), code.max(probe.profile.root, probe.facing))
+  error = code.multiply(code.abs(depth), code.max(probe.profile.root, probe.facing))
   code.jump_if(error, :less, code.multiply(probe.facing, tolerance), settled)
   code.jump_unless(passes, :less, most_passes, give_up)
 
   // Along the ray, the depth grows at facing / root. If it doesn't, the step is merely wasted.
   code.place(step)
   rate = code.max(probe.facing, 1e-300)
-  overshoot = code.divide(code.multiply(probe.depth, probe.profile.root), rate)
+  overshoot = code.divide(code.multiply(depth, probe.profile.root), rate)
   code.subtract(distance, overshoot, into: distance)
   code.jump(again)
 
@@ -195,20 +203,20 @@ fn bisect(
   edit code: Builder,
   ray: RayState,
   asphere: Asphere,
-  passage: Passage,
-  zero: Register,
+  search: Search,
   probe: Probe,
   surface: Register,
 ) {
+  Search { zero, doubt, side, .. } = search
   distance = code.move(zero)
   (front, back) = (code.subtract(zero, F64.infinity()), code.add(zero, F64.infinity()))
   (again, behind, narrowed) = (code.label(), code.label(), code.label())
 
   code.place(again)
   take_probe(edit code, ray, asphere, distance, probe)
-  seek_far_side(edit code, ray, asphere, passage, zero, probe, surface)
-  code.jump_if(probe.depth, :greater_or_equal, 0.0, behind)
-  lose_unless(edit code, probe.depth, :less, 0.0, :blocked, surface)
+  choose_side(edit code, ray, asphere, search, probe, surface)
+  code.jump_if(side, :greater_or_equal, 0.0, behind)
+  lose_unless(edit code, side, :less, 0.0, :blocked, surface)
   code.move(distance, into: front)
   code.jump(narrowed)
   code.place(behind)
@@ -222,38 +230,39 @@ fn bisect(
   code.jump_if(code.subtract(back, front), :greater, code.multiply(stride, F64.epsilon()), again)
 
   // A ray that's sure to cross can only end up outside the rim by rounding.
-  lose_unless(edit code, passage.excess, :less_or_equal, 0.0, :blocked, surface)
+  lose_unless(edit code, doubt, :less_or_equal, 0.0, :blocked, surface)
   outside = code.subtract(code.sqrt(probe.from_axis), code.sqrt(asphere.rim_squared))
   lose_unless(edit code, outside, :less_or_equal, tolerance, :blocked, surface)
 }
 
-// Steers the bisection of a line that isn't yet sure to cross, by giving the probe a depth whose
-// sign says which way to go: in toward the rim, and then to where the line comes closest to the far
-// side. Once a probe is on that side, the line is sure to cross, and true depths lead there.
-fn seek_far_side(
+// Sets the search's side. If the line is sure to cross, that's the probe's depth. Until then it
+// leads in toward the rim, and on to where the line comes closest to the far side. A probe on that
+// side clears the doubt.
+fn choose_side(
   edit code: Builder,
   ray: RayState,
   asphere: Asphere,
-  passage: Passage,
-  zero: Register,
+  search: Search,
   probe: Probe,
   surface: Register,
 ) {
-  (outside, reached, done) = (code.label(), code.label(), code.label())
-  code.jump_if(passage.excess, :less_or_equal, 0.0, done)
+  Search { zero, leaving, doubt, side } = search
+  depth_of(edit code, probe, into: side)
+  (outside, on_far_side, done) = (code.label(), code.label(), code.label())
+  code.jump_if(doubt, :less_or_equal, 0.0, done)
   code.jump_unless(probe.from_axis, :less_or_equal, asphere.rim_squared, outside)
-  code.jump_if(code.multiply(passage.outward, probe.depth), :greater, 0.0, reached)
-  code.negate(code.multiply(passage.outward, probe.facing), into: probe.depth)
+  code.jump_if(code.multiply(leaving, side), :greater, 0.0, on_far_side)
+  code.negate(code.multiply(leaving, probe.facing), into: side)
   code.jump(done)
 
   code.place(outside)
-  code.move(outward_at(edit code, ray, probe.x, probe.y), into: probe.depth)
+  code.move(outward_at(edit code, ray, probe.x, probe.y), into: side)
   code.jump(done)
 
-  code.place(reached)
+  code.place(on_far_side)
   start = code.max(code.abs(ray.x), code.abs(ray.y))
   lose_unless(edit code, start, :less, farthest_start, :blocked, surface)
-  code.move(zero, into: passage.excess)
+  code.move(zero, into: doubt)
   code.place(done)
 }
 
@@ -267,17 +276,14 @@ data Probe {
   from_axis: Register,
   profile: Profile,
 
-  // How far it is behind the surface, along the axis.
-  depth: Register,
-
   // The dot product of the ray's direction and the profile's normal.
   facing: Register,
 }
 
 fn Probe.new(edit code: Builder) -> Probe {
   (x, y, z) = (code.move(0.0), code.move(0.0), code.move(0.0))
-  (from_axis, depth, facing) = (code.move(0.0), code.move(0.0), code.move(0.0))
-  Probe { x, y, z, from_axis, profile: Profile.new(edit code), depth, facing }
+  (from_axis, facing) = (code.move(0.0), code.move(0.0))
+  Probe { x, y, z, from_axis, profile: Profile.new(edit code), facing }
 }
 
 fn Profile.new(edit code: Builder) -> Profile {
@@ -293,20 +299,30 @@ fn take_probe(
   distance: Register,
   probe: Probe,
 ) {
-  Probe { x, y, z, from_axis, profile, depth, facing } = probe
+  Probe { x, y, z, from_axis, profile, facing } = probe
   code.add(ray.x, code.multiply(ray.dx, distance), into: x)
   code.add(ray.y, code.multiply(ray.dy, distance), into: y)
   code.add(ray.z, code.multiply(ray.dz, distance), into: z)
   sum_of_squares(edit code, x, y, into: from_axis)
   find_profile(edit code, asphere, code.min(from_axis, asphere.rim_squared), profile)
-  code.subtract(z, profile.z, into: depth)
+  facing_at(edit code, ray, profile, outward_at(edit code, ray, x, y), into: facing)
+}
 
-  away = outward_at(edit code, ray, x, y)
-  code.subtract(
-    code.multiply(profile.root, ray.dz),
-    code.multiply(profile.tilt, away),
-    into: facing,
-  )
+// How far the probe is behind the surface, along the axis.
+fn depth_of(edit code: Builder, probe: Probe, into: Register? = none) -> ignorable Register {
+  code.subtract(probe.z, probe.profile.z, into)
+}
+
+// The dot product of the ray's direction and the profile's normal, at a point where `outward_at`
+// gives this number. It's positive if the ray faces the surface there.
+fn facing_at(
+  edit code: Builder,
+  ray: RayState,
+  profile: Profile,
+  outward: Register,
+  into: Register? = none,
+) -> ignorable Register {
+  code.subtract(code.multiply(profile.root, ray.dz), code.multiply(profile.tilt, outward), into)
 }
 
 // Fills in the profile at an r² that's within the rim.
