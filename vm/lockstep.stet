@@ -118,9 +118,10 @@ internal simd fn Team.run<n>(
           break
         }
         :trap | :finish => {
-          proof all_end(trip, self, running, start, steps, done)
+          end = End.of(op)
+          proof all_end(trip, self, running, start, steps, done, end)
           return unsettled
-            & ~@settle(code, op, op, running, steps, max_steps, first, edit results, share)
+            & ~@settle(code, end, running, steps, max_steps, first, edit results, share)
         }
         else => {
           spec (before, were_running) = (self, running)
@@ -134,18 +135,11 @@ internal simd fn Team.run<n>(
       if leaving == 0 { continue }
 
       running &= ~leaving
-      target = code.ops[op.detail]
-      if trap_at(code, op.detail) is some(trap) {
-        proof if target.kind is :trap {
-          all_end(trip, self, leaving, op.detail, steps + op.steps, 0)
-        } else {
-          all_end_far(trip, self, leaving, op.detail, steps + op.steps)
-        }
-
+      if trap_at(code, op.detail) is some(end) {
+        proof all_end(trip, self, leaving, op.detail, steps + op.steps, 0, end)
         unsettled &= ~@settle(
           code,
-          trap,
-          target,
+          end,
           leaving,
           steps + op.steps,
           max_steps,
@@ -259,25 +253,35 @@ inline fn Team.step<n>(
   0
 }
 
+// The trap or the finish that ends a trace, and where the number is if it's a trap.
+data End { op: Op, number: Number }
+
+type Number = constant(F64) | in_frame(Location)
+
+inline fn End.of(op: Op) -> End { End { op, number: :in_frame(op.a) } }
+
 // Returns the trap, if that's all that the trace at this address does. A trap whose number has no
-// slot comes after an op that brings it to one.
-inline fn trap_at(code: Code, address: Size) -> Op? {
+// slot comes after an op that brings it to one, which the runs that stay mustn't do. So the number
+// is read from where that op would get it.
+inline fn trap_at(code: Code, address: Size) -> End? {
   first = code.ops[address]
-  if first.kind is :trap { return first }
-  if first.kind is not :constant | :fetch { return none }
-  next = try code.ops.get(address + 1)
-  if next.kind is :trap and next.a == first.to { next } else { none }
+  number: Number = match first.kind {
+    :trap => return End.of(first)
+    :constant => :constant(first.number())
+    :fetch => :in_frame(first.detail)
+    else => return none
+  }
+
+  op = try code.ops.get(address + 1)
+  if op.kind is :trap and op.a == first.to { End { op, number } } else { none }
 }
 
-// Ends these runs at a trap or a finish, in a trace that they entered after this many steps.
-// Returns the runs that it settled, which are none if the op is past their limit.
-//
-// `reader` is the op that reads a trap's number, which is the trap itself if that's in a slot.
+// Ends these runs, in a trace that they entered after this many steps. Returns the runs that it
+// settled, which are none if the end is past their limit.
 fn Team.settle(
   self,
   code: Code,
-  op: Op,
-  reader: Op,
+  end: End,
   lanes: Lanes,
   steps_before: Int,
   max_steps: Size,
@@ -286,13 +290,13 @@ fn Team.settle(
   share: ProofOnly<Share>,
 ) -> Lanes {
   proved require 0 <= steps_before <= 1 << 57
-  proved require op.kind is :trap | :finish
-    and code.has_all_for(op)
+  proved require end.op.kind is :trap | :finish
+    and code.has_all_for(end.op)
     and are_below(lanes, results.records.size - first)
-  proved require code.has_all_for(reader) and code.frame_size <= @size()
-  proved require steps_before + op.steps > max_steps or every lane in 0..lane_count {
+  proved require @has_number(end.number)
+  proved require steps_before + end.op.steps > max_steps or every lane in 0..lane_count {
     not has_lane(lanes, lane)
-      or share.accepts(first + lane, @report_of(code, op, reader, lane, steps_before + op.steps))
+      or share.accepts(first + lane, @report_of(code, end, lane, steps_before + end.op.steps))
   }
 
   claim never panics
@@ -301,6 +305,7 @@ fn Team.settle(
     not has_lane(result, lane) or results.has_right(first + lane, share)
   }
 
+  op = end.op
   steps = steps_before + op.steps
   if steps > max_steps { return 0 }
 
@@ -330,7 +335,7 @@ fn Team.settle(
     spec before = results
     lane = take_first(edit left)
     if op.kind is :trap {
-      fault = Fault.trap(code.trap_codes[op.detail], @number_read(reader, lane))
+      fault = Fault.trap(code.trap_codes[op.detail], @read(end.number, lane))
       results.outcomes.push(Outcome { ending: :fault(fault), steps, output_count })
     }
 
@@ -340,23 +345,20 @@ fn Team.settle(
     }
 
     @copy_outputs(lane, edit results.outputs)
-    prove identical(
-      results.report_at(first + lane),
-      some(@report_of(code, op, reader, lane, steps)),
-    )
+    prove identical(results.report_at(first + lane), some(@report_of(code, end, lane, steps)))
     proof record_run(before, results, first + lane, share)
   }
 
   lanes
 }
 
-inline fn Team.number_read(self, op: Op, lane: Size) -> F64 {
-  claim identical(result, @operand_of(op, lane))
+inline fn Team.read(self, number: Number, lane: Size) -> F64 {
+  claim identical(result, @value_of(number, lane))
 
-  match op.kind {
-    :constant => op.number()
-    :fetch => lane_of(@far[op.detail - near_size], lane)
-    else => lane_of(@near.value[op.a], lane)
+  match number {
+    :constant(value) => value
+    :in_frame(location) if location < near_size => lane_of(@near.value[location], lane)
+    :in_frame(location) => lane_of(@far[location - near_size], lane)
   }
 }
 

@@ -161,13 +161,27 @@ spec fn are_below(lanes: Lanes, count: Int) -> Bool {
   every lane in 0..lane_count { lane < count or not has_lane(lanes, lane) }
 }
 
-spec fn Team.operand_of(self, op: Op, lane: Int) -> F64 {
-  if op.kind is :constant { op.number() } else { @value(source_of(op), lane) }
+spec fn Team.has_number(self, number: Number) -> Bool {
+  if number is :in_frame(location) { location < @size() }
 }
 
-spec fn Team.report_of(self, code: Code, op: Op, reader: Op, lane: Int, steps: Int) -> Report {
-  ending: Ending = if op.kind is :trap {
-    :fault(:trap(trap_code(code.trap_codes, op.detail), @operand_of(reader, lane)))
+spec fn Team.value_of(self, number: Number, lane: Int) -> F64 {
+  match number {
+    :constant(value) => value
+    :in_frame(location) => @value(location, lane)
+  }
+}
+
+// Whether the code from this address on does nothing but end a run in this way.
+spec fn is_end_at(code: Code, address: Int, end: End) -> Bool {
+  code.ops.get(address) is some(op)
+    and ((op.kind is :trap | :finish and identical(end, End.of(op)))
+      or identical(trap_at(code, address), some(end)))
+}
+
+spec fn Team.report_of(self, code: Code, end: End, lane: Int, steps: Int) -> Report {
+  ending: Ending = if end.op.kind is :trap {
+    :fault(:trap(trap_code(code.trap_codes, end.op.detail), @value_of(end.number, lane)))
   } else {
     :finished
   }
@@ -350,87 +364,46 @@ proof fn all_jump(trip: Trip, team: Team, running: Lanes, start: Int, steps: Int
   }
 }
 
-proof fn all_end(trip: Trip, team: Team, lanes: Lanes, start: Int, steps: Int, done: Int) {
-  require trip.all_ride(team, lanes, start, steps, done),
-    0 <= start + done < trip.code.ops.size,
-    trip.is_for(trip.share.max_steps)
+proof fn all_end(
+  trip: Trip,
+  team: Team,
+  lanes: Lanes,
+  start: Int,
+  steps: Int,
+  done: Int,
+  end: End,
+) {
+  require trip.all_ride(team, lanes, start, steps, done), trip.is_for(trip.share.max_steps)
+  require is_end_at(trip.code, start + done, end), team.has_number(end.number)
 
-  spec op = trip.code.ops[start + done]
-
-  require op.kind is :trap | :finish
-
-  claim steps + op.steps > trip.share.max_steps or every lane in 0..lane_count {
+  spec total = steps + end.op.steps
+  claim total > trip.share.max_steps or every lane in 0..lane_count {
     not has_lane(lanes, lane)
-      or trip.share.accepts(
-        trip.first + lane,
-        team.report_of(trip.code, op, op, lane, steps + op.steps),
-      )
+      or trip.share.accepts(trip.first + lane, team.report_of(trip.code, end, lane, total))
   }
 
-  if steps + op.steps > trip.share.max_steps { return }
+  if total > trip.share.max_steps { return }
   prove every lane in 0..lane_count {
     if has_lane(lanes, lane) {
-      trip.share.accepts(
-        trip.first + lane,
-        team.report_of(trip.code, op, op, lane, steps + op.steps),
-      )
+      trip.share.accepts(trip.first + lane, team.report_of(trip.code, end, lane, total))
     }
   } by {
-    report = team.report_of(trip.code, op, op, lane, steps + op.steps)
+    report = team.report_of(trip.code, end, lane, total)
     prove every top: Core {
       if trip.rides_from(top, team, lane, start, steps, done) {
         trip.share.accepts(trip.first + lane, report)
       }
     } by {
-      end = top.after_ops(trip.code.ops[start..][..done + 1])
-      leave_trace(trip.code, top, start, done + 1)
-      report_end(trip.code, end, report.ending, trip.share.max_steps)
-    }
-  }
-}
-
-// The same, for runs at the top of a trace that brings a number to a slot and then traps with it.
-proof fn all_end_far(trip: Trip, team: Team, lanes: Lanes, start: Int, steps: Int) {
-  require trip.all_ride(team, lanes, start, steps, 0),
-    0 <= start < trip.code.ops.size - 1,
-    trip.is_for(trip.share.max_steps)
-
-  spec (reader, op) = (trip.code.ops[start], trip.code.ops[start + 1])
-
-  require reader.kind is :constant | :fetch, source_of(reader) < team.size()
-  require op.kind is :trap, op.a == reader.to
-
-  claim steps + op.steps > trip.share.max_steps or every lane in 0..lane_count {
-    not has_lane(lanes, lane)
-      or trip.share.accepts(
-        trip.first + lane,
-        team.report_of(trip.code, op, reader, lane, steps + op.steps),
-      )
-  }
-
-  if steps + op.steps > trip.share.max_steps { return }
-  prove every lane in 0..lane_count {
-    if has_lane(lanes, lane) {
-      trip.share.accepts(
-        trip.first + lane,
-        team.report_of(trip.code, op, reader, lane, steps + op.steps),
-      )
-    }
-  } by {
-    report = team.report_of(trip.code, op, reader, lane, steps + op.steps)
-    prove every top: Core {
-      if trip.rides_from(top, team, lane, start, steps, 0) {
-        trip.share.accepts(trip.first + lane, report)
+      (ops, first) = (trip.code.ops[start..], trip.code.ops[start + done])
+      count = if ends_trace(first) { done + 1 } else { done + 2 }
+      if not ends_trace(first) {
+        brought = top.after_ops(ops[..done]).with_value(first.to, team.value_of(end.number, lane))
+        prove identical(top.after_ops(ops[..done + 1]), brought)
+        prove identical(top.after_ops(ops[..count]), brought.after(end.op))
       }
-    } by {
-      end = top.after_ops(trip.code.ops[start..][..2])
-      prove identical(
-        top.after_ops(trip.code.ops[start..][..1]),
-        top.with_value(reader.to, team.operand_of(reader, lane)),
-      )
-      prove identical(end, top.with_value(reader.to, team.operand_of(reader, lane)).after(op))
-      leave_trace(trip.code, top, start, 2)
-      report_end(trip.code, end, report.ending, trip.share.max_steps)
+
+      leave_trace(trip.code, top, start, count)
+      report_end(trip.code, top.after_ops(ops[..count]), report.ending, trip.share.max_steps)
     }
   }
 }
