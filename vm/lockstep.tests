@@ -1,7 +1,7 @@
 import random { Rng }
 import ../optics { Medium, Surface }
 import ../specialiser { Builder, Machine }
-import ../tests/plain
+import ../tests/machines { expect_each }
 import ../tests/tangled { pick }
 import ./bytecode { Program }
 import ./compile { compile }
@@ -79,16 +79,6 @@ test "no run that traps is made again, however many constants and registers its 
     items =
       List.filled_by(lane_count, at => [F64(if at < fewest_lanes { 20 } else { rng.below(25) })])
     expect (seed, count_given_up(program, items)) == (seed, 0)
-
-    Machine.new(program).run_each([], items, run => {
-      expected = plain.run(program, [items[run.index].list()], 10_000)
-      expect run.outputs == expected.outputs and run.steps == expected.steps
-      _ = run.answers() catch Fault(fault) {
-        expect expected.ending == :fault(fault)
-        return
-      }
-
-      expect expected.ending == :finished
-    })
+    expect_each(seed, program, [], items, 10_000)
   }
 }

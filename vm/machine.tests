@@ -1,48 +1,31 @@
 import random { Rng }
 import ../tests/formulas
+import ../tests/machines { expect_each, expect_run }
 import ../tests/nested
-import ../tests/plain { Ending }
 import ../tests/tangled
 import ./builder { Builder }
 import ./bytecode { Block, Instruction, Register }
 import ./numbering
 
-fn Machine.observe(edit self, inputs: [List<F64>], max_steps: Size) -> plain.Run {
-  var ending = Ending.finished
-  _ = @run(inputs.map(input => input[..]), max_steps) catch e {
-    ending = match e {
-      Fault(fault) => :fault(fault)
-      OutOfSteps(_) => :out_of_steps
-    }
-  }
-
-  plain.Run { outputs: @outputs, ending, steps: @steps }
-}
-
-// Each machine is used several times, so anything that a run leaves behind shows up in the next.
-fn check(seed: Int, edit rng: Rng, program: Program, step_limit: Size) {
+// Each machine is used three times, so anything that a run leaves behind shows up in the next. The
+// first `tangled_rounds` have the few, often odd numbers that a tangled program uses.
+fn check(seed: Int, edit rng: Rng, program: Program, step_limit: Size, tangled_rounds: Size = 1) {
   var machine = Machine.new(program)
   for round in 0..3 {
-    inputs = if round == 0 { tangled.inputs(edit rng) } else { formulas.inputs(edit rng) }
-    max_steps = rng.below(step_limit)
-    (actual, expected) = (machine.observe(inputs, max_steps), plain.run(program, inputs, max_steps))
-    expect (seed, actual.behaviour(), actual.steps) == (seed, expected.behaviour(), expected.steps)
+    inputs = if round < tangled_rounds {
+      tangled.inputs(edit rng)
+    } else {
+      formulas.inputs(edit rng)
+    }
+
+    expect_run(seed, edit machine, program, inputs, rng.below(step_limit))
   }
 }
 
 test "every run matches the plain interpreter's" {
   for seed in 0..3000 {
     var rng = random.new(u64(seed))
-    program = tangled.program(edit rng)
-    var machine = Machine.new(program)
-    for _ in 0..3 {
-      inputs = tangled.inputs(edit rng)
-      max_steps = rng.below(80)
-      (actual, expected) =
-        (machine.observe(inputs, max_steps), plain.run(program, inputs, max_steps))
-      expect (seed, actual.behaviour(), actual.steps)
-        == (seed, expected.behaviour(), expected.steps)
-    }
+    check(seed, edit rng, tangled.program(edit rng), 80, tangled_rounds: 3)
   }
 }
 
@@ -80,18 +63,6 @@ test "a run may take exactly max_steps" {
   expect machine.outputs == [7.0]
 }
 
-fn observed(run: Run) -> plain.Run {
-  var ending = Ending.finished
-  _ = run.answers() catch e {
-    ending = match e {
-      Fault(fault) => :fault(fault)
-      OutOfSteps(_) => :out_of_steps
-    }
-  }
-
-  plain.Run { outputs: run.outputs, ending, steps: run.steps }
-}
-
 // Most items are a copy of the first, or differ from it in one number. So the runs go together for
 // a while, and part in every way.
 fn similar_items(edit rng: Rng, count: Size) -> List<[F64; 4]> {
@@ -110,15 +81,7 @@ fn similar_items(edit rng: Rng, count: Size) -> List<[F64; 4]> {
 
 fn check_each(seed: Int, edit rng: Rng, program: Program, count: Size, max_steps: Size) {
   (common, items) = (formulas.inputs(edit rng)[0], similar_items(edit rng, count))
-  var visited = 0
-  Machine.new(program).run_each([common], items, max_steps, run => {
-    expected = plain.run(program, [common, items[visited].list()], max_steps)
-    expect (seed, run.index, observed(run).behaviour(), run.steps)
-      == (seed, visited, expected.behaviour(), expected.steps)
-    visited += 1
-  })
-
-  expect visited == count
+  expect_each(seed, program, [common], items, max_steps)
 }
 
 test "each of many runs matches the plain interpreter's" {
@@ -191,14 +154,5 @@ test "each item is visited once and in order, with its own limit, however many t
   items = List.filled_by(count, at => [
     if at % 11 == 10 { F64.infinity() } else { F64(at % 7 / 5) * 3.0 + 1.0 / F64(at + 2) },
   ])
-  (program, max_steps) = (countdown(), each(5, 6, 12))
-  var visited = 0
-  Machine.new(program).run_each([], items, max_steps, run => {
-    expected = plain.run(program, [items[visited].list()], max_steps)
-    expect (run.index, observed(run).behaviour(), run.steps)
-      == (visited, expected.behaviour(), expected.steps)
-    visited += 1
-  })
-
-  expect visited == count
+  expect_each(count, countdown(), [], items, max_steps: each(5, 6, 12))
 }
