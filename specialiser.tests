@@ -1,33 +1,6 @@
-fn run(program: Program, inputs: [[F64]]) -> List<F64> {
-  var machine = Machine.new(program)
-  machine.run(inputs, max_steps: 100_000)
-}
+import ./tests/basics { power, run }
 
 fn bits(numbers: [F64]) -> List<u64> { numbers.map(x => x.bits()) }
-
-// Outputs x to the power n, for the inputs [n] and [x].
-fn power() -> Program {
-  var code = Builder.new()
-  (n, x) = (code.load(code.input(), 0.0), code.load(code.input(), 0.0))
-  (product, done) = (code.move(1.0), code.move(0.0))
-  (again, end) = (code.label(), code.label())
-  code.place(again)
-  code.jump_unless(done, :less, n, end)
-  code.multiply(product, x, into: product)
-  code.add(done, 1.0, into: done)
-  code.jump(again)
-  code.place(end)
-  code.output(product)
-  code.build()
-}
-
-test "a loop with known control is unrolled" {
-  special = specialise(power(), [[5.0], none])
-  expect run(special.program, [[2.0]]) == [32.0] and not special.fell_back
-
-  // A load, five multiplications, the output and the finish.
-  expect special.program.blocks.size == 1 and special.program.instruction_count() == 8
-}
 
 test "a program can be specialised again, until only its answer is left" {
   once = specialise(power(), [[5.0], none]).program
@@ -127,128 +100,6 @@ test "values that are never read again don't stop paths from sharing code" {
 
   input = List.filled_by(40, at => if at % 3 == 0 { -1.0 } else { 1.0 })
   expect run(special.program, [input]) == input
-}
-
-test "a loop with unknown control stays a loop" {
-  special = specialise(power(), [none, [2.0]])
-  expect not special.fell_back
-    and special.program.instruction_count() <= 2 * power().instruction_count()
-
-  n = each(0, 1, 2, 40)
-  expect run(special.program, [[F64(n)]]) == [F64(1 << n)]
-}
-
-// Outputs the value of a polynomial at each of some points, for the inputs coefficients and points.
-fn polynomial() -> Program {
-  var code = Builder.new()
-  (coefficients, points) = (code.input(), code.input())
-  (next_point, next_term, evaluated, end) = (code.label(), code.label(), code.label(), code.label())
-  point = code.move(0.0)
-  code.place(next_point)
-  code.jump_unless(point, :less, code.size(points), end)
-  (x, total, term) = (code.load(points, point), code.move(0.0), code.move(0.0))
-  code.place(next_term)
-  code.jump_unless(term, :less, code.size(coefficients), evaluated)
-  code.add(code.multiply(total, x), code.load(coefficients, term), into: total)
-  code.add(term, 1.0, into: term)
-  code.jump(next_term)
-  code.place(evaluated)
-  code.output(total)
-  code.add(point, 1.0, into: point)
-  code.jump(next_point)
-  code.place(end)
-  code.build()
-}
-
-fn loads_from(program: Program, array: Size) -> Bool {
-  program.blocks.any(block => {
-    block.instructions.any(
-      instruction => instruction is :assign(_, :load(from, _)) and from.number == array
-    )
-  })
-}
-
-test "a known loop is unrolled inside an unknown one" {
-  special = specialise(polynomial(), [[1.0, 2.0, 3.0], none])
-  expect not special.fell_back and not loads_from(special.program, 0)
-  expect run(special.program, [[0.0, 1.0, 10.0]]) == [3.0, 6.0, 123.0]
-}
-
-test "a known loop is unrolled around an unknown one" {
-  special = specialise(polynomial(), [none, [0.0, 1.0, 10.0]])
-  expect not special.fell_back and not loads_from(special.program, 1)
-  expect run(special.program, [[1.0, 2.0, 3.0]]) == [3.0, 6.0, 123.0]
-}
-
-// Counts to n in each of some rounds, for the inputs [rounds] and [n, skips]. If `skips` is 1, it
-// enters the counting loop in the middle, and so leaves out each 0.
-fn rounds_of_counting() -> Program {
-  var code = Builder.new()
-  (rounds, counting) = (code.load(code.input(), 0.0), code.input())
-  (n, skips, round) = (code.load(counting, 0.0), code.load(counting, 1.0), code.move(0.0))
-  (next_round, again, middle) = (code.label(), code.label(), code.label())
-  code.place(next_round)
-  count = code.move(0.0)
-  code.jump_if(skips, :equal, 1.0, middle)
-  code.place(again)
-  code.output(count)
-  code.place(middle)
-  code.jump_if(code.add(count, 1.0, into: count), :less, n, again)
-  code.jump_if(code.add(round, 1.0, into: round), :less, rounds, next_round)
-  code.build()
-}
-
-test "a known loop is unrolled around an unknown one that has two ways in" {
-  special = specialise(rounds_of_counting(), [[2.0], none])
-  expect not special.fell_back and special.program.instruction_count() < 50
-  expect run(special.program, [[3.0, 0.0]]) == [0.0, 1.0, 2.0, 0.0, 1.0, 2.0]
-  expect run(special.program, [[3.0, 1.0]]) == [1.0, 2.0, 1.0, 2.0]
-}
-
-// Outputs the items of its input before the first 0, apart from the negative ones.
-fn skip_negatives() -> Program {
-  var code = Builder.new()
-  (items, at) = (code.input(), code.move(0.0))
-  (again, end) = (code.label(), code.label())
-  code.place(again)
-  item = code.load(items, at)
-  code.add(at, 1.0, into: at)
-  code.jump_if(item, :less, 0.0, again)
-  code.jump_if(item, :equal, 0.0, end)
-  code.output(item)
-  code.jump(again)
-  code.place(end)
-  code.build()
-}
-
-test "an unknown loop stays a loop, even if a pass can skip its test for leaving" {
-  special = specialise(skip_negatives(), [none])
-  expect not special.fell_back
-    and special.program.instruction_count() <= 3 * skip_negatives().instruction_count()
-  expect run(special.program, [[-1.0, 2.0, -3.0, -4.0, 5.0, 0.0, 6.0]]) == [2.0, 5.0]
-}
-
-test "an interpreter of known code is unrolled, though its passes skip its test for leaving" {
-  // 1 doubles a number, 2 outputs it unless it's negative, and anything else stops.
-  var code = Builder.new()
-  (text, x, at) = (code.input(), code.load(code.input(), 0.0), code.move(0.0))
-  (again, double, end) = (code.label(), code.label(), code.label())
-  code.place(again)
-  opcode = code.load(text, at)
-  code.add(at, 1.0, into: at)
-  code.jump_if(opcode, :equal, 1.0, double)
-  code.jump_unless(opcode, :equal, 2.0, end)
-  code.jump_if(x, :less, 0.0, again)
-  code.output(x)
-  code.jump(again)
-  code.place(double)
-  code.add(x, x, into: x)
-  code.jump(again)
-  code.place(end)
-
-  special = specialise(code.build(), [[1.0, 2.0, 1.0, 1.0, 2.0, 0.0], none])
-  expect not special.fell_back and not loads_from(special.program, 0)
-  expect run(special.program, [[3.0]]) == [6.0, 24.0]
 }
 
 // Returns the message of the run's failure, if it has one.
