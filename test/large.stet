@@ -132,61 +132,107 @@ fn scattered_rays(count: Size) -> List<[F64; 4]> {
   })
 }
 
-fn main() {
+// A hundred times the default.
+const large_budget = 10_000_000
+
+fn try_awkward_programs() {
   budget = specialiser.default_budget
-  check("a long loop", long_loop(), [2e6], [0.1], 10_000_000)
+  check("a long loop", long_loop(), [2e6], [0.1], large_budget)
 
   weights = List.filled_by(50_000, at => F64(at).sqrt())
   check("many choices", many_choices(weights.size), weights, weights.map(x => x.sin()), budget)
   check("a deep nest", deep_nest(300), [7.0], [1.0], budget)
   check("a deeper nest", deep_nest(10_000), [7.0], [1.0], budget)
-  check("many sums", many_sums(5000), [7.0], [2.0, 3.0], 10_000_000)
-  check("a state machine", state_machine(200_000), [0.0], [300_000.0], 10_000_000)
+  check("many sums", many_sums(5000), [7.0], [2.0, 3.0], large_budget)
+  check("a state machine", state_machine(200_000), [0.0], [300_000.0], large_budget)
+}
 
-  tracer = specialiser.specialise(optics.tracer(), [none, [optics.d_line], none]).program
-  window = Surface { radius: 1e6, aperture: 50.0, medium: optics.sample_lens[0].medium, gap: 0.01 }
-  lens = List.filled_by(10_000, at => if at % 2 == 0 {
+// The tracer at the d line, whose inputs are a lens and a ray.
+fn yellow_tracer() -> Program {
+  specialiser.specialise(optics.tracer(), [none, [optics.d_line], none]).program
+}
+
+fn tracer_for(lens: [Surface], budget: Size = specialiser.default_budget) -> Program {
+  specialiser.specialise(yellow_tracer(), [optics.describe(lens), none], budget).program
+}
+
+const window = Surface {
+  radius: 1e6,
+  aperture: 50.0,
+  medium: optics.sample_lens[0].medium,
+  gap: 0.01,
+}
+
+// Five thousand thin panes, which are nearly flat.
+fn long_lens() -> List<Surface> {
+  List.filled_by(10_000, at => if at % 2 == 0 {
     window
   } else {
     Surface { ..window, medium: optics.air }
   })
+}
 
-  check("a long lens", tracer, optics.describe(lens), Ray { x: 1.0, y: 2.0 }.numbers(), 10_000_000)
+fn try_large_lenses() {
+  (tracer, ray) = (yellow_tracer(), Ray { x: 1.0, y: 2.0 }.numbers())
+  check("a long lens", tracer, optics.describe(long_lens()), ray, large_budget)
 
-  sample = optics.describe(optics.sample_lens)
-  for_sample = specialiser.specialise(tracer, [sample, none]).program
-  for_long_lens = specialiser.specialise(tracer, [optics.describe(lens), none], 10_000_000).program
-  check_each("many rays", for_sample, [], scattered_rays(300_001))
-  check_each("many rays, any lens", tracer, [sample], scattered_rays(50_000))
-  check_each("rays through a long lens", for_long_lens, [], scattered_rays(600))
+  wavy =
+    long_lens().map(surface => Surface { ..surface, conic: -0.5, coefficients: [1e-9, -1e-12] })
+  check("a long aspheric lens", tracer, optics.describe(wavy), ray, large_budget)
 
-  wavy = lens.map(surface => Surface { ..surface, conic: -0.5, coefficients: [1e-9, -1e-12] })
-  ray = Ray { x: 1.0, y: 2.0 }.numbers()
-  check("a long aspheric lens", tracer, optics.describe(wavy), ray, 10_000_000)
+  varied = List.filled_by(wavy.size, at => Surface { ..wavy[at], passes: 1 + at % 12 })
+  check("a long lens with passes", tracer, optics.describe(varied), ray, large_budget)
+
   detailed = Surface { ..window, aperture: 1.0, coefficients: List.filled(100_000, 1e-6) }
-  check("many coefficients", tracer, optics.describe([detailed]), [0.5, 0.5, 0.1, 0.1], budget)
-
-  phone = optics.describe(optics.phone_lens)
-  for_phone = specialiser.specialise(tracer, [phone, none]).program
-  narrow_rays =
-    scattered_rays(100_001).map(wide => [wide[0] / 15.0, wide[1] / 15.0, 2.5 * wide[2], 0.5])
-  check_each("many rays through aspheres", for_phone, [], narrow_rays)
-  check_each("many rays, any aspheres", tracer, [phone], narrow_rays[..20_000])
-
-  // These cross a steep dome once, twice or not at all.
-  dome = optics.describe([Surface { ..window, radius: 8.8, aperture: 12.0, conic: -1.0 }])
-  steep_rays = scattered_rays(50_000).map(wide => [wide[0], wide[1], wide[2], 1.0])
-  check_each(
-    "steep rays at a dome",
-    specialiser.specialise(tracer, [dome, none]).program,
-    [],
-    steep_rays,
+  slanted = [0.5, 0.5, 0.1, 0.1]
+  check(
+    "many coefficients",
+    tracer,
+    optics.describe([detailed]),
+    slanted,
+    specialiser.default_budget,
   )
+}
+
+fn try_many_rays_at_spheres() {
+  lens = optics.sample_lens
+  check_each("many rays", tracer_for(lens), [], scattered_rays(300_001))
+  check_each(
+    "many rays, any lens",
+    yellow_tracer(),
+    [optics.describe(lens)],
+    scattered_rays(50_000),
+  )
+  check_each(
+    "rays through a long lens",
+    tracer_for(long_lens(), large_budget),
+    [],
+    scattered_rays(600),
+  )
+}
+
+fn try_many_rays_at_aspheres() {
+  lens = optics.phone_lens
+  rays = scattered_rays(100_001).map(wide => [wide[0] / 15.0, wide[1] / 15.0, 2.5 * wide[2], 0.5])
+  check_each("many rays through aspheres", tracer_for(lens), [], rays)
+  check_each("many rays, any aspheres", yellow_tracer(), [optics.describe(lens)], rays[..20_000])
 
   // Four passes are too few for some of these rays, which then part from the rest.
-  hurried = optics.describe(optics.phone_lens.map(surface => Surface { ..surface, passes: 4 }))
-  for_hurried = specialiser.specialise(tracer, [hurried, none]).program
-  check_each("many rays, too few passes", for_hurried, [], narrow_rays)
-  varied = List.filled_by(wavy.size, at => Surface { ..wavy[at], passes: 1 + at % 12 })
-  check("a long lens with passes", tracer, optics.describe(varied), ray, 10_000_000)
+  hurried = lens.map(surface => Surface { ..surface, passes: 4 })
+  check_each("many rays, too few passes", tracer_for(hurried), [], rays)
+}
+
+// These cross a steep dome once, twice or not at all.
+fn try_steep_rays() {
+  dome = Surface { ..window, radius: 8.8, aperture: 12.0, conic: -1.0 }
+  rays = scattered_rays(50_000).map(wide => [wide[0], wide[1], wide[2], 1.0])
+  check_each("steep rays at a dome", tracer_for([dome]), [], rays)
+}
+
+fn main() {
+  try_awkward_programs()
+  try_large_lenses()
+  try_many_rays_at_spheres()
+  try_many_rays_at_aspheres()
+  try_steep_rays()
 }
