@@ -21,7 +21,7 @@ import ./versions {
   Setting, end_in_exit, end_in_fault, end_is_live, hand_over_more, hand_over_one, hands_over,
   more_keys, hand_over_first, start_block, step_block,
 }
-import ./whole { falls_back, has_copy, is_complete, is_moved, stores_of, whole_is_faithful }
+import ./whole { falls_back, has_copy, stores_of, whole_is_faithful }
 
 pub data Specialised {
   // Takes only the inputs that weren't known, in their original order.

@@ -24,7 +24,6 @@ pub fn uses_by_word(blocks: [Block], word_count: Size) -> Groups<Use> {
     invariant uses.latest.size == word_count and uses.is_up_to(at - 1)
     invariant every earlier in 0..at { uses.describes(earlier, blocks[earlier]) }
 
-    spec before = uses
     uses.add_block(at, block)
   }
 

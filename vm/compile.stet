@@ -232,7 +232,6 @@ fn Compiler.trace(
     }
 
     block = blocks[at]
-    spec before = @layout
     @block(blocks, traces, at, next, steps, proof_only(old @ops.size), plan)
 
     steps -= u32(block.instructions.size + 1)

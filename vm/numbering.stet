@@ -43,23 +43,13 @@ pub fn close_up(blocks: [Block]) -> (List<Block>, List<Register>) {
   (closed, originals)
 }
 
+// This is a function of its own so that the prover has a claim to follow through the loop.
 fn add_registers(block: Block, edit found: Set<Register>) {
   claim every register: Register {
     found.has(register) or not ((old found).has(register) or names(block, register))
   }
 
-  for at, instruction in block.instructions {
-    invariant every earlier in 0..at {
-      every register: Register {
-        not touches(block.instructions[earlier], register) or found.has(register)
-      }
-    }
-
-    instruction.each_operand(operand => if operand is :register(register) { found.add(register) })
-    if instruction is :assign(to, _) { found.add(to) }
-  }
-
-  block.exit.each_operand(operand => if operand is :register(register) { found.add(register) })
+  block.each_register(register => { found.add(register) })
 }
 
 fn close_block(block: Block, originals: [Register]) -> Block {

@@ -63,13 +63,6 @@ pub spec fn stays_inside(blocks: [Block]) -> Bool {
   }
 }
 
-pub proof fn read_first_stays(code: [Instruction], count: Int, register: Register) {
-  require 0 <= count <= code.size
-  claim not reads_first(code[..count], register) or reads_first(code, register)
-
-  if count < code.size { read_first_stays(code[..code.size - 1], count, register) }
-}
-
 pub proof fn usage_adds_up(first: [Instruction], second: [Instruction], register: Register) {
   claim any_writes(first + second, register)
     == (any_writes(first, register) or any_writes(second, register))
