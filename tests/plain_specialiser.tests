@@ -348,7 +348,7 @@ fn skip_empty_blocks(edit blocks: [Block]) {
 // Appends each block that's only entered by one jump to the block that jumps to it, and drops those
 // that are never entered.
 fn join_chains(blocks: [Block]) -> List<Block> {
-  var entries = count_entries(blocks)
+  var entries = count_reachable_entries(blocks)
   var heads = Set<Size>.of([0]), joined = List<Block>()
   while joined.size < heads.size {
     var block = copy blocks[heads.key_at(joined.size)]
@@ -368,7 +368,7 @@ fn join_chains(blocks: [Block]) -> List<Block> {
 }
 
 // Counts the ways into each block from code that can be reached. The start of a run is one.
-fn count_entries(blocks: [Block]) -> List<Size> {
+fn count_reachable_entries(blocks: [Block]) -> List<Size> {
   var entries = List<Size>.filled(blocks.size, 0), pending: List<Size> = [0]
   while pending.pop() is some(at) {
     entries[at] += 1

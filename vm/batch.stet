@@ -6,7 +6,7 @@ import ./interpreter { execute }
 import ./lockstep { Team, fewest_lanes }
 import ./meaning { arrays_for }
 import ./reporter { Reporter }
-import ./results { Outcome, Record, Results, Run, Share, record_run }
+import ./results { Outcome, Record, Results, Run, Workload, record_run }
 import ./rows { Lanes, has_lane, lane_count, take_first }
 
 // A core makes a share of the runs at a time, which is enough to pay for setting up its team.
@@ -33,7 +33,7 @@ internal fn run_each<n, E>(
   edit reporter: Reporter,
   visit: nonblocking fn(Run) fails E,
 ) fails E {
-  spec all = share_of(loaded, items, max_steps)
+  spec all = workload_of(loaded, items, max_steps)
   proved require reporter.count == 0 and identical(reporter.owed, all)
   claim if succeeds {
     reporter.count == items.size and identical(reporter.owed, all)
@@ -71,7 +71,7 @@ fn run_round<n>(
   max_steps: Size,
   edit shares: List<Results>,
 ) {
-  spec all = share_of(loaded, items, max_steps)
+  spec all = workload_of(loaded, items, max_steps)
   proved require first < items.size
   claim never panics
   claim terminates
@@ -126,28 +126,28 @@ inline fn report<E>(results: Results, edit reporter: Reporter, visit: fn(Run) fa
 }
 
 // Whether these are the right results of the runs from `first` to `end`, a share at a time.
-spec fn are_ready(shares: [Results], first: Int, end: Int, all: Share) -> Bool {
+spec fn are_ready(shares: [Results], first: Int, end: Int, all: Workload) -> Bool {
   first <= end
     and shares.size == (end - first).ceil_div(share_size)
     and every at, results in shares { is_share(results, first + at * share_size, end, all) }
 }
 
-spec fn is_share(results: Results, first: Int, end: Int, all: Share) -> Bool {
+spec fn is_share(results: Results, first: Int, end: Int, all: Workload) -> Bool {
   results.records.size == min(share_size, end - first) and are_right(results, first, all)
 }
 
-spec fn are_right(results: Results, first: Int, all: Share) -> Bool {
+spec fn are_right(results: Results, first: Int, all: Workload) -> Bool {
   every at in 0..results.records.size {
     results.report_at(at) is some(found) and all.accepts(first + at, found)
   }
 }
 
 fn run_share<n>(loaded: Loaded, items: [[F64; n]], max_steps: Size, edit results: Results) {
-  spec share = share_of(loaded, items, max_steps)
+  spec work = workload_of(loaded, items, max_steps)
   claim never panics
   claim terminates
   claim results.records.size == items.size
-    and every at in 0..items.size { results.has_right(at, share) }
+    and every at in 0..items.size { results.has_right(at, work) }
 
   (code, frame, common) = (loaded.code, loaded.frame, loaded.common)
   results.restart(items.size)
@@ -156,7 +156,7 @@ fn run_share<n>(loaded: Loaded, items: [[F64; n]], max_steps: Size, edit results
     var team = Team.new(frame[..code.frame_size])
     for group in 0..items.size.ceil_div(lane_count) {
       invariant every at in 0..min(group * lane_count, items.size) {
-        alone.has(at) or results.has_right(at, share)
+        alone.has(at) or results.has_right(at, work)
       }
 
       first = group * lane_count
@@ -167,7 +167,7 @@ fn run_share<n>(loaded: Loaded, items: [[F64; n]], max_steps: Size, edit results
         max_steps,
         first,
         edit results,
-        proof_only(share),
+        proof_only(work),
       )
       add_lanes(given_up, first, edit alone, proof_only(items.size))
     }
@@ -180,7 +180,7 @@ fn run_share<n>(loaded: Loaded, items: [[F64; n]], max_steps: Size, edit results
   var scratch = copy frame, inputs = common + [items[0][..]]
   for done, at in alone {
     invariant every other in 0..items.size {
-      results.has_right(other, share) or any i in done..alone.size { alone[i] == other }
+      results.has_right(other, work) or any i in done..alone.size { alone[i] == other }
     }
 
     spec before = results
@@ -189,7 +189,7 @@ fn run_share<n>(loaded: Loaded, items: [[F64; n]], max_steps: Size, edit results
     (ending, steps) = execute(code, inputs, max_steps, edit scratch, edit results.outputs)
     results.records[at] = Record { start, outcome: results.outcomes.size }
     results.outcomes.push(Outcome { ending, steps, output_count: results.outputs.size - start })
-    proof record_run(before, results, at, share)
+    proof record_run(before, results, at, work)
   }
 }
 
@@ -213,9 +213,9 @@ inline fn add_lanes(lanes: Lanes, first: Size, edit positions: List<Size>, limit
   }
 }
 
-spec fn share_of<n>(loaded: Loaded, items: [[F64; n]], max_steps: Size) -> Share {
+spec fn workload_of<n>(loaded: Loaded, items: [[F64; n]], max_steps: Size) -> Workload {
   origin = loaded.code.origin
-  Share {
+  Workload {
     blocks: origin.blocks,
     arrays: items.map(item => arrays_for(origin.sources, loaded.common + [item[..]])),
     max_steps,

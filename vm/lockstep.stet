@@ -19,7 +19,7 @@ import ./op_meaning {
   Action, Core, action_of, ends_trace, has_result, source_of, target_of, trap_code,
 }
 import ./report { Report }
-import ./results { Outcome, Record, Results, Share, record_run }
+import ./results { Outcome, Record, Results, Workload, record_run }
 import ./rows {
   Lanes, Near, Row, changes_only, compute, has_lane, lane_count, lane_of, lanes_where, number_in,
   part_count, row_of, take_first,
@@ -60,17 +60,17 @@ internal simd fn Team.run<n>(
   max_steps: Size,
   first: Size,
   edit results: Results,
-  share: ProofOnly<Share>,
+  work: ProofOnly<Workload>,
 ) -> Lanes {
   require 0 < items.size <= lane_count
 
-  spec trip = Trip { code, share, first }
+  spec trip = Trip { code, work, first }
   proved require @fits(code) and trip.is_for(max_steps) and has_items(trip, common, items)
   proved require code.takes(common.size + 1) and first + items.size <= results.records.size
   claim never panics
   claim terminates
   claim @fits(code)
-    and results.keeps(old results, share)
+    and results.keeps(old results, work)
     and trip.is_settled(results, items.size, result)
   claim every lane in 0..lane_count { lane < items.size or not has_lane(result, lane) }
 
@@ -89,7 +89,7 @@ internal simd fn Team.run<n>(
 
   while steps < max_steps and running.count_ones() >= fewest_lanes {
     invariant @fits(code)
-      and results.keeps(old results, share)
+      and results.keeps(old results, work)
       and trip.is_settled(results, items.size, unsettled)
     invariant are_below(running, items.size)
       and are_below(unsettled, items.size)
@@ -101,7 +101,7 @@ internal simd fn Team.run<n>(
     proof has_op_ahead(trip, self, running, start, steps, 0)
     for done, op in code.ops[start..] {
       invariant @fits(code)
-        and results.keeps(old results, share)
+        and results.keeps(old results, work)
         and trip.is_settled(results, items.size, unsettled)
       invariant are_below(running, items.size)
         and are_below(unsettled, items.size)
@@ -121,11 +121,11 @@ internal simd fn Team.run<n>(
           end = End.of(op)
           proof all_end(trip, self, running, start, steps, done, end)
           return unsettled
-            & ~@settle(code, end, running, steps, max_steps, first, edit results, share)
+            & ~@settle(code, end, running, steps, max_steps, first, edit results, work)
         }
         else => {
           spec (before, were_running) = (self, running)
-          leaving = @step(code, op, common, items, edit running, share, proof_only(first))
+          leaving = @step(code, op, common, items, edit running, work, proof_only(first))
           proof all_step(trip, before, self, were_running, running, leaving, start, steps, done)
         }
       }
@@ -145,7 +145,7 @@ internal simd fn Team.run<n>(
           max_steps,
           first,
           edit results,
-          share,
+          work,
         )
       } else if leaving.count_ones() > running.count_ones() {
         (running, start, steps) = (leaving, op.detail, steps + op.steps)
@@ -185,10 +185,10 @@ inline fn Team.step<n>(
   common: [[F64]],
   items: [[F64; n]],
   edit running: Lanes,
-  share: ProofOnly<Share>,
+  work: ProofOnly<Workload>,
   first: ProofOnly<Int>,
 ) -> Lanes {
-  spec trip = Trip { code, share, first }
+  spec trip = Trip { code, work, first }
   proved require not ends_trace(op)
     and has_items(trip, common, items)
     and are_below(running, items.size)
@@ -287,7 +287,7 @@ fn Team.settle(
   max_steps: Size,
   first: Size,
   edit results: Results,
-  share: ProofOnly<Share>,
+  work: ProofOnly<Workload>,
 ) -> Lanes {
   proved require 0 <= steps_before <= 1 << 57
   proved require end.op.kind is :trap | :finish
@@ -296,13 +296,13 @@ fn Team.settle(
   proved require @has_number(end.number)
   proved require steps_before + end.op.steps > max_steps or every lane in 0..lane_count {
     not has_lane(lanes, lane)
-      or share.accepts(first + lane, @report_of(code, end, lane, steps_before + end.op.steps))
+      or work.accepts(first + lane, @report_of(code, end, lane, steps_before + end.op.steps))
   }
 
   claim never panics
-  claim results.keeps(old results, share)
+  claim results.keeps(old results, work)
   claim every lane in 0..lane_count {
-    not has_lane(result, lane) or results.has_right(first + lane, share)
+    not has_lane(result, lane) or results.has_right(first + lane, work)
   }
 
   op = end.op
@@ -326,7 +326,7 @@ fn Team.settle(
         has_lane(lanes, lane)
       } else {
         not has_lane(lanes, lane)
-          or (first + lane < results.records.size and results.has_right(first + lane, share))
+          or (first + lane < results.records.size and results.has_right(first + lane, work))
       }
     }
 
@@ -346,7 +346,7 @@ fn Team.settle(
 
     @copy_outputs(lane, edit results.outputs)
     prove identical(results.report_at(first + lane), some(@report_of(code, end, lane, steps)))
-    proof record_run(before, results, first + lane, share)
+    proof record_run(before, results, first + lane, work)
   }
 
   lanes

@@ -11,8 +11,8 @@ fn count_given_up<n>(program: Program, items: [[F64; n]]) -> Int {
   (code, frame) = compile(program)
   var team = Team.new(frame[..code.frame_size]), results = Results.new(items.size)
   results.restart(items.size)
-  spec share = Share { blocks: program.blocks, arrays: [], max_steps: 1_000_000 }
-  team.run(code, [], items, 1_000_000, 0, edit results, proof_only(share)).count_ones()
+  spec work = Workload { blocks: program.blocks, arrays: [], max_steps: 1_000_000 }
+  team.run(code, [], items, 1_000_000, 0, edit results, proof_only(work)).count_ones()
 }
 
 // Nearly flat surfaces that have no numbers in common, and then a stop.

@@ -8,7 +8,7 @@ import ./interpreter { OutOfSteps, execute }
 import ./meaning { arrays_for }
 import ./report { Report }
 import ./reporter { Reporter }
-import ./results { Run, Share }
+import ./results { Run, Workload }
 
 pub type Machine {
   code: Code,
@@ -92,7 +92,7 @@ pub fn Machine.run_each<n, E>(
 
   var reporter = Reporter.new(
     proof_only(
-      Share {
+      Workload {
         blocks: @program.blocks,
         arrays: items.map(item => arrays_for(@program.arrays, common + [item[..]])),
         max_steps,

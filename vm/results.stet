@@ -77,9 +77,9 @@ pub spec fn report_of(run: Run) -> Report {
 // The claims about runs that are made together are written in terms of these definitions.
 
 // Some runs that are to be made of one program, with the arrays that each of them has.
-pub spec data Share { blocks: List<Block>, arrays: List<List<List<F64>>>, max_steps: Int }
+pub spec data Workload { blocks: List<Block>, arrays: List<List<List<F64>>>, max_steps: Int }
 
-pub spec fn Share.accepts(self, at: Int, report: Report) -> Bool {
+pub spec fn Workload.accepts(self, at: Int, report: Report) -> Bool {
   @arrays.get(at) is some(arrays) and report.is_right(@blocks, arrays, @max_steps)
 }
 
@@ -91,25 +91,25 @@ pub spec fn Results.report_at(self, at: Int) -> Report? {
   Report { outputs: @outputs[record.start..end], steps: outcome.steps, ending: outcome.ending }
 }
 
-pub spec fn Results.has_right(self, at: Int, share: Share) -> Bool {
+pub spec fn Results.has_right(self, at: Int, work: Workload) -> Bool {
   opaque
-  @report_at(at) is some(report) and share.accepts(at, report)
+  @report_at(at) is some(report) and work.accepts(at, report)
 }
 
 // Whether each record that was right still is.
-pub spec fn Results.keeps(self, before: Results, share: Share) -> Bool {
+pub spec fn Results.keeps(self, before: Results, work: Workload) -> Bool {
   @records.size == before.records.size
-    and every at in 0..@records.size { not before.has_right(at, share) or @has_right(at, share) }
+    and every at in 0..@records.size { not before.has_right(at, work) or @has_right(at, work) }
 }
 
 // Recording one run rightly doesn't spoil the others.
-pub proof fn record_run(before: Results, after: Results, at: Int, share: Share) {
+pub proof fn record_run(before: Results, after: Results, at: Int, work: Workload) {
   require before.outcomes.is_prefix_of(after.outcomes), before.outputs.is_prefix_of(after.outputs)
   require after.records.size == before.records.size
   require every other in 0..before.records.size {
     after.records[other] == before.records[other]
-      or (other == at and after.report_at(at) is some(report) and share.accepts(at, report))
+      or (other == at and after.report_at(at) is some(report) and work.accepts(at, report))
   }
 
-  claim after.keeps(before, share)
+  claim after.keeps(before, work)
 }

@@ -2,22 +2,22 @@
 
 part of lockstep
 
-// The runs that a team is making. Its first lane has the share's run `first`.
-spec data Trip { code: Code, share: Share, first: Int }
+// The runs that a team is making. Its first lane has the workload's run `first`.
+spec data Trip { code: Code, work: Workload, first: Int }
 
 spec fn Trip.is_for(self, max_steps: Int) -> Bool {
   @code.is_compiled()
-    and identical(@share.blocks, @code.origin.blocks)
-    and @share.max_steps == max_steps
+    and identical(@work.blocks, @code.origin.blocks)
+    and @work.max_steps == max_steps
 }
 
-spec fn Trip.arrays_of(self, lane: Int) -> [List<F64>] { @share.arrays.get(@first + lane) else [] }
+spec fn Trip.arrays_of(self, lane: Int) -> [List<F64>] { @work.arrays.get(@first + lane) else [] }
 
 // Whether each item's run has that for its last input.
 spec fn has_items<n>(trip: Trip, common: [[F64]], items: [[F64; n]]) -> Bool {
   are_arrays_of(trip.code.arrays, trip.code.origin.sources)
     and trip.first >= 0
-    and trip.first + items.size <= trip.share.arrays.size
+    and trip.first + items.size <= trip.work.arrays.size
     and every lane, item in items {
       identical(trip.arrays_of(lane), arrays_for(trip.code.origin.sources, common + [item[..]]))
     }
@@ -138,7 +138,7 @@ spec fn Trip.rides_from(
   @code.is_on_course(top, start)
     and identical(top.arrays, @arrays_of(lane))
     and top.steps == steps
-    and 0 <= @first + lane < @share.arrays.size
+    and 0 <= @first + lane < @work.arrays.size
     and 0 <= start
     and 0 <= done < @code.ops.size - start
     and top.after_ops(@code.ops[start..][..done]).steps == steps
@@ -153,7 +153,7 @@ spec fn Trip.all_ride(self, team: Team, lanes: Lanes, start: Int, steps: Int, do
 
 spec fn Trip.is_settled(self, results: Results, count: Int, unsettled: Lanes) -> Bool {
   every lane in 0..count {
-    has_lane(unsettled, lane) or results.has_right(@first + lane, @share)
+    has_lane(unsettled, lane) or results.has_right(@first + lane, @work)
   }
 }
 
@@ -200,7 +200,7 @@ proof fn first_lanes(count: Int) {
 proof fn ride(trip: Trip, top: Core, team: Team, lane: Int, start: Int, done: Int) {
   require trip.code.is_on_course(top, start),
     identical(top.arrays, trip.arrays_of(lane)),
-    0 <= trip.first + lane < trip.share.arrays.size
+    0 <= trip.first + lane < trip.work.arrays.size
   require 0 <= start, 0 <= done <= trip.code.ops.size - start
   require top.after_ops(trip.code.ops[start..][..done]).steps == top.steps,
     team.mirrors(top.after_ops(trip.code.ops[start..][..done]), lane)
@@ -214,7 +214,7 @@ proof fn mount(trip: Trip, team: Team, lane: Int) {
     team.fits(trip.code),
     team.outputs.is_empty(),
     every location in trip.code.carried { team.is_zero(location) }
-  require 0 <= lane < lane_count, 0 <= trip.first + lane < trip.share.arrays.size
+  require 0 <= lane < lane_count, 0 <= trip.first + lane < trip.work.arrays.size
   claim trip.rides(team, lane, 0, 0, 0)
 
   set_off(trip.code, team.frame_of(lane), trip.arrays_of(lane))
@@ -373,25 +373,25 @@ proof fn all_end(
   done: Int,
   end: End,
 ) {
-  require trip.all_ride(team, lanes, start, steps, done), trip.is_for(trip.share.max_steps)
+  require trip.all_ride(team, lanes, start, steps, done), trip.is_for(trip.work.max_steps)
   require is_end_at(trip.code, start + done, end), team.has_number(end.number)
 
   spec total = steps + end.op.steps
-  claim total > trip.share.max_steps or every lane in 0..lane_count {
+  claim total > trip.work.max_steps or every lane in 0..lane_count {
     not has_lane(lanes, lane)
-      or trip.share.accepts(trip.first + lane, team.report_of(trip.code, end, lane, total))
+      or trip.work.accepts(trip.first + lane, team.report_of(trip.code, end, lane, total))
   }
 
-  if total > trip.share.max_steps { return }
+  if total > trip.work.max_steps { return }
   prove every lane in 0..lane_count {
     if has_lane(lanes, lane) {
-      trip.share.accepts(trip.first + lane, team.report_of(trip.code, end, lane, total))
+      trip.work.accepts(trip.first + lane, team.report_of(trip.code, end, lane, total))
     }
   } by {
     report = team.report_of(trip.code, end, lane, total)
     prove every top: Core {
       if trip.rides_from(top, team, lane, start, steps, done) {
-        trip.share.accepts(trip.first + lane, report)
+        trip.work.accepts(trip.first + lane, report)
       }
     } by {
       (ops, first) = (trip.code.ops[start..], trip.code.ops[start + done])
@@ -403,7 +403,7 @@ proof fn all_end(
       }
 
       leave_trace(trip.code, top, start, count)
-      report_end(trip.code, top.after_ops(ops[..count]), report.ending, trip.share.max_steps)
+      report_end(trip.code, top.after_ops(ops[..count]), report.ending, trip.work.max_steps)
     }
   }
 }

@@ -123,7 +123,7 @@ fn Draft.join_chains(self) -> List<Block> {
   claim not @pieces.is_empty()
   claim every arrays: List<List<F64>> { retraces(result, @blocks(), arrays, 0) }
 
-  entries = count_entries(@pieces)
+  entries = count_reachable_entries(@pieces)
   var heads = Heads { blocks: [], positions: List<Size?>.filled(@pieces.size, none) }
   var joined = List<Block>()
   heads.blocks.reserve(@pieces.size)
@@ -219,7 +219,7 @@ fn count_heads(pieces: [Piece], entries: [Size]) -> Int {
 }
 
 // Counts the ways into each block from code that can be reached. The start of a run is one.
-fn count_entries(pieces: [Piece]) -> List<Size> {
+fn count_reachable_entries(pieces: [Piece]) -> List<Size> {
   var entries = List<Size>.filled(pieces.size, 0), pending: List<Size> = [0]
   while pending.pop() is some(at) {
     decreases (entries.count(count => count == 0), pending.size)

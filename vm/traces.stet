@@ -27,7 +27,7 @@ pub data Traces {
 pub fn Traces.of(blocks: [Block]) -> Traces {
   claim result.divide(blocks)
 
-  var traces = Traces { all: [], order: [], heads: [0], entries: count_entries(blocks) }
+  var traces = Traces { all: [], order: [], heads: [0], entries: count_all_entries(blocks) }
   var is_head = List.filled(blocks.size, false)
   traces.all.reserve(blocks.size)
   traces.order.reserve(blocks.size)
@@ -45,7 +45,7 @@ pub fn Traces.of(blocks: [Block]) -> Traces {
   traces
 }
 
-inline fn count_entries(blocks: [Block]) -> List<Size> {
+inline fn count_all_entries(blocks: [Block]) -> List<Size> {
   claim counts_twice(result, blocks)
 
   var entries = List<Size>.filled(blocks.size, 0)
