@@ -16,6 +16,5 @@
 - Code that runs off its end finishes.
 - A builder refuses a label that's jumped to but never placed, a label that's placed twice, and an array that it didn't declare.
 - A fault doesn't name the instruction that raised it. A bad index names its array by the same number in a specialised program.
-- The tracer starts each ray in air, and treats any medium whose index is exactly 1 as air. A ray that crosses a surface exactly at its aperture gets through.
 - An asphere blocks a ray whose numbers overflow: one with a slope above about 1e154, or one that meets it where its own slope is that large. An aperture above 1e100 mm counts as 1e100 mm.
 - A ray that crosses an asphere twice may be blocked if its nearest point to the vertex is a kilometre or more from the axis, since rounding could then put it off the surface.

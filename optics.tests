@@ -62,6 +62,12 @@ test "the sample lens focuses at 50 mm, and its iris stops a wide ray" {
   expect fate(sample_lens, Ray { x: 9.5, y: 0.0 }) == :lost(Loss { cause: :blocked, surface: 6 })
 }
 
+test "the sample lens lands a slanted ray near its image, and blocks one that's too high" {
+  expect fate(sample_lens, Ray { x: 0.0, y: 2.0, slope_y: 0.1 }) is :lands(_, y)
+    and y.to_fixed(2) == "4.99"
+  expect fate(sample_lens, Ray { x: 0.0, y: 12.0, slope_y: 0.1 }) == lost_at(2, :blocked)
+}
+
 test "the phone lens lands rays at their known spots, and loses steep ones" {
   expect fate(phone_lens, Ray { x: 0.0, y: 0.5 }).is_at(0.0, 0.000647313)
   expect fate(phone_lens, Ray { x: 0.3, y: -0.4, slope_x: 0.2, slope_y: 0.4 })

@@ -12,12 +12,21 @@ cd "$project"
 
 stet new . tool empty >/dev/null
 stet add "$package" lenses/specialiser >/dev/null
-rm -f src/main.tests
-awk '/^```stet/ { inside = 1; next } /^```/ { if (inside) exit } inside' \
-  "$package/README.md" >src/main.stet
 
-stet run src/main.stet >rays.txt
-printf 'ray 0 lands at y = 4.99 mm\nray 1 is blocked at surface 2\n' | diff - rays.txt
+# Prints the nth block of README.md that's in this language.
+block() {
+  awk -v start="\`\`\`$1" -v n="$2" \
+    '/^```/ { inside = $0 == start && ++count == n; next } inside' "$package/README.md"
+}
+
+# Each example prints what's shown after it. The tracer's goes last, to be proved below.
+for example in 2 1; do
+  block stet $example >src/main.stet
+  block text $example >shown.txt
+  test -s shown.txt
+  stet run src/main.stet >printed.txt
+  diff shown.txt printed.txt
+done
 
 stet prove -v >proved.txt 2>&1 || { cat proved.txt; exit 1; }
 if grep 'lenses.specialiser/.*: proved' proved.txt; then
