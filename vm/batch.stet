@@ -1,7 +1,7 @@
 // Carries out a run for each of many items, and reports them in order.
 
 import parallel
-import ./code { Code, code_is_harmless }
+import ./code { Code }
 import ./interpreter { execute }
 import ./lockstep { Team, fewest_lanes }
 import ./meaning { arrays_for }

@@ -1,8 +1,8 @@
 // Builds a program by calls, one instruction at a time.
 
 import ./bytecode {
-  ArrayId, Binary, Block, Branch, Comparison, Exit, Expression, Instruction, Operand, Program,
-  Register, Source, Unary,
+  ArrayId, Block, Branch, Comparison, Exit, Expression, Instruction, Operand, Program, Register,
+  Source,
 }
 import ./tidy { tidy }
 

@@ -23,8 +23,8 @@ import ./renaming { are_twins, runs_are_twins }
 import ./traces { Trace, Traces, carries_enough, goes_on, is_written_on, steps_on }
 import ./translation {
   Job, Operands, add_fetch, avoids_scratch, carries_out, does, far_op, fetches, find_operands,
-  has_read, is_found, keeps_slots_from, one_product, plain_job, translate_job, translate_more,
-  translate_output, translates, two_products,
+  has_read, is_found, one_product, plain_job, translate_job, translate_more, translate_output,
+  translates, two_products,
 }
 import ./usage { any_writes, exit_reads, needs }
 

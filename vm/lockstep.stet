@@ -8,13 +8,13 @@
 part riding
 
 import cpu/simd512
-import ./bytecode { ArrayId, Fault }
+import ./bytecode { Fault }
 import ./code {
-  Code, Location, Op, are_arrays_of, at_top, code_is_harmless, follow_trace, is_ending, leave_trace,
-  near_size, report_end, set_off,
+  Code, Location, Op, are_arrays_of, code_is_harmless, follow_trace, leave_trace, near_size,
+  report_end, set_off,
 }
 import ./interpreter { Ending }
-import ./meaning { arrays_for, item_at, items_of }
+import ./meaning { arrays_for, item_at }
 import ./op_meaning {
   Action, Core, action_of, ends_trace, has_result, source_of, target_of, trap_code,
 }

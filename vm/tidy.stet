@@ -4,8 +4,8 @@
 import ./bytecode { Block, Exit, Instruction, Program }
 import ./faithful { retraces, retraces_twice }
 import ./routes {
-  are_shortcuts, empty_route, is_chain, is_redirected, is_route, is_shortcut, join_routes,
-  jump_route, shortcuts_are_faithful,
+  empty_route, is_chain, is_redirected, is_route, is_shortcut, join_routes, jump_route,
+  shortcuts_are_faithful,
 }
 
 pub fn tidy(take program: Program) -> Program {
